@@ -1,0 +1,43 @@
+// Points and upright rectangles. On the ground, they're in meters east and north. On paper, they're
+// in millimeters to the right and down.
+
+pub data Point { x: F64, y: F64 }
+
+pub Point is vector
+
+pub fn point(x: F64, y: F64) -> Point { Point { x, y } }
+
+pub fn Point.distance_to(self, other: Point) -> F64 { (other.x - @x).hypot(other.y - @y) }
+
+// Returns the point that's `fraction` of the way to `other`.
+pub fn Point.toward(self, other: Point, fraction: F64) -> Point { self + (other - self) * fraction }
+
+pub data Bounds { low: Point, high: Point }
+
+pub fn Bounds.around(points: [Point]) -> Bounds {
+  require points.size > 0
+
+  var bounds = Bounds { low: points[0], high: points[0] }
+  for each_point in points { bounds.include(each_point) }
+  bounds
+}
+
+pub fn Bounds.include(edit self, more: Point) {
+  @low = point(min(@low.x, more.x), min(@low.y, more.y))
+  @high = point(max(@high.x, more.x), max(@high.y, more.y))
+}
+
+pub fn Bounds.center(self) -> Point { @low.toward(@high, 0.5) }
+
+// Returns how far inside the nearest edge `place` is. That's negative if it's outside.
+pub fn Bounds.depth_of(self, place: Point) -> F64 {
+  min(min(place.x - @low.x, @high.x - place.x), min(place.y - @low.y, @high.y - place.y))
+}
+
+test "bounds hold their points, and measure to the nearest edge" {
+  bounds = Bounds.around([point(4, 1), point(0, 3), point(10, 7)])
+  expect bounds == Bounds { low: point(0, 1), high: point(10, 7) }
+  expect bounds.center() == point(5, 4)
+  expect bounds.depth_of(point(8, 4)) == 2.0
+  expect bounds.depth_of(point(5, 0)) == -1.0
+}

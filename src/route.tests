@@ -1,0 +1,30 @@
+import ./plane { point }
+
+fn elbow() -> Route {
+  Route.through([point(0, 0), point(30, 40), point(30, 40), point(30, 140)]) else panic("no route")
+}
+
+test "a route is measured along its bends, and a repeated point adds nothing" {
+  expect elbow().distances == [0, 50_000, 150_000]
+  expect elbow().point_at(0) == point(0, 0)
+  expect elbow().point_at(25_000) == point(15, 20)
+  expect elbow().point_at(50_000) == point(30, 40)
+  expect elbow().point_at(150_000) == point(30, 140)
+}
+
+test "a stretch has its two ends and the bends between them" {
+  expect elbow().stretch(25_000, 100_000) == [point(15, 20), point(30, 40), point(30, 90)]
+  expect elbow().stretch(0, 50_000) == [point(0, 0), point(30, 40)]
+  expect elbow().stretch(50_000, 150_000) == [point(30, 40), point(30, 140)]
+}
+
+test "a line with no length isn't a route" {
+  expect Route.through([]) is none
+  expect Route.through([point(1, 2)]) is none
+  expect Route.through([point(1, 2), point(1, 2)]) is none
+}
+
+test "points less than a millimeter apart keep their order" {
+  route = Route.through([point(0, 0), point(0.0001, 0), point(0.0002, 0), point(1, 0)])
+  expect route?.distances == [0, 1, 2, 1000]
+}
