@@ -1,0 +1,88 @@
+import math { tau }
+import ./samples { Leg, a4_layout, line_along, route_through }
+
+test "a short route gets one upright page, and is in the middle of it" {
+  [page] = plan(route_through([point(0, 0), point(600, 800)]), a4_layout()).pages else {
+    panic("expected one page")
+  }
+
+  expect (page.start, page.end) == (0, 1_000_000)
+  expect page.view.turn.degrees == 0.0
+  expect page.view.center == point(300, 400)
+}
+
+test "a straight route runs along each page's diagonal, whichever way it heads" {
+  heading = F64(17 * each(0..22)).to_radians()
+  route = route_through([point(0, 0), point(heading.sin(), heading.cos()) * 26_000.0])
+
+  // The diagonal is 2,648 m. Along the page's width, the route would take 12 pages.
+  expect plan(route, a4_layout()).pages.size == 10
+}
+
+test "a route that circles in one place needs one page, however long it is" {
+  laps = List.filled_by(2000, at => point((F64(at) * 0.3).sin(), (F64(at) * 0.3).cos()) * 600.0)
+  expect plan(route_through(laps), a4_layout()).pages.size == 1
+}
+
+test "the widest margin still gets through a zigzag" {
+  layout = Layout.of(:a4, 10_000, 825) else panic("no room")
+  route = route_through(List.filled_by(6, at => point(F64(at) * 500.0, F64(at % 2) * 500.0)))
+  expect plan(route, layout).pages.size == 5
+}
+
+test "the check refuses a page that's off center, turned wrongly or too long" {
+  route = route_through([point(0, 0), point(9000, 0)])
+  page = plan(route, a4_layout()).pages[0]
+  moved = View { ..page.view, center: page.view.center + point(2, 0) }
+  expect keeps_margin(route, a4_layout(), page)
+  expect not keeps_margin(route, a4_layout(), Page { ..page, view: moved })
+  expect not keeps_margin(route, a4_layout(), Page {
+    ..page,
+    view: View { ..moved, turn: Turn(0) },
+  })
+
+  expect not keeps_margin(route, a4_layout(), Page { ..page, end: page.end + 2000 })
+}
+
+test "all the ground within the margin of the route is on its page" (legs: List<Leg>) {
+  route = route_through(line_along(legs))
+  for page in plan(route, a4_layout()).pages {
+    for step in 0..=10 {
+      place = route.point_at(page.start + (page.end - page.start) * step / 10)
+      for spoke in 0..16 {
+        angle = F64(spoke) * tau / 16.0
+        shown = page.view.to_paper(place + point(angle.sin(), angle.cos()) * 200.0)
+        expect 0.0 <= shown.x <= 273.0 and 0.0 <= shown.y <= 166.0
+      }
+    }
+  }
+}
+
+// This is the slow and obvious way to ask whether a line fits on a page at any quarter of a degree.
+fn fits_somehow(line: [Point], width: F64, height: F64) -> Bool {
+  for quarters in 0..720 {
+    angle = (F64(quarters) / 4.0).to_radians()
+    across = line.map(place => place.x * angle.cos() + place.y * angle.sin())
+    up = line.map(place => place.y * angle.cos() - place.x * angle.sin())
+    if spread(across) <= width and spread(up) <= height { return true }
+  }
+
+  false
+}
+
+fn spread(values: [F64]) -> F64 {
+  var low = values[0], high = values[0]
+  for value in values { (low, high) = (min(low, value), max(high, value)) }
+  high - low
+}
+
+test "no page could hold another centimeter of the route" (legs: List<Leg>) {
+  route = route_through(line_along(legs))
+  for page in plan(route, a4_layout()).pages {
+    // The room is 40 cm less each way than the margins leave, which is kept spare for rounding.
+    expect fits_somehow(route.stretch(page.start, page.end), 2329.601, 1259.601)
+    if page.end + 10 <= route.length() {
+      expect not fits_somehow(route.stretch(page.start, page.end + 10), 2329.599, 1259.599)
+    }
+  }
+}
