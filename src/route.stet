@@ -50,3 +50,6 @@ pub fn Route.stretch(self, start: Distance, end: Distance) -> List<Point> {
   line.push(@point_at(end))
   line
 }
+
+// Writes a distance as kilometers, to the nearest 10 m.
+pub fn kilometers(distance: Distance) -> Text { (F64(distance) / 1e6).to_fixed(2) }

@@ -1,4 +1,5 @@
 // Routes and layouts that several modules' tests use.
+import json
 import ./layout { Layout }
 import ./plane { Point, point }
 import ./route { Route }
@@ -19,4 +20,14 @@ pub fn line_along(legs: [Leg]) -> List<Point> {
   }
 
   line
+}
+
+pub fn feature_json(kind: Str, name: Str, geometry_type: Str, coordinates: Str) -> Text {
+  properties = "\{\"kind\": \"{kind}\", \"name\": {json.quote(name)}}"
+  geometry = "\{\"type\": \"{geometry_type}\", \"coordinates\": {coordinates}}"
+  "\{\"type\": \"Feature\", \"properties\": {properties}, \"geometry\": {geometry}}"
+}
+
+pub fn survey_json(features: [Text]) -> Text {
+  "\{\"type\": \"FeatureCollection\", \"features\": [{features.join(", ")}]}"
 }
