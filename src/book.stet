@@ -67,13 +67,8 @@ fn longest_page(route: Route, layout: Layout, start: Distance) -> Page {
 
   origin = route.point_at(start)
   extent = Bounds.around(route.stretch(start, end).map(ground => turn.apply(ground - origin)))
-  view = View {
-    center: origin + turn.apply(extent.center()),
-    turn,
-    millimeters_per_meter: layout.millimeters_per_meter(),
-    frame: layout.paper.frame(),
-  }
-
+  center = origin + turn.apply(extent.center())
+  view = View(center, turn, layout.millimeters_per_meter(), layout.paper.frame())
   Page { start, end, view }
 }
 

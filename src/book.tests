@@ -33,14 +33,11 @@ test "the widest margin still gets through a zigzag" {
 test "the check refuses a page that's off center, turned wrongly or too long" {
   route = route_through([point(0, 0), point(9000, 0)])
   page = plan(route, a4_layout()).pages[0]
-  moved = View { ..page.view, center: page.view.center + point(2, 0) }
+  moved = View(page.view.center + point(2, 0), page.view.turn, 0.1, page.view.frame)
+  upright = View(page.view.center, Turn(0), 0.1, page.view.frame)
   expect keeps_margin(route, a4_layout(), page)
   expect not keeps_margin(route, a4_layout(), Page { ..page, view: moved })
-  expect not keeps_margin(route, a4_layout(), Page {
-    ..page,
-    view: View { ..moved, turn: Turn(0) },
-  })
-
+  expect not keeps_margin(route, a4_layout(), Page { ..page, view: upright })
   expect not keeps_margin(route, a4_layout(), Page { ..page, end: page.end + 2000 })
 }
 

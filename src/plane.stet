@@ -29,6 +29,13 @@ pub fn Bounds.include(edit self, more: Point) {
 
 pub fn Bounds.center(self) -> Point { @low.toward(@high, 0.5) }
 
+pub fn Bounds.overlaps(self, other: Bounds) -> Bool {
+  @low.x <= other.high.x
+    and other.low.x <= @high.x
+    and @low.y <= other.high.y
+    and other.low.y <= @high.y
+}
+
 // Returns how far inside the nearest edge `place` is. That's negative if it's outside.
 pub fn Bounds.depth_of(self, place: Point) -> F64 {
   min(min(place.x - @low.x, @high.x - place.x), min(place.y - @low.y, @high.y - place.y))

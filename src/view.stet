@@ -14,11 +14,18 @@ pub fn Turn.apply(self, offset: Point) -> Point {
   point(offset.x * @cosine + offset.y * @sine, offset.x * @sine - offset.y * @cosine)
 }
 
-pub data View {
-  center: Point,  // the ground that's in the middle of the frame
-  turn: Turn,
-  millimeters_per_meter: F64,
-  frame: Bounds,
+pub type View {
+  pub readonly center: Point,  // the ground that's in the middle of the frame
+  pub readonly turn: Turn,
+  pub readonly millimeters_per_meter: F64,
+  pub readonly frame: Bounds,
+  pub readonly ground_bounds: Bounds,  // This includes all the ground that the frame shows.
+}
+
+pub fn View.new(center: Point, turn: Turn, millimeters_per_meter: F64, frame: Bounds) -> View {
+  var view = View { center, turn, millimeters_per_meter, frame, ground_bounds: frame }
+  view.ground_bounds = Bounds.around(view.ground_corners())
+  view
 }
 
 pub fn View.to_paper(self, ground: Point) -> Point {
@@ -29,9 +36,14 @@ pub fn View.to_ground(self, paper: Point) -> Point {
   @center + @turn.apply(paper - @frame.center()) / @millimeters_per_meter
 }
 
+pub fn View.ground_corners(self) -> List<Point> {
+  Bounds { low, high } = @frame
+  [low, point(high.x, low.y), high, point(low.x, high.y)].map(corner => @to_ground(corner))
+}
+
 fn sample(degrees: F64) -> View {
   frame = Bounds { low: point(0, 0), high: point(200, 100) }
-  View { center: point(5000, 9000), turn: Turn(degrees), millimeters_per_meter: 0.1, frame }
+  View(point(5000, 9000), Turn(degrees), 0.1, frame)
 }
 
 test "unturned, north is up and east is right" {

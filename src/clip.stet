@@ -1,0 +1,104 @@
+// Cuts lines and areas down to what a sheet's frame shows.
+import ./plane { Bounds, Point }
+import ./view { View }
+
+const run_size = 64
+
+// A line on the ground, with the bounds of each run of its segments. A long river passes hundreds
+// of pages, and this lets each page skip the runs that are nowhere near it.
+pub type Polyline { points: List<Point>, bounds: Bounds, runs: List<Bounds> }
+
+pub fn Polyline.new(take points: List<Point>) -> Polyline {
+  require points.size >= 2
+
+  runs = List.filled_by((points.size - 1).ceil_div(run_size), run => {
+    Bounds.around(points[run * run_size..].first_items(run_size + 1))
+  })
+
+  bounds = Bounds.around(points)
+  Polyline { points, bounds, runs }
+}
+
+// Returns the pieces of the line that are in the frame, on paper.
+pub fn Polyline.visible_pieces(self, view: View) -> List<List<Point>> {
+  clip_line(@near(view.ground_bounds).map(ground => view.to_paper(ground)), view.frame)
+}
+
+// Returns the outline of the part of this ring's area that's in the frame, on paper.
+pub fn Polyline.visible_area(self, view: View) -> List<Point> {
+  clip_ring(@near(view.ground_bounds).map(ground => view.to_paper(ground)), view.frame)
+}
+
+// Returns a line that's the same within `area`. Each run that misses it becomes one segment, which
+// stays in that run's bounds, so a ring still encloses the same part of `area`.
+fn Polyline.near(self, area: Bounds) -> List<Point> {
+  if not @bounds.overlaps(area) { return [] }
+  var kept: List<Point> = [@points[0]]
+  for run, bounds in @runs {
+    rest = @points[run * run_size + 1..].first_items(run_size)
+    kept.extend(if bounds.overlaps(area) { rest } else { rest.last_items(1) })
+  }
+
+  kept
+}
+
+type Edge = left | right | top | bottom
+
+// Returns how far `place` is on the frame's side of this edge.
+fn Edge.depth_of(self, place: Point, frame: Bounds) -> F64 {
+  match self {
+    :left => place.x - frame.low.x
+    :right => frame.high.x - place.x
+    :top => place.y - frame.low.y
+    :bottom => frame.high.y - place.y
+  }
+}
+
+// Returns the fractions of a segment at which it enters and leaves the frame (Liang and Barsky).
+fn span_within(from: Point, to: Point, frame: Bounds) -> (F64, F64)? {
+  var enters = 0.0, leaves = 1.0
+  for edge in Edge.all {
+    (before, after) = (edge.depth_of(from, frame), edge.depth_of(to, frame))
+    if before < 0.0 and after < 0.0 { return none }
+    if before < 0.0 { enters = max(enters, before / (before - after)) }
+    if after < 0.0 { leaves = min(leaves, before / (before - after)) }
+  }
+
+  if enters < leaves { (enters, leaves) } else { none }
+}
+
+fn clip_line(line: [Point], frame: Bounds) -> List<List<Point>> {
+  var pieces = List<List<Point>>(), is_drawing = false
+  for at in 1..line.size {
+    (from, to) = (line[at - 1], line[at])
+    (enters, leaves) = span_within(from, to, frame) else {
+      is_drawing = false
+      continue
+    }
+
+    if not is_drawing { pieces.push([from.toward(to, enters)]) }
+    pieces[pieces.size - 1].push(from.toward(to, leaves))
+    is_drawing = leaves == 1.0
+  }
+
+  pieces
+}
+
+// Cuts by one edge at a time (Sutherland and Hodgman). An area that's cut in two stays joined along
+// the frame, where the join can't be seen.
+fn clip_ring(take ring: List<Point>, frame: Bounds) -> List<Point> {
+  var outline = ring
+  for edge in Edge.all {
+    var kept = List<Point>(), from = outline.last() else break
+    for to in outline {
+      (before, after) = (edge.depth_of(from, frame), edge.depth_of(to, frame))
+      if (before < 0.0) != (after < 0.0) { kept.push(from.toward(to, before / (before - after))) }
+      if after >= 0.0 { kept.push(to) }
+      from = to
+    }
+
+    outline = kept
+  }
+
+  outline
+}
