@@ -1,11 +1,13 @@
-// mapbook FILE
+// mapbook FILE --out FOLDER
 //
-// Reads a survey, and prints the stretch of the route that each page will hold.
+// Reads a survey, saves its map book, and prints the stretch of the route that each page holds.
 import cli
 import io
 import json
 import system
+import ./atlas { Atlas }
 import ./book { Book }
+import ./folder
 import ./layout { Layout, Meters, Paper, Scale }
 import ./route
 import ./survey { RouteProblem, Survey }
@@ -13,6 +15,7 @@ import ./survey { RouteProblem, Survey }
 // Covers a winding route with turned, overlapping map pages.
 data Options {
   file: cli.File,         // the route, features and sites, as GeoJSON in meters
+  out: cli.File,          // where to save the book, in place of any that's there
   scale: Scale = 25_000,  // draw every page at 1:N
   margin: Meters?,        // ground to show on each side of the route (default: 2 cm of paper)
   paper: Paper = :a4,     // the size of the sheets
@@ -20,13 +23,14 @@ data Options {
 
 Options is cli.Cli {
   file as "FILE"
+  out as "-o --out FOLDER"
   scale as "--scale N"
   margin as "--margin METERS"
   paper as "--paper"
 }
 
 // The ways that a run can fail. Each one holds the message for the user.
-type Failure = bad_survey(Text) | cannot_start(Text)
+type Failure = bad_survey(Text) | cannot_start(Text) | not_saved(Text)
 
 fn choose_layout(options: Options) -> Layout {
   margin = options.margin else layout.usual_margin(options.scale)
@@ -61,7 +65,12 @@ fn run(options: Options) {
     warn("the route's coordinates look like degrees, but they're read as meters")
   }
 
-  print_pages(book.plan(surveyed.route, chosen))
+  whole = Atlas(surveyed, chosen)
+  folder.save(options.out.path(), whole) catch e {
+    fail Failure.not_saved("the book wasn't saved in full: {e}")
+  }
+
+  print_pages(whole.book)
 }
 
 fn warn(message: Str) { io.print_error("mapbook: warning: {message}") }
@@ -77,6 +86,7 @@ fn main() -> u8 {
     return match failure {
       :bad_survey(message) => report_error(1, message)
       :cannot_start(message) => report_error(2, message)
+      :not_saved(message) => report_error(3, message)
     }
   }
 

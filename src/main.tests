@@ -1,5 +1,5 @@
 // These tests run the real main on a simulated machine.
-import server/scenarios { CommandResult, run_command, write_file }
+import server/scenarios { CommandResult, check_concurrent, read_file, run_command, write_file }
 import ./samples { feature_json, survey_json }
 
 // Runs a test's commands on a machine where the file `in` has a straight route of 15 km.
@@ -10,9 +10,9 @@ fn with_tool(scene: fn()) {
 
 test "prints each page's stretch" with scenarios {
   with_tool(() => {
-    expect run_command("in").stdout
+    expect run_command("in -o book").stdout
       == "page 1: km 0.00 to 6.62\npage 2: km 6.62 to 13.24\npage 3: km 13.24 to 15.00\n"
-    expect run_command("in --scale 50000 --paper a3 --margin 0")
+    expect run_command("in -o book --scale 50000 --paper a3 --margin 0")
       == CommandResult { stdout: "page 1: km 0.00 to 15.00\n" }
   })
 }
@@ -20,21 +20,22 @@ test "prints each page's stretch" with scenarios {
 test "a bad survey exits with 1" with scenarios {
   with_tool(() => {
     write_file("in", survey_json([]))
-    expect run_command("in")
+    expect run_command("in -o book")
       == CommandResult { exit_code: 1, stderr: "mapbook: no feature has the kind \"route\"\n" }
   })
 }
 
 test "a missing file or a bad option exits with 2" with scenarios {
   with_tool(() => {
-    expect run_command("x")
+    expect run_command("x -o book")
       == CommandResult { exit_code: 2, stderr: "mapbook: \"x\": no such file or folder\n" }
-    expect run_command("in --margin 3000") == CommandResult {
+    expect run_command("in -o book --margin 3000") == CommandResult {
       exit_code: 2,
       stderr: "mapbook: a margin of 3000 m leaves no room for the route on a4 paper at 1:25,000\n",
     }
 
-    expect run_command("in {each("--scale 25", "--margin -1", "--paper a9")}").exit_code == 2
+    expect run_command("in -o book {each("--scale 25", "--margin -1", "--paper a9")}").exit_code
+      == 2
   })
 }
 
@@ -42,6 +43,51 @@ test "a route in degrees gets a warning" with scenarios {
   with_tool(() => {
     degrees = feature_json("route", "", "LineString", "[[31.2, -13.1], [31.9, -12.6]]")
     write_file("in", survey_json([degrees]))
-    expect run_command("in").stderr.contains("look like degrees")
+    expect run_command("in -o book").stderr.contains("look like degrees")
+  })
+}
+
+test "a new book replaces the old one, and leaves other files alone" with scenarios {
+  with_tool(() => {
+    expect run_command("in -o book").exit_code == 0
+    expect read_file("book/page-003.svg")?.contains("Page 3 of 3") == true
+    write_file("book/page-3.svg", "mine")
+
+    expect run_command("in -o book --scale 100000").exit_code == 0
+    expect read_file("book/page-001.svg")?.contains("Page 1 of 1") == true
+    expect read_file("book/page-002.svg") is none and read_file("book/page-003.svg") is none
+    expect read_file("book/page-3.svg") == "mine"
+  })
+}
+
+test "a bad survey leaves the old book as it was" with scenarios {
+  with_tool(() => {
+    expect run_command("in -o book").exit_code == 0
+    write_file("in", "oops")
+    expect run_command("in -o book").exit_code == 1
+    expect read_file("book/page-003.svg") is not none
+  })
+}
+
+test "a book that can't be saved exits with 3" with scenarios {
+  with_tool(() => {
+    write_file("book", "not a folder")
+    result = run_command("in -o book")
+    expect result.exit_code == 3 and result.stdout == ""
+    expect result.stderr.starts_with("mapbook: the book wasn't saved in full: ")
+  })
+}
+
+test "two runs at once leave one whole book" with scenarios {
+  with_tool(() => check_concurrent("in -o book --scale 50000", "in -o book --scale 100000"))
+}
+
+test "whatever fails, pages of two books are never mixed" with scenarios {
+  with_tool(() => {
+    expect run_command("in -o book").exit_code == 0
+    simulate(() => { _ = run_command("in -o book --scale 50000") })
+
+    pages = [1, 2, 3].filter_map(number => read_file("book/page-00{number}.svg"))
+    expect pages.all(page => page.contains(" of 3<")) or pages.all(page => page.contains(" of 2<"))
   })
 }

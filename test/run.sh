@@ -8,8 +8,9 @@ cat > in.geojson <<'END'
    "geometry": {"type": "LineString", "coordinates": [[0, 0], [9000, 12000]]}}]}
 END
 
-"$PROGRAM" in.geojson > printed
+"$PROGRAM" in.geojson --out book > printed
 grep -qx 'page 3: km 13.24 to 15.00' printed
+grep -q "Page 3 of 3" book/page-003.svg
 
 "$PROGRAM" --help > printed
 grep -q usage printed

@@ -1,0 +1,28 @@
+// All that the sheets are drawn from, and the heading that they share.
+import markup
+import ./book { Book }
+import ./layout { Layout }
+import ./plane { point }
+import ./survey { Survey }
+import ./svg
+import ./terrain { Terrain }
+
+pub data Atlas { survey: Survey, layout: Layout, book: Book, terrain: Terrain }
+
+pub fn Atlas.new(take survey: Survey, layout: Layout) -> Atlas {
+  Atlas { book: book.plan(survey.route, layout), terrain: Terrain(survey), survey, layout }
+}
+
+// Returns a whole SVG file. `name` says which sheet it is, as in "Page 2 of 6".
+pub fn Atlas.sheet(self, name: Str, subtitle: Str, content: [Html]) -> Text {
+  title = @survey.name else "Map book"
+  width = F64(@layout.paper.map_width())
+  title_size = min(5.0, (width - svg.text_width(name, 6.0)) / svg.text_width(title, 1.1))
+  heading = [
+    svg.text("bold", title, point(0, -10), title_size),
+    svg.text("quiet", subtitle, point(0, -5.8), 2.8),
+    svg.text("bold", name, point(width, -10), 5, :end),
+  ]
+
+  svg.sheet(@layout.paper, "{title}: {name}", heading + content)
+}

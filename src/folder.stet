@@ -1,0 +1,35 @@
+// Saves a book as a folder of SVG files.
+import io
+import ./atlas { Atlas }
+import ./map_page
+
+pub fn page_file(at: Int) -> Text { "page-{(at + 1).zero_pad(3)}.svg" }
+
+// Returns whether a book could have a file with exactly this name.
+fn is_book_file(name: Str) -> Bool {
+  number = name.trim_suffix(".svg").cut('-').1?.to_int() else return false
+  number >= 1 and name == page_file(number - 1)
+}
+
+// Removes any earlier book first. If a run is cut short, the folder then has part of one book, and
+// never a page whose match line leads into another.
+pub fn save(folder: Path, atlas: Atlas) {
+  claim before io.remove(_, _) { not io.save called }
+
+  io.make_folders(folder)
+  _lock = io.lock("{folder}/")  // Two runs at once take turns.
+  for name in io.list_names(folder) {
+    if is_book_file(name) { io.remove("{folder}/{name}") }
+  }
+
+  for at in 0..atlas.book.pages.size {
+    io.save("{folder}/{page_file(at)}", map_page.draw(atlas, at))
+  }
+}
+
+test "only a book's own names count as its files" {
+  expect is_book_file(each("page-001.svg", "page-1234.svg"))
+  expect not is_book_file(
+    each("page-1.svg", "page-000.svg", "page-001", "my-001.svg", "page-x.svg")
+  )
+}

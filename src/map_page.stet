@@ -1,0 +1,24 @@
+// Draws one page of the map.
+import markup
+import ./atlas { Atlas }
+import ./route { kilometers }
+import ./svg
+
+// `at` is the page's index, which is one less than its number.
+pub fn draw(atlas: Atlas, at: Int) -> Text {
+  page = atlas.book.pages[at]
+  scene = atlas.terrain.seen_from(page.view)
+  stretch =
+    atlas.survey.route.stretch(page.start, page.end).map(ground => page.view.to_paper(ground))
+
+  var layers: List<Html> = [svg.lines("highlight", [stretch])]
+  layers.append(scene.draw_features())
+  layers.push(svg.lines("route", scene.route))
+  layers.push(svg.lines("stretch", [stretch]))
+
+  atlas.sheet(
+    "Page {at + 1} of {atlas.book.pages.size}",
+    "km {kilometers(page.start)} to {kilometers(page.end)}",
+    [svg.framed(atlas.layout.paper, layers)],
+  )
+}

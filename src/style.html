@@ -1,0 +1,16 @@
+<style>
+  text { font-family: Helvetica, Arial, "Liberation Sans", sans-serif; fill: #1d1d1b }
+  path { fill: none; stroke-linejoin: round; stroke-linecap: round }
+  .bold { font-weight: bold }
+  .quiet { fill: #5c5a54 }
+  .land { fill: #fcfaf2 }
+  .frame { fill: none; stroke: #1d1d1b; stroke-width: 0.4 }
+  .lake { fill: #c9e3f3; fill-rule: evenodd; stroke: #4f9acb; stroke-width: 0.2 }
+  .water { stroke: #4f9acb; stroke-width: 0.35 }
+  .boundary-band { stroke: #d5e8c6; stroke-width: 2; stroke-linecap: butt }
+  .boundary { stroke: #3f7a35; stroke-width: 0.35; stroke-dasharray: 3 1.2 0.1 1.2 }
+  .track { stroke: #8a5424; stroke-width: 0.4; stroke-dasharray: 1.8 1.1 }
+  .route { stroke: #4f9acb; stroke-width: 0.8 }
+  .highlight { stroke: #ffe9a0; stroke-width: 3.4; stroke-linecap: butt }
+  .stretch { stroke: #14568c; stroke-width: 1; stroke-linecap: butt }
+</style>

@@ -1,0 +1,75 @@
+// The survey's lines and areas, ready to be drawn on any sheet.
+import markup
+import ./clip { Polyline }
+import ./plane { Point }
+import ./survey { Kind, Survey }
+import ./svg
+import ./view { View }
+
+// Only water is filled. Any other area is drawn as its outline.
+data Layer { kind: Kind, name: Text?, is_filled: Bool, lines: List<Polyline> }
+
+pub type Terrain { layers: List<Layer>, route: Polyline }
+
+// The part of a feature that one sheet shows, on paper.
+pub data Visible { kind: Kind, name: Text?, is_filled: Bool, pieces: List<List<Point>> }
+
+// All that one sheet shows of the terrain.
+pub data Scene { features: List<Visible>, route: List<List<Point>> }
+
+pub fn Terrain.new(survey: Survey) -> Terrain {
+  layers = survey.features.map(feature => {
+    (is_filled, lines) = match feature.shape {
+      :line(line) => (false, List.filled(1, Polyline(line)))
+      :area(rings) => (feature.kind is :water, rings.map(ring => Polyline(ring)))
+    }
+
+    Layer { kind: feature.kind, name: feature.name, is_filled, lines }
+  })
+
+  Terrain { layers, route: Polyline(survey.route.points) }
+}
+
+pub fn Terrain.seen_from(self, view: View) -> Scene {
+  var features = List<Visible>()
+  for layer in @layers {
+    var pieces = List<List<Point>>()
+    for line in layer.lines {
+      if not layer.is_filled {
+        pieces.append(line.visible_pieces(view))
+        continue
+      }
+
+      outline = line.visible_area(view)
+      if not outline.is_empty() { pieces.push(outline) }
+    }
+
+    if pieces.is_empty() { continue }
+    features.push(Visible {
+      kind: layer.kind,
+      name: layer.name,
+      is_filled: layer.is_filled,
+      pieces,
+    })
+  }
+
+  Scene { features, route: @route.visible_pieces(view) }
+}
+
+pub fn draw_lines(kind: Kind, pieces: [List<Point>]) -> Html {
+  line = svg.lines(kind.name, pieces)
+  match kind {
+    :boundary => "{svg.lines("boundary-band", pieces)}{line}"
+    :water | :track => line
+  }
+}
+
+pub fn Scene.draw_features(self) -> List<Html> {
+  @features.map(feature => {
+    if feature.is_filled {
+      svg.area("lake", feature.pieces)
+    } else {
+      draw_lines(feature.kind, feature.pieces)
+    }
+  })
+}
