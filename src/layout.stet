@@ -25,8 +25,9 @@ pub fn Paper.frame(self) -> Bounds {
   Bounds { low: point(0, 0), high: point(F64(@map_width()), F64(@map_height())) }
 }
 
-// The N of 1:N. At any larger scale, a millimeter of the route would show on paper.
-pub type Scale = Int where it >= 100, "must be 100 or more"
+// The N of 1:N. At any larger scale, a millimeter of the route would show on paper, and at the
+// smallest, the whole Earth fits on a sheet.
+pub type Scale = Int where 100 <= it <= 1_000_000_000
 
 pub type Meters = Int where it >= 0, "can't be negative"
 

@@ -1,6 +1,7 @@
 // Draws one page of the map.
 import markup
 import ./atlas { Atlas }
+import ./footer
 import ./route { kilometers }
 import ./svg
 
@@ -19,6 +20,19 @@ pub fn draw(atlas: Atlas, at: Int) -> Text {
   atlas.sheet(
     "Page {at + 1} of {atlas.book.pages.size}",
     "km {kilometers(page.start)} to {kilometers(page.end)}",
-    [svg.framed(atlas.layout.paper, layers)],
+    [
+      svg.framed(atlas.layout.paper, layers),
+      footer.draw(atlas.layout.paper, atlas.layout.scale, page.view.turn, legend()),
+    ],
   )
+}
+
+fn legend() -> List<footer.Symbol> {
+  line = footer.sample_line()
+  [
+    footer.Symbol {
+      name: "This page’s route",
+      sample: "{svg.lines("highlight", line)}{svg.lines("stretch", line)}",
+    },
+  ]
 }

@@ -13,4 +13,6 @@
   .route { stroke: #4f9acb; stroke-width: 0.8 }
   .highlight { stroke: #ffe9a0; stroke-width: 3.4; stroke-linecap: butt }
   .stretch { stroke: #14568c; stroke-width: 1; stroke-linecap: butt }
+  .solid { fill: #1d1d1b; stroke: #1d1d1b; stroke-width: 0.2 }
+  .hollow { fill: white; stroke: #1d1d1b; stroke-width: 0.2 }
 </style>
