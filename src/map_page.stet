@@ -2,6 +2,8 @@
 import markup
 import ./atlas { Atlas }
 import ./footer
+import ./labels { Board }
+import ./names
 import ./route { kilometers }
 import ./svg
 
@@ -16,6 +18,10 @@ pub fn draw(atlas: Atlas, at: Int) -> Text {
   layers.append(scene.draw_features())
   layers.push(svg.lines("route", scene.route))
   layers.push(svg.lines("stretch", [stretch]))
+
+  var board = Board(atlas.layout.paper)
+  names.mark_scene(edit board, scene)
+  layers.append(names.draw(edit board, scene))
 
   atlas.sheet(
     "Page {at + 1} of {atlas.book.pages.size}",

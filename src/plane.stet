@@ -12,6 +12,16 @@ pub fn Point.distance_to(self, other: Point) -> F64 { (other.x - @x).hypot(other
 // Returns the point that's `fraction` of the way to `other`.
 pub fn Point.toward(self, other: Point, fraction: F64) -> Point { self + (other - self) * fraction }
 
+// Returns a step of length 1.
+pub fn Point.direction_to(self, other: Point) -> Point {
+  require self != other
+
+  (other - self) / @distance_to(other)
+}
+
+// Returns this step, turned by a right angle.
+pub fn Point.across(self) -> Point { point(-@y, @x) }
+
 pub data Bounds { low: Point, high: Point }
 
 pub fn Bounds.around(points: [Point]) -> Bounds {

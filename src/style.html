@@ -15,4 +15,8 @@
   .stretch { stroke: #14568c; stroke-width: 1; stroke-linecap: butt }
   .solid { fill: #1d1d1b; stroke: #1d1d1b; stroke-width: 0.2 }
   .hollow { fill: white; stroke: #1d1d1b; stroke-width: 0.2 }
+  .halo { stroke: #fcfaf2; stroke-width: 0.7; stroke-linejoin: round; paint-order: stroke }
+  .water-name { fill: #23699c; font-style: italic }
+  .boundary-name { fill: #33662a }
+  .track-name { fill: #7a481c }
 </style>

@@ -1,0 +1,110 @@
+// Finds room on a map for each label, so that none overlaps another and few hide a line.
+import markup
+import ./layout { Paper }
+import ./plane { Bounds, Point, point }
+import ./svg { number }
+
+// Where a label's middle goes, and how far it's tilted clockwise.
+pub data Pose { center: Point, degrees: F64 = 0.0 }
+
+// Returns a pose that runs parallel to `direction`, and isn't upside down.
+pub fn Pose.along(center: Point, direction: Point) -> Pose {
+  degrees = direction.y.atan2(direction.x).to_degrees()
+  Pose { center, degrees: (degrees + 90.0).floor_mod(180.0) - 90.0 }
+}
+
+pub fn Pose.place(self, content: Html) -> Html {
+  shift = "translate({number(@center.x)} {number(@center.y)})"
+  "<g transform=\"{shift} rotate({number(@degrees)})\">{content}</g>\n"
+}
+
+// Returns the width and height of a line of text.
+pub fn size_of(words: Str, font_size: F64) -> Point {
+  point(svg.text_width(words, font_size), font_size * 0.9)
+}
+
+// Draws text around (0, 0), to be put in place by a Pose.
+pub fn centered(class: Str, words: Str, font_size: F64) -> Html {
+  svg.text(class, words, point(0, font_size * 0.35), font_size, :middle)
+}
+
+// What's in a square millimeter of the map, and how much it would cost to write over that.
+pub table Ink | cost: Int {
+  blank       | 0
+  feature     | 2
+  route       | 8
+  taken       | 0  // Nothing may be written here.
+}
+
+pub type Board { width: Int, height: Int, cells: List<Ink> }
+
+pub fn Board.new(paper: Paper) -> Board {
+  (width, height) = (paper.map_width(), paper.map_height())
+  Board { width, height, cells: List.filled(width * height, Ink.blank) }
+}
+
+pub fn Board.mark_lines(edit self, pieces: [List<Point>], ink: Ink) {
+  for piece in pieces {
+    for at in 1..piece.size {
+      steps = cell_of(piece[at - 1].distance_to(piece[at])) + 1
+      for step in 0..=steps {
+        @mark(piece[at - 1].toward(piece[at], F64(step) / F64(steps)), ink)
+      }
+    }
+  }
+}
+
+pub fn Board.mark(edit self, place: Point, ink: Ink) {
+  (column, row) = (cell_of(place.x), cell_of(place.y))
+  if not (0 <= column < @width and 0 <= row < @height) { return }
+  edit cell = @cells[row * @width + column]
+  if Int(ink) > Int(cell) { cell = ink }
+}
+
+// Takes room for a label at the pose that hides least, preferring earlier ones. Returns none if
+// each pose would leave the frame or overlap something that's taken.
+pub fn Board.reserve(edit self, size: Point, poses: [Pose]) -> Pose? {
+  var best: (Int, Pose)? = none
+  for rank, pose in poses {
+    if best is some((lowest, _)) and lowest <= rank { break }
+    cells = @cells_under(size, pose) else continue
+    if cells.any(cell => @cells[cell] is :taken) { continue }
+    cost = rank + cells.sum(cell => @cells[cell].cost)
+    if best is some((lowest, _)) and lowest <= cost { continue }
+    best = (cost, pose)
+  }
+
+  (_, chosen) = try best
+  for cell in try @cells_under(size, chosen) { @cells[cell] = :taken }
+  chosen
+}
+
+// Returns every cell that a label could touch, or none if it isn't all inside the frame.
+fn Board.cells_under(self, size: Point, pose: Pose) -> List<Int>? {
+  (sine, cosine) = (pose.degrees.to_radians().sin(), pose.degrees.to_radians().cos())
+  reach = point(
+    size.x * cosine.abs() + size.y * sine.abs(),
+    size.x * sine.abs() + size.y * cosine.abs(),
+  ) / 2.0
+  (low, high) = (pose.center - reach, pose.center + reach)
+  frame = Bounds { low: point(0, 0), high: point(F64(@width), F64(@height)) }
+  if frame.depth_of(low) <= 0.0 or frame.depth_of(high) <= 0.0 { return none }
+
+  // No part of a cell is as far as 0.71 mm from its middle.
+  var cells = List<Int>()
+  for row in cell_of(low.y)..=cell_of(high.y) {
+    for column in cell_of(low.x)..=cell_of(high.x) {
+      offset = point(F64(column) + 0.5, F64(row) + 0.5) - pose.center
+      (along, across) = (offset.x * cosine + offset.y * sine, offset.y * cosine - offset.x * sine)
+      if along.abs() < size.x / 2.0 + 0.71 and across.abs() < size.y / 2.0 + 0.71 {
+        cells.push(row * @width + column)
+      }
+    }
+  }
+
+  cells
+}
+
+fn cell_of(millimeters: F64) -> Int {
+  millimeters.floor().to_int() else panic("a place on paper is finite")
+}

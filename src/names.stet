@@ -1,0 +1,83 @@
+// Writes the names of tracks, boundaries and water on a map.
+import markup
+import ./labels { Board, Pose }
+import ./plane { Bounds, Point, point }
+import ./route { Route }
+import ./terrain { Scene, Visible }
+
+const font_size = 2.7
+
+// Tells the board where the scene's lines are, so that labels can keep off them.
+pub fn mark_scene(edit board: Board, scene: Scene) {
+  for feature in scene.features { board.mark_lines(feature.pieces, :feature) }
+  board.mark_lines(scene.route, :route)
+}
+
+// Writes each name once, even if it's on many pieces, and leaves out one that there's no room for.
+pub fn draw(edit board: Board, scene: Scene) -> List<Html> {
+  var drawn = List<Html>(), written = Set<Text>()
+  for feature in scene.features {
+    name = feature.name else continue
+    if written.has(name) { continue }
+    size = labels.size_of(name, font_size)
+    pose = board.reserve(size, poses_for(feature, size)) else continue
+    drawn.push(pose.place(labels.centered("halo {feature.kind.name}-name", name, font_size)))
+    _ = written.add(name)
+  }
+
+  drawn
+}
+
+fn poses_for(feature: Visible, size: Point) -> List<Pose> {
+  var poses = List<Pose>()
+  if feature.is_filled {
+    extent = Bounds.around(feature.pieces[0])
+    for y in [extent.center().y, extent.high.y + size.y, extent.low.y - size.y] {
+      poses.push(Pose { center: point(extent.center().x, y) })
+    }
+  } else {
+    for piece in feature.pieces { poses.append(poses_beside(piece, size)) }
+  }
+
+  poses
+}
+
+// Returns poses on both sides of a line, starting from its middle. A Route measures the line, in
+// thousandths of its own unit.
+fn poses_beside(piece: [Point], size: Point) -> List<Pose> {
+  line = Route.through(piece) else return []
+  half = (size.x * 500.0).to_int_clamped(1, line.length())
+  var poses = List<Pose>()
+  for tenth in [5, 4, 6, 3, 7, 2, 8, 1, 9] {
+    middle = line.length() * tenth / 10
+    (from, to) =
+      (line.point_at(max(middle - half, 0)), line.point_at(min(middle + half, line.length())))
+    if from.distance_to(to) < size.x / 2.0 { continue }
+    aside = from.direction_to(to).across() * (size.y / 2.0 + 1.5)
+    for center in [line.point_at(middle) - aside, line.point_at(middle) + aside] {
+      poses.push(Pose.along(center, to - from))
+    }
+  }
+
+  poses
+}
+
+fn track(name: Text, line: List<Point>) -> Visible {
+  Visible { kind: :track, name, is_filled: false, pieces: [line] }
+}
+
+test "a name runs beside its line once, unless the line is too short for it" {
+  scene = Scene {
+    features: [
+      track("Old Road", [point(20, 20), point(80, 80)]),
+      track("Old Road", [point(80, 80), point(160, 80)]),
+      track("A Very Short Spur", [point(100, 20), point(103, 20)]),
+    ],
+    route: [],
+  }
+
+  var board = Board(:a5)
+  mark_scene(edit board, scene)
+  [only] = draw(edit board, scene) else panic("expected one name")
+  expect only.text().contains("rotate(45)") and only.text().contains(">Old Road<")
+}
