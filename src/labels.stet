@@ -28,6 +28,24 @@ pub fn centered(class: Str, words: Str, font_size: F64) -> Html {
   svg.text(class, words, point(0, font_size * 0.35), font_size, :middle)
 }
 
+// Returns the eight level poses that keep a label `gap` away from a place.
+pub fn around(place: Point, size: Point, gap: F64) -> List<Pose> {
+  sides = [
+    (1.0, 0.0),
+    (-1.0, 0.0),
+    (0.0, -1.0),
+    (0.0, 1.0),
+    (1.0, -1.0),
+    (1.0, 1.0),
+    (-1.0, -1.0),
+    (-1.0, 1.0),
+  ]
+  sides.map(((x, y)) => {
+    corner = place + point(x, y) * (gap / x.hypot(y))
+    Pose { center: corner + point(x * size.x, y * size.y) / 2.0 }
+  })
+}
+
 // What's in a square millimeter of the map, and how much it would cost to write over that.
 pub table Ink | cost: Int {
   blank       | 0

@@ -3,6 +3,7 @@ import markup
 import ./atlas { Atlas }
 import ./footer
 import ./labels { Board }
+import ./match_lines
 import ./names
 import ./route { kilometers }
 import ./svg
@@ -21,6 +22,7 @@ pub fn draw(atlas: Atlas, at: Int) -> Text {
 
   var board = Board(atlas.layout.paper)
   names.mark_scene(edit board, scene)
+  layers.append(match_lines.draw(edit board, atlas.survey.route, atlas.book, at + 1))
   layers.append(names.draw(edit board, scene))
 
   atlas.sheet(
@@ -40,5 +42,6 @@ fn legend() -> List<footer.Symbol> {
       name: "This page’s route",
       sample: "{svg.lines("highlight", line)}{svg.lines("stretch", line)}",
     },
+    footer.Symbol { name: "Match line", sample: svg.lines("match", line) },
   ]
 }

@@ -19,4 +19,8 @@
   .water-name { fill: #23699c; font-style: italic }
   .boundary-name { fill: #33662a }
   .track-name { fill: #7a481c }
+  .match { stroke: #b3204d; stroke-width: 0.5 }
+  .crossing { fill: white; stroke: #b3204d; stroke-width: 0.5 }
+  .tag { fill: #b3204d }
+  .tag-name { fill: white }
 </style>

@@ -63,6 +63,10 @@ fn path(class: Str, pieces: [List<Point>], ending: Str) -> Html {
   if steps.is_empty() { "" } else { "<path class=\"{class}\" d=\"{steps}\"/>\n" }
 }
 
+pub fn circle(class: Str, center: Point, radius: F64) -> Html {
+  "<circle class=\"{class}\" cx=\"{number(center.x)}\" cy=\"{number(center.y)}\" r=\"{radius}\"/>\n"
+}
+
 // `place` is on the baseline.
 pub fn text(class: Str, words: Str, place: Point, size: F64, anchor: Anchor = :start) -> Html {
   """

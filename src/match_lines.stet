@@ -1,0 +1,135 @@
+// The lines across the route where one page hands over to the next.
+import markup
+import ./book { Book }
+import ./clip { Polyline }
+import ./labels { Board, Pose }
+import ./plane { Point, point }
+import ./route { Distance, Route }
+import ./svg { number }
+import ./view { View }
+
+// `neighbor` is the number that's printed on the other page.
+pub data MatchLine { distance: Distance, neighbor: Int }
+
+// These are in millimeters on paper.
+const half_length = 26.0
+const font_size = 2.7
+
+pub fn on_page(book: Book, page_number: Int) -> List<MatchLine> {
+  require 1 <= page_number <= book.pages.size
+
+  spec page = book.pages[page_number - 1]
+
+  // Only the route's own two ends have no match line.
+  claim (page_number > 1) == result.any(line => line.distance == page.start)
+  claim (page_number < book.pages.size) == result.any(line => line.distance == page.end)
+
+  // The page that a line names picks up the route exactly where this one leaves it.
+  claim every line in result {
+    1 <= line.neighbor <= book.pages.size
+      and line.neighbor != page_number
+      and ((line.distance == page.end and book.pages[line.neighbor - 1].start == page.end)
+        or (line.distance == page.start and book.pages[line.neighbor - 1].end == page.start))
+  }
+
+  here = book.pages[page_number - 1]
+  var lines = List<MatchLine>()
+  if page_number > 1 {
+    lines.push(MatchLine { distance: here.start, neighbor: page_number - 1 })
+  }
+
+  if page_number < book.pages.size {
+    lines.push(MatchLine { distance: here.end, neighbor: page_number + 1 })
+  }
+
+  lines
+}
+
+// If one page names another, that page names it back, at the same place on the route.
+pub proof fn is_named_back(book: Book, first: Int, second: Int, distance: Distance) {
+  require 1 <= first <= book.pages.size, 1 <= second <= book.pages.size
+
+  claim on_page(book, first).has(MatchLine { distance, neighbor: second })
+    == on_page(book, second).has(MatchLine { distance, neighbor: first })
+}
+
+// Returns the ends of the line on the ground. They don't depend on which page draws it, so a ranger
+// can lay one page over the other.
+fn ground_ends(route: Route, distance: Distance, millimeters_per_meter: F64) -> (Point, Point) {
+  // The route's heading is taken over 2 mm of paper each way, so that a small kink doesn't skew it.
+  span = (2000.0 / millimeters_per_meter).to_int_clamped(1, route.length())
+  var from = route.point_at(max(distance - span, 0))
+  var to = route.point_at(min(distance + span, route.length()))
+  if from == to {  // The route turns straight back here.
+    next = route.index_after(distance)
+    (from, to) = (route.points[next - 1], route.points[next])
+  }
+
+  aside = from.direction_to(to).across() * (half_length / millimeters_per_meter)
+  (route.point_at(distance) - aside, route.point_at(distance) + aside)
+}
+
+// Draws a page's match lines. It has to come before any other label, so that their tags have room.
+pub fn draw(edit board: Board, route: Route, book: Book, page_number: Int) -> List<Html> {
+  view = book.pages[page_number - 1].view
+  var drawn = List<Html>()
+  for line in on_page(book, page_number) {
+    (from, to) = ground_ends(route, line.distance, view.millimeters_per_meter)
+    pieces = Polyline([from, to]).visible_pieces(view)
+    crossing = view.to_paper(route.point_at(line.distance))
+    board.mark_lines(pieces, :route)
+
+    is_onward = line.neighbor > page_number
+    words = if is_onward { "On to page {line.neighbor}" } else { "Back to page {line.neighbor}" }
+    size = labels.size_of(words, font_size) + point(1.6, 1.8)
+    poses = tag_poses(view, crossing, crossing.direction_to(view.to_paper(to)), is_onward, size)
+    pose = board.reserve(size, poses) else panic("an empty map has room for two tags")
+    parts = [
+      svg.lines("match", pieces),
+      svg.circle("crossing", crossing, 0.9),
+      pose.place(tag(words, size)),
+    ]
+    drawn.push("<g class=\"match-line\">\n{parts}</g>\n")
+  }
+
+  drawn
+}
+
+// A tag lies along its line if it can, on the neighbor's side. Near the frame it may have to stand
+// level instead, somewhere around the crossing.
+fn tag_poses(
+  view: View,
+  crossing: Point,
+  along: Point,
+  is_onward: Bool,
+  size: Point,
+) -> List<Pose> {
+  outward = along.across() * if is_onward { 1.0 } else { -1.0 }
+  var poses = List<Pose>()
+  for side in [1.0, -1.0] {
+    for gap in [4.0, -4.0, 8.0, -8.0, 2.0, -2.0] {
+      center =
+        crossing + along * (gap + size.x / 2.0 * gap.sign()) + outward * (side * size.y / 2.0)
+      poses.push(Pose.along(center, along))
+    }
+  }
+
+  inset = size / 2.0 + 0.5
+  for gap in [3.0, 8.0, 16.0, 32.0] {
+    for pose in labels.around(crossing, size, gap) {
+      x = pose.center.x.clamp(inset.x, view.frame.high.x - inset.x)
+      y = pose.center.y.clamp(inset.y, view.frame.high.y - inset.y)
+      poses.push(Pose { center: point(x, y) })
+    }
+  }
+
+  poses
+}
+
+fn tag(words: Str, size: Point) -> Html {
+  (left, top) = (number(-size.x / 2.0), number(-size.y / 2.0))
+  """
+    <rect class="tag" x="{left}" y="{top}" width="{number(size.x)}" height="{number(size.y)}" rx="0.8"/>
+    {labels.centered("tag-name bold", words, font_size)}
+    """
+}

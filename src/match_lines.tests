@@ -1,0 +1,27 @@
+import ./book
+import ./layout { Layout }
+import ./samples { Leg, a4_layout, line_along, route_through }
+
+test "each page names its neighbors, and the ends of the book name nobody" {
+  planned = book.plan(route_through([point(0, 0), point(7000, 0)]), a4_layout())
+  (first, second) = (planned.pages[0].end, planned.pages[1].end)
+  expect on_page(planned, 1) == [MatchLine { distance: first, neighbor: 2 }]
+  expect on_page(planned, 2)
+    == [MatchLine { distance: first, neighbor: 1 }, MatchLine { distance: second, neighbor: 3 }]
+  expect on_page(planned, 3) == [MatchLine { distance: second, neighbor: 2 }]
+}
+
+test "a match line is square to the route, even where that turns straight back" {
+  route = route_through([point(0, 0), point(1000, 0), point(0, 0)])
+  expect ground_ends(route, 500_000, 0.1) == (point(500, -260), point(500, 260))
+  expect ground_ends(route, 1_000_000, 0.1) == (point(1000, 260), point(1000, -260))
+}
+
+test "every tag finds room, even with no margin on the smallest paper" (legs: List<Leg>) {
+  route = route_through(line_along(legs))
+  planned = book.plan(route, Layout.of(:a5, 10_000, 0) else panic("no room"))
+  for page_number in 1..=planned.pages.size {
+    var board = Board(:a5)
+    expect draw(edit board, route, planned, page_number).size == on_page(planned, page_number).size
+  }
+}
