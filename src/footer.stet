@@ -26,7 +26,7 @@ pub fn draw(paper: Paper, scale: Int, turn: Turn, symbols: [Symbol]) -> Html {
 }
 
 // Returns the largest of 1, 2, 5, 10, 20 and so on that's at most `limit`.
-pub fn round_length(limit: F64) -> Int {
+fn round_length(limit: F64) -> Int {
   require limit >= 1.0
 
   var power = 1
@@ -40,8 +40,10 @@ pub fn round_length(limit: F64) -> Int {
   }
 }
 
+pub fn bar_meters(scale: Int) -> Int { round_length(max_bar_width * F64(scale) / 1000.0) }
+
 fn scale_bar(scale: Int) -> Html {
-  meters = round_length(max_bar_width * F64(scale) / 1000.0)
+  meters = bar_meters(scale)
   width = F64(meters) * 1000.0 / F64(scale)
   length = if meters >= 1000 { "{(meters / 1000).with_commas()} km" } else { "{meters} m" }
   var parts: List<Html> = [

@@ -72,7 +72,14 @@ pub fn Board.mark_lines(edit self, pieces: [List<Point>], ink: Ink) {
   }
 }
 
-pub fn Board.mark(edit self, place: Point, ink: Ink) {
+// Marks a dot of about 2 mm across.
+pub fn Board.mark_symbol(edit self, place: Point, ink: Ink) {
+  for x in [-0.5, 0.5] {
+    for y in [-0.5, 0.5] { @mark(place + point(x, y), ink) }
+  }
+}
+
+fn Board.mark(edit self, place: Point, ink: Ink) {
   (column, row) = (cell_of(place.x), cell_of(place.y))
   if not (0 <= column < @width and 0 <= row < @height) { return }
   edit cell = @cells[row * @width + column]

@@ -1,6 +1,7 @@
 // Draws one page of the map.
 import markup
 import ./atlas { Atlas }
+import ./distance_marks
 import ./footer
 import ./labels { Board }
 import ./match_lines
@@ -23,6 +24,9 @@ pub fn draw(atlas: Atlas, at: Int) -> Text {
   var board = Board(atlas.layout.paper)
   names.mark_scene(edit board, scene)
   layers.append(match_lines.draw(edit board, atlas.survey.route, atlas.book, at + 1))
+  marks =
+    distance_marks.between(atlas.survey.route, page.start, page.end, page.view, atlas.layout.scale)
+  layers.append(distance_marks.draw(edit board, marks))
   layers.append(names.draw(edit board, scene))
 
   atlas.sheet(

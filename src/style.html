@@ -23,4 +23,6 @@
   .crossing { fill: white; stroke: #b3204d; stroke-width: 0.5 }
   .tag { fill: #b3204d }
   .tag-name { fill: white }
+  .mark { fill: white; stroke: #14568c; stroke-width: 0.45 }
+  .mark-name { fill: #14568c }
 </style>

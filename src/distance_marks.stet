@@ -1,0 +1,46 @@
+// Marks round distances along the route, counted from its start.
+import markup
+import ./footer
+import ./labels { Board }
+import ./plane { Point }
+import ./route { Distance, Route, kilometers }
+import ./svg
+import ./view { View }
+
+pub data Mark { place: Point, words: Text }
+
+const font_size = 2.6
+
+// Returns the marks from `start` to `end`, on paper. They're one scale bar apart, and the end of
+// the route has one too.
+pub fn between(route: Route, start: Distance, end: Distance, view: View, scale: Int) -> List<Mark> {
+  spacing = footer.bar_meters(scale) * 1000
+  var marks = List<Mark>()
+  for count in start.ceil_div(spacing)..=min(end, route.length() - 1) / spacing {
+    distance = count * spacing
+    words = if distance == 0 { "Start" } else { "km {F64(distance) / 1e6}" }
+    marks.push(Mark { place: view.to_paper(route.point_at(distance)), words })
+  }
+
+  if end == route.length() {
+    marks.push(Mark {
+      place: view.to_paper(route.point_at(end)),
+      words: "End, km {kilometers(end)}",
+    })
+  }
+
+  marks
+}
+
+pub fn draw(edit board: Board, marks: [Mark]) -> List<Html> {
+  var drawn = marks.map(mark => svg.circle("mark", mark.place, 0.8))
+  for mark in marks { board.mark_symbol(mark.place, :taken) }
+  for mark in marks {
+    size = labels.size_of(mark.words, font_size)
+    poses = [2.4, 4.0].flat_map(gap => labels.around(mark.place, size, gap))
+    pose = board.reserve(size, poses) else continue
+    drawn.push(pose.place(labels.centered("halo mark-name bold", mark.words, font_size)))
+  }
+
+  drawn
+}
