@@ -3,6 +3,7 @@ import markup
 import ./atlas { Atlas }
 import ./distance_marks
 import ./footer
+import ./grid
 import ./labels { Board }
 import ./match_lines
 import ./names
@@ -18,6 +19,7 @@ pub fn draw(atlas: Atlas, at: Int) -> Text {
 
   var layers: List<Html> = [svg.lines("highlight", [stretch])]
   layers.append(scene.draw_features())
+  layers.push(grid.draw_lines(atlas.layout.paper))
   layers.push(svg.lines("route", scene.route))
   layers.push(svg.lines("stretch", [stretch]))
 
@@ -34,6 +36,7 @@ pub fn draw(atlas: Atlas, at: Int) -> Text {
     "km {kilometers(page.start)} to {kilometers(page.end)}",
     [
       svg.framed(atlas.layout.paper, layers),
+      grid.draw_names(atlas.layout.paper),
       footer.draw(atlas.layout.paper, atlas.layout.scale, page.view.turn, legend()),
     ],
   )

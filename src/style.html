@@ -5,6 +5,7 @@
   .quiet { fill: #5c5a54 }
   .land { fill: #fcfaf2 }
   .frame { fill: none; stroke: #1d1d1b; stroke-width: 0.4 }
+  .grid { stroke: #8f8c82; stroke-opacity: 0.55; stroke-width: 0.15 }
   .lake { fill: #c9e3f3; fill-rule: evenodd; stroke: #4f9acb; stroke-width: 0.2 }
   .water { stroke: #4f9acb; stroke-width: 0.35 }
   .boundary-band { stroke: #d5e8c6; stroke-width: 2; stroke-linecap: butt }
