@@ -1,16 +1,25 @@
 // All that the sheets are drawn from, and the heading that they share.
 import markup
 import ./book { Book }
+import ./index { Entry }
 import ./layout { Layout }
 import ./plane { point }
 import ./survey { Survey }
 import ./svg
 import ./terrain { Terrain }
 
-pub data Atlas { survey: Survey, layout: Layout, book: Book, terrain: Terrain }
+pub data Atlas {
+  survey: Survey,
+  layout: Layout,
+  book: Book,
+  terrain: Terrain,
+  entries: List<Entry>,
+}
 
 pub fn Atlas.new(take survey: Survey, layout: Layout) -> Atlas {
-  Atlas { book: book.plan(survey.route, layout), terrain: Terrain(survey), survey, layout }
+  planned = book.plan(survey.route, layout)
+  entries = index.build(planned, survey.sites)
+  Atlas { book: planned, terrain: Terrain(survey), entries, survey, layout }
 }
 
 // Returns a whole SVG file. `name` says which sheet it is, as in "Page 2 of 6".

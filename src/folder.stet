@@ -3,17 +3,17 @@ import io
 import ./atlas { Atlas }
 import ./map_page
 
-pub fn page_file(at: Int) -> Text { "page-{(at + 1).zero_pad(3)}.svg" }
+fn page_file(number: Int) -> Text { "page-{number.zero_pad(3)}.svg" }
 
 // Returns whether a book could have a file with exactly this name.
 fn is_book_file(name: Str) -> Bool {
   number = name.trim_suffix(".svg").cut('-').1?.to_int() else return false
-  number >= 1 and name == page_file(number - 1)
+  number >= 1 and name == page_file(number)
 }
 
 // Removes any earlier book first. If a run is cut short, the folder then has part of one book, and
-// never a page whose match line leads into another.
-pub fn save(folder: Path, atlas: Atlas) {
+// never a page whose match line leads into another. Returns how many sites had no room for a name.
+pub fn save(folder: Path, atlas: Atlas) -> Int {
   claim before io.remove(_, _) { not io.save called }
 
   io.make_folders(folder)
@@ -22,9 +22,14 @@ pub fn save(folder: Path, atlas: Atlas) {
     if is_book_file(name) { io.remove("{folder}/{name}") }
   }
 
-  for at in 0..atlas.book.pages.size {
-    io.save("{folder}/{page_file(at)}", map_page.draw(atlas, at))
+  var unnamed_sites = 0
+  for number in 1..=atlas.book.pages.size {
+    drawing = map_page.draw(atlas, number)
+    io.save("{folder}/{page_file(number)}", drawing.file)
+    unnamed_sites += drawing.unnamed_sites
   }
+
+  unnamed_sites
 }
 
 test "only a book's own names count as its files" {

@@ -51,6 +51,7 @@ pub table Ink | cost: Int {
   blank       | 0
   feature     | 2
   route       | 8
+  symbol      | 50
   taken       | 0  // Nothing may be written here.
 }
 

@@ -66,11 +66,14 @@ fn run(options: Options) {
   }
 
   whole = Atlas(surveyed, chosen)
-  folder.save(options.out.path(), whole) catch e {
+  unnamed = folder.save(options.out.path(), whole) catch e {
     fail Failure.not_saved("the book wasn't saved in full: {e}")
   }
 
   print_pages(whole.book)
+  if unnamed > 0 {
+    warn("there was no room to name {unnamed.with_noun("site", "sites")} on the map")
+  }
 }
 
 fn warn(message: Str) { io.print_error("mapbook: warning: {message}") }

@@ -2,10 +2,13 @@
 import server/scenarios { CommandResult, check_concurrent, read_file, run_command, write_file }
 import ./samples { feature_json, survey_json }
 
+fn river() -> Text {
+  feature_json("route", "Luka", "LineString", "[[0, 0], [9000, 12000]]")
+}
+
 // Runs a test's commands on a machine where the file `in` has a straight route of 15 km.
 fn with_tool(scene: fn()) {
-  river = feature_json("route", "Luka", "LineString", "[[0, 0], [9000, 12000]]")
-  scenarios.run(main, autostart: false, files: [("in", survey_json([river]))], scene)
+  scenarios.run(main, autostart: false, files: [("in", survey_json([river()]))], scene)
 }
 
 test "prints each page's stretch" with scenarios {
@@ -89,5 +92,16 @@ test "whatever fails, pages of two books are never mixed" with scenarios {
 
     pages = [1, 2, 3].filter_map(number => read_file("book/page-00{number}.svg"))
     expect pages.all(page => page.contains(" of 3<")) or pages.all(page => page.contains(" of 2<"))
+  })
+}
+
+test "a name that can't fit on the map gets a warning" with scenarios {
+  with_tool(() => {
+    write_file("in", survey_json([
+      river(),
+      feature_json("site", "Long ".repeat(99), "Point", "[9, 9]"),
+    ]))
+    expect run_command("in -o book").stderr
+      == "mapbook: warning: there was no room to name 1 site on the map\n"
   })
 }

@@ -7,39 +7,62 @@ import ./grid
 import ./labels { Board }
 import ./match_lines
 import ./names
+import ./plane { point }
 import ./route { kilometers }
+import ./sites
 import ./svg
+import ./terrain { Scene }
 
-// `at` is the page's index, which is one less than its number.
-pub fn draw(atlas: Atlas, at: Int) -> Text {
-  page = atlas.book.pages[at]
+// `unnamed_sites` counts the sites that are indexed on this page, but had no room for a name.
+pub data Drawing { file: Text, unnamed_sites: Int }
+
+pub fn draw(atlas: Atlas, page_number: Int) -> Drawing {
+  page = atlas.book.pages[page_number - 1]
+  paper = atlas.layout.paper
   scene = atlas.terrain.seen_from(page.view)
   stretch =
     atlas.survey.route.stretch(page.start, page.end).map(ground => page.view.to_paper(ground))
 
   var layers: List<Html> = [svg.lines("highlight", [stretch])]
   layers.append(scene.draw_features())
-  layers.push(grid.draw_lines(atlas.layout.paper))
+  layers.push(grid.draw_lines(paper))
   layers.push(svg.lines("route", scene.route))
   layers.push(svg.lines("stretch", [stretch]))
+  (labeled, unnamed_sites) = draw_labeled(atlas, page_number, scene)
+  layers.append(labeled)
 
-  var board = Board(atlas.layout.paper)
-  names.mark_scene(edit board, scene)
-  layers.append(match_lines.draw(edit board, atlas.survey.route, atlas.book, at + 1))
-  marks =
-    distance_marks.between(atlas.survey.route, page.start, page.end, page.view, atlas.layout.scale)
-  layers.append(distance_marks.draw(edit board, marks))
-  layers.append(names.draw(edit board, scene))
-
-  atlas.sheet(
-    "Page {at + 1} of {atlas.book.pages.size}",
+  file = atlas.sheet(
+    "Page {page_number} of {atlas.book.pages.size}",
     "km {kilometers(page.start)} to {kilometers(page.end)}",
     [
-      svg.framed(atlas.layout.paper, layers),
-      grid.draw_names(atlas.layout.paper),
-      footer.draw(atlas.layout.paper, atlas.layout.scale, page.view.turn, legend()),
+      svg.framed(paper, layers),
+      grid.draw_names(paper),
+      footer.draw(paper, atlas.layout.scale, page.view.turn, legend()),
     ],
   )
+
+  Drawing { file, unnamed_sites }
+}
+
+// Draws all that competes for room, with the most important first.
+fn draw_labeled(atlas: Atlas, page_number: Int, scene: Scene) -> (List<Html>, Int) {
+  page = atlas.book.pages[page_number - 1]
+  course = atlas.survey.route
+  dots = sites.on_page(atlas.entries, page.view, page_number)
+  marks = distance_marks.between(course, page.start, page.end, page.view, atlas.layout.scale)
+
+  // A match line's tag has to go somewhere, so only it may lie under a site's dot.
+  var board = Board(atlas.layout.paper)
+  names.mark_scene(edit board, scene)
+  sites.mark(edit board, dots, :symbol)
+  var drawn = match_lines.draw(edit board, course, atlas.book, page_number)
+  sites.mark(edit board, dots, :taken)
+
+  drawn.append(distance_marks.draw(edit board, marks))
+  (drawn_sites, unnamed) = sites.draw(edit board, dots)
+  drawn.append(drawn_sites)
+  drawn.append(names.draw(edit board, scene))
+  (drawn, unnamed)
 }
 
 fn legend() -> List<footer.Symbol> {
@@ -50,5 +73,6 @@ fn legend() -> List<footer.Symbol> {
       sample: "{svg.lines("highlight", line)}{svg.lines("stretch", line)}",
     },
     footer.Symbol { name: "Match line", sample: svg.lines("match", line) },
+    footer.Symbol { name: "Site", sample: sites.symbol("Site", point(0, 0)) },
   ]
 }

@@ -26,4 +26,6 @@
   .tag-name { fill: white }
   .mark { fill: white; stroke: #14568c; stroke-width: 0.45 }
   .mark-name { fill: #14568c }
+  .site { fill: #1d1d1b; stroke: white; stroke-width: 0.3 }
+  .leader { stroke: #1d1d1b; stroke-width: 0.15 }
 </style>
