@@ -19,10 +19,10 @@ pub fn draw(paper: Paper, scale: Int, turn: Turn, symbols: [Symbol]) -> Html {
   parts = [
     scale_bar(scale),
     legend(symbols + terrain_symbols(), left: width - 116.0),
-    north_arrow(turn, point(width - 7.0, 10)),
+    north_arrow(turn, point(width - 7.0, 9.5)),
   ]
 
-  "<g transform=\"translate(0 {paper.map_height()})\">\n{parts}</g>\n"
+  "<g transform=\"translate(0 {paper.map_height() + 2})\">\n{parts}</g>\n"
 }
 
 // Returns the largest of 1, 2, 5, 10, 20 and so on that's at most `limit`.

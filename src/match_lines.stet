@@ -77,13 +77,15 @@ pub fn draw(edit board: Board, route: Route, book: Book, page_number: Int) -> Li
     (from, to) = ground_ends(route, line.distance, view.millimeters_per_meter)
     pieces = Polyline([from, to]).visible_pieces(view)
     crossing = view.to_paper(route.point_at(line.distance))
-    board.mark_lines(pieces, :route)
 
     is_onward = line.neighbor > page_number
     words = if is_onward { "On to page {line.neighbor}" } else { "Back to page {line.neighbor}" }
     size = labels.size_of(words, font_size) + point(1.6, 1.8)
     poses = tag_poses(view, crossing, crossing.direction_to(view.to_paper(to)), is_onward, size)
     pose = board.reserve(size, poses) else panic("an empty map has room for two tags")
+    board.mark_lines(pieces, :route)
+    board.mark_symbol(crossing, :symbol)
+
     parts = [
       svg.lines("match", pieces),
       svg.circle("crossing", crossing, 0.9),
@@ -107,7 +109,7 @@ fn tag_poses(
   outward = along.across() * if is_onward { 1.0 } else { -1.0 }
   var poses = List<Pose>()
   for side in [1.0, -1.0] {
-    for gap in [4.0, -4.0, 8.0, -8.0, 2.0, -2.0] {
+    for gap in [3.0, -3.0, 6.0, -6.0, 1.5, -1.5] {
       center =
         crossing + along * (gap + size.x / 2.0 * gap.sign()) + outward * (side * size.y / 2.0)
       poses.push(Pose.along(center, along))
