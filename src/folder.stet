@@ -1,14 +1,17 @@
 // Saves a book as a folder of SVG files.
 import io
 import ./atlas { Atlas }
+import ./index_sheets
 import ./map_page
 
 fn page_file(number: Int) -> Text { "page-{number.zero_pad(3)}.svg" }
 
+fn index_file(number: Int) -> Text { "index-{number.zero_pad(3)}.svg" }
+
 // Returns whether a book could have a file with exactly this name.
 fn is_book_file(name: Str) -> Bool {
   number = name.trim_suffix(".svg").cut('-').1?.to_int() else return false
-  number >= 1 and name == page_file(number)
+  number >= 1 and (name == page_file(number) or name == index_file(number))
 }
 
 // Removes any earlier book first. If a run is cut short, the folder then has part of one book, and
@@ -29,11 +32,12 @@ pub fn save(folder: Path, atlas: Atlas) -> Int {
     unnamed_sites += drawing.unnamed_sites
   }
 
+  for at, sheet in index_sheets.draw(atlas) { io.save("{folder}/{index_file(at + 1)}", sheet) }
   unnamed_sites
 }
 
 test "only a book's own names count as its files" {
-  expect is_book_file(each("page-001.svg", "page-1234.svg"))
+  expect is_book_file(each("page-001.svg", "page-1234.svg", "index-002.svg"))
   expect not is_book_file(
     each("page-1.svg", "page-000.svg", "page-001", "my-001.svg", "page-x.svg")
   )

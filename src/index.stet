@@ -1,5 +1,6 @@
 // Finds the page and square for each site.
 import text_search
+import unicode
 import ./book { Book }
 import ./grid { Square }
 import ./plane { Point }
@@ -61,6 +62,12 @@ pub fn build(book: Book, sites: [Site]) -> List<Entry> {
   var keyed = sites.map(site => (sort_key(site.name), site))
   keyed.sort_by(((key, _)) => key[..])
   keyed.map(((_, site)) => Entry { site, reference: locate(book, site.place) })
+}
+
+// Returns the heading that a name is listed under.
+pub fn initial(name: Str) -> Text {
+  first = text_search.fold(name).char_list().first() else return "#"
+  if unicode.is_letter(first) { "{unicode.upper_char(first)}" } else { "#" }
 }
 
 // Ignores case and accents, and puts Camp 2 before Camp 10.

@@ -71,6 +71,11 @@ fn run(options: Options) {
   }
 
   print_pages(whole.book)
+  missing = whole.entries.count(entry => entry.reference is none)
+  if missing > 0 {
+    warn("the index lists {missing.with_noun("site", "sites")} that no page shows")
+  }
+
   if unnamed > 0 {
     warn("there was no room to name {unnamed.with_noun("site", "sites")} on the map")
   }

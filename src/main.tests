@@ -105,3 +105,13 @@ test "a name that can't fit on the map gets a warning" with scenarios {
       == "mapbook: warning: there was no room to name 1 site on the map\n"
   })
 }
+
+test "a site that no page shows gets a warning, and no reference" with scenarios {
+  with_tool(() => {
+    write_file("in", survey_json([river(), feature_json("site", "Depot", "Point", "[90000, 0]")]))
+    expect run_command("in -o book").stderr
+      == "mapbook: warning: the index lists 1 site that no page shows\n"
+    sheet = read_file("book/index-001.svg") else panic("no index")
+    expect sheet.contains(">Depot<") and not sheet.contains(`class="reference`)
+  })
+}

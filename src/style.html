@@ -28,4 +28,6 @@
   .mark-name { fill: #14568c }
   .site { fill: #1d1d1b; stroke: white; stroke-width: 0.3 }
   .leader { stroke: #1d1d1b; stroke-width: 0.15 }
+  .section { fill: #14568c }
+  .dots { stroke: #8f8c82; stroke-width: 0.3; stroke-dasharray: 0.01 1.2 }
 </style>

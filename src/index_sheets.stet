@@ -1,0 +1,126 @@
+// Sets the site index in columns, on as many sheets as it takes.
+import markup
+import unicode
+import ./atlas { Atlas }
+import ./index { Entry }
+import ./plane { Point, point }
+import ./svg
+
+// A name that's too long for one row goes on in the rows below its reference.
+type Row = heading(Text) | entry(name: Text, reference: Text) | more(Text) | blank
+
+// These are in millimeters.
+const font_size = 3.0
+const row_height = 4.8
+const min_column_width = 66
+const gutter = 8.0
+const reference_width = 14.0
+const indent = 3.0
+
+// Returns each sheet's file. There's one even if there are no sites.
+pub fn draw(atlas: Atlas) -> List<Text> {
+  paper = atlas.layout.paper
+  columns_per_sheet = paper.map_width() / min_column_width
+  pitch = (F64(paper.map_width()) + gutter) / F64(columns_per_sheet)
+  rows = rows_for(atlas.entries, name_width: pitch - gutter - reference_width)
+  columns = fill_columns(rows, height: (paper.map_height() + 10) / 5)
+
+  sheet_count = columns.size.ceil_div(columns_per_sheet)
+  List.filled_by(sheet_count, sheet => {
+    var content = List<Html>()
+    for across, column in columns[sheet * columns_per_sheet..].first_items(columns_per_sheet) {
+      for down, row in column {
+        place = point(F64(across) * pitch, F64(down + 1) * row_height)
+        content.push(draw_row(row, place, width: pitch - gutter))
+      }
+    }
+
+    name = if sheet_count == 1 { "Site index" } else { "Site index {sheet + 1} of {sheet_count}" }
+    atlas.sheet(name, "Each site has its page, and then its square on that page.", content)
+  })
+}
+
+fn rows_for(entries: [Entry], name_width: F64) -> List<Row> {
+  if entries.is_empty() { return [:more("There are no sites.")] }
+
+  var rows = List<Row>(), section = ""
+  for entry in entries {
+    reference = entry.reference else continue
+    initial = index.initial(entry.site.name)
+    if initial != section {
+      section = initial
+      rows.append([:blank, :heading(initial)])
+    }
+
+    rows.append(entry_rows(entry.site.name, reference.name(), name_width))
+  }
+
+  missing = entries.filter(entry => entry.reference is none)
+  if not missing.is_empty() { rows.append([:blank, :heading("Not on any page")]) }
+  for entry in missing { rows.append(entry_rows(entry.site.name, "", name_width)) }
+  rows
+}
+
+fn entry_rows(name: Str, reference: Str, width: F64) -> List<Row> {
+  lines = wrap(name, width - indent)
+  List.filled_by(lines.size, at => {
+    if at == 0 { Row.entry(lines[at], reference) } else { Row.more(lines[at]) }
+  })
+}
+
+// Breaks between words, and inside one only if it's wider than a line.
+fn wrap(name: Str, width: F64) -> List<Text> {
+  var lines = List<Text>(), line = ""
+  for word in name.split(' ') {
+    if not line.is_empty() {
+      if fits("{line} {word}", width) { line.add(" ") } else { lines.push(replace(edit line, "")) }
+    }
+
+    for letter in unicode.graphemes(word) {
+      if not line.is_empty() and not fits("{line}{letter}", width) {
+        lines.push(replace(edit line, ""))
+      }
+
+      line.add(letter)
+    }
+  }
+
+  lines + [line]
+}
+
+fn fits(line: Str, width: F64) -> Bool { svg.text_width(line, font_size) <= width }
+
+// A column doesn't begin with a gap, or end with a heading.
+fn fill_columns(rows: [Row], height: Int) -> List<List<Row>> {
+  var columns = List<List<Row>>(), column = List<Row>()
+  for row in rows {
+    needed = if row is :heading(_) { 2 } else { 1 }
+    if column.size + needed > height { columns.push(replace(edit column, [])) }
+    if row is not :blank or not column.is_empty() { column.push(row) }
+  }
+
+  columns + [column]
+}
+
+fn draw_row(row: Row, place: Point, width: F64) -> Html {
+  match row {
+    :blank => ""
+    :heading(words) => svg.text("section bold", words, place, 3.6)
+    :more(words) => svg.text("more", words, place + point(indent, 0), font_size)
+    :entry(name, "") => svg.text("unplaced", name, place, font_size)
+    :entry(name, reference) => {
+      leader: List<Point> = [
+        place + point(svg.text_width(name, font_size) + 1.0, 0),
+        place + point(width - svg.text_width(reference, font_size) - 1.5, 0),
+      ]
+
+      parts = [
+        svg.text("entry", name, place, font_size),
+        svg.lines("dots", [leader]),
+        svg.text("reference bold", reference, place + point(width, 0), font_size, :end),
+      ]
+
+      "{parts}"
+    }
+  }
+}

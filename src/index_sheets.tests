@@ -1,0 +1,47 @@
+import ./grid { Square }
+import ./index { Reference }
+import ./survey { Site }
+
+fn entry_on(name: Str, page: Int?) -> Entry {
+  reference = page.map(number => Reference { page: number, square: Square { column: 1, row: 2 } })
+  Entry { site: Site { name, place: point(0, 0) }, reference }
+}
+
+test "entries go under their initials, and sites on no page go last" {
+  entries = [
+    entry_on("Eagle", 4),
+    entry_on("Egret", none),
+    entry_on("élan", 1),
+    entry_on("Ford", 2),
+  ]
+  expect rows_for(entries, 50) == [
+    :blank,
+    :heading("E"),
+    :entry("Eagle", "4 B3"),
+    :entry("élan", "1 B3"),
+    :blank,
+    :heading("F"),
+    :entry("Ford", "2 B3"),
+    :blank,
+    :heading("Not on any page"),
+    :entry("Egret", ""),
+  ]
+}
+
+test "a long name is wrapped, and none of it is lost" {
+  expect wrap("Old Ferry Landing", 15) == ["Old Ferry", "Landing"]
+  expect wrap("Mmmmmmmmmmmm", 15) == ["Mmmmm", "mmmmm", "mm"]
+}
+
+test "columns keep every row in order, and never end with a heading" (sections: List<u8>) {
+  var rows = List<Row>()
+  for size in sections {
+    rows.append([:blank, :heading("A")])
+    for at in 0..=Int(size) % 9 { rows.push(:entry("{at}", "1 A1")) }
+  }
+
+  columns = fill_columns(rows, 7)
+  expect columns.flat_map(column => column.filter(row => row is not :blank))
+    == rows.filter(row => row is not :blank)
+  expect columns.all(column => column.size <= 7 and column.last() is not some(:heading(_)))
+}
