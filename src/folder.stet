@@ -3,6 +3,9 @@ import io
 import ./atlas { Atlas }
 import ./index_sheets
 import ./map_page
+import ./overview
+
+const overview_file = "overview.svg"
 
 fn page_file(number: Int) -> Text { "page-{number.zero_pad(3)}.svg" }
 
@@ -10,6 +13,7 @@ fn index_file(number: Int) -> Text { "index-{number.zero_pad(3)}.svg" }
 
 // Returns whether a book could have a file with exactly this name.
 fn is_book_file(name: Str) -> Bool {
+  if name == overview_file { return true }
   number = name.trim_suffix(".svg").cut('-').1?.to_int() else return false
   number >= 1 and (name == page_file(number) or name == index_file(number))
 }
@@ -33,11 +37,12 @@ pub fn save(folder: Path, atlas: Atlas) -> Int {
   }
 
   for at, sheet in index_sheets.draw(atlas) { io.save("{folder}/{index_file(at + 1)}", sheet) }
+  io.save("{folder}/{overview_file}", overview.draw(atlas))
   unnamed_sites
 }
 
 test "only a book's own names count as its files" {
-  expect is_book_file(each("page-001.svg", "page-1234.svg", "index-002.svg"))
+  expect is_book_file(each("page-001.svg", "page-1234.svg", "index-002.svg", "overview.svg"))
   expect not is_book_file(
     each("page-1.svg", "page-000.svg", "page-001", "my-001.svg", "page-x.svg")
   )

@@ -115,3 +115,13 @@ test "a site that no page shows gets a warning, and no reference" with scenarios
     expect sheet.contains(">Depot<") and not sheet.contains(`class="reference`)
   })
 }
+
+test "the overview outlines and numbers each page" with scenarios {
+  with_tool(() => {
+    expect run_command("in -o book").exit_code == 0
+    sheet = read_file("book/overview.svg") else panic("no overview")
+    expect sheet.contains("15.00 km on 3 pages at 1:25,000, with a margin of 500 m")
+    expect sheet.count(`class="page-outline"`) == 3 + 1  // One is in the legend.
+    expect sheet.count(`class="page-number`) == 3
+  })
+}
