@@ -8,7 +8,7 @@
   .grid { stroke: #8f8c82; stroke-opacity: 0.55; stroke-width: 0.15 }
   .lake { fill: #c9e3f3; fill-rule: evenodd; stroke: #4f9acb; stroke-width: 0.2 }
   .water { stroke: #4f9acb; stroke-width: 0.35 }
-  .boundary-band { stroke: #d5e8c6; stroke-width: 2; stroke-linecap: butt }
+  .boundary-band { stroke: #7fb857; stroke-opacity: 0.28; stroke-width: 2; stroke-linecap: butt }
   .boundary { stroke: #3f7a35; stroke-width: 0.35; stroke-dasharray: 3 1.2 0.1 1.2 }
   .track { stroke: #8a5424; stroke-width: 0.4; stroke-dasharray: 1.8 1.1 }
   .route { stroke: #4f9acb; stroke-width: 0.8 }
