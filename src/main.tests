@@ -1,6 +1,8 @@
 // These tests run the real main on a simulated machine.
+import vectors { vec2 }
 import server/scenarios { CommandResult, check_concurrent, read_file, run_command, write_file }
-import ./samples { feature_json, survey_json }
+import ./ranger { Place, PrintedBook }
+import ./samples { Leg, feature_json, line_along, survey_json }
 
 fn river() -> Text {
   feature_json("route", "Luka", "LineString", "[[0, 0], [9000, 12000]]")
@@ -124,4 +126,63 @@ test "the overview outlines and numbers each page" with scenarios {
     expect sheet.count(`class="page-outline"`) == 3 + 1  // One is in the legend.
     expect sheet.count(`class="page-number`) == 3
   })
+}
+
+fn read_sheets(prefix: Str) -> List<Text> {
+  var sheets = List<Text>()
+  while read_file("book/{prefix}-{(sheets.size + 1).zero_pad(3)}.svg") is some(sheet) {
+    sheets.push(sheet)
+  }
+
+  sheets
+}
+
+fn coordinates(place: Place) -> Text { "[{place.x}, {place.y}]" }
+
+// Makes a book, and checks every rule that can be seen in its files.
+fn check_book(course: [Place], places: [Place], paper: Paper, scale: Int, margin: Int) {
+  line = "[{course.map(coordinates).join(", ")}]"
+  var features: List<Text> = [feature_json("route", "Luka", "LineString", line)]
+  for at, place in places {
+    features.push(feature_json("site", "Site {at}", "Point", coordinates(place)))
+  }
+
+  write_file("in", survey_json(features))
+  expect run_command("in -o book --paper {paper.name} --scale {scale} --margin {margin}").exit_code
+    == 0
+
+  printed = PrintedBook.of(read_sheets("page"), course[0])
+  printed.check_route(course, scale, margin)
+  printed.check_match_lines()
+  listed = read_sheets("index").join("")
+  for at, place in places { printed.check_site(listed, "Site {at}", place) }
+}
+
+test "a ranger can rely on the book for any route" (legs: List<Leg>, paper: Paper, margin: u8)
+    with scenarios {
+  course = line_along(legs).map(place => vec2(place.x, place.y))
+  places =
+    course.flat_map(place => [place, place + vec2(310.0, -170.0), place + vec2(-900.0, 2100.0)])
+  with_tool(() => check_book(course, places, paper, 20_000, Int(margin) * 3))
+}
+
+test "a ranger can rely on the book for a winding river with many sites" with scenarios {
+  course = List.filled_by(200, at => {
+    along = F64(at)
+    vec2(
+      along * 60.0 + 500.0 * (along / 3.0).sin(),
+      2500.0 * (along / 30.0).sin() + 600.0 * (along / 6.0).cos(),
+    )
+  })
+
+  places = course.map(place => place + vec2(130.0, 410.0))
+  with_tool(() => {
+    check_book(course, places, :a5, 15_000, 250)
+    expect read_sheets("page").size > 5 and read_sheets("index").size > 1
+  })
+}
+
+test "a ranger can rely on the book for a route that comes back the way it went" with scenarios {
+  course = [vec2(0.0, 0.0), vec2(-9000.0, -20_000.0), vec2(0.0, 0.0)]
+  with_tool(() => check_book(course, course, :a4, 25_000, each(0, 500, 2000)))
 }
