@@ -26,7 +26,7 @@ pub fn draw(paper: Paper, scale: Int, turn: Turn, symbols: [Symbol]) -> Html {
 }
 
 // Returns the largest of 1, 2, 5, 10, 20 and so on that's at most `limit`.
-fn round_length(limit: F64) -> Int {
+pub fn round_length(limit: F64) -> Int {
   require limit >= 1.0
 
   var power = 1

@@ -13,6 +13,9 @@ import ./view { Turn, View }
 // This much paper is left between the pages' outlines and the frame, in millimeters.
 const padding = 5.0
 
+// An outline that's lower than this has its number beside it, and a dot to show which it is.
+const min_numbered_height = 8.0
+
 pub fn draw(atlas: Atlas) -> Text {
   paper = atlas.layout.paper
   extent = Bounds.around(atlas.book.pages.flat_map(page => page.view.ground_corners()))
@@ -51,22 +54,34 @@ fn scale_to_fit(meters: Point, millimeters: Point) -> Int {
   scale.round_up(step)
 }
 
-// A number goes near the middle of its outline. If pages are too small for all of their numbers,
-// some are skipped, and the reader counts along.
 fn draw_page_numbers(edit board: Board, outlines: [List<Point>]) -> List<Html> {
+  height = outlines[0][1].distance_to(outlines[0][2])
+  font_size = (height / 5.0).clamp(2.6, 6.0)
+  step = numbering_step(height)
   var drawn = List<Html>()
-  for at, outline in outlines {
+  for number in step..=outlines.size by step {
+    outline = outlines[number - 1]
     center = outline[0].toward(outline[2], 0.5)
-    height = outline[1].distance_to(outline[2])
-    font_size = (height / 5.0).clamp(2.6, 6.0)
-    words = "{at + 1}"
+    words = "{number}"
     size = labels.size_of(words, font_size)
-    poses = [Pose { center }] + labels.around(center, size, height / 10.0)
+    poses = if height >= min_numbered_height {
+      [Pose { center }] + labels.around(center, size, height / 10.0)
+    } else {
+      drawn.push(svg.circle("page-dot", center, 0.6))
+      labels.around(center, size, 1.8)
+    }
+
     pose = board.reserve(size, poses) else continue
     drawn.push(pose.place(labels.centered("page-number halo bold", words, font_size)))
   }
 
   drawn
+}
+
+// If the outlines are tiny, only every second, fifth or tenth page is numbered, and so on, which
+// puts about a centimeter between numbers.
+fn numbering_step(outline_height: F64) -> Int {
+  footer.round_length(max(12.0 / outline_height, 1.0))
 }
 
 fn draw_ends(edit board: Board, atlas: Atlas, upright: View) -> List<Html> {
@@ -88,4 +103,8 @@ fn legend() -> List<footer.Symbol> {
 test "the overview's scale is a round number at which everything fits" {
   expect scale_to_fit(point(30_000, 1000), point(263, 156)) == 120_000
   expect scale_to_fit(point(1000, 15_600), point(263, 156)) == 100_000
+}
+
+test "a long book's overview numbers fewer of its pages" {
+  expect [30.0, 7.0, 5.0, 2.0, 0.4].map(height => numbering_step(height)) == [1, 1, 2, 5, 20]
 }

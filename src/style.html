@@ -31,6 +31,7 @@
   .section { fill: #14568c }
   .dots { stroke: #8f8c82; stroke-width: 0.3; stroke-dasharray: 0.01 1.2 }
   .page-outline { fill: #ffd54a; fill-opacity: 0.16; stroke: #b3204d; stroke-width: 0.25 }
+  .page-dot { fill: #b3204d; stroke: white; stroke-width: 0.2 }
   .page-number { fill: #b3204d }
   .whole-route { stroke: #14568c; stroke-width: 0.7 }
 </style>
