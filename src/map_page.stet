@@ -23,8 +23,8 @@ pub fn draw(atlas: Atlas, page_number: Int) -> Drawing {
   stretch =
     atlas.survey.route.stretch(page.start, page.end).map(ground => page.view.to_paper(ground))
 
-  var layers: List<Html> = [svg.lines("highlight", [stretch])]
-  layers.append(scene.draw_features())
+  var layers = scene.draw_features()
+  layers.push(svg.lines("highlight", [stretch]))
   layers.push(grid.draw_lines(paper))
   layers.push(svg.lines("route", scene.route))
   layers.push(svg.lines("stretch", [stretch]))

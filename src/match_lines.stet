@@ -81,8 +81,14 @@ pub fn draw(edit board: Board, route: Route, book: Book, page_number: Int) -> Li
     is_onward = line.neighbor > page_number
     words = if is_onward { "On to page {line.neighbor}" } else { "Back to page {line.neighbor}" }
     size = labels.size_of(words, font_size) + point(1.6, 1.8)
-    poses = tag_poses(view, crossing, crossing.direction_to(view.to_paper(to)), is_onward, size)
-    pose = board.reserve(size, poses) else panic("an empty map has room for two tags")
+    along = crossing.direction_to(view.to_paper(to))
+    nearby = poses_along(crossing, along, is_onward, size) + poses_around(crossing, 3, size, view)
+    pose = board.reserve(size, nearby)
+      else board.reserve(
+        size,
+        [8.0, 16.0, 32.0].flat_map(gap => poses_around(crossing, gap, size, view)),
+      )
+      else panic("an empty map has room for two tags")
     board.mark_lines(pieces, :route)
     board.mark_symbol(crossing, :symbol)
 
@@ -97,15 +103,8 @@ pub fn draw(edit board: Board, route: Route, book: Book, page_number: Int) -> Li
   drawn
 }
 
-// A tag lies along its line if it can, on the neighbor's side. Near the frame it may have to stand
-// level instead, somewhere around the crossing.
-fn tag_poses(
-  view: View,
-  crossing: Point,
-  along: Point,
-  is_onward: Bool,
-  size: Point,
-) -> List<Pose> {
+// A tag lies along its line if it can, and preferably on the neighbor's side.
+fn poses_along(crossing: Point, along: Point, is_onward: Bool, size: Point) -> List<Pose> {
   outward = along.across() * if is_onward { 1.0 } else { -1.0 }
   var poses = List<Pose>()
   for side in [1.0, -1.0] {
@@ -116,16 +115,15 @@ fn tag_poses(
     }
   }
 
-  inset = size / 2.0 + 0.5
-  for gap in [3.0, 8.0, 16.0, 32.0] {
-    for pose in labels.around(crossing, size, gap) {
-      x = pose.center.x.clamp(inset.x, view.frame.high.x - inset.x)
-      y = pose.center.y.clamp(inset.y, view.frame.high.y - inset.y)
-      poses.push(Pose { center: point(x, y) })
-    }
-  }
-
   poses
+}
+
+// These are level, and moved into the frame, for a crossing that's in a tight corner.
+fn poses_around(crossing: Point, gap: F64, size: Point, view: View) -> List<Pose> {
+  (low, high) = (size / 2.0 + 0.5, view.frame.high - size / 2.0 - 0.5)
+  labels.around(crossing, size, gap).map(pose => {
+    Pose { center: point(pose.center.x.clamp(low.x, high.x), pose.center.y.clamp(low.y, high.y)) }
+  })
 }
 
 fn tag(words: Str, size: Point) -> Html {

@@ -12,7 +12,7 @@
   .boundary { stroke: #3f7a35; stroke-width: 0.35; stroke-dasharray: 3 1.2 0.1 1.2 }
   .track { stroke: #8a5424; stroke-width: 0.4; stroke-dasharray: 1.8 1.1 }
   .route { stroke: #4f9acb; stroke-width: 0.8 }
-  .highlight { stroke: #ffe9a0; stroke-width: 3.4; stroke-linecap: butt }
+  .highlight { stroke: #ffd23f; stroke-opacity: 0.45; stroke-width: 3.4; stroke-linecap: butt }
   .stretch { stroke: #14568c; stroke-width: 1; stroke-linecap: butt }
   .solid { fill: #1d1d1b; stroke: #1d1d1b; stroke-width: 0.2 }
   .hollow { fill: white; stroke: #1d1d1b; stroke-width: 0.2 }
