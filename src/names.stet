@@ -5,7 +5,9 @@ import ./plane { Bounds, Point, point }
 import ./route { Route }
 import ./terrain { Scene, Visible }
 
+// These are in millimeters.
 const font_size = 2.7
+const max_pond_size = 40.0
 
 // Tells the board where the scene's lines are, so that labels can keep off them.
 pub fn mark_scene(edit board: Board, scene: Scene) {
@@ -28,18 +30,16 @@ pub fn draw(edit board: Board, scene: Scene) -> List<Html> {
   drawn
 }
 
+// A pond is named at its middle. The middle of a larger area may be far from any of its water, as
+// with a river's banks, so that's named along its shore.
 fn poses_for(feature: Visible, size: Point) -> List<Pose> {
-  var poses = List<Pose>()
-  if feature.is_filled {
-    extent = Bounds.around(feature.pieces[0])
-    for y in [extent.center().y, extent.high.y + size.y, extent.low.y - size.y] {
-      poses.push(Pose { center: point(extent.center().x, y) })
-    }
-  } else {
-    for piece in feature.pieces { poses.append(poses_beside(piece, size)) }
+  extent = Bounds.around(feature.pieces[0])
+  if feature.is_filled and extent.low.distance_to(extent.high) < max_pond_size {
+    heights = [extent.center().y, extent.high.y + size.y, extent.low.y - size.y]
+    return heights.map(y => Pose { center: point(extent.center().x, y) })
   }
 
-  poses
+  feature.pieces.flat_map(piece => poses_beside(piece, size))
 }
 
 // Returns poses on both sides of a line, starting from its middle. A Route measures the line, in
@@ -80,4 +80,18 @@ test "a name runs beside its line once, unless the line is too short for it" {
   mark_scene(edit board, scene)
   [only] = draw(edit board, scene) else panic("expected one name")
   expect only.text().contains("rotate(45)") and only.text().contains(">Old Road<")
+}
+
+test "a bend in a wide river is named by its water, and not on the land inside it" {
+  banks = [
+    point(10, 10),
+    point(150, 10),
+    point(150, 90),
+    point(145, 90),
+    point(145, 15),
+    point(10, 15),
+  ]
+  bend = Visible { kind: :water, name: "Luka", is_filled: true, pieces: [banks] }
+  poses = poses_for(bend, labels.size_of("Luka", font_size))
+  expect not poses.is_empty() and poses.all(pose => pose.center.y < 20.0 or pose.center.x > 140.0)
 }
