@@ -52,7 +52,7 @@ fn poses_beside(piece: [Point], size: Point) -> List<Pose> {
     middle = line.length() * tenth / 10
     (from, to) =
       (line.point_at(max(middle - half, 0)), line.point_at(min(middle + half, line.length())))
-    if from.distance_to(to) < size.x / 2.0 { continue }
+    if from.distance_to(to) < size.x * 0.75 { continue }  // It's too short or bent here.
     aside = from.direction_to(to).across() * (size.y / 2.0 + 1.5)
     for center in [line.point_at(middle) - aside, line.point_at(middle) + aside] {
       poses.push(Pose.along(center, to - from))
