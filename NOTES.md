@@ -16,3 +16,25 @@
 4. Every map page is at the one scale that's printed on it, and its arrow points north.
 5. Each page holds as long a stretch as it can, so I carry no more pages than I need.
 6. My folder never holds pages from two different books.
+
+## Other rules
+- Pages turn in quarters of a degree, and north never points into a page's lower half. If several
+  turns reach equally far, as on the last page, the most upright one is used.
+- North is the north of the survey's own grid.
+- The margin also holds beyond each end of a page's stretch, which is what makes pages overlap. It
+  must leave at least 1 mm of paper for the route.
+- The last page takes whatever is left, however short that is.
+- Distances count from the route's first point. Marks are one scale bar apart, and are only drawn
+  on a page's own stretch.
+- Squares are 4 cm wide and follow the paper's edges. There's no column I. A site on a grid line
+  belongs to the square to its right or below it.
+- A site is drawn on every page that shows it, and indexed once, on the page that it's farthest
+  inside. The index ignores case and accents, and puts Camp 2 before Camp 10.
+- A label that has no room is left out, but never a site's dot or a match line's tag. The command
+  warns if a site has no name on the page that the index gives for it.
+- The overview has north up and a scale of its own, and shows no sites. If its outlines are tiny,
+  it numbers only every second, fifth or tenth page, and so on.
+- A feature of an unknown kind, or a coordinate beyond a billion meters, is refused. A route that
+  lies within ±180 by ±90 gets a warning that it looks like degrees.
+- Only files with a book's own names are removed from the folder. The overview is saved last, so a
+  folder without one may hold only part of a book.
