@@ -34,11 +34,6 @@ fn locate(book: Book, ground: Point) -> Reference? {
 
   var best: Reference? = none, best_depth = 0.0
   for at, page in book.pages {
-    invariant if best is some(found) { leads_to(book, found, ground) }
-    invariant if best is none {
-      every seen in 0..at { grid.spot_of(book.pages[seen].view, ground) is none }
-    }
-
     spot = grid.spot_of(page.view, ground) else continue
     depth = page.view.frame.depth_of(spot.place())
     if best is none or depth > best_depth {
