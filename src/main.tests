@@ -139,6 +139,19 @@ fn read_sheets(prefix: Str) -> List<Text> {
 
 fn coordinates(place: Place) -> Text { "[{place.x}, {place.y}]" }
 
+// Returns places along the route that are at most 8 cm of paper apart, so every page shows one.
+fn landmarks_along(course: [Place], scale: Int) -> List<Place> {
+  var landmarks: List<Place> = [course[0]]
+  for at in 1..course.size {
+    steps = ((course[at] - course[at - 1]).length() / (0.08 * F64(scale))).ceil().to_int_clamped()
+    for step in 1..=steps {
+      landmarks.push(course[at - 1].mix(course[at], F64(step) / F64(steps)))
+    }
+  }
+
+  landmarks
+}
+
 // Makes a book, and checks every rule that can be seen in its files.
 fn check_book(course: [Place], places: [Place], paper: Paper, scale: Int, margin: Int) {
   line = "[{course.map(coordinates).join(", ")}]"
@@ -147,11 +160,16 @@ fn check_book(course: [Place], places: [Place], paper: Paper, scale: Int, margin
     features.push(feature_json("site", "Site {at}", "Point", coordinates(place)))
   }
 
+  landmarks = landmarks_along(course, scale)
+  for at, place in landmarks {
+    features.push(feature_json("site", "Landmark {at}", "Point", coordinates(place)))
+  }
+
   write_file("in", survey_json(features))
   expect run_command("in -o book --paper {paper.name} --scale {scale} --margin {margin}").exit_code
     == 0
 
-  printed = PrintedBook.of(read_sheets("page"), course[0])
+  printed = PrintedBook.of(read_sheets("page"), landmarks)
   printed.check_route(course, scale, margin)
   printed.check_match_lines()
   listed = read_sheets("index").join("")
@@ -185,4 +203,12 @@ test "a ranger can rely on the book for a winding river with many sites" with sc
 test "a ranger can rely on the book for a route that comes back the way it went" with scenarios {
   course = [vec2(0.0, 0.0), vec2(-9000.0, -20_000.0), vec2(0.0, 0.0)]
   with_tool(() => check_book(course, course, :a4, 25_000, each(0, 500, 2000)))
+}
+
+test "a ranger can rely on the book for a long straight run of like pages" with scenarios {
+  bends = [(-30, 0), (-125, 0), (-126, -45), (-60, -91), (-119, -91)]
+  legs = bends.map(((east, north)) => Leg { east: i8(east), north: i8(north) })
+    + List.filled(30, Leg { east: -126, north: -91 })
+  course = line_along(legs).map(place => vec2(place.x, place.y))
+  with_tool(() => check_book(course, course, :a3, 20_000, 0))
 }

@@ -1,13 +1,13 @@
 // Reads a finished book as a ranger would, from its SVG files alone, and checks it against the
 // ground. It uses none of the program's code. Each page is placed on the ground by its printed
-// scale, its north arrow, and the place where the page before left off.
+// scale, its north arrow, and one site whose place is known.
 import vectors { Vec2, vec2 }
 
 pub type Place = Vec2<F64>
 
 // This is how far a measurement may be out, in millimeters. The files round to a hundredth of one,
-// and that adds up from page to page.
-const tolerance = 0.1
+// and a measurement compares up to four such places.
+const tolerance = 0.05
 
 fn between(text: Str, before: Str, after: Str) -> Str {
   (text.cut_text(before).1 else panic("something is missing from a sheet")).cut_text(after).0
@@ -19,9 +19,13 @@ fn attribute(element: Str, name: Str) -> F64 { number_in(between(element, " {nam
 
 fn words_in(element: Str) -> Str { between(element, ">", "<") }
 
+fn title_of(element: Str) -> Str { between(element, "<title>", "<") }
+
+fn center_of(circle: Str) -> Place { vec2(attribute(circle, "cx"), attribute(circle, "cy")) }
+
 // Returns the text from each element of this class to the next.
 fn elements(sheet: Str, class: Str) -> List<Text> {
-  sheet.split_text("class=\"{class}\"").map(part => "{part}")[1..].map(part => part)
+  sheet.split_text("class=\"{class}\"").list()[1..].map(part => "{part}")
 }
 
 fn path_of(element: Str) -> List<Place> {
@@ -47,12 +51,15 @@ data Sheet {
   file: Text,
   size: Place,
   stretch: List<Place>,
-  start: Place,  // on the ground
-  north: Place,  // This and `east` are a meter of ground, on paper.
+  landmark: Place,  // on the ground
+  dot: Place,       // the landmark, on paper
+  north: Place,     // This and `east` are a meter of ground, on paper.
   east: Place,
 }
 
-fn Sheet.of(file: Str, start: Place) -> Sheet {
+fn Sheet.of(file: Str, landmarks: [Place]) -> Sheet {
+  dot = elements(file, "site").filter(circle => title_of(circle).starts_with("Landmark "))[0]
+  number = title_of(dot).trim_prefix("Landmark ").to_int() else panic("expected a number")
   frame = elements(file, "frame")[0]
   scale = number_in(words_in(elements(file, "scale bold")[0]).trim_prefix("1:").replace(",", ""))
   angle = number_in(between(elements(file, "north")[0], "rotate(", ")")).to_radians()
@@ -61,20 +68,23 @@ fn Sheet.of(file: Str, start: Place) -> Sheet {
     file,
     size: vec2(attribute(frame, "width"), attribute(frame, "height")),
     stretch: path_of(elements(file, "stretch")[0]),
-    start,
+    landmark: landmarks[number],
+    dot: center_of(dot),
     north,
     east: vec2(-north.y, north.x),
   }
 }
 
 fn Sheet.on_paper(self, ground: Place) -> Place {
-  @stretch[0] + @east * (ground.x - @start.x) + @north * (ground.y - @start.y)
+  @dot + @east * (ground.x - @landmark.x) + @north * (ground.y - @landmark.y)
 }
 
 fn Sheet.on_ground(self, paper: Place) -> Place {
-  offset = paper - @stretch[0]
-  @start + vec2(offset.dot(@east), offset.dot(@north)) / @north.length_squared()
+  offset = paper - @dot
+  @landmark + vec2(offset.dot(@east), offset.dot(@north)) / @north.length_squared()
 }
+
+fn Sheet.start(self) -> Place { @on_ground(@stretch[0]) }
 
 fn Sheet.end(self) -> Place { @on_ground(@stretch[@stretch.size - 1]) }
 
@@ -87,7 +97,7 @@ fn Sheet.match_lines(self) -> List<(Text, Place)> {
   elements(@file, "match-line").map(line => {
     crossing = elements(line, "crossing")[0]
     words: Text = words_in(elements(line, "tag-name bold")[0])
-    (words, vec2(attribute(crossing, "cx"), attribute(crossing, "cy")))
+    (words, center_of(crossing))
   })
 }
 
@@ -107,11 +117,12 @@ fn Sheet.square(self, name: Str) -> (Place, Place) {
 
 pub type PrintedBook { sheets: List<Sheet> }
 
-pub fn PrintedBook.of(files: [Text], start: Place) -> PrintedBook {
+// Each page has to show one of the sites "Landmark 0", "Landmark 1" and so on.
+pub fn PrintedBook.of(files: [Text], landmarks: [Place]) -> PrintedBook {
   var sheets = List<Sheet>()
   for at, file in files {
     expect file.contains(">Page {at + 1} of {files.size}<")
-    sheets.push(Sheet.of(file, if at == 0 { start } else { sheets[at - 1].end() }))
+    sheets.push(Sheet.of(file, landmarks))
   }
 
   PrintedBook { sheets }
@@ -143,7 +154,7 @@ pub fn PrintedBook.check_match_lines(self) {
     var expected = List<(Text, Place)>()
     if at > 0 { expected.push(("Back to page {at}", @sheets[at - 1].end())) }
     if at + 1 < @sheets.size {
-      expected.push(("On to page {at + 2}", @sheets[at + 1].start))
+      expected.push(("On to page {at + 2}", @sheets[at + 1].start()))
     }
 
     found = sheet.match_lines()
@@ -173,8 +184,8 @@ pub fn PrintedBook.check_site(self, index: Str, name: Str, ground: Place) {
   (page, square) = words_in(reference).cut(' ')
   sheet = @sheets[(page.to_int() else panic("expected a page")) - 1]
   (low, high) = sheet.square(square else "")
-  dot = elements(sheet.file, "site").filter(circle => between(circle, "<title>", "<") == name)[0]
-  center = vec2(attribute(dot, "cx"), attribute(dot, "cy"))
+  dot = elements(sheet.file, "site").filter(circle => title_of(circle) == name)[0]
+  center = center_of(dot)
   expect is_within(center, low, high)
   expect sheet.shows(ground, center)
 }
