@@ -10,7 +10,18 @@ pub fn point(x: F64, y: F64) -> Point { Point { x, y } }
 pub fn Point.distance_to(self, other: Point) -> F64 { (other.x - @x).hypot(other.y - @y) }
 
 // Returns the point that's `fraction` of the way to `other`.
-pub fn Point.toward(self, other: Point, fraction: F64) -> Point { self + (other - self) * fraction }
+pub fn Point.toward(self, other: Point, fraction: F64) -> Point {
+  // For any place that a survey may have, rounding moves it by less than a hundredth of a
+  // millimeter.
+  claim if is_in_range(self) and is_in_range(other) and 0.0 <= fraction <= 1.0 {
+    (result.x - (@x * (1.0 - fraction) + other.x * fraction)).abs() <= 5e-6
+      and (result.y - (@y * (1.0 - fraction) + other.y * fraction)).abs() <= 5e-6
+  }
+
+  self + (other - self) * fraction
+}
+
+spec fn is_in_range(place: Point) -> Bool { place.x.abs() <= 1e9 and place.y.abs() <= 1e9 }
 
 // Returns a step of length 1.
 pub fn Point.direction_to(self, other: Point) -> Point {

@@ -7,13 +7,29 @@ pub type Distance = Int
 
 pub type Route {
   pub readonly points: List<Point>,
-  pub readonly distances: List<Distance>,  // There's one for each point, and they rise from 0.
+  pub readonly distances: List<Distance>,  // There's one for each point.
 } where points.size == distances.size and distances.size >= 2
+  // The distances rise from 0, so each one names just one place.
+  claim @distances[0] == 0
+  claim every later in 0..@distances.size {
+    every earlier in 0..later { @distances[earlier] < @distances[later] }
+  }
+
+spec fn without_repeats(line: [Point]) -> [Point] {
+  if line.size < 2 { return line }
+  (rest, last) = (line[..line.size - 1], line[line.size - 1])
+  if last == line[line.size - 2] { without_repeats(rest) } else { without_repeats(rest) + [last] }
+}
 
 // Returns none if the line has no length, or is too long to count in millimeters.
 pub fn Route.through(line: [Point]) -> Route? {
+  // No bend is lost, added or moved.
+  claim if result is some(route) { identical(route.points, without_repeats(line)) }
+
   var points: List<Point> = [try line.first()], distances: List<Distance> = [0], meters = 0.0
   for at in 1..line.size {
+    invariant identical(points, without_repeats(line[..at]))
+
     if line[at] == line[at - 1] { continue }
     meters += line[at - 1].distance_to(line[at])
     distance = try (meters * 1000.0).round().to_int()
@@ -25,15 +41,30 @@ pub fn Route.through(line: [Point]) -> Route? {
   Route { points, distances }
 }
 
-pub fn Route.length(self) -> Distance { @distances[@distances.size - 1] }
+pub fn Route.length(self) -> Distance {
+  claim @distances.has(result) and every distance in @distances { distance <= result }
+
+  @distances[@distances.size - 1]
+}
 
 // Returns the index of the first point that's past `distance`.
 pub fn Route.index_after(self, distance: Distance) -> Int {
+  claim every at in 0..@distances.size { (at < result) == (@distances[at] <= distance) }
+
   @distances.partition_point(each_distance => each_distance <= distance)
 }
 
 pub fn Route.point_at(self, distance: Distance) -> Point {
   require 0 <= distance <= @length()
+
+  // It's on the segment that spans this distance, and in proportion along it.
+  claim if distance == @length() { identical(result, @points[@points.size - 1]) }
+  claim every at in 1..@points.size {
+    (from, to) = (@distances[at - 1], @distances[at])
+    if from <= distance < to {
+      identical(result, @points[at - 1].toward(@points[at], F64(distance - from) / F64(to - from)))
+    }
+  }
 
   next = @index_after(distance)
   if next == @points.size { return @points[next - 1] }
@@ -41,9 +72,36 @@ pub fn Route.point_at(self, distance: Distance) -> Point {
   @points[next - 1].toward(@points[next], F64(distance - passed) / F64(@distances[next] - passed))
 }
 
+// Returns those of the first `count` points that are strictly between two distances.
+spec fn Route.bends_between(self, start: Int, end: Int, count: Int) -> [Point] {
+  if not (1 <= count <= @points.size) { return [] }
+  earlier = @bends_between(start, end, count - 1)
+  if start < @distances[count - 1] < end { earlier + [@points[count - 1]] } else { earlier }
+}
+
+// The bends between two distances are next to each other, since the distances rise.
+proof fn bends_are_a_run(route: Route, start: Distance, end: Distance, count: Int) {
+  require 0 <= start < end, 0 <= count <= route.points.size
+
+  claim identical(
+    route.bends_between(start, end, count),
+    route.points[min(route.index_after(start), count)..min(route.index_after(end - 1), count)],
+  )
+
+  if count > 0 { bends_are_a_run(route, start, end, count - 1) }
+}
+
 // Returns the part of the line between two distances, with both of its ends.
 pub fn Route.stretch(self, start: Distance, end: Distance) -> List<Point> {
   require 0 <= start < end <= @length()
+
+  // Between its two ends it has every bend, in order, and nothing else.
+  claim identical(
+    result,
+    [@point_at(start)] + @bends_between(start, end, @points.size) + [@point_at(end)],
+  )
+
+  proof bends_are_a_run(self, start, end, @points.size)
 
   var line: List<Point> = [@point_at(start)]
   line.extend(@points[@index_after(start)..@index_after(end - 1)])

@@ -1,4 +1,5 @@
 import ./plane { point }
+import ./samples { Leg, line_along, route_through }
 
 fn elbow() -> Route {
   Route.through([point(0, 0), point(30, 40), point(30, 40), point(30, 140)]) else panic("no route")
@@ -27,4 +28,20 @@ test "a line with no length isn't a route" {
 test "points less than a millimeter apart keep their order" {
   route = Route.through([point(0, 0), point(0.0001, 0), point(0.0002, 0), point(1, 0)])
   expect route?.distances == [0, 1, 2, 1000]
+}
+
+test "walking any route for a distance leads to the point at that distance" (legs: List<Leg>) {
+  line = line_along(legs)
+  route = route_through(line)
+  var walked = 0.0
+  for at in 1..line.size {
+    step = line[at] - line[at - 1]
+    for third in 1..=3 {
+      walked += (step.x * step.x + step.y * step.y).sqrt() / 3.0
+      found = route.point_at((walked * 1000.0).to_int_clamped(0, route.length()))
+      expect found.distance_to(line[at - 1] + step * (F64(third) / 3.0)) < 0.002
+    }
+  }
+
+  expect (F64(route.length()) - walked * 1000.0).abs() <= 0.501
 }
