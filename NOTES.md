@@ -24,6 +24,7 @@
 - The margin also holds beyond each end of a page's stretch, which is what makes pages overlap. It
   must leave at least 1 mm of paper for the route.
 - The last page takes whatever is left, however short that is.
+- A point of the route that's within a millimeter of the last one kept counts as a repeat of it.
 - Distances count from the route's first point. Marks are one scale bar apart, and are only drawn
   on a page's own stretch.
 - Squares are 4 cm wide and follow the paper's edges. There's no column I. A site on a grid line

@@ -30,6 +30,13 @@ test "the widest margin still gets through a zigzag" {
   expect plan(route, layout).pages.size == 5
 }
 
+test "a route that was logged standing still for hours is still divided into pages" {
+  standing = List.filled_by(60_000, at => point(F64(at % 2) * 0.00001, 0))
+  route = route_through(standing + [point(50, 0), point(100, 0)])
+  planned = plan(route, Layout.of(:a4, 100, 2) else panic("no room"))
+  expect route.length() == 100_000 and planned.pages.size == 4
+}
+
 test "the check refuses a page that's off center, turned wrongly or too long" {
   route = route_through([point(0, 0), point(9000, 0)])
   page = plan(route, a4_layout()).pages[0]

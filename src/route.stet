@@ -15,23 +15,30 @@ pub type Route {
     every earlier in 0..later { @distances[earlier] < @distances[later] }
   }
 
+// A point that's nearer than this to the one before, in meters, has no distance of its own. The
+// paper that a page keeps spare beyond its margin covers twice as much, even at 1:100.
+const min_step = 0.001
+
 spec fn without_repeats(line: [Point]) -> [Point] {
+  claim line.is_empty() == result.is_empty()
+
   if line.size < 2 { return line }
-  (rest, last) = (line[..line.size - 1], line[line.size - 1])
-  if last == line[line.size - 2] { without_repeats(rest) } else { without_repeats(rest) + [last] }
+  (kept, last) = (without_repeats(line[..line.size - 1]), line[line.size - 1])
+  if kept[kept.size - 1].distance_to(last) < 0.001 { kept } else { kept + [last] }
 }
 
 // Returns none if the line has no length, or is too long to count in millimeters.
 pub fn Route.through(line: [Point]) -> Route? {
-  // No bend is lost, added or moved.
+  // No bend is added or moved, and only a repeat is left out.
   claim if result is some(route) { identical(route.points, without_repeats(line)) }
 
   var points: List<Point> = [try line.first()], distances: List<Distance> = [0], meters = 0.0
   for at in 1..line.size {
     invariant identical(points, without_repeats(line[..at]))
 
-    if line[at] == line[at - 1] { continue }
-    meters += line[at - 1].distance_to(line[at])
+    step = points[points.size - 1].distance_to(line[at])
+    if step < min_step { continue }
+    meters += step
     distance = try (meters * 1000.0).round().to_int()
     points.push(line[at])
     distances.push(max(distance, distances[distances.size - 1] + 1))

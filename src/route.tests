@@ -25,9 +25,17 @@ test "a line with no length isn't a route" {
   expect Route.through([point(1, 2), point(1, 2)]) is none
 }
 
-test "points less than a millimeter apart keep their order" {
+test "points less than a millimeter apart count as one" {
   route = Route.through([point(0, 0), point(0.0001, 0), point(0.0002, 0), point(1, 0)])
-  expect route?.distances == [0, 1, 2, 1000]
+  expect route?.distances == [0, 1000]
+  expect Route.through([point(0, 0), point(0.001, 0), point(1, 0)])?.distances == [0, 1, 1000]
+}
+
+test "a route of tiny steps keeps its length and its bend" {
+  line = List.filled_by(2001, at => point(F64(min(at, 1000)), F64(max(at - 1000, 0))) * 0.0003)
+  route = route_through(line)
+  expect 599 <= route.length() <= 600
+  expect line.all(place => route.points.any(kept => kept.distance_to(place) < 0.001))
 }
 
 test "walking any route for a distance leads to the point at that distance" (legs: List<Leg>) {
