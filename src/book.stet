@@ -23,9 +23,36 @@ const turns: List<Turn> = List.filled_by(720, at => {
   Turn(F64(quarters) / 4.0)
 })
 
+// The page puts this ground at least the margin away from each side of the paper's frame.
+spec fn has_margin(layout: Layout, page: Page, ground: Point) -> Bool {
+  margin = F64(layout.margin) * (1000.0 / F64(layout.scale))
+  Point { x, y } = page.view.to_paper(ground)
+  x >= margin
+    and y >= margin
+    and F64(layout.paper.map_width()) - x >= margin
+    and F64(layout.paper.map_height()) - y >= margin
+}
+
+// The ends of the page's stretch have the margin, and so does each bend between them.
+spec fn stretch_has_margin(route: Route, layout: Layout, page: Page) -> Bool {
+  0 <= page.start < page.end <= route.length()
+    and has_margin(layout, page, route.point_at(page.start))
+    and has_margin(layout, page, route.point_at(page.end))
+    and every at in 0..route.points.size {
+      if page.start < route.distances[at] < page.end { has_margin(layout, page, route.points[at]) }
+    }
+}
+
+// The page is at the scale that the user chose, and fills the paper's frame.
+spec fn follows(page: Page, layout: Layout) -> Bool {
+  identical(page.view.millimeters_per_meter, 1000.0 / F64(layout.scale))
+    and identical(page.view.frame, layout.paper.frame())
+}
+
 pub fn plan(route: Route, layout: Layout) -> Book {
   claim result.pages[result.pages.size - 1].end == route.length()
-  claim every page in result.pages { keeps_margin(route, layout, page) }
+  claim every page in result.pages { stretch_has_margin(route, layout, page) }
+  claim every page in result.pages { follows(page, layout) }
 
   // No part of the route is left off.
   claim every distance in 0..route.length() {
@@ -50,13 +77,23 @@ pub fn plan(route: Route, layout: Layout) -> Book {
 // Checks the finished page, whatever the search did. The part of the frame that's clear of the
 // margin is convex, so a segment is in it if both of its ends are.
 fn keeps_margin(route: Route, layout: Layout, page: Page) -> Bool {
-  route.stretch(page.start, page.end).all(ground => {
+  claim if result { stretch_has_margin(route, layout, page) }
+
+  line = route.stretch(page.start, page.end)
+  is_clear = line.all(ground => {
     layout.paper.frame().depth_of(page.view.to_paper(ground)) >= layout.margin_on_paper()
   })
+
+  prove if is_clear {
+    every ground in line { has_margin(layout, page, ground) }
+  }
+
+  is_clear
 }
 
 fn longest_page(route: Route, layout: Layout, start: Distance) -> Page {
   claim result.start == start and start < result.end <= route.length()
+  claim follows(result, layout)
 
   room = layout.room()
   var turn = turns[0], end = start

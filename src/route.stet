@@ -108,6 +108,12 @@ pub fn Route.stretch(self, start: Distance, end: Distance) -> List<Point> {
     [@point_at(start)] + @bends_between(start, end, @points.size) + [@point_at(end)],
   )
 
+  claim every at in 0..@points.size {
+    if start < @distances[at] < end {
+      any kept in result { identical(kept, @points[at]) }
+    }
+  }
+
   proof bends_are_a_run(self, start, end, @points.size)
 
   var line: List<Point> = [@point_at(start)]
