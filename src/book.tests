@@ -1,4 +1,5 @@
 import math { tau }
+import ./layout { Paper }
 import ./samples { Leg, a4_layout, line_along, route_through }
 
 test "a short route gets one upright page, and is in the middle of it" {
@@ -89,4 +90,43 @@ test "no page could hold another centimeter of the route" (legs: List<Leg>) {
       expect not fits_somehow(route.stretch(page.start, page.end + 10), 2329.599, 1259.599)
     }
   }
+}
+
+// Checks the margin, and that each page is full, with the route drawn the same size at any scale.
+fn check_pages(legs: [Leg], paper: Paper, scale: Int, margin_millimeters: Int, start: Point) {
+  millimeter = F64(scale) / 1000.0  // of paper, in meters
+  line = line_along(legs)
+  route = route_through(line.map(place => start + (place - line[0]) * (millimeter / 20.0)))
+  margin = margin_millimeters * scale / 1000
+  (width, height) = (F64(paper.width - 24), F64(paper.height - 44))
+  clearance = F64(margin) / millimeter
+  for page in plan(route, Layout.of(paper, scale, margin) else panic("no room")).pages {
+    expect -90.0 <= page.view.turn.degrees <= 90.0
+    for step in 0..=16 {
+      place = page.view.to_paper(route.point_at(page.start + (page.end - page.start) * step / 16))
+      expect clearance <= place.x <= width - clearance
+      expect clearance <= place.y <= height - clearance
+    }
+
+    // There's no turn at which another tenth of a millimeter fits. 0.04 mm is spare.
+    further = page.end + scale / 10
+    if further > route.length() { continue }
+    room = (point(width, height) - point(2, 2) * clearance - 0.0401) * millimeter
+    expect not fits_somehow(route.stretch(page.start, further), room.x, room.y)
+  }
+}
+
+test "pages are full and keep the margin, on any paper and at any scale" (
+  legs: List<Leg>,
+  paper: Paper,
+  margin: u8,
+) {
+  // The farthest coordinates are the least precise, and that shows most at the largest scale.
+  (scale, start) = each(
+    (100, point(-999_000_000, 999_000_000)),
+    (24_999, point(500_000, 8_200_000)),
+    (1_000_000_000, point(0, 0)),
+  )
+
+  check_pages(legs, paper, scale, Int(margin) / 5, start)
 }
