@@ -20,8 +20,21 @@ const letters = "ABCDEFGHJKL"  // An I could be read as a 1.
 
 // Returns none if the frame doesn't show this ground.
 pub fn spot_of(view: View, ground: Point) -> Spot? {
+  spec exact = view.to_paper(ground)
+  spec corner = view.frame.high
+
+  // Just the ground that's in the frame has a spot, which is within a hundredth of a millimeter.
+  // A frame of a meter each way is larger than any paper.
+  claim if corner.x <= 1000.0 and corner.y <= 1000.0 {
+    (result is not none) == (0.0 <= exact.x < corner.x and 0.0 <= exact.y < corner.y)
+      and if result is some(spot) {
+        (F64(spot.x) / 100.0 - exact.x).abs() <= 0.0101
+          and (F64(spot.y) / 100.0 - exact.y).abs() <= 0.0101
+      }
+  }
+
   place = view.to_paper(ground)
-  if not (place.x < view.frame.high.x and place.y < view.frame.high.y) { return none }
+  if not (0.0 <= place.x < view.frame.high.x and 0.0 <= place.y < view.frame.high.y) { return none }
   Spot {
     x: try (place.x * 100.0).floor().to_int(low: 0),
     y: try (place.y * 100.0).floor().to_int(low: 0),
