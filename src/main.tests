@@ -1,7 +1,8 @@
 // These tests run the real main on a simulated machine.
 import vectors { vec2 }
 import server/scenarios { CommandResult, check_concurrent, read_file, run_command, write_file }
-import ./ranger { Place, PrintedBook }
+import ./printer { Place }
+import ./ranger { PrintedBook }
 import ./samples { Leg, feature_json, line_along, survey_json }
 
 fn river() -> Text {
@@ -169,11 +170,10 @@ fn check_book(course: [Place], places: [Place], paper: Paper, scale: Int, margin
   expect run_command("in -o book --paper {paper.name} --scale {scale} --margin {margin}").exit_code
     == 0
 
-  printed = PrintedBook.of(read_sheets("page"), landmarks)
+  printed = PrintedBook.of(read_sheets("page"), read_sheets("index"), paper.name, landmarks)
   printed.check_route(course, scale, margin)
   printed.check_match_lines()
-  listed = read_sheets("index").join("")
-  for at, place in places { printed.check_site(listed, "Site {at}", place) }
+  for at, place in places { printed.check_site("Site {at}", place) }
 }
 
 test "a ranger can rely on the book for any route" (legs: List<Leg>, paper: Paper, margin: u8)

@@ -1,38 +1,24 @@
-// Reads a finished book as a ranger would, from its SVG files alone, and checks it against the
+// Reads a finished book as a ranger would, from its printed sheets alone, and checks it against the
 // ground. It uses none of the program's code. Each page is placed on the ground by its printed
-// scale, its north arrow, and one site whose place is known.
-import vectors { Vec2, vec2 }
-
-pub type Place = Vec2<F64>
+// scale, the way that its north arrow points, and one site whose place is known.
+import vectors { vec2 }
+import ./printer { Figure, Place, Printout, number_in }
 
 // This is how far a measurement may be out, in millimeters. The files round to a hundredth of one,
 // and a measurement compares up to four such places.
 const tolerance = 0.05
 
-fn between(text: Str, before: Str, after: Str) -> Str {
-  (text.cut_text(before).1 else panic("something is missing from a sheet")).cut_text(after).0
+fn only(figures: [Figure]) -> Figure {
+  expect figures.size == 1
+  figures[0]
 }
 
-fn number_in(text: Str) -> F64 { text.to_float() else panic("expected a number") }
-
-fn attribute(element: Str, name: Str) -> F64 { number_in(between(element, " {name}=\"", "\"")) }
-
-fn words_in(element: Str) -> Str { between(element, ">", "<") }
-
-fn title_of(element: Str) -> Str { between(element, "<title>", "<") }
-
-fn center_of(circle: Str) -> Place { vec2(attribute(circle, "cx"), attribute(circle, "cy")) }
-
-// Returns the text from each element of this class to the next.
-fn elements(sheet: Str, class: Str) -> List<Text> {
-  sheet.split_text("class=\"{class}\"").list()[1..].map(part => "{part}")
+fn of_class(figures: [Figure], class: Str) -> List<Figure> {
+  figures.filter(figure => figure.is_a(class))
 }
 
-fn path_of(element: Str) -> List<Place> {
-  between(element, ` d="M`, `"`).replace("M", " ").split(' ').map(pair => {
-    (x, y) = pair.cut(',')
-    vec2(number_in(x), number_in(y else ""))
-  })
+fn saying(figures: [Figure], words: Str) -> List<Figure> {
+  figures.filter(figure => figure.words == words)
 }
 
 fn distance_to_line(line: [Place], place: Place) -> F64 {
@@ -47,31 +33,91 @@ fn distance_to_line(line: [Place], place: Place) -> F64 {
   nearest
 }
 
+fn is_within(place: Place, low: Place, high: Place) -> Bool {
+  low.x <= place.x < high.x and low.y <= place.y < high.y
+}
+
+// Returns a step of 1 mm the way that the arrow points. Its tip is the corner that stands farthest
+// from the others, and the N is beyond that.
+fn read_arrow(figures: [Figure]) -> Place {
+  arrow = figures.filter(figure => figure.group.class == "north")
+  var corners = List<Place>(), total = vec2(0.0, 0.0)
+  for figure in arrow.filter(figure => figure.tag == "path") {
+    for corner in figure.lines[0] { corners.push_unique(corner) }
+  }
+
+  for corner in corners { total += corner }
+  middle = total / F64(corners.size)
+  tip = corners.max_by(corner => (corner - middle).length()) else panic("no arrow")
+  direction = (tip - middle).normalize() else panic("the arrow has no length")
+  beyond = only(saying(arrow, "N")).place() - tip
+  expect beyond.dot(direction) > 0.0 and beyond.cross(direction).abs() <= tolerance
+  direction
+}
+
+// Returns the N of the printed 1:N, and the meters in the scale bar, which has to agree with it.
+fn read_scale(figures: [Figure]) -> (F64, F64) {
+  scale = number_in(only(of_class(figures, "scale")).words.trim_prefix("1:").replace(",", ""))
+  label = only(of_class(figures, "bar-length"))
+  meters = match label.words.replace(",", "").split(' ').list() {
+    [count, "km"] => number_in(count) * 1000.0
+    [count, "m"] => number_in(count)
+    else => panic("expected a length")
+  }
+
+  edges = (of_class(figures, "solid") + of_class(figures, "hollow"))
+    .filter(figure => figure.group.class != "north")
+    .flat_map(figure => figure.lines[0].map(corner => corner.x))
+  (left, right) = (edges.min() else panic("no bar"), edges.max() else panic("no bar"))
+  expect (right - left).is_near(meters * 1000.0 / scale, tolerance)
+  expect only(saying(figures, "0")).place().x.is_near(left, tolerance)
+  expect label.place().x.is_near(right, tolerance)
+  (scale, meters)
+}
+
 data Sheet {
-  file: Text,
-  size: Place,
+  map: List<Figure>,     // what's in the frame
+  border: List<Figure>,  // what's around it
+  low: Place,            // This and `high` are the frame's corners.
+  high: Place,
   stretch: List<Place>,
+  scale: F64,
+  bar_meters: F64,
   landmark: Place,  // on the ground
   dot: Place,       // the landmark, on paper
   north: Place,     // This and `east` are a meter of ground, on paper.
   east: Place,
 }
 
-fn Sheet.of(file: Str, landmarks: [Place]) -> Sheet {
-  dot = elements(file, "site").filter(circle => title_of(circle).starts_with("Landmark "))[0]
-  number = title_of(dot).trim_prefix("Landmark ").to_int() else panic("expected a number")
-  frame = elements(file, "frame")[0]
-  scale = number_in(words_in(elements(file, "scale bold")[0]).trim_prefix("1:").replace(",", ""))
-  angle = number_in(between(elements(file, "north")[0], "rotate(", ")")).to_radians()
-  north = vec2(angle.sin(), -angle.cos()) * (1000.0 / scale)
+// `dot` is where the sheet shows the ground `landmark`.
+fn Sheet.of(printout: Printout, landmark: Place, dot: Place) -> Sheet {
+  map = printout.figures.filter(figure => not figure.clip.is_empty())
+  border = printout.figures.filter(figure => figure.clip.is_empty())
+  frame = only(of_class(border, "frame")).lines[0]
+  expect map.all(figure => figure.clip == frame)
+
+  // No background is painted over the map.
+  first = printout.figures.find_where(figure => not figure.clip.is_empty()) else panic("no map")
+  expect not printout.figures[first..].any(figure => {
+    figure.tag == "rect" and figure.is_filled and not figure.is_a("tag")
+  })
+
+  stretch = of_class(map, "stretch").flat_map(figure => figure.lines.flat_map(line => line))
+  (scale, bar_meters) = read_scale(border)
+  north = read_arrow(border) * (1000.0 / scale)
+  east = vec2(-north.y, north.x)
   Sheet {
-    file,
-    size: vec2(attribute(frame, "width"), attribute(frame, "height")),
-    stretch: path_of(elements(file, "stretch")[0]),
-    landmark: landmarks[number],
-    dot: center_of(dot),
+    map,
+    border,
+    low: frame[0],
+    high: frame[2],
+    stretch,
+    scale,
+    bar_meters,
+    landmark,
+    dot,
     north,
-    east: vec2(-north.y, north.x),
+    east,
   }
 }
 
@@ -94,20 +140,18 @@ fn Sheet.shows(self, ground: Place, paper: Place) -> Bool {
 
 // Returns each match line's tag, and where on paper it crosses the route.
 fn Sheet.match_lines(self) -> List<(Text, Place)> {
-  elements(@file, "match-line").map(line => {
-    crossing = elements(line, "crossing")[0]
-    words: Text = words_in(elements(line, "tag-name bold")[0])
-    (words, center_of(crossing))
+  of_class(@map, "crossing").map(crossing => {
+    parts = @map.filter(figure => figure.group == crossing.group)
+    (only(of_class(parts, "tag-name")).words, crossing.place())
   })
 }
 
 // Returns the corners of a square, from the grid lines on each side of its letter and its number.
 fn Sheet.square(self, name: Str) -> (Place, Place) {
-  letter = elements(@file, "column quiet").filter(label => words_in(label) == name[..1])[0]
-  digit = elements(@file, "row quiet").filter(label => words_in(label) == name[1..])[0]
-  (x, y) = (attribute(letter, "x"), attribute(digit, "y"))
-  var low = vec2(0.0, 0.0), high = @size
-  for end in path_of(elements(@file, "grid")[0]) {
+  x = saying(of_class(@border, "column"), name[..1])[0].place().x
+  y = saying(of_class(@border, "row"), name[1..])[0].place().y
+  var low = @low, high = @high
+  for end in only(of_class(@map, "grid")).lines.flat_map(line => line) {
     if end.x < x { low.x = max(low.x, end.x) } else { high.x = min(high.x, end.x) }
     if end.y < y { low.y = max(low.y, end.y) } else { high.y = min(high.y, end.y) }
   }
@@ -115,27 +159,64 @@ fn Sheet.square(self, name: Str) -> (Place, Place) {
   (low, high)
 }
 
-pub type PrintedBook { sheets: List<Sheet> }
+// A row of the index. A site that's on no page has no reference.
+data Entry { name: Text, reference: Text? }
+
+// A name's reference is the next one on the same line.
+fn read_index(figures: [Figure]) -> List<Entry> {
+  references = of_class(figures, "reference")
+  placed = of_class(figures, "entry").map(name => {
+    reference = references
+        .filter(other => other.place().y == name.place().y and other.place().x > name.place().x)
+        .min_by(other => other.place().x)
+      else panic("a name has no reference")
+    Entry { name: name.words, reference: reference.words }
+  })
+
+  placed + of_class(figures, "unplaced").map(name => Entry { name: name.words, reference: none })
+}
+
+pub type PrintedBook { sheets: List<Sheet>, index: List<Entry> }
+
+// The sizes are from the standards, in whole millimeters.
+table size_of(paper: Str) -> Place {
+  "a5"     => vec2(210.0, 148.0)
+  "a4"     => vec2(297.0, 210.0)
+  "a3"     => vec2(420.0, 297.0)
+  "letter" => vec2(279.0, 215.0)
+  else     => vec2(431.0, 279.0)  // tabloid
+}
+
+fn print_on(paper: Str, file: Str) -> Printout {
+  printout = printer.print(file)
+  expect printout.size == size_of(paper)
+  printout
+}
 
 // Each page has to show one of the sites "Landmark 0", "Landmark 1" and so on.
-pub fn PrintedBook.of(files: [Text], landmarks: [Place]) -> PrintedBook {
+pub fn PrintedBook.of(pages: [Text], index: [Text], paper: Str, landmarks: [Place]) -> PrintedBook {
   var sheets = List<Sheet>()
-  for at, file in files {
-    expect file.contains(">Page {at + 1} of {files.size}<")
-    sheets.push(Sheet.of(file, landmarks))
+  for at, file in pages {
+    printout = print_on(paper, file)
+    expect saying(printout.figures, "Page {at + 1} of {pages.size}").size == 1
+    dot = of_class(printout.figures, "site").filter(site => site.words.starts_with("Landmark "))[0]
+    number = dot.words.trim_prefix("Landmark ").to_int() else panic("expected a number")
+    sheets.push(Sheet.of(printout, landmarks[number], dot.place()))
   }
 
-  PrintedBook { sheets }
+  PrintedBook { sheets, index: index.flat_map(file => read_index(print_on(paper, file).figures)) }
 }
 
 pub fn PrintedBook.check_route(self, route: [Place], scale: Int, margin: Int) {
   clearance = F64(margin) * 1000.0 / F64(scale)
   for sheet in @sheets {
-    expect sheet.file.contains(">1:{scale.with_commas()}<")
+    expect only(of_class(sheet.border, "scale")).words == "1:{scale.with_commas()}"
+    expect sheet.north.y <= 1e-9  // North is never in the lower half.
+    on_paper = route.map(ground => sheet.on_paper(ground))
     for place in sheet.stretch {
-      expect clearance <= place.x <= sheet.size.x - clearance
-      expect clearance <= place.y <= sheet.size.y - clearance
-      expect distance_to_line(route.map(ground => sheet.on_paper(ground)), place) <= tolerance
+      expect sheet.low.x + clearance <= place.x <= sheet.high.x - clearance
+      expect sheet.low.y + clearance <= place.y <= sheet.high.y - clearance
+      expect distance_to_line(on_paper, place) <= tolerance
     }
   }
 
@@ -163,33 +244,20 @@ pub fn PrintedBook.check_match_lines(self) {
   }
 }
 
-// `index` is the text of all the index's sheets.
-pub fn PrintedBook.check_site(self, index: Str, name: Str, ground: Place) {
-  entries = elements(index, "entry").filter(entry => words_in(entry) == name)
-  if entries.is_empty() {
-    expect elements(index, "unplaced").any(entry => words_in(entry) == name)
+pub fn PrintedBook.check_site(self, name: Str, ground: Place) {
+  [entry] = @index.filter(entry => entry.name == name) else panic("expected one entry")
+  reference = entry.reference else {
     for sheet in @sheets {
-      expect not is_within(
-        sheet.on_paper(ground),
-        vec2(0.0, 0.0) + tolerance,
-        sheet.size - tolerance,
-      )
+      expect not is_within(sheet.on_paper(ground), sheet.low + tolerance, sheet.high - tolerance)
     }
 
     return
   }
 
-  expect entries.size == 1
-  reference = elements(entries[0], "reference bold")[0]
-  (page, square) = words_in(reference).cut(' ')
+  (page, square) = reference.cut(' ')
   sheet = @sheets[(page.to_int() else panic("expected a page")) - 1]
   (low, high) = sheet.square(square else "")
-  dot = elements(sheet.file, "site").filter(circle => title_of(circle) == name)[0]
-  center = center_of(dot)
-  expect is_within(center, low, high)
-  expect sheet.shows(ground, center)
-}
-
-fn is_within(place: Place, low: Place, high: Place) -> Bool {
-  low.x <= place.x < high.x and low.y <= place.y < high.y
+  dot = only(of_class(saying(sheet.map, name), "site"))
+  expect is_within(dot.place(), low, high)
+  expect sheet.shows(ground, dot.place())
 }
