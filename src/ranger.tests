@@ -37,6 +37,22 @@ fn is_within(place: Place, low: Place, high: Place) -> Bool {
   low.x <= place.x < high.x and low.y <= place.y < high.y
 }
 
+// Counts the rings' crossings of a ray that goes to the right. Each ring ends where it began.
+fn encloses(rings: [List<Place>], place: Place) -> Bool {
+  var is_inside = false
+  for ring in rings {
+    for at in 1..ring.size {
+      (from, to) = (ring[at - 1], ring[at])
+      if (from.y > place.y) == (to.y > place.y) { continue }
+      if from.mix(to, (place.y - from.y) / (to.y - from.y)).x > place.x {
+        is_inside = not is_inside
+      }
+    }
+  }
+
+  is_inside
+}
+
 // Returns a step of 1 mm the way that the arrow points. Its tip is the corner that stands farthest
 // from the others, and the N is beyond that.
 fn read_arrow(figures: [Figure]) -> Place {
@@ -138,12 +154,33 @@ fn Sheet.shows(self, ground: Place, paper: Place) -> Bool {
   (@on_paper(ground) - paper).length() <= tolerance
 }
 
-// Returns each match line's tag, and where on paper it crosses the route.
-fn Sheet.match_lines(self) -> List<(Text, Place)> {
-  of_class(@map, "crossing").map(crossing => {
-    parts = @map.filter(figure => figure.group == crossing.group)
-    (only(of_class(parts, "tag-name")).words, crossing.place())
-  })
+// Returns how far inside the frame a place on paper is.
+fn Sheet.depth_of(self, place: Place) -> F64 {
+  min(min(place.x - @low.x, @high.x - place.x), min(place.y - @low.y, @high.y - place.y))
+}
+
+// These places are on paper.
+data MatchLine { words: Text, crossing: Place, from: Place, to: Place }
+
+// Each one needs its line, its dot and its tag.
+fn Sheet.match_lines(self) -> List<MatchLine> {
+  @map
+    .filter(figure => figure.group.class == "match-line")
+    .chunks_by(part => part.group.id)
+    .map(parts => {
+      crossing = only(of_class(parts, "crossing")).place()
+      [[from, to]] = only(of_class(parts, "match")).lines else panic("expected a straight line")
+      expect distance_to_line([from, to], crossing) <= tolerance
+      for end in [from, to] {
+        expect (end - crossing).length() >= 20.0 or @depth_of(end).abs() <= tolerance
+      }
+
+      // The words are white, so they have to be on the tag, and that has to be near its line.
+      (tag, name) = (only(of_class(parts, "tag")).lines[0], only(of_class(parts, "tag-name")))
+      expect encloses([tag], name.place()) and tag.all(corner => @depth_of(corner) >= 0.0)
+      expect distance_to_line(tag, crossing) <= 33.0
+      MatchLine { words: name.words, crossing, from, to }
+    })
 }
 
 // Returns the corners of a square, from the grid lines on each side of its letter and its number.
@@ -239,9 +276,32 @@ pub fn PrintedBook.check_match_lines(self) {
     }
 
     found = sheet.match_lines()
-    expect found.map(line => line.0) == expected.map(line => line.0)
-    for which, line in found { expect sheet.shows(expected[which].1, line.1) }
+    expect found.map(line => line.words) == expected.map(line => line.0)
+    for which, line in found { expect sheet.shows(expected[which].1, line.crossing) }
   }
+
+  for at in 1..@sheets.size { check_handover(@sheets[at - 1], @sheets[at]) }
+}
+
+// Laid one over the other, the two pages have their line in the same place, across the route.
+fn check_handover(first: Sheet, second: Sheet) {
+  onward = first.match_lines().last() else panic("no match line")
+  back = second.match_lines()[0]
+  across = onward.to - onward.from
+  if across.length() < 10.0 { return }  // It only cuts a corner, which is too short to aim by.
+
+  // A measured direction is out by up to 0.002, which comes to 0.05 mm at the other line's ends.
+  direction = across / across.length()
+  for end in [back.from, back.to] {
+    offset = first.on_paper(second.on_ground(end)) - onward.crossing
+    expect offset.cross(direction).abs() <= 2.0 * tolerance
+  }
+
+  arriving = onward.crossing - first.stretch[first.stretch.size - 2]
+  leaving = first.on_paper(second.on_ground(second.stretch[1])) - onward.crossing
+  if arriving.length() < 3.0 or leaving.length() < 3.0 { return }  // The route bends here.
+  heading = arriving / arriving.length() + leaving / leaving.length()
+  expect heading.normalize_or_zero().dot(direction).abs() <= 0.01
 }
 
 pub fn PrintedBook.check_site(self, name: Str, ground: Place) {
