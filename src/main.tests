@@ -2,7 +2,7 @@
 import vectors { vec2 }
 import server/scenarios { CommandResult, check_concurrent, read_file, run_command, write_file }
 import ./printer { Place }
-import ./ranger { PrintedBook }
+import ./ranger { PrintedBook, Terrain }
 import ./samples { Leg, feature_json, line_along, survey_json }
 
 fn river() -> Text {
@@ -140,6 +140,41 @@ fn read_sheets(prefix: Str) -> List<Text> {
 
 fn coordinates(place: Place) -> Text { "[{place.x}, {place.y}]" }
 
+fn line_json(line: [Place]) -> Text { "[{line.map(coordinates).join(", ")}]" }
+
+fn lines_json(lines: [List<Place>]) -> Text { "[{lines.map(line => line_json(line)).join(", ")}]" }
+
+fn ring_around(center: Place, radius: F64) -> List<Place> {
+  corners = [vec2(1.0, 0.1), vec2(0.2, 0.9), vec2(-1.0, -0.2), vec2(0.1, -0.8), vec2(1.0, 0.1)]
+  corners.map(corner => center + corner * radius)
+}
+
+// Puts features of each kind along the route. Many run off a page, and one lake covers whole pages.
+fn terrain_beside(course: [Place], scale: Int) -> Terrain {
+  centimeter = F64(scale) / 100.0  // of paper, in meters
+  stops = course.chunks(course.size.ceil_div(4)).map(chunk => chunk[0])
+  Terrain {
+    tracks: [course.map(place => place + vec2(0.7, -0.4) * centimeter)],
+    boundaries: stops.map(stop => ring_around(stop, 8.0 * centimeter)),
+    streams: stops.map(stop => [stop, stop + vec2(-13.0, 27.0) * centimeter]),
+    lakes: stops.map(stop => [ring_around(stop, 5.0 * centimeter), ring_around(stop, centimeter)])
+      + [[ring_around(course[course.size - 1] + vec2(9.0, 0.0) * centimeter, 50.0 * centimeter)]],
+  }
+}
+
+fn terrain_json(terrain: Terrain) -> List<Text> {
+  var features: List<Text> = [
+    feature_json("track", "Bank Path", "MultiLineString", lines_json(terrain.tracks)),
+    feature_json("water", "Creek", "MultiLineString", lines_json(terrain.streams)),
+  ]
+
+  for ring in terrain.boundaries {
+    features.push(feature_json("boundary", "Reserve", "Polygon", lines_json([ring])))
+  }
+
+  features + terrain.lakes.map(rings => feature_json("water", "Pan", "Polygon", lines_json(rings)))
+}
+
 // Returns places along the route that are at most 8 cm of paper apart, so every page shows one.
 fn landmarks_along(course: [Place], scale: Int) -> List<Place> {
   var landmarks: List<Place> = [course[0]]
@@ -155,8 +190,9 @@ fn landmarks_along(course: [Place], scale: Int) -> List<Place> {
 
 // Makes a book, and checks every rule that can be seen in its files.
 fn check_book(course: [Place], places: [Place], paper: Paper, scale: Int, margin: Int) {
-  line = "[{course.map(coordinates).join(", ")}]"
-  var features: List<Text> = [feature_json("route", "Luka", "LineString", line)]
+  terrain = terrain_beside(course, scale)
+  var features = terrain_json(terrain)
+  features.push(feature_json("route", "Luka", "LineString", line_json(course)))
   for at, place in places {
     features.push(feature_json("site", "Site {at}", "Point", coordinates(place)))
   }
@@ -172,6 +208,7 @@ fn check_book(course: [Place], places: [Place], paper: Paper, scale: Int, margin
 
   printed = PrintedBook.of(read_sheets("page"), read_sheets("index"), paper.name, landmarks)
   printed.check_route(course, scale, margin)
+  printed.check_terrain(course, terrain)
   printed.check_match_lines()
   for at, place in places { printed.check_site("Site {at}", place) }
 }

@@ -121,15 +121,18 @@ fn read_rules(css: Str) -> List<Rule> {
 
 // Returns whether the element has a fill, and whether it has a stroke. The last rule wins.
 fn paint_of(element: Element, rules: [Rule]) -> (Bool, Bool) {
-  var fill = element.text("fill") != "none", stroke = false
+  var fill = element.text("fill") != "none", stroke = false, has_holes = false
   classes = element.text("class").split(' ').list()
   for rule in rules {
     if rule.selector != element.tag and not classes.has(rule.selector.trim_prefix(".")) { continue }
     if rule.name == "fill" { fill = rule.value != "none" }
     if rule.name == "stroke" { stroke = rule.value != "none" }
+    if rule.name == "fill-rule" { has_holes = rule.value == "evenodd" }
     expect rule.value != "0"
   }
 
+  // Those who read a figure take a ring inside another to be a hole.
+  expect has_holes or not fill or element.text("d").count("M") <= 1
   (fill, stroke)
 }
 

@@ -8,6 +8,17 @@ import ./printer { Figure, Place, Printout, number_in }
 // and a measurement compares up to four such places.
 const tolerance = 0.05
 
+// A line may be out by this much more, since it skips detail that no printer could show.
+const line_tolerance = tolerance + 0.05
+
+// What was surveyed besides the route and the sites. Each lake is its shore, and then its islands.
+pub data Terrain {
+  tracks: List<List<Place>>,
+  boundaries: List<List<Place>>,
+  streams: List<List<Place>>,
+  lakes: List<List<List<Place>>>,
+}
+
 fn only(figures: [Figure]) -> Figure {
   expect figures.size == 1
   figures[0]
@@ -159,6 +170,66 @@ fn Sheet.depth_of(self, place: Place) -> F64 {
   min(min(place.x - @low.x, @high.x - place.x), min(place.y - @low.y, @high.y - place.y))
 }
 
+fn is_on(lines: [List<Place>], place: Place) -> Bool {
+  lines.any(line => distance_to_line(line, place) <= line_tolerance)
+}
+
+// Returns the line's points, and places between them that are at most 2 cm apart.
+fn places_along(line: [Place]) -> List<Place> {
+  var places: List<Place> = [line[0]]
+  for at in 1..line.size {
+    steps = ((line[at] - line[at - 1]).length() / 20.0).to_int_clamped() + 1
+    for step in 1..=steps {
+      places.push(line[at - 1].mix(line[at], F64(step) / F64(steps)))
+    }
+  }
+
+  places
+}
+
+fn Sheet.lines_on_paper(self, lines: [List<Place>]) -> List<List<Place>> {
+  lines.map(line => line.map(ground => @on_paper(ground)))
+}
+
+// The sheet draws all of these lines that's in its frame, and nothing else, in this class.
+fn Sheet.check_lines(self, class: Str, surveyed: [List<Place>]) {
+  figures = of_class(@map, class)
+  expect not figures.any(figure => figure.is_filled)
+  (drawn, expected) = (figures.flat_map(figure => figure.lines), @lines_on_paper(surveyed))
+  for place in drawn.flat_map(line => places_along(line)) { expect is_on(expected, place) }
+  for place in expected.flat_map(line => places_along(line)) {
+    if @depth_of(place) > tolerance { expect is_on(drawn, place) }
+  }
+}
+
+// The sheet shows water just where there is some. That's tried all over it, and beside each shore.
+fn Sheet.check_lakes(self, surveyed: [List<List<Place>>]) {
+  drawn = of_class(@map, "lake")
+  lakes = surveyed.map(rings => @lines_on_paper(rings))
+  shores = lakes.flat_map(rings => rings)
+  var places = shores.flat_map(shore => shore.flat_map(place => [place - 0.7, place + 0.7]))
+  for cell in 0..48 {
+    places.push(@low + (@high - @low).times(vec2(F64(cell % 8) / 8.0, F64(cell / 8) / 6.0)) + 9.0)
+  }
+
+  for place in places {
+    if @depth_of(place) <= line_tolerance or is_on(shores, place) { continue }
+    expect drawn.any(lake => lake.is_filled and encloses(lake.lines, place))
+      == lakes.any(rings => encloses(rings, place))
+  }
+}
+
+fn Sheet.check_terrain(self, terrain: Terrain) {
+  @check_lines("track", terrain.tracks)
+  @check_lines("boundary", terrain.boundaries)
+  @check_lines("water", terrain.streams)
+  @check_lakes(terrain.lakes)
+
+  // A lake would hide whatever was painted before it.
+  last_lake = @map.find_last_where(figure => figure.is_a("lake")) else return
+  expect @map[..last_lake].all(figure => figure.class is "lake" | "water" | "page-outline")
+}
+
 // These places are on paper.
 data MatchLine { words: Text, crossing: Place, from: Place, to: Place }
 
@@ -264,6 +335,14 @@ pub fn PrintedBook.check_route(self, route: [Place], scale: Int, margin: Int) {
         sheet => distance_to_line(sheet.stretch, sheet.on_paper(ground)) <= tolerance
       )
     }
+  }
+}
+
+// Each page also shows the parts of the route that pass through it on the way to other pages.
+pub fn PrintedBook.check_terrain(self, route: List<Place>, terrain: Terrain) {
+  for sheet in @sheets {
+    sheet.check_lines("route", [route])
+    sheet.check_terrain(terrain)
   }
 }
 
