@@ -189,7 +189,13 @@ fn landmarks_along(course: [Place], scale: Int) -> List<Place> {
 }
 
 // Makes a book, and checks every rule that can be seen in its files.
-fn check_book(course: [Place], places: [Place], paper: Paper, scale: Int, margin: Int) {
+fn check_book(
+  course: [Place],
+  places: [Place],
+  paper: Paper,
+  scale: Int,
+  margin: Int,
+) -> PrintedBook {
   terrain = terrain_beside(course, scale)
   var features = terrain_json(terrain)
   features.push(feature_json("route", "Luka", "LineString", line_json(course)))
@@ -203,14 +209,19 @@ fn check_book(course: [Place], places: [Place], paper: Paper, scale: Int, margin
   }
 
   write_file("in", survey_json(features))
-  expect run_command("in -o book --paper {paper.name} --scale {scale} --margin {margin}").exit_code
-    == 0
+  result = run_command("in -o book --paper {paper.name} --scale {scale} --margin {margin}")
+  expect result.exit_code == 0
 
   printed = PrintedBook.of(read_sheets("page"), read_sheets("index"), paper.name, landmarks)
   printed.check_route(course, scale, margin)
   printed.check_terrain(course, terrain)
   printed.check_match_lines()
-  for at, place in places { printed.check_site("Site {at}", place) }
+  printed.check_distances(course)
+  for at, place in places {
+    expect printed.check_site("Site {at}", place) or result.stderr.contains("no room to name")
+  }
+
+  printed
 }
 
 test "a ranger can rely on the book for any route" (legs: List<Leg>, paper: Paper, margin: u8)
@@ -218,7 +229,9 @@ test "a ranger can rely on the book for any route" (legs: List<Leg>, paper: Pape
   course = line_along(legs).map(place => vec2(place.x, place.y))
   places =
     course.flat_map(place => [place, place + vec2(310.0, -170.0), place + vec2(-900.0, 2100.0)])
-  with_tool(() => check_book(course, places, paper, 20_000, Int(margin) * 3))
+  with_tool(() => {
+    _ = check_book(course, places, paper, 20_000, Int(margin) * 3)
+  })
 }
 
 test "a ranger can rely on the book for a winding river with many sites" with scenarios {
@@ -232,14 +245,16 @@ test "a ranger can rely on the book for a winding river with many sites" with sc
 
   places = course.map(place => place + vec2(130.0, 410.0))
   with_tool(() => {
-    check_book(course, places, :a5, 15_000, 250)
+    _ = check_book(course, places, :a5, 15_000, 250)
     expect read_sheets("page").size > 5 and read_sheets("index").size > 1
   })
 }
 
 test "a ranger can rely on the book for a route that comes back the way it went" with scenarios {
   course = [vec2(0.0, 0.0), vec2(-9000.0, -20_000.0), vec2(0.0, 0.0)]
-  with_tool(() => check_book(course, course, :a4, 25_000, each(0, 500, 2000)))
+  with_tool(() => {
+    _ = check_book(course, course, :a4, 25_000, each(0, 500, 2000))
+  })
 }
 
 test "a ranger can rely on the book for a long straight run of like pages" with scenarios {
@@ -247,5 +262,34 @@ test "a ranger can rely on the book for a long straight run of like pages" with 
   legs = bends.map(((east, north)) => Leg { east: i8(east), north: i8(north) })
     + List.filled(30, Leg { east: -126, north: -91 })
   course = line_along(legs).map(place => vec2(place.x, place.y))
-  with_tool(() => check_book(course, course, :a3, 20_000, 0))
+  with_tool(() => { _ = check_book(course, course, :a3, 20_000, 0) })
+}
+
+test "a ranger can rely on the book at the largest scale and at very small ones" with scenarios {
+  (scale, start) = each(
+    (100, vec2(-999_999_000.0, 999_999_000.0)),
+    (1234, vec2(500_000.0, 8_200_000.0)),
+    (1_000_000_000, vec2(0.0, 0.0)),
+  )
+
+  bends = [vec2(0.0, 0.0), vec2(0.21, 0.05), vec2(0.17, -0.3), vec2(-0.33, -0.22)]
+  course = bends.map(bend => start + bend * F64(scale))
+  with_tool(() => {
+    _ = check_book(course, course, each(:a5, :tabloid), scale, scale / 100)
+  })
+}
+
+test "where there's room, every mark and feature has its name" with scenarios {
+  course = [vec2(0.0, 0.0), vec2(6000.0, 8000.0)]
+  with_tool(() => {
+    printed = check_book(course, [], :a4, 25_000, 500)
+    expect printed.labels("mark-name") == [
+      ["Start", "km 1", "km 2", "km 3", "km 4", "km 5", "km 6"],
+      ["km 7", "km 8", "km 9", "End, km 10.00"],
+    ]
+
+    expect printed.labels("track-name") == [["Bank Path"], ["Bank Path"]]
+    expect printed.labels("boundary-name") == [["Reserve"], ["Reserve"]]
+    expect printed.labels("water-name")[0] == ["Creek", "Pan"]
+  })
 }

@@ -44,6 +44,32 @@ fn distance_to_line(line: [Place], place: Place) -> F64 {
   nearest
 }
 
+fn length_of(line: [Place]) -> F64 {
+  var length = 0.0
+  for at in 1..line.size { length += (line[at] - line[at - 1]).length() }
+  length
+}
+
+// Returns the place that's this far along the line, or its end.
+fn walk(line: [Place], distance: F64) -> Place {
+  var left = distance
+  for at in 1..line.size {
+    step = (line[at] - line[at - 1]).length()
+    if left < step { return line[at - 1].mix(line[at], left / step) }
+    left -= step
+  }
+
+  line[line.size - 1]
+}
+
+// Returns whether a label begins or ends within `gap` of a place. No letter is wider than it's
+// high.
+fn is_beside(label: Figure, place: Place, gap: F64) -> Bool {
+  offset = (label.place() - place).abs()
+  offset.x <= gap + label.size * F64(label.words.char_count()) / 2.0
+    and offset.y <= gap + label.size
+}
+
 fn is_within(place: Place, low: Place, high: Place) -> Bool {
   low.x <= place.x < high.x and low.y <= place.y < high.y
 }
@@ -346,6 +372,69 @@ pub fn PrintedBook.check_terrain(self, route: List<Place>, terrain: Terrain) {
   }
 }
 
+// A distance that's written to two decimals of a kilometer may be out by this many meters.
+const rounding = 5.001
+
+// Returns the meters at which the heading says that the page's stretch starts and ends.
+fn Sheet.stated_range(self) -> (F64, F64) {
+  heading = only(@border.filter(figure => figure.words.starts_with("km ")))
+  ["km", start, "to", end] = heading.words.split(' ').list() else panic("expected two distances")
+  (number_in(start) * 1000.0, number_in(end) * 1000.0)
+}
+
+// The headings and the marks give true distances, and there's a mark for each length of the scale
+// bar.
+pub fn PrintedBook.check_distances(self, route: [Place]) {
+  (length, spacing) = (length_of(route), @sheets[0].bar_meters)
+  expect @sheets.all(sheet => sheet.bar_meters == spacing)
+  due = List.filled_by((length / spacing).ceil().to_int_clamped(), count => F64(count) * spacing)
+    + [length]
+
+  var marked = List<F64>(), reached = 0.0
+  for sheet in @sheets {
+    (start, end) = sheet.stated_range()
+    slack = rounding + tolerance / sheet.north.length()
+    expect start == reached
+    expect (walk(route, start) - sheet.start()).length() <= slack
+    expect (walk(route, end) - sheet.end()).length() <= slack
+    reached = end
+
+    nearby = due.filter(distance => start - rounding <= distance <= end + rounding)
+    for mark in of_class(sheet.map, "mark") {
+      here = nearby.filter(distance => sheet.shows(walk(route, distance), mark.place()))
+      expect not here.is_empty()
+      marked.extend(here)
+    }
+
+    for label in of_class(sheet.map, "mark-name") {
+      distance = distance_named(label.words, length)
+      expect nearby.any(mark => mark.is_near(distance, 1e-6))
+      expect is_beside(label, sheet.on_paper(walk(route, distance)), 4.0)
+    }
+  }
+
+  expect reached.is_near(length, rounding)
+  expect due.all(distance => marked.has(distance))
+}
+
+// Returns the meters that a mark's label gives, on a route of this length.
+fn distance_named(words: Str, length: F64) -> F64 {
+  match words.split(' ').list() {
+    ["Start"] => 0.0
+    ["km", count] => number_in(count) * 1000.0
+    ["End,", "km", count] => {
+      expect length.is_near(number_in(count) * 1000.0, rounding)
+      length
+    }
+    else => panic("expected a distance")
+  }
+}
+
+// Returns the labels of this class on each page.
+pub fn PrintedBook.labels(self, class: Str) -> List<List<Text>> {
+  @sheets.map(sheet => of_class(sheet.map, class).map(label => label.words))
+}
+
 pub fn PrintedBook.check_match_lines(self) {
   for at, sheet in @sheets {
     var expected = List<(Text, Place)>()
@@ -383,14 +472,17 @@ fn check_handover(first: Sheet, second: Sheet) {
   expect heading.normalize_or_zero().dot(direction).abs() <= 0.01
 }
 
-pub fn PrintedBook.check_site(self, name: Str, ground: Place) {
+// Returns false if the page that the index gives for the site doesn't name it.
+pub fn PrintedBook.check_site(self, name: Str, ground: Place) -> Bool {
+  for sheet in @sheets { sheet.check_site(name, ground) }
+
   [entry] = @index.filter(entry => entry.name == name) else panic("expected one entry")
   reference = entry.reference else {
     for sheet in @sheets {
       expect not is_within(sheet.on_paper(ground), sheet.low + tolerance, sheet.high - tolerance)
     }
 
-    return
+    return true
   }
 
   (page, square) = reference.cut(' ')
@@ -399,4 +491,18 @@ pub fn PrintedBook.check_site(self, name: Str, ground: Place) {
   dot = only(of_class(saying(sheet.map, name), "site"))
   expect is_within(dot.place(), low, high)
   expect sheet.shows(ground, dot.place())
+  saying(sheet.map, name).any(figure => figure.tag == "text")
+}
+
+// Every page that shows the site has its dot, and any name is by that dot.
+fn Sheet.check_site(self, name: Str, ground: Place) {
+  (place, figures) = (@on_paper(ground), saying(@map, name))
+  if @depth_of(place) > tolerance { expect of_class(figures, "site").size == 1 }
+  for figure in figures {
+    expect if figure.is_a("site") {
+      @shows(ground, figure.place())
+    } else {
+      is_beside(figure, place, 14.0)
+    }
+  }
 }
