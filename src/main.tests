@@ -212,11 +212,14 @@ fn check_book(
   result = run_command("in -o book --paper {paper.name} --scale {scale} --margin {margin}")
   expect result.exit_code == 0
 
-  printed = PrintedBook.of(read_sheets("page"), read_sheets("index"), paper.name, landmarks)
+  overview = read_file("book/overview.svg") else panic("no overview")
+  printed =
+    PrintedBook.of(read_sheets("page"), read_sheets("index"), overview, paper.name, landmarks)
   printed.check_route(course, scale, margin)
   printed.check_terrain(course, terrain)
   printed.check_match_lines()
   printed.check_distances(course)
+  printed.check_overview(course, terrain)
   for at, place in places {
     expect printed.check_site("Site {at}", place) or result.stderr.contains("no room to name")
   }
@@ -279,7 +282,7 @@ test "a ranger can rely on the book at the largest scale and at very small ones"
   })
 }
 
-test "where there's room, every mark and feature has its name" with scenarios {
+test "where there's room, every page, mark and feature has its label" with scenarios {
   course = [vec2(0.0, 0.0), vec2(6000.0, 8000.0)]
   with_tool(() => {
     printed = check_book(course, [], :a4, 25_000, 500)
@@ -288,8 +291,18 @@ test "where there's room, every mark and feature has its name" with scenarios {
       ["km 7", "km 8", "km 9", "End, km 10.00"],
     ]
 
+    expect printed.numbers_on_overview() == ["1", "2"]
     expect printed.labels("track-name") == [["Bank Path"], ["Bank Path"]]
     expect printed.labels("boundary-name") == [["Reserve"], ["Reserve"]]
     expect printed.labels("water-name")[0] == ["Creek", "Pan"]
+  })
+}
+
+test "a long book's overview numbers every fifth page, each in its place" with scenarios {
+  course = [vec2(0.0, 0.0), vec2(40_000.0, 9000.0), vec2(90_000.0, -3000.0)]
+  with_tool(() => {
+    printed = check_book(course, [], :a5, 10_000, 100)
+    expect read_sheets("page").size == 50  // That's 92.4 km, at 1.86 km to a page.
+    expect printed.numbers_on_overview() == List.filled_by(10, at => "{5 * (at + 1)}")
   })
 }

@@ -310,7 +310,7 @@ fn read_index(figures: [Figure]) -> List<Entry> {
   placed + of_class(figures, "unplaced").map(name => Entry { name: name.words, reference: none })
 }
 
-pub type PrintedBook { sheets: List<Sheet>, index: List<Entry> }
+pub type PrintedBook { sheets: List<Sheet>, index: List<Entry>, overview: Printout }
 
 // The sizes are from the standards, in whole millimeters.
 table size_of(paper: Str) -> Place {
@@ -328,7 +328,13 @@ fn print_on(paper: Str, file: Str) -> Printout {
 }
 
 // Each page has to show one of the sites "Landmark 0", "Landmark 1" and so on.
-pub fn PrintedBook.of(pages: [Text], index: [Text], paper: Str, landmarks: [Place]) -> PrintedBook {
+pub fn PrintedBook.of(
+  pages: [Text],
+  index: [Text],
+  overview: Str,
+  paper: Str,
+  landmarks: [Place],
+) -> PrintedBook {
   var sheets = List<Sheet>()
   for at, file in pages {
     printout = print_on(paper, file)
@@ -338,7 +344,11 @@ pub fn PrintedBook.of(pages: [Text], index: [Text], paper: Str, landmarks: [Plac
     sheets.push(Sheet.of(printout, landmarks[number], dot.place()))
   }
 
-  PrintedBook { sheets, index: index.flat_map(file => read_index(print_on(paper, file).figures)) }
+  PrintedBook {
+    sheets,
+    index: index.flat_map(file => read_index(print_on(paper, file).figures)),
+    overview: print_on(paper, overview),
+  }
 }
 
 pub fn PrintedBook.check_route(self, route: [Place], scale: Int, margin: Int) {
@@ -470,6 +480,45 @@ fn check_handover(first: Sheet, second: Sheet) {
   if arriving.length() < 3.0 or leaving.length() < 3.0 { return }  // The route bends here.
   heading = arriving / arriving.length() + leaving / leaving.length()
   expect heading.normalize_or_zero().dot(direction).abs() <= 0.01
+}
+
+fn Sheet.ground_corners(self) -> List<Place> {
+  [@low, vec2(@high.x, @low.y), @high, vec2(@low.x, @high.y)].map(corner => @on_ground(corner))
+}
+
+// The overview outlines the very ground that each page shows, and has that page's number there.
+pub fn PrintedBook.check_overview(self, route: List<Place>, terrain: Terrain) {
+  [start, end] = of_class(@overview.figures, "mark") else panic("expected the route's two ends")
+  overview = Sheet.of(@overview, route[0], start.place())
+  expect overview.north.x.abs() <= 1e-9 * -overview.north.y
+  expect overview.shows(route[route.size - 1], end.place())
+  for label in of_class(overview.map, "mark-name") {
+    expect is_beside(label, if label.words == "Start" { start.place() } else { end.place() }, 4.0)
+  }
+
+  overview.check_lines("whole-route", [route])
+  overview.check_terrain(terrain)
+
+  outlines = of_class(overview.map, "page-outline").map(outline => outline.lines[0])
+  pages = overview.lines_on_paper(@sheets.map(sheet => sheet.ground_corners()))
+  expect outlines.size == pages.size
+  for corners in pages {
+    expect corners.all(corner => overview.depth_of(corner) > 0.0)
+    expect outlines.any(outline => {
+      outline.size == 5
+        and corners.all(corner => outline.any(drawn => (drawn - corner).length() <= tolerance))
+    })
+  }
+
+  for label in of_class(overview.map, "page-number") {
+    corners = pages[(label.words.to_int() else panic("expected a page")) - 1]
+    height = (corners[2] - corners[1]).length()
+    expect is_beside(label, corners[0].mix(corners[2], 0.5), max(height / 10.0, 1.8))
+  }
+}
+
+pub fn PrintedBook.numbers_on_overview(self) -> List<Text> {
+  of_class(@overview.figures, "page-number").map(label => label.words)
 }
 
 // Returns false if the page that the index gives for the site doesn't name it.
