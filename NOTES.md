@@ -37,5 +37,5 @@
   it numbers only every second, fifth or tenth page, and so on.
 - A feature of an unknown kind, or a coordinate beyond a billion meters, is refused. A route that
   lies within ±180 by ±90 gets a warning that it looks like degrees.
-- Only files with a book's own names are removed from the folder. The overview is saved last, so a
-  folder without one may hold only part of a book.
+- Only files with a book's own names are removed from the folder. The overview is removed first and
+  saved last, so a folder with one holds a whole book, and one without may hold only part of one.

@@ -25,6 +25,9 @@ pub fn save(folder: Path, atlas: Atlas) -> Int {
 
   io.make_folders(folder)
   _lock = io.lock("{folder}/")  // Two runs at once take turns.
+
+  // The overview goes first and comes back last, so a folder that has one has a whole book.
+  io.remove("{folder}/{overview_file}")
   for name in io.list_names(folder) {
     if is_book_file(name) { io.remove("{folder}/{name}") }
   }

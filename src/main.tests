@@ -98,6 +98,40 @@ test "whatever fails, pages of two books are never mixed" with scenarios {
   })
 }
 
+fn files_in(folder: Str) -> List<Text?> {
+  names = ["page-001", "page-002", "page-003", "index-001", "overview"]
+  names.map(name => read_file("{folder}/{name}.svg"))
+}
+
+fn is_part_of(found: [Text?], whole: [Text?]) -> Bool {
+  for at, file in found {
+    if file is not none and file != whole[at] { return false }
+  }
+
+  true
+}
+
+test "whatever fails, all sheets are of one book, and an overview means it's whole" with scenarios {
+  with_tool(() => {
+    write_file("in", survey_json([river(), feature_json("site", "Ford", "Point", "[8100, 10800]")]))
+    expect run_command("in -o book").exit_code == 0
+    expect run_command("in -o other --scale 50000").exit_code == 0
+    (earlier, later) = (files_in("book"), files_in("other"))
+    for at, file in earlier { expect file is not none and file != later[at] }
+
+    simulate(() => {
+      result = run_command("in -o book --scale 50000")
+      found = files_in("book")
+      expect is_part_of(found, earlier) or is_part_of(found, later)
+      if result.exit_code == 0 { expect found == later }
+      if read_file("book/overview.svg") is not none { expect found == earlier or found == later }
+    })
+
+    expect run_command("in -o book --scale 50000").exit_code == 0
+    expect files_in("book") == later
+  })
+}
+
 test "a name that can't fit on the map gets a warning" with scenarios {
   with_tool(() => {
     write_file("in", survey_json([
