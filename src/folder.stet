@@ -11,6 +11,8 @@ fn page_file(number: Int) -> Text { "page-{number.zero_pad(3)}.svg" }
 
 fn index_file(number: Int) -> Text { "index-{number.zero_pad(3)}.svg" }
 
+fn path_of(folder: Path, name: Str) -> Path { "{folder}/{name}" }
+
 // Returns whether a book could have a file with exactly this name.
 fn is_book_file(name: Str) -> Bool {
   if name == overview_file { return true }
@@ -23,24 +25,31 @@ fn is_book_file(name: Str) -> Bool {
 pub fn save(folder: Path, atlas: Atlas) -> Int {
   claim before io.remove(_, _) { not io.save called }
 
+  // Nothing is saved until the folder is locked, and each book file that's listed in it has gone.
+  claim before io.save(_, _) {
+    io.lock returned _ and last io.list_names(_) returned names and every name in names {
+      if is_book_file(name) { io.remove(path_of(folder, name), _) returned _ }
+    }
+  }
+
   io.make_folders(folder)
   _lock = io.lock("{folder}/")  // Two runs at once take turns.
 
   // The overview goes first and comes back last, so a folder that has one has a whole book.
-  io.remove("{folder}/{overview_file}")
+  io.remove(path_of(folder, overview_file))
   for name in io.list_names(folder) {
-    if is_book_file(name) { io.remove("{folder}/{name}") }
+    if is_book_file(name) { io.remove(path_of(folder, name)) }
   }
 
   var unnamed_sites = 0
   for number in 1..=atlas.book.pages.size {
     drawing = map_page.draw(atlas, number)
-    io.save("{folder}/{page_file(number)}", drawing.file)
+    io.save(path_of(folder, page_file(number)), drawing.file)
     unnamed_sites += drawing.unnamed_sites
   }
 
-  for at, sheet in index_sheets.draw(atlas) { io.save("{folder}/{index_file(at + 1)}", sheet) }
-  io.save("{folder}/{overview_file}", overview.draw(atlas))
+  for at, sheet in index_sheets.draw(atlas) { io.save(path_of(folder, index_file(at + 1)), sheet) }
+  io.save(path_of(folder, overview_file), overview.draw(atlas))
   unnamed_sites
 }
 
