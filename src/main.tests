@@ -325,7 +325,8 @@ test "where there's room, every page, mark and feature has its label" with scena
       ["km 7", "km 8", "km 9", "End, km 10.00"],
     ]
 
-    expect printed.numbers_on_overview() == ["1", "2"]
+    expect printed.overview_labels("page-number") == ["1", "2"]
+    expect printed.overview_labels("track-name") == ["Bank Path"]
     expect printed.labels("track-name") == [["Bank Path"], ["Bank Path"]]
     expect printed.labels("boundary-name") == [["Reserve"], ["Reserve"]]
     expect printed.labels("water-name")[0] == ["Creek", "Pan"]
@@ -337,6 +338,6 @@ test "a long book's overview numbers every fifth page, each in its place" with s
   with_tool(() => {
     printed = check_book(course, [], :a5, 10_000, 100)
     expect read_sheets("page").size == 50  // That's 92.4 km, at 1.86 km to a page.
-    expect printed.numbers_on_overview() == List.filled_by(10, at => "{5 * (at + 1)}")
+    expect printed.overview_labels("page-number") == List.filled_by(10, at => "{5 * (at + 1)}")
   })
 }

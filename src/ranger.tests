@@ -248,8 +248,15 @@ fn Sheet.check_lakes(self, surveyed: [List<List<Place>>]) {
 fn Sheet.check_terrain(self, terrain: Terrain) {
   @check_lines("track", terrain.tracks)
   @check_lines("boundary", terrain.boundaries)
+  @check_lines("boundary-band", terrain.boundaries)
   @check_lines("water", terrain.streams)
   @check_lakes(terrain.lakes)
+
+  // The legend has each name just after a sample of its line.
+  for name in ["Track", "Boundary", "Water"] {
+    sample = only(of_class(@border, name.lower_ascii())).lines[0][1]
+    expect (only(saying(@border, name)).place() - sample).length() <= 3.0
+  }
 
   // A lake would hide whatever was painted before it.
   last_lake = @map.find_last_where(figure => figure.is_a("lake")) else return
@@ -281,9 +288,12 @@ fn Sheet.match_lines(self) -> List<MatchLine> {
 }
 
 // Returns the corners of a square, from the grid lines on each side of its letter and its number.
+// Those are on two edges each, and a ranger may go by either.
 fn Sheet.square(self, name: Str) -> (Place, Place) {
-  x = saying(of_class(@border, "column"), name[..1])[0].place().x
-  y = saying(of_class(@border, "row"), name[1..])[0].place().y
+  [above, below] = saying(of_class(@border, "column"), name[..1]) else panic("expected two letters")
+  [left, right] = saying(of_class(@border, "row"), name[1..]) else panic("expected two numbers")
+  (x, y) = (above.place().x, left.place().y)
+  expect below.place().x == x and right.place().y == y
   var low = @low, high = @high
   for end in only(of_class(@map, "grid")).lines.flat_map(line => line) {
     if end.x < x { low.x = max(low.x, end.x) } else { high.x = min(high.x, end.x) }
@@ -299,6 +309,15 @@ data Entry { name: Text, reference: Text? }
 // A name's reference is the next one on the same line.
 fn read_index(figures: [Figure]) -> List<Entry> {
   references = of_class(figures, "reference")
+
+  // No row is printed over another.
+  rows = of_class(figures, "entry") + of_class(figures, "unplaced")
+  for at, row in rows {
+    expect rows[..at].all(other => {
+      other.place().x != row.place().x or (other.place().y - row.place().y).abs() >= row.size
+    })
+  }
+
   placed = of_class(figures, "entry").map(name => {
     reference = references
         .filter(other => other.place().y == name.place().y and other.place().x > name.place().x)
@@ -356,6 +375,7 @@ pub fn PrintedBook.check_route(self, route: [Place], scale: Int, margin: Int) {
   for sheet in @sheets {
     expect only(of_class(sheet.border, "scale")).words == "1:{scale.with_commas()}"
     expect sheet.north.y <= 1e-9  // North is never in the lower half.
+    expect only(of_class(sheet.map, "highlight")).lines == [sheet.stretch]
     on_paper = route.map(ground => sheet.on_paper(ground))
     for place in sheet.stretch {
       expect sheet.low.x + clearance <= place.x <= sheet.high.x - clearance
@@ -517,8 +537,8 @@ pub fn PrintedBook.check_overview(self, route: List<Place>, terrain: Terrain) {
   }
 }
 
-pub fn PrintedBook.numbers_on_overview(self) -> List<Text> {
-  of_class(@overview.figures, "page-number").map(label => label.words)
+pub fn PrintedBook.overview_labels(self, class: Str) -> List<Text> {
+  of_class(@overview.figures, class).map(label => label.words)
 }
 
 // Returns false if the page that the index gives for the site doesn't name it.
