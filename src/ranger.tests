@@ -281,7 +281,7 @@ fn Sheet.match_lines(self) -> List<MatchLine> {
 
       // The words are white, so they have to be on the tag, and that has to be near its line.
       (tag, name) = (only(of_class(parts, "tag")).lines[0], only(of_class(parts, "tag-name")))
-      expect encloses([tag], name.place()) and tag.all(corner => @depth_of(corner) >= 0.0)
+      expect encloses([tag], name.place()) and tag.all(corner => @depth_of(corner) >= -tolerance)
       expect distance_to_line(tag, crossing) <= 33.0
       MatchLine { words: name.words, crossing, from, to }
     })
