@@ -302,6 +302,13 @@ test "a ranger can rely on the book for a long straight run of like pages" with 
   with_tool(() => { _ = check_book(course, course, :a3, 20_000, 0) })
 }
 
+test "a ranger can rely on the book where a page ends at a sharp bend" with scenarios {
+  bends = [(-18, 57), (-62, 74), (82, 44), (-38, 65), (0, -4)]
+  legs = bends.map(((east, north)) => Leg { east: i8(east), north: i8(north) })
+  course = line_along(legs).map(place => vec2(place.x, place.y))
+  with_tool(() => { _ = check_book(course, course, :a5, 20_000, 444) })
+}
+
 test "a ranger can rely on the book at the largest scale and at very small ones" with scenarios {
   (scale, start) = each(
     (100, vec2(-999_999_000.0, 999_999_000.0)),

@@ -497,9 +497,11 @@ fn check_handover(first: Sheet, second: Sheet) {
 
   arriving = onward.crossing - first.stretch[first.stretch.size - 2]
   leaving = first.on_paper(second.on_ground(second.stretch[1])) - onward.crossing
-  if arriving.length() < 3.0 or leaving.length() < 3.0 { return }  // The route bends here.
-  heading = arriving / arriving.length() + leaving / leaving.length()
-  expect heading.normalize_or_zero().dot(direction).abs() <= 0.01
+  (before, after) = (arriving.normalize_or_zero(), leaving.normalize_or_zero())
+
+  // Only a straight route has one way that's square to it.
+  if min(arriving.length(), leaving.length()) < 3.0 or before.dot(after) < 0.99 { return }
+  expect (before + after).normalize_or_zero().dot(direction).abs() <= 0.01
 }
 
 fn Sheet.ground_corners(self) -> List<Place> {
