@@ -303,10 +303,16 @@ test "a ranger can rely on the book for a long straight run of like pages" with 
 }
 
 test "a ranger can rely on the book where a page ends at a sharp bend" with scenarios {
-  bends = [(-18, 57), (-62, 74), (82, 44), (-38, 65), (0, -4)]
+  // In each of these, a bend is too near the match line to be drawn.
+  cases: List<(List<(Int, Int)>, Int)> = [
+    ([(-18, 57), (-62, 74), (82, 44), (-38, 65), (0, -4)], 444),
+    ([(-59, 0), (0, -79), (-112, 80), (0, -50)], 567),
+  ]
+
+  (bends, margin) = cases[each(0..2)]
   legs = bends.map(((east, north)) => Leg { east: i8(east), north: i8(north) })
   course = line_along(legs).map(place => vec2(place.x, place.y))
-  with_tool(() => { _ = check_book(course, course, :a5, 20_000, 444) })
+  with_tool(() => { _ = check_book(course, course, :a5, 20_000, margin) })
 }
 
 test "a ranger can rely on the book at the largest scale and at very small ones" with scenarios {

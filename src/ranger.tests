@@ -388,7 +388,7 @@ pub fn PrintedBook.check_route(self, route: [Place], scale: Int, margin: Int) {
     for step in 0..=8 {
       ground = route[at - 1].mix(route[at], F64(step) / 8.0)
       expect @sheets.any(
-        sheet => distance_to_line(sheet.stretch, sheet.on_paper(ground)) <= tolerance
+        sheet => distance_to_line(sheet.stretch, sheet.on_paper(ground)) <= line_tolerance
       )
     }
   }
