@@ -34,20 +34,38 @@ and not degrees. Each feature's properties have a `kind`, and may have a `name`.
 
 ## What's proved and what's tested
 Proved:
+- The route keeps every surveyed point, in order, apart from one that's within a millimeter of the
+  last one kept. Its distances rise from 0. That they're its true lengths is only tested.
+- The place at a distance is on the segment that spans it, in proportion. A stretch has its two
+  ends, every bend between them in order, and nothing else.
 - The pages' stretches run from the start of the route to its end, with no gap.
+- Every page is planned at the chosen scale, in the chosen paper's frame.
 - Wherever a page hands over, it has a match line. That names the page that takes over at that very
   place, and that page names it back.
 - Every site is in the index. Its entry's page and square contain the spot where that page puts the
-  site, and it only lacks them if no page has a spot for it. Turning ground into a spot on paper is
-  only tested.
-- A run finishes removing the old book's files before it saves any new one.
+  site, to about 0.01 mm, and it only lacks them if it's outside every page's frame.
+- A run saves nothing until it has taken the folder's lock, and removed each book file that it
+  listed there. It removes nothing after that. Which names count as a book's is only tested.
 
-Checked on every run, before anything is saved: each page's stretch is at least the margin away from
-its frame.
+These proofs stop at the plan of the book. They don't cover turning ground into a place on paper,
+or any of the drawing, and they don't say that a run finishes.
+
+Checked on every run, before anything is saved: both ends of each page's stretch, and every bend
+between them, are at least the margin away from its frame. It's proved that the check misses none of
+those. The straight lines between them then have the margin too, by geometry that's only tested.
 
 Only tested:
-- That the SVG files say all this. The tests read generated books back from the files alone, place
-  each page on the ground by its scale and north arrow, and check the margins, match lines and index.
+- That the printed sheets say all this. The tests work out what generated books put on paper, in
+  millimeters, and place each page on the ground by its scale and the way that its arrow points.
+  They then check these against the survey:
+  - the paper's size, the scale bar, the route and its margins
+  - each match line's line, dot and tag, on both of its pages
+  - the tracks, boundaries and water, with any islands
+  - the distance marks, the sites and the index
+  - the overview's outlines and page numbers
 - That no page could hold more of the route at any quarter of a degree.
-- Reading the survey, clipping, distance marks, labels and the overview.
-- That a failed run, or two runs at once, can't mix two books in a folder.
+- Reading the survey, clipping, and finding room for labels.
+- That a failed run, or two runs at once, can't mix two books in a folder, and that a folder with an
+  overview has a whole book.
+
+Nothing checks the colors, or how wide text is in a real font.
