@@ -44,8 +44,8 @@ Proved:
   place, and that page names it back.
 - Every site is in the index. Its entry's page and square contain the spot where that page puts the
   site, to about 0.01 mm, and it only lacks them if it's outside every page's frame.
-- A run saves nothing until it has taken the folder's lock, and removed each book file that it
-  listed there. It removes nothing after that. Which names count as a book's is only tested.
+- Saving a book lists the folder, and removes each book file in that list, before it writes a sheet.
+  It removes nothing after that. Which names count as a book's is only tested.
 
 These proofs stop at the plan of the book. They don't cover turning ground into a place on paper,
 or any of the drawing, and they don't say that a run finishes.

@@ -24,10 +24,11 @@ fn is_book_file(name: Str) -> Bool {
 // never a page whose match line leads into another. Returns how many sites had no room for a name.
 pub fn save(folder: Path, atlas: Atlas) -> Int {
   claim before io.remove(_, _) { not io.save called }
+  claim before io.list_names(_) { io.lock returned _ }
 
-  // Nothing is saved until the folder is locked, and each book file that's listed in it has gone.
+  // Nothing is saved until each book file that's listed in the folder has gone.
   claim before io.save(_, _) {
-    io.lock returned _ and last io.list_names(_) returned names and every name in names {
+    last io.list_names(folder) returned names and every name in names {
       if is_book_file(name) { io.remove(path_of(folder, name), _) returned _ }
     }
   }
