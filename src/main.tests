@@ -1,7 +1,7 @@
 // These tests run the real main on a simulated machine.
 import vectors { vec2 }
 import server/scenarios { CommandResult, check_concurrent, read_file, run_command, write_file }
-import ./printer { Place }
+import ./printer { Figure, Place }
 import ./ranger { PrintedBook, Terrain }
 import ./samples { Leg, feature_json, line_along, survey_json }
 
@@ -352,5 +352,24 @@ test "a long book's overview numbers every fifth page, each in its place" with s
     printed = check_book(course, [], :a5, 10_000, 100)
     expect read_sheets("page").size == 50  // That's 92.4 km, at 1.86 km to a page.
     expect printed.overview_labels("page-number") == List.filled_by(10, at => "{5 * (at + 1)}")
+  })
+}
+
+// Makes a book from these features, and returns what one of its sheets puts on paper.
+fn figures_on(sheet: Str, features: [Text], options: Str = "") -> List<Figure> {
+  write_file("in", survey_json(features))
+  expect run_command("in -o book {options}".trim()).exit_code == 0
+  printer.print(read_file("book/{sheet}.svg") else panic("no such sheet")).figures
+}
+
+fn first_of(figures: [Figure], class: Str) -> Int {
+  figures.find_where(figure => figure.is_a(class)) else panic("no such figure")
+}
+
+test "the overview shows the outlines of pages that lie in a lake" with scenarios {
+  shore = "[[[-9000, -9000], [20000, -9000], [20000, 20000], [-9000, 20000]]]"
+  with_tool(() => {
+    figures = figures_on("overview", [river(), feature_json("water", "Kariba", "Polygon", shore)])
+    expect first_of(figures, "lake") < first_of(figures, "page-outline")
   })
 }
