@@ -11,6 +11,7 @@ pub data Figure {
   class: Text,
   lines: List<List<Place>>,  // A circle or a text has just the one place.
   is_filled: Bool,
+  is_opaque: Bool,    // Its fill hides whatever was painted before it.
   size: F64,          // a circle's radius or a text's font size
   words: Text,        // a text's words or a circle's title
   group: Group,       // the innermost one that has a class
@@ -119,12 +120,19 @@ fn read_rules(css: Str) -> List<Rule> {
   rules
 }
 
+fn Rule.applies_to(self, element: Element) -> Bool {
+  @selector == element.tag or element.text("class").split(' ').has(@selector.trim_prefix("."))
+}
+
+fn setting_of(element: Element, rules: [Rule], name: Str) -> Text? {
+  rules.last_where(rule => rule.name == name and rule.applies_to(element))?.value
+}
+
 // Returns whether the element has a fill, and whether it has a stroke. The last rule wins.
 fn paint_of(element: Element, rules: [Rule]) -> (Bool, Bool) {
   var fill = element.text("fill") != "none", stroke = false, has_holes = false
-  classes = element.text("class").split(' ').list()
   for rule in rules {
-    if rule.selector != element.tag and not classes.has(rule.selector.trim_prefix(".")) { continue }
+    if not rule.applies_to(element) { continue }
     if rule.name == "fill" { fill = rule.value != "none" }
     if rule.name == "stroke" { stroke = rule.value != "none" }
     if rule.name == "fill-rule" { has_holes = rule.value == "evenodd" }
@@ -204,6 +212,7 @@ fn figure_of(element: Element, words: Str, context: Context, rules: [Rule]) -> F
     class: element.text("class"),
     lines: element.lines().map(line => line.map(place => context.on_paper(place))),
     is_filled,
+    is_opaque: is_filled and setting_of(element, rules, "fill-opacity") is none,
     size,
     words: words.trim(),
     group: context.group,

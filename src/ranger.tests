@@ -200,11 +200,11 @@ fn is_on(lines: [List<Place>], place: Place) -> Bool {
   lines.any(line => distance_to_line(line, place) <= line_tolerance)
 }
 
-// Returns the line's points, and places between them that are at most 2 cm apart.
-fn places_along(line: [Place]) -> List<Place> {
+// Returns the line's points, and places between them that are at most `spacing` apart.
+fn places_along(line: [Place], spacing: F64 = 20.0) -> List<Place> {
   var places: List<Place> = [line[0]]
   for at in 1..line.size {
-    steps = ((line[at] - line[at - 1]).length() / 20.0).to_int_clamped() + 1
+    steps = ((line[at] - line[at - 1]).length() / spacing).to_int_clamped() + 1
     for step in 1..=steps {
       places.push(line[at - 1].mix(line[at], F64(step) / F64(steps)))
     }
@@ -225,6 +225,19 @@ fn Sheet.check_lines(self, class: Str, surveyed: [List<Place>]) {
   for place in drawn.flat_map(line => places_along(line)) { expect is_on(expected, place) }
   for place in expected.flat_map(line => places_along(line)) {
     if @depth_of(place) > tolerance { expect is_on(drawn, place) }
+  }
+}
+
+// No solid shape is painted over any part of a figure of this class. Dots and letters may be.
+fn Sheet.check_uncovered(self, class: Str) {
+  for at, figure in @map {
+    if not figure.is_a(class) { continue }
+    places = figure.lines.flat_map(line => places_along(line, spacing: 2.0))
+    for cover in @map[at + 1..] {
+      if cover.is_opaque and cover.tag is "path" | "rect" {
+        expect not places.any(place => encloses(cover.lines, place))
+      }
+    }
   }
 }
 
@@ -520,6 +533,7 @@ pub fn PrintedBook.check_overview(self, route: List<Place>, terrain: Terrain) {
 
   overview.check_lines("whole-route", [route])
   overview.check_terrain(terrain)
+  for class in ["page-outline", "page-number", "whole-route"] { overview.check_uncovered(class) }
 
   outlines = of_class(overview.map, "page-outline").map(outline => outline.lines[0])
   pages = overview.lines_on_paper(@sheets.map(sheet => sheet.ground_corners()))
