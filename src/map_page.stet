@@ -10,6 +10,7 @@ import ./names
 import ./plane { point }
 import ./route { kilometers }
 import ./sites
+import ./survey { Kind }
 import ./svg
 import ./terrain { Scene }
 
@@ -23,7 +24,7 @@ pub fn draw(atlas: Atlas, page_number: Int) -> Drawing {
   stretch =
     atlas.survey.route.stretch(page.start, page.end).map(ground => page.view.to_paper(ground))
 
-  var layers = scene.draw_features()
+  var layers = scene.draw_features(Kind.all)
   layers.push(svg.lines("highlight", [stretch]))
   layers.push(grid.draw_lines(paper))
   layers.push(svg.lines("route", scene.route))

@@ -7,6 +7,7 @@ import ./labels { Board, Pose }
 import ./names
 import ./plane { Bounds, Point, point }
 import ./route { kilometers }
+import ./survey { Kind }
 import ./svg
 import ./view { Turn, View }
 
@@ -26,8 +27,10 @@ pub fn draw(atlas: Atlas) -> Text {
     page.view.ground_corners().map(ground => upright.to_paper(ground))
   })
 
-  var layers = outlines.map(outline => svg.area("page-outline", [outline]))
-  layers.append(scene.draw_features())
+  // Water is solid, so it goes under the outlines.
+  var layers = scene.draw_features([:water])
+  layers.append(outlines.map(outline => svg.area("page-outline", [outline])))
+  layers.append(scene.draw_features(Kind.all.filter(kind => kind is not :water)))
   layers.push(svg.lines("whole-route", scene.route))
 
   var board = Board(paper)

@@ -273,7 +273,7 @@ fn Sheet.check_terrain(self, terrain: Terrain) {
 
   // A lake would hide whatever was painted before it.
   last_lake = @map.find_last_where(figure => figure.is_a("lake")) else return
-  expect @map[..last_lake].all(figure => figure.class is "lake" | "water" | "page-outline")
+  expect @map[..last_lake].all(figure => figure.class is "lake" | "water")
 }
 
 // These places are on paper.

@@ -64,8 +64,8 @@ pub fn draw_lines(kind: Kind, pieces: [List<Point>]) -> Html {
   }
 }
 
-pub fn Scene.draw_features(self) -> List<Html> {
-  @features.map(feature => {
+pub fn Scene.draw_features(self, kinds: [Kind]) -> List<Html> {
+  @features.filter(feature => kinds.has(feature.kind)).map(feature => {
     if feature.is_filled {
       svg.area("lake", feature.pieces)
     } else {
