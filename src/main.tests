@@ -373,3 +373,13 @@ test "the overview shows the outlines of pages that lie in a lake" with scenario
     expect first_of(figures, "lake") < first_of(figures, "page-outline")
   })
 }
+
+test "a tag that has to lie across the route doesn't hide it" with scenarios {
+  with_tool(() => {
+    figures = figures_on("page-001", [river()], "--margin 0")
+    (tag, stretch) = (first_of(figures, "tag"), first_of(figures, "stretch"))
+    [start, end] = figures[stretch].lines[0] else panic("expected a straight route")
+    expect ranger.encloses(figures[tag].lines, end.mix(start, 0.015))
+    expect tag < stretch
+  })
+}

@@ -75,7 +75,7 @@ fn is_within(place: Place, low: Place, high: Place) -> Bool {
 }
 
 // Counts the rings' crossings of a ray that goes to the right. Each ring ends where it began.
-fn encloses(rings: [List<Place>], place: Place) -> Bool {
+pub fn encloses(rings: [List<Place>], place: Place) -> Bool {
   var is_inside = false
   for ring in rings {
     for at in 1..ring.size {
