@@ -389,6 +389,7 @@ pub fn PrintedBook.check_route(self, route: [Place], scale: Int, margin: Int) {
     expect only(of_class(sheet.border, "scale")).words == "1:{scale.with_commas()}"
     expect sheet.north.y <= 1e-9  // North is never in the lower half.
     expect only(of_class(sheet.map, "highlight")).lines == [sheet.stretch]
+    for class in ["stretch", "match", "crossing", "mark", "site"] { sheet.check_uncovered(class) }
     on_paper = route.map(ground => sheet.on_paper(ground))
     for place in sheet.stretch {
       expect sheet.low.x + clearance <= place.x <= sheet.high.x - clearance
