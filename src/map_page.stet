@@ -24,13 +24,14 @@ pub fn draw(atlas: Atlas, page_number: Int) -> Drawing {
   stretch =
     atlas.survey.route.stretch(page.start, page.end).map(ground => page.view.to_paper(ground))
 
+  Labeled { tags, rest, unnamed_sites } = draw_labeled(atlas, page_number, scene)
   var layers = scene.draw_features(Kind.all)
   layers.push(svg.lines("highlight", [stretch]))
   layers.push(grid.draw_lines(paper))
   layers.push(svg.lines("route", scene.route))
+  layers.append(tags)
   layers.push(svg.lines("stretch", [stretch]))
-  (labeled, unnamed_sites) = draw_labeled(atlas, page_number, scene)
-  layers.append(labeled)
+  layers.append(rest)
 
   file = atlas.sheet(
     "Page {page_number} of {atlas.book.pages.size}",
@@ -45,8 +46,11 @@ pub fn draw(atlas: Atlas, page_number: Int) -> Drawing {
   Drawing { file, unnamed_sites }
 }
 
+// The match lines' `tags` go under the page's stretch, and the `rest` goes over it.
+data Labeled { tags: List<Html>, rest: List<Html>, unnamed_sites: Int }
+
 // Draws all that competes for room, with the most important first.
-fn draw_labeled(atlas: Atlas, page_number: Int, scene: Scene) -> (List<Html>, Int) {
+fn draw_labeled(atlas: Atlas, page_number: Int, scene: Scene) -> Labeled {
   page = atlas.book.pages[page_number - 1]
   course = atlas.survey.route
   dots = sites.on_page(atlas.entries, page.view, page_number)
@@ -56,14 +60,15 @@ fn draw_labeled(atlas: Atlas, page_number: Int, scene: Scene) -> (List<Html>, In
   var board = Board(atlas.layout.paper)
   names.mark_scene(edit board, scene)
   sites.mark(edit board, dots, :symbol)
-  var drawn = match_lines.draw(edit board, course, atlas.book, page_number)
+  handovers = match_lines.draw(edit board, course, atlas.book, page_number)
   sites.mark(edit board, dots, :taken)
 
+  var drawn = handovers.map(handover => handover.rest)
   drawn.append(distance_marks.draw(edit board, marks))
-  (drawn_sites, unnamed) = sites.draw(edit board, dots)
+  (drawn_sites, unnamed_sites) = sites.draw(edit board, dots)
   drawn.append(drawn_sites)
   drawn.append(names.draw(edit board, scene))
-  (drawn, unnamed)
+  Labeled { tags: handovers.map(handover => handover.tag), rest: drawn, unnamed_sites }
 }
 
 fn legend() -> List<footer.Symbol> {

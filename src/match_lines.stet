@@ -69,10 +69,14 @@ fn ground_ends(route: Route, distance: Distance, millimeters_per_meter: F64) -> 
   (route.point_at(distance) - aside, route.point_at(distance) + aside)
 }
 
+// A tag is solid, and may have to lie across the route, so it's painted apart from the rest: its
+// line, its dot and its words.
+pub data Drawn { tag: Html, rest: Html }
+
 // Draws a page's match lines. It has to come before any other label, so that their tags have room.
-pub fn draw(edit board: Board, route: Route, book: Book, page_number: Int) -> List<Html> {
+pub fn draw(edit board: Board, route: Route, book: Book, page_number: Int) -> List<Drawn> {
   view = book.pages[page_number - 1].view
-  var drawn = List<Html>()
+  var drawn = List<Drawn>()
   for line in on_page(book, page_number) {
     (from, to) = ground_ends(route, line.distance, view.millimeters_per_meter)
     pieces = Polyline([from, to]).visible_pieces(view)
@@ -95,9 +99,12 @@ pub fn draw(edit board: Board, route: Route, book: Book, page_number: Int) -> Li
     parts = [
       svg.lines("match", pieces),
       svg.circle("crossing", crossing, 0.9),
-      pose.place(tag(words, size)),
+      pose.place(labels.centered("tag-name bold", words, font_size)),
     ]
-    drawn.push("<g class=\"match-line\">\n{parts}</g>\n")
+    drawn.push(Drawn {
+      tag: pose.place(tag(size)),
+      rest: "<g class=\"match-line\">\n{parts}</g>\n",
+    })
   }
 
   drawn
@@ -126,10 +133,9 @@ fn poses_around(crossing: Point, gap: F64, size: Point, view: View) -> List<Pose
   })
 }
 
-fn tag(words: Str, size: Point) -> Html {
+fn tag(size: Point) -> Html {
   (left, top) = (number(-size.x / 2.0), number(-size.y / 2.0))
   """
     <rect class="tag" x="{left}" y="{top}" width="{number(size.x)}" height="{number(size.y)}" rx="0.8"/>
-    {labels.centered("tag-name bold", words, font_size)}
     """
 }

@@ -293,8 +293,9 @@ fn Sheet.match_lines(self) -> List<MatchLine> {
       }
 
       // The words are white, so they have to be on the tag, and that has to be near its line.
-      (tag, name) = (only(of_class(parts, "tag")).lines[0], only(of_class(parts, "tag-name")))
-      expect encloses([tag], name.place()) and tag.all(corner => @depth_of(corner) >= -tolerance)
+      name = only(of_class(parts, "tag-name"))
+      tag = only(of_class(@map, "tag").filter(box => encloses(box.lines, name.place()))).lines[0]
+      expect tag.all(corner => @depth_of(corner) >= -tolerance)
       expect distance_to_line(tag, crossing) <= 33.0
       MatchLine { words: name.words, crossing, from, to }
     })
@@ -488,6 +489,8 @@ pub fn PrintedBook.check_match_lines(self) {
     }
 
     found = sheet.match_lines()
+    expect of_class(sheet.map, "tag").size == found.size
+    sheet.check_uncovered("tag-name")
     expect found.map(line => line.words) == expected.map(line => line.0)
     for which, line in found { expect sheet.shows(expected[which].1, line.crossing) }
   }
