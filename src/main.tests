@@ -383,3 +383,15 @@ test "a tag that has to lie across the route doesn't hide it" with scenarios {
     expect tag < stretch
   })
 }
+
+test "where a page ends beside its start, the two tags aren't swapped" with scenarios {
+  hairpin = "[[0, 0], [-8201.2, 8600.3], [-8265.2, 8539.2], [-64, -61.1]]"
+  with_tool(() => {
+    figures =
+      figures_on("page-003", [feature_json("route", "", "LineString", hairpin)], "--paper a5")
+    [start, end] = figures.filter(figure => figure.is_a("crossing")) else panic("expected two dots")
+    back = figures[first_of(figures, "tag-name")]
+    expect back.words == "Back to page 2"
+    expect (back.place() - start.place()).length() < (back.place() - end.place()).length()
+  })
+}
