@@ -294,6 +294,21 @@ test "a ranger can rely on the book for a route that comes back the way it went"
   })
 }
 
+test "a ranger can rely on the book where a page ends beside its start" (
+  aside: i8,
+  short: u8,
+  margin: u8,
+) with scenarios {
+  // The second page is nearly full where the route turns, so it ends soon after passing its start.
+  clearance = Int(margin) % 30
+  diagonal = (vec2(186.0, 104.0) - vec2(2.0, 2.0) * F64(clearance)).length()
+  (length, width) = (2.0 * diagonal - F64(short) / 16.0, F64(aside) / 8.0)
+  course = [vec2(0.0, 0.0), vec2(length, 0.0), vec2(length, width), vec2(0.0, width)]
+  with_tool(() => {
+    _ = check_book(course.map(place => place * 10.0), [], :a5, 10_000, clearance * 10)
+  })
+}
+
 test "a ranger can rely on the book for a long straight run of like pages" with scenarios {
   bends = [(-30, 0), (-125, 0), (-126, -45), (-60, -91), (-119, -91)]
   legs = bends.map(((east, north)) => Leg { east: i8(east), north: i8(north) })

@@ -279,6 +279,17 @@ fn Sheet.check_terrain(self, terrain: Terrain) {
 // These places are on paper.
 data MatchLine { words: Text, crossing: Place, from: Place, to: Place }
 
+// A ranger takes a tag to be for the dot that a leader joins it to, or else for the nearest one.
+fn Sheet.belongs_to(self, tag: [Place], crossing: Place) -> Bool {
+  for leader in of_class(@map, "leader") {
+    [[from, to]] = leader.lines else panic("expected a straight line")
+    if from == crossing and is_on([tag], to) { return true }
+  }
+
+  gap = distance_to_line(tag, crossing)
+  of_class(@map, "crossing").count(dot => distance_to_line(tag, dot.place()) <= gap + 0.3) == 1
+}
+
 // Each one needs its line, its dot and its tag.
 fn Sheet.match_lines(self) -> List<MatchLine> {
   @map
@@ -297,6 +308,7 @@ fn Sheet.match_lines(self) -> List<MatchLine> {
       tag = only(of_class(@map, "tag").filter(box => encloses(box.lines, name.place()))).lines[0]
       expect tag.all(corner => @depth_of(corner) >= -tolerance)
       expect distance_to_line(tag, crossing) <= 33.0
+      expect @belongs_to(tag, crossing)
       MatchLine { words: name.words, crossing, from, to }
     })
 }
