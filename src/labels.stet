@@ -18,6 +18,22 @@ pub fn Pose.place(self, content: Html) -> Html {
   "<g transform=\"{shift} rotate({number(@degrees)})\">{content}</g>\n"
 }
 
+// Returns the part of a label of this size that's nearest to `place`.
+pub fn Pose.nearest_to(self, place: Point, size: Point) -> Point {
+  along = point(@degrees.to_radians().cos(), @degrees.to_radians().sin())
+  offset = place - @center
+  (x, y) = (offset.x * along.x + offset.y * along.y, offset.y * along.x - offset.x * along.y)
+  half = size / 2.0
+  @center + along * x.clamp(-half.x, half.x) + along.across() * y.clamp(-half.y, half.y)
+}
+
+// Draws a line from a place to its label, and keeps later labels off it.
+pub fn leader(edit board: Board, place: Point, label: Point) -> Html {
+  line: List<Point> = [place, label]
+  board.mark_lines([line], :route)
+  svg.lines("leader", [line])
+}
+
 // Returns the width and height of a line of text.
 pub fn size_of(words: Str, font_size: F64) -> Point {
   point(svg.text_width(words, font_size), font_size * 0.9)

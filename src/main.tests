@@ -294,19 +294,24 @@ test "a ranger can rely on the book for a route that comes back the way it went"
   })
 }
 
+// Checks a hairpin whose second page is nearly full at the turn, and so ends soon after passing its
+// start. The sizes are in millimeters of paper.
+fn check_hairpin(width: F64, unused: F64, margin: Int) {
+  length = 2.0 * (vec2(186.0, 104.0) - vec2(2.0, 2.0) * F64(margin)).length() - unused
+  course = [vec2(0.0, 0.0), vec2(length, 0.0), vec2(length, width), vec2(0.0, width)]
+  _ = check_book(course.map(place => place * 10.0), [], :a5, 10_000, margin * 10)
+}
+
 test "a ranger can rely on the book where a page ends beside its start" (
-  aside: i8,
-  short: u8,
+  width: i8,
+  unused: u8,
   margin: u8,
 ) with scenarios {
-  // The second page is nearly full where the route turns, so it ends soon after passing its start.
-  clearance = Int(margin) % 30
-  diagonal = (vec2(186.0, 104.0) - vec2(2.0, 2.0) * F64(clearance)).length()
-  (length, width) = (2.0 * diagonal - F64(short) / 16.0, F64(aside) / 8.0)
-  course = [vec2(0.0, 0.0), vec2(length, 0.0), vec2(length, width), vec2(0.0, width)]
-  with_tool(() => {
-    _ = check_book(course.map(place => place * 10.0), [], :a5, 10_000, clearance * 10)
-  })
+  with_tool(() => check_hairpin(F64(width) / 8.0, F64(unused) / 16.0, Int(margin) % 30))
+}
+
+test "a tag in a corner isn't put under one dot and against the other" with scenarios {
+  with_tool(() => check_hairpin(width: -3.375, unused: 12.5625, margin: 3))
 }
 
 test "a ranger can rely on the book for a long straight run of like pages" with scenarios {

@@ -13,6 +13,7 @@ pub data MatchLine { distance: Distance, neighbor: Int }
 
 // These are in millimeters on paper.
 const half_length = 26.0
+const dot_radius = 0.9
 const font_size = 2.7
 
 pub fn on_page(book: Book, page_number: Int) -> List<MatchLine> {
@@ -77,28 +78,28 @@ pub data Drawn { tag: Html, rest: Html }
 pub fn draw(edit board: Board, route: Route, book: Book, page_number: Int) -> List<Drawn> {
   view = book.pages[page_number - 1].view
   var drawn = List<Drawn>()
-  for line in on_page(book, page_number) {
+  lines = on_page(book, page_number)
+  crossings = lines.map(line => view.to_paper(route.point_at(line.distance)))
+  for crossing in crossings { board.mark_symbol(crossing, :symbol) }
+  for which, line in lines {
     (from, to) = ground_ends(route, line.distance, view.millimeters_per_meter)
     pieces = Polyline([from, to]).visible_pieces(view)
-    crossing = view.to_paper(route.point_at(line.distance))
+    crossing = crossings[which]
 
     is_onward = line.neighbor > page_number
     words = if is_onward { "On to page {line.neighbor}" } else { "Back to page {line.neighbor}" }
     size = labels.size_of(words, font_size) + point(1.6, 1.8)
     along = crossing.direction_to(view.to_paper(to))
-    nearby = poses_along(crossing, along, is_onward, size) + poses_around(crossing, 3, size, view)
-    pose = board.reserve(size, nearby)
-      else board.reserve(
-        size,
-        [8.0, 16.0, 32.0].flat_map(gap => poses_around(crossing, gap, size, view)),
-      )
-      else panic("an empty map has room for two tags")
+    nearby = (
+      poses_along(crossing, along, is_onward, size) + poses_around(crossing, 3, size, view)
+    ).filter(pose => is_plainly_for(crossings, which, pose, size))
+    (pose, leader) = place_tag(edit board, crossing, size, nearby, view)
     board.mark_lines(pieces, :route)
-    board.mark_symbol(crossing, :symbol)
 
     parts = [
       svg.lines("match", pieces),
-      svg.circle("crossing", crossing, 0.9),
+      leader,
+      svg.circle("crossing", crossing, dot_radius),
       pose.place(labels.centered("tag-name bold", words, font_size)),
     ]
     drawn.push(Drawn {
@@ -108,6 +109,27 @@ pub fn draw(edit board: Board, route: Route, book: Book, page_number: Int) -> Li
   }
 
   drawn
+}
+
+// A page may end close to where it starts, as on a hairpin, and a tag is read as the nearer dot's.
+// One that was moved into the frame may even have landed under its dot.
+fn is_plainly_for(crossings: [Point], which: Int, pose: Pose, size: Point) -> Bool {
+  gaps = crossings.map(crossing => pose.nearest_to(crossing, size).distance_to(crossing))
+  gaps[which] > dot_radius and gaps.count(gap => gap <= gaps[which] + 0.5) == 1
+}
+
+// If there's no room nearby, the tag goes farther off, and this also returns a leader to it.
+fn place_tag(
+  edit board: Board,
+  crossing: Point,
+  size: Point,
+  nearby: [Pose],
+  view: View,
+) -> (Pose, Html) {
+  if board.reserve(size, nearby) is some(pose) { return (pose, "") }
+  farther = [8.0, 16.0, 32.0].flat_map(gap => poses_around(crossing, gap, size, view))
+  pose = board.reserve(size, farther) else panic("an empty map has room for two tags")
+  (pose, labels.leader(edit board, crossing, pose.nearest_to(crossing, size)))
 }
 
 // A tag lies along its line if it can, and preferably on the neighbor's side.

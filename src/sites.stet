@@ -58,12 +58,9 @@ fn draw_name(edit board: Board, dot: Dot) -> Html? {
   pose = try board.reserve(size, gaps.flat_map(gap => labels.around(dot.place, size, gap)))
   name = pose.place(labels.centered("halo", dot.name, font_size))
 
-  (low, high) = (pose.center - size / 2.0, pose.center + size / 2.0)
-  nearest = point(dot.place.x.clamp(low.x, high.x), dot.place.y.clamp(low.y, high.y))
+  nearest = pose.nearest_to(dot.place, size)
   if nearest.distance_to(dot.place) < (gaps[0] + gaps[1]) / 2.0 { return name }
-  leader: List<Point> = [dot.place, nearest]
-  board.mark_lines([leader], :route)
-  "{svg.lines("leader", [leader])}{name}"
+  "{labels.leader(edit board, dot.place, nearest)}{name}"
 }
 
 fn draw_crowd(count: Size) -> (Text, Int) {
