@@ -415,3 +415,11 @@ test "where a page ends beside its start, the two tags aren't swapped" with scen
     expect (back.place() - start.place()).length() < (back.place() - end.place()).length()
   })
 }
+
+test "with no margin, a match line at a page's corner can still be seen" with scenarios {
+  with_tool(() => {
+    figures = figures_on("page-001", [river()], "--margin 0")
+    [from, to] = figures[first_of(figures, "match")].lines[0] else panic("expected a straight line")
+    expect (to - from).length() >= 5.0
+  })
+}
