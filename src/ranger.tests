@@ -303,6 +303,13 @@ fn Sheet.match_lines(self) -> List<MatchLine> {
         expect (end - crossing).length() >= 20.0 or @depth_of(end).abs() <= tolerance
       }
 
+      // However near the frame it is, the whole dot shows, and some of the line on each side.
+      for part in parts.filter(part => not part.clip.is_empty()) {
+        expect part.lines[0].all(place => @depth_of(place) >= part.size - tolerance)
+      }
+
+      expect min((from - crossing).length(), (to - crossing).length()) >= 2.5
+
       // The words are white, so they have to be on the tag, and that has to be near its line.
       name = only(of_class(parts, "tag-name"))
       tag = only(of_class(@map, "tag").filter(box => encloses(box.lines, name.place()))).lines[0]
