@@ -33,6 +33,8 @@
   inside. The index ignores case and accents, and puts Camp 2 before Camp 10.
 - A label that has no room is left out, but never a site's dot or a match line's tag. The command
   warns if a site has no name on the page that the index gives for it.
+- A match line stops at the frame, but always has 3 mm on each side of its dot. With a narrow margin
+  that may run out over the frame, as may any dot.
 - A match line's tag is nearer its own dot than the page's other one, or else has a line to it.
 - The page's own stretch shows through a match line's tag that has to lie across it.
 - The overview has north up and a scale of its own, and shows no sites. If its outlines are tiny,

@@ -31,13 +31,12 @@ pub fn draw(atlas: Atlas, page_number: Int) -> Drawing {
   layers.push(svg.lines("route", scene.route))
   layers.append(tags)
   layers.push(svg.lines("stretch", [stretch]))
-  layers.append(rest)
 
   file = atlas.sheet(
     "Page {page_number} of {atlas.book.pages.size}",
     "km {kilometers(page.start)} to {kilometers(page.end)}",
     [
-      svg.framed(paper, layers),
+      svg.framed(paper, layers, rest),
       grid.draw_names(paper),
       footer.draw(paper, atlas.layout.scale, page.view.turn, legend()),
     ],

@@ -13,6 +13,7 @@ pub data MatchLine { distance: Distance, neighbor: Int }
 
 // These are in millimeters on paper.
 const half_length = 26.0
+const min_half_length = 3.0  // This much is drawn even if it runs out over the frame.
 const dot_radius = 0.9
 const font_size = 2.7
 
@@ -83,21 +84,28 @@ pub fn draw(edit board: Board, route: Route, book: Book, page_number: Int) -> Li
   for crossing in crossings { board.mark_symbol(crossing, :symbol) }
   for which, line in lines {
     (from, to) = ground_ends(route, line.distance, view.millimeters_per_meter)
-    pieces = Polyline([from, to]).visible_pieces(view)
     crossing = crossings[which]
+    along = crossing.direction_to(view.to_paper(to))
+    [[first, last]] = Polyline([from, to]).visible_pieces(view) else {
+      panic("a page's stretch ends inside its frame")
+    }
+
+    ends: List<Point> = [
+      crossing - along * max(crossing.distance_to(first), min_half_length),
+      crossing + along * max(crossing.distance_to(last), min_half_length),
+    ]
 
     is_onward = line.neighbor > page_number
     words = if is_onward { "On to page {line.neighbor}" } else { "Back to page {line.neighbor}" }
     size = labels.size_of(words, font_size) + point(1.6, 1.8)
-    along = crossing.direction_to(view.to_paper(to))
     nearby = (
       poses_along(crossing, along, is_onward, size) + poses_around(crossing, 3, size, view)
     ).filter(pose => is_plainly_for(crossings, which, pose, size))
     (pose, leader) = place_tag(edit board, crossing, size, nearby, view)
-    board.mark_lines(pieces, :route)
+    board.mark_lines([ends], :route)
 
     parts = [
-      svg.lines("match", pieces),
+      svg.lines("match", [ends]),
       leader,
       svg.circle("crossing", crossing, dot_radius),
       pose.place(labels.centered("tag-name bold", words, font_size)),

@@ -35,16 +35,16 @@ pub fn draw(atlas: Atlas) -> Text {
 
   var board = Board(paper)
   names.mark_scene(edit board, scene)
-  layers.append(draw_page_numbers(edit board, outlines))
-  layers.append(draw_ends(edit board, atlas, upright))
-  layers.append(names.draw(edit board, scene))
+  var labeled = draw_page_numbers(edit board, outlines)
+  labeled.append(draw_ends(edit board, atlas, upright))
+  labeled.append(names.draw(edit board, scene))
 
   pages = atlas.book.pages.size.with_noun("page", "pages")
   length = kilometers(atlas.survey.route.length())
   atlas.sheet(
     "Overview",
     "{length} km on {pages} at 1:{atlas.layout.scale.with_commas()}, with a margin of {atlas.layout.margin} m",
-    [svg.framed(paper, layers), footer.draw(paper, scale, upright.turn, legend())],
+    [svg.framed(paper, layers, labeled), footer.draw(paper, scale, upright.turn, legend())],
   )
 }
 

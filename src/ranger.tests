@@ -144,13 +144,23 @@ data Sheet {
 
 // `dot` is where the sheet shows the ground `landmark`.
 fn Sheet.of(printout: Printout, landmark: Place, dot: Place) -> Sheet {
-  map = printout.figures.filter(figure => not figure.clip.is_empty())
-  border = printout.figures.filter(figure => figure.clip.is_empty())
+  first = printout.figures.find_where(figure => not figure.clip.is_empty()) else panic("no map")
+  last = printout.figures.find_where(figure => figure.is_a("frame")) else panic("no frame")
+  (map, border) =
+    (printout.figures[first..last], printout.figures[..first] + printout.figures[last..])
   frame = only(of_class(border, "frame")).lines[0]
-  expect map.all(figure => figure.clip == frame)
+  expect border.all(figure => figure.clip.is_empty())
+  for figure in map {
+    reach = tolerance + if figure.is_a("match") { 3.0 } else { 0.0 }
+    expect figure.clip == frame
+      or (figure.clip.is_empty() and figure.lines.all(line => {
+        line.all(
+          place => is_within(place, frame[0] - vec2(reach, reach), frame[2] + vec2(reach, reach))
+        )
+      }))
+  }
 
   // No background is painted over the map.
-  first = printout.figures.find_where(figure => not figure.clip.is_empty()) else panic("no map")
   expect not printout.figures[first..].any(figure => {
     figure.tag == "rect" and figure.is_filled and not figure.is_a("tag")
   })
@@ -300,7 +310,9 @@ fn Sheet.match_lines(self) -> List<MatchLine> {
       [[from, to]] = only(of_class(parts, "match")).lines else panic("expected a straight line")
       expect distance_to_line([from, to], crossing) <= tolerance
       for end in [from, to] {
-        expect (end - crossing).length() >= 20.0 or @depth_of(end).abs() <= tolerance
+        expect (end - crossing).length() >= 20.0
+          or @depth_of(end).abs() <= tolerance
+          or (@depth_of(end) < 0.0 and (end - crossing).length().is_near(3.0, tolerance))
       }
 
       // However near the frame it is, the whole dot shows, and some of the line on each side.

@@ -29,15 +29,16 @@ pub fn sheet(paper: Paper, title: Str, content: [Html]) -> Text {
 }
 
 // Puts the layers on a background, and draws the frame over them. They're already clipped, apart
-// from the thickness of their lines.
-pub fn framed(paper: Paper, layers: [Html]) -> Html {
+// from the thickness of their lines. The labels go on top and aren't cut, so a dot at the edge is
+// whole.
+pub fn framed(paper: Paper, layers: [Html], labels: [Html]) -> Html {
   (width, height) = (paper.map_width(), paper.map_height())
   """
     <clipPath id="frame"><rect width="{width}" height="{height}"/></clipPath>
     <rect class="land" width="{width}" height="{height}"/>
     <g clip-path="url(#frame)">
     {layers}</g>
-    <rect class="frame" width="{width}" height="{height}"/>
+    {labels}<rect class="frame" width="{width}" height="{height}"/>
 
     """
 }
