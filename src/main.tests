@@ -423,3 +423,26 @@ test "with no margin, a match line at a page's corner can still be seen" with sc
     expect (to - from).length() >= 5.0
   })
 }
+
+// Returns where the only page writes the name of this water. The page shows 186 by 104 m of ground
+// around the origin, and places are given as ground.
+fn places_naming(rings: [List<Place>]) -> List<Place> {
+  features = [
+    feature_json("route", "", "LineString", "[[-1, 0], [1, 0]]"),
+    feature_json("water", "Kariba", "Polygon", lines_json(rings)),
+  ]
+
+  figures = figures_on("page-001", features, "--paper a5 --scale 1000")
+  frame = figures[first_of(figures, "frame")].lines[0]
+  figures
+    .filter(figure => figure.is_a("water-name"))
+    .map(name => (name.place() - frame[0].mix(frame[2], 0.5)).times(vec2(1.0, -1.0)))
+}
+
+test "a lake is named on a page of open water, but not on one that's all island" with scenarios {
+  (shore, island) = (ring_around(vec2(0.0, 0.0), 900.0), ring_around(vec2(0.0, 0.0), 500.0))
+  with_tool(() => {
+    expect places_naming([shore]).size == 1
+    expect places_naming([shore, island]) == []
+  })
+}
