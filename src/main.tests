@@ -446,3 +446,23 @@ test "a lake is named on a page of open water, but not on one that's all island"
     expect places_naming([shore, island]) == []
   })
 }
+
+data Corner { east: i8, north: i8 }
+
+type Ring = List<Corner> where 3 <= it.size <= 8
+
+test "water of any shape is only named in it or by its shore" (shore: Ring, island: Ring?)
+    with scenarios {
+  rings = [some(shore), island].filter_map(ring => {
+    corners = (try ring).map(corner => vec2(F64(corner.east), F64(corner.north)) * 2.0)
+    corners + [corners[0]]
+  })
+
+  with_tool(() => {
+    for place in places_naming(rings) {
+      // A pond of up to 4 cm across is named at its middle, or just above or below it.
+      expect ranger.encloses(rings, place)
+        or rings.any(ring => ranger.distance_to_line(ring, place) <= 24.0)
+    }
+  })
+}

@@ -32,7 +32,7 @@ fn saying(figures: [Figure], words: Str) -> List<Figure> {
   figures.filter(figure => figure.words == words)
 }
 
-fn distance_to_line(line: [Place], place: Place) -> F64 {
+pub fn distance_to_line(line: [Place], place: Place) -> F64 {
   var nearest = (line[0] - place).length()
   for at in 1..line.size {
     step = line[at] - line[at - 1]
