@@ -37,6 +37,7 @@
   that may run out over the frame, as may any dot.
 - A match line's tag is nearer its own dot than the page's other one, or else has a line to it.
 - The page's own stretch shows through a match line's tag that has to lie across it.
+- Water is named in it or by its shore, and only on a page that shows some of it.
 - The overview has north up and a scale of its own, and shows no sites. If its outlines are tiny,
   it numbers only every second, fifth or tenth page, and so on.
 - A feature of an unknown kind, or a coordinate beyond a billion meters, is refused. A route that

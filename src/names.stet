@@ -31,15 +31,17 @@ pub fn draw(edit board: Board, scene: Scene) -> List<Html> {
 }
 
 // A pond is named at its middle. The middle of a larger area may be far from any of its water, as
-// with a river's banks, so that's named along its shore.
+// with a river's banks, so that's named along its shore, or else in its water by the frame.
 fn poses_for(feature: Visible, size: Point) -> List<Pose> {
-  extent = Bounds.around(feature.pieces[0])
-  if feature.is_filled and extent.low.distance_to(extent.high) < max_pond_size {
+  beside = feature.pieces.flat_map(piece => poses_beside(piece, size))
+  outline = feature.fill.first() else return beside
+  extent = Bounds.around(outline)
+  if extent.low.distance_to(extent.high) < max_pond_size {
     heights = [extent.center().y, extent.high.y + size.y, extent.low.y - size.y]
     return heights.map(y => Pose { center: point(extent.center().x, y) })
   }
 
-  feature.pieces.flat_map(piece => poses_beside(piece, size))
+  beside + poses_beside(outline, size).filter(pose => plane.encloses(feature.fill, pose.center))
 }
 
 // Returns poses on both sides of a line, starting from its middle. A Route measures the line, in
@@ -63,7 +65,7 @@ fn poses_beside(piece: [Point], size: Point) -> List<Pose> {
 }
 
 fn track(name: Text, line: List<Point>) -> Visible {
-  Visible { kind: :track, name, is_filled: false, pieces: [line] }
+  Visible { kind: :track, name, pieces: [line] }
 }
 
 test "a name runs beside its line once, unless the line is too short for it" {
@@ -91,7 +93,7 @@ test "a bend in a wide river is named by its water, and not on the land inside i
     point(145, 15),
     point(10, 15),
   ]
-  bend = Visible { kind: :water, name: "Luka", is_filled: true, pieces: [banks] }
+  bend = Visible { kind: :water, name: "Luka", pieces: [banks], fill: [banks] }
   poses = poses_for(bend, labels.size_of("Luka", font_size))
   expect not poses.is_empty() and poses.all(pose => pose.center.y < 20.0 or pose.center.x > 140.0)
 }

@@ -33,6 +33,24 @@ pub fn Point.direction_to(self, other: Point) -> Point {
 // Returns this step, turned by a right angle.
 pub fn Point.across(self) -> Point { point(-@y, @x) }
 
+// Returns whether `place` is inside an odd number of the rings, so that one in another is a hole.
+pub fn encloses(rings: [List<Point>], place: Point) -> Bool {
+  var is_inside = false
+  for ring in rings {
+    var from = ring.last() else continue
+    for to in ring {
+      if (from.y > place.y) != (to.y > place.y)
+          and from.toward(to, (place.y - from.y) / (to.y - from.y)).x > place.x {
+        is_inside = not is_inside
+      }
+
+      from = to
+    }
+  }
+
+  is_inside
+}
+
 pub data Bounds { low: Point, high: Point }
 
 pub fn Bounds.around(points: [Point]) -> Bounds {

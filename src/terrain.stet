@@ -12,7 +12,12 @@ data Layer { kind: Kind, name: Text?, is_filled: Bool, lines: List<Polyline> }
 pub type Terrain { layers: List<Layer>, route: Polyline }
 
 // The part of a feature that one sheet shows, on paper.
-pub data Visible { kind: Kind, name: Text?, is_filled: Bool, pieces: List<List<Point>> }
+pub data Visible {
+  kind: Kind,
+  name: Text?,
+  pieces: List<List<Point>>,     // its line, or its shore
+  fill: List<List<Point>> = [],  // These rings may also run along the frame, even over dry land.
+}
 
 // All that one sheet shows of the terrain.
 pub data Scene { features: List<Visible>, route: List<List<Point>> }
@@ -33,24 +38,16 @@ pub fn Terrain.new(survey: Survey) -> Terrain {
 pub fn Terrain.seen_from(self, view: View) -> Scene {
   var features = List<Visible>()
   for layer in @layers {
-    var pieces = List<List<Point>>()
+    var pieces = List<List<Point>>(), fill = List<List<Point>>()
     for line in layer.lines {
-      if not layer.is_filled {
-        pieces.append(line.visible_pieces(view))
-        continue
-      }
-
+      pieces.append(line.visible_pieces(view))
+      if not layer.is_filled { continue }
       outline = line.visible_area(view)
-      if not outline.is_empty() { pieces.push(outline) }
+      if not outline.is_empty() { fill.push(outline) }
     }
 
-    if pieces.is_empty() { continue }
-    features.push(Visible {
-      kind: layer.kind,
-      name: layer.name,
-      is_filled: layer.is_filled,
-      pieces,
-    })
+    if pieces.is_empty() and fill.is_empty() { continue }
+    features.push(Visible { kind: layer.kind, name: layer.name, pieces, fill })
   }
 
   Scene { features, route: @route.visible_pieces(view) }
@@ -66,10 +63,10 @@ pub fn draw_lines(kind: Kind, pieces: [List<Point>]) -> Html {
 
 pub fn Scene.draw_features(self, kinds: [Kind]) -> List<Html> {
   @features.filter(feature => kinds.has(feature.kind)).map(feature => {
-    if feature.is_filled {
-      svg.area("lake", feature.pieces)
-    } else {
+    if feature.fill.is_empty() {
       draw_lines(feature.kind, feature.pieces)
+    } else {
+      svg.area("lake", feature.fill)
     }
   })
 }
