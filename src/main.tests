@@ -466,3 +466,12 @@ test "water of any shape is only named in it or by its shore" (shore: Ring, isla
     }
   })
 }
+
+test "a long name begins at its dot, however wide the font is" with scenarios {
+  name = "Шишижский шлюз широкий мыс"
+  with_tool(() => {
+    figures = figures_on("page-001", [river(), feature_json("site", name, "Point", "[2400, 2000]")])
+    [label, dot] = figures.filter(figure => figure.words == name) else panic("expected two figures")
+    expect label.anchor == "start" and (label.place().x - dot.place().x).is_near(2.0, 0.02)
+  })
+}

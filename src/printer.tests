@@ -14,6 +14,7 @@ pub data Figure {
   is_opaque: Bool,    // Its fill hides whatever was painted before it.
   size: F64,          // a circle's radius or a text's font size
   words: Text,        // a text's words or a circle's title
+  anchor: Text,       // which part of a text is at its place: start, middle or end
   group: Group,       // the innermost one that has a class
   clip: List<Place>,  // the corners of the rectangle that it's cut to, if any
 }
@@ -215,6 +216,7 @@ fn figure_of(element: Element, words: Str, context: Context, rules: [Rule]) -> F
     is_opaque: is_filled and setting_of(element, rules, "fill-opacity") is none,
     size,
     words: words.trim(),
+    anchor: element.text("text-anchor"),
     group: context.group,
     clip: context.clip,
   }
