@@ -622,7 +622,22 @@ fn Sheet.check_site(self, name: Str, ground: Place) {
     expect if figure.is_a("site") {
       @shows(ground, figure.place())
     } else {
-      is_beside(figure, place, 14.0)
+      is_beside(figure, place, 14.0) and @is_tied_to(figure, place)
     }
   }
+}
+
+// In any font, the name meets the dot or a leader from it, since it's fixed by the part that faces
+// that way.
+fn Sheet.is_tied_to(self, name: Figure, dot: Place) -> Bool {
+  leaders = of_class(@map, "leader").map(leader => leader.lines[0])
+  ends = leaders.filter(line => (line[0] - dot).length() <= tolerance).map(line => line[1])
+  (ends + [dot]).any(end => {
+    offset = name.place() - end
+    offset.y.abs() <= 2.0 + name.size and match name.anchor {
+      "start" => -tolerance <= offset.x <= 2.0 + tolerance
+      "end" => -tolerance <= -offset.x <= 2.0 + tolerance
+      else => offset.x.abs() <= tolerance
+    }
+  })
 }
