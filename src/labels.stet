@@ -4,6 +4,9 @@ import ./layout { Paper }
 import ./plane { Bounds, Point, point }
 import ./svg { number }
 
+// How far text's baseline is below its middle, as a part of the font's size.
+const baseline = 0.35
+
 // Where a label's middle goes, and how far it's tilted clockwise.
 pub data Pose { center: Point, degrees: F64 = 0.0 }
 
@@ -41,7 +44,22 @@ pub fn size_of(words: Str, font_size: F64) -> Point {
 
 // Draws text around (0, 0), to be put in place by a Pose.
 pub fn centered(class: Str, words: Str, font_size: F64) -> Html {
-  svg.text(class, words, point(0, font_size * 0.35), font_size, :middle)
+  svg.text(class, words, point(0, font_size * baseline), font_size, :middle)
+}
+
+// Draws level text at a pose. Its true width depends on the font, so it's fixed by the end that
+// faces `place`, or by its middle if it's straight above or below that.
+pub fn Pose.facing(self, place: Point, class: Str, words: Str, font_size: F64) -> Html {
+  half = size_of(words, font_size).x / 2.0
+  (x, anchor) = if place.x < @center.x - half {
+    (-half, svg.Anchor.start)
+  } else if place.x > @center.x + half {
+    (half, svg.Anchor.end)
+  } else {
+    (0.0, svg.Anchor.middle)
+  }
+
+  svg.text(class, words, @center + point(x, font_size * baseline), font_size, anchor)
 }
 
 // Returns the eight level poses that keep a label `gap` away from a place.

@@ -56,7 +56,7 @@ pub fn symbol(name: Str, place: Point) -> Html {
 fn draw_name(edit board: Board, dot: Dot) -> Html? {
   size = labels.size_of(dot.name, font_size)
   pose = try board.reserve(size, gaps.flat_map(gap => labels.around(dot.place, size, gap)))
-  name = pose.place(labels.centered("halo", dot.name, font_size))
+  name = pose.facing(dot.place, "halo", dot.name, font_size)
 
   nearest = pose.nearest_to(dot.place, size)
   if nearest.distance_to(dot.place) < (gaps[0] + gaps[1]) / 2.0 { return name }
