@@ -53,6 +53,11 @@ test "a mistake is refused, with where it is" {
     .ends_with("must be a line for a route")
 }
 
+test "a site with no place is refused" {
+  expect problem_with([river(), feature_json("site", "Hide", "MultiPoint", "[]")])
+    .starts_with(`"features[1].geometry.coordinates": `)
+}
+
 test "longitude and latitude are noticed" {
   degrees = feature_json("route", "", "LineString", "[[31.2, -13.1], [31.9, -12.6]]")
   expect parse(survey_json([degrees])).looks_like_degrees()
