@@ -58,6 +58,25 @@ test "a site with no place is refused" {
     .starts_with(`"features[1].geometry.coordinates": `)
 }
 
+test "every feature is either refused or adds to the survey, however empty it is" {
+  kind = each("route", "water", "boundary", "track", "site")
+  geometry = each("Point", "LineString", "Polygon")
+  coordinates = each(
+    "[]",
+    "[[]]",
+    "[[[]]]",
+    "[300, 400]",
+    "[[300, 400]]",
+    "[[300, 400], [9, 0], [9, 9]]",
+    "[[[300, 400], [9, 0], [9, 9]]]",
+    "[[[[300, 400], [9, 0], [9, 9]]]]",
+  )
+
+  added = feature_json(kind, "Added", "{each("", "Multi")}{geometry}", coordinates)
+  survey = parse(survey_json([river(), added])) catch _ { return }
+  expect survey != parse(survey_json([river()]))
+}
+
 test "longitude and latitude are noticed" {
   degrees = feature_json("route", "", "LineString", "[[31.2, -13.1], [31.9, -12.6]]")
   expect parse(survey_json([degrees])).looks_like_degrees()
