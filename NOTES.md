@@ -40,7 +40,7 @@
 - Water is named in it or by its shore, and only on a page that shows some of it.
 - The overview has north up and a scale of its own, and shows no sites. If its outlines are tiny,
   it numbers only every second, fifth or tenth page, and so on.
-- A feature of an unknown kind, or a coordinate beyond a billion meters, is refused. A route that
-  lies within ±180 by ±90 gets a warning that it looks like degrees.
+- A feature of an unknown kind or with no coordinates is refused, as is a coordinate beyond a
+  billion meters. A route that lies within ±180 by ±90 gets a warning that it looks like degrees.
 - Only files with a book's own names are removed from the folder. The overview is removed first and
   saved last, so a folder with one holds a whole book, and one without may hold only part of one.

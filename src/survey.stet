@@ -81,7 +81,7 @@ fn read_places(geometry: Node) -> List<Point> {
   coordinates = geometry.at("coordinates")
   match geometry.at("type").text() {
     "Point" => [read_point(coordinates)]
-    "MultiPoint" => coordinates.items().map(read_point)
+    "MultiPoint" => coordinates.list(min_items: 1, f: read_point)
     else => fail geometry.at("type").error("must be Point or MultiPoint for a site")
   }
 }
@@ -90,9 +90,9 @@ fn read_shapes(geometry: Node) -> List<Shape> {
   coordinates = geometry.at("coordinates")
   match geometry.at("type").text() {
     "LineString" => [read_line(coordinates)]
-    "MultiLineString" => coordinates.items().map(read_line)
+    "MultiLineString" => coordinates.list(min_items: 1, f: read_line)
     "Polygon" => [read_area(coordinates)]
-    "MultiPolygon" => coordinates.items().map(read_area)
+    "MultiPolygon" => coordinates.list(min_items: 1, f: read_area)
     else => fail geometry.at("type").error("must be LineString, Polygon or a Multi of either")
   }
 }
