@@ -1,5 +1,7 @@
+import ./book
 import ./grid { Square }
 import ./index { Reference }
+import ./samples { a4_layout, route_through }
 import ./survey { Site }
 
 fn entry_on(name: Str, page: Int?) -> Entry {
@@ -26,6 +28,16 @@ test "entries go under their initials, and sites on no page go last" {
     :heading("Not on any page"),
     :entry("Egret", ""),
   ]
+}
+
+fn headings_for(names: [Text]) -> List<Row> {
+  planned = book.plan(route_through([point(0, 0), point(100, 0)]), a4_layout())
+  entries = index.build(planned, names.map(name => Site { name, place: point(0, 0) }))
+  rows_for(entries, 50).filter(row => row is :heading(_))
+}
+
+test "names that don't begin with a letter are all under one heading" {
+  expect headings_for(["3 Mile", "Zed", "¿Dónde?"]) == [:heading("#"), :heading("Z")]
 }
 
 test "a long name is wrapped, and none of it is lost" {
