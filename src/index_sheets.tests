@@ -40,6 +40,11 @@ test "names that don't begin with a letter are all under one heading" {
   expect headings_for(["3 Mile", "Zed", "¿Dónde?"]) == [:heading("#"), :heading("Z")]
 }
 
+test "no heading comes twice, whatever the names are" (names: List<Text>) {
+  headings = headings_for(names)
+  expect headings.all(heading => headings.count(other => other == heading) == 1)
+}
+
 test "a long name is wrapped, and none of it is lost" {
   expect wrap("Old Ferry Landing", 15) == ["Old Ferry", "Landing"]
   expect wrap("Mmmmmmmmmmmm", 15) == ["Mmmmm", "mmmmm", "mm"]
