@@ -30,7 +30,8 @@
 - Squares are 4 cm wide and follow the paper's edges. There's no column I. A site on a grid line
   belongs to the square to its right or below it.
 - A site is drawn on every page that shows it, and indexed once, on the page that it's farthest
-  inside. The index ignores case and accents, and puts Camp 2 before Camp 10.
+  inside. The index ignores case and accents, and puts Camp 2 before Camp 10. Names that don't
+  begin with a letter come first, under #.
 - A label that has no room is left out, but never a site's dot or a match line's tag. The command
   warns if a site has no name on the page that the index gives for it.
 - A match line stops at the frame, but always has 3 mm on each side of its dot. With a narrow margin

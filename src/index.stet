@@ -65,9 +65,9 @@ pub fn initial(name: Str) -> Text {
   if unicode.is_letter(first) { "{unicode.upper_char(first)}" } else { "#" }
 }
 
-// Ignores case and accents, and puts Camp 2 before Camp 10.
+// Keeps each heading's names together, ignores case and accents, and puts Camp 2 before Camp 10.
 fn sort_key(name: Str) -> Text {
-  var key = "", digits = ""
+  var key = initial(name), digits = ""
   for letter in "{text_search.fold(name)} ".chars {
     if letter.is_digit() {
       digits.push_char(letter)
