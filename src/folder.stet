@@ -20,11 +20,22 @@ fn is_book_file(name: Str) -> Bool {
   number >= 1 and (name == page_file(number) or name == index_file(number))
 }
 
+fn remove_sheet(folder: Path, name: Str) {
+  proved require is_book_file(name)
+
+  claim if succeeds { io.remove(path_of(folder, name), _) returned _ }
+
+  io.remove(path_of(folder, name))
+}
+
 // Removes any earlier book first. If a run is cut short, the folder then has part of one book, and
 // never a page whose match line leads into another. Returns how many sites had no room for a name.
 pub fn save(folder: Path, atlas: Atlas) -> Int {
   claim before io.remove(_, _) { not io.save called }
   claim before io.list_names(_) { io.lock returned _ }
+
+  // Only a book's own files are removed.
+  claim never uses files except [io.make_folders, io.lock, io.list_names, io.save, remove_sheet]
 
   // Nothing is saved until each book file that's listed in the folder has gone.
   claim before io.save(_, _) {
@@ -37,9 +48,9 @@ pub fn save(folder: Path, atlas: Atlas) -> Int {
   _lock = io.lock("{folder}/")  // Two runs at once take turns.
 
   // The overview goes first and comes back last, so a folder that has one has a whole book.
-  io.remove(path_of(folder, overview_file))
+  remove_sheet(folder, overview_file)
   for name in io.list_names(folder) {
-    if is_book_file(name) { io.remove(path_of(folder, name)) }
+    if is_book_file(name) { remove_sheet(folder, name) }
   }
 
   var unnamed_sites = 0
