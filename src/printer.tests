@@ -11,6 +11,7 @@ pub data Figure {
   class: Text,
   lines: List<List<Place>>,  // A circle or a text has just the one place.
   is_filled: Bool,
+  color: Text,        // its fill, or else its stroke
   is_opaque: Bool,    // Its fill hides whatever was painted before it.
   size: F64,          // a circle's radius or a text's font size
   words: Text,        // a text's words or a circle's title
@@ -213,6 +214,8 @@ fn figure_of(element: Element, words: Str, context: Context, rules: [Rule]) -> F
     class: element.text("class"),
     lines: element.lines().map(line => line.map(place => context.on_paper(place))),
     is_filled,
+    color: setting_of(element, rules, if is_filled { "fill" } else { "stroke" })
+      else "{element.text("fill")}",
     is_opaque: is_filled and setting_of(element, rules, "fill-opacity") is none,
     size,
     words: words.trim(),

@@ -385,8 +385,41 @@ table size_of(paper: Str) -> Place {
   else     => vec2(431.0, 279.0)  // tabloid
 }
 
+// Returns how bright a color is, from 0 to 1, by WCAG's formula.
+fn luminance(color: Str) -> F64 {
+  if color == "white" { return 1.0 }
+  var total = 0.0
+  for at, weight in [0.2126, 0.7152, 0.0722] {
+    level =
+      F64(color[1 + 2 * at..3 + 2 * at].parse_digits(16) else panic("expected a color")) / 255.0
+    total += weight
+      * if level <= 0.04045 { level / 12.92 } else { ((level + 0.055) / 1.055).pow(2.4) }
+  }
+
+  total
+}
+
+// Words, and the lines that a ranger follows, stand out from what they're on. A line is judged by
+// the land or water where it begins.
+fn check_contrast(figures: [Figure]) {
+  var shapes = List<Figure>()
+  for figure in figures {
+    if figure.is_opaque and (figure.tag == "rect" or figure.is_a("lake")) { shapes.push(figure) }
+    is_line = figure.class is "stretch" | "whole-route" | "match" | "track" | "boundary"
+    if figure.tag != "text" and not is_line { continue }
+    under = shapes.last_where(shape => {
+      encloses(shape.lines, figure.place()) and not (is_line and shape.is_a("tag"))
+    })
+
+    ink = luminance(figure.color) + 0.05
+    ground = luminance(under?.color else panic("no paper")) + 0.05
+    expect max(ink, ground) >= 3.0 * min(ink, ground)
+  }
+}
+
 fn print_on(paper: Str, file: Str) -> Printout {
   printout = printer.print(file)
+  check_contrast(printout.figures)
   expect printout.size == size_of(paper)
   printout
 }
