@@ -475,3 +475,16 @@ test "a long name begins at its dot, however wide the font is" with scenarios {
     expect label.anchor == "start" and (label.place().x - dot.place().x).is_near(2.0, 0.02)
   })
 }
+
+test "a page's second match line doesn't strike through the first one's words" with scenarios {
+  hairpin = "[[0, 0], [3954.7, 12585.9], [3875.1, 12610.9], [-79.6, 25.0]]"
+  with_tool(() => {
+    figures =
+      figures_on("page-002", [feature_json("route", "", "LineString", hairpin)], "--paper a4")
+    tag = figures[first_of(figures, "tag")].lines
+    for figure in figures[first_of(figures, "tag-name")..].filter(figure => figure.is_a("match")) {
+      [from, to] = figure.lines[0] else panic("expected a straight line")
+      expect not ranger.encloses(tag, from.mix(to, F64(each(1..10)) / 10.0))
+    }
+  })
+}
