@@ -332,6 +332,20 @@ fn Sheet.match_lines(self) -> List<MatchLine> {
     })
 }
 
+// No line, dot or shape is painted on a tag after its words.
+fn Sheet.check_tags_are_legible(self) {
+  @check_uncovered("tag-name")
+  for tag in of_class(@map, "tag") {
+    words_at = @map.find_where(
+      figure => figure.is_a("tag-name") and encloses(tag.lines, figure.place())
+    ) else panic("a tag has no words")
+    for line in @map[words_at + 1..].flat_map(figure => figure.lines) {
+      expect not places_along(line, spacing: 1.0)
+        .any(place => { encloses(tag.lines, place) and not is_on(tag.lines, place) })
+    }
+  }
+}
+
 // Returns the corners of a square, from the grid lines on each side of its letter and its number.
 // Those are on two edges each, and a ranger may go by either.
 fn Sheet.square(self, name: Str) -> (Place, Place) {
@@ -554,7 +568,7 @@ pub fn PrintedBook.check_match_lines(self) {
 
     found = sheet.match_lines()
     expect of_class(sheet.map, "tag").size == found.size
-    sheet.check_uncovered("tag-name")
+    sheet.check_tags_are_legible()
     expect found.map(line => line.words) == expected.map(line => line.0)
     for which, line in found { expect sheet.shows(expected[which].1, line.crossing) }
   }
