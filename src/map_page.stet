@@ -55,18 +55,20 @@ fn draw_labeled(atlas: Atlas, page_number: Int, scene: Scene) -> Labeled {
   dots = sites.on_page(atlas.entries, page.view, page_number)
   marks = distance_marks.between(course, page.start, page.end, page.view, atlas.layout.scale)
 
-  // A match line's tag has to go somewhere, so only it may lie under a site's dot.
+  // A match line's tag has to go somewhere, so only it may share its room with a dot.
   var board = Board(atlas.layout.paper)
   names.mark_scene(edit board, scene)
   sites.mark(edit board, dots, :symbol)
+  for mark in marks { board.mark_symbol(mark.place, :symbol) }
   handovers = match_lines.draw(edit board, course, atlas.book, page_number)
   sites.mark(edit board, dots, :taken)
 
-  var drawn = handovers.map(handover => handover.rest)
+  var drawn = handovers.map(handover => handover.line)
   drawn.append(distance_marks.draw(edit board, marks))
   (drawn_sites, unnamed_sites) = sites.draw(edit board, dots)
   drawn.append(drawn_sites)
   drawn.append(names.draw(edit board, scene))
+  drawn.append(handovers.map(handover => handover.words))
   Labeled { tags: handovers.map(handover => handover.tag), rest: drawn, unnamed_sites }
 }
 

@@ -71,9 +71,9 @@ fn ground_ends(route: Route, distance: Distance, millimeters_per_meter: F64) -> 
   (route.point_at(distance) - aside, route.point_at(distance) + aside)
 }
 
-// A tag is solid, and may have to lie across the route, so it's painted apart from the rest: its
-// line, its dot and its words.
-pub data Drawn { tag: Html, rest: Html }
+// These are painted apart. A tag is solid, so it goes under the page's stretch, and its words go
+// over everything.
+pub data Drawn { tag: Html, line: Html, words: Html }
 
 // Draws a page's match lines. It has to come before any other label, so that their tags have room.
 pub fn draw(edit board: Board, route: Route, book: Book, page_number: Int) -> List<Drawn> {
@@ -104,15 +104,11 @@ pub fn draw(edit board: Board, route: Route, book: Book, page_number: Int) -> Li
     (pose, leader) = place_tag(edit board, crossing, size, nearby, view)
     board.mark_lines([ends], :route)
 
-    parts = [
-      svg.lines("match", [ends]),
-      leader,
-      svg.circle("crossing", crossing, dot_radius),
-      pose.place(labels.centered("tag-name bold", words, font_size)),
-    ]
+    parts = [svg.lines("match", [ends]), leader, svg.circle("crossing", crossing, dot_radius)]
     drawn.push(Drawn {
       tag: pose.place(tag(size)),
-      rest: "<g class=\"match-line\">\n{parts}</g>\n",
+      line: "<g class=\"match-line\">\n{parts}</g>\n",
+      words: pose.place(labels.centered("tag-name bold", words, font_size)),
     })
   }
 

@@ -302,34 +302,36 @@ fn Sheet.belongs_to(self, tag: [Place], crossing: Place) -> Bool {
 
 // Each one needs its line, its dot and its tag.
 fn Sheet.match_lines(self) -> List<MatchLine> {
-  @map
-    .filter(figure => figure.group.class == "match-line")
-    .chunks_by(part => part.group.id)
-    .map(parts => {
-      crossing = only(of_class(parts, "crossing")).place()
-      [[from, to]] = only(of_class(parts, "match")).lines else panic("expected a straight line")
-      expect distance_to_line([from, to], crossing) <= tolerance
-      for end in [from, to] {
-        expect (end - crossing).length() >= 20.0
-          or @depth_of(end).abs() <= tolerance
-          or (@depth_of(end) < 0.0 and (end - crossing).length().is_near(3.0, tolerance))
-      }
+  groups =
+    @map.filter(figure => figure.group.class == "match-line").chunks_by(part => part.group.id)
+  names = of_class(@map, "tag-name")
+  expect names.size == groups.size
+  List.filled_by(groups.size, at => @match_line(groups[at], names[at]))
+}
 
-      // However near the frame it is, the whole dot shows, and some of the line on each side.
-      for part in parts.filter(part => not part.clip.is_empty()) {
-        expect part.lines[0].all(place => @depth_of(place) >= part.size - tolerance)
-      }
+fn Sheet.match_line(self, parts: [Figure], name: Figure) -> MatchLine {
+  crossing = only(of_class(parts, "crossing")).place()
+  [[from, to]] = only(of_class(parts, "match")).lines else panic("expected a straight line")
+  expect distance_to_line([from, to], crossing) <= tolerance
+  for end in [from, to] {
+    expect (end - crossing).length() >= 20.0
+      or @depth_of(end).abs() <= tolerance
+      or (@depth_of(end) < 0.0 and (end - crossing).length().is_near(3.0, tolerance))
+  }
 
-      expect min((from - crossing).length(), (to - crossing).length()) >= 2.5
+  // However near the frame it is, the whole dot shows, and some of the line on each side.
+  for part in parts.filter(part => not part.clip.is_empty()) {
+    expect part.lines[0].all(place => @depth_of(place) >= part.size - tolerance)
+  }
 
-      // The words are white, so they have to be on the tag, and that has to be near its line.
-      name = only(of_class(parts, "tag-name"))
-      tag = only(of_class(@map, "tag").filter(box => encloses(box.lines, name.place()))).lines[0]
-      expect tag.all(corner => @depth_of(corner) >= -tolerance)
-      expect distance_to_line(tag, crossing) <= 33.0
-      expect @belongs_to(tag, crossing)
-      MatchLine { words: name.words, crossing, from, to }
-    })
+  expect min((from - crossing).length(), (to - crossing).length()) >= 2.5
+
+  // The words are white, so they have to be on the tag, and that has to be near its line.
+  tag = only(of_class(@map, "tag").filter(box => encloses(box.lines, name.place()))).lines[0]
+  expect tag.all(corner => @depth_of(corner) >= -tolerance)
+  expect distance_to_line(tag, crossing) <= 33.0
+  expect @belongs_to(tag, crossing)
+  MatchLine { words: name.words, crossing, from, to }
 }
 
 // No line, dot or shape is painted on a tag after its words.
