@@ -4,9 +4,12 @@
 - **What format does the agency supply?** The spec only says "in meters". The program reads GeoJSON
   whose coordinates are meters east and north, since any GIS can export that.
 - **May a route that doubles back reuse a page?** Here it doesn't. Each page owns one unbroken
-  stretch, so that a ranger only ever turns to the next page or the one before.
+  stretch, so that a ranger only ever turns to the next page or the one before. The price is that a
+  patrol out and back takes nearly twice the pages of one way.
 - **What about a site that no page shows?** No page is added for it, and it gets no page or square.
   The index names it under a heading of its own, and the command warns of it.
+- **Should a very long jump in the route get a warning?** It gets none. One stray point at (0, 0) in
+  a UTM survey replaces the old book with thousands of pages, where the alternative is a limit.
 
 ## Rules that must always hold
 1. Every part of the route is on a page, with the margin that I asked for on both sides.

@@ -19,7 +19,8 @@ its sites are too far from it to be on a page.
 | `--paper` | a5, a4, a3, letter or tabloid | a4 |
 
 It exits with 1 for a mistake in the survey, 2 for a bad option or a file that can't be read, and 3
-if the book couldn't be saved. A 6,600 km river with 20,000 sites takes about 6 seconds.
+if the book couldn't be saved. If the book is saved but its list of pages can't be printed, it exits
+with 101, or 141 for a closed pipe. A 6,600 km river with 20,000 sites takes about 6 seconds.
 
 ## The survey
 The input is a GeoJSON FeatureCollection whose coordinates are **meters east and north**, as in UTM,
@@ -42,10 +43,10 @@ Proved:
 - Every page is planned at the chosen scale, in the chosen paper's frame.
 - Wherever a page hands over, it has a match line. That names the page that takes over at that very
   place, and that page names it back.
-- Every site is in the index. Its entry's page and square contain the spot where that page puts the
-  site, to about 0.01 mm, and it only lacks them if it's outside every page's frame.
+- Every site that was read is in the index. Its entry's page and square contain the spot where that
+  page puts the site, to about 0.01 mm, and it only lacks them if it's outside every page's frame.
 - Saving a book lists the folder, and removes each book file in that list, before it writes a sheet.
-  It removes nothing after that. Which names count as a book's is only tested.
+  It removes no other file, and nothing after that. Which names count as a book's is only tested.
 
 These proofs stop at the plan of the book. They don't cover turning ground into a place on paper,
 or any of the drawing, and they don't say that a run finishes.
@@ -59,13 +60,17 @@ Only tested:
   millimeters, and place each page on the ground by its scale and the way that its arrow points.
   They then check these against the survey:
   - the paper's size, the scale bar, the route and its margins
-  - each match line's line, dot and tag, on both of its pages
+  - each match line's line, dot and tag, on both of its pages, and which dot a tag seems to be for
   - the tracks, boundaries and water, with any islands
   - the distance marks, the sites and the index
   - the overview's outlines and page numbers
+- That no solid shape hides a page's stretch, a match line, a site or an outline on the overview,
+  and that words, the stretch, match lines, tracks and boundaries contrast with what they're on.
+- That water is named where it is, and that a site's name meets its dot or its leader.
 - That no page could hold more of the route at any quarter of a degree.
 - Reading the survey, clipping, and finding room for labels.
 - That a failed run, or two runs at once, can't mix two books in a folder, and that a folder with an
   overview has a whole book.
 
-Nothing checks the colors, or how wide text is in a real font.
+Nothing checks how wide text is in a real font. That's estimated, so in an unusually wide one, labels
+could touch.
