@@ -132,6 +132,24 @@ test "whatever fails, all sheets are of one book, and an overview means it's who
   })
 }
 
+fn route_json(line: Str) -> Text { feature_json("route", "Test River", "LineString", line) }
+
+test "a stray point is refused, and the old book stays" with scenarios {
+  stray = "[[412000, 8560000], [413000, 8561000], [0, 0], [414000, 8561500], [415000, 8562000]]"
+  with_tool(() => {
+    expect run_command("in -o book").exit_code == 0
+    earlier = files_in("book")
+    write_file("in", survey_json([route_json(stray)]))
+    expect run_command("in -o book") == CommandResult {
+      exit_code: 1,
+      stderr: "mapbook: the route needs more than --max-pages 500 at 1:25,000; "
+        + "its longest step is 8571.50 km, from (0, 0) to (414000, 8561500)\n",
+    }
+
+    expect files_in("book") == earlier
+  })
+}
+
 test "a name that can't fit on the map gets a warning" with scenarios {
   with_tool(() => {
     write_file("in", survey_json([
