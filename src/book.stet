@@ -16,6 +16,9 @@ pub type Book { pub readonly pages: List<Page> }
   claim every page in @pages { page.start < page.end }
   claim every at in 1..@pages.size { @pages[at].start == @pages[at - 1].end }
 
+// The most map pages that a book may have.
+pub type PageLimit = Int where it >= 1
+
 // Every quarter of a degree that keeps north out of the page's lower half, with the most upright
 // first. Turning a page upside down wouldn't change what fits on it.
 const turns: List<Turn> = List.filled_by(720, at => {

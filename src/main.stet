@@ -6,7 +6,7 @@ import io
 import json
 import system
 import ./atlas { Atlas }
-import ./book { Book }
+import ./book { Book, PageLimit }
 import ./folder
 import ./layout { Layout, Meters, Paper, Scale }
 import ./route
@@ -14,11 +14,12 @@ import ./survey { RouteProblem, Survey }
 
 // Covers a winding route with turned, overlapping map pages.
 data Options {
-  file: cli.File,         // the route, features and sites, as GeoJSON in meters
-  out: cli.File,          // where to save the book, in place of any that's there
-  scale: Scale = 25_000,  // draw every page at 1:N
-  margin: Meters?,        // ground to show on each side of the route (default: 2 cm of paper)
-  paper: Paper = :a4,     // the size of the sheets
+  file: cli.File,              // the route, features and sites, as GeoJSON in meters
+  out: cli.File,               // where to save the book, in place of any that's there
+  scale: Scale = 25_000,       // draw every page at 1:N
+  margin: Meters?,             // ground to show on each side of the route (default: 2 cm of paper)
+  paper: Paper = :a4,          // the size of the sheets
+  max_pages: PageLimit = 500,  // refuse a route that needs more map pages than this
 }
 
 Options is cli.Cli {
@@ -27,6 +28,7 @@ Options is cli.Cli {
   scale as "--scale N"
   margin as "--margin METERS"
   paper as "--paper"
+  max_pages as "--max-pages N"
 }
 
 // The ways that a run can fail. Each one holds the message for the user.
@@ -59,6 +61,10 @@ fn print_pages(planned: Book) {
 }
 
 fn run(options: Options) {
+  // The folder is only touched to save a book that's within the limit.
+  claim before folder.save(_, saved) { saved.book.pages.size <= options.max_pages }
+  claim never uses files except [io.read, folder.save]
+
   chosen = choose_layout(options)
   surveyed = read_survey(options.file.path())
   if surveyed.looks_like_degrees() {

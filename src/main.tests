@@ -45,6 +45,14 @@ test "a missing file or a bad option exits with 2" with scenarios {
   })
 }
 
+test "the limit on pages has to be a whole number from 1 up" with scenarios {
+  with_tool(() => {
+    result =
+      run_command("in -o book --max-pages {each("0", "-1", "2.5", "1e3", "many", "")}".trim())
+    expect result.exit_code == 2 and result.stdout == "" and result.stderr.contains("--max-pages")
+  })
+}
+
 test "a route in degrees gets a warning" with scenarios {
   with_tool(() => {
     degrees = feature_json("route", "", "LineString", "[[31.2, -13.1], [31.9, -12.6]]")
@@ -277,6 +285,36 @@ fn check_book(
   }
 
   printed
+}
+
+fn sheets_in_book() -> List<Text?> {
+  (read_sheets("page") + read_sheets("index")).map(sheet => some(sheet))
+    + [read_file("book/overview.svg")]
+}
+
+test "a book that fits the limit is the same book, and any other changes nothing" (
+  legs: List<Leg>,
+  shortfall: u8,
+) with scenarios {
+  course = line_along(legs).map(place => vec2(place.x, place.y))
+  command = "in -o book --paper a5 --scale 10000 --max-pages"
+  with_tool(() => {
+    write_file("in", survey_json([route_json(line_json(course))]))
+    unlimited = run_command("{command} {Int.max_value()}")
+    (needed, whole) = (read_sheets("page").size, sheets_in_book())
+    expect unlimited.exit_code == 0
+    expect run_command("{command} {needed}") == unlimited and sheets_in_book() == whole
+    if needed == 1 { return }
+
+    write_file("book/page-001.svg", "an older page")
+    earlier = sheets_in_book()
+    for limit in [needed - 1, 1 + Int(shortfall) % (needed - 1)] {
+      refused = run_command("{command} {limit}")
+      expect refused.exit_code == 1 and refused.stdout == ""
+      expect refused.stderr.contains("more than --max-pages {limit} at 1:10,000;")
+      expect sheets_in_book() == earlier
+    }
+  })
 }
 
 test "a ranger can rely on the book for any route" (legs: List<Leg>, paper: Paper, margin: u8)
