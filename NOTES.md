@@ -8,8 +8,6 @@
   patrol out and back takes nearly twice the pages of one way.
 - **What about a site that no page shows?** No page is added for it, and it gets no page or square.
   The index names it under a heading of its own, and the command warns of it.
-- **Should a very long jump in the route get a warning?** It gets none. One stray point at (0, 0) in
-  a UTM survey replaces the old book with thousands of pages, where the alternative is a limit.
 
 ## Rules that must always hold
 1. Every part of the route is on a page, with the margin that I asked for on both sides.
@@ -19,6 +17,8 @@
 4. Every map page is at the one scale that's printed on it, and its arrow points north.
 5. Each page holds as long a stretch as it can, so I carry no more pages than I need.
 6. My folder never holds pages from two different books.
+7. No book has more map pages than I allowed, the limit never changes a book that fits, and a
+   refusal leaves my folder exactly as it was.
 
 ## Other rules
 - Pages turn in quarters of a degree, and north never points into a page's lower half. If several
@@ -28,6 +28,8 @@
   must leave at least 1 mm of paper for the route.
 - The last page takes whatever is left, however short that is.
 - A point of the route that's within a millimeter of the last one kept counts as a repeat of it.
+- Steps whose lengths are within a hundredth of a millimeter count as equal, and a refusal names
+  the first of the longest.
 - Distances count from the route's first point. Marks are one scale bar apart, and are only drawn
   on a page's own stretch.
 - Squares are 4 cm wide and follow the paper's edges. There's no column I. A site on a grid line

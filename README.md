@@ -17,10 +17,21 @@ its sites are too far from it to be on a page.
 | `--scale N` | Draw every page at 1:N, where N is from 100 to a billion | 25000 |
 | `--margin METERS` | Show at least this much ground on each side of the route | 2 cm of paper |
 | `--paper` | a5, a4, a3, letter or tabloid | a4 |
+| `--max-pages N` | Refuse a route that needs more than N map pages, not counting the overview and the index | 500 |
 
-It exits with 1 for a mistake in the survey, 2 for a bad option or a file that can't be read, and 3
-if the book couldn't be saved. If the book is saved but its list of pages can't be printed, it exits
-with 101, or 141 for a closed pipe. A 6,600 km river with 20,000 sites takes about 6 seconds.
+It exits with 1 for a mistake in the survey or a route that needs too many pages, 2 for a bad option
+or a file that can't be read, and 3 if the book couldn't be saved. If the book is saved but its list
+of pages can't be printed, it exits with 101, or 141 for a closed pipe. A 6,600 km river with 20,000
+sites needs a higher limit, and takes about 6 seconds.
+
+## Too many pages
+A refusal leaves the folder as it was, and names the route's longest step. That's where to look for
+a stray point, such as the (0, 0) that a GPS logs when it loses its fix.
+
+    mapbook: the route needs more than --max-pages 500 at 1:25,000; its longest step is 8571.50 km, from (0, 0) to (414000, 8561500)
+
+Nothing else looks for stray points, so one that adds only a few pages passes. Planning stops at the
+limit, so a refusal takes no longer for a route that needs millions of pages more.
 
 ## The survey
 The input is a GeoJSON FeatureCollection whose coordinates are **meters east and north**, as in UTM,
@@ -41,6 +52,9 @@ Proved:
   ends, every bend between them in order, and nothing else.
 - The pages' stretches run from the start of the route to its end, with no gap.
 - Every page is planned at the chosen scale, in the chosen paper's frame.
+- No book is saved with more map pages than `--max-pages`. A route is only refused if that many
+  pages stop short of its end, and the limit has no say in where any page lies.
+- A run that's refused writes no file and makes no folder.
 - Wherever a page hands over, it has a match line. That names the page that takes over at that very
   place, and that page names it back.
 - Every site that was read is in the index. Its entry's page and square contain the spot where that
@@ -68,6 +82,7 @@ Only tested:
   and that words, the stretch, match lines, tracks and boundaries contrast with what they're on.
 - That water is named where it is, and that a site's name meets its dot or its leader.
 - That no page could hold more of the route at any quarter of a degree.
+- Which step a refusal names, and its wording.
 - Reading the survey, clipping, and finding room for labels.
 - That a failed run, or two runs at once, can't mix two books in a folder, and that a folder with an
   overview has a whole book.

@@ -1,6 +1,6 @@
 // All that the sheets are drawn from, and the heading that they share.
 import markup
-import ./book { Book }
+import ./book { Book, PageLimit }
 import ./index { Entry }
 import ./layout { Layout }
 import ./plane { point }
@@ -16,8 +16,10 @@ pub data Atlas {
   entries: List<Entry>,
 }
 
-pub fn Atlas.new(take survey: Survey, layout: Layout) -> Atlas {
-  planned = book.plan(survey.route, layout)
+pub fn Atlas.new(take survey: Survey, layout: Layout, max_pages: PageLimit) -> Atlas {
+  claim if succeeds { result.book.pages.size <= max_pages }
+
+  planned = book.plan(survey.route, layout, max_pages)
   entries = index.build(planned, survey.sites)
   Atlas { book: planned, terrain: Terrain(survey), entries, survey, layout }
 }

@@ -19,6 +19,8 @@ pub type Book { pub readonly pages: List<Page> }
 // The most map pages that a book may have.
 pub type PageLimit = Int where it >= 1
 
+pub data TooManyPages {}
+
 // Every quarter of a degree that keeps north out of the page's lower half, with the most upright
 // first. Turning a page upside down wouldn't change what fits on it.
 const turns: List<Turn> = List.filled_by(720, at => {
@@ -52,22 +54,48 @@ spec fn follows(page: Page, layout: Layout) -> Bool {
     and identical(page.view.frame, layout.paper.frame())
 }
 
-pub fn plan(route: Route, layout: Layout) -> Book {
-  claim result.pages[result.pages.size - 1].end == route.length()
-  claim every page in result.pages { stretch_has_margin(route, layout, page) }
-  claim every page in result.pages { follows(page, layout) }
+// Returns where this many pages end, if there's no limit.
+spec fn covered_by(route: Route, layout: Layout, count: Int) -> Distance {
+  if count <= 0 { return 0 }
+  start = covered_by(route, layout, count - 1)
+  if 0 <= start < route.length() { longest_page(route, layout, start).end } else { start }
+}
+
+// Gives up as soon as it has used `max_pages`, however much of the route is left.
+pub fn plan(route: Route, layout: Layout, max_pages: PageLimit) -> Book {
+  claim if succeeds { result.pages.size <= max_pages }
+  claim if succeeds { result.pages[result.pages.size - 1].end == route.length() }
+  claim if succeeds {
+    every page in result.pages { stretch_has_margin(route, layout, page) }
+  }
+
+  claim if succeeds {
+    every page in result.pages { follows(page, layout) }
+  }
 
   // No part of the route is left off.
-  claim every distance in 0..route.length() {
-    any page in result.pages { page.start <= distance < page.end }
+  claim if succeeds {
+    every distance in 0..route.length() {
+      any page in result.pages { page.start <= distance < page.end }
+    }
+  }
+
+  // The limit only stops a book that needs more pages, and has no say in any page.
+  claim if fails { covered_by(route, layout, max_pages) < route.length() }
+  claim if succeeds {
+    every page in result.pages { identical(page, longest_page(route, layout, page.start)) }
   }
 
   var pages = List<Page>(), start = 0
   while pages.is_empty() or start < route.length() {
+    invariant start == covered_by(route, layout, pages.size)
+    invariant start == if pages.is_empty() { 0 } else { pages[pages.size - 1].end }
+    invariant every at in 1..pages.size { pages[at].start == pages[at - 1].end }
     invariant every distance in 0..start {
       any page in pages { page.start <= distance < page.end }
     }
 
+    if pages.size == max_pages { fail TooManyPages {} }
     page = longest_page(route, layout, start)
     if not keeps_margin(route, layout, page) { panic("a page doesn't keep the margin") }
     pages.push(page)

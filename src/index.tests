@@ -1,10 +1,10 @@
 import ./book
 import ./plane { point }
-import ./samples { a4_layout, route_through }
+import ./samples { a4_layout, no_limit, route_through }
 
 // The first page is turned along 2.6 km of the route, and the second is upright.
 fn two_pages() -> Book {
-  book.plan(route_through([point(0, 0), point(4000, 0)]), a4_layout())
+  book.plan(route_through([point(0, 0), point(4000, 0)]), a4_layout(), no_limit)
 }
 
 fn reference_for(east: F64, north: F64) -> Text? { locate(two_pages(), point(east, north))?.name() }

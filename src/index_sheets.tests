@@ -1,7 +1,7 @@
 import ./book
 import ./grid { Square }
 import ./index { Reference }
-import ./samples { a4_layout, route_through }
+import ./samples { a4_layout, no_limit, route_through }
 import ./survey { Site }
 
 fn entry_on(name: Str, page: Int?) -> Entry {
@@ -31,7 +31,7 @@ test "entries go under their initials, and sites on no page go last" {
 }
 
 fn headings_for(names: [Text]) -> List<Row> {
-  planned = book.plan(route_through([point(0, 0), point(100, 0)]), a4_layout())
+  planned = book.plan(route_through([point(0, 0), point(100, 0)]), a4_layout(), no_limit)
   entries = index.build(planned, names.map(name => Site { name, place: point(0, 0) }))
   rows_for(entries, 50).filter(row => row is :heading(_))
 }

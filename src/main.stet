@@ -9,7 +9,8 @@ import ./atlas { Atlas }
 import ./book { Book, PageLimit }
 import ./folder
 import ./layout { Layout, Meters, Paper, Scale }
-import ./route
+import ./plane { Point, point }
+import ./route { Route }
 import ./survey { RouteProblem, Survey }
 
 // Covers a winding route with turned, overlapping map pages.
@@ -32,7 +33,7 @@ Options is cli.Cli {
 }
 
 // The ways that a run can fail. Each one holds the message for the user.
-type Failure = bad_survey(Text) | cannot_start(Text) | not_saved(Text)
+type Failure = bad_survey(Text) | too_many_pages(Text) | cannot_start(Text) | not_saved(Text)
 
 fn choose_layout(options: Options) -> Layout {
   margin = options.margin else layout.usual_margin(options.scale)
@@ -52,6 +53,19 @@ fn read_survey(file: Path) -> Survey {
   }
 }
 
+// Points to the longest step, since a stray point is the usual cause.
+fn explain_refusal(course: Route, options: Options) -> Text {
+  (from, to) = course.longest_step()
+  length = (from.distance_to(to) / 1000.0).to_fixed(2)
+  "the route needs more than --max-pages {options.max_pages} at 1:{options.scale.with_commas()}; "
+    + "its longest step is {length} km, from {in_whole_meters(from)} to {in_whole_meters(to)}"
+}
+
+fn in_whole_meters(place: Point) -> Text {
+  rounded = point(place.x.round(), place.y.round()) + point(0, 0)  // Adding 0 turns -0 into 0.
+  "({rounded.x}, {rounded.y})"
+}
+
 fn print_pages(planned: Book) {
   for at, page in planned.pages {
     Console.print(
@@ -65,13 +79,19 @@ fn run(options: Options) {
   claim before folder.save(_, saved) { saved.book.pages.size <= options.max_pages }
   claim never uses files except [io.read, folder.save]
 
+  // A run that's refused for any reason never gets as far as the folder.
+  claim if fails Failure(failure) and failure is not :not_saved(_) { folder.save never called }
+
   chosen = choose_layout(options)
   surveyed = read_survey(options.file.path())
   if surveyed.looks_like_degrees() {
     warn("the route's coordinates look like degrees, but they're read as meters")
   }
 
-  whole = Atlas(surveyed, chosen)
+  whole = Atlas(surveyed, chosen, options.max_pages) catch book.TooManyPages(_) {
+    fail Failure.too_many_pages(explain_refusal(surveyed.route, options))
+  }
+
   unnamed = folder.save(options.out.path(), whole) catch e {
     fail Failure.not_saved("the book wasn't saved in full: {e}")
   }
@@ -98,7 +118,7 @@ fn main() -> u8 {
   options = cli.read<Options>("mapbook") catch e { return cli.report(e) }
   run(options) catch failure {
     return match failure {
-      :bad_survey(message) => report_error(1, message)
+      :bad_survey(message) | :too_many_pages(message) => report_error(1, message)
       :cannot_start(message) => report_error(2, message)
       :not_saved(message) => report_error(3, message)
     }

@@ -1,6 +1,8 @@
 // These tests run the real main on a simulated machine.
 import vectors { vec2 }
-import server/scenarios { CommandResult, check_concurrent, read_file, run_command, write_file }
+import server/scenarios {
+  CommandResult, check_concurrent, main_host, read_file, run_command, write_file,
+}
 import ./printer { Figure, Place }
 import ./ranger { PrintedBook, Terrain }
 import ./samples { Leg, feature_json, line_along, survey_json }
@@ -155,6 +157,49 @@ test "a stray point is refused, and the old book stays" with scenarios {
     }
 
     expect files_in("book") == earlier
+  })
+}
+
+test "a book of exactly the limit is made, and a refusal makes no folder" with scenarios {
+  with_tool(() => {
+    expect run_command("in -o book --max-pages 2") == CommandResult {
+      exit_code: 1,
+      stderr: "mapbook: the route needs more than --max-pages 2 at 1:25,000; "
+        + "its longest step is 15.00 km, from (0, 0) to (9000, 12000)\n",
+    }
+
+    main_host().edit_disk(disk => { expect not disk.is_folder("book") })
+    expect run_command("in -o book --max-pages 3") == CommandResult {
+      stdout: "page 1: km 0.00 to 6.62\npage 2: km 6.62 to 13.24\npage 3: km 13.24 to 15.00\n",
+    }
+
+    main_host().edit_disk(disk => { expect disk.is_folder("book") })
+  })
+}
+
+test "a refusal gives the limit, the scale and the step in whole meters" with scenarios {
+  (line, options, limit, step) = each(
+    ("[[0, 0], [3312000, 0]]", "", "500 at 1:25,000", "3312.00 km, from (0, 0) to (3312000, 0)"),
+    (
+      "[[0, 0], [900000000, 0]]",
+      "--scale 100",
+      "500 at 1:100",
+      "900000.00 km, from (0, 0) to (900000000, 0)",
+    ),
+    (
+      "[[-0.4, 7.6], [-1e9, -2.7], [-0.4, 7.6]]",
+      "--max-pages 1000",
+      "1000 at 1:25,000",
+      "1000000.00 km, from (0, 8) to (-1000000000, -3)",
+    ),
+  )
+
+  with_tool(() => {
+    write_file("in", survey_json([route_json(line)]))
+    expect run_command("in -o book {options}".trim()) == CommandResult {
+      exit_code: 1,
+      stderr: "mapbook: the route needs more than --max-pages {limit}; its longest step is {step}\n",
+    }
   })
 }
 

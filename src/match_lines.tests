@@ -1,9 +1,9 @@
 import ./book
 import ./layout { Layout }
-import ./samples { Leg, a4_layout, line_along, route_through }
+import ./samples { Leg, a4_layout, line_along, no_limit, route_through }
 
 test "each page names its neighbors, and the ends of the book name nobody" {
-  planned = book.plan(route_through([point(0, 0), point(7000, 0)]), a4_layout())
+  planned = book.plan(route_through([point(0, 0), point(7000, 0)]), a4_layout(), no_limit)
   (first, second) = (planned.pages[0].end, planned.pages[1].end)
   expect on_page(planned, 1) == [MatchLine { distance: first, neighbor: 2 }]
   expect on_page(planned, 2)
@@ -19,7 +19,7 @@ test "a match line is square to the route, even where that turns straight back" 
 
 test "every tag finds room, even with no margin on the smallest paper" (legs: List<Leg>) {
   route = route_through(line_along(legs))
-  planned = book.plan(route, Layout.of(:a5, 10_000, 0) else panic("no room"))
+  planned = book.plan(route, Layout.of(:a5, 10_000, 0) else panic("no room"), no_limit)
   for page_number in 1..=planned.pages.size {
     var board = Board(:a5)
     expect draw(edit board, route, planned, page_number).size == on_page(planned, page_number).size

@@ -1,6 +1,10 @@
 // Points and upright rectangles. On the ground, they're in meters east and north. On paper, they're
 // in millimeters to the right and down.
 
+// Lengths on the ground that differ by no more than this, in meters, count as equal. That covers
+// what rounding can do to them, for any place that a survey may have.
+pub const length_tolerance = 1e-5
+
 pub data Point { x: F64, y: F64 }
 
 pub Point is vector

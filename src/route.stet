@@ -1,5 +1,5 @@
 // The line that the book follows, measured from its start.
-import ./plane { Point }
+import ./plane { Point, length_tolerance }
 
 // A distance along the route, in whole millimeters, so that two pages can meet at exactly one
 // place.
@@ -52,6 +52,15 @@ pub fn Route.length(self) -> Distance {
   claim @distances.has(result) and every distance in @distances { distance <= result }
 
   @distances[@distances.size - 1]
+}
+
+// Returns the two neighboring points that are farthest apart. Of equal steps, it's the first.
+pub fn Route.longest_step(self) -> (Point, Point) {
+  lengths = List.filled_by(@points.size - 1, at => @points[at].distance_to(@points[at + 1]))
+  longest = lengths.max() else panic("a route has a step")
+  at = lengths.find_where(length => length >= longest - length_tolerance)
+    else panic("one step is the longest")
+  (@points[at], @points[at + 1])
 }
 
 // Returns the index of the first point that's past `distance`.

@@ -7,6 +7,8 @@ import ./route { Route }
 // The map is 2,730 by 1,660 m of ground, and the route may use 2,330 by 1,260 m of that.
 pub fn a4_layout() -> Layout { Layout.of(:a4, 10_000, 200) else panic("no room") }
 
+pub const no_limit = Int.max_value()
+
 pub fn route_through(line: [Point]) -> Route { Route.through(line) else panic("no length") }
 
 // One leg of a generated route. It goes up to 2.5 km each way, and may double back or stand still.

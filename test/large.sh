@@ -33,7 +33,15 @@ BEGIN {
   print "]}"
 }' > long.geojson
 
-"$PROGRAM" long.geojson --out book > printed
+# It needs more pages than the usual limit.
+status=0
+"$PROGRAM" long.geojson --out book > printed 2> errors || status=$?
+[ "$status" -eq 1 ]
+[ ! -s printed ]
+[ ! -e book ]
+grep -q 'more than --max-pages 500 at 1:25,000; its longest step is 0.01 km' errors
+
+"$PROGRAM" long.geojson --out book --max-pages 1000 > printed
 
 pages=$(wc -l < printed)
 tail -n 1 printed | grep -q 'to 6600\.'
