@@ -1,13 +1,7 @@
 # Notes
 
 ## Open questions
-- **What format does the agency supply?** The spec only says "in meters". The program reads GeoJSON
-  whose coordinates are meters east and north, since any GIS can export that.
-- **May a route that doubles back reuse a page?** Here it doesn't. Each page owns one unbroken
-  stretch, so that a ranger only ever turns to the next page or the one before. The price is that a
-  patrol out and back takes nearly twice the pages of one way.
-- **What about a site that no page shows?** No page is added for it, and it gets no page or square.
-  The index names it under a heading of its own, and the command warns of it.
+None.
 
 ## Rules that must always hold
 1. Every part of the route is on a page, with the margin that I asked for on both sides.
@@ -19,6 +13,8 @@
 6. My folder never holds pages from two different books.
 7. No book has more map pages than I allowed, the limit never changes a book that fits, and a
    refusal leaves my folder exactly as it was.
+8. Following a site's directions brings me to it, to within their rounding. They start on the page
+   that they name, and no place on the route is nearer.
 
 ## Other rules
 - Pages turn in quarters of a degree, and north never points into a page's lower half. If several
@@ -26,10 +22,11 @@
 - North is the north of the survey's own grid.
 - The margin also holds beyond each end of a page's stretch, which is what makes pages overlap. It
   must leave at least 1 mm of paper for the route.
+- Each page owns one unbroken stretch, so a route that doubles back doesn't reuse pages.
 - The last page takes whatever is left, however short that is.
 - A point of the route that's within a millimeter of the last one kept counts as a repeat of it.
-- Steps whose lengths are within a hundredth of a millimeter count as equal, and a refusal names
-  the first of the longest.
+- Lengths within a hundredth of a millimeter count as equal. A refusal names the first of the
+  longest steps, and directions start from the first of the nearest passes.
 - Distances count from the route's first point. Marks are one scale bar apart, and are only drawn
   on a page's own stretch.
 - Squares are 4 cm wide and follow the paper's edges. There's no column I. A site on a grid line
@@ -37,6 +34,13 @@
 - A site is drawn on every page that shows it, and indexed once, on the page that it's farthest
   inside. The index ignores case and accents, and puts Camp 2 before Camp 10. Names that don't
   begin with a letter come first, under #.
+- No page is added for a site that none shows. It gets a warning, and directions in place of a
+  square, both in the index and after the list of pages.
+- Directions start from the route's nearest place, which may be between bends or at an end. They
+  name the page whose own stretch holds that place, or the later one at a match line. Their bearing
+  is a whole degree from 000 to 359, clockwise from the survey's north.
+- In the index, directions go under their site's name, in the same column. If they're too wide for
+  it, they take two lines. On standard output, a control character in a name is printed as U+FFFD.
 - A label that has no room is left out, but never a site's dot or a match line's tag. The command
   warns if a site has no name on the page that the index gives for it.
 - A match line stops at the frame, but always has 3 mm on each side of its dot. With a narrow margin
@@ -50,3 +54,4 @@
   billion meters. A route that lies within ±180 by ±90 gets a warning that it looks like degrees.
 - Only files with a book's own names are removed from the folder. The overview is removed first and
   saved last, so a folder with one holds a whole book, and one without may hold only part of one.
+  A save that fails may lose the old book.
