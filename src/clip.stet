@@ -1,5 +1,5 @@
-// Cuts lines and areas down to what a sheet's frame shows.
-import ./plane { Bounds, Point }
+// Cuts lines and areas down to what a sheet's frame shows, or to what's near a place.
+import ./plane { Bounds, Point, length_tolerance }
 import ./view { View }
 
 const run_size = 64
@@ -40,6 +40,28 @@ fn Polyline.near(self, area: Bounds) -> List<Point> {
   }
 
   kept
+}
+
+// Returns some segments, in order, which include all that tie for nearest to `place`. Each is given
+// as the index of its first point.
+pub fn Polyline.segments_near(self, place: Point) -> List<Int> {
+  // The line comes at least as near as any run's first point. These loops compare squares, since
+  // they try every run for every site.
+  var least_square = F64.infinity()
+  for run in 0..@runs.size {
+    offset = @points[run * run_size] - place
+    least_square = min(least_square, offset.dot(offset))
+  }
+
+  reach = least_square.sqrt() + 2.0 * length_tolerance
+  var segments = List<Int>()
+  for run, bounds in @runs {
+    offset = bounds.nearest_to(place) - place
+    if offset.dot(offset) > reach * reach { continue }
+    for at in run * run_size..min((run + 1) * run_size, @points.size - 1) { segments.push(at) }
+  }
+
+  segments
 }
 
 type Edge = left | right | top | bottom

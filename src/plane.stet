@@ -34,6 +34,8 @@ pub fn Point.direction_to(self, other: Point) -> Point {
   (other - self) / @distance_to(other)
 }
 
+pub fn Point.dot(self, other: Point) -> F64 { @x * other.x + @y * other.y }
+
 // Returns this step, turned by a right angle.
 pub fn Point.across(self) -> Point { point(-@y, @x) }
 
@@ -82,6 +84,11 @@ pub fn Bounds.overlaps(self, other: Bounds) -> Bool {
 // Returns how far inside the nearest edge `place` is. That's negative if it's outside.
 pub fn Bounds.depth_of(self, place: Point) -> F64 {
   min(min(place.x - @low.x, @high.x - place.x), min(place.y - @low.y, @high.y - place.y))
+}
+
+// Returns the point in these bounds that's nearest to `place`.
+pub fn Bounds.nearest_to(self, place: Point) -> Point {
+  point(min(max(place.x, @low.x), @high.x), min(max(place.y, @low.y), @high.y))
 }
 
 test "bounds hold their points, and measure to the nearest edge" {

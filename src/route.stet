@@ -88,6 +88,17 @@ pub fn Route.point_at(self, distance: Distance) -> Point {
   @points[next - 1].toward(@points[next], F64(distance - passed) / F64(@distances[next] - passed))
 }
 
+// Returns the distance that's `fraction` of the way from the point at index `at` to the next.
+pub fn Route.distance_at(self, at: Int, fraction: F64) -> Distance {
+  require 0 <= at < @points.size - 1
+
+  claim @distances[at] <= result <= @distances[at + 1]
+
+  span = @distances[at + 1] - @distances[at]
+  part = (fraction * F64(span)).round().to_int(0, span) else panic("a fraction is from 0 to 1")
+  @distances[at] + part
+}
+
 // Returns those of the first `count` points that are strictly between two distances.
 spec fn Route.bends_between(self, start: Int, end: Int, count: Int) -> [Point] {
   if not (1 <= count <= @points.size) { return [] }
