@@ -21,7 +21,14 @@ test "a stretch has its two ends and the bends between them" {
 
 test "of equal steps the first is the longest, whatever rounding does to them" (tenths: u16) {
   start = point(500_000, 8_200_000) + point(0.1, 0.3) * F64(tenths)
-  steps = [point(5, 0), point(300.3, 400.4), point(0, -500.5), point(-400.4, 300.3), point(0, 9)]
+  var steps = [
+    point(5, 0),
+    point(300.3, 400.4),
+    point(0, -500.5),
+    point(-400.4, 300.3),
+    point(0, 9),
+  ]
+  steps.swap(1, each(1..=3))
   var line: List<Point> = [start]
   for step in steps { line.push(line[line.size - 1] + step) }
   expect route_through(line).longest_step() == (line[1], line[2])
