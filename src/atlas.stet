@@ -20,7 +20,7 @@ pub fn Atlas.new(take survey: Survey, layout: Layout, max_pages: PageLimit) -> A
   claim if succeeds { result.book.pages.size <= max_pages }
 
   planned = book.plan(survey.route, layout, max_pages)
-  entries = index.build(planned, survey.sites)
+  entries = index.build(survey.route, planned, survey.sites)
   Atlas { book: planned, terrain: Terrain(survey), entries, survey, layout }
 }
 

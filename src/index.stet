@@ -1,16 +1,20 @@
-// Finds the page and square for each site.
+// Finds the page and square for each site, or else directions to it.
 import text_search
 import unicode
 import ./book { Book }
+import ./clip { Polyline }
+import ./directions { Directions }
 import ./grid { Square }
 import ./plane { Point }
+import ./route { Route }
 import ./survey { Site }
 
 // `page` is the number that's printed on it.
 pub data Reference { page: Int, square: Square }
 
-// A site that no page shows has no reference.
-pub data Entry { site: Site, reference: Reference? }
+pub type Location = on_page(Reference) | off_the_pages(Directions)
+
+pub data Entry { site: Site, location: Location }
 
 pub fn Reference.name(self) -> Text { "{@page} {@square.name()}" }
 
@@ -20,17 +24,24 @@ spec fn leads_to(book: Book, reference: Reference, ground: Point) -> Bool {
     and grid.contains(reference.square, spot)
 }
 
-spec fn is_right(book: Book, reference: Reference?, ground: Point) -> Bool {
-  if reference is some(given) {
-    leads_to(book, given, ground)
-  } else {
-    every page in book.pages { grid.spot_of(page.view, ground) is none }
+spec fn is_on_no_page(book: Book, ground: Point) -> Bool {
+  every page in book.pages { grid.spot_of(page.view, ground) is none }
+}
+
+spec fn is_right(book: Book, location: Location, ground: Point) -> Bool {
+  match location {
+    :on_page(reference) => leads_to(book, reference, ground)
+    :off_the_pages(way) => is_on_no_page(book, ground) and directions.start_on_their_page(book, way)
   }
 }
 
 // Where pages overlap, chooses the one that shows most around the site.
 fn locate(book: Book, ground: Point) -> Reference? {
-  claim is_right(book, result, ground)
+  claim if result is some(found) {
+    leads_to(book, found, ground)
+  } else {
+    is_on_no_page(book, ground)
+  }
 
   var best: Reference? = none, best_depth = 0.0
   for at, page in book.pages {
@@ -46,17 +57,36 @@ fn locate(book: Book, ground: Point) -> Reference? {
 }
 
 // Returns an entry for each site, in alphabetical order.
-pub fn build(book: Book, sites: [Site]) -> List<Entry> {
+pub fn build(route: Route, book: Book, sites: [Site]) -> List<Entry> {
+  require book.pages[book.pages.size - 1].end == route.length()
+
   claim result.size == sites.size
   claim every site in sites {
     any entry in result { identical(entry.site, site) }
   }
 
-  claim every entry in result { is_right(book, entry.reference, entry.site.place) }
+  claim every entry in result { is_right(book, entry.location, entry.site.place) }
 
   var keyed = sites.map(site => (sort_key(site.name), site))
   keyed.sort_by(((key, _)) => key[..])
-  keyed.map(((_, site)) => Entry { site, reference: locate(book, site.place) })
+  line = Polyline(route.points)
+  keyed.map(((_, site)) => {
+    location = if locate(book, site.place) is some(reference) {
+      Location.on_page(reference)
+    } else {
+      Location.off_the_pages(directions.to_site(route, line, book, site.place))
+    }
+
+    Entry { site, location }
+  })
+}
+
+// Returns the name of each site that no page shows, with its directions, in the index's order.
+pub fn off_the_pages(entries: [Entry]) -> List<(Text, Directions)> {
+  entries.filter_map(entry => {
+    :off_the_pages(way) = entry.location else return none
+    (entry.site.name, way)
+  })
 }
 
 // Returns the heading that a name is listed under.

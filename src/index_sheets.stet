@@ -45,7 +45,7 @@ fn rows_for(entries: [Entry], name_width: F64) -> List<Row> {
 
   var rows = List<Row>(), section = ""
   for entry in entries {
-    reference = entry.reference else continue
+    :on_page(reference) = entry.location else continue
     initial = index.initial(entry.site.name)
     if initial != section {
       section = initial
@@ -55,9 +55,9 @@ fn rows_for(entries: [Entry], name_width: F64) -> List<Row> {
     rows.append(entry_rows(entry.site.name, reference.name(), name_width))
   }
 
-  missing = entries.filter(entry => entry.reference is none)
+  missing = index.off_the_pages(entries)
   if not missing.is_empty() { rows.append([:blank, :heading("Not on any page")]) }
-  for entry in missing { rows.append(entry_rows(entry.site.name, "", name_width)) }
+  for (name, _) in missing { rows.append(entry_rows(name, "", name_width)) }
   rows
 }
 

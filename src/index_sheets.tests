@@ -1,12 +1,18 @@
 import ./book
+import ./directions { Directions }
 import ./grid { Square }
-import ./index { Reference }
+import ./index { Location, Reference }
 import ./samples { a4_layout, no_limit, route_through }
 import ./survey { Site }
 
 fn entry_on(name: Str, page: Int?) -> Entry {
-  reference = page.map(number => Reference { page: number, square: Square { column: 1, row: 2 } })
-  Entry { site: Site { name, place: point(0, 0) }, reference }
+  location = if page is some(number) {
+    Location.on_page(Reference { page: number, square: Square { column: 1, row: 2 } })
+  } else {
+    Location.off_the_pages(Directions { start: 17_980_000, page: 3, meters: 830, bearing: 301 })
+  }
+
+  Entry { site: Site { name, place: point(0, 0) }, location }
 }
 
 test "entries go under their initials, and sites on no page go last" {
@@ -31,8 +37,9 @@ test "entries go under their initials, and sites on no page go last" {
 }
 
 fn headings_for(names: [Text]) -> List<Row> {
-  planned = book.plan(route_through([point(0, 0), point(100, 0)]), a4_layout(), no_limit)
-  entries = index.build(planned, names.map(name => Site { name, place: point(0, 0) }))
+  route = route_through([point(0, 0), point(100, 0)])
+  planned = book.plan(route, a4_layout(), no_limit)
+  entries = index.build(route, planned, names.map(name => Site { name, place: point(0, 0) }))
   rows_for(entries, 50).filter(row => row is :heading(_))
 }
 

@@ -1,13 +1,16 @@
 // mapbook FILE --out FOLDER
 //
-// Reads a survey, saves its map book, and prints the stretch of the route that each page holds.
+// Reads a survey and saves its map book. Then prints the stretch of the route that each page holds,
+// and directions to each site that no page shows.
 import cli
 import io
 import json
+import printf
 import system
 import ./atlas { Atlas }
 import ./book { Book, PageLimit }
 import ./folder
+import ./index
 import ./layout { Layout, Meters, Paper, Scale }
 import ./plane { Point, point }
 import ./route { Route }
@@ -97,9 +100,13 @@ fn run(options: Options) {
   }
 
   print_pages(whole.book)
-  missing = whole.entries.count(entry => entry.reference is none)
-  if missing > 0 {
-    warn("the index lists {missing.with_noun("site", "sites")} that no page shows")
+  missing = index.off_the_pages(whole.entries)
+  for (name, way) in missing {
+    Console.print("not on any page: {printf.replace_control_chars(name)}, {way.text()}")
+  }
+
+  if not missing.is_empty() {
+    warn("the index lists {missing.size.with_noun("site", "sites")} that no page shows")
   }
 
   if unnamed > 0 {

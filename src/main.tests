@@ -224,6 +224,64 @@ test "a site that no page shows gets a warning, and no reference" with scenarios
   })
 }
 
+fn site_json(name: Str, place: Str) -> Text { feature_json("site", name, "Point", place) }
+
+test "directions to sites off the pages are printed last, in the index's order" with scenarios {
+  with_tool(() => {
+    write_file("in", survey_json([
+      route_json("[[0, 0], [12000, 0], [12000, 9000]]"),
+      site_json("Radio Mast", "[11960, 18000]"),
+      site_json("Camp 10", "[9000, -7000]"),
+      site_json("Ford", "[3000, 100]"),
+      site_json("Camp 2", "[-6000, -8000]"),
+      site_json("Airstrip", "[18000, -6000]"),
+      site_json("Salt Lick", "[5000, 7500]"),
+    ]))
+
+    expect run_command("in -o book") == CommandResult {
+      stdout: """
+        page 1: km 0.00 to 6.61
+        page 2: km 6.61 to 15.19
+        page 3: km 15.19 to 21.00
+        not on any page: Airstrip, 8.49 km at 135° from km 12.00 on page 2
+        not on any page: Camp 2, 10.00 km at 217° from km 0.00 on page 1
+        not on any page: Camp 10, 7.00 km at 180° from km 9.00 on page 2
+        not on any page: Radio Mast, 9.00 km at 000° from km 21.00 on page 3
+        not on any page: Salt Lick, 7.00 km at 270° from km 19.50 on page 3
+
+        """,
+      stderr: "mapbook: warning: the index lists 5 sites that no page shows\n",
+    }
+  })
+}
+
+test "on an out and back, directions start from the way out" with scenarios {
+  with_tool(() => {
+    write_file("in", survey_json([
+      route_json("[[0, 0], [9000, 12000], [0, 0]]"),
+      site_json("Headquarters", "[9400, -800]"),
+    ]))
+
+    expect run_command("in -o book").stdout == """
+      page 1: km 0.00 to 6.62
+      page 2: km 6.62 to 13.24
+      page 3: km 13.24 to 21.62
+      page 4: km 21.62 to 28.24
+      page 5: km 28.24 to 30.00
+      not on any page: Headquarters, 8.00 km at 127° from km 5.00 on page 1
+
+      """
+  })
+}
+
+test "a site's name can't break its line or control the terminal" with scenarios {
+  with_tool(() => {
+    write_file("in", survey_json([river(), site_json("Élan\n\u{1b}[2J", "[0, -9000]")]))
+    expect run_command("in -o book").stdout.lines().last()
+      == "not on any page: Élan \u{fffd}[2J, 9.00 km at 180° from km 0.00 on page 1"
+  })
+}
+
 test "the overview outlines and numbers each page" with scenarios {
   with_tool(() => {
     expect run_command("in -o book").exit_code == 0

@@ -21,7 +21,7 @@ pub fn on_page(entries: [Entry], view: View, page_number: Int) -> List<Dot> {
   var dots = List<Dot>()
   for entry in entries {
     spot = grid.spot_of(view, entry.site.place) else continue
-    is_indexed_here = entry.reference?.page == page_number
+    is_indexed_here = entry.location is :on_page(reference) and reference.page == page_number
     dots.push(Dot { name: entry.site.name, place: spot.place(), is_indexed_here })
   }
 
