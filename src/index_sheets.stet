@@ -2,15 +2,26 @@
 import markup
 import unicode
 import ./atlas { Atlas }
+import ./directions { Directions }
 import ./index { Entry }
 import ./plane { Point, point }
 import ./svg
 
-// A name that's too long for one row goes on in the rows below its reference.
-type Row = heading(Text) | entry(name: Text, reference: Text) | more(Text) | blank
+type Row =
+  | heading(Text)
+  | entry(name: Text, reference: Text)
+  | more(Text)        // A name that's too long for one row goes on in the rows below.
+  | north_note        // This is under the heading of the sites that no page shows.
+  | unplaced(Text)    // the name of such a site
+  | directions(Text)  // These follow its name.
+  | blank
+
+const north_note = "Bearings are from grid north, not magnetic north."
 
 // These are in millimeters.
 const font_size = 3.0
+const directions_size = 2.6
+const note_size = 2.5
 const row_height = 4.8
 const min_column_width = 66
 const gutter = 8.0
@@ -22,7 +33,7 @@ pub fn draw(atlas: Atlas) -> List<Text> {
   paper = atlas.layout.paper
   columns_per_sheet = paper.map_width() / min_column_width
   pitch = (F64(paper.map_width()) + gutter) / F64(columns_per_sheet)
-  rows = rows_for(atlas.entries, name_width: pitch - gutter - reference_width)
+  rows = rows_for(atlas.entries, width: pitch - gutter)
   columns = fill_columns(rows, height: (paper.map_height() + 10) / 5)
 
   sheet_count = columns.size.ceil_div(columns_per_sheet)
@@ -40,9 +51,10 @@ pub fn draw(atlas: Atlas) -> List<Text> {
   })
 }
 
-fn rows_for(entries: [Entry], name_width: F64) -> List<Row> {
+fn rows_for(entries: [Entry], width: F64) -> List<Row> {
   if entries.is_empty() { return [:more("There are no sites.")] }
 
+  name_width = width - reference_width - indent
   var rows = List<Row>(), section = ""
   for entry in entries {
     :on_page(reference) = entry.location else continue
@@ -52,20 +64,30 @@ fn rows_for(entries: [Entry], name_width: F64) -> List<Row> {
       rows.append([:blank, :heading(initial)])
     }
 
-    rows.append(entry_rows(entry.site.name, reference.name(), name_width))
+    lines = wrap(entry.site.name, name_width)
+    rows.push(:entry(lines[0], reference.name()))
+    for line in lines[1..] { rows.push(:more(line)) }
   }
 
   missing = index.off_the_pages(entries)
-  if not missing.is_empty() { rows.append([:blank, :heading("Not on any page")]) }
-  for (name, _) in missing { rows.append(entry_rows(name, "", name_width)) }
+  if not missing.is_empty() {
+    rows.append([:blank, :heading("Not on any page"), :north_note])
+  }
+
+  for (name, way) in missing {
+    lines = wrap(name, name_width)
+    rows.push(:unplaced(lines[0]))
+    for line in lines[1..] { rows.push(:more(line)) }
+    rows.append(directions_rows(way, width - indent))
+  }
+
   rows
 }
 
-fn entry_rows(name: Str, reference: Str, width: F64) -> List<Row> {
-  lines = wrap(name, width - indent)
-  List.filled_by(lines.size, at => {
-    if at == 0 { Row.entry(lines[at], reference) } else { Row.more(lines[at]) }
-  })
+// Only breaks before "from", so that no figure is parted from its unit.
+fn directions_rows(way: Directions, width: F64) -> List<Row> {
+  if svg.text_width(way.text(), directions_size) <= width { return [:directions(way.text())] }
+  [:directions(way.walk()), :directions(way.origin())]
 }
 
 // Breaks between words, and inside one only if it's wider than a line.
@@ -90,16 +112,35 @@ fn wrap(name: Str, width: F64) -> List<Text> {
 
 fn fits(line: Str, width: F64) -> Bool { svg.text_width(line, font_size) <= width }
 
-// A column doesn't begin with a gap, or end with a heading.
+// A column doesn't begin with a gap. It only splits rows that belong together if they're too many
+// for any column.
 fn fill_columns(rows: [Row], height: Int) -> List<List<Row>> {
-  var columns = List<List<Row>>(), column = List<Row>()
-  for row in rows {
-    needed = if row is :heading(_) { 2 } else { 1 }
-    if column.size + needed > height { columns.push(replace(edit column, [])) }
-    if row is not :blank or not column.is_empty() { column.push(row) }
+  var columns = List<List<Row>>(), column = List<Row>(), at = 0
+  while at < rows.size {
+    group = rows[at..].first_items(group_size(rows[at..]))
+    if not column.is_empty() and column.size + group.size > height {
+      columns.push(replace(edit column, []))
+    }
+
+    for row in group {
+      if column.size == height { columns.push(replace(edit column, [])) }
+      if row is not :blank or not column.is_empty() { column.push(row) }
+    }
+
+    at += group.size
   }
 
   columns + [column]
+}
+
+// Returns how many of the first rows belong together. A heading stays with what's under it, and a
+// name with its directions.
+fn group_size(rows: [Row]) -> Int {
+  match rows {
+    [:heading(_) | :north_note, ..] => 1 + group_size(rows[1..])
+    [:unplaced(_), ..] => 1 + (rows[1..].find_where(row => row is :unplaced(_)) else rows.size - 1)
+    else => 1
+  }
 }
 
 fn draw_row(row: Row, place: Point, width: F64) -> Html {
@@ -107,7 +148,9 @@ fn draw_row(row: Row, place: Point, width: F64) -> Html {
     :blank => ""
     :heading(words) => svg.text("section bold", words, place, 3.6)
     :more(words) => svg.text("more", words, place + point(indent, 0), font_size)
-    :entry(name, "") => svg.text("unplaced", name, place, font_size)
+    :north_note => svg.text("note quiet", north_note, place, note_size)
+    :unplaced(name) => svg.text("unplaced", name, place, font_size)
+    :directions(words) => svg.text("directions", words, place + point(indent, 0), directions_size)
     :entry(name, reference) => {
       leader: List<Point> = [
         place + point(svg.text_width(name, font_size) + 1.0, 0),

@@ -1,5 +1,4 @@
 import ./book
-import ./directions { Directions }
 import ./grid { Square }
 import ./index { Location, Reference }
 import ./samples { a4_layout, no_limit, route_through }
@@ -22,7 +21,7 @@ test "entries go under their initials, and sites on no page go last" {
     entry_on("élan", 1),
     entry_on("Ford", 2),
   ]
-  expect rows_for(entries, 50) == [
+  expect rows_for(entries, 64) == [
     :blank,
     :heading("E"),
     :entry("Eagle", "4 B3"),
@@ -32,7 +31,9 @@ test "entries go under their initials, and sites on no page go last" {
     :entry("Ford", "2 B3"),
     :blank,
     :heading("Not on any page"),
-    :entry("Egret", ""),
+    :north_note,
+    :unplaced("Egret"),
+    :directions("0.83 km at 301° from km 17.98 on page 3"),
   ]
 }
 
@@ -40,7 +41,7 @@ fn headings_for(names: [Text]) -> List<Row> {
   route = route_through([point(0, 0), point(100, 0)])
   planned = book.plan(route, a4_layout(), no_limit)
   entries = index.build(route, planned, names.map(name => Site { name, place: point(0, 0) }))
-  rows_for(entries, 50).filter(row => row is :heading(_))
+  rows_for(entries, 64).filter(row => row is :heading(_))
 }
 
 test "names that don't begin with a letter are all under one heading" {
@@ -68,4 +69,17 @@ test "columns keep every row in order, and never end with a heading" (sections: 
   expect columns.flat_map(column => column.filter(row => row is not :blank))
     == rows.filter(row => row is not :blank)
   expect columns.all(column => column.size <= 7 and column.last() is not some(:heading(_)))
+}
+
+test "directions that are too wide for the column take two rows" {
+  way = Directions { start: 6_543_210_000, page: 499, meters: 123_450, bearing: 7 }
+  expect directions_rows(way, 56)
+    == [:directions("123.45 km at 007°"), :directions("from km 6543.21 on page 499")]
+}
+
+test "a name taller than a column is split, and loses nothing" {
+  rows = rows_for([entry_on("Far ".repeat(90).trim(), none), entry_on("Near", none)], 64)
+  columns = fill_columns(rows, 7)
+  expect columns.flat_map(column => column) == rows[1..]
+  expect columns.all(column => 1 <= column.size <= 7) and columns[0].size == 7
 }

@@ -3,6 +3,7 @@ import vectors { vec2 }
 import server/scenarios {
   CommandResult, check_concurrent, main_host, read_file, run_command, write_file,
 }
+import ./svg
 import ./printer { Figure, Place }
 import ./ranger { PrintedBook, Terrain }
 import ./samples { Leg, feature_json, line_along, survey_json }
@@ -384,7 +385,8 @@ fn check_book(
   printed.check_distances(course)
   printed.check_overview(course, terrain)
   for at, place in places {
-    expect printed.check_site("Site {at}", place) or result.stderr.contains("no room to name")
+    expect printed.check_site(course, "Site {at}", place)
+      or result.stderr.contains("no room to name")
   }
 
   printed
@@ -427,6 +429,46 @@ test "a ranger can rely on the book for any route" (legs: List<Leg>, paper: Pape
     course.flat_map(place => [place, place + vec2(310.0, -170.0), place + vec2(-900.0, 2100.0)])
   with_tool(() => {
     _ = check_book(course, places, paper, 20_000, Int(margin) * 3)
+  })
+}
+
+test "a ranger can follow the directions to any site off the pages" (
+  legs: List<Leg>,
+  paper: Paper,
+  aside: Leg,
+) with scenarios {
+  course = line_along(legs).map(place => vec2(place.x, place.y))
+  offset = vec2(F64(aside.east), F64(aside.north)) * 90.0
+  places = course.flat_map(place => [place + offset, place - offset * 30.0]) + [vec2(0.0, 0.0)]
+  with_tool(() => { _ = check_book(course, places, paper, 20_000, 400) })
+}
+
+test "on any paper, the index has the printed directions, whole and inside their columns"
+    with scenarios {
+  paper = each(Paper.all)
+  sites = List.filled_by(90, at => {
+    name = "Post {at}" + " on the Far Escarpment".repeat(at % 4)
+    site_json(name, "[{at * 1000}, {-9 * 10.pow(3 + at % 6)}]")
+  })
+
+  with_tool(() => {
+    // The sites that are on a page move the others down the columns.
+    fords = List.filled(each(0, 18, 19, 29, 30), site_json("Ford", "[9, 9]"))
+    write_file("in", survey_json([river()] + fords + sites))
+    printed = run_command("in -o book --paper {paper.name}").stdout.lines()
+    sheets = read_sheets("index").map(sheet => printer.print(sheet).figures)
+    listed = sheets.flat_map(figures => ranger.directions_on(figures))
+    expect listed.size == 90
+    expect listed.map(line => "not on any page: {line}").join("\n")
+      == printed.last_items(90).join("\n")
+
+    for figures in sheets {
+      starts = figures.filter(row => row.is_a("unplaced")).map(row => row.place().x)
+      for row in figures.filter(row => row.is_a("directions") or row.is_a("note")) {
+        next = starts.filter(x => x > row.place().x).min() else F64(paper.width - 4)
+        expect row.place().x + svg.text_width(row.words, row.size) <= next - 7.99
+      }
+    }
   })
 }
 

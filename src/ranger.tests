@@ -364,18 +364,19 @@ fn Sheet.square(self, name: Str) -> (Place, Place) {
   (low, high)
 }
 
-// A row of the index. A site that's on no page has no reference.
-data Entry { name: Text, reference: Text? }
+// A site in the index. One that's on no page has directions in place of a reference.
+data Entry { name: Text, reference: Text? = none, directions: Text = "" }
 
 // A name's reference is the next one on the same line.
 fn read_index(figures: [Figure]) -> List<Entry> {
   references = of_class(figures, "reference")
 
   // No row is printed over another.
-  rows = of_class(figures, "entry") + of_class(figures, "unplaced")
+  rows =
+    ["entry", "unplaced", "more", "note", "directions"].flat_map(class => of_class(figures, class))
   for at, row in rows {
     expect rows[..at].all(other => {
-      other.place().x != row.place().x or (other.place().y - row.place().y).abs() >= row.size
+      not is_in_column_of(row, other) or (other.place().y - row.place().y).abs() >= row.size
     })
   }
 
@@ -387,7 +388,47 @@ fn read_index(figures: [Figure]) -> List<Entry> {
     Entry { name: name.words, reference: reference.words }
   })
 
-  placed + of_class(figures, "unplaced").map(name => Entry { name: name.words, reference: none })
+  placed + of_class(figures, "unplaced").map(name => read_unplaced(figures, name))
+}
+
+// A row may be indented by a few millimeters.
+fn is_in_column_of(row: Figure, other: Figure) -> Bool {
+  (other.place().x - row.place().x).abs() <= 5.0
+}
+
+fn rows_below(figures: [Figure], row: Figure) -> List<Figure> {
+  figures
+    .filter(other => is_in_column_of(row, other) and other.place().y > row.place().y)
+    .sorted_by(other => other.place().y)
+}
+
+// The rest of the name, and then the directions, are indented under the name's first row.
+fn read_unplaced(figures: [Figure], first: Figure) -> Entry {
+  var name = copy first.words, lines = List<Text>()
+  for row in rows_below(figures, first) {
+    if row.place().x == first.place().x { break }
+    if row.is_a("more") and lines.is_empty() {
+      name.add(" {row.words}")
+    } else {
+      expect row.is_a("directions") and row.size >= 2.6
+      lines.push(row.words)
+    }
+  }
+
+  Entry { name, directions: lines.join(" ") }
+}
+
+// Returns each site that this sheet of the index gives directions to, as "NAME, DIRECTIONS".
+pub fn directions_on(figures: [Figure]) -> List<Text> {
+  for heading in saying(figures, "Not on any page") {
+    [note, site, ..] = rows_below(figures, heading) else panic("the heading is alone")
+    expect note.words == "Bearings are from grid north, not magnetic north."
+    expect site.is_a("unplaced")
+  }
+
+  read_index(figures)
+    .filter(entry => entry.reference is none)
+    .map(entry => "{entry.name}, {entry.directions}")
 }
 
 pub type PrintedBook { sheets: List<Sheet>, index: List<Entry>, overview: Printout }
@@ -642,7 +683,7 @@ pub fn PrintedBook.overview_labels(self, class: Str) -> List<Text> {
 }
 
 // Returns false if the page that the index gives for the site doesn't name it.
-pub fn PrintedBook.check_site(self, name: Str, ground: Place) -> Bool {
+pub fn PrintedBook.check_site(self, route: [Place], name: Str, ground: Place) -> Bool {
   for sheet in @sheets { sheet.check_site(name, ground) }
 
   [entry] = @index.filter(entry => entry.name == name) else panic("expected one entry")
@@ -651,6 +692,7 @@ pub fn PrintedBook.check_site(self, name: Str, ground: Place) -> Bool {
       expect not is_within(sheet.on_paper(ground), sheet.low + tolerance, sheet.high - tolerance)
     }
 
+    @check_directions(route, entry.directions, ground)
     return true
   }
 
@@ -661,6 +703,26 @@ pub fn PrintedBook.check_site(self, name: Str, ground: Place) -> Bool {
   expect is_within(dot.place(), low, high)
   expect sheet.shows(ground, dot.place())
   saying(sheet.map, name).any(figure => figure.tag == "text")
+}
+
+// Following them leads to the site. They start on their page, and no place on the route is nearer.
+fn PrintedBook.check_directions(self, route: [Place], directions: Str, site: Place) {
+  words = directions.split(' ').list()
+  [walk_km, "km", "at", degrees, "from", "km", start_km, "on", "page", page] = words else {
+    panic("expected directions")
+  }
+
+  (meters, along) = (number_in(walk_km) * 1000.0, number_in(start_km) * 1000.0)
+  bearing = number_in(degrees.trim_suffix("°"))
+  expect degrees.char_count() == 4 and 0.0 <= bearing <= 359.0
+  expect meters.is_near(distance_to_line(route, site), rounding)
+
+  step = vec2(bearing.to_radians().sin(), bearing.to_radians().cos()) * meters
+  expect (walk(route, along) + step - site).length()
+    <= 2.0 * rounding + (meters + rounding) * 0.5.to_radians()
+
+  (start, end) = @sheets[(page.to_int() else panic("expected a page")) - 1].stated_range()
+  expect start <= along <= end
 }
 
 // Every page that shows the site has its dot, and any name is by that dot.
