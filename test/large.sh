@@ -1,6 +1,7 @@
 #!/bin/sh
 # Runs the built program, $PROGRAM, on a river as long as any on Earth: 6,600 km in 660,000 points,
-# with its banks as one polygon, a track beside it and 20,000 sites. It starts in an empty folder.
+# with its banks as one polygon, a track beside it, 20,000 sites by it and 5,000 far from it. It
+# starts in an empty folder.
 set -eu
 
 awk 'function feature(kind, name, type) {
@@ -30,6 +31,10 @@ BEGIN {
   for (i = 0; i <= n; i += 10) { printf (i ? "," : "["); place(i, 220) }
   printf "]}}"
   for (i = 1; i <= 20000; i++) { printf ","; feature("site", "Post " i, "Point"); place(i * 33, -300); printf "}}" }
+  for (i = 1; i <= 5000; i++) {
+    printf ","; feature("site", "Hill " i, "Point")
+    printf "[%.2f,%.2f]}}", x[i * 132], (i % 2 ? 1 : -1) * (4000000 + i)
+  }
   print "]}"
 }' > long.geojson
 
@@ -43,9 +48,12 @@ grep -q 'more than --max-pages 500 at 1:25,000; its longest step is 0.01 km' err
 
 "$PROGRAM" long.geojson --out book --max-pages 1000 > printed
 
-pages=$(wc -l < printed)
-tail -n 1 printed | grep -q 'to 6600\.'
+pages=$(grep -c '^page ' printed)
+sed -n "${pages}p" printed | grep -q 'to 6600\.'
+[ "$(grep -c '^not on any page: Hill ' printed)" -eq 5000 ]
+[ "$(wc -l < printed)" -eq $((pages + 5000)) ]
 [ "$(ls book/page-*.svg | wc -l)" -eq "$pages" ]
 [ "$(cat book/page-*.svg | grep -c 'class="match-line"')" -eq $((2 * (pages - 1))) ]
 [ "$(cat book/index-*.svg | grep -c 'class="reference')" -eq 20000 ]
+[ "$(cat book/index-*.svg | grep -c 'class="directions.* on page ')" -eq 5000 ]
 [ -s book/overview.svg ]
