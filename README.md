@@ -33,6 +33,16 @@ a stray point, such as the (0, 0) that a GPS logs when it loses its fix.
 Nothing else looks for stray points, so one that adds only a few pages passes. Planning stops at the
 limit, so a refusal takes no longer for a route that needs millions of pages more.
 
+## Sites that no page shows
+The index lists these under "Not on any page", each with directions from the route's nearest place.
+They're also printed after the list of pages.
+
+    not on any page: Baobab Lookout, 0.83 km at 301° from km 17.98 on page 3
+
+That means: leave the route at km 17.98, which is on page 3, and go 0.83 km in a straight line on a
+bearing of 301°. Bearings are clockwise from grid north, not magnetic north, however the page is
+turned. If the route passes equally near more than once, the first pass is used.
+
 ## The survey
 The input is a GeoJSON FeatureCollection whose coordinates are **meters east and north**, as in UTM,
 and not degrees. Each feature's properties have a `kind`, and may have a `name`.
@@ -59,6 +69,8 @@ Proved:
   place, and that page names it back.
 - Every site that was read is in the index. Its entry's page and square contain the spot where that
   page puts the site, to about 0.01 mm, and it only lacks them if it's outside every page's frame.
+- A site that's outside every frame has directions. The distance along the route that they start
+  from is in the stretch of the page that they name, and at a match line that's the later page.
 - Saving a book lists the folder, and removes each book file in that list, before it writes a sheet.
   It removes no other file, and nothing after that. Which names count as a book's is only tested.
 
@@ -77,11 +89,15 @@ Only tested:
   - each match line's line, dot and tag, on both of its pages, and which dot a tag seems to be for
   - the tracks, boundaries and water, with any islands
   - the distance marks, the sites and the index
+  - that following a site's directions leads to it, to within their rounding
   - the overview's outlines and page numbers
 - That no solid shape hides a page's stretch, a match line, a site or an outline on the overview,
   and that words, the stretch, match lines, tracks and boundaries contrast with what they're on.
 - That water is named where it is, and that a site's name meets its dot or its leader.
 - That no page could hold more of the route at any quarter of a degree.
+- That directions start from the route's nearest place, on its first pass, and have the right length
+  and bearing. They're compared with an exact search of every segment.
+- That the index has the same directions as are printed, whole and in one column, on every paper.
 - Which step a refusal names, and its wording.
 - Reading the survey, clipping, and finding room for labels.
 - That a failed run, or two runs at once, can't mix two books in a folder, and that a folder with an
