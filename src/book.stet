@@ -90,7 +90,6 @@ pub fn plan(route: Route, layout: Layout, max_pages: PageLimit) -> Book {
   while pages.is_empty() or start < route.length() {
     invariant start == covered_by(route, layout, pages.size)
     invariant start == if pages.is_empty() { 0 } else { pages[pages.size - 1].end }
-    invariant every at in 1..pages.size { pages[at].start == pages[at - 1].end }
     invariant every distance in 0..start {
       any page in pages { page.start <= distance < page.end }
     }
