@@ -1,20 +1,26 @@
 # Notes
 
 ## Open questions
-None.
+- Should a stub of under 50 m have two junctions? Both of its ends are near the line that it leaves,
+  so by the ticket's rule both join, and a step back is added to its length. That's what it does.
 
 ## Rules that must always hold
-1. Every part of the route is on a page, with the margin that I asked for on both sides.
-2. A match line names the page where the route goes on, and that page names this one back, at the
-   same place on the ground.
+1. Every part of the route and of every branch is on a page, with the margin that I asked for on
+   both sides.
+2. A match line names the page where its own line goes on, and that page names this one back, at
+   the same place on the ground.
 3. The page and square in an index entry really contain the site.
 4. Every map page is at the one scale that's printed on it, and its arrow points north.
-5. Each page holds as long a stretch as it can, so I carry no more pages than I need.
+5. Each page holds as long a stretch of its line as it can, so I carry no more pages than I need.
 6. My folder never holds pages from two different books.
 7. No book has more map pages than I allowed, the limit never changes a book that fits, and a
    refusal leaves my folder exactly as it was.
 8. Following a site's directions brings me to it, to within their rounding. They start on the page
-   that they name, and no place on the route is nearer.
+   that they name, and no place on the route or on a branch is nearer.
+9. A junction's tag names the page where the other line goes on, and that page names this one back,
+   at the same place on the ground. No tag is left out or covers another.
+10. A survey without branches gives exactly the book that it did before there were any, and branches
+    never move the route's pages.
 
 ## Other rules
 - Pages turn in quarters of a degree, and north never points into a page's lower half. If several
@@ -22,13 +28,18 @@ None.
 - North is the north of the survey's own grid.
 - The margin also holds beyond each end of a page's stretch, which is what makes pages overlap. It
   must leave at least 1 mm of paper for the route.
-- Each page owns one unbroken stretch, so a route that doubles back doesn't reuse pages.
-- The last page takes whatever is left, however short that is.
-- A point of the route that's within a millimeter of the last one kept counts as a repeat of it.
+- A line is the route or a branch. Each page owns one unbroken stretch of one line, so a route that
+  doubles back doesn't reuse pages, and the shortest branch has a page.
+- A line's last page takes whatever is left, however short that is.
+- A point of a line that's within a millimeter of the last one kept counts as a repeat of it.
 - Lengths within a hundredth of a millimeter count as equal. A refusal names the first of the
-  longest steps, and directions start from the first of the nearest passes.
-- Distances count from the route's first point. Marks are one scale bar apart, and are only drawn
-  on a page's own stretch.
+  longest steps, and junctions and directions use the first of the nearest passes. First means in
+  the book's order of lines, and then by km.
+- A branch's place in the file is that of its first part. Its ends only join lines that come before
+  it in the book, never itself. It needs some length before any gap is closed.
+- Distances count from the route's first point, or from a branch's junction. Marks are one scale bar
+  apart, and are only drawn on a page's own stretch.
+- A branch's pages have its name in place of the book's title.
 - Squares are 4 cm wide and follow the paper's edges. There's no column I. A site on a grid line
   belongs to the square to its right or below it.
 - A site is drawn on every page that shows it, and indexed once, on the page that it's farthest
@@ -36,17 +47,21 @@ None.
   begin with a letter come first, under #.
 - No page is added for a site that none shows. It gets a warning, and directions in place of a
   square, both in the index and after the list of pages.
-- Directions start from the route's nearest place, which may be between bends or at an end. They
+- Directions start from the nearest place on any line, which may be between bends or at an end. They
   name the page whose own stretch holds that place, or the later one at a match line. Their bearing
   is a whole degree from 000 to 359, clockwise from the survey's north.
 - In the index, directions go under their site's name, in the same column. If they're too wide for
-  it, they take two lines. On standard output, a control character in a name is printed as U+FFFD.
-- A label that has no room is left out, but never a site's dot or a match line's tag. The command
-  warns if a site has no name on the page that the index gives for it.
+  it, they break before "from", and a branch's long name takes more lines. On standard output, a
+  control character in a name is printed as U+FFFD.
+- A label that has no room is left out, but never a dot or a tag. The command warns if a site has no
+  name on the page that the index gives for it, or a branch has none on the overview.
 - A match line stops at the frame, but always has 3 mm on each side of its dot. With a narrow margin
   that may run out over the frame, as may any dot.
 - A match line's tag is nearer its own dot than the page's other one, or else has a line to it.
-- The page's own stretch shows through a match line's tag that has to lie across it.
+- A junction's tag always has a line to its dot, which passes through no other junction's tag. No
+  tag covers a junction's dot. A tag gives just the page if there's no room for the name.
+- A junction only has a dot on its two pages, even if others show that place.
+- The page's own stretch shows through a tag that has to lie across it.
 - Water is named in it or by its shore, and only on a page that shows some of it.
 - The overview has north up and a scale of its own, and shows no sites. If its outlines are tiny,
   it numbers only every second, fifth or tenth page, and so on.
