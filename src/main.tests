@@ -1,4 +1,6 @@
 // These tests run the real main on a simulated machine.
+import codec
+import sha256
 import vectors { vec2 }
 import server/scenarios {
   CommandResult, check_concurrent, main_host, read_file, run_command, write_file,
@@ -395,6 +397,26 @@ fn check_book(
 fn sheets_in_book() -> List<Text?> {
   (read_sheets("page") + read_sheets("index")).map(sheet => some(sheet))
     + [read_file("book/overview.svg")]
+}
+
+const example: [u8] = embed "../examples/lukasa.geojson"
+
+// The digests are of the books that the program made before it knew of branches.
+test "a survey without branches gives exactly the book that it always did" with scenarios {
+  (paper, digest) = each(
+    ("a5", "4db04da4346672d3b890b717ae260f65b00f29c3f0e36f21442d99b1e3a0a20c"),
+    ("a4", "263f11b6d7448e92c08f612e3c50aa736952d16bd6cdfe770aff3235b9f3c517"),
+    ("a3", "b423d337c178056856790ca4e230c9bea7552b6c0ee489de8a0885b81f440219"),
+    ("letter", "a0bf4ddbf539085effd36ac7a680e909829e70ba529f1a42a07a1a04c7dab8d9"),
+    ("tabloid", "58b241eeb5b296828ccd51f223e8df118b73efac708b30c4c3dcd91ffb2eff51"),
+  )
+
+  with_tool(() => {
+    write_file("in", example)
+    expect run_command("in -o book --paper {paper}").exit_code == 0
+    whole = sheets_in_book().filter_map(sheet => sheet).join("")
+    expect codec.hex(sha256.sha256(whole)) == digest
+  })
 }
 
 test "a book that fits the limit is the same book, and any other changes nothing" (
