@@ -1,12 +1,12 @@
 // Cuts lines and areas down to what a sheet's frame shows, or to what's near a place.
-import ./plane { Bounds, Point, length_tolerance }
+import ./plane { Bounds, Point }
 import ./view { View }
 
 const run_size = 64
 
 // A line on the ground, with the bounds of each run of its segments. A long river passes hundreds
 // of pages, and this lets each page skip the runs that are nowhere near it.
-pub type Polyline { points: List<Point>, bounds: Bounds, runs: List<Bounds> }
+pub type Polyline { pub readonly points: List<Point>, bounds: Bounds, runs: List<Bounds> }
 
 pub fn Polyline.new(take points: List<Point>) -> Polyline {
   require points.size >= 2
@@ -42,26 +42,34 @@ fn Polyline.near(self, area: Bounds) -> List<Point> {
   kept
 }
 
-// Returns some segments, in order, which include all that tie for nearest to `place`. Each is given
-// as the index of its first point.
-pub fn Polyline.segments_near(self, place: Point) -> List<Int> {
-  // The line comes at least as near as any run's first point. These loops compare squares, since
-  // they try every run for every site.
+// The line comes at least this near to `place`. This and `segments_within` compare squares, since
+// they try every run for every site.
+pub fn Polyline.rough_distance_to(self, place: Point) -> F64 {
   var least_square = F64.infinity()
   for run in 0..@runs.size {
     offset = @points[run * run_size] - place
     least_square = min(least_square, offset.dot(offset))
   }
 
-  reach = least_square.sqrt() + 2.0 * length_tolerance
+  least_square.sqrt()
+}
+
+// Returns some segments, in order, which include all that come within `reach` of `place`. Each is
+// given as the index of its first point.
+pub fn Polyline.segments_within(self, place: Point, reach: F64) -> List<Int> {
   var segments = List<Int>()
+  if is_beyond(@bounds, place, reach) { return segments }
   for run, bounds in @runs {
-    offset = bounds.nearest_to(place) - place
-    if offset.dot(offset) > reach * reach { continue }
+    if is_beyond(bounds, place, reach) { continue }
     for at in run * run_size..min((run + 1) * run_size, @points.size - 1) { segments.push(at) }
   }
 
   segments
+}
+
+fn is_beyond(bounds: Bounds, place: Point, reach: F64) -> Bool {
+  offset = bounds.nearest_to(place) - place
+  offset.dot(offset) > reach * reach
 }
 
 type Edge = left | right | top | bottom

@@ -4,7 +4,7 @@ import ./samples { a4_layout, no_limit, route_through }
 
 fn directions_from(line: List<Point>, site: Point) -> Directions {
   course = route_through(line)
-  to_site(course, Polyline(course.points), book.plan(course, a4_layout(), no_limit), site)
+  to_site(course, [Polyline(course.points)], book.plan(course, a4_layout(), no_limit), site)
 }
 
 test "directions start between bends, at a bend or at an end" {
@@ -84,7 +84,7 @@ test "directions start from the first of the nearest places, and lead to the sit
   cells = wander(edit rng)
   line = cells.map(cell => origin + point(F64(cell.east), F64(cell.north)) * 100.1)
   course = route_through(line)
-  (prepared, planned) = (Polyline(line), book.plan(course, a4_layout(), no_limit))
+  (prepared, planned) = ([Polyline(line)], book.plan(course, a4_layout(), no_limit))
   for _ in 0..30 {
     (near, spread) = (cells[rng.below(cells.size)], 1 + rng.below(60))
     cell = Cell {

@@ -69,12 +69,12 @@ pub fn build(route: Route, book: Book, sites: [Site]) -> List<Entry> {
 
   var keyed = sites.map(site => (sort_key(site.name), site))
   keyed.sort_by(((key, _)) => key[..])
-  line = Polyline(route.points)
+  lines = [Polyline(route.points)]
   keyed.map(((_, site)) => {
     location = if locate(book, site.place) is some(reference) {
       Location.on_page(reference)
     } else {
-      Location.off_the_pages(directions.to_site(route, line, book, site.place))
+      Location.off_the_pages(directions.to_site(route, lines, book, site.place))
     }
 
     Entry { site, location }
