@@ -1,0 +1,106 @@
+// The route and its branches, in the book's order, and the junctions where they meet.
+import ./approach { Approach }
+import ./clip { Polyline }
+import ./plane { Point }
+import ./route { Distance, Route }
+
+// A branch as it was drawn, which may be from either end.
+pub data Branch { name: Text, course: Route }
+
+// The route or a branch. Only a branch has a name here.
+pub data Line { name: Text?, route: Route }
+
+// A place on a line. That's given by its index, so the route is line 0.
+pub data Station { line: Int, distance: Distance }
+
+// An end of a `branch`, the station that it has `joined`, and the `place` where they both are.
+pub data Junction { branch: Station, joined: Station, place: Point }
+
+pub spec fn is_on(lines: [Line], station: Station) -> Bool {
+  0 <= station.line < lines.size and 0 <= station.distance <= lines[station.line].route.length()
+}
+
+// The junctions are in the order of their branches, with km 0 first.
+pub type Network { pub readonly lines: List<Line>, pub readonly junctions: List<Junction> }
+  claim @lines.size > 0
+
+  // A branch only joins a line that's earlier in the book.
+  claim every junction in @junctions {
+    is_on(@lines, junction.branch)
+      and is_on(@lines, junction.joined)
+      and junction.joined.line < junction.branch.line
+  }
+
+// `reason` follows the branch's name in a message.
+pub data BadBranch { name: Text, reason: Text }
+
+pub const no_length = "has no length, or is too long to measure"
+
+// An end of a branch joins a line that's within this many meters.
+const max_gap = 50.0
+
+// `branches` are in the order of the file.
+pub fn Network.of(take route: Route, take branches: List<Branch>) -> Network {
+  // The route comes first, as it was surveyed, and no branch is left out.
+  claim if succeeds { identical(result.lines[0].route, old route) }
+  claim if succeeds { result.lines.size == 1 + (old branches).size }
+
+  var taken: List<Polyline> = [Polyline(route.points)]
+  var network = Network { lines: [Line { name: none, route }], junctions: [] }
+  var waiting = branches.map(branch => (branch, false))  // with whether it can join yet
+  while not waiting.is_empty() {
+    for edit (branch, can_join) in waiting {
+      can_join = can_join or ends_of(branch).any(end => join(taken.last_items(1), end) is not none)
+    }
+
+    next = waiting.find_where(((_, can_join)) => can_join) else fail BadBranch {
+      name: waiting[0].0.name,
+      reason: "has no end within {max_gap} m of the route, or of a branch that leads to it",
+    }
+
+    network.add(waiting.remove(next).0, taken)
+    taken.push(Polyline(network.lines[network.lines.size - 1].route.points))
+  }
+
+  network
+}
+
+fn ends_of(branch: Branch) -> [Point; 2] {
+  [branch.course.points[0], branch.course.points[branch.course.points.size - 1]]
+}
+
+fn join(lines: [Polyline], end: Point) -> Approach? { approach.nearest_within(lines, end, max_gap) }
+
+// `taken` has the points of each line so far, and the branch has to join one of them.
+fn Network.add(edit self, branch: Branch, taken: [Polyline]) {
+  ends = ends_of(branch)
+  (first, last) = (join(taken, ends[0]), join(taken, ends[1]))
+  start = first else last else panic("the branch can join a line")
+  end = if first is none { none } else { last }
+
+  // Where there's no gap to close, a junction's place just repeats the branch's end.
+  var points: List<Point> = [start.place]
+  points.extend(if first is none { branch.course.points.reversed() } else { branch.course.points })
+  if end is some(found) { points.push(found.place) }
+  route = Route.through(points) else fail BadBranch { name: branch.name, reason: no_length }
+
+  (line, length) = (@lines.size, route.length())
+  var added: List<Junction> = [junction_at(@lines, Station { line, distance: 0 }, start)]
+  if end is some(found) {
+    added.push(junction_at(@lines, Station { line, distance: length }, found))
+  }
+
+  @lines.push(Line { name: branch.name, route })
+  @junctions.append(added)
+}
+
+fn junction_at(lines: [Line], branch: Station, found: Approach) -> Junction {
+  Junction { branch, joined: station_at(lines, found), place: found.place }
+}
+
+pub fn station_at(lines: [Line], found: Approach) -> Station {
+  claim is_on(lines, result)
+
+  distance = lines[found.line].route.distance_at(found.segment, found.fraction)
+  Station { line: found.line, distance }
+}
