@@ -19,8 +19,8 @@ pub data Atlas {
 pub fn Atlas.new(take survey: Survey, layout: Layout, max_pages: PageLimit) -> Atlas {
   claim if succeeds { result.book.pages.size <= max_pages }
 
-  planned = book.plan(survey.route, layout, max_pages)
-  entries = index.build(survey.route, planned, survey.sites)
+  planned = book.plan(survey.network.lines, layout, max_pages)
+  entries = index.build(survey.network.lines, planned, survey.sites)
   Atlas { book: planned, terrain: Terrain(survey), entries, survey, layout }
 }
 

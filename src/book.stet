@@ -1,20 +1,62 @@
-// Divides the route among pages.
+// Divides the route among pages, and then each branch.
 //
 // Each page starts where the last one stopped, and is given the turn that reaches farthest. Any
 // part of a stretch that fits on a page fits too, so stopping short can never save a page later on.
 import ./layout { Layout }
+import ./network { Line, Station }
 import ./plane { Bounds, Point, point }
 import ./route { Distance, Route }
 import ./view { Turn, View }
 
-// A page is responsible for the route from `start` to `end`, though it shows more around that.
-pub data Page { start: Distance, end: Distance, view: View }
+// A page is responsible for the line with this index from `start` to `end`, though it shows more
+// around that.
+pub data Page { line: Int, start: Distance, end: Distance, view: View }
 
 pub type Book { pub readonly pages: List<Page> }
-  // The pages follow each other from the start of the route, with no gap.
-  claim @pages.size > 0 and @pages[0].start == 0
-  claim every page in @pages { page.start < page.end }
-  claim every at in 1..@pages.size { @pages[at].start == @pages[at - 1].end }
+  // The lines come in order, and each one's pages follow each other from its start, with no gap.
+  claim @pages.size > 0 and @pages[0].line == 0 and @pages[0].start == 0
+  claim every page in @pages { 0 <= page.start < page.end }
+  claim every at in 1..@pages.size { comes_after(@pages[at], @pages[at - 1]) }
+
+spec fn comes_after(page: Page, earlier: Page) -> Bool {
+  (page.line == earlier.line and page.start == earlier.end)
+    or (page.line == earlier.line + 1 and page.start == 0)
+}
+
+// Returns whether the line of the page with this number goes on to the next page.
+pub fn Book.goes_on(self, number: Int) -> Bool {
+  1 <= number < @pages.size and @pages[number].line == @pages[number - 1].line
+}
+
+// The book goes on to the last line, and only leaves a line at its very end.
+pub spec fn finishes(book: Book, lines: [Line]) -> Bool {
+  book.pages[book.pages.size - 1].line == lines.size - 1 and every at in 0..book.pages.size {
+    page = book.pages[at]
+    0 <= page.line < lines.size
+      and book.goes_on(at + 1) == (page.end != lines[page.line].route.length())
+  }
+}
+
+// The station is in the own stretch of the page with this number. A match line belongs to the later
+// page.
+pub spec fn holds(book: Book, number: Int, station: Station) -> Bool {
+  1 <= number <= book.pages.size
+    and book.pages[number - 1].line == station.line
+    and book.pages[number - 1].start <= station.distance <= book.pages[number - 1].end
+    and if book.goes_on(number) { station.distance < book.pages[number - 1].end }
+}
+
+// Returns the page's number.
+pub fn Book.page_holding(self, lines: [Line], station: Station) -> Int {
+  proved require finishes(self, lines)
+  require 0 <= station.line < lines.size, station.distance <= lines[station.line].route.length()
+
+  claim holds(self, result, station)
+
+  at = @pages.find_last_where(page => page.line == station.line and page.start <= station.distance)
+    else panic("each line has a page that starts at 0")
+  at + 1
+}
 
 // The most map pages that a book may have.
 pub type PageLimit = Int where it >= 1
@@ -54,54 +96,72 @@ spec fn follows(page: Page, layout: Layout) -> Bool {
     and identical(page.view.frame, layout.paper.frame())
 }
 
-// Returns where this many pages end, if there's no limit.
-spec fn covered_by(route: Route, layout: Layout, count: Int) -> Distance {
-  if count <= 0 { return 0 }
-  start = covered_by(route, layout, count - 1)
-  if 0 <= start < route.length() { longest_page(route, layout, start).end } else { start }
+// Returns where the page after this many starts, if there's no limit. That's past the last line if
+// the book is complete.
+spec fn covered_by(lines: [Line], layout: Layout, count: Int) -> Station {
+  if count <= 0 { return Station { line: 0, distance: 0 } }
+  start = covered_by(lines, layout, count - 1)
+  if not (0 <= start.line < lines.size) { return start }
+  route = lines[start.line].route
+  if not (0 <= start.distance < route.length()) { return start }
+  end = longest_page(route, layout, start).end
+  if end < route.length() { return Station { line: start.line, distance: end } }
+  Station { line: start.line + 1, distance: 0 }
 }
 
-// Gives up as soon as it has used `max_pages`, however much of the route is left.
-pub fn plan(route: Route, layout: Layout, max_pages: PageLimit) -> Book {
+// Gives up as soon as it has used `max_pages`, however much is left.
+pub fn plan(lines: [Line], layout: Layout, max_pages: PageLimit) -> Book {
+  require lines.size > 0
+
   claim if succeeds { result.pages.size <= max_pages }
-  claim if succeeds { result.pages[result.pages.size - 1].end == route.length() }
+  claim if succeeds { finishes(result, lines) }
   claim if succeeds {
-    every page in result.pages { stretch_has_margin(route, layout, page) }
+    every page in result.pages { stretch_has_margin(lines[page.line].route, layout, page) }
   }
 
   claim if succeeds {
     every page in result.pages { follows(page, layout) }
   }
 
-  // No part of the route is left off.
+  // No part of any line is left off.
   claim if succeeds {
-    every distance in 0..route.length() {
-      any page in result.pages { page.start <= distance < page.end }
+    every line in 0..lines.size { has_all_of(result.pages, line, lines[line].route.length()) }
+  }
+
+  // The limit only stops a book that needs more pages. Neither it nor any other line has a say in a
+  // page.
+  claim if fails { covered_by(lines, layout, max_pages).line < lines.size }
+  claim if succeeds {
+    every page in result.pages {
+      start = Station { line: page.line, distance: page.start }
+      identical(page, longest_page(lines[page.line].route, layout, start))
     }
   }
 
-  // The limit only stops a book that needs more pages, and has no say in any page.
-  claim if fails { covered_by(route, layout, max_pages) < route.length() }
-  claim if succeeds {
-    every page in result.pages { identical(page, longest_page(route, layout, page.start)) }
-  }
-
-  var pages = List<Page>(), start = 0
-  while pages.is_empty() or start < route.length() {
-    invariant start == covered_by(route, layout, pages.size)
-    invariant start == if pages.is_empty() { 0 } else { pages[pages.size - 1].end }
-    invariant every distance in 0..start {
-      any page in pages { page.start <= distance < page.end }
-    }
+  var pages = List<Page>(), start = Station { line: 0, distance: 0 }
+  while start.line < lines.size {
+    invariant start == covered_by(lines, layout, pages.size)
 
     if pages.size == max_pages { fail TooManyPages {} }
+    route = lines[start.line].route
     page = longest_page(route, layout, start)
     if not keeps_margin(route, layout, page) { panic("a page doesn't keep the margin") }
     pages.push(page)
-    start = page.end
+    start = if page.end < route.length() {
+      Station { line: start.line, distance: page.end }
+    } else {
+      Station { line: start.line + 1, distance: 0 }
+    }
   }
 
   Book { pages }
+}
+
+// Each distance on this line before `end` is in some page's own stretch.
+spec fn has_all_of(pages: [Page], line: Int, end: Distance) -> Bool {
+  every distance in 0..end {
+    any page in pages { page.line == line and page.start <= distance < page.end }
+  }
 }
 
 // Checks the finished page, whatever the search did. The part of the frame that's clear of the
@@ -121,10 +181,12 @@ fn keeps_margin(route: Route, layout: Layout, page: Page) -> Bool {
   is_clear
 }
 
-fn longest_page(route: Route, layout: Layout, start: Distance) -> Page {
-  claim result.start == start and start < result.end <= route.length()
+fn longest_page(route: Route, layout: Layout, station: Station) -> Page {
+  claim result.line == station.line and result.start == station.distance
+  claim result.start < result.end <= route.length()
   claim follows(result, layout)
 
+  Station { line, distance: start } = station
   room = layout.room()
   var turn = turns[0], end = start
   for candidate in turns {
@@ -136,7 +198,7 @@ fn longest_page(route: Route, layout: Layout, start: Distance) -> Page {
   extent = Bounds.around(route.stretch(start, end).map(ground => turn.apply(ground - origin)))
   center = origin + turn.apply(extent.center())
   view = View(center, turn, layout.millimeters_per_meter(), layout.paper.frame())
-  Page { start, end, view }
+  Page { line, start, end, view }
 }
 
 // Returns how far the route can go from `start` before it outgrows a turned rectangle of the size

@@ -1,9 +1,13 @@
 import math { tau }
 import ./layout { Paper }
-import ./samples { Leg, a4_layout, line_along, no_limit, route_through }
+import ./samples { Leg, a4_layout, alone, line_along, no_limit, route_through }
 
 test "a short route gets one upright page, and is in the middle of it" {
-  [page] = plan(route_through([point(0, 0), point(600, 800)]), a4_layout(), no_limit).pages else {
+  [page] = plan(
+    alone(route_through([point(0, 0), point(600, 800)])),
+    a4_layout(),
+    no_limit,
+  ).pages else {
     panic("expected one page")
   }
 
@@ -17,30 +21,30 @@ test "a straight route runs along each page's diagonal, whichever way it heads" 
   route = route_through([point(0, 0), point(heading.sin(), heading.cos()) * 26_000.0])
 
   // The diagonal is 2,648 m. Along the page's width, the route would take 12 pages.
-  expect plan(route, a4_layout(), no_limit).pages.size == 10
+  expect plan(alone(route), a4_layout(), no_limit).pages.size == 10
 }
 
 test "a route that circles in one place needs one page, however long it is" {
   laps = List.filled_by(2000, at => point((F64(at) * 0.3).sin(), (F64(at) * 0.3).cos()) * 600.0)
-  expect plan(route_through(laps), a4_layout(), no_limit).pages.size == 1
+  expect plan(alone(route_through(laps)), a4_layout(), no_limit).pages.size == 1
 }
 
 test "the widest margin still gets through a zigzag" {
   layout = Layout.of(:a4, 10_000, 825) else panic("no room")
   route = route_through(List.filled_by(6, at => point(F64(at) * 500.0, F64(at % 2) * 500.0)))
-  expect plan(route, layout, no_limit).pages.size == 5
+  expect plan(alone(route), layout, no_limit).pages.size == 5
 }
 
 test "a route that was logged standing still for hours is still divided into pages" {
   standing = List.filled_by(60_000, at => point(F64(at % 2) * 0.00001, 0))
   route = route_through(standing + [point(50, 0), point(100, 0)])
-  planned = plan(route, Layout.of(:a4, 100, 2) else panic("no room"), no_limit)
+  planned = plan(alone(route), Layout.of(:a4, 100, 2) else panic("no room"), no_limit)
   expect route.length() == 100_000 and planned.pages.size == 4
 }
 
 test "the check refuses a page that's off center, turned wrongly or too long" {
   route = route_through([point(0, 0), point(9000, 0)])
-  page = plan(route, a4_layout(), no_limit).pages[0]
+  page = plan(alone(route), a4_layout(), no_limit).pages[0]
   moved = View(page.view.center + point(2, 0), page.view.turn, 0.1, page.view.frame)
   upright = View(page.view.center, Turn(0), 0.1, page.view.frame)
   expect keeps_margin(route, a4_layout(), page)
@@ -51,7 +55,7 @@ test "the check refuses a page that's off center, turned wrongly or too long" {
 
 test "all the ground within the margin of the route is on its page" (legs: List<Leg>) {
   route = route_through(line_along(legs))
-  for page in plan(route, a4_layout(), no_limit).pages {
+  for page in plan(alone(route), a4_layout(), no_limit).pages {
     for step in 0..=10 {
       place = route.point_at(page.start + (page.end - page.start) * step / 10)
       for spoke in 0..16 {
@@ -61,6 +65,23 @@ test "all the ground within the margin of the route is on its page" (legs: List<
       }
     }
   }
+}
+
+test "each line gets the pages that it would have alone, and the limit counts them all" (
+  first: List<Leg>,
+  second: List<Leg>,
+) {
+  routes = [first, [], second].map(legs => route_through(line_along(legs)))
+  lines = routes.flat_map(route => alone(route))
+  var expected = List<Page>()
+  for line, route in routes {
+    for page in plan(alone(route), a4_layout(), no_limit).pages {
+      expected.push(Page { ..page, line })
+    }
+  }
+
+  expect plan(lines, a4_layout(), expected.size).pages == expected
+  expect plan(lines, a4_layout(), expected.size - 1) fails TooManyPages {}
 }
 
 // This is the slow and obvious way to ask whether a line fits on a page at any quarter of a degree.
@@ -83,7 +104,7 @@ fn spread(values: [F64]) -> F64 {
 
 test "no page could hold another centimeter of the route" (legs: List<Leg>) {
   route = route_through(line_along(legs))
-  for page in plan(route, a4_layout(), no_limit).pages {
+  for page in plan(alone(route), a4_layout(), no_limit).pages {
     // The room is 40 cm less each way than the margins leave, which is kept spare for rounding.
     expect fits_somehow(route.stretch(page.start, page.end), 2329.601, 1259.601)
     if page.end + 10 <= route.length() {
@@ -100,7 +121,11 @@ fn check_pages(legs: [Leg], paper: Paper, scale: Int, margin_millimeters: Int, s
   margin = margin_millimeters * scale / 1000
   (width, height) = (F64(paper.width - 24), F64(paper.height - 44))
   clearance = F64(margin) / millimeter
-  for page in plan(route, Layout.of(paper, scale, margin) else panic("no room"), no_limit).pages {
+  for page in plan(
+    alone(route),
+    Layout.of(paper, scale, margin) else panic("no room"),
+    no_limit,
+  ).pages {
     expect -90.0 <= page.view.turn.degrees <= 90.0
     for step in 0..=16 {
       place = page.view.to_paper(route.point_at(page.start + (page.end - page.start) * step / 16))

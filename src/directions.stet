@@ -1,45 +1,50 @@
-// Says how to walk to a site from the route, with a compass.
-import ./approach { Approach }
+// Says how to walk to a site from the route or a branch, with a compass.
+import ./approach
 import ./book { Book }
 import ./clip { Polyline }
+import ./network { Line, Station }
 import ./plane { Point }
-import ./route { Distance, Route, kilometers }
+import ./route { kilometers }
 
 // Whole degrees, clockwise from the survey's north.
 pub type Bearing = Int where 0 <= it <= 359
 
-// Leave the route at `start`, which is on the page with this number, and go `meters` on `bearing`.
-pub data Directions { start: Distance, page: Int, meters: F64, bearing: Bearing }
+// Leave the line at `start`, which is on the page with this number, and go `meters` on `bearing`.
+// `branch` is that line's name, unless it's the route.
+pub data Directions { start: Station, branch: Text?, page: Int, meters: F64, bearing: Bearing }
 
 pub fn Directions.walk(self) -> Text {
   "{(@meters / 1000.0).to_fixed(2)} km at {@bearing.zero_pad(3)}°"
 }
 
-pub fn Directions.origin(self) -> Text { "from km {kilometers(@start)} on page {@page}" }
+pub fn Directions.origin(self) -> Text {
+  "from {network.prefix(@branch)}km {kilometers(@start.distance)} on page {@page}"
+}
 
 pub fn Directions.text(self) -> Text { "{@walk()} {@origin()}" }
 
-// They start on their page's own stretch. A match line belongs to the later page.
-pub spec fn start_on_their_page(book: Book, directions: Directions) -> Bool {
-  1 <= directions.page <= book.pages.size
-    and book.pages[directions.page - 1].start <= directions.start
-    and if directions.page < book.pages.size {
-      directions.start < book.pages[directions.page - 1].end
-    } else {
-      directions.start <= book.pages[directions.page - 1].end
-    }
+// They start on their page's own stretch, and name the line that it belongs to.
+pub spec fn start_on_their_page(lines: [Line], planned: Book, directions: Directions) -> Bool {
+  book.holds(planned, directions.page, directions.start)
+    and network.is_on(lines, directions.start)
+    and directions.branch == lines[directions.start.line].name
 }
 
-// `lines` has the route's own points, which are prepared once for any number of sites.
-pub fn to_site(route: Route, lines: [Polyline], book: Book, site: Point) -> Directions {
-  require book.pages[book.pages.size - 1].end == route.length()
+// `shapes` are the lines' own points, which are prepared once for any number of sites.
+pub fn to_site(lines: [Line], shapes: [Polyline], planned: Book, site: Point) -> Directions {
+  proved require book.finishes(planned, lines)
 
-  claim start_on_their_page(book, result)
+  claim start_on_their_page(lines, planned, result)
 
-  Approach { segment, fraction, place, meters, .. } = approach.nearest(lines, site)
-  start = route.distance_at(segment, fraction)
-  at = book.pages.find_last_where(page => page.start <= start) else panic("a book starts at 0")
-  Directions { start, page: at + 1, meters, bearing: bearing_of(site - place) }
+  nearest = approach.nearest(shapes, site)
+  start = network.station_at(lines, nearest)
+  Directions {
+    start,
+    branch: lines[start.line].name,
+    page: planned.page_holding(lines, start),
+    meters: nearest.meters,
+    bearing: bearing_of(site - nearest.place),
+  }
 }
 
 fn bearing_of(offset: Point) -> Bearing {

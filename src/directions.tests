@@ -1,10 +1,15 @@
 import random
 import ./plane { point }
-import ./samples { a4_layout, no_limit, route_through }
+import ./samples { a4_layout, alone, no_limit, route_through }
 
 fn directions_from(line: List<Point>, site: Point) -> Directions {
   course = route_through(line)
-  to_site(course, [Polyline(course.points)], book.plan(course, a4_layout(), no_limit), site)
+  to_site(
+    alone(course),
+    [Polyline(course.points)],
+    book.plan(alone(course), a4_layout(), no_limit),
+    site,
+  )
 }
 
 test "directions start between bends, at a bend or at an end" {
@@ -26,7 +31,7 @@ test "a bearing is rounded to a whole degree, and is never 360" {
 
 test "a place at a match line is on the later page" {
   line: List<Point> = [point(0, 0), point(4000, 0)]
-  handover = book.plan(route_through(line), a4_layout(), no_limit).pages[0].end
+  handover = book.plan(alone(route_through(line)), a4_layout(), no_limit).pages[0].end
   pages = [handover - 1, handover, handover + 1].map(distance => {
     directions_from(line, point(F64(distance) / 1000.0, 9000)).page
   })
@@ -36,13 +41,27 @@ test "a place at a match line is on the later page" {
 
 test "the way back is only used if it's nearer, even by a millimeter" {
   line: List<Point> = [point(0, 0), point(1000, 0), point(1000, 0.001), point(0, 0.001)]
-  expect directions_from(line, point(300, -5000)).start == 300_000
-  expect directions_from(line, point(300, 5000)).start == 1_700_001
+  expect directions_from(line, point(300, -5000)).start.distance == 300_000
+  expect directions_from(line, point(300, 5000)).start.distance == 1_700_001
 }
 
 test "directions to a far site don't start at a bend that's almost as near" {
   line: List<Point> = [point(0, 0), point(1000, 0), point(2000, 0)]
-  expect directions_from(line, point(1010, 9_000_000)).start == 1_010_000
+  expect directions_from(line, point(1010, 9_000_000)).start.distance == 1_010_000
+}
+
+test "directions start from the nearest line, and name it if it's a branch" {
+  lines = alone(route_through([point(0, 0), point(4000, 0)]))
+    + [Line { name: "Sand River", route: route_through([point(1000, 0), point(1000, 4000)]) }]
+  shapes = lines.map(line => Polyline(line.route.points))
+  planned = book.plan(lines, a4_layout(), no_limit)
+  sites = [point(3000, 2001), point(3000, 2000), point(1000, 9000), point(1000, -50)]
+  expect sites.map(site => to_site(lines, shapes, planned, site).text()) == [
+    "2.00 km at 090° from Sand River km 2.00 on page 3",
+    "2.00 km at 000° from km 3.00 on page 2",
+    "5.00 km at 000° from Sand River km 4.00 on page 4",
+    "0.05 km at 180° from km 1.00 on page 1",
+  ]
 }
 
 data Cell { east: Int, north: Int }
@@ -84,7 +103,7 @@ test "directions start from the first of the nearest places, and lead to the sit
   cells = wander(edit rng)
   line = cells.map(cell => origin + point(F64(cell.east), F64(cell.north)) * 100.1)
   course = route_through(line)
-  (prepared, planned) = ([Polyline(line)], book.plan(course, a4_layout(), no_limit))
+  (prepared, planned) = ([Polyline(line)], book.plan(alone(course), a4_layout(), no_limit))
   for _ in 0..30 {
     (near, spread) = (cells[rng.below(cells.size)], 1 + rng.below(60))
     cell = Cell {
@@ -93,11 +112,11 @@ test "directions start from the first of the nearest places, and lead to the sit
     }
 
     site = origin + point(F64(cell.east), F64(cell.north)) * 100.1
-    found = to_site(course, prepared, planned, site)
+    found = to_site(alone(course), prepared, planned, site)
     (segment, fraction) = first_nearest(cells, cell)
     var walked = fraction * line[segment].distance_to(line[segment + 1])
     for at in 0..segment { walked += line[at].distance_to(line[at + 1]) }
-    expect (F64(found.start) / 1000.0).is_near(walked, 0.002)
+    expect (F64(found.start.distance) / 1000.0).is_near(walked, 0.002)
 
     start = line[segment] + (line[segment + 1] - line[segment]) * fraction
     angle = F64(found.bearing).to_radians()

@@ -1,12 +1,12 @@
 // Finds the page and square for each site, or else directions to it.
 import text_search
 import unicode
-import ./book { Book }
+import ./book { Book, finishes }
 import ./clip { Polyline }
 import ./directions { Directions }
 import ./grid { Square }
+import ./network { Line }
 import ./plane { Point }
-import ./route { Route }
 import ./survey { Site }
 
 // `page` is the number that's printed on it.
@@ -28,10 +28,11 @@ spec fn is_on_no_page(book: Book, ground: Point) -> Bool {
   every page in book.pages { grid.spot_of(page.view, ground) is none }
 }
 
-spec fn is_right(book: Book, location: Location, ground: Point) -> Bool {
+spec fn is_right(lines: [Line], book: Book, location: Location, ground: Point) -> Bool {
   match location {
     :on_page(reference) => leads_to(book, reference, ground)
-    :off_the_pages(way) => is_on_no_page(book, ground) and directions.start_on_their_page(book, way)
+    :off_the_pages(way) =>
+      is_on_no_page(book, ground) and directions.start_on_their_page(lines, book, way)
   }
 }
 
@@ -57,24 +58,24 @@ fn locate(book: Book, ground: Point) -> Reference? {
 }
 
 // Returns an entry for each site, in alphabetical order.
-pub fn build(route: Route, book: Book, sites: [Site]) -> List<Entry> {
-  require book.pages[book.pages.size - 1].end == route.length()
+pub fn build(lines: [Line], book: Book, sites: [Site]) -> List<Entry> {
+  proved require finishes(book, lines)
 
   claim result.size == sites.size
   claim every site in sites {
     any entry in result { identical(entry.site, site) }
   }
 
-  claim every entry in result { is_right(book, entry.location, entry.site.place) }
+  claim every entry in result { is_right(lines, book, entry.location, entry.site.place) }
 
   var keyed = sites.map(site => (sort_key(site.name), site))
   keyed.sort_by(((key, _)) => key[..])
-  lines = [Polyline(route.points)]
+  shapes = lines.map(line => Polyline(line.route.points))
   keyed.map(((_, site)) => {
     location = if locate(book, site.place) is some(reference) {
       Location.on_page(reference)
     } else {
-      Location.off_the_pages(directions.to_site(route, lines, book, site.place))
+      Location.off_the_pages(directions.to_site(lines, shapes, book, site.place))
     }
 
     Entry { site, location }

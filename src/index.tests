@@ -1,11 +1,12 @@
 import ./book
 import ./plane { point }
-import ./samples { a4_layout, no_limit, route_through }
+import ./route { Route }
+import ./samples { a4_layout, alone, no_limit, route_through }
 
 fn straight() -> Route { route_through([point(0, 0), point(4000, 0)]) }
 
 // The first page is turned along 2.6 km of the route, and the second is upright.
-fn two_pages() -> Book { book.plan(straight(), a4_layout(), no_limit) }
+fn two_pages() -> Book { book.plan(alone(straight()), a4_layout(), no_limit) }
 
 fn reference_for(east: F64, north: F64) -> Text? { locate(two_pages(), point(east, north))?.name() }
 
@@ -19,7 +20,8 @@ test "a site that no page shows has no reference" { expect reference_for(2000, 9
 
 test "sites are sorted as a person would, and two may share a name" {
   names = ["Zebra", "Camp 10", "Élan", "camp 2", "Ford", "Camp", "Ford", "Eagle"]
-  entries = build(straight(), two_pages(), names.map(name => Site { name, place: point(0, 0) }))
+  entries =
+    build(alone(straight()), two_pages(), names.map(name => Site { name, place: point(0, 0) }))
   expect entries.map(entry => entry.site.name)
     == ["Camp", "camp 2", "Camp 10", "Eagle", "Élan", "Ford", "Ford", "Zebra"]
 }

@@ -1,14 +1,20 @@
 import ./book
 import ./grid { Square }
 import ./index { Location, Reference }
-import ./samples { a4_layout, no_limit, route_through }
+import ./network { Station }
+import ./samples { a4_layout, alone, no_limit, route_through }
 import ./survey { Site }
+
+fn way_from(branch: Text?, distance: Int, page: Int, meters: F64, bearing: Int) -> Directions {
+  start = Station { line: if branch is none { 0 } else { 1 }, distance }
+  Directions { start, branch, page, meters, bearing }
+}
 
 fn entry_on(name: Str, page: Int?) -> Entry {
   location = if page is some(number) {
     Location.on_page(Reference { page: number, square: Square { column: 1, row: 2 } })
   } else {
-    Location.off_the_pages(Directions { start: 17_980_000, page: 3, meters: 830, bearing: 301 })
+    Location.off_the_pages(way_from(none, 17_980_000, page: 3, meters: 830, bearing: 301))
   }
 
   Entry { site: Site { name, place: point(0, 0) }, location }
@@ -39,8 +45,8 @@ test "entries go under their initials, and sites on no page go last" {
 
 fn headings_for(names: [Text]) -> List<Row> {
   route = route_through([point(0, 0), point(100, 0)])
-  planned = book.plan(route, a4_layout(), no_limit)
-  entries = index.build(route, planned, names.map(name => Site { name, place: point(0, 0) }))
+  planned = book.plan(alone(route), a4_layout(), no_limit)
+  entries = index.build(alone(route), planned, names.map(name => Site { name, place: point(0, 0) }))
   rows_for(entries, 64).filter(row => row is :heading(_))
 }
 
@@ -72,7 +78,7 @@ test "columns keep every row in order, and never end with a heading" (sections: 
 }
 
 test "directions that are too wide for the column take two rows" {
-  way = Directions { start: 6_543_210_000, page: 499, meters: 123_450, bearing: 7 }
+  way = way_from(none, 6_543_210_000, page: 499, meters: 123_450, bearing: 7)
   expect directions_rows(way, 56)
     == [:directions("123.45 km at 007°"), :directions("from km 6543.21 on page 499")]
 }

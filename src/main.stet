@@ -12,6 +12,7 @@ import ./book { Book, PageLimit }
 import ./folder
 import ./index
 import ./layout { Layout, Meters, Paper, Scale }
+import ./network { BadBranch }
 import ./plane { Point, point }
 import ./route { Route }
 import ./survey { RouteProblem, Survey }
@@ -52,6 +53,7 @@ fn read_survey(file: Path) -> Survey {
     fail Failure.bad_survey(match e {
       json.Error(reason) => "{reason}"
       RouteProblem(problem) => problem.message
+      BadBranch(branch) => branch.message()
     })
   }
 }
@@ -92,7 +94,7 @@ fn run(options: Options) {
   }
 
   whole = Atlas(surveyed, chosen, options.max_pages) catch book.TooManyPages(_) {
-    fail Failure.too_many_pages(explain_refusal(surveyed.route, options))
+    fail Failure.too_many_pages(explain_refusal(surveyed.network.route(), options))
   }
 
   unnamed = folder.save(options.out.path(), whole) catch e {

@@ -21,8 +21,8 @@ pub fn draw(atlas: Atlas, page_number: Int) -> Drawing {
   page = atlas.book.pages[page_number - 1]
   paper = atlas.layout.paper
   scene = atlas.terrain.seen_from(page.view)
-  stretch =
-    atlas.survey.route.stretch(page.start, page.end).map(ground => page.view.to_paper(ground))
+  stretch = atlas.survey.network.lines[page.line].route.stretch(page.start, page.end)
+    .map(ground => page.view.to_paper(ground))
 
   Labeled { tags, rest, unnamed_sites } = draw_labeled(atlas, page_number, scene)
   var layers = scene.draw_features(Kind.all)
@@ -51,7 +51,7 @@ data Labeled { tags: List<Html>, rest: List<Html>, unnamed_sites: Int }
 // Draws all that competes for room, with the most important first.
 fn draw_labeled(atlas: Atlas, page_number: Int, scene: Scene) -> Labeled {
   page = atlas.book.pages[page_number - 1]
-  course = atlas.survey.route
+  course = atlas.survey.network.lines[page.line].route
   dots = sites.on_page(atlas.entries, page.view, page_number)
   marks = distance_marks.between(course, page.start, page.end, page.view, atlas.layout.scale)
 

@@ -1,4 +1,4 @@
-// The lines across the route where one page hands over to the next.
+// The lines across the route or a branch, where one page hands over to the next.
 import markup
 import ./book { Book }
 import ./clip { Polyline }
@@ -22,25 +22,26 @@ pub fn on_page(book: Book, page_number: Int) -> List<MatchLine> {
 
   spec page = book.pages[page_number - 1]
 
-  // Only the route's own two ends have no match line.
-  claim (page_number > 1) == result.any(line => line.distance == page.start)
-  claim (page_number < book.pages.size) == result.any(line => line.distance == page.end)
+  // Only the two ends of the route or a branch have no match line.
+  claim (page.start > 0) == result.any(line => line.distance == page.start)
+  claim book.goes_on(page_number) == result.any(line => line.distance == page.end)
 
-  // The page that a line names picks up the route exactly where this one leaves it.
+  // The page that a line names picks up the same route or branch, just where this one leaves it.
   claim every line in result {
     1 <= line.neighbor <= book.pages.size
       and line.neighbor != page_number
+      and book.pages[line.neighbor - 1].line == page.line
       and ((line.distance == page.end and book.pages[line.neighbor - 1].start == page.end)
         or (line.distance == page.start and book.pages[line.neighbor - 1].end == page.start))
   }
 
   here = book.pages[page_number - 1]
   var lines = List<MatchLine>()
-  if page_number > 1 {
+  if book.goes_on(page_number - 1) {
     lines.push(MatchLine { distance: here.start, neighbor: page_number - 1 })
   }
 
-  if page_number < book.pages.size {
+  if book.goes_on(page_number) {
     lines.push(MatchLine { distance: here.end, neighbor: page_number + 1 })
   }
 

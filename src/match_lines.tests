@@ -1,14 +1,21 @@
 import ./book
 import ./layout { Layout }
-import ./samples { Leg, a4_layout, line_along, no_limit, route_through }
+import ./samples { Leg, a4_layout, alone, line_along, no_limit, route_through }
 
 test "each page names its neighbors, and the ends of the book name nobody" {
-  planned = book.plan(route_through([point(0, 0), point(7000, 0)]), a4_layout(), no_limit)
+  planned = book.plan(alone(route_through([point(0, 0), point(7000, 0)])), a4_layout(), no_limit)
   (first, second) = (planned.pages[0].end, planned.pages[1].end)
   expect on_page(planned, 1) == [MatchLine { distance: first, neighbor: 2 }]
   expect on_page(planned, 2)
     == [MatchLine { distance: first, neighbor: 1 }, MatchLine { distance: second, neighbor: 3 }]
   expect on_page(planned, 3) == [MatchLine { distance: second, neighbor: 2 }]
+}
+
+test "no match line links two different lines" {
+  line = alone(route_through([point(0, 0), point(4000, 0)]))
+  planned = book.plan(line + line, a4_layout(), no_limit)
+  expect [1, 2, 3, 4].map(number => on_page(planned, number).map(found => found.neighbor))
+    == [[2], [1], [4], [3]]
 }
 
 test "a match line is square to the route, even where that turns straight back" {
@@ -19,7 +26,7 @@ test "a match line is square to the route, even where that turns straight back" 
 
 test "every tag finds room, even with no margin on the smallest paper" (legs: List<Leg>) {
   route = route_through(line_along(legs))
-  planned = book.plan(route, Layout.of(:a5, 10_000, 0) else panic("no room"), no_limit)
+  planned = book.plan(alone(route), Layout.of(:a5, 10_000, 0) else panic("no room"), no_limit)
   for page_number in 1..=planned.pages.size {
     var board = Board(:a5)
     expect draw(edit board, route, planned, page_number).size == on_page(planned, page_number).size

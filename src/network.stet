@@ -16,6 +16,11 @@ pub data Station { line: Int, distance: Distance }
 // An end of a `branch`, the station that it has `joined`, and the `place` where they both are.
 pub data Junction { branch: Station, joined: Station, place: Point }
 
+// Goes before a distance on a line, as in "Sand River km 3.80".
+pub fn prefix(name: Text?) -> Text {
+  if name is some(words) { "{words} " } else { "" }
+}
+
 pub spec fn is_on(lines: [Line], station: Station) -> Bool {
   0 <= station.line < lines.size and 0 <= station.distance <= lines[station.line].route.length()
 }
@@ -31,8 +36,11 @@ pub type Network { pub readonly lines: List<Line>, pub readonly junctions: List<
       and junction.joined.line < junction.branch.line
   }
 
-// `reason` follows the branch's name in a message.
+pub fn Network.route(self) -> read Route { @lines[0].route }
+
 pub data BadBranch { name: Text, reason: Text }
+
+pub fn BadBranch.message(self) -> Text { "the branch \"{@name}\" {@reason}" }
 
 pub const no_length = "has no length, or is too long to measure"
 

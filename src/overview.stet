@@ -40,7 +40,7 @@ pub fn draw(atlas: Atlas) -> Text {
   labeled.append(names.draw(edit board, scene))
 
   pages = atlas.book.pages.size.with_noun("page", "pages")
-  length = kilometers(atlas.survey.route.length())
+  length = kilometers(atlas.survey.network.route().length())
   atlas.sheet(
     "Overview",
     "{length} km on {pages} at 1:{atlas.layout.scale.with_commas()}, with a margin of {atlas.layout.margin} m",
@@ -88,7 +88,7 @@ fn numbering_step(outline_height: F64) -> Int {
 }
 
 fn draw_ends(edit board: Board, atlas: Atlas, upright: View) -> List<Html> {
-  course = atlas.survey.route
+  course = atlas.survey.network.route()
   distance_marks.draw(edit board, [
     Mark { place: upright.to_paper(course.point_at(0)), words: "Start" },
     Mark { place: upright.to_paper(course.point_at(course.length())), words: "End" },

@@ -1,6 +1,7 @@
 // Routes and layouts that several modules' tests use.
 import json
 import ./layout { Layout }
+import ./network { Line }
 import ./plane { Point, point }
 import ./route { Route }
 
@@ -10,6 +11,9 @@ pub fn a4_layout() -> Layout { Layout.of(:a4, 10_000, 200) else panic("no room")
 pub const no_limit = Int.max_value()
 
 pub fn route_through(line: [Point]) -> Route { Route.through(line) else panic("no length") }
+
+// The lines of a survey that has no branches.
+pub fn alone(route: Route) -> List<Line> { [Line { name: none, route }] }
 
 // One leg of a generated route. It goes up to 2.5 km each way, and may double back or stand still.
 pub data Leg { east: i8, north: i8 }

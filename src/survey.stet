@@ -1,6 +1,7 @@
 // Reads what the agency supplies: a GeoJSON FeatureCollection whose coordinates are in meters.
 import json { Node }
 import unicode
+import ./network { Network }
 import ./plane { Point, point }
 import ./route { Route }
 
@@ -13,7 +14,7 @@ pub type Shape =
 
 pub data Feature { kind: Kind, name: Text?, shape: Shape }
 pub data Site { name: Text, place: Point }
-pub data Survey { name: Text?, route: Route, features: List<Feature>, sites: List<Site> }
+pub data Survey { name: Text?, network: Network, features: List<Feature>, sites: List<Site> }
 
 pub table RouteProblem | message: Str {
   missing              | "no feature has the kind \"route\""
@@ -51,12 +52,12 @@ pub fn parse(source: [u8]) -> Survey {
   if course.is_empty() { fail RouteProblem.missing }
   route = Route.through(course) else fail RouteProblem.no_length
   features.sort_by(feature => Int(feature.kind))
-  Survey { name: route_name, route, features, sites }
+  Survey { name: route_name, network: Network.of(route, []), features, sites }
 }
 
 // Most GeoJSON is in longitude and latitude, which would pass for a route a few meters long.
 pub fn Survey.looks_like_degrees(self) -> Bool {
-  @route.points.all(place => place.x.abs() <= 180.0 and place.y.abs() <= 90.0)
+  @network.route().points.all(place => place.x.abs() <= 180.0 and place.y.abs() <= 90.0)
 }
 
 // Puts the name on one line. A blank name counts as none.

@@ -9,6 +9,7 @@ fn problem_with(features: [Text]) -> Text {
     return match e {
       json.Error(reason) => "{reason}"
       RouteProblem(problem) => problem.message
+      network.BadBranch(branch) => branch.message()
     }
   }
 
@@ -25,7 +26,7 @@ test "reads each kind of feature, and puts them in drawing order" {
   ]))
 
   expect survey.name == "Luka"
-  expect survey.route.length() == 500_000
+  expect survey.network.route().length() == 500_000
   expect survey.features.map(feature => feature.kind) == [:water, :track, :track]
   expect survey.features[0].shape == :area([[point(0, 0), point(9, 0), point(9, 9), point(0, 0)]])
   expect survey.features[1].name is none
@@ -35,7 +36,7 @@ test "reads each kind of feature, and puts them in drawing order" {
 
 test "the parts of a route are joined only if they meet" {
   next = feature_json("route", "Lower Luka", "LineString", "[[300, 400.5], [300, 900]]")
-  expect parse(survey_json([river(), next])).route.length() == 1_000_000
+  expect parse(survey_json([river(), next])).network.route().length() == 1_000_000
   expect problem_with([next, river()]).contains("doesn't begin where the one before ends")
 }
 

@@ -32,7 +32,7 @@ pub fn Terrain.new(survey: Survey) -> Terrain {
     Layer { kind: feature.kind, name: feature.name, is_filled, lines }
   })
 
-  Terrain { layers, route: Polyline(survey.route.points) }
+  Terrain { layers, route: Polyline(survey.network.route().points) }
 }
 
 pub fn Terrain.seen_from(self, view: View) -> Scene {
