@@ -24,9 +24,10 @@ pub fn Atlas.new(take survey: Survey, layout: Layout, max_pages: PageLimit) -> A
   Atlas { book: planned, terrain: Terrain(survey), entries, survey, layout }
 }
 
-// Returns a whole SVG file. `name` says which sheet it is, as in "Page 2 of 6".
-pub fn Atlas.sheet(self, name: Str, subtitle: Str, content: [Html]) -> Text {
-  title = @survey.name else "Map book"
+// Returns a whole SVG file. `name` says which sheet it is, as in "Page 2 of 6". A `branch`'s name
+// takes the place of the book's title.
+pub fn Atlas.sheet(self, name: Str, subtitle: Str, content: [Html], branch: Text? = none) -> Text {
+  title = branch else @survey.name else "Map book"
   width = F64(@layout.paper.map_width())
   title_size = min(5.0, (width - svg.text_width(name, 6.0)) / svg.text_width(title, 1.1))
   heading = [

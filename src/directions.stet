@@ -4,7 +4,6 @@ import ./book { Book }
 import ./clip { Polyline }
 import ./network { Line, Station }
 import ./plane { Point }
-import ./route { kilometers }
 
 // Whole degrees, clockwise from the survey's north.
 pub type Bearing = Int where 0 <= it <= 359
@@ -18,7 +17,7 @@ pub fn Directions.walk(self) -> Text {
 }
 
 pub fn Directions.origin(self) -> Text {
-  "from {network.prefix(@branch)}km {kilometers(@start.distance)} on page {@page}"
+  "from {network.describe(@branch, @start.distance)} on page {@page}"
 }
 
 pub fn Directions.text(self) -> Text { "{@walk()} {@origin()}" }

@@ -1,6 +1,6 @@
 // mapbook FILE --out FOLDER
 //
-// Reads a survey and saves its map book. Then prints the stretch of the route that each page holds,
+// Reads a survey and saves its map book. Then prints the stretch that each page holds,
 // and directions to each site that no page shows.
 import cli
 import io
@@ -8,23 +8,23 @@ import json
 import printf
 import system
 import ./atlas { Atlas }
-import ./book { Book, PageLimit }
+import ./book { PageLimit }
 import ./folder
 import ./index
 import ./layout { Layout, Meters, Paper, Scale }
-import ./network { BadBranch }
+import ./network { BadBranch, Network, Station }
 import ./plane { Point, point }
-import ./route { Route }
+import ./route
 import ./survey { RouteProblem, Survey }
 
 // Covers a winding route with turned, overlapping map pages.
 data Options {
-  file: cli.File,              // the route, features and sites, as GeoJSON in meters
+  file: cli.File,              // the route, branches, features and sites, as GeoJSON in meters
   out: cli.File,               // where to save the book, in place of any that's there
   scale: Scale = 25_000,       // draw every page at 1:N
   margin: Meters?,             // ground to show on each side of the route (default: 2 cm of paper)
   paper: Paper = :a4,          // the size of the sheets
-  max_pages: PageLimit = 500,  // refuse a route that needs more map pages than this
+  max_pages: PageLimit = 500,  // refuse a book that needs more map pages than this
 }
 
 Options is cli.Cli {
@@ -59,8 +59,8 @@ fn read_survey(file: Path) -> Survey {
 }
 
 // Points to the longest step, since a stray point is the usual cause.
-fn explain_refusal(course: Route, options: Options) -> Text {
-  (from, to) = course.longest_step()
+fn explain_refusal(lines: Network, options: Options) -> Text {
+  (from, to) = lines.longest_step()
   length = (from.distance_to(to) / 1000.0).to_fixed(2)
   "the route needs more than --max-pages {options.max_pages} at 1:{options.scale.with_commas()}; "
     + "its longest step is {length} km, from {in_whole_meters(from)} to {in_whole_meters(to)}"
@@ -71,11 +71,13 @@ fn in_whole_meters(place: Point) -> Text {
   "({rounded.x}, {rounded.y})"
 }
 
-fn print_pages(planned: Book) {
-  for at, page in planned.pages {
-    Console.print(
-      "page {at + 1}: km {route.kilometers(page.start)} to {route.kilometers(page.end)}"
-    )
+// A name in the line can't break it or control the terminal.
+fn print_line(line: Str) { Console.print(printf.replace_control_chars(line)) }
+
+fn print_pages(whole: Atlas) {
+  for at, page in whole.book.pages {
+    start = whole.survey.network.describe(Station { line: page.line, distance: page.start })
+    print_line("page {at + 1}: {start} to {route.kilometers(page.end)}")
   }
 }
 
@@ -94,18 +96,16 @@ fn run(options: Options) {
   }
 
   whole = Atlas(surveyed, chosen, options.max_pages) catch book.TooManyPages(_) {
-    fail Failure.too_many_pages(explain_refusal(surveyed.network.route(), options))
+    fail Failure.too_many_pages(explain_refusal(surveyed.network, options))
   }
 
   unnamed = folder.save(options.out.path(), whole) catch e {
     fail Failure.not_saved("the book wasn't saved in full: {e}")
   }
 
-  print_pages(whole.book)
+  print_pages(whole)
   missing = index.off_the_pages(whole.entries)
-  for (name, way) in missing {
-    Console.print("not on any page: {printf.replace_control_chars(name)}, {way.text()}")
-  }
+  for (name, way) in missing { print_line("not on any page: {name}, {way.text()}") }
 
   if not missing.is_empty() {
     warn("the index lists {missing.size.with_noun("site", "sites")} that no page shows")

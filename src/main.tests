@@ -285,6 +285,71 @@ test "a site's name can't break its line or control the terminal" with scenarios
   })
 }
 
+fn branch_json(name: Str, line: Str) -> Text { feature_json("branch", name, "LineString", line) }
+
+// Returns what's printed for a survey of these features, which has to make a book.
+fn printed_for(features: [Text], options: Str = "") -> Text {
+  write_file("in", survey_json(features))
+  result = run_command("in -o book {options}".trim())
+  expect result.exit_code == 0
+  result.stdout
+}
+
+test "a branch in two parts gets its own pages, which are headed with its name" with scenarios {
+  features = [
+    route_json("[[0, 0], [9000, 12000]]"),
+    branch_json("Sand River", "[[6000, 8000], [10000, 5000]]"),
+    branch_json("Sand River", "[[10000, 5000], [14000, 2000]]"),
+  ]
+
+  with_tool(() => {
+    expect printed_for(features, "--max-pages 5") == """
+      page 1: km 0.00 to 6.62
+      page 2: km 6.62 to 13.24
+      page 3: km 13.24 to 15.00
+      page 4: Sand River km 0.00 to 6.62
+      page 5: Sand River km 6.62 to 10.00
+
+      """
+    expect read_sheets("page").map(page => page.contains("<title>Sand River: Page "))
+      == [false, false, false, true, true]
+  })
+}
+
+test "a bad branch, or one that passes the limit, leaves the old book alone" with scenarios {
+  (route, branch, options, message) = each(
+    (
+      "[[0, 0], [9000, 12000]]",
+      branch_json("Sand River", "[[6000, 8000], [22000, -4000]]"),
+      "--max-pages 6",
+      "the route needs more than --max-pages 6 at 1:25,000; "
+        + "its longest step is 20.00 km, from (6000, 8000) to (22000, -4000)",
+    ),
+    (
+      "[[0, 0], [12000, 0]]",
+      branch_json("Mupani", "[[4000, 3000], [4000, 51]]"),
+      "",
+      "the branch \"Mupani\" has no end within 50 m of the route, or of a branch that leads to it",
+    ),
+    (
+      "[[0, 0], [9000, 12000]]",
+      `{"properties": {"kind": "branch"},`
+        + `"geometry": {"type": "LineString", "coordinates": [[3000, 4000], [7000, 1000]]}}`,
+      "",
+      "\"features[1].properties.name\": is needed for a branch",
+    ),
+  )
+
+  with_tool(() => {
+    expect run_command("in -o book").exit_code == 0
+    earlier = files_in("book")
+    write_file("in", survey_json([route_json(route), branch]))
+    expect run_command("in -o book {options}".trim())
+      == CommandResult { exit_code: 1, stderr: "mapbook: {message}\n" }
+    expect files_in("book") == earlier
+  })
+}
+
 test "the overview outlines and numbers each page" with scenarios {
   with_tool(() => {
     expect run_command("in -o book").exit_code == 0

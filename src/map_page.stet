@@ -20,9 +20,9 @@ pub data Drawing { file: Text, unnamed_sites: Int }
 pub fn draw(atlas: Atlas, page_number: Int) -> Drawing {
   page = atlas.book.pages[page_number - 1]
   paper = atlas.layout.paper
+  line = atlas.survey.network.lines[page.line]
   scene = atlas.terrain.seen_from(page.view)
-  stretch = atlas.survey.network.lines[page.line].route.stretch(page.start, page.end)
-    .map(ground => page.view.to_paper(ground))
+  stretch = line.route.stretch(page.start, page.end).map(ground => page.view.to_paper(ground))
 
   Labeled { tags, rest, unnamed_sites } = draw_labeled(atlas, page_number, scene)
   var layers = scene.draw_features(Kind.all)
@@ -40,6 +40,7 @@ pub fn draw(atlas: Atlas, page_number: Int) -> Drawing {
       grid.draw_names(paper),
       footer.draw(paper, atlas.layout.scale, page.view.turn, legend()),
     ],
+    branch: line.name,
   )
 
   Drawing { file, unnamed_sites }

@@ -16,9 +16,10 @@ pub data Station { line: Int, distance: Distance }
 // An end of a `branch`, the station that it has `joined`, and the `place` where they both are.
 pub data Junction { branch: Station, joined: Station, place: Point }
 
-// Goes before a distance on a line, as in "Sand River km 3.80".
-pub fn prefix(name: Text?) -> Text {
-  if name is some(words) { "{words} " } else { "" }
+// Writes "km 3.80" for the route, or "Sand River km 3.80" for a branch.
+pub fn describe(branch: Text?, distance: Distance) -> Text {
+  figure = "km {route.kilometers(distance)}"
+  if branch is some(name) { "{name} {figure}" } else { figure }
 }
 
 pub spec fn is_on(lines: [Line], station: Station) -> Bool {
@@ -37,6 +38,16 @@ pub type Network { pub readonly lines: List<Line>, pub readonly junctions: List<
   }
 
 pub fn Network.route(self) -> read Route { @lines[0].route }
+
+pub fn Network.describe(self, station: Station) -> Text {
+  describe(@lines[station.line].name, station.distance)
+}
+
+// Returns the two neighboring points that are farthest apart on any line. Of equal steps, it's the
+// first.
+pub fn Network.longest_step(self) -> (Point, Point) {
+  route.longest_of(@lines.map(line => line.route.longest_step()))
+}
 
 pub data BadBranch { name: Text, reason: Text }
 

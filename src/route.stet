@@ -56,11 +56,15 @@ pub fn Route.length(self) -> Distance {
 
 // Returns the two neighboring points that are farthest apart. Of equal steps, it's the first.
 pub fn Route.longest_step(self) -> (Point, Point) {
-  lengths = List.filled_by(@points.size - 1, at => @points[at].distance_to(@points[at + 1]))
+  longest_of(List.filled_by(@points.size - 1, at => (@points[at], @points[at + 1])))
+}
+
+pub fn longest_of(steps: [(Point, Point)]) -> (Point, Point) {
+  lengths = steps.map(((from, to)) => from.distance_to(to))
   longest = lengths.max() else panic("a route has a step")
   at = lengths.find_where(length => length >= longest - length_tolerance)
     else panic("one step is the longest")
-  (@points[at], @points[at + 1])
+  steps[at]
 }
 
 // Returns the index of the first point that's past `distance`.

@@ -1,7 +1,7 @@
 // Reads what the agency supplies: a GeoJSON FeatureCollection whose coordinates are in meters.
 import json { Node }
 import unicode
-import ./network { Network }
+import ./network { BadBranch, Branch, Network }
 import ./plane { Point, point }
 import ./route { Route }
 
@@ -24,12 +24,13 @@ pub table RouteProblem | message: Str {
 // Every map grid in use is well within this, and floats this large still resolve a micrometer.
 const max_coordinate = 1e9
 
-// The parts of a route are joined if one begins within this many meters of the last one's end.
+// The parts of a line are joined if one begins within this many meters of the last one's end.
 const max_gap = 1.0
 
 pub fn parse(source: [u8]) -> Survey {
   document = json.parse(source)
   var route_name: Text? = none, course = List<Point>()
+  var branches = Map<Text, List<Point>>()
   var features = List<Feature>(), sites = List<Site>()
   for feature in document.at("features").items() {
     properties = feature.at("properties")
@@ -38,13 +39,18 @@ pub fn parse(source: [u8]) -> Survey {
     word = properties.at("kind").text()
     if word == "route" {
       if route_name is none { route_name = name }
-      extend_course(edit course, geometry)
+      extend_course(edit course, geometry, "route")
+    } else if word == "branch" {
+      branch_name = name else fail properties.at("name").error("is needed for a branch")
+      extend_course(edit branches.get_or_insert(branch_name, []), geometry, "branch") catch e {
+        fail BadBranch { name: branch_name, reason: "can't be read: {e}" }
+      }
     } else if word == "site" {
       site_name = name else fail properties.at("name").error("is needed for a site")
       for place in read_places(geometry) { sites.push(Site { name: site_name, place }) }
     } else {
-      kind = Kind.from_name(word)
-        else fail properties.at("kind").error("must be route, water, boundary, track or site")
+      kind = Kind.from_name(word) else fail properties.at("kind")
+        .error("must be route, branch, water, boundary, track or site")
       for shape in read_shapes(geometry) { features.push(Feature { kind, name, shape }) }
     }
   }
@@ -52,7 +58,13 @@ pub fn parse(source: [u8]) -> Survey {
   if course.is_empty() { fail RouteProblem.missing }
   route = Route.through(course) else fail RouteProblem.no_length
   features.sort_by(feature => Int(feature.kind))
-  Survey { name: route_name, network: Network.of(route, []), features, sites }
+  joined = Network.of(route, branches.map((name, line) => measure_branch(name, line)))
+  Survey { name: route_name, network: joined, features, sites }
+}
+
+fn measure_branch(name: Str, line: [Point]) -> Branch {
+  course = Route.through(line) else fail BadBranch { name, reason: network.no_length }
+  Branch { name, course }
 }
 
 // Most GeoJSON is in longitude and latitude, which would pass for a route a few meters long.
@@ -67,11 +79,11 @@ fn read_name(node: Node) -> Text? {
   if words.is_empty() { none } else { words.join(" ") }
 }
 
-fn extend_course(edit course: List<Point>, geometry: Node) {
+fn extend_course(edit course: List<Point>, geometry: Node, kind: Literal) {
   for shape in read_shapes(geometry) {
-    :line(part) = shape else fail geometry.at("type").error("must be a line for a route")
+    :line(part) = shape else fail geometry.at("type").error("must be a line for a {kind}")
     if course.last() is some(end) and end.distance_to(part[0]) > max_gap {
-      fail geometry.error("has a part of the route that doesn't begin where the one before ends")
+      fail geometry.error("has a part of the {kind} that doesn't begin where the one before ends")
     }
 
     course.extend(part)

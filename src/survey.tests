@@ -45,7 +45,7 @@ test "a mistake is refused, with where it is" {
   expect problem_with([feature_json("route", "", "LineString", "[[1, 1], [1, 1]]")])
     .starts_with("the route has no length")
   expect problem_with([river(), feature_json("road", "", "LineString", "[[0, 0], [1, 1]]")])
-    == `"features[1].properties.kind": must be route, water, boundary, track or site`
+    == `"features[1].properties.kind": must be route, branch, water, boundary, track or site`
   expect problem_with([river(), feature_json("site", "", "Point", "[0, 0]")])
     == `"features[1].properties.name": is needed for a site`
   expect problem_with([feature_json("route", "", "LineString", "[[0, 0], [1, -2e9]]")])
@@ -54,13 +54,51 @@ test "a mistake is refused, with where it is" {
     .ends_with("must be a line for a route")
 }
 
+fn branch(name: Str, line: Str) -> Text { feature_json("branch", name, "LineString", line) }
+
+test "features of one name are one branch, in the place of its first part" {
+  survey = parse(survey_json([
+    branch("Sand  River", "[[0, 0], [-300, 0]]"),
+    branch("Chiwa", "[[300, 400], [300, 900]]"),
+    river(),
+    feature_json("branch", "Sand River", "MultiLineString", "[[[-301, 0], [-700, 0]]]"),
+  ]))
+
+  expect survey.network.lines.map(line => (line.name else "", line.route.length()))
+    == [("", 500_000), ("Sand River", 700_000), ("Chiwa", 500_000)]
+}
+
+test "a branch needs a name" {
+  expect problem_with([river(), branch(" ", "[[0, 0], [-300, 0]]")])
+    == `"features[1].properties.name": is needed for a branch`
+}
+
+test "any other mistake in a branch is refused with its name" {
+  (parts, ending): (List<Text>, Str) = each(
+    ([branch("Dry Creek", "[[9, 0], [9, 0]]")], "has no length, or is too long to measure"),
+    ([branch("Dry Creek", "[[9, 0]]")], "must have 2 or more items"),
+    ([branch("Dry Creek", "[[900, 0], [999, 0]]")], "or of a branch that leads to it"),
+    (
+      [branch("Dry Creek", "[[0, 0], [-300, 0]]"), branch("Dry Creek", "[[-302, 0], [-700, 0]]")],
+      "has a part of the branch that doesn't begin where the one before ends",
+    ),
+    (
+      [feature_json("branch", "Dry Creek", "Polygon", "[[[0, 0], [9, 0], [9, 9]]]")],
+      "must be a line for a branch",
+    ),
+  )
+
+  problem = problem_with([river()] + parts)
+  expect problem.starts_with(`the branch "Dry Creek" `) and problem.ends_with(ending)
+}
+
 test "a site with no place is refused" {
   expect problem_with([river(), feature_json("site", "Hide", "MultiPoint", "[]")])
     .starts_with(`"features[1].geometry.coordinates": `)
 }
 
 test "every feature is either refused or adds to the survey, however empty it is" {
-  kind = each("route", "water", "boundary", "track", "site")
+  kind = each("route", "branch", "water", "boundary", "track", "site")
   geometry = each("Point", "LineString", "Polygon")
   coordinates = each(
     "[]",
