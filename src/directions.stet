@@ -20,6 +20,11 @@ pub fn Directions.origin(self) -> Text {
   "from {network.describe(@branch, @start.distance)} on page {@page}"
 }
 
+// This is how the origin ends, after any branch's name.
+pub fn Directions.figures(self) -> Text {
+  "{network.describe(none, @start.distance)} on page {@page}"
+}
+
 pub fn Directions.text(self) -> Text { "{@walk()} {@origin()}" }
 
 // They start on their page's own stretch, and name the line that it belongs to.

@@ -84,22 +84,35 @@ fn rows_for(entries: [Entry], width: F64) -> List<Row> {
   rows
 }
 
-// Only breaks before "from", so that no figure is parted from its unit.
+// Only breaks before "from", and in or after a branch's name, so that no figure is parted from its
+// unit.
 fn directions_rows(way: Directions, width: F64) -> List<Row> {
-  if svg.text_width(way.text(), directions_size) <= width { return [:directions(way.text())] }
-  [:directions(way.walk()), :directions(way.origin())]
+  var lines: List<Text> = [way.walk()]
+  if fits(way.text(), width, directions_size) {
+    lines = [way.text()]
+  } else if way.branch is some(name) and not fits(way.origin(), width, directions_size) {
+    lines.append(wrap("from {name}", width, directions_size) + [way.figures()])
+  } else {
+    lines.push(way.origin())
+  }
+
+  lines.map(line => Row.directions(line))
 }
 
 // Breaks between words, and inside one only if it's wider than a line.
-fn wrap(name: Str, width: F64) -> List<Text> {
+fn wrap(name: Str, width: F64, size: F64 = font_size) -> List<Text> {
   var lines = List<Text>(), line = ""
   for word in name.split(' ') {
     if not line.is_empty() {
-      if fits("{line} {word}", width) { line.add(" ") } else { lines.push(replace(edit line, "")) }
+      if fits("{line} {word}", width, size) {
+        line.add(" ")
+      } else {
+        lines.push(replace(edit line, ""))
+      }
     }
 
     for letter in unicode.graphemes(word) {
-      if not line.is_empty() and not fits("{line}{letter}", width) {
+      if not line.is_empty() and not fits("{line}{letter}", width, size) {
         lines.push(replace(edit line, ""))
       }
 
@@ -110,7 +123,7 @@ fn wrap(name: Str, width: F64) -> List<Text> {
   lines + [line]
 }
 
-fn fits(line: Str, width: F64) -> Bool { svg.text_width(line, font_size) <= width }
+fn fits(line: Str, width: F64, size: F64) -> Bool { svg.text_width(line, size) <= width }
 
 // A column doesn't begin with a gap. It only splits rows that belong together if they're too many
 // for any column.

@@ -83,6 +83,16 @@ test "directions that are too wide for the column take two rows" {
     == [:directions("123.45 km at 007°"), :directions("from km 6543.21 on page 499")]
 }
 
+test "a branch's long name is wrapped, and the figures stay together" {
+  name = "Upper Little Sand River North of the Old Ferry Landing"
+  expect directions_rows(way_from(name, 3_800_000, page: 7, meters: 2150, bearing: 136), 56) == [
+    :directions("2.15 km at 136°"),
+    :directions("from Upper Little Sand River North of the"),
+    :directions("Old Ferry Landing"),
+    :directions("km 3.80 on page 7"),
+  ]
+}
+
 test "a name taller than a column is split, and loses nothing" {
   rows = rows_for([entry_on("Far ".repeat(90).trim(), none), entry_on("Near", none)], 64)
   columns = fill_columns(rows, 7)

@@ -533,6 +533,9 @@ test "a ranger can follow the directions to any site off the pages" (
 test "on any paper, the index has the printed directions, whole and inside their columns"
     with scenarios {
   paper = each(Paper.all)
+  stream =
+    branch_json("Sand River" + " of the Long Grass".repeat(each(0, 7)), "[[0, 0], [900, -900]]")
+  lines: List<Text> = each([river()], [river(), stream])
   sites = List.filled_by(90, at => {
     name = "Post {at}" + " on the Far Escarpment".repeat(at % 4)
     site_json(name, "[{at * 1000}, {-9 * 10.pow(3 + at % 6)}]")
@@ -541,7 +544,7 @@ test "on any paper, the index has the printed directions, whole and inside their
   with_tool(() => {
     // The sites that are on a page move the others down the columns.
     fords = List.filled(each(0, 18, 19, 29, 30), site_json("Ford", "[9, 9]"))
-    write_file("in", survey_json([river()] + fords + sites))
+    write_file("in", survey_json(lines + fords + sites))
     printed = run_command("in -o book --paper {paper.name}").stdout.lines()
     sheets = read_sheets("index").map(sheet => printer.print(sheet).figures)
     listed = sheets.flat_map(figures => ranger.directions_on(figures))
