@@ -2,6 +2,7 @@
 import markup
 import ./book { Book, PageLimit }
 import ./index { Entry }
+import ./junctions { Link }
 import ./layout { Layout }
 import ./plane { point }
 import ./survey { Survey }
@@ -12,6 +13,7 @@ pub data Atlas {
   survey: Survey,
   layout: Layout,
   book: Book,
+  links: List<Link>,
   terrain: Terrain,
   entries: List<Entry>,
 }
@@ -21,7 +23,8 @@ pub fn Atlas.new(take survey: Survey, layout: Layout, max_pages: PageLimit) -> A
 
   planned = book.plan(survey.network.lines, layout, max_pages)
   entries = index.build(survey.network.lines, planned, survey.sites)
-  Atlas { book: planned, terrain: Terrain(survey), entries, survey, layout }
+  links = junctions.link(survey.network, planned)
+  Atlas { book: planned, links, terrain: Terrain(survey), entries, survey, layout }
 }
 
 // Returns a whole SVG file. `name` says which sheet it is, as in "Page 2 of 6". A `branch`'s name

@@ -1,7 +1,7 @@
 // mapbook FILE --out FOLDER
 //
-// Reads a survey and saves its map book. Then prints the stretch that each page holds,
-// and directions to each site that no page shows.
+// Reads a survey and saves its map book. Then prints the stretch that each page holds, the
+// junctions, and directions to each site that no page shows.
 import cli
 import io
 import json
@@ -104,6 +104,7 @@ fn run(options: Options) {
   }
 
   print_pages(whole)
+  for link in whole.links { print_line("junction: {link.text(whole.survey.network)}") }
   missing = index.off_the_pages(whole.entries)
   for (name, way) in missing { print_line("not on any page: {name}, {way.text()}") }
 

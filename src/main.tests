@@ -309,11 +309,116 @@ test "a branch in two parts gets its own pages, which are headed with its name" 
       page 3: km 13.24 to 15.00
       page 4: Sand River km 0.00 to 6.62
       page 5: Sand River km 6.62 to 10.00
+      junction: Sand River km 0.00 on page 4 joins km 10.00 on page 2
 
       """
     expect read_sheets("page").map(page => page.contains("<title>Sand River: Page "))
       == [false, false, false, true, true]
   })
+}
+
+test "a gap of 50 m is closed, and a crossing isn't a junction" with scenarios {
+  features = [
+    route_json("[[0, 0], [12000, 0]]"),
+    branch_json("Mupani", "[[4000, 3000], [4000, 50]]"),
+    branch_json("Chiwa", "[[9000, 0], [9000, 600], [9800, 600], [9800, -1000]]"),
+  ]
+
+  with_tool(() => {
+    expect printed_for(features) == """
+      page 1: km 0.00 to 6.61
+      page 2: km 6.61 to 12.00
+      page 3: Mupani km 0.00 to 3.00
+      page 4: Chiwa km 0.00 to 3.00
+      junction: Mupani km 0.00 on page 3 joins km 4.00 on page 1
+      junction: Chiwa km 0.00 on page 4 joins km 9.00 on page 2
+
+      """
+  })
+}
+
+test "a branch may join one that's later in the file, or join twice" with scenarios {
+  features = [
+    branch_json("Dry Creek", "[[13200, 2600], [14400, 4200]]"),
+    branch_json("Sand River", "[[6000, 8000], [14000, 2000]]"),
+    route_json("[[0, 0], [9000, 12000]]"),
+    branch_json("Hippo Channel", "[[4800, 6400], [4000, 7000], [2200, 4600], [3000, 4000]]"),
+  ]
+
+  with_tool(() => {
+    expect printed_for(features) == """
+      page 1: km 0.00 to 6.62
+      page 2: km 6.62 to 13.24
+      page 3: km 13.24 to 15.00
+      page 4: Sand River km 0.00 to 6.62
+      page 5: Sand River km 6.62 to 10.00
+      page 6: Dry Creek km 0.00 to 2.00
+      page 7: Hippo Channel km 0.00 to 5.00
+      junction: Sand River km 0.00 on page 4 joins km 10.00 on page 2
+      junction: Dry Creek km 0.00 on page 6 joins Sand River km 9.00 on page 5
+      junction: Hippo Channel km 0.00 on page 7 joins km 8.00 on page 2
+      junction: Hippo Channel km 5.00 on page 7 joins km 5.00 on page 1
+
+      """
+  })
+}
+
+test "branches may join at one spot, or at the route's very end" with scenarios {
+  features = [
+    route_json("[[0, 0], [12000, 0]]"),
+    branch_json("North Creek", "[[3000, 0], [3000, 2000]]"),
+    branch_json("South Creek", "[[3000, -1500], [3000, 0]]"),
+    branch_json("Delta Arm", "[[12000, 0], [12600, 800]]"),
+  ]
+
+  with_tool(() => {
+    expect printed_for(features) == """
+      page 1: km 0.00 to 6.61
+      page 2: km 6.61 to 12.00
+      page 3: North Creek km 0.00 to 2.00
+      page 4: South Creek km 0.00 to 1.50
+      page 5: Delta Arm km 0.00 to 1.00
+      junction: North Creek km 0.00 on page 3 joins km 3.00 on page 1
+      junction: South Creek km 0.00 on page 4 joins km 3.00 on page 1
+      junction: Delta Arm km 0.00 on page 5 joins km 12.00 on page 2
+
+      """
+  })
+}
+
+test "directions start from the nearest line, and from the route on a tie" with scenarios {
+  features = [
+    route_json("[[0, 0], [12000, 0]]"),
+    branch_json("Sand River", "[[2000, 0], [2000, 12000]]"),
+    site_json("Tie Rock", "[10000, 8000]"),
+    site_json("Spring", "[2100, 11000]"),
+    site_json("Hut", "[-5000, 9000]"),
+    site_json("Mast", "[5000, -9000]"),
+  ]
+
+  with_tool(() => {
+    expect printed_for(features) == """
+      page 1: km 0.00 to 6.61
+      page 2: km 6.61 to 12.00
+      page 3: Sand River km 0.00 to 6.61
+      page 4: Sand River km 6.61 to 12.00
+      junction: Sand River km 0.00 on page 3 joins km 2.00 on page 1
+      not on any page: Hut, 7.00 km at 270° from Sand River km 9.00 on page 4
+      not on any page: Mast, 9.00 km at 180° from km 5.00 on page 1
+      not on any page: Tie Rock, 8.00 km at 000° from km 10.00 on page 2
+
+      """
+  })
+}
+
+test "a branch's name can't control the terminal" with scenarios {
+  features = [
+    river(),
+    branch_json("A\u{1b}[2J", "[[0, 0], [0, -900]]"),
+    site_json("Hut", "[0, -9000]"),
+  ]
+
+  with_tool(() => { expect printed_for(features).count("A\u{fffd}[2J km") == 3 })
 }
 
 test "a bad branch, or one that passes the limit, leaves the old book alone" with scenarios {
