@@ -28,9 +28,12 @@ fn remove_sheet(folder: Path, name: Str) {
   io.remove(path_of(folder, name))
 }
 
+// How many had no room for a name: a site on its page, or a branch on the overview.
+pub data Unnamed { sites: Int, branches: Int }
+
 // Removes any earlier book first. If a run is cut short, the folder then has part of one book, and
-// never a page whose match line leads into another. Returns how many sites had no room for a name.
-pub fn save(folder: Path, atlas: Atlas) -> Int {
+// never a page whose match line leads into another.
+pub fn save(folder: Path, atlas: Atlas) -> Unnamed {
   claim before io.remove(_, _) { not io.save called }
   claim before io.list_names(_) { io.lock returned _ }
 
@@ -61,8 +64,9 @@ pub fn save(folder: Path, atlas: Atlas) -> Int {
   }
 
   for at, sheet in index_sheets.draw(atlas) { io.save(path_of(folder, index_file(at + 1)), sheet) }
-  io.save(path_of(folder, overview_file), overview.draw(atlas))
-  unnamed_sites
+  whole = overview.draw(atlas)
+  io.save(path_of(folder, overview_file), whole.file)
+  Unnamed { sites: unnamed_sites, branches: whole.unnamed_branches }
 }
 
 test "only a book's own names count as its files" {

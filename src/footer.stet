@@ -72,12 +72,17 @@ fn terrain_symbols() -> List<Symbol> {
   })
 }
 
-// Fills columns of two.
+pub fn branch_symbol() -> Symbol {
+  Symbol { name: "Branch", sample: svg.lines("branch", sample_line()) }
+}
+
+// Fills three columns, which is all that the smallest paper has room for.
 fn legend(symbols: [Symbol], left: F64) -> Html {
+  (rows, top, pitch) = if symbols.size <= 6 { (2, 7.0, 5.5) } else { (3, 5.5, 4.5) }
   var parts = List<Html>()
   for at, symbol in symbols {
-    x = left + if at < 2 { 0.0 } else { 10.0 + F64(at / 2) * 30.0 }
-    y = 7.0 + F64(at % 2) * 5.5
+    x = left + if at < rows { 0.0 } else { 10.0 + F64(at / rows) * 30.0 }
+    y = top + F64(at % rows) * pitch
     name = svg.text("quiet", symbol.name, point(6, 0.9), 2.6)
     parts.push("<g transform=\"translate({number(x)} {number(y)})\">{symbol.sample}{name}</g>\n")
   }

@@ -112,8 +112,13 @@ fn run(options: Options) {
     warn("the index lists {missing.size.with_noun("site", "sites")} that no page shows")
   }
 
-  if unnamed > 0 {
-    warn("there was no room to name {unnamed.with_noun("site", "sites")} on the map")
+  if unnamed.sites > 0 {
+    warn("there was no room to name {unnamed.sites.with_noun("site", "sites")} on the map")
+  }
+
+  if unnamed.branches > 0 {
+    branches = unnamed.branches.with_noun("branch", "branches")
+    warn("there was no room to name {branches} on the overview")
   }
 }
 

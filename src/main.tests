@@ -790,6 +790,25 @@ test "the overview shows the outlines of pages that lie in a lake" with scenario
   })
 }
 
+test "the overview names a branch however short it is, or else warns" with scenarios {
+  features = [
+    river(),
+    branch_json("Sand River", "[[6000, 8000], [14000, 2000]]"),
+    branch_json("Little Spring Creek", "[[3000, 4000], [3080, 3940]]"),
+    branch_json("Long ".repeat(99), "[[0, 0], [900, 0]]"),
+  ]
+
+  with_tool(() => {
+    figures = figures_on("overview", features)
+    expect figures.filter(figure => figure.is_a("branch-name")).map(name => name.words)
+      == ["Sand River", "Little Spring Creek"]
+    expect figures.count(figure => figure.is_a("leader")) == 1
+    expect figures.any(figure => figure.words.starts_with("15.00 km and 11.00 km of branches on 7"))
+    expect run_command("in -o book").stderr
+      == "mapbook: warning: there was no room to name 1 branch on the overview\n"
+  })
+}
+
 test "a tag that has to lie across the route doesn't hide it" with scenarios {
   with_tool(() => {
     figures = figures_on("page-001", [river()], "--margin 0")

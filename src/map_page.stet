@@ -28,6 +28,7 @@ pub fn draw(atlas: Atlas, page_number: Int) -> Drawing {
   var layers = scene.draw_features(Kind.all)
   layers.push(svg.lines("highlight", [stretch]))
   layers.push(grid.draw_lines(paper))
+  layers.push(svg.lines("branch", scene.branches))
   layers.push(svg.lines("route", scene.route))
   layers.append(tags)
   layers.push(svg.lines("stretch", [stretch]))
@@ -38,7 +39,7 @@ pub fn draw(atlas: Atlas, page_number: Int) -> Drawing {
     [
       svg.framed(paper, layers, rest),
       grid.draw_names(paper),
-      footer.draw(paper, atlas.layout.scale, page.view.turn, legend()),
+      footer.draw(paper, atlas.layout.scale, page.view.turn, legend(atlas)),
     ],
     branch: line.name,
   )
@@ -73,9 +74,9 @@ fn draw_labeled(atlas: Atlas, page_number: Int, scene: Scene) -> Labeled {
   Labeled { tags: handovers.map(handover => handover.tag), rest: drawn, unnamed_sites }
 }
 
-fn legend() -> List<footer.Symbol> {
+fn legend(atlas: Atlas) -> List<footer.Symbol> {
   line = footer.sample_line()
-  [
+  var symbols: List<footer.Symbol> = [
     footer.Symbol {
       name: "This page’s route",
       sample: "{svg.lines("highlight", line)}{svg.lines("stretch", line)}",
@@ -83,4 +84,7 @@ fn legend() -> List<footer.Symbol> {
     footer.Symbol { name: "Match line", sample: svg.lines("match", line) },
     footer.Symbol { name: "Site", sample: sites.symbol("Site", point(0, 0)) },
   ]
+
+  if atlas.has_branches() { symbols.push(footer.branch_symbol()) }
+  symbols
 }

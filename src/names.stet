@@ -1,4 +1,4 @@
-// Writes the names of tracks, boundaries and water on a map.
+// Writes the names of tracks, boundaries, water and branches on a map.
 import markup
 import ./labels { Board, Pose }
 import ./plane { Bounds, Point, point }
@@ -13,6 +13,7 @@ const max_pond_size = 40.0
 pub fn mark_scene(edit board: Board, scene: Scene) {
   for feature in scene.features { board.mark_lines(feature.pieces, :feature) }
   board.mark_lines(scene.route, :route)
+  board.mark_lines(scene.branches, :route)
 }
 
 // Writes each name once, even if it's on many pieces, and leaves out one that there's no room for.
@@ -28,6 +29,18 @@ pub fn draw(edit board: Board, scene: Scene) -> List<Html> {
   }
 
   drawn
+}
+
+// Writes the name beside the line if it can. Otherwise it stands off, with a leader to `middle`.
+// Returns none if there's no room even for that.
+pub fn draw_branch(edit board: Board, name: Str, line: [Point], middle: Point) -> Html? {
+  size = labels.size_of(name, font_size)
+  words = labels.centered("halo branch-name", name, font_size)
+  if board.reserve(size, poses_beside(line, size)) is some(pose) { return pose.place(words) }
+
+  poses = List.filled_by(16, ring => labels.around(middle, size, 3.0 + 4.0 * F64(ring)))
+  pose = try board.reserve(size, poses.flat_map(ring => ring))
+  "{labels.leader(edit board, middle, pose.nearest_to(middle, size))}{pose.place(words)}"
 }
 
 // A pond is named at its middle. The middle of a larger area may be far from any of its water, as

@@ -39,6 +39,8 @@ pub type Network { pub readonly lines: List<Line>, pub readonly junctions: List<
 
 pub fn Network.route(self) -> read Route { @lines[0].route }
 
+pub fn Network.branches(self) -> [Line] { @lines[1..] }
+
 pub fn Network.describe(self, station: Station) -> Text {
   describe(@lines[station.line].name, station.distance)
 }

@@ -1,4 +1,4 @@
-// Draws the whole route on one sheet, with north up and the outline of each page.
+// Draws the route and its branches on one sheet, with north up and the outline of each page.
 import markup
 import ./atlas { Atlas }
 import ./distance_marks { Mark }
@@ -17,7 +17,10 @@ const padding = 5.0
 // An outline that's lower than this has its number beside it, and a dot to show which it is.
 const min_numbered_height = 8.0
 
-pub fn draw(atlas: Atlas) -> Text {
+// `unnamed_branches` counts those that had no room for a name.
+pub data Drawing { file: Text, unnamed_branches: Int }
+
+pub fn draw(atlas: Atlas) -> Drawing {
   paper = atlas.layout.paper
   extent = Bounds.around(atlas.book.pages.flat_map(page => page.view.ground_corners()))
   scale = scale_to_fit(extent.high - extent.low, paper.frame().high - point(padding, padding) * 2.0)
@@ -31,21 +34,44 @@ pub fn draw(atlas: Atlas) -> Text {
   var layers = scene.draw_features([:water])
   layers.append(outlines.map(outline => svg.area("page-outline", [outline])))
   layers.append(scene.draw_features(Kind.all.filter(kind => kind is not :water)))
+  layers.push(svg.lines("branch", scene.branches))
   layers.push(svg.lines("whole-route", scene.route))
 
   var board = Board(paper)
   names.mark_scene(edit board, scene)
   var labeled = draw_page_numbers(edit board, outlines)
   labeled.append(draw_ends(edit board, atlas, upright))
+  branch_names = name_branches(edit board, atlas, upright)
+  labeled.extend(branch_names)
   labeled.append(names.draw(edit board, scene))
 
   pages = atlas.book.pages.size.with_noun("page", "pages")
-  length = kilometers(atlas.survey.network.route().length())
-  atlas.sheet(
+  file = atlas.sheet(
     "Overview",
-    "{length} km on {pages} at 1:{atlas.layout.scale.with_commas()}, with a margin of {atlas.layout.margin} m",
-    [svg.framed(paper, layers, labeled), footer.draw(paper, scale, upright.turn, legend())],
+    "{describe_length(atlas)} on {pages} at 1:{atlas.layout.scale.with_commas()}, with a margin of {atlas.layout.margin} m",
+    [svg.framed(paper, layers, labeled), footer.draw(paper, scale, upright.turn, legend(atlas))],
   )
+
+  Drawing { file, unnamed_branches: atlas.survey.network.branches().size - branch_names.size }
+}
+
+fn describe_length(atlas: Atlas) -> Text {
+  network = atlas.survey.network
+  length = "{kilometers(network.route().length())} km"
+  if not atlas.has_branches() { return length }
+  "{length} and {kilometers(network.branches().sum(line => line.route.length()))} km of branches"
+}
+
+fn name_branches(edit board: Board, atlas: Atlas, upright: View) -> List<Html> {
+  var drawn = List<Html>()
+  for branch in atlas.survey.network.branches() {
+    name = branch.name else panic("a branch has a name")
+    line = branch.route.points.map(ground => upright.to_paper(ground))
+    middle = upright.to_paper(branch.route.point_at(branch.route.length() / 2))
+    if names.draw_branch(edit board, name, line, middle) is some(label) { drawn.push(label) }
+  }
+
+  drawn
 }
 
 // Returns the N of 1:N at which `meters` fits in `millimeters`, rounded up to two figures.
@@ -95,12 +121,15 @@ fn draw_ends(edit board: Board, atlas: Atlas, upright: View) -> List<Html> {
   ])
 }
 
-fn legend() -> List<footer.Symbol> {
+fn legend(atlas: Atlas) -> List<footer.Symbol> {
   outline: List<Point> = [point(-3, -1.8), point(3, -1.8), point(3, 1.8), point(-3, 1.8)]
-  [
+  var symbols: List<footer.Symbol> = [
     footer.Symbol { name: "Route", sample: svg.lines("whole-route", footer.sample_line()) },
     footer.Symbol { name: "Page and its number", sample: svg.area("page-outline", [outline]) },
   ]
+
+  if atlas.has_branches() { symbols.push(footer.branch_symbol()) }
+  symbols
 }
 
 test "the overview's scale is a round number at which everything fits" {

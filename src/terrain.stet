@@ -9,7 +9,7 @@ import ./view { View }
 // Only water is filled. Any other area is drawn as its outline.
 data Layer { kind: Kind, name: Text?, is_filled: Bool, lines: List<Polyline> }
 
-pub type Terrain { layers: List<Layer>, route: Polyline }
+pub type Terrain { layers: List<Layer>, route: Polyline, branches: List<Polyline> }
 
 // The part of a feature that one sheet shows, on paper.
 pub data Visible {
@@ -20,7 +20,11 @@ pub data Visible {
 }
 
 // All that one sheet shows of the terrain.
-pub data Scene { features: List<Visible>, route: List<List<Point>> }
+pub data Scene {
+  features: List<Visible>,
+  route: List<List<Point>>,
+  branches: List<List<Point>> = [],
+}
 
 pub fn Terrain.new(survey: Survey) -> Terrain {
   layers = survey.features.map(feature => {
@@ -32,7 +36,8 @@ pub fn Terrain.new(survey: Survey) -> Terrain {
     Layer { kind: feature.kind, name: feature.name, is_filled, lines }
   })
 
-  Terrain { layers, route: Polyline(survey.network.route().points) }
+  branches = survey.network.branches().map(branch => Polyline(branch.route.points))
+  Terrain { layers, route: Polyline(survey.network.route().points), branches }
 }
 
 pub fn Terrain.seen_from(self, view: View) -> Scene {
@@ -50,7 +55,8 @@ pub fn Terrain.seen_from(self, view: View) -> Scene {
     features.push(Visible { kind: layer.kind, name: layer.name, pieces, fill })
   }
 
-  Scene { features, route: @route.visible_pieces(view) }
+  branches = @branches.flat_map(branch => branch.visible_pieces(view))
+  Scene { features, route: @route.visible_pieces(view), branches }
 }
 
 pub fn draw_lines(kind: Kind, pieces: [List<Point>]) -> Html {
