@@ -97,6 +97,10 @@ fn span_within(from: Point, to: Point, frame: Bounds) -> (F64, F64)? {
   if enters < leaves { (enters, leaves) } else { none }
 }
 
+pub fn passes_through(from: Point, to: Point, area: Bounds) -> Bool {
+  span_within(from, to, area) is not none
+}
+
 fn clip_line(line: [Point], frame: Bounds) -> List<List<Point>> {
   var pieces = List<List<Point>>(), is_drawing = false
   for at in 1..line.size {

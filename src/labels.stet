@@ -86,7 +86,7 @@ pub table Ink | cost: Int {
   feature     | 2
   route       | 8
   symbol      | 50
-  taken       | 0  // Nothing may be written here.
+  taken       | 50  // Nothing may be written here, though a leader may pass.
 }
 
 pub type Board { width: Int, height: Int, cells: List<Ink> }
@@ -115,10 +115,13 @@ pub fn Board.mark_symbol(edit self, place: Point, ink: Ink) {
 }
 
 fn Board.mark(edit self, place: Point, ink: Ink) {
+  at = @cell_at(place) else return
+  if Int(ink) > Int(@cells[at]) { @cells[at] = ink }
+}
+
+fn Board.cell_at(self, place: Point) -> Int? {
   (column, row) = (cell_of(place.x), cell_of(place.y))
-  if not (0 <= column < @width and 0 <= row < @height) { return }
-  edit cell = @cells[row * @width + column]
-  if Int(ink) > Int(cell) { cell = ink }
+  if 0 <= column < @width and 0 <= row < @height { row * @width + column } else { none }
 }
 
 // Takes room for a label at the pose that hides least, preferring earlier ones. Returns none if
@@ -127,16 +130,38 @@ pub fn Board.reserve(edit self, size: Point, poses: [Pose]) -> Pose? {
   var best: (Int, Pose)? = none
   for rank, pose in poses {
     if best is some((lowest, _)) and lowest <= rank { break }
-    cells = @cells_under(size, pose) else continue
-    if cells.any(cell => @cells[cell] is :taken) { continue }
-    cost = rank + cells.sum(cell => @cells[cell].cost)
+    cost = rank + (@cost_of(size, pose) else continue)
     if best is some((lowest, _)) and lowest <= cost { continue }
     best = (cost, pose)
   }
 
   (_, chosen) = try best
-  for cell in try @cells_under(size, chosen) { @cells[cell] = :taken }
+  @take_room(size, chosen)
   chosen
+}
+
+// Returns how much a label would hide, or none if it would leave the frame or overlap something
+// that's taken.
+pub fn Board.cost_of(self, size: Point, pose: Pose) -> Int? {
+  cells = try @cells_under(size, pose)
+  if cells.any(cell => @cells[cell] is :taken) { return none }
+  cells.sum(cell => @cells[cell].cost)
+}
+
+// Returns how much ink a leader would run over.
+pub fn Board.cost_along(self, from: Point, to: Point) -> Int {
+  steps = cell_of(from.distance_to(to)) + 1
+  var cost = 0
+  for step in 0..=steps {
+    if @cell_at(from.toward(to, F64(step) / F64(steps))) is some(at) { cost += @cells[at].cost }
+  }
+
+  cost
+}
+
+pub fn Board.take_room(edit self, size: Point, pose: Pose) {
+  cells = @cells_under(size, pose) else panic("a label is inside the frame")
+  for cell in cells { @cells[cell] = :taken }
 }
 
 // Returns every cell that a label could touch, or none if it isn't all inside the frame.

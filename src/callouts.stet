@@ -1,0 +1,170 @@
+// Finds room on a map for tags that each have a leader to a dot, and that may not be left out.
+//
+// No tag covers a dot or another tag, and no leader passes through a tag. Tags are placed one at a
+// time, so an early one can wall in a dot. That's why several ways of going about it are tried.
+import ./clip
+import ./labels { Board, Pose }
+import ./plane { Bounds, Point, point }
+
+// A tag's size with its `full` words, and with its `brief` ones.
+pub data Request { dot: Point, full: Point, brief: Point }
+
+// The leader goes from the `dot` to `end`, which is the middle of the tag's nearer side.
+pub data Callout { dot: Point, end: Point, center: Point, size: Point, is_brief: Bool, cost: Int }
+
+pub fn Callout.box(self) -> Bounds {
+  Bounds { low: @center - @size / 2.0, high: @center + @size / 2.0 }
+}
+
+// Tags keep at least `standoff` to one side of their dots, and prefer the `side`, which is 1 for
+// the right or -1 for the left. Farther off, they stack up in a column with room for the leaders.
+data Tactic { standoff: F64, side: F64 }
+
+const tactics: List<Tactic> =
+  [2.0, 12.0, 30.0].flat_map(standoff => { [1.0, -1.0].map(side => Tactic { standoff, side }) })
+
+const max_rounds = 10
+
+// These are in millimeters.
+pub const dot_radius = 1.5
+const clearance = 0.6
+
+// These are weighed against the cost of the ink that a tag hides.
+const cost_per_millimeter = 4.0
+const wrong_side_cost = 10
+const crossed_leader_cost = 60
+const brief_cost = 1000
+
+// Where a leader may end, from its dot, with the nearest first.
+const offsets: List<Point> = [2.0, 5.0, 8.0, 12.0, 16.0, 22.0, 30.0, 40.0, 52.0, 66.0]
+  .flat_map(x => List.filled_by(162, at => {
+    point(if at % 2 == 0 { x } else { -x }, F64(at / 2 - 40) * 2.5)
+  }))
+  .sorted_by(offset => offset.dot(offset))
+
+// Keeps every label off these dots.
+pub fn mark_dots(edit board: Board, dots: [Point]) {
+  for dot in dots {
+    for corner in [point(-1, -1), point(1, -1), point(-1, 1), point(1, 1)] {
+      board.mark_symbol(dot + corner, :taken)
+    }
+  }
+}
+
+// Takes room for every tag, and returns them in the same order. Returns none if they don't all fit.
+// The dots have to be marked first.
+pub fn arrange(edit board: Board, requests: [Request]) -> List<Callout>? {
+  placed = try (cheapest(board, requests) else squeeze_in(board, requests))
+  for callout in placed {
+    board.take_room(callout.size, Pose { center: callout.center })
+    board.mark_lines([[callout.dot, callout.end]], :route)
+  }
+
+  placed
+}
+
+// Tries each tactic once. A tag is only brief if its full words have no room.
+fn cheapest(board: Board, requests: [Request]) -> List<Callout>? {
+  tactics
+    .filter_map(tactic => {
+      order = first_order(requests, tactic)
+      in_order_asked(place_in_turn(board, requests, order, tactic, all_brief: false), order)
+    })
+    .min_by(placed => placed.sum(callout => callout.cost))
+}
+
+// Makes every tag brief. If one has no room even so, it goes first the next time.
+fn squeeze_in(board: Board, requests: [Request]) -> List<Callout>? {
+  var orders = tactics.map(tactic => first_order(requests, tactic))
+  for _ in 0..max_rounds {
+    for at, tactic in tactics {
+      edit order = orders[at]
+      placed = place_in_turn(board, requests, order, tactic, all_brief: true)
+      if placed.size == order.size { return in_order_asked(placed, order) }
+      stuck = order.remove(placed.size)
+      order.insert(0, stuck)
+    }
+  }
+
+  none
+}
+
+// Starts with the dot that's farthest to the tactic's side, so that tags point away from the dots
+// that are still waiting.
+fn first_order(requests: [Request], tactic: Tactic) -> List<Int> {
+  List.filled_by(requests.size, at => at).sorted_by(at => -requests[at].dot.x * tactic.side)
+}
+
+// Returns none if a tag is missing.
+fn in_order_asked(placed: [Callout], order: [Int]) -> List<Callout>? {
+  if placed.size < order.size { return none }
+  List.filled_by(order.size, at => placed[order.find(at) else panic("each has a turn")])
+}
+
+// Stops at the first tag that has no room.
+fn place_in_turn(
+  board: Board,
+  requests: [Request],
+  order: [Int],
+  tactic: Tactic,
+  all_brief: Bool,
+) -> List<Callout> {
+  var placed = List<Callout>()
+  for at in order {
+    full = if all_brief { none } else { place(board, placed, requests[at], tactic, false) }
+    callout = full else place(board, placed, requests[at], tactic, true) else break
+    placed.push(callout)
+  }
+
+  placed
+}
+
+fn place(
+  board: Board,
+  placed: [Callout],
+  request: Request,
+  tactic: Tactic,
+  is_brief: Bool,
+) -> Callout? {
+  (dot, size) = (request.dot, if is_brief { request.brief } else { request.full })
+  var best: Callout? = none
+  for offset in offsets {
+    if offset.x.abs() < tactic.standoff { continue }
+    var cost = (offset.x.hypot(offset.y) * cost_per_millimeter).to_int_clamped()
+    if is_brief { cost += brief_cost }
+    if best is some(found) and found.cost <= cost { break }
+
+    end = dot + offset
+    center = end + point(offset.x.sign() * size.x / 2.0, 0)
+    var callout = Callout { dot, end, center, size, is_brief, cost }
+    if placed.any(other => clashes(callout, other)) { continue }
+    callout.cost += board.cost_of(size, Pose { center }) else continue
+    callout.cost += board.cost_along(dot + dot.direction_to(end) * (2.0 * dot_radius), end)
+    callout.cost += crossed_leader_cost * placed.count(other => leaders_cross(callout, other))
+    if offset.x.sign() != tactic.side { callout.cost += wrong_side_cost }
+    if best is some(found) and found.cost <= callout.cost { continue }
+    best = callout
+  }
+
+  best
+}
+
+fn clashes(first: Callout, second: Callout) -> Bool {
+  padded(first.box()).overlaps(second.box())
+    or clip.passes_through(first.dot, first.end, padded(second.box()))
+    or clip.passes_through(second.dot, second.end, padded(first.box()))
+}
+
+fn padded(box: Bounds) -> Bounds {
+  Bounds { low: box.low - clearance, high: box.high + clearance }
+}
+
+fn leaders_cross(first: Callout, second: Callout) -> Bool {
+  separates(first, second) and separates(second, first)
+}
+
+// The two ends of the other leader are on opposite sides of this one.
+fn separates(callout: Callout, other: Callout) -> Bool {
+  aside = (callout.end - callout.dot).across()
+  aside.dot(other.dot - callout.dot) * aside.dot(other.end - callout.dot) < 0.0
+}
