@@ -89,6 +89,9 @@ pub table Ink | cost: Int {
   taken       | 50  // Nothing may be written here, though a leader may pass.
 }
 
+// A tag that may not be left out doesn't fit on its page.
+pub data NoRoom {}
+
 pub type Board { width: Int, height: Int, cells: List<Ink> }
 
 pub fn Board.new(paper: Paper) -> Board {

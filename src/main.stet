@@ -12,6 +12,7 @@ import ./book { PageLimit }
 import ./folder
 import ./index
 import ./layout { Layout, Meters, Paper, Scale }
+import ./map_page
 import ./network { BadBranch, Network, Station }
 import ./plane { Point, point }
 import ./route
@@ -37,7 +38,12 @@ Options is cli.Cli {
 }
 
 // The ways that a run can fail. Each one holds the message for the user.
-type Failure = bad_survey(Text) | too_many_pages(Text) | cannot_start(Text) | not_saved(Text)
+type Failure =
+  | bad_survey(Text)
+  | too_many_pages(Text)
+  | crowded(Text)
+  | cannot_start(Text)
+  | not_saved(Text)
 
 fn choose_layout(options: Options) -> Layout {
   margin = options.margin else layout.usual_margin(options.scale)
@@ -82,8 +88,9 @@ fn print_pages(whole: Atlas) {
 }
 
 fn run(options: Options) {
-  // The folder is only touched to save a book that's within the limit.
+  // The folder is only touched to save a book that's within the limit, and has room for its tags.
   claim before folder.save(_, saved) { saved.book.pages.size <= options.max_pages }
+  claim before folder.save(_, saved) { map_page.check_room(saved) returned _ }
   claim never uses files except [io.read, folder.save]
 
   // A run that's refused for any reason never gets as far as the folder.
@@ -97,6 +104,11 @@ fn run(options: Options) {
 
   whole = Atlas(surveyed, chosen, options.max_pages) catch book.TooManyPages(_) {
     fail Failure.too_many_pages(explain_refusal(surveyed.network, options))
+  }
+
+  map_page.check_room(whole) catch crowded {
+    advice = "try larger paper or a smaller --scale"
+    fail Failure.crowded("page {crowded.page} has no room for all of its junctions' tags; {advice}")
   }
 
   unnamed = folder.save(options.out.path(), whole) catch e {
@@ -133,7 +145,8 @@ fn main() -> u8 {
   options = cli.read<Options>("mapbook") catch e { return cli.report(e) }
   run(options) catch failure {
     return match failure {
-      :bad_survey(message) | :too_many_pages(message) => report_error(1, message)
+      :bad_survey(message) | :too_many_pages(message) | :crowded(message) =>
+        report_error(1, message)
       :cannot_start(message) => report_error(2, message)
       :not_saved(message) => report_error(3, message)
     }

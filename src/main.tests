@@ -411,6 +411,45 @@ test "directions start from the nearest line, and from the route on a tie" with 
   })
 }
 
+fn junction_names(page: Str) -> List<Text> {
+  figures = printer.print(page).figures
+  figures.filter(figure => figure.is_a("junction-name")).map(name => name.words)
+}
+
+test "a junction's two tags give the other line and its page" with scenarios {
+  (name, title) = each(("Luka", "Luka"), ("", "Route"))
+  features = [
+    feature_json("route", name, "LineString", "[[0, 0], [9000, 12000]]"),
+    branch_json("Sand River", "[[6000, 8000], [14000, 2000]]"),
+    branch_json("Long ".repeat(99), "[[13200, 2600], [14400, 4200]]"),
+  ]
+
+  with_tool(() => {
+    _ = printed_for(features)
+    expect read_sheets("page").map(page => junction_names(page).join(", "))
+      == ["", "Sand River: page 4", "", "{title}: page 2", "page 6", "Sand River: page 5"]
+  })
+}
+
+test "a page with no room for its tags is refused, and the old book stays" with scenarios {
+  arms = List.filled_by(
+    90,
+    at => branch_json("Arm {at}", "[[9000, 12000], [{9900 + 60 * at}, {17400 - 60 * at}]]"),
+  )
+  with_tool(() => {
+    expect run_command("in -o book").exit_code == 0
+    earlier = files_in("book")
+    write_file("in", survey_json([river()] + arms))
+    expect run_command("in -o book --paper a5 --scale 50000") == CommandResult {
+      exit_code: 1,
+      stderr: "mapbook: page 2 has no room for all of its junctions' tags; "
+        + "try larger paper or a smaller --scale\n",
+    }
+
+    expect files_in("book") == earlier
+  })
+}
+
 test "a branch's name can't control the terminal" with scenarios {
   features = [
     river(),

@@ -4,6 +4,8 @@ import ./atlas { Atlas }
 import ./distance_marks
 import ./footer
 import ./grid
+import ./junction_tags
+import ./junctions
 import ./labels { Board }
 import ./match_lines
 import ./names
@@ -17,6 +19,21 @@ import ./terrain { Scene }
 // `unnamed_sites` counts the sites that are indexed on this page, but had no room for a name.
 pub data Drawing { file: Text, unnamed_sites: Int }
 
+// The tags of the page with this number don't all fit on it.
+pub data Crowded { page: Int }
+
+// Finds out before anything is saved whether each page can be drawn. One with no junctions always
+// can.
+pub fn check_room(atlas: Atlas) {
+  for at, page in atlas.book.pages {
+    if junctions.on_page(atlas.links, at + 1).is_empty() { continue }
+    _ = draw_labeled(atlas, at + 1, atlas.terrain.seen_from(page.view)) catch _ {
+      fail Crowded { page: at + 1 }
+    }
+  }
+}
+
+// The atlas has to have passed `check_room`.
 pub fn draw(atlas: Atlas, page_number: Int) -> Drawing {
   page = atlas.book.pages[page_number - 1]
   paper = atlas.layout.paper
@@ -24,7 +41,10 @@ pub fn draw(atlas: Atlas, page_number: Int) -> Drawing {
   scene = atlas.terrain.seen_from(page.view)
   stretch = line.route.stretch(page.start, page.end).map(ground => page.view.to_paper(ground))
 
-  Labeled { tags, rest, unnamed_sites } = draw_labeled(atlas, page_number, scene)
+  Labeled { tags, rest, unnamed_sites } = draw_labeled(atlas, page_number, scene) catch _ {
+    panic("the page has room for its tags")
+  }
+
   var layers = scene.draw_features(Kind.all)
   layers.push(svg.lines("highlight", [stretch]))
   layers.push(grid.draw_lines(paper))
@@ -47,7 +67,7 @@ pub fn draw(atlas: Atlas, page_number: Int) -> Drawing {
   Drawing { file, unnamed_sites }
 }
 
-// The match lines' `tags` go under the page's stretch, and the `rest` goes over it.
+// The `tags` go under the page's stretch, and the `rest` goes over it.
 data Labeled { tags: List<Html>, rest: List<Html>, unnamed_sites: Int }
 
 // Draws all that competes for room, with the most important first.
@@ -57,21 +77,26 @@ fn draw_labeled(atlas: Atlas, page_number: Int, scene: Scene) -> Labeled {
   dots = sites.on_page(atlas.entries, page.view, page_number)
   marks = distance_marks.between(course, page.start, page.end, page.view, atlas.layout.scale)
 
-  // A match line's tag has to go somewhere, so only it may share its room with a dot.
+  // A tag has to go somewhere, so only it may share its room with a site's dot or a mark.
   var board = Board(atlas.layout.paper)
   names.mark_scene(edit board, scene)
   sites.mark(edit board, dots, :symbol)
   for mark in marks { board.mark_symbol(mark.place, :symbol) }
+  junction_tags.mark(edit board, atlas, page_number)
   handovers = match_lines.draw(edit board, course, atlas.book, page_number)
+  joins = junction_tags.draw(edit board, atlas, page_number)
   sites.mark(edit board, dots, :taken)
 
-  var drawn = handovers.map(handover => handover.line)
+  // A junction's dot is the largest, so it still shows around any other that's painted on it.
+  var drawn = joins.dots + handovers.map(handover => handover.line)
   drawn.append(distance_marks.draw(edit board, marks))
   (drawn_sites, unnamed_sites) = sites.draw(edit board, dots)
   drawn.append(drawn_sites)
   drawn.append(names.draw(edit board, scene))
   drawn.append(handovers.map(handover => handover.words))
-  Labeled { tags: handovers.map(handover => handover.tag), rest: drawn, unnamed_sites }
+  drawn.extend(joins.words)
+  tags = joins.under + handovers.map(handover => handover.tag)
+  Labeled { tags, rest: drawn, unnamed_sites }
 }
 
 fn legend(atlas: Atlas) -> List<footer.Symbol> {
@@ -85,6 +110,9 @@ fn legend(atlas: Atlas) -> List<footer.Symbol> {
     footer.Symbol { name: "Site", sample: sites.symbol("Site", point(0, 0)) },
   ]
 
-  if atlas.has_branches() { symbols.push(footer.branch_symbol()) }
+  if atlas.has_branches() {
+    symbols.append([footer.branch_symbol(), junction_tags.symbol()])
+  }
+
   symbols
 }

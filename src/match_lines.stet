@@ -2,7 +2,7 @@
 import markup
 import ./book { Book }
 import ./clip { Polyline }
-import ./labels { Board, Pose }
+import ./labels { Board, NoRoom, Pose }
 import ./plane { Point, point }
 import ./route { Distance, Route }
 import ./svg { number }
@@ -133,7 +133,11 @@ fn place_tag(
 ) -> (Pose, Html) {
   if board.reserve(size, nearby) is some(pose) { return (pose, "") }
   farther = [8.0, 16.0, 32.0].flat_map(gap => poses_around(crossing, gap, size, view))
-  pose = board.reserve(size, farther) else panic("an empty map has room for two tags")
+
+  // Only junctions' dots can take all of that room.
+  pose = board.reserve(size, farther)
+    else board.reserve(size, poses_anywhere(crossing, view))
+    else fail NoRoom {}
   (pose, labels.leader(edit board, crossing, pose.nearest_to(crossing, size)))
 }
 
@@ -158,6 +162,18 @@ fn poses_around(crossing: Point, gap: F64, size: Point, view: View) -> List<Pose
   labels.around(crossing, size, gap).map(pose => {
     Pose { center: point(pose.center.x.clamp(low.x, high.x), pose.center.y.clamp(low.y, high.y)) }
   })
+}
+
+// These are level, 4 mm apart all over the map, with the nearest first.
+fn poses_anywhere(crossing: Point, view: View) -> List<Pose> {
+  var poses = List<Pose>()
+  for x in 0..view.frame.high.x.to_int_clamped() by 4 {
+    for y in 0..view.frame.high.y.to_int_clamped() by 4 {
+      poses.push(Pose { center: point(F64(x), F64(y)) })
+    }
+  }
+
+  poses.sorted_by(pose => pose.center.distance_to(crossing))
 }
 
 fn tag(size: Point) -> Html {

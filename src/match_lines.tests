@@ -1,4 +1,5 @@
 import ./book
+import ./callouts
 import ./layout { Layout }
 import ./samples { Leg, a4_layout, alone, line_along, no_limit, route_through }
 
@@ -31,4 +32,17 @@ test "every tag finds room, even with no margin on the smallest paper" (legs: Li
     var board = Board(:a5)
     expect draw(edit board, route, planned, page_number).size == on_page(planned, page_number).size
   }
+}
+
+test "a tag goes as far as it must to keep off junctions' dots, and fails if they're everywhere" {
+  route = route_through([point(0, 0), point(4000, 0)])
+  planned = book.plan(alone(route), a4_layout(), no_limit)
+  dots = List.filled_by(55 * 34, at => point(F64(at % 55), F64(at / 55)) * 5.0)
+  var board = Board(:a4)
+  callouts.mark_dots(edit board, dots.filter(dot => dot.x > 40.0))
+  [drawn] = draw(edit board, route, planned, 1) else panic("expected one match line")
+  expect drawn.line.text().contains("leader")
+
+  callouts.mark_dots(edit board, dots)
+  expect draw(edit board, route, planned, 1) fails NoRoom {}
 }
