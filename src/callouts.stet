@@ -16,13 +16,19 @@ pub fn Callout.box(self) -> Bounds {
   Bounds { low: @center - @size / 2.0, high: @center + @size / 2.0 }
 }
 
-// Tags keep at least `standoff` to one side of their dots, and prefer the `side`, which is 1 for
-// the right or -1 for the left. Farther off, they stack up in a column with room for the leaders.
-data Tactic { standoff: F64, side: F64 }
+// Tags keep at least `standoff` to the left or right of their dots. They prefer the `side`, which
+// is 1 for the right or -1 for the left, and the other one costs `penalty`.
+data Tactic { standoff: F64, side: F64, penalty: Int }
 
-const tactics: List<Tactic> =
-  [2.0, 12.0, 30.0].flat_map(standoff => { [1.0, -1.0].map(side => Tactic { standoff, side }) })
+const tactics: List<Tactic> = [1.0, -1.0].flat_map(side => [
+  Tactic { standoff: 2, side, penalty: 10 },   // as near as they can be
+  Tactic { standoff: 2, side, penalty: 500 },  // in a staircase, for a row of dots
+  Tactic { standoff: 12, side, penalty: 10 },  // in columns, for dots at one spot
+  Tactic { standoff: 30, side, penalty: 10 },
+])
 
+// After the first few rounds of the search, every tag is brief.
+const full_rounds = 2
 const max_rounds = 10
 
 // These are in millimeters.
@@ -31,9 +37,9 @@ const clearance = 0.6
 
 // These are weighed against the cost of the ink that a tag hides.
 const cost_per_millimeter = 4.0
-const wrong_side_cost = 10
 const crossed_leader_cost = 60
 const brief_cost = 1000
+const wrong_dot_cost = 3000
 
 // Where a leader may end, from its dot, with the nearest first.
 const offsets: List<Point> = [2.0, 5.0, 8.0, 12.0, 16.0, 22.0, 30.0, 40.0, 52.0, 66.0]
@@ -54,7 +60,7 @@ pub fn mark_dots(edit board: Board, dots: [Point]) {
 // Takes room for every tag, and returns them in the same order. Returns none if they don't all fit.
 // The dots have to be marked first.
 pub fn arrange(edit board: Board, requests: [Request]) -> List<Callout>? {
-  placed = try (cheapest(board, requests) else squeeze_in(board, requests))
+  placed = try search(board, requests)
   for callout in placed {
     board.take_room(callout.size, Pose { center: callout.center })
     board.mark_lines([[callout.dot, callout.end]], :route)
@@ -63,30 +69,35 @@ pub fn arrange(edit board: Board, requests: [Request]) -> List<Callout>? {
   placed
 }
 
-// Tries each tactic once. A tag is only brief if its full words have no room.
-fn cheapest(board: Board, requests: [Request]) -> List<Callout>? {
-  tactics
-    .filter_map(tactic => {
-      order = first_order(requests, tactic)
-      in_order_asked(place_in_turn(board, requests, order, tactic, all_brief: false), order)
-    })
-    .min_by(placed => placed.sum(callout => callout.cost))
-}
-
-// Makes every tag brief. If one has no room even so, it goes first the next time.
-fn squeeze_in(board: Board, requests: [Request]) -> List<Callout>? {
+// Each round tries every tactic. A tag that has no room, or whose leader passes under another dot,
+// goes first the next time. Dots can be too close to avoid that, and then the best try will do.
+fn search(board: Board, requests: [Request]) -> List<Callout>? {
   var orders = tactics.map(tactic => first_order(requests, tactic))
-  for _ in 0..max_rounds {
+  var best: List<Callout>? = none
+  for round in 0..max_rounds {
     for at, tactic in tactics {
       edit order = orders[at]
-      placed = place_in_turn(board, requests, order, tactic, all_brief: true)
-      if placed.size == order.size { return in_order_asked(placed, order) }
-      stuck = order.remove(placed.size)
-      order.insert(0, stuck)
+      placed = place_in_turn(board, requests, order, tactic, all_brief: round >= full_rounds)
+      if placed.size == order.size and (best is not some(found) or total(placed) < total(found)) {
+        best = in_order_asked(placed, order)
+      }
+
+      worst = if placed.size < order.size { placed.size } else { first_unclear(placed) else 0 }
+      if worst == 0 { continue }
+      moved = order.remove(worst)
+      order.insert(0, moved)
     }
+
+    if best is some(found) and (first_unclear(found) is none or round >= full_rounds) { break }
   }
 
-  none
+  best
+}
+
+fn total(placed: [Callout]) -> Int { placed.sum(callout => callout.cost) }
+
+fn first_unclear(placed: [Callout]) -> Int? {
+  placed.find_where(callout => placed.any(other => seems_to_be_for(callout, other.dot)))
 }
 
 // Starts with the dot that's farthest to the tactic's side, so that tags point away from the dots
@@ -95,13 +106,11 @@ fn first_order(requests: [Request], tactic: Tactic) -> List<Int> {
   List.filled_by(requests.size, at => at).sorted_by(at => -requests[at].dot.x * tactic.side)
 }
 
-// Returns none if a tag is missing.
-fn in_order_asked(placed: [Callout], order: [Int]) -> List<Callout>? {
-  if placed.size < order.size { return none }
+fn in_order_asked(placed: [Callout], order: [Int]) -> List<Callout> {
   List.filled_by(order.size, at => placed[order.find(at) else panic("each has a turn")])
 }
 
-// Stops at the first tag that has no room.
+// Stops at the first tag that has no room. A tag is brief if its full words have no good place.
 fn place_in_turn(
   board: Board,
   requests: [Request],
@@ -109,25 +118,32 @@ fn place_in_turn(
   tactic: Tactic,
   all_brief: Bool,
 ) -> List<Callout> {
+  dots = requests.map(request => request.dot)
   var placed = List<Callout>()
   for at in order {
-    full = if all_brief { none } else { place(board, placed, requests[at], tactic, false) }
-    callout = full else place(board, placed, requests[at], tactic, true) else break
-    placed.push(callout)
+    var best: Callout? = none
+    if not all_brief {
+      improve(edit best, board, dots, placed, requests[at], tactic, false)
+    }
+
+    improve(edit best, board, dots, placed, requests[at], tactic, true)
+    placed.push(best else break)
   }
 
   placed
 }
 
-fn place(
+// Replaces `best` if there's a cheaper place for the tag.
+fn improve(
+  edit best: Callout?,
   board: Board,
+  dots: [Point],
   placed: [Callout],
   request: Request,
   tactic: Tactic,
   is_brief: Bool,
-) -> Callout? {
+) {
   (dot, size) = (request.dot, if is_brief { request.brief } else { request.full })
-  var best: Callout? = none
   for offset in offsets {
     if offset.x.abs() < tactic.standoff { continue }
     var cost = (offset.x.hypot(offset.y) * cost_per_millimeter).to_int_clamped()
@@ -138,15 +154,15 @@ fn place(
     center = end + point(offset.x.sign() * size.x / 2.0, 0)
     var callout = Callout { dot, end, center, size, is_brief, cost }
     if placed.any(other => clashes(callout, other)) { continue }
+    callout.cost += wrong_dot_cost * dots.count(other => seems_to_be_for(callout, other))
+    if best is some(found) and found.cost <= callout.cost { continue }
     callout.cost += board.cost_of(size, Pose { center }) else continue
     callout.cost += board.cost_along(dot + dot.direction_to(end) * (2.0 * dot_radius), end)
     callout.cost += crossed_leader_cost * placed.count(other => leaders_cross(callout, other))
-    if offset.x.sign() != tactic.side { callout.cost += wrong_side_cost }
+    if offset.x.sign() != tactic.side { callout.cost += tactic.penalty }
     if best is some(found) and found.cost <= callout.cost { continue }
     best = callout
   }
-
-  best
 }
 
 fn clashes(first: Callout, second: Callout) -> Bool {
@@ -157,6 +173,13 @@ fn clashes(first: Callout, second: Callout) -> Bool {
 
 fn padded(box: Bounds) -> Bounds {
   Bounds { low: box.low - clearance, high: box.high + clearance }
+}
+
+// The leader passes under this other dot. Dots that mostly overlap are one spot to the eye.
+fn seems_to_be_for(callout: Callout, other: Point) -> Bool {
+  (heading, offset) = (callout.dot.direction_to(callout.end), other - callout.dot)
+  dot_radius / 2.0 < offset.dot(heading) < callout.dot.distance_to(callout.end)
+    and offset.dot(heading.across()).abs() < dot_radius
 }
 
 fn leaders_cross(first: Callout, second: Callout) -> Bool {

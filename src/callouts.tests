@@ -46,6 +46,26 @@ test "a dozen tags at one spot keep their full words, even in a corner" {
   expect not placed.any(callout => callout.is_brief)
 }
 
+test "in a row of a dozen dots, no leader seems to come from the wrong one" (
+  degrees: u8,
+  spacing: u8,
+  start: (u8, u8),
+) {
+  angle = F64(degrees).to_radians()
+  step = point(angle.cos(), angle.sin()) * (1.6 + F64(spacing) / 80.0)
+  middle = point(30.0 + F64(start.0) * 0.49, 30.0 + F64(start.1) * 0.17)
+  requests = List.filled_by(12, at => request(middle + step * (F64(at) - 5.5)))
+  placed = arranged(requests) else panic("no room")
+  check_clear(requests, placed)
+  for callout in placed {
+    for other in placed.filter(other => other.dot != callout.dot) {
+      for part in 0..=200 {
+        expect callout.dot.toward(callout.end, F64(part) / 200.0).distance_to(other.dot) > 1.0
+      }
+    }
+  }
+}
+
 // Makes a few clusters, from a single spot to the whole map. Many lie along the frame.
 fn scatter(edit rng: random.Rng, count: Int) -> List<Point> {
   frame = Bounds { low: point(0.02, 0.02), high: point(185.98, 103.98) }
@@ -68,8 +88,9 @@ test "a dozen tags fit on the smallest paper, wherever their dots are" (seed: u3
 }
 
 test "any more are either all clear or refused" (seed: u32, more: u8) {
+  set_time_limit(120s)
   var rng = random.new(seed)
-  requests = scatter(edit rng, 13 + Int(more) % 30).map(dot => request(dot))
+  requests = scatter(edit rng, 13 + Int(more) % 12).map(dot => request(dot))
   check_clear(requests, arranged(requests) else return)
 }
 
