@@ -1,4 +1,5 @@
 // These tests run the real main on a simulated machine.
+import arrays
 import codec
 import sha256
 import vectors { vec2 }
@@ -563,6 +564,25 @@ fn landmarks_along(course: [Place], scale: Int) -> List<Place> {
   landmarks
 }
 
+// Returns the branches as they're joined, and their junctions. network.tests checks those.
+fn joined(features: [Text]) -> (List<ranger.Branch>, List<ranger.Junction>) {
+  lines = survey.parse(survey_json(features)).network
+  branches = lines.branches().map(branch => ranger.Branch {
+    name: branch.name else "",
+    line: branch.route.points.map(place => vec2(place.x, place.y)),
+  })
+
+  junctions = lines.junctions.map(junction => ranger.Junction {
+    place: vec2(junction.place.x, junction.place.y),
+    sides: arrays.map([junction.branch, junction.joined], station => ranger.Side {
+      title: lines.lines[station.line].name else "Luka",
+      along: F64(station.distance) / 1000.0,
+    }),
+  })
+
+  (branches, junctions)
+}
+
 // Makes a book, and checks every rule that can be seen in its files.
 fn check_book(
   course: [Place],
@@ -570,15 +590,20 @@ fn check_book(
   paper: Paper,
   scale: Int,
   margin: Int,
+  drawn_branches: [List<Place>] = [],
 ) -> PrintedBook {
-  terrain = terrain_beside(course, scale)
+  var terrain = terrain_beside(course, scale)
   var features = terrain_json(terrain)
   features.push(feature_json("route", "Luka", "LineString", line_json(course)))
+  for at, line in drawn_branches { features.push(branch_json("Arm {at}", line_json(line))) }
+  (branches, junctions) = joined(features)
+  terrain.branches = branches
+  lines = [copy course] + branches.map(branch => branch.line)
   for at, place in places {
     features.push(feature_json("site", "Site {at}", "Point", coordinates(place)))
   }
 
-  landmarks = landmarks_along(course, scale)
+  landmarks = lines.flat_map(line => landmarks_along(line, scale))
   for at, place in landmarks {
     features.push(feature_json("site", "Landmark {at}", "Point", coordinates(place)))
   }
@@ -590,13 +615,17 @@ fn check_book(
   overview = read_file("book/overview.svg") else panic("no overview")
   printed =
     PrintedBook.of(read_sheets("page"), read_sheets("index"), overview, paper.name, landmarks)
-  printed.check_route(course, scale, margin)
+  for at, chapter in printed.chapters(["Luka"] + branches.map(branch => branch.name)) {
+    chapter.check_route(lines[at], scale, margin)
+    chapter.check_match_lines()
+    chapter.check_distances(lines[at])
+  }
+
   printed.check_terrain(course, terrain)
-  printed.check_match_lines()
-  printed.check_distances(course)
+  printed.check_junctions(junctions)
   printed.check_overview(course, terrain)
   for at, place in places {
-    expect printed.check_site(course, "Site {at}", place)
+    expect printed.check_site(course, branches, "Site {at}", place)
       or result.stderr.contains("no room to name")
   }
 
@@ -660,6 +689,80 @@ test "a ranger can rely on the book for any route" (legs: List<Leg>, paper: Pape
     course.flat_map(place => [place, place + vec2(310.0, -170.0), place + vec2(-900.0, 2100.0)])
   with_tool(() => {
     _ = check_book(course, places, paper, 20_000, Int(margin) * 3)
+  })
+}
+
+// A generated branch starts near some line so far, and a side channel also ends on that line.
+data Arm { parent: u8, start: u8, gap: Leg, legs: [Leg; 2], end: u8?, is_reversed: Bool }
+
+type Arms = List<Arm> where it.size <= 5
+
+type FewLegs = List<Leg> where it.size <= 4
+
+fn place_on(line: [Place], choice: u8) -> Place {
+  at = Int(choice) % (line.size - 1)
+  line[at].mix(line[at + 1], F64(Int(choice) / 52) / 4.0)
+}
+
+fn draw_arms(course: List<Place>, arms: [Arm]) -> List<List<Place>> {
+  var lines: List<List<Place>> = [course]
+  for arm in arms {
+    parent = lines[Int(arm.parent) % lines.size]
+    start = place_on(parent, arm.start) + vec2(F64(arm.gap.east), F64(arm.gap.north)) / 4.0
+    shape = line_along(arm.legs)
+    var line = shape.map(place => start + vec2(place.x - shape[0].x, place.y - shape[0].y))
+    if arm.end is some(choice) { line.push(place_on(parent, choice)) }
+    lines.push(if arm.is_reversed { line.reversed() } else { line })
+  }
+
+  copy lines[1..]
+}
+
+test "a ranger can rely on the book for any branches" (
+  legs: FewLegs,
+  arms: Arms,
+  paper: Paper,
+  margin: u8,
+) with scenarios {
+  course = line_along(legs).map(place => vec2(place.x, place.y))
+  branches = draw_arms(course, arms)
+  places = branches.flat_map(line => [line[2], line[2] + vec2(-5000.0, 7000.0)])
+  with_tool(() => {
+    _ = check_book(course, places, paper, 20_000, Int(margin) * 3, branches)
+  })
+}
+
+test "a dozen junctions fit on any paper, even in a corner by a match line" with scenarios {
+  (paper, margin, apart) = (each(Paper.all), each(0, 500), each(0.0, 60.0))
+  course = [vec2(0.0, 0.0), vec2(0.0, 15_000.0)]
+  with_tool(() => {
+    options = "--paper {paper.name} --margin {margin}"
+    first_page = printed_for([route_json(line_json(course))], options).lines()[0]
+    handover = printer.number_in(first_page.cut_last(' ').1 else "") * 1000.0
+    branches = List.filled_by(12, at => {
+      start = vec2(0.0, handover + 10.0 + F64(at) * apart)
+      angle = F64(at) * 0.5 + 0.3
+      [start, start + vec2(angle.sin(), angle.cos()) * 700.0].map(place => place)
+    })
+
+    printed = check_book(course, [], paper, 25_000, margin, branches)
+    expect printed.labels("junction-name")[1].size >= 12
+  })
+}
+
+test "a junction right at a match line is on the later page" with scenarios {
+  course = [vec2(0.0, 0.0), vec2(12_000.0, 0.0)]
+  with_tool(() => {
+    chosen = Layout.of(:a4, 25_000, 500) else panic("no room")
+    lines = survey.parse(survey_json([route_json(line_json(course))])).network.lines
+    handover = book.plan(lines, chosen, 9).pages[0].end
+    (before, at) = (F64(handover - 1) / 1000.0, F64(handover) / 1000.0)
+    branches: List<List<Place>> = [
+      [vec2(before, 0.0), vec2(before, 900.0)],
+      [vec2(at, 0.0), vec2(at, -900.0)],
+    ]
+    expect check_book(course, [], :a4, 25_000, 500, branches).labels("junction-name")
+      == [["Arm 0: page 3"], ["Arm 1: page 4"], ["Luka: page 1"], ["Luka: page 2"]]
   })
 }
 

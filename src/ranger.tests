@@ -17,7 +17,16 @@ pub data Terrain {
   boundaries: List<List<Place>>,
   streams: List<List<Place>>,
   lakes: List<List<List<Place>>>,
+  branches: List<Branch> = [],
 }
+
+// The line runs from km 0, and includes any steps to its junctions.
+pub data Branch { name: Text, line: List<Place> }
+
+// One side of a junction: the heading of its line's pages, and the meters along that line.
+pub data Side { title: Text, along: F64 }
+
+pub data Junction { place: Place, sides: [Side; 2] }
 
 fn only(figures: [Figure]) -> Figure {
   expect figures.size == 1
@@ -162,7 +171,7 @@ fn Sheet.of(printout: Printout, landmark: Place, dot: Place) -> Sheet {
 
   // No background is painted over the map.
   expect not printout.figures[first..].any(figure => {
-    figure.tag == "rect" and figure.is_filled and not figure.is_a("tag")
+    figure.tag == "rect" and figure.is_filled and figure.class is not "tag" | "junction-tag"
   })
 
   stretch = of_class(map, "stretch").flat_map(figure => figure.lines.flat_map(line => line))
@@ -273,10 +282,13 @@ fn Sheet.check_terrain(self, terrain: Terrain) {
   @check_lines("boundary", terrain.boundaries)
   @check_lines("boundary-band", terrain.boundaries)
   @check_lines("water", terrain.streams)
+  @check_lines("branch", terrain.branches.map(branch => branch.line))
   @check_lakes(terrain.lakes)
 
   // The legend has each name just after a sample of its line.
-  for name in ["Track", "Boundary", "Water"] {
+  expect saying(@border, "Branch").is_empty() == terrain.branches.is_empty()
+  for name in ["Track", "Boundary", "Water", "Branch"] {
+    if name == "Branch" and terrain.branches.is_empty() { continue }
     sample = only(of_class(@border, name.lower_ascii())).lines[0][1]
     expect (only(saying(@border, name)).place() - sample).length() <= 3.0
   }
@@ -335,17 +347,68 @@ fn Sheet.match_line(self, parts: [Figure], name: Figure) -> MatchLine {
 }
 
 // No line, dot or shape is painted on a tag after its words.
-fn Sheet.check_tags_are_legible(self) {
-  @check_uncovered("tag-name")
-  for tag in of_class(@map, "tag") {
+fn Sheet.check_tags_are_legible(self, box_class: Str, words_class: Str) {
+  @check_uncovered(words_class)
+  for tag in of_class(@map, box_class) {
     words_at = @map.find_where(
-      figure => figure.is_a("tag-name") and encloses(tag.lines, figure.place())
+      figure => figure.is_a(words_class) and encloses(tag.lines, figure.place())
     ) else panic("a tag has no words")
     for line in @map[words_at + 1..].flat_map(figure => figure.lines) {
       expect not places_along(line, spacing: 1.0)
         .any(place => { encloses(tag.lines, place) and not is_on(tag.lines, place) })
     }
   }
+}
+
+// What a junction's tag says, and the dot that its leader starts from.
+data JunctionTag { title: Text?, page: Int, dot: Place }
+
+// Each needs a dot, a leader, a box and words. No other box or leader runs into it.
+fn Sheet.junction_tags(self) -> List<JunctionTag> {
+  (dots, leaders) = (of_class(@map, "junction"), of_class(@map, "junction-leader"))
+  (boxes, names) = (of_class(@map, "junction-tag"), of_class(@map, "junction-name"))
+  expect [leaders.size, boxes.size, names.size] == [dots.size; 3]
+  @check_tags_are_legible("junction-tag", "junction-name")
+  @check_uncovered("junction")
+
+  all_boxes = (boxes + of_class(@map, "tag")).map(box => box.lines[0])
+  for box in all_boxes {
+    expect box.all(corner => @depth_of(corner) >= -tolerance)
+    for dot in dots {
+      expect not encloses([box], dot.place())
+        and distance_to_line(box, dot.place()) >= dot.size - tolerance
+    }
+
+    for place in places_along(box, spacing: 1.0) {
+      expect all_boxes.count(other => encloses([other], place) or is_on([other], place)) == 1
+    }
+  }
+
+  boxes.map(box => {
+    leader = only(leaders.filter(leader => {
+      places_along(leader.lines[0], spacing: 1.0)
+        .any(place => encloses(box.lines, place) or is_on(box.lines, place))
+    }))
+
+    [[from, to]] = leader.lines else panic("expected a straight line")
+    expect is_on(box.lines, to) and dots.any(dot => dot.place() == from)
+    words = only(names.filter(name => encloses(box.lines, name.place()))).words
+    (before, number) = words.cut_last(' ')
+    JunctionTag {
+      title: if before == "page" {
+        none
+      } else {
+        "{before.strip_suffix(": page") else panic("no page")}"
+      },
+      page: number?.to_int() else panic("expected a page"),
+      dot: from,
+    }
+  })
+}
+
+// The heading is the first text on the sheet.
+fn Sheet.title(self) -> Text {
+  @border.first_where(figure => figure.tag == "text")?.words else panic("no heading")
 }
 
 // Returns the corners of a square, from the grid lines on each side of its letter and its number.
@@ -431,7 +494,13 @@ pub fn directions_on(figures: [Figure]) -> List<Text> {
     .map(entry => "{entry.name}, {entry.directions}")
 }
 
-pub type PrintedBook { sheets: List<Sheet>, index: List<Entry>, overview: Printout }
+// `skipped` counts the pages that come before these sheets.
+pub type PrintedBook {
+  sheets: List<Sheet>,
+  skipped: Int = 0,
+  index: List<Entry>,
+  overview: Printout,
+}
 
 // The sizes are from the standards, in whole millimeters.
 table size_of(paper: Str) -> Place {
@@ -503,6 +572,15 @@ pub fn PrintedBook.of(
     index: index.flat_map(file => read_index(print_on(paper, file).figures)),
     overview: print_on(paper, overview),
   }
+}
+
+// Splits the book wherever the heading changes, which has to give just these titles.
+pub fn PrintedBook.chapters(self, titles: [Text]) -> List<PrintedBook> {
+  runs = @sheets.chunks_by(sheet => sheet.title())
+  expect runs.map(run => run[0].title()) == titles
+  List.filled_by(runs.size, at => {
+    PrintedBook { ..self, sheets: copy runs[at], skipped: runs[..at].sum(run => run.size) }
+  })
 }
 
 pub fn PrintedBook.check_route(self, route: [Place], scale: Int, margin: Int) {
@@ -604,14 +682,17 @@ pub fn PrintedBook.labels(self, class: Str) -> List<List<Text>> {
 pub fn PrintedBook.check_match_lines(self) {
   for at, sheet in @sheets {
     var expected = List<(Text, Place)>()
-    if at > 0 { expected.push(("Back to page {at}", @sheets[at - 1].end())) }
+    if at > 0 {
+      expected.push(("Back to page {@skipped + at}", @sheets[at - 1].end()))
+    }
+
     if at + 1 < @sheets.size {
-      expected.push(("On to page {at + 2}", @sheets[at + 1].start()))
+      expected.push(("On to page {@skipped + at + 2}", @sheets[at + 1].start()))
     }
 
     found = sheet.match_lines()
     expect of_class(sheet.map, "tag").size == found.size
-    sheet.check_tags_are_legible()
+    sheet.check_tags_are_legible("tag", "tag-name")
     expect found.map(line => line.words) == expected.map(line => line.0)
     for which, line in found { expect sheet.shows(expected[which].1, line.crossing) }
   }
@@ -640,6 +721,44 @@ fn check_handover(first: Sheet, second: Sheet) {
   // Only a straight route has one way that's square to it.
   if min(arriving.length(), leaving.length()) < 3.0 or before.dot(after) < 0.99 { return }
   expect (before + after).normalize_or_zero().dot(direction).abs() <= 0.01
+}
+
+// The page's own stretch has this side of a junction.
+fn Sheet.holds(self, side: Side, place: Place) -> Bool {
+  (start, end) = @stated_range()
+  @title() == side.title
+    and start - rounding <= side.along <= end + rounding
+    and is_on([@stretch], @on_paper(place))
+}
+
+// Each junction has a tag on a page of each line, and those name each other. There are no others.
+pub fn PrintedBook.check_junctions(self, junctions: [Junction]) {
+  var unused = List<(Int, JunctionTag)>()
+  for at, sheet in @sheets {
+    expect saying(sheet.border, "Junction").is_empty() == junctions.is_empty()
+    for tag in sheet.junction_tags() { unused.push((at + 1, tag)) }
+  }
+
+  for Junction { place, sides } in junctions {
+    (page, tag) = unused.remove(
+      unused.find_where(((number, found)) => {
+        @sheets[number - 1].holds(sides[0], place)
+          and @sheets[number - 1].shows(place, found.dot)
+          and @sheets[found.page - 1].holds(sides[1], place)
+      }) else panic("a junction has no tag")
+    )
+
+    (_, back) = unused.remove(
+      unused.find_where(((number, found)) => {
+        number == tag.page and found.page == page and @sheets[number - 1].shows(place, found.dot)
+      }) else panic("a tag isn't named back")
+    )
+
+    expect tag.title is none or tag.title == sides[1].title
+    expect back.title is none or back.title == sides[0].title
+  }
+
+  expect unused.is_empty()
 }
 
 fn Sheet.ground_corners(self) -> List<Place> {
@@ -683,7 +802,13 @@ pub fn PrintedBook.overview_labels(self, class: Str) -> List<Text> {
 }
 
 // Returns false if the page that the index gives for the site doesn't name it.
-pub fn PrintedBook.check_site(self, route: [Place], name: Str, ground: Place) -> Bool {
+pub fn PrintedBook.check_site(
+  self,
+  route: [Place],
+  branches: [Branch],
+  name: Str,
+  ground: Place,
+) -> Bool {
   for sheet in @sheets { sheet.check_site(name, ground) }
 
   [entry] = @index.filter(entry => entry.name == name) else panic("expected one entry")
@@ -692,7 +817,7 @@ pub fn PrintedBook.check_site(self, route: [Place], name: Str, ground: Place) ->
       expect not is_within(sheet.on_paper(ground), sheet.low + tolerance, sheet.high - tolerance)
     }
 
-    @check_directions(route, entry.directions, ground)
+    @check_directions(route, branches, entry.directions, ground)
     return true
   }
 
@@ -705,9 +830,17 @@ pub fn PrintedBook.check_site(self, route: [Place], name: Str, ground: Place) ->
   saying(sheet.map, name).any(figure => figure.tag == "text")
 }
 
-// Following them leads to the site. They start on their page, and no place on the route is nearer.
-fn PrintedBook.check_directions(self, route: [Place], directions: Str, site: Place) {
-  words = directions.split(' ').list()
+// Following them leads to the site. They start on their page, and no place on any line is nearer.
+fn PrintedBook.check_directions(
+  self,
+  route: [Place],
+  branches: [Branch],
+  directions: Str,
+  site: Place,
+) {
+  branch = branches.first_where(each_branch => directions.contains("from {each_branch.name} km"))
+  line = if branch is some(found) { found.line[..] } else { route }
+  words = directions.replace("from {branch?.name else ""} km", "from km").split(' ').list()
   [walk_km, "km", "at", degrees, "from", "km", start_km, "on", "page", page] = words else {
     panic("expected directions")
   }
@@ -715,13 +848,17 @@ fn PrintedBook.check_directions(self, route: [Place], directions: Str, site: Pla
   (meters, along) = (number_in(walk_km) * 1000.0, number_in(start_km) * 1000.0)
   bearing = number_in(degrees.trim_suffix("°"))
   expect degrees.char_count() == 4 and 0.0 <= bearing <= 359.0
-  expect meters.is_near(distance_to_line(route, site), rounding)
+  expect meters.is_near(distance_to_line(line, site), rounding)
+  expect distance_to_line(route, site) >= meters - rounding
+  expect branches.all(other => distance_to_line(other.line, site) >= meters - rounding)
 
   step = vec2(bearing.to_radians().sin(), bearing.to_radians().cos()) * meters
-  expect (walk(route, along) + step - site).length()
+  expect (walk(line, along) + step - site).length()
     <= 2.0 * rounding + (meters + rounding) * 0.5.to_radians()
 
-  (start, end) = @sheets[(page.to_int() else panic("expected a page")) - 1].stated_range()
+  sheet = @sheets[(page.to_int() else panic("expected a page")) - 1]
+  expect sheet.title() == (branch?.name else @sheets[0].title())
+  (start, end) = sheet.stated_range()
   expect start <= along <= end
 }
 
