@@ -101,7 +101,7 @@ spec fn follows(page: Page, layout: Layout) -> Bool {
 spec fn covered_by(lines: [Line], layout: Layout, count: Int) -> Station {
   if count <= 0 { return Station { line: 0, distance: 0 } }
   start = covered_by(lines, layout, count - 1)
-  if not (0 <= start.line < lines.size) { return start }
+  if not (0 <= start.line < lines.size <= Int.max_value()) { return start }
   route = lines[start.line].route
   if not (0 <= start.distance < route.length()) { return start }
   end = longest_page(route, layout, start).end
@@ -141,20 +141,46 @@ pub fn plan(lines: [Line], layout: Layout, max_pages: PageLimit) -> Book {
   var pages = List<Page>(), start = Station { line: 0, distance: 0 }
   while start.line < lines.size {
     invariant start == covered_by(lines, layout, pages.size)
+    invariant start
+      == if pages.is_empty() {
+        Station { line: 0, distance: 0 }
+      } else {
+        after(lines, pages[pages.size - 1])
+      }
+
+    invariant every page in pages {
+      0 <= page.line < lines.size and page.end <= lines[page.line].route.length()
+    }
+
+    invariant every at in 1..pages.size {
+      Station { line: pages[at].line, distance: pages[at].start } == after(lines, pages[at - 1])
+    }
+
+    invariant every line in 0..start.line { has_all_of(pages, line, lines[line].route.length()) }
+    invariant has_all_of(pages, start.line, start.distance)
 
     if pages.size == max_pages { fail TooManyPages {} }
     route = lines[start.line].route
     page = longest_page(route, layout, start)
     if not keeps_margin(route, layout, page) { panic("a page doesn't keep the margin") }
     pages.push(page)
-    start = if page.end < route.length() {
-      Station { line: start.line, distance: page.end }
-    } else {
-      Station { line: start.line + 1, distance: 0 }
-    }
+    start = after(lines, page)
+  }
+
+  prove every at in 0..pages.size - 1 {
+    (pages[at + 1].line == pages[at].line) == (pages[at].end < lines[pages[at].line].route.length())
   }
 
   Book { pages }
+}
+
+// Returns where the next page starts.
+fn after(lines: [Line], page: Page) -> Station {
+  if page.end < lines[page.line].route.length() {
+    Station { line: page.line, distance: page.end }
+  } else {
+    Station { line: page.line + 1, distance: 0 }
+  }
 }
 
 // Each distance on this line before `end` is in some page's own stretch.

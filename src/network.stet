@@ -37,6 +37,14 @@ pub type Network { pub readonly lines: List<Line>, pub readonly junctions: List<
       and junction.joined.line < junction.branch.line
   }
 
+  // Every branch starts at a junction, so a ranger can get to it from the route.
+  claim every line in 1..@lines.size {
+    any junction in @junctions {
+      junction.branch == Station { line, distance: 0 }
+        and identical(junction.place, @lines[line].route.points[0])
+    }
+  }
+
 pub fn Network.route(self) -> read Route { @lines[0].route }
 
 pub fn Network.branches(self) -> [Line] { @lines[1..] }

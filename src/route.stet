@@ -31,6 +31,7 @@ spec fn without_repeats(line: [Point]) -> [Point] {
 pub fn Route.through(line: [Point]) -> Route? {
   // No bend is added or moved, and only a repeat is left out.
   claim if result is some(route) { identical(route.points, without_repeats(line)) }
+  claim if result is some(route) { identical(route.points[0], line[0]) }
 
   var points: List<Point> = [try line.first()], distances: List<Distance> = [0], meters = 0.0
   for at in 1..line.size {
