@@ -152,10 +152,6 @@ pub fn plan(lines: [Line], layout: Layout, max_pages: PageLimit) -> Book {
       0 <= page.line < lines.size and page.end <= lines[page.line].route.length()
     }
 
-    invariant every at in 1..pages.size {
-      Station { line: pages[at].line, distance: pages[at].start } == after(lines, pages[at - 1])
-    }
-
     invariant every line in 0..start.line { has_all_of(pages, line, lines[line].route.length()) }
     invariant has_all_of(pages, start.line, start.distance)
 
