@@ -945,6 +945,7 @@ test "the overview names a branch however short it is, or else warns" with scena
     expect figures.filter(figure => figure.is_a("branch-name")).map(name => name.words)
       == ["Sand River", "Little Spring Creek"]
     expect figures.count(figure => figure.is_a("leader")) == 1
+    expect first_of(figures, "leader") < first_of(figures, "page-number")
     expect figures.any(figure => figure.words.starts_with("15.00 km and 11.00 km of branches on 7"))
     expect run_command("in -o book").stderr
       == "mapbook: warning: there was no room to name 1 branch on the overview\n"

@@ -4,7 +4,7 @@ import ./atlas { Atlas }
 import ./distance_marks { Mark }
 import ./footer
 import ./labels { Board, Pose }
-import ./names
+import ./names { BranchName }
 import ./plane { Bounds, Point, point }
 import ./route { kilometers }
 import ./survey { Kind }
@@ -42,7 +42,8 @@ pub fn draw(atlas: Atlas) -> Drawing {
   var labeled = draw_page_numbers(edit board, outlines)
   labeled.append(draw_ends(edit board, atlas, upright))
   branch_names = name_branches(edit board, atlas, upright)
-  labeled.extend(branch_names)
+  layers.append(branch_names.map(name => name.leader))
+  labeled.append(branch_names.map(name => name.words))
   labeled.append(names.draw(edit board, scene))
 
   pages = atlas.book.pages.size.with_noun("page", "pages")
@@ -62,8 +63,8 @@ fn describe_length(atlas: Atlas) -> Text {
   "{length} and {kilometers(network.branches().sum(line => line.route.length()))} km of branches"
 }
 
-fn name_branches(edit board: Board, atlas: Atlas, upright: View) -> List<Html> {
-  var drawn = List<Html>()
+fn name_branches(edit board: Board, atlas: Atlas, upright: View) -> List<BranchName> {
+  var drawn = List<BranchName>()
   for branch in atlas.survey.network.branches() {
     name = branch.name else panic("a branch has a name")
     line = branch.route.points.map(ground => upright.to_paper(ground))

@@ -779,6 +779,17 @@ pub fn PrintedBook.check_overview(self, route: List<Place>, terrain: Terrain) {
   overview.check_terrain(terrain)
   for class in ["page-outline", "page-number", "whole-route"] { overview.check_uncovered(class) }
 
+  // A branch's name lies along it, or has a leader from it.
+  for label in of_class(overview.map, "branch-name") {
+    branch =
+      terrain.branches.first_where(found => found.name == label.words) else panic("no such branch")
+    line = branch.line.map(ground => overview.on_paper(ground))
+    expect distance_to_line(line, label.place()) <= 4.0
+      or of_class(overview.map, "leader").any(leader => {
+        is_on([line], leader.place()) and is_beside(label, leader.lines[0][1], 0.0)
+      })
+  }
+
   outlines = of_class(overview.map, "page-outline").map(outline => outline.lines[0])
   pages = overview.lines_on_paper(@sheets.map(sheet => sheet.ground_corners()))
   expect outlines.size == pages.size
