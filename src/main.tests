@@ -1,5 +1,4 @@
 // These tests run the real main on a simulated machine.
-import arrays
 import codec
 import sha256
 import vectors { vec2 }
@@ -574,7 +573,7 @@ fn joined(features: [Text]) -> (List<ranger.Branch>, List<ranger.Junction>) {
 
   junctions = lines.junctions.map(junction => ranger.Junction {
     place: vec2(junction.place.x, junction.place.y),
-    sides: arrays.map([junction.branch, junction.joined], station => ranger.Side {
+    sides: [junction.branch, junction.joined].map(station => ranger.Side {
       title: lines.lines[station.line].name else "Luka",
       along: F64(station.distance) / 1000.0,
     }),
@@ -728,7 +727,8 @@ test "a ranger can rely on the book for any branches" (
   branches = draw_arms(course, arms)
   places = branches.flat_map(line => [line[2], line[2] + vec2(-5000.0, 7000.0)])
   with_tool(() => {
-    _ = check_book(course, places, paper, 20_000, Int(margin) * 3, branches)
+    printed = check_book(course, places, paper, 20_000, Int(margin) * 3, branches)
+    expect printed.overview_labels("branch-name").size == branches.size
   })
 }
 

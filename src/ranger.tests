@@ -26,7 +26,7 @@ pub data Branch { name: Text, line: List<Place> }
 // One side of a junction: the heading of its line's pages, and the meters along that line.
 pub data Side { title: Text, along: F64 }
 
-pub data Junction { place: Place, sides: [Side; 2] }
+pub data Junction { place: Place, sides: List<Side> }
 
 fn only(figures: [Figure]) -> Figure {
   expect figures.size == 1
