@@ -59,12 +59,15 @@
   that may run out over the frame, as may any dot.
 - A match line's tag is nearer its own dot than the page's other one, or else has a line to it.
 - A junction's tag always has a line to its dot, which passes through no other junction's tag. No
-  tag covers a junction's dot. A tag gives just the page if there's no room for the name.
+  tag covers a junction's dot. A tag gives just the page if there's no good place for the name.
+- That line keeps off other junctions' dots wherever a way is found. In a tight cluster it may pass
+  under one, and it may pass under a match line's tag. Neither gets the page refused.
 - A junction only has a dot on its two pages, even if others show that place.
 - The page's own stretch shows through a tag that has to lie across it.
 - Water is named in it or by its shore, and only on a page that shows some of it.
 - The overview has north up and a scale of its own, and shows no sites. If its outlines are tiny,
   it numbers only every second, fifth or tenth page, and so on.
+- On the overview, a branch's name lies along it, or else has a line to its middle.
 - A feature of an unknown kind or with no coordinates is refused, as is a coordinate beyond a
   billion meters. A route that lies within ±180 by ±90 gets a warning that it looks like degrees.
 - Only files with a book's own names are removed from the folder. The overview is removed first and

@@ -1,8 +1,8 @@
 # River Patrol Map Book
 
-`mapbook` covers a winding route with as few turned, overlapping map pages as it can find, all at
-one scale. It saves them as SVG, with match lines, distance marks, north arrows, an overview and a
-site index.
+`mapbook` covers a winding route and its branches with as few turned, overlapping map pages as it
+can find, all at one scale. It saves them as SVG, with match lines, distance marks, north arrows, an
+overview and a site index.
 
     stet build -o tmp/mapbook
     tmp/mapbook examples/lukasa.geojson --out tmp/book
@@ -15,18 +15,47 @@ its sites are too far from it to be on a page.
 | Option | Meaning | Default |
 |-|-|-|
 | `--scale N` | Draw every page at 1:N, where N is from 100 to a billion | 25000 |
-| `--margin METERS` | Show at least this much ground on each side of the route | 2 cm of paper |
+| `--margin METERS` | Show at least this much ground on each side of the route and its branches | 2 cm of paper |
 | `--paper` | a5, a4, a3, letter or tabloid | a4 |
-| `--max-pages N` | Refuse a route that needs more than N map pages, not counting the overview and the index | 500 |
+| `--max-pages N` | Refuse a book that needs more than N map pages, counting the branches' but not the overview and the index | 500 |
 
-It exits with 1 for a mistake in the survey or a route that needs too many pages, 2 for a bad option
-or a file that can't be read, and 3 if the book couldn't be saved. If the book is saved but its list
-of pages can't be printed, it exits with 101, or 141 for a closed pipe. A 6,600 km river with 20,000
-sites needs a higher limit, and takes about 6 seconds.
+It exits with 1 for a mistake in the survey, a book that needs too many pages or a page with no room
+for its tags, 2 for a bad option or a file that can't be read, and 3 if the book couldn't be saved.
+If the book is saved but its list of pages can't be printed, it exits with 101, or 141 for a closed
+pipe. A 6,600 km river with 20,000 sites needs a higher limit, and takes about 6 seconds, or 11 with
+900 branches.
+
+## Branches
+A tributary or a side channel gets pages of its own, after the route's, headed with its name. This
+is the same river with seven of them:
+
+    tmp/mapbook examples/branches.geojson --out tmp/branches
+
+Among what it prints are these lines:
+
+    page 6: km 45.47 to 51.20
+    page 9: Sand River km 0.00 to 3.99
+    page 12: Dry Creek km 0.00 to 2.58
+    page 13: Hippo Channel km 0.00 to 3.74
+    junction: Sand River km 0.00 on page 9 joins km 27.12 on page 4
+    junction: Dry Creek km 0.00 on page 12 joins Sand River km 2.09 on page 9
+    junction: Hippo Channel km 0.00 on page 13 joins km 27.20 on page 4
+    junction: Hippo Channel km 3.74 on page 13 joins km 30.80 on page 4
+    not on any page: Park Headquarters, 1.83 km at 209° from Dry Creek km 2.27 on page 12
+
+The route comes first in the book. Next is always the first remaining branch in the file that has an
+end within 50 m of a line that's already in the book. Each such end joins the nearest place on those
+lines, by a straight step if there's a gap, and that place is a junction. Lines that only cross
+don't join. A branch's km start at its junction, or if it has two, at the end that was drawn first.
+
+A junction has a purple dot and a white tag on both of its pages. Page 4 says "Sand River: page 9",
+and page 9 says "Lukasa River: page 4". A crowded tag gives just the page. A dozen fit on any paper,
+and usually many more. If a page's tags don't fit, the message names it, and the folder is left as
+it was. Larger paper or a smaller `--scale` gives them more room.
 
 ## Too many pages
-A refusal leaves the folder as it was, and names the route's longest step. That's where to look for
-a stray point, such as the (0, 0) that a GPS logs when it loses its fix.
+A refusal leaves the folder as it was, and names the longest step on any line. That's where to look
+for a stray point, such as the (0, 0) that a GPS logs when it loses its fix.
 
     mapbook: the route needs more than --max-pages 500 at 1:25,000; its longest step is 8571.50 km, from (0, 0) to (414000, 8561500)
 
@@ -34,14 +63,14 @@ Nothing else looks for stray points, so one that adds only a few pages passes. P
 limit, so a refusal takes no longer for a route that needs millions of pages more.
 
 ## Sites that no page shows
-The index lists these under "Not on any page", each with directions from the route's nearest place.
-They're also printed after the list of pages.
+The index lists these under "Not on any page", each with directions from the nearest place on the
+route or a branch. They're also printed after the list of pages.
 
     not on any page: Baobab Lookout, 0.83 km at 301° from km 17.98 on page 3
 
 That means: leave the route at km 17.98, which is on page 3, and go 0.83 km in a straight line on a
 bearing of 301°. Bearings are clockwise from grid north, not magnetic north, however the page is
-turned. If the route passes equally near more than once, the first pass is used.
+turned. Of places that are equally near, the first pass of the earliest line in the book is used.
 
 ## The survey
 The input is a GeoJSON FeatureCollection whose coordinates are **meters east and north**, as in UTM,
@@ -50,6 +79,7 @@ and not degrees. Each feature's properties have a `kind`, and may have a `name`.
 | `kind` | Geometry, or its Multi form | |
 |-|-|-|
 | `route` | LineString | It's required, and its name is the book's title. Parts must be in order, each beginning within 1 m of where the last one ends. |
+| `branch` | LineString | It needs a name and some length, and has to join the route or another branch. Features of one name are its parts, which are joined as the route's are. |
 | `water` | LineString or Polygon | Polygons are filled, and may have islands. |
 | `track`, `boundary` | LineString or Polygon | |
 | `site` | Point | It needs a name. |
@@ -60,17 +90,25 @@ Proved:
   last one kept. Its distances rise from 0. That they're its true lengths is only tested.
 - The place at a distance is on the segment that spans it, in proportion. A stretch has its two
   ends, every bend between them in order, and nothing else.
-- The pages' stretches run from the start of the route to its end, with no gap.
+- The route is first in the book, and there's a line for every branch. Each branch starts at a
+  junction, and only joins earlier lines. Which place it joins, and that it keeps its surveyed
+  points, are only tested.
+- On the route and on each branch, the pages' stretches run from its start to its end, with no gap.
 - Every page is planned at the chosen scale, in the chosen paper's frame.
-- No book is saved with more map pages than `--max-pages`. A route is only refused if that many
-  pages stop short of its end, and the limit has no say in where any page lies.
+- No book is saved with more map pages than `--max-pages`. The limit only refuses a book if that
+  many pages stop short of its end. Neither the limit nor any other line has a say in where a
+  line's pages lie.
 - A run that's refused writes no file and makes no folder.
-- Wherever a page hands over, it has a match line. That names the page that takes over at that very
-  place, and that page names it back.
+- Wherever a page hands over, it has a match line. That names the page that takes over the same
+  line at that very place, and that page names it back.
+- Every junction has a tag on the branch's page and on the page that it joins. Those are the pages
+  whose stretches hold its km on each line, and at a match line that's the later page. Each tag
+  names the other line and page, at the same place on the ground. That this place is at those km is
+  only tested.
 - Every site that was read is in the index. Its entry's page and square contain the spot where that
   page puts the site, to about 0.01 mm, and it only lacks them if it's outside every page's frame.
-- A site that's outside every frame has directions. The distance along the route that they start
-  from is in the stretch of the page that they name, and at a match line that's the later page.
+- A site that's outside every frame has directions. The line and the distance that they start from
+  are those of the page that they name, and at a match line that's the later page.
 - Saving a book lists the folder, and removes each book file in that list, before it writes a sheet.
   It removes no other file, and nothing after that. Which names count as a book's is only tested.
 
@@ -80,28 +118,36 @@ or any of the drawing, and they don't say that a run finishes.
 Checked on every run, before anything is saved: both ends of each page's stretch, and every bend
 between them, are at least the margin away from its frame. It's proved that the check misses none of
 those. The straight lines between them then have the margin too, by geometry that's only tested.
+Each page's tags are also given their room before anything is saved.
 
 Only tested:
 - That the printed sheets say all this. The tests work out what generated books put on paper, in
   millimeters, and place each page on the ground by its scale and the way that its arrow points.
   They then check these against the survey:
-  - the paper's size, the scale bar, the route and its margins
+  - the paper's size, the scale bar, the route, the branches and their margins
   - each match line's line, dot and tag, on both of its pages, and which dot a tag seems to be for
+  - each junction's dot, leader and tag, on both of its pages, and that no tag covers another
   - the tracks, boundaries and water, with any islands
   - the distance marks, the sites and the index
   - that following a site's directions leads to it, to within their rounding
-  - the overview's outlines and page numbers
+  - the overview's outlines, page numbers and branches' names
 - That no solid shape hides a page's stretch, a match line, a site or an outline on the overview,
   and that words, the stretch, match lines, tracks and boundaries contrast with what they're on.
 - That water is named where it is, and that a site's name meets its dot or its leader.
 - That no page could hold more of the route at any quarter of a degree.
-- That directions start from the route's nearest place, on its first pass, and have the right length
-  and bearing. They're compared with an exact search of every segment.
+- That branches are taken in the right order and join at the right places. They're compared with a
+  slow version of the rules, on surveys that are full of ties.
+- That a dozen junctions fit on a page, and that no leader in a row of a dozen passes under the
+  wrong dot.
+- That a survey without branches gives the book that it always did. The example's is compared byte
+  for byte, on every paper.
+- That directions start from the nearest place on any line, on its first pass, and have the right
+  length and bearing. They're compared with a search of every segment.
 - That the index has the same directions as are printed, whole and in one column, on every paper.
 - Which step a refusal names, and its wording.
 - Reading the survey, clipping, and finding room for labels.
 - That a failed run, or two runs at once, can't mix two books in a folder, and that a folder with an
   overview has a whole book.
 
-Nothing checks how wide text is in a real font. That's estimated, so in an unusually wide one, labels
-could touch.
+Nothing checks how wide text is in a real font. That's estimated, so in an unusually wide one,
+labels could touch.
