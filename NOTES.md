@@ -1,8 +1,10 @@
 # Notes
 
 ## Open questions
-- Should a stub of under 50 m have two junctions? Both of its ends are near the line that it leaves,
-  so by the ticket's rule both join, and a step back is added to its length. That's what it does.
+- Should a branch share a page that shows all of it, but with less than the margin? The ticket only
+  says "shows all of it", but rule 1 asks for the margin. So such a branch keeps its own page.
+- Should a branch keep its own page if sharing would leave no room for the tags? The ticket makes no
+  exception, so it shares, and the book is refused as for any crowded page.
 
 ## Rules that must always hold
 1. Every part of the route and of every branch is on a page, with the margin that I asked for on
@@ -18,9 +20,13 @@
 8. Following a site's directions brings me to it, to within their rounding. They start on the page
    that they name, and no place on the route or on a branch is nearer.
 9. A junction's tag names the page where the other line goes on, and that page names this one back,
-   at the same place on the ground. No tag is left out or covers another.
+   at the same place on the ground. If both lines are on one page, its one tag says so. No tag is
+   left out or covers another.
 10. A survey without branches gives exactly the book that it did before there were any, and branches
     never move the route's pages.
+11. Without `--share-pages`, every book is exactly as it was before there was that option.
+12. `--share-pages` never adds a page, and never moves or turns one that remains.
+13. Every page number that I'm given is a page of this book, and shows the place that it's given for.
 
 ## Other rules
 - Pages turn in quarters of a degree, and north never points into a page's lower half. If several
@@ -29,7 +35,9 @@
 - The margin also holds beyond each end of a page's stretch, which is what makes pages overlap. It
   must leave at least 1 mm of paper for the route.
 - A line is the route or a branch. Each page owns one unbroken stretch of one line, so a route that
-  doubles back doesn't reuse pages, and the shortest branch has a page.
+  doubles back doesn't reuse pages, and without `--share-pages` the shortest branch has a page.
+- A sharing branch counts as part of its page's own stretch, for junctions, directions, marks and
+  tags. Exactly the margin is enough for it to share.
 - A line's last page takes whatever is left, however short that is.
 - A point of a line that's within a millimeter of the last one kept counts as a repeat of it.
 - Lengths within a hundredth of a millimeter count as equal. A refusal names the first of the
@@ -37,8 +45,11 @@
   the book's order of lines, and then by km.
 - A branch's place in the file is that of its first part. Its ends only join lines that come before
   it in the book, never itself. It needs some length before any gap is closed.
+- A stub of under 50 m has two junctions, since both of its ends are near the line that it leaves.
+  The step back counts in its length.
 - Distances count from the route's first point, or from a branch's junction. Marks are one scale bar
-  apart, and are only drawn on a page's own stretch.
+  apart, and are only drawn on a page's own stretch. A sharing branch has no mark at km 0, and the
+  labels of the page's own line get their room first.
 - A branch's pages have its name in place of the book's title.
 - Squares are 4 cm wide and follow the paper's edges. There's no column I. A site on a grid line
   belongs to the square to its right or below it.
@@ -62,7 +73,8 @@
   tag covers a junction's dot. A tag gives just the page if there's no good place for the name.
 - That line keeps off other junctions' dots wherever a way is found. In a tight cluster it may pass
   under one, and it may pass under a match line's tag. Neither gets the page refused.
-- A junction only has a dot on its two pages, even if others show that place.
+- A tag that says "this page" names the branch that joins, and not the line that it joins.
+- A junction only has a dot on its lines' pages, even if others show that place.
 - The page's own stretch shows through a tag that has to lie across it.
 - Water is named in it or by its shore, and only on a page that shows some of it.
 - The overview has north up and a scale of its own, and shows no sites. If its outlines are tiny,
