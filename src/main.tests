@@ -656,6 +656,27 @@ test "a survey without branches gives exactly the book that it always did" with 
   })
 }
 
+const example_with_branches: [u8] = embed "../examples/branches.geojson"
+
+// The digests are of what the program printed and saved before it could share pages.
+test "without --share-pages, branches get exactly the book that they always did" with scenarios {
+  (paper, digest) = each(
+    ("a5", "8ed74c290ceb78ebdc8304130b0d5879c8f6bf29c134904bb46f43873e3f2df8"),
+    ("a4", "04e3824021881a6aca44cfd81035b222ad4097366c34d5e840c64821c21f7712"),
+    ("a3", "9481f9c8032963102f1c140efcb92ffe977e40a1449f5229dac156c0fa3fd425"),
+    ("letter", "0a07cc21181b47fa344e98e5b48fc2ba55b6ddf0fff742cf93b4dd55792eba31"),
+    ("tabloid", "2a5e51d87e097b1ee8efaaac2939f99f2c8592cb40e7b16c42ace21afac55394"),
+  )
+
+  with_tool(() => {
+    write_file("in", example_with_branches)
+    result = run_command("in -o book --paper {paper}")
+    expect result.exit_code == 0
+    whole = result.stdout + sheets_in_book().filter_map(sheet => sheet).join("")
+    expect codec.hex(sha256.sha256(whole)) == digest
+  })
+}
+
 test "a book that fits the limit is the same book, and any other changes nothing" (
   legs: List<Leg>,
   shortfall: u8,
