@@ -96,17 +96,21 @@ spec fn follows(page: Page, layout: Layout) -> Bool {
     and identical(page.view.frame, layout.paper.frame())
 }
 
-// Returns where the page after this many starts, if there's no limit. That's past the last line if
-// the book is complete.
-spec fn covered_by(lines: [Line], layout: Layout, count: Int) -> Station {
-  if count <= 0 { return Station { line: 0, distance: 0 } }
-  start = covered_by(lines, layout, count - 1)
-  if not (0 <= start.line < lines.size <= Int.max_value()) { return start }
-  route = lines[start.line].route
-  if not (0 <= start.distance < route.length()) { return start }
-  end = longest_page(route, layout, start).end
-  if end < route.length() { return Station { line: start.line, distance: end } }
-  Station { line: start.line + 1, distance: 0 }
+// The pages that a line has from `start` on, if there's no limit.
+spec fn pages_from(route: Route, layout: Layout, start: Station) -> [Page] {
+  decreases max(route.length() - start.distance, 0)
+
+  if not (0 <= start.distance < route.length()) { return [] }
+  page = longest_page(route, layout, start)
+  if page.end <= start.distance { return [page] }
+  [page] + pages_from(route, layout, Station { line: start.line, distance: page.end })
+}
+
+// The pages of the first `count` lines, if there's no limit.
+spec fn all_pages(lines: [Line], layout: Layout, count: Int) -> [Page] {
+  if not (1 <= count <= lines.size <= Int.max_value()) { return [] }
+  start = Station { line: count - 1, distance: 0 }
+  all_pages(lines, layout, count - 1) + pages_from(lines[count - 1].route, layout, start)
 }
 
 // Gives up as soon as it has used `max_pages`, however much is left.
@@ -130,7 +134,7 @@ pub fn plan(lines: [Line], layout: Layout, max_pages: PageLimit) -> Book {
 
   // The limit only stops a book that needs more pages. Neither it nor any other line has a say in a
   // page.
-  claim if fails { covered_by(lines, layout, max_pages).line < lines.size }
+  claim if fails { all_pages(lines, layout, lines.size).size > max_pages }
   claim if succeeds {
     every page in result.pages {
       start = Station { line: page.line, distance: page.start }
@@ -138,45 +142,33 @@ pub fn plan(lines: [Line], layout: Layout, max_pages: PageLimit) -> Book {
     }
   }
 
-  var pages = List<Page>(), start = Station { line: 0, distance: 0 }
-  while start.line < lines.size {
-    invariant start == covered_by(lines, layout, pages.size)
-    invariant start
-      == if pages.is_empty() {
-        Station { line: 0, distance: 0 }
-      } else {
-        after(lines, pages[pages.size - 1])
-      }
-
-    invariant every page in pages {
-      0 <= page.line < lines.size and page.end <= lines[page.line].route.length()
-    }
-
-    invariant every line in 0..start.line { has_all_of(pages, line, lines[line].route.length()) }
-    invariant has_all_of(pages, start.line, start.distance)
-
-    if pages.size == max_pages { fail TooManyPages {} }
-    route = lines[start.line].route
-    page = longest_page(route, layout, start)
-    if not keeps_margin(route, layout, page) { panic("a page doesn't keep the margin") }
-    pages.push(page)
-    start = after(lines, page)
-  }
-
-  prove every at in 0..pages.size - 1 {
-    (pages[at + 1].line == pages[at].line) == (pages[at].end < lines[pages[at].line].route.length())
+  var pages = List<Page>()
+  for line in 0..lines.size {
+    pages.append(plan_line(lines[line].route, line, layout, max_pages - pages.size))
   }
 
   Book { pages }
 }
 
-// Returns where the next page starts.
-fn after(lines: [Line], page: Page) -> Station {
-  if page.end < lines[page.line].route.length() {
-    Station { line: page.line, distance: page.end }
-  } else {
-    Station { line: page.line + 1, distance: 0 }
+// Returns the pages of the line with this index, unless it needs more than are `allowed`.
+fn plan_line(route: Route, line: Int, layout: Layout, allowed: Int) -> List<Page> {
+  require allowed >= 0
+
+  spec whole = pages_from(route, layout, Station { line, distance: 0 })
+
+  claim fails == (whole.size > allowed)
+  claim if succeeds { identical(result, whole) }
+
+  var pages = List<Page>(), start = 0
+  while start < route.length() {
+    if pages.size == allowed { fail TooManyPages {} }
+    page = longest_page(route, layout, Station { line, distance: start })
+    if not keeps_margin(route, layout, page) { panic("a page doesn't keep the margin") }
+    pages.push(page)
+    start = page.end
   }
+
+  pages
 }
 
 // Each distance on this line before `end` is in some page's own stretch.
