@@ -2,8 +2,10 @@
 //
 // Each page starts where the last one stopped, and is given the turn that reaches farthest. Any
 // part of a stretch that fits on a page fits too, so stopping short can never save a page later on.
+//
+// A branch may share an earlier page instead. That never changes the page.
 import ./layout { Layout }
-import ./network { Line, Station }
+import ./network { Junction, Line, Station }
 import ./plane { Bounds, Point, point }
 import ./route { Distance, Route }
 import ./view { Turn, View }
@@ -12,15 +14,26 @@ import ./view { Turn, View }
 // around that.
 pub data Page { line: Int, start: Distance, end: Distance, view: View }
 
-pub type Book { pub readonly pages: List<Page> }
+// `hosts` has an item for each line, which is the number of the page that it shares, if it does.
+pub type Book { pub readonly pages: List<Page>, pub readonly hosts: List<Int?> }
   // The lines come in order, and each one's pages follow each other from its start, with no gap.
   claim @pages.size > 0 and @pages[0].line == 0 and @pages[0].start == 0
   claim every page in @pages { 0 <= page.start < page.end }
   claim every at in 1..@pages.size { comes_after(@pages[at], @pages[at - 1]) }
 
+  // A line either has pages of its own, or shares one that's in the book.
+  claim every page in @pages { 0 <= page.line < @hosts.size and @hosts[page.line] is none }
+  claim every line in 0..@hosts.size {
+    if @hosts[line] is some(number) {
+      1 <= number <= @pages.size
+    } else {
+      any page in @pages { page.line == line and page.start == 0 }
+    }
+  }
+
 spec fn comes_after(page: Page, earlier: Page) -> Bool {
   (page.line == earlier.line and page.start == earlier.end)
-    or (page.line == earlier.line + 1 and page.start == 0)
+    or (page.line > earlier.line and page.start == 0)
 }
 
 // Returns whether the line of the page with this number goes on to the next page.
@@ -28,20 +41,21 @@ pub fn Book.goes_on(self, number: Int) -> Bool {
   1 <= number < @pages.size and @pages[number].line == @pages[number - 1].line
 }
 
-// The book goes on to the last line, and only leaves a line at its very end.
+// The book has every line, and only leaves one at its very end.
 pub spec fn finishes(book: Book, lines: [Line]) -> Bool {
-  book.pages[book.pages.size - 1].line == lines.size - 1 and every at in 0..book.pages.size {
+  book.hosts.size == lines.size and every at in 0..book.pages.size {
     page = book.pages[at]
     0 <= page.line < lines.size
       and book.goes_on(at + 1) == (page.end != lines[page.line].route.length())
   }
 }
 
-// The station is in the own stretch of the page with this number. A match line belongs to the later
-// page.
+// The station is in the own stretch of the page with this number, or on a branch that shares it. A
+// match line belongs to the later page.
 pub spec fn holds(book: Book, number: Int, station: Station) -> Bool {
-  1 <= number <= book.pages.size
-    and book.pages[number - 1].line == station.line
+  if not (1 <= number <= book.pages.size and 0 <= station.line < book.hosts.size) { return false }
+  if book.hosts[station.line] is some(host) { return number == host }
+  book.pages[number - 1].line == station.line
     and book.pages[number - 1].start <= station.distance <= book.pages[number - 1].end
     and if book.goes_on(number) { station.distance < book.pages[number - 1].end }
 }
@@ -53,8 +67,9 @@ pub fn Book.page_holding(self, lines: [Line], station: Station) -> Int {
 
   claim holds(self, result, station)
 
+  if @hosts[station.line] is some(number) { return number }
   at = @pages.find_last_where(page => page.line == station.line and page.start <= station.distance)
-    else panic("each line has a page that starts at 0")
+    else panic("each line that doesn't share has a page that starts at 0")
   at + 1
 }
 
@@ -113,8 +128,14 @@ spec fn all_pages(lines: [Line], layout: Layout, count: Int) -> [Page] {
   all_pages(lines, layout, count - 1) + pages_from(lines[count - 1].route, layout, start)
 }
 
-// Gives up as soon as it has used `max_pages`, however much is left.
-pub fn plan(lines: [Line], layout: Layout, max_pages: PageLimit) -> Book {
+// A branch that starts at one of the `shareable` junctions shares the page that it joins, if it
+// fits there. Gives up as soon as it needs more than `max_pages`, however much is left.
+pub fn plan(
+  lines: [Line],
+  layout: Layout,
+  max_pages: PageLimit,
+  shareable: [Junction] = [],
+) -> Book {
   require lines.size > 0
 
   claim if succeeds { result.pages.size <= max_pages }
@@ -127,9 +148,16 @@ pub fn plan(lines: [Line], layout: Layout, max_pages: PageLimit) -> Book {
     every page in result.pages { follows(page, layout) }
   }
 
-  // No part of any line is left off.
+  // No part of any line is left off, or has less than the margin.
   claim if succeeds {
-    every line in 0..lines.size { has_all_of(result.pages, line, lines[line].route.length()) }
+    every line in 0..lines.size {
+      route = lines[line].route
+      if result.hosts[line] is some(number) {
+        stretch_has_margin(route, layout, all_of(route, line, result.pages[number - 1].view))
+      } else {
+        has_all_of(result.pages, line, route.length())
+      }
+    }
   }
 
   // The limit only stops a book that needs more pages. Neither it nor any other line has a say in a
@@ -142,12 +170,43 @@ pub fn plan(lines: [Line], layout: Layout, max_pages: PageLimit) -> Book {
     }
   }
 
-  var pages = List<Page>()
-  for line in 0..lines.size {
-    pages.append(plan_line(lines[line].route, line, layout, max_pages - pages.size))
+  var book = Book { pages: plan_line(lines[0].route, 0, layout, max_pages), hosts: [none] }
+  for line in 1..lines.size {
+    host = book.page_to_share(lines, line, layout, shareable)
+    if host is none {
+      book.pages.append(plan_line(lines[line].route, line, layout, max_pages - book.pages.size))
+    }
+
+    book.hosts.push(host)
   }
 
-  Book { pages }
+  book
+}
+
+// The book has the lines before this one. Returns the number of the page that it joins at km 0, if
+// that shows all of it with the margin.
+fn Book.page_to_share(
+  self,
+  lines: [Line],
+  line: Int,
+  layout: Layout,
+  shareable: [Junction],
+) -> Int? {
+  proved require 0 <= line < lines.size and finishes(self, lines[..line])
+
+  start = try shareable.first_where(junction => junction.branch == Station { line, distance: 0 })
+  number = @page_holding(lines[..line], start.joined)
+  route = lines[line].route
+  if keeps_margin(route, layout, all_of(route, line, @pages[number - 1].view)) {
+    number
+  } else {
+    none
+  }
+}
+
+// Returns a page with this view whose stretch is the whole line.
+fn all_of(route: Route, line: Int, view: View) -> Page {
+  Page { line, start: 0, end: route.length(), view }
 }
 
 // Returns the pages of the line with this index, unless it needs more than are `allowed`.

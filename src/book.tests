@@ -1,5 +1,7 @@
 import math { tau }
+import random
 import ./layout { Paper }
+import ./network { Branch, Network }
 import ./samples { Leg, a4_layout, alone, line_along, no_limit, route_through }
 
 test "a short route gets one upright page, and is in the middle of it" {
@@ -154,4 +156,91 @@ test "pages are full and keep the margin, on any paper and at any scale" (
   )
 
   check_pages(legs, paper, scale, Int(margin) / 5, start)
+}
+
+fn network_of(course: [Point], branches: [List<Point>]) -> Network {
+  drawn = branches.map(line => Branch { name: "Creek", course: route_through(line) })
+  Network.of(route_through(course), drawn)
+}
+
+fn plan_sharing(river: Network, max_pages: PageLimit = no_limit) -> Book {
+  plan(river.lines, a4_layout(), max_pages, river.junctions)
+}
+
+test "a branch only shares a page where it has the margin" {
+  // The frame is 830 m from the route, and the margin is 200 m of that.
+  (north, host) = each((630.0, some(1)), (630.01, none), (800.0, none), (900.0, none))
+  hook: List<Point> = [point(500, 0), point(500, north), point(600, 300)]
+  expect plan_sharing(network_of([point(0, 0), point(1000, 0)], [hook])).hosts == [none, host]
+}
+
+test "only the page that's joined at km 0 is tried, even for a side channel" {
+  // The second page has room for the channel, but it runs off the first one's corner.
+  channel: List<Point> = [point(2600, 0), point(2600, 300), point(3200, 300), point(3200, 0)]
+  course = [point(0, 0), point(4000, 0)]
+  expect plan_sharing(network_of(course, [channel])).hosts == [none, none]
+  expect plan_sharing(network_of(course, [channel.reversed()])).hosts == [none, some(2)]
+}
+
+test "a branch that starts right at a match line is judged against the later page" {
+  course = [point(0, 0), point(4000, 0)]
+  handover = plan(alone(route_through(course)), a4_layout(), no_limit).pages[0].end
+  creeks = [handover - 1, handover].map(distance => {
+    [point(F64(distance) / 1000.0, 0), point(F64(distance) / 1000.0, 300)].map(place => place)
+  })
+
+  expect plan_sharing(network_of(course, creeks)).hosts == [none, none, some(2)]
+}
+
+// This follows the rules word for word, starting from the book in which no branch shares. It
+// returns the pages that remain, and the number of the one that each line shares.
+fn slow_share(river: Network) -> (List<Page>, List<Int?>) {
+  var pages = copy plan(river.lines, a4_layout(), no_limit).pages
+  var shared = Map<Int, Page>()
+  for Junction { branch, joined, .. } in river.junctions {
+    if branch.distance > 0 { continue }
+    own = pages.filter(page => page.line == joined.line and page.start <= joined.distance)
+    page = copy (shared.get(joined.line) else own[own.size - 1])
+    on_paper = river.lines[branch.line].route.points.map(ground => page.view.to_paper(ground))
+    if on_paper.all(place => 20.0 <= place.x <= 253.0 and 20.0 <= place.y <= 146.0) {
+      shared[branch.line] = page
+      pages.retain(other => other.line != branch.line)
+    }
+  }
+
+  hosts = List.filled_by(river.lines.size, line => {
+    shared.get(line).map(page => 1 + (pages.find(page) else panic("a shared page remains")))
+  })
+
+  (pages, hosts)
+}
+
+// Its steps are up to half of `span` each way.
+fn wander(edit rng: random.Rng, start: Point, span: F64) -> List<Point> {
+  var line: List<Point> = [start]
+  for _ in 0..=rng.below(4) {
+    line.push(line[line.size - 1] + point(rng.float() - 0.5, rng.float() - 0.5) * span)
+  }
+
+  line
+}
+
+test "branches share as the rules say, and the limit counts the pages that remain" (seed: u32) {
+  var rng = random.new(seed)
+  var drawn: List<List<Point>> = [wander(edit rng, point(500_000, 8_200_000), 6000)]
+  for _ in 0..rng.below(16) {
+    parent = route_through(drawn[rng.below(drawn.size)])
+    ends = List.filled_by(2, _ => parent.point_at(parent.length() * rng.below(9) / 8))
+    line = wander(edit rng, ends[0], [40.0, 400.0, 1000.0, 5000.0][rng.below(4)])
+    drawn.push(if rng.below(4) == 0 { line + [ends[1]] } else { line })
+  }
+
+  rng.shuffle(edit drawn[1..])
+  river = network_of(drawn[0], drawn[1..])
+  (pages, hosts) = slow_share(river)
+  planned = plan_sharing(river, pages.size)
+  expect planned.pages == pages and planned.hosts == hosts
+  if pages.size > 1 {
+    expect plan_sharing(river, pages.size - 1) fails TooManyPages {}
+  }
 }
