@@ -21,10 +21,16 @@ pub data Atlas {
   entries: List<Entry>,
 }
 
-pub fn Atlas.new(take survey: Survey, layout: Layout, max_pages: PageLimit) -> Atlas {
+pub fn Atlas.new(
+  take survey: Survey,
+  layout: Layout,
+  max_pages: PageLimit,
+  share_pages: Bool,
+) -> Atlas {
   claim if succeeds { result.book.pages.size <= max_pages }
 
-  planned = book.plan(survey.network.lines, layout, max_pages)
+  shareable = if share_pages { survey.network.junctions[..] } else { [] }
+  planned = book.plan(survey.network.lines, layout, max_pages, shareable)
   entries = index.build(survey.network.lines, planned, survey.sites)
   links = junctions.link(survey.network, planned)
   Atlas { book: planned, links, terrain: Terrain(survey), entries, survey, layout }

@@ -73,6 +73,11 @@ pub fn Book.page_holding(self, lines: [Line], station: Station) -> Int {
   at + 1
 }
 
+// Returns the lines that share the page with this number, as indexes in the book's order.
+pub fn Book.sharing(self, number: Int) -> List<Int> {
+  List.filled_by(@hosts.size, line => line).filter(line => @hosts[line] == number)
+}
+
 // The most map pages that a book may have.
 pub type PageLimit = Int where it >= 1
 

@@ -26,6 +26,7 @@ data Options {
   margin: Meters?,             // ground to show on each side of the route (default: 2 cm of paper)
   paper: Paper = :a4,          // the size of the sheets
   max_pages: PageLimit = 500,  // refuse a book that needs more map pages than this
+  share_pages: Bool,           // give a branch no page of its own if it fits on the one it joins
 }
 
 Options is cli.Cli {
@@ -35,6 +36,7 @@ Options is cli.Cli {
   margin as "--margin METERS"
   paper as "--paper"
   max_pages as "--max-pages N"
+  share_pages as "--share-pages"
 }
 
 // The ways that a run can fail. Each one holds the message for the user.
@@ -81,10 +83,17 @@ fn in_whole_meters(place: Point) -> Text {
 fn print_line(line: Str) { Console.print(printf.replace_control_chars(line)) }
 
 fn print_pages(whole: Atlas) {
+  lines = whole.survey.network
   for at, page in whole.book.pages {
-    start = whole.survey.network.describe(Station { line: page.line, distance: page.start })
-    print_line("page {at + 1}: {start} to {route.kilometers(page.end)}")
+    print_stretch(lines, at + 1, Station { line: page.line, distance: page.start }, page.end)
+    for line in whole.book.sharing(at + 1) {
+      print_stretch(lines, at + 1, Station { line, distance: 0 }, lines.lines[line].route.length())
+    }
   }
+}
+
+fn print_stretch(lines: Network, page_number: Int, start: Station, end: route.Distance) {
+  print_line("page {page_number}: {lines.describe(start)} to {route.kilometers(end)}")
 }
 
 fn run(options: Options) {
@@ -102,7 +111,7 @@ fn run(options: Options) {
     warn("the route's coordinates look like degrees, but they're read as meters")
   }
 
-  whole = Atlas(surveyed, chosen, options.max_pages) catch book.TooManyPages(_) {
+  whole = Atlas(surveyed, chosen, options.max_pages, options.share_pages) catch _ {
     fail Failure.too_many_pages(explain_refusal(surveyed.network, options))
   }
 

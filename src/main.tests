@@ -494,6 +494,139 @@ test "a bad branch, or one that passes the limit, leaves the old book alone" wit
   })
 }
 
+// It runs east for 10 km. Its second page starts at km 6.61, and is upright.
+fn short_river() -> Text { route_json("[[0, 0], [10000, 0]]") }
+
+fn fig_creek() -> Text { branch_json("Fig Creek", "[[9000, 0], [9000, 800]]") }
+
+fn reed_creek() -> Text { branch_json("Reed Creek", "[[3300, -600], [3300, 0]]") }
+
+fn sand_river() -> Text { branch_json("Sand River", "[[2000, 0], [2000, 10000]]") }
+
+fn hippo_channel() -> Text {
+  branch_json("Hippo Channel", "[[7500, 0], [7500, 400], [6000, 400], [6000, 0]]")
+}
+
+// Both of these join Fig Creek, and only the first fits on its page.
+fn fig_creek_forks() -> List<Text> {
+  [
+    branch_json("Little Fig", "[[9000, 500], [8400, 500]]"),
+    branch_json("Long Spring", "[[9000, 800], [9000, 3800]]"),
+  ]
+}
+
+test "a short branch shares its junction's page, but only with the option" with scenarios {
+  with_tool(() => {
+    expect printed_for([short_river(), fig_creek()], "--share-pages") == """
+      page 1: km 0.00 to 6.61
+      page 2: km 6.61 to 10.00
+      page 2: Fig Creek km 0.00 to 0.80
+      junction: Fig Creek km 0.00 on page 2 joins km 9.00 on page 2
+
+      """
+    expect read_sheets("page").size == 2
+    expect printed_for([short_river(), fig_creek()]) == """
+      page 1: km 0.00 to 6.61
+      page 2: km 6.61 to 10.00
+      page 3: Fig Creek km 0.00 to 0.80
+      junction: Fig Creek km 0.00 on page 3 joins km 9.00 on page 2
+
+      """
+  })
+}
+
+test "the pages that remain are numbered without gaps, and a branch's may be shared"
+    with scenarios {
+  palm_creek = branch_json("Palm Creek", "[[2000, 8500], [2700, 8500]]")
+  features = [short_river(), fig_creek(), sand_river(), reed_creek(), palm_creek]
+  with_tool(() => {
+    expect printed_for(features, "--share-pages") == """
+      page 1: km 0.00 to 6.61
+      page 1: Reed Creek km 0.00 to 0.60
+      page 2: km 6.61 to 10.00
+      page 2: Fig Creek km 0.00 to 0.80
+      page 3: Sand River km 0.00 to 6.61
+      page 4: Sand River km 6.61 to 10.00
+      page 4: Palm Creek km 0.00 to 0.70
+      junction: Fig Creek km 0.00 on page 2 joins km 9.00 on page 2
+      junction: Sand River km 0.00 on page 3 joins km 2.00 on page 1
+      junction: Reed Creek km 0.00 on page 1 joins km 3.30 on page 1
+      junction: Palm Creek km 0.00 on page 4 joins Sand River km 8.50 on page 4
+
+      """
+  })
+}
+
+test "a branch that joins a sharing branch is judged against that same page" with scenarios {
+  with_tool(() => {
+    expect printed_for([short_river(), fig_creek()] + fig_creek_forks(), "--share-pages") == """
+      page 1: km 0.00 to 6.61
+      page 2: km 6.61 to 10.00
+      page 2: Fig Creek km 0.00 to 0.80
+      page 2: Little Fig km 0.00 to 0.60
+      page 3: Long Spring km 0.00 to 3.00
+      junction: Fig Creek km 0.00 on page 2 joins km 9.00 on page 2
+      junction: Little Fig km 0.00 on page 2 joins Fig Creek km 0.50 on page 2
+      junction: Long Spring km 0.00 on page 3 joins Fig Creek km 0.80 on page 2
+
+      """
+  })
+}
+
+test "a sharing side channel may end on another page's stretch" with scenarios {
+  with_tool(() => {
+    expect printed_for([short_river(), hippo_channel()], "--share-pages") == """
+      page 1: km 0.00 to 6.61
+      page 2: km 6.61 to 10.00
+      page 2: Hippo Channel km 0.00 to 2.30
+      junction: Hippo Channel km 0.00 on page 2 joins km 7.50 on page 2
+      junction: Hippo Channel km 2.30 on page 2 joins km 6.00 on page 1
+
+      """
+  })
+}
+
+test "the limit counts only the pages that remain" with scenarios {
+  with_tool(() => {
+    features = [short_river(), fig_creek(), reed_creek()]
+    expect printed_for(features, "--share-pages --max-pages 2") == """
+      page 1: km 0.00 to 6.61
+      page 1: Reed Creek km 0.00 to 0.60
+      page 2: km 6.61 to 10.00
+      page 2: Fig Creek km 0.00 to 0.80
+      junction: Fig Creek km 0.00 on page 2 joins km 9.00 on page 2
+      junction: Reed Creek km 0.00 on page 1 joins km 3.30 on page 1
+
+      """
+
+    earlier = files_in("book")
+    write_file("in", survey_json([short_river(), fig_creek(), sand_river()]))
+    expect run_command("in -o book --share-pages --max-pages 3") == CommandResult {
+      exit_code: 1,
+      stderr: "mapbook: the route needs more than --max-pages 3 at 1:25,000; "
+        + "its longest step is 10.00 km, from (0, 0) to (10000, 0)\n",
+    }
+
+    expect files_in("book") == earlier
+  })
+}
+
+test "a site that only a dropped page showed gets directions" with scenarios {
+  creek = branch_json("Fig Creek", "[[9000, 0], [9000, 1200]]")
+  features = [short_river(), creek, site_json("Hut", "[9000, 2500]")]
+  with_tool(() => {
+    expect not printed_for(features).contains("Hut")
+    expect printed_for(features, "--share-pages") == """
+      page 1: km 0.00 to 6.61
+      page 2: km 6.61 to 10.00
+      page 2: Fig Creek km 0.00 to 1.20
+      junction: Fig Creek km 0.00 on page 2 joins km 9.00 on page 2
+      not on any page: Hut, 1.30 km at 000° from Fig Creek km 1.20 on page 2
+
+      """
+  })
+}
+
 test "the overview outlines and numbers each page" with scenarios {
   with_tool(() => {
     expect run_command("in -o book").exit_code == 0
