@@ -26,14 +26,19 @@ pub fn draw(edit board: Board, atlas: Atlas, page_number: Int) -> Drawn {
   tags = junctions.on_page(atlas.links, page_number)
   requests = tags.map(tag => Request {
     dot: view.to_paper(tag.place),
-    full: size_of(full_words(atlas, tag)),
-    brief: size_of(brief_words(tag)),
+    full: size_of(full_words(atlas, tag, page_number)),
+    brief: size_of(brief_words(tag, page_number)),
   })
 
   placed = callouts.arrange(edit board, requests) else fail NoRoom {}
   var drawn = Drawn { under: [], dots: [], words: [] }
   for at, callout in placed {
-    words = if callout.is_brief { brief_words(tags[at]) } else { full_words(atlas, tags[at]) }
+    words = if callout.is_brief {
+      brief_words(tags[at], page_number)
+    } else {
+      full_words(atlas, tags[at], page_number)
+    }
+
     pose = Pose { center: callout.center }
     drawn.under.push(leader_and_box(callout.dot, callout.end, pose, callout.size))
     drawn.dots.push(dot(callout.dot))
@@ -43,11 +48,14 @@ pub fn draw(edit board: Board, atlas: Atlas, page_number: Int) -> Drawn {
   drawn
 }
 
-fn brief_words(tag: Tag) -> Text { "page {tag.page}" }
+// `page_number` is that of the page that the tag is on.
+fn brief_words(tag: Tag, page_number: Int) -> Text {
+  if tag.page == page_number { "this page" } else { "page {tag.page}" }
+}
 
-fn full_words(atlas: Atlas, tag: Tag) -> Text {
+fn full_words(atlas: Atlas, tag: Tag, page_number: Int) -> Text {
   name = atlas.survey.network.lines[tag.line].name else atlas.survey.name else "Route"
-  "{name}: {brief_words(tag)}"
+  "{name}: {brief_words(tag, page_number)}"
 }
 
 fn size_of(words: Str) -> Point { labels.size_of(words, font_size) + point(1.4, 1.8) }

@@ -1,9 +1,10 @@
-// Finds the two pages that each junction links, and the tag that each of them gets.
+// Finds the two pages that each junction links, and the tag that each of them gets. Where a branch
+// shares a page, they may be the same one.
 import ./book { Book }
 import ./network { Junction, Network }
 import ./plane { Point }
 
-// These are the numbers of the pages whose own stretches hold the junction's two stations.
+// These are the numbers of the pages that hold the junction's two stations.
 pub data Link { junction: Junction, branch_page: Int, joined_page: Int }
 
 pub fn link(lines: Network, planned: Book) -> List<Link> {
@@ -32,11 +33,13 @@ pub fn Link.text(self, lines: Network) -> Text {
 // A tag says that at this `place` on the ground, the `line` with this index goes on to `page`.
 pub data Tag { place: Point, line: Int, page: Int }
 
-// The tag is the one that this link puts on the page with this number.
+// The tag is the one that this link puts on the page with this number. If both lines are there, it
+// names the branch.
 spec fn is_tag_of(tag: Tag, link: Link, page_number: Int) -> Bool {
   Link { junction, branch_page, joined_page } = link
   identical(tag.place, junction.place)
     and ((page_number == branch_page
+        and page_number != joined_page
         and tag.line == junction.joined.line
         and tag.page == joined_page)
       or (page_number == joined_page
@@ -55,13 +58,17 @@ pub fn on_page(links: [Link], page_number: Int) -> List<Tag> {
     }
   }
 
+  // No junction has two tags on a page.
+  claim result.size
+    == links.count(link => link.branch_page == page_number or link.joined_page == page_number)
+
   var tags = List<Tag>()
   for link in links {
     Junction { branch, joined, place } = link.junction
-    if link.branch_page == page_number {
-      tags.push(Tag { place, line: joined.line, page: link.joined_page })
-    } else if link.joined_page == page_number {
+    if link.joined_page == page_number {
       tags.push(Tag { place, line: branch.line, page: link.branch_page })
+    } else if link.branch_page == page_number {
+      tags.push(Tag { place, line: joined.line, page: link.joined_page })
     }
   }
 

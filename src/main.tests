@@ -627,6 +627,42 @@ test "a site that only a dropped page showed gets directions" with scenarios {
   })
 }
 
+test "a junction with both lines on one page has one tag, and any other has two" with scenarios {
+  (branches, tags): (List<Text>, List<Text>) = each(
+    (
+      [fig_creek()] + fig_creek_forks(),
+      ["", "Fig Creek: this page, Little Fig: this page, Long Spring: page 3", "Fig Creek: page 2"],
+    ),
+    ([hippo_channel()], ["Hippo Channel: page 2", "Hippo Channel: this page, Test River: page 1"]),
+    ([branch_json("Stub", "[[9000, 0], [9000, 30]]")], ["", "Stub: this page, Stub: this page"]),
+    ([branch_json("Long ".repeat(99), "[[9000, 0], [9000, 800]]")], ["", "this page"]),
+  )
+
+  with_tool(() => {
+    _ = printed_for([short_river()] + branches, "--share-pages")
+    expect read_sheets("page").map(page => junction_names(page).join(", ")) == tags
+  })
+}
+
+test "a shared page with no room for its tags is refused, by its new number" with scenarios {
+  arms = List.filled_by(90, at => {
+    branch_json("Arm {at}", "[[2000, 10000], [{1550 + 10 * at}, 10400]]")
+  })
+
+  with_tool(() => {
+    expect run_command("in -o book").exit_code == 0
+    earlier = files_in("book")
+    write_file("in", survey_json([short_river(), fig_creek(), sand_river()] + arms))
+    expect run_command("in -o book --share-pages --paper a5 --scale 50000") == CommandResult {
+      exit_code: 1,
+      stderr: "mapbook: page 4 has no room for all of its junctions' tags; "
+        + "try larger paper or a smaller --scale\n",
+    }
+
+    expect files_in("book") == earlier
+  })
+}
+
 test "the overview outlines and numbers each page" with scenarios {
   with_tool(() => {
     expect run_command("in -o book").exit_code == 0
