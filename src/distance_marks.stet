@@ -32,6 +32,11 @@ pub fn between(route: Route, start: Distance, end: Distance, view: View, scale: 
   marks
 }
 
+// Returns all of a branch's marks but "Start", for a page that it shares.
+pub fn after_start(branch: Route, view: View, scale: Int) -> List<Mark> {
+  between(branch, 1, branch.length(), view, scale)  // That's from a millimeter in.
+}
+
 pub fn draw(edit board: Board, marks: [Mark]) -> List<Html> {
   var drawn = marks.map(mark => svg.circle("mark", mark.place, 0.8))
   for mark in marks { board.mark_symbol(mark.place, :taken) }

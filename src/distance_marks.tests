@@ -20,3 +20,12 @@ test "marks fall on round distances, whichever page they're on" {
 test "each end of the route is marked once" {
   expect marks_on(1000, 0, 1_000_000).map(mark => mark.words) == ["Start", "km 0.5", "End, km 1.00"]
 }
+
+test "a sharing branch has no mark at its start, however short it is" {
+  (meters, words): (F64, List<Text>) =
+    each((1000.0, ["km 0.5", "End, km 1.00"]), (0.001, ["End, km 0.00"]))
+
+  view = View(point(0, 0), Turn(0), 0.1, Paper.a4.frame())
+  branch = route_through([point(0, 0), point(meters, 0)])
+  expect after_start(branch, view, 10_000).map(mark => mark.words) == words
+}

@@ -644,6 +644,17 @@ test "a junction with both lines on one page has one tag, and any other has two"
   })
 }
 
+test "a shared page keeps its heading, and highlights and marks the branch too" with scenarios {
+  with_tool(() => {
+    figures = figures_on("page-002", [short_river(), hippo_channel()], "--share-pages")
+    expect figures.filter(figure => figure.tag == "text")[..3].map(heading => heading.words)
+      == ["Test River", "km 6.61 to 10.00", "Page 2 of 2"]
+    expect figures[first_of(figures, "highlight")].lines.map(line => line.size) == [2, 4]
+    expect figures.filter(figure => figure.is_a("mark-name")).map(name => name.words)
+      == ["km 7", "km 8", "km 9", "End, km 10.00", "km 1", "km 2", "End, km 2.30"]
+  })
+}
+
 test "a shared page with no room for its tags is refused, by its new number" with scenarios {
   arms = List.filled_by(90, at => {
     branch_json("Arm {at}", "[[2000, 10000], [{1550 + 10 * at}, 10400]]")

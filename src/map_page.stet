@@ -9,7 +9,7 @@ import ./junctions
 import ./labels { Board }
 import ./match_lines
 import ./names
-import ./plane { point }
+import ./plane { Point, point }
 import ./route { kilometers }
 import ./sites
 import ./survey { Kind }
@@ -39,19 +39,24 @@ pub fn draw(atlas: Atlas, page_number: Int) -> Drawing {
   paper = atlas.layout.paper
   line = atlas.survey.network.lines[page.line]
   scene = atlas.terrain.seen_from(page.view)
-  stretch = line.route.stretch(page.start, page.end).map(ground => page.view.to_paper(ground))
+  var on_ground: List<List<Point>> = [line.route.stretch(page.start, page.end)]
+  for branch in atlas.book.sharing(page_number) {
+    on_ground.push(atlas.survey.network.lines[branch].route.points)
+  }
+
+  stretches = on_ground.map(stretch => stretch.map(ground => page.view.to_paper(ground)))
 
   Labeled { tags, rest, unnamed_sites } = draw_labeled(atlas, page_number, scene) catch _ {
     panic("the page has room for its tags")
   }
 
   var layers = scene.draw_features(Kind.all)
-  layers.push(svg.lines("highlight", [stretch]))
+  layers.push(svg.lines("highlight", stretches))
   layers.push(grid.draw_lines(paper))
   layers.push(svg.lines("branch", scene.branches))
   layers.push(svg.lines("route", scene.route))
   layers.append(tags)
-  layers.push(svg.lines("stretch", [stretch]))
+  layers.push(svg.lines("stretch", stretches))
 
   file = atlas.sheet(
     "Page {page_number} of {atlas.book.pages.size}",
@@ -75,7 +80,11 @@ fn draw_labeled(atlas: Atlas, page_number: Int, scene: Scene) -> Labeled {
   page = atlas.book.pages[page_number - 1]
   course = atlas.survey.network.lines[page.line].route
   dots = sites.on_page(atlas.entries, page.view, page_number)
-  marks = distance_marks.between(course, page.start, page.end, page.view, atlas.layout.scale)
+  var marks = distance_marks.between(course, page.start, page.end, page.view, atlas.layout.scale)
+  for line in atlas.book.sharing(page_number) {
+    branch = atlas.survey.network.lines[line].route
+    marks.append(distance_marks.after_start(branch, page.view, atlas.layout.scale))
+  }
 
   // A tag has to go somewhere, so only it may share its room with a site's dot or a mark.
   var board = Board(atlas.layout.paper)
