@@ -762,6 +762,15 @@ fn joined(features: [Text]) -> (List<ranger.Branch>, List<ranger.Junction>) {
   (branches, junctions)
 }
 
+// In the list of pages, a sharing branch has the same number as the line above it.
+fn page_shared_by(name: Str, printed: Str) -> Int? {
+  lines = printed.lines()
+  at = lines.find_where(line => line.contains(": {name} km 0.00 to ")) else panic("it isn't listed")
+  page = lines[at].cut(':').0
+  if page != lines[at - 1].cut(':').0 { return none }
+  page.trim_prefix("page ").to_int() else panic("expected a page")
+}
+
 // Makes a book, and checks every rule that can be seen in its files.
 fn check_book(
   course: [Place],
@@ -770,14 +779,14 @@ fn check_book(
   scale: Int,
   margin: Int,
   drawn_branches: [List<Place>] = [],
+  share_pages: Bool = false,
 ) -> PrintedBook {
   var terrain = terrain_beside(course, scale)
   var features = terrain_json(terrain)
   features.push(feature_json("route", "Luka", "LineString", line_json(course)))
   for at, line in drawn_branches { features.push(branch_json("Arm {at}", line_json(line))) }
-  (branches, junctions) = joined(features)
-  terrain.branches = branches
-  lines = [copy course] + branches.map(branch => branch.line)
+  (surveyed, junctions) = joined(features)
+  lines = [copy course] + surveyed.map(branch => branch.line)
   for at, place in places {
     features.push(feature_json("site", "Site {at}", "Point", coordinates(place)))
   }
@@ -788,16 +797,31 @@ fn check_book(
   }
 
   write_file("in", survey_json(features))
-  result = run_command("in -o book --paper {paper.name} --scale {scale} --margin {margin}")
+  command = "in -o book --paper {paper.name} --scale {scale} --margin {margin}"
+  result = run_command(if share_pages { "{command} --share-pages" } else { command })
   expect result.exit_code == 0
+  branches = surveyed.map(branch => {
+    ranger.Branch { ..branch, shared_page: page_shared_by(branch.name, result.stdout) }
+  })
+
+  expect share_pages or branches.all(branch => branch.shared_page is none)
+  terrain.branches = branches
 
   overview = read_file("book/overview.svg") else panic("no overview")
-  printed =
-    PrintedBook.of(read_sheets("page"), read_sheets("index"), overview, paper.name, landmarks)
-  for at, chapter in printed.chapters(["Luka"] + branches.map(branch => branch.name)) {
-    chapter.check_route(lines[at], scale, margin)
+  printed = PrintedBook.of(
+    read_sheets("page"),
+    read_sheets("index"),
+    overview,
+    paper.name,
+    landmarks,
+    branches,
+  )
+  paged = [ranger.Branch { name: "Luka", line: course }]
+    + branches.filter(branch => branch.shared_page is none)
+  for at, chapter in printed.chapters(paged.map(each_line => each_line.name)) {
+    chapter.check_route(paged[at].line, scale, margin)
     chapter.check_match_lines()
-    chapter.check_distances(lines[at])
+    chapter.check_distances(paged[at].line)
   }
 
   printed.check_terrain(course, terrain)
@@ -933,7 +957,43 @@ test "a ranger can rely on the book for any branches" (
   })
 }
 
+test "a ranger can rely on the book when branches share pages" (
+  legs: FewLegs,
+  arms: Arms,
+  paper: Paper,
+  margin: u8,
+) with scenarios {
+  course = line_along(legs).map(place => vec2(place.x, place.y))
+  branches = draw_arms(course, arms)
+  places = branches.flat_map(line => {
+    [line[2], line[2] + vec2(900.0, -1300.0), line[2] + vec2(-5000.0, 7000.0)]
+  })
+
+  with_tool(() => {
+    _ = check_book(course, places, paper, 20_000, Int(margin) * 3, branches, share_pages: true)
+  })
+}
+
+test "a ranger can rely on a book whose later pages have moved up" with scenarios {
+  course = [vec2(0.0, 0.0), vec2(10_000.0, 0.0)]
+  branches: List<List<Place>> = [
+    [vec2(9000.0, 0.0), vec2(9000.0, 1200.0)],
+    [vec2(2000.0, 0.0), vec2(2000.0, 10_000.0)],
+    [vec2(2000.0, 8500.0), vec2(3200.0, 8500.0)],
+    [vec2(7500.0, 0.0), vec2(7500.0, 400.0), vec2(6000.0, 400.0), vec2(6000.0, 0.0)],
+  ]
+
+  places = [vec2(9000.0, 2500.0), vec2(2500.0, 9000.0), vec2(9000.0, 9000.0)]
+  with_tool(() => {
+    printed = check_book(course, places, :a4, 25_000, 500, branches, share_pages: true)
+    expect printed.labels("tag-name")[2..] == [["On to page 4"], ["Back to page 3"]]
+    expect printed.overview_labels("page-number") == ["1", "2", "3", "4"]
+    expect printed.overview_labels("branch-name") == ["Arm 0", "Arm 1", "Arm 2", "Arm 3"]
+  })
+}
+
 test "a dozen junctions fit on any paper, even in a corner by a match line" with scenarios {
+  share_pages = each(false, true)
   (paper, margin, apart) = (each(Paper.all), each(0, 500), each(0.0, 60.0))
   course = [vec2(0.0, 0.0), vec2(0.0, 15_000.0)]
   with_tool(() => {
@@ -946,7 +1006,7 @@ test "a dozen junctions fit on any paper, even in a corner by a match line" with
       [start, start + vec2(angle.sin(), angle.cos()) * 700.0].map(place => place)
     })
 
-    printed = check_book(course, [], paper, 25_000, margin, branches)
+    printed = check_book(course, [], paper, 25_000, margin, branches, share_pages)
     expect printed.labels("junction-name")[1].size >= 12
   })
 }

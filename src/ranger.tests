@@ -20,10 +20,11 @@ pub data Terrain {
   branches: List<Branch> = [],
 }
 
-// The line runs from km 0, and includes any steps to its junctions.
-pub data Branch { name: Text, line: List<Place> }
+// The line runs from km 0, and includes any steps to its junctions. `shared_page` is the one that
+// the printed list of pages gives, if the branch has none of its own.
+pub data Branch { name: Text, line: List<Place>, shared_page: Int? = none }
 
-// One side of a junction: the heading of its line's pages, and the meters along that line.
+// One side of a junction: its line's name, and the meters along that line.
 pub data Side { title: Text, along: F64 }
 
 pub data Junction { place: Place, sides: List<Side> }
@@ -143,6 +144,8 @@ data Sheet {
   low: Place,            // This and `high` are the frame's corners.
   high: Place,
   stretch: List<Place>,
+  shared: List<List<Place>>,   // what it highlights besides that
+  sharing: List<Branch> = [],  // the branches that are said to share it
   scale: F64,
   bar_meters: F64,
   landmark: Place,  // on the ground
@@ -174,7 +177,8 @@ fn Sheet.of(printout: Printout, landmark: Place, dot: Place) -> Sheet {
     figure.tag == "rect" and figure.is_filled and figure.class is not "tag" | "junction-tag"
   })
 
-  stretch = of_class(map, "stretch").flat_map(figure => figure.lines.flat_map(line => line))
+  var shared = of_class(map, "stretch").flat_map(figure => figure.lines)
+  stretch = if shared.is_empty() { List<Place>() } else { shared.remove(0) }
   (scale, bar_meters) = read_scale(border)
   north = read_arrow(border) * (1000.0 / scale)
   east = vec2(-north.y, north.x)
@@ -184,6 +188,7 @@ fn Sheet.of(printout: Printout, landmark: Place, dot: Place) -> Sheet {
     low: frame[0],
     high: frame[2],
     stretch,
+    shared,
     scale,
     bar_meters,
     landmark,
@@ -360,8 +365,9 @@ fn Sheet.check_tags_are_legible(self, box_class: Str, words_class: Str) {
   }
 }
 
-// What a junction's tag says, and the dot that its leader starts from.
-data JunctionTag { title: Text?, page: Int, dot: Place }
+// What a junction's tag says, and the dot that its leader starts from. It has no `page` if it says
+// "this page".
+data JunctionTag { title: Text?, page: Int?, dot: Place }
 
 // Each needs a dot, a leader, a box and words. No other box or leader runs into it.
 fn Sheet.junction_tags(self) -> List<JunctionTag> {
@@ -393,16 +399,14 @@ fn Sheet.junction_tags(self) -> List<JunctionTag> {
     [[from, to]] = leader.lines else panic("expected a straight line")
     expect is_on(box.lines, to) and dots.any(dot => dot.place() == from)
     words = only(names.filter(name => encloses(box.lines, name.place()))).words
-    (before, number) = words.cut_last(' ')
-    JunctionTag {
-      title: if before == "page" {
-        none
-      } else {
-        "{before.strip_suffix(": page") else panic("no page")}"
-      },
-      page: number?.to_int() else panic("expected a page"),
-      dot: from,
+    (before, after) = words.cut_text(": ")
+    page: Int? = match (after else before).split(' ').list() {
+      ["this", "page"] => none
+      ["page", number] => number.to_int() else panic("expected a page")
+      else => panic("no page")
     }
+
+    JunctionTag { title: if after is none { none } else { "{before}" }, page, dot: from }
   })
 }
 
@@ -557,6 +561,7 @@ pub fn PrintedBook.of(
   overview: Str,
   paper: Str,
   landmarks: [Place],
+  branches: [Branch],
 ) -> PrintedBook {
   var sheets = List<Sheet>()
   for at, file in pages {
@@ -565,6 +570,10 @@ pub fn PrintedBook.of(
     dot = of_class(printout.figures, "site").filter(site => site.words.starts_with("Landmark "))[0]
     number = dot.words.trim_prefix("Landmark ").to_int() else panic("expected a number")
     sheets.push(Sheet.of(printout, landmarks[number], dot.place()))
+  }
+
+  for branch in branches {
+    if branch.shared_page is some(number) { sheets[number - 1].sharing.push(branch) }
   }
 
   PrintedBook {
@@ -588,7 +597,8 @@ pub fn PrintedBook.check_route(self, route: [Place], scale: Int, margin: Int) {
   for sheet in @sheets {
     expect only(of_class(sheet.border, "scale")).words == "1:{scale.with_commas()}"
     expect sheet.north.y <= 1e-9  // North is never in the lower half.
-    expect only(of_class(sheet.map, "highlight")).lines == [sheet.stretch]
+    expect only(of_class(sheet.map, "highlight")).lines == [sheet.stretch] + sheet.shared
+    sheet.check_sharing(clearance)
     for class in ["stretch", "match", "crossing", "mark", "site"] { sheet.check_uncovered(class) }
     on_paper = route.map(ground => sheet.on_paper(ground))
     for place in sheet.stretch {
@@ -604,6 +614,18 @@ pub fn PrintedBook.check_route(self, route: [Place], scale: Int, margin: Int) {
       expect @sheets.any(
         sheet => distance_to_line(sheet.stretch, sheet.on_paper(ground)) <= line_tolerance
       )
+    }
+  }
+}
+
+// The sheet highlights all of each branch that shares it, with the margin, and no other. Such a
+// branch may have just the margin, so rounding can take it 0.005 mm nearer the frame.
+fn Sheet.check_sharing(self, clearance: F64) {
+  expect @shared.size == @sharing.size
+  for at, line in @lines_on_paper(@sharing.map(branch => branch.line)) {
+    for place in places_along(line) { expect is_on([@shared[at]], place) }
+    for place in places_along(@shared[at]) {
+      expect is_on([line], place) and @depth_of(place) >= clearance - 0.005
     }
   }
 }
@@ -631,8 +653,7 @@ fn Sheet.stated_range(self) -> (F64, F64) {
 pub fn PrintedBook.check_distances(self, route: [Place]) {
   (length, spacing) = (length_of(route), @sheets[0].bar_meters)
   expect @sheets.all(sheet => sheet.bar_meters == spacing)
-  due = List.filled_by((length / spacing).ceil().to_int_clamped(), count => F64(count) * spacing)
-    + [length]
+  due = marks_due(length, spacing)
 
   var marked = List<F64>(), reached = 0.0
   for sheet in @sheets {
@@ -644,13 +665,13 @@ pub fn PrintedBook.check_distances(self, route: [Place]) {
     reached = end
 
     nearby = due.filter(distance => start - rounding <= distance <= end + rounding)
-    for mark in of_class(sheet.map, "mark") {
+    for mark in sheet.own_marks() {
       here = nearby.filter(distance => sheet.shows(walk(route, distance), mark.place()))
       expect not here.is_empty()
       marked.extend(here)
     }
 
-    for label in of_class(sheet.map, "mark-name") {
+    for label in sheet.own_mark_names() {
       distance = distance_named(label.words, length)
       expect nearby.any(mark => mark.is_near(distance, 1e-6))
       expect is_beside(label, sheet.on_paper(walk(route, distance)), 4.0)
@@ -659,6 +680,48 @@ pub fn PrintedBook.check_distances(self, route: [Place]) {
 
   expect reached.is_near(length, rounding)
   expect due.all(distance => marked.has(distance))
+}
+
+fn marks_due(length: F64, spacing: F64) -> List<F64> {
+  List.filled_by((length / spacing).ceil().to_int_clamped(), count => F64(count) * spacing)
+    + [length]
+}
+
+// A mark that's `along` a sharing branch, in meters, and where it belongs on paper.
+data SharedMark { place: Place, along: F64, is_end: Bool }
+
+// None is at km 0.
+fn Sheet.shared_marks(self) -> List<SharedMark> {
+  @sharing.flat_map(branch => {
+    length = length_of(branch.line)
+    marks_due(length, @bar_meters)[1..].map(along => {
+      SharedMark { place: @on_paper(walk(branch.line, along)), along, is_end: along == length }
+    })
+  })
+}
+
+fn SharedMark.has_label(self, label: Figure) -> Bool {
+  is_beside(label, @place, 4.0) and match label.words.split(' ').list() {
+    ["km", count] => not @is_end and @along.is_near(number_in(count) * 1000.0, 1e-6)
+    ["End,", "km", count] => @is_end and @along.is_near(number_in(count) * 1000.0, rounding)
+    else => false
+  }
+}
+
+// Returns the marks that are left when each of the sharing branches' has been found.
+fn Sheet.own_marks(self) -> List<Figure> {
+  var marks = of_class(@map, "mark")
+  for SharedMark { place, .. } in @shared_marks() {
+    at = marks.find_last_where(mark => (mark.place() - place).length() <= tolerance)
+    _ = marks.remove(at else panic("a sharing branch lacks a mark"))
+  }
+
+  marks
+}
+
+fn Sheet.own_mark_names(self) -> List<Figure> {
+  shared = @shared_marks()
+  of_class(@map, "mark-name").filter(label => not shared.any(mark => mark.has_label(label)))
 }
 
 // Returns the meters that a mark's label gives, on a route of this length.
@@ -723,15 +786,20 @@ fn check_handover(first: Sheet, second: Sheet) {
   expect (before + after).normalize_or_zero().dot(direction).abs() <= 0.01
 }
 
-// The page's own stretch has this side of a junction.
+// The page's own stretch has this side of a junction, or a branch that shares the page does.
 fn Sheet.holds(self, side: Side, place: Place) -> Bool {
+  if @sharing.find_where(branch => branch.name == side.title) is some(at) {
+    return is_on([@shared[at]], @on_paper(place))
+  }
+
   (start, end) = @stated_range()
   @title() == side.title
     and start - rounding <= side.along <= end + rounding
     and is_on([@stretch], @on_paper(place))
 }
 
-// Each junction has a tag on a page of each line, and those name each other. There are no others.
+// Each junction has a tag on a page of each line, and those name each other. If that's one page, it
+// has one tag, which names the branch. There are no others.
 pub fn PrintedBook.check_junctions(self, junctions: [Junction]) {
   var unused = List<(Int, JunctionTag)>()
   for at, sheet in @sheets {
@@ -744,18 +812,22 @@ pub fn PrintedBook.check_junctions(self, junctions: [Junction]) {
       unused.find_where(((number, found)) => {
         @sheets[number - 1].holds(sides[0], place)
           and @sheets[number - 1].shows(place, found.dot)
-          and @sheets[found.page - 1].holds(sides[1], place)
+          and @sheets[(found.page else number) - 1].holds(sides[1], place)
+          and (found.title is none
+            or found.title == sides[if found.page is none { 0 } else { 1 }].title)
       }) else panic("a junction has no tag")
     )
 
-    (_, back) = unused.remove(
+    other = tag.page else continue
+    expect other != page
+    _ = unused.remove(
       unused.find_where(((number, found)) => {
-        number == tag.page and found.page == page and @sheets[number - 1].shows(place, found.dot)
+        number == other
+          and found.page == page
+          and @sheets[number - 1].shows(place, found.dot)
+          and (found.title is none or found.title == sides[0].title)
       }) else panic("a tag isn't named back")
     )
-
-    expect tag.title is none or tag.title == sides[1].title
-    expect back.title is none or back.title == sides[0].title
   }
 
   expect unused.is_empty()
@@ -868,6 +940,11 @@ fn PrintedBook.check_directions(
     <= 2.0 * rounding + (meters + rounding) * 0.5.to_radians()
 
   sheet = @sheets[(page.to_int() else panic("expected a page")) - 1]
+  if branch?.shared_page is some(number) {
+    expect page == "{number}"
+    return
+  }
+
   expect sheet.title() == (branch?.name else @sheets[0].title())
   (start, end) = sheet.stated_range()
   expect start <= along <= end
