@@ -974,6 +974,21 @@ test "a ranger can rely on the book when branches share pages" (
   })
 }
 
+test "two stubs that end a meter apart each have their own mark" with scenarios {
+  course = [
+    vec2(500_000.0, 8_200_000.0),
+    vec2(500_007.0, 8_200_003.0),
+    vec2(500_027.0, 8_200_003.0),
+  ]
+  stubs = [1.25, 0.25].map(east => {
+    [vec2(7.0 + east, 3.0), vec2(east, 0.0)].map(offset => course[1] + offset)
+  })
+
+  with_tool(() => {
+    _ = check_book(course, [], :a3, 20_000, 0, stubs, share_pages: true)
+  })
+}
+
 test "a ranger can rely on a book whose later pages have moved up" with scenarios {
   course = [vec2(0.0, 0.0), vec2(10_000.0, 0.0)]
   branches: List<List<Place>> = [

@@ -708,12 +708,13 @@ fn SharedMark.has_label(self, label: Figure) -> Bool {
   }
 }
 
-// Returns the marks that are left when each of the sharing branches' has been found.
+// Checks the sharing branches' marks, which come last, and returns the others. Two may be too close
+// to tell apart but by their order.
 fn Sheet.own_marks(self) -> List<Figure> {
   var marks = of_class(@map, "mark")
-  for SharedMark { place, .. } in @shared_marks() {
-    at = marks.find_last_where(mark => (mark.place() - place).length() <= tolerance)
-    _ = marks.remove(at else panic("a sharing branch lacks a mark"))
+  for due in @shared_marks().reversed() {
+    mark = marks.pop() else panic("a sharing branch lacks a mark")
+    expect (mark.place() - due.place).length() <= tolerance
   }
 
   marks
