@@ -28,6 +28,9 @@ pub fn Atlas.new(
   share_pages: Bool,
 ) -> Atlas {
   claim if succeeds { result.book.pages.size <= max_pages }
+  claim if succeeds and not share_pages {
+    every host in result.book.hosts { host is none }
+  }
 
   shareable = if share_pages { survey.network.junctions[..] } else { [] }
   planned = book.plan(survey.network.lines, layout, max_pages, shareable)
