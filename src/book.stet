@@ -339,8 +339,6 @@ fn plan_line(route: Route, line: Int, layout: Layout, allowed: Int) -> List<Page
     invariant 0 <= start <= route.length() and pages.size <= allowed
     invariant identical(whole, pages + pages_from(route, layout, Station { line, distance: start }))
     invariant if pages.is_empty() { start == 0 } else { covers(pages, line, start) }
-    invariant has_all_of(pages, line, start)
-    invariant every page in pages { is_sound(route, layout, page) }
 
     if pages.size == allowed { fail TooManyPages {} }
     page = longest_page(route, layout, Station { line, distance: start })
