@@ -41,3 +41,15 @@ grep -qx 'junction: Creek 300 km 0.00 on page 990 joins Stream 300 km 2.50 on pa
 [ "$(cat book/page-*.svg | grep -c 'class="junction-name".*: page ')" -eq 2400 ]
 [ "$(cat book/page-*.svg | grep -c 'class="match-line"')" -eq 180 ]
 [ -s book/overview.svg ]
+
+# The creeks and channels fit on their streams' pages, which brings the book within the usual limit.
+"$PROGRAM" many.geojson --out book --share-pages > printed
+
+[ "$(grep -c '^page ' printed)" -eq 991 ]
+grep -qx 'page 391: Creek 300 km 0.00 to 1.03' printed
+grep -qx 'junction: Creek 300 km 0.00 on page 391 joins Stream 300 km 2.50 on page 391' printed
+[ "$(ls book/page-*.svg | wc -l)" -eq 391 ]
+[ "$(cat book/page-*.svg | grep -c 'class="junction-name".*: this page')" -eq 900 ]
+[ "$(cat book/page-*.svg | grep -c 'class="junction-name".*: page ')" -eq 600 ]
+[ "$(cat book/page-*.svg | grep -c 'class="match-line"')" -eq 180 ]
+[ -s book/overview.svg ]
