@@ -26,7 +26,8 @@
     never move the route's pages.
 11. Without `--share-pages`, every book is exactly as it was before there was that option.
 12. `--share-pages` never adds a page, and never moves or turns one that remains.
-13. Every page number that I'm given is a page of this book, and shows the place that it's given for.
+13. Every page number that I'm given is a page of this book, and shows the place that it's given
+    for.
 
 ## Other rules
 - Pages turn in quarters of a degree, and north never points into a page's lower half. If several

@@ -18,6 +18,7 @@ its sites are too far from it to be on a page.
 | `--margin METERS` | Show at least this much ground on each side of the route and its branches | 2 cm of paper |
 | `--paper` | a5, a4, a3, letter or tabloid | a4 |
 | `--max-pages N` | Refuse a book that needs more than N map pages, counting the branches' but not the overview and the index | 500 |
+| `--share-pages` | Give a branch no page of its own if it fits on the one that it joins | off |
 
 It exits with 1 for a mistake in the survey, a book that needs too many pages or a page with no room
 for its tags, 2 for a bad option or a file that can't be read, and 3 if the book couldn't be saved.
@@ -52,6 +53,30 @@ A junction has a purple dot and a white tag on both of its pages. Page 4 says "S
 and page 9 says "Lukasa River: page 4". A crowded tag gives just the page. A dozen fit on any paper,
 and usually many more. If a page's tags don't fit, the message names it, and the folder is left as
 it was. Larger paper or a smaller `--scale` gives them more room.
+
+## Sharing pages
+With `--share-pages`, a branch gets no page of its own if the page that it joins at km 0 already
+shows all of it, with the margin. No other page is tried, even for a side channel. Branches are
+judged in the book's order, so one that joins a sharing branch is judged against that same page.
+This book has 5 pages, in place of 10:
+
+    tmp/mapbook examples/branches.geojson --out tmp/shared --scale 50000 --share-pages
+
+A sharing branch is printed after its page's own line:
+
+    page 2: km 17.30 to 36.71
+    page 2: Sand River km 0.00 to 3.99
+    page 2: Dry Creek km 0.00 to 2.58
+    junction: Dry Creek km 0.00 on page 2 joins Sand River km 2.09 on page 2
+
+The page keeps its heading. It also highlights the branch, and gives its distance marks, except
+"Start". A junction with both lines on one page has one dot and one tag, "Dry Creek: this page", or
+just "this page" if it's crowded.
+
+The pages that remain aren't moved or turned, and are numbered without gaps. The overview, the
+index, directions and `--max-pages` go by them, so a site that only a dropped page showed gets
+directions. A shared page also takes its branches' tags, so it can be too crowded where it wouldn't
+be without the option. A wide margin lets fewer branches share.
 
 ## Too many pages
 A refusal leaves the folder as it was, and names the longest step on any line. That's where to look
@@ -93,22 +118,29 @@ Proved:
 - The route is first in the book, and there's a line for every branch. Each branch starts at a
   junction, and only joins earlier lines. Which place it joins, and that it keeps its surveyed
   points, are only tested.
-- On the route and on each branch, the pages' stretches run from its start to its end, with no gap.
+- On the route and on each branch that has its own pages, their stretches run from its start to its
+  end, with no gap.
+- When sharing is on, a branch shares just if the page that it joins at km 0 has the margin around
+  each of its points. That page is in the book, and the branch then has none of its own. When it's
+  off, no branch shares. That `--share-pages` is what turns it on is only tested.
+- Sharing adds no page. Each one that remains has the stretch, place and turn that it has without.
 - Every page is planned at the chosen scale, in the chosen paper's frame.
-- No book is saved with more map pages than `--max-pages`. The limit only refuses a book if that
-  many pages stop short of its end. Neither the limit nor any other line has a say in where a
-  line's pages lie.
+- No book is saved with more map pages than `--max-pages`. The limit only refuses a book that needs
+  more, not counting the pages that sharing drops. Neither the limit nor any other line has a say in
+  where a line's pages lie.
 - A run that's refused writes no file and makes no folder.
 - Wherever a page hands over, it has a match line. That names the page that takes over the same
   line at that very place, and that page names it back.
 - Every junction has a tag on the branch's page and on the page that it joins. Those are the pages
-  whose stretches hold its km on each line, and at a match line that's the later page. Each tag
-  names the other line and page, at the same place on the ground. That this place is at those km is
-  only tested.
+  whose stretches hold its km on each line, and at a match line that's the later page. For a sharing
+  branch, it's the page that it shares. Each tag names the other line and page, at the same place on
+  the ground. If both lines are on one page, there's one tag, which names the branch. That this
+  place is at those km is only tested.
 - Every site that was read is in the index. Its entry's page and square contain the spot where that
   page puts the site, to about 0.01 mm, and it only lacks them if it's outside every page's frame.
 - A site that's outside every frame has directions. The line and the distance that they start from
-  are those of the page that they name, and at a match line that's the later page.
+  are those of the page that they name, or of a branch that shares it. At a match line, it's the
+  later page.
 - Saving a book lists the folder, and removes each book file in that list, before it writes a sheet.
   It removes no other file, and nothing after that. Which names count as a book's is only tested.
 
@@ -117,8 +149,8 @@ or any of the drawing, and they don't say that a run finishes.
 
 Checked on every run, before anything is saved: both ends of each page's stretch, and every bend
 between them, are at least the margin away from its frame. It's proved that the check misses none of
-those. The straight lines between them then have the margin too, by geometry that's only tested.
-Each page's tags are also given their room before anything is saved.
+those. The straight lines between them then have the margin too, as do a sharing branch's, by
+geometry that's only tested. Each page's tags are also given their room before anything is saved.
 
 Only tested:
 - That the printed sheets say all this. The tests work out what generated books put on paper, in
@@ -127,6 +159,7 @@ Only tested:
   - the paper's size, the scale bar, the route, the branches and their margins
   - each match line's line, dot and tag, on both of its pages, and which dot a tag seems to be for
   - each junction's dot, leader and tag, on both of its pages, and that no tag covers another
+  - a sharing branch's highlight, margin, marks and tags, on the page that's printed for it
   - the tracks, boundaries and water, with any islands
   - the distance marks, the sites and the index
   - that following a site's directions leads to it, to within their rounding
@@ -140,7 +173,7 @@ Only tested:
 - That a dozen junctions fit on a page, and that no leader in a row of a dozen passes under the
   wrong dot.
 - That a survey without branches gives the book that it always did. The example's is compared byte
-  for byte, on every paper.
+  for byte, on every paper. So is the example with branches, without `--share-pages`.
 - That directions start from the nearest place on any line, on its first pass, and have the right
   length and bearing. They're compared with a search of every segment.
 - That the index has the same directions as are printed, whole and in one column, on every paper.
