@@ -110,42 +110,44 @@ and not degrees. Each feature's properties have a `kind`, and may have a `name`.
 | `site` | Point | It needs a name. |
 
 ## What's proved and what's tested
+The proofs are about the plan of the book, in which a line is the route or a branch. Reading the
+survey, handing it and the options to the planner, turning ground into a place on paper, and all
+drawing and printing are only tested. Nothing proves that a run finishes.
+
 Proved:
 - The route keeps every surveyed point, in order, apart from one that's within a millimeter of the
-  last one kept. Its distances rise from 0. That they're its true lengths is only tested.
-- The place at a distance is on the segment that spans it, in proportion. A stretch has its two
+  last one kept. Its km rise from 0. That they're its true lengths is only tested.
+- Each km is placed in proportion between the two points around it. A page's stretch has its two
   ends, every bend between them in order, and nothing else.
 - The route is first in the book, and there's a line for every branch. Each branch starts at a
-  junction, and only joins earlier lines. Which place it joins, and that it keeps its surveyed
-  points, are only tested.
-- On the route and on each branch that has its own pages, their stretches run from its start to its
-  end, with no gap.
-- When sharing is on, a branch shares just if the page that it joins at km 0 has the margin around
-  each of its points. That page is in the book, and the branch then has none of its own. When it's
-  off, no branch shares. That `--share-pages` is what turns it on is only tested.
-- Sharing adds no page. Each one that remains has the stretch, place and turn that it has without.
-- Every page is planned at the chosen scale, in the chosen paper's frame.
-- No book is saved with more map pages than `--max-pages`. The limit only refuses a book that needs
-  more, not counting the pages that sharing drops. Neither the limit nor any other line has a say in
-  where a line's pages lie.
+  junction, and only joins earlier lines. That it keeps its surveyed points, where it joins, and
+  that a side channel gets its second junction are only tested.
+- A line that has its own pages is covered by them from start to end, with no gap.
+- With sharing on, a branch shares a page exactly when it joins that page at km 0, and each of its
+  points has the margin there. That page is in the book, and the branch has none of its own. With
+  sharing off, no branch shares.
+- Sharing adds no page. Each one that remains keeps its stretch, place and turn.
+- Every page is planned at one scale, in the paper's frame.
+- No book is saved with more map pages than `--max-pages`. The limit only refuses a book whose plan
+  has more, after sharing. Neither the limit nor any other line moves a line's pages.
 - A run that's refused writes no file and makes no folder.
-- Wherever a page hands over, it has a match line. That names the page that takes over the same
-  line at that very place, and that page names it back.
-- Every junction has a tag on the branch's page and on the page that it joins. Those are the pages
-  whose stretches hold its km on each line, and at a match line that's the later page. For a sharing
-  branch, it's the page that it shares. Each tag names the other line and page, at the same place on
-  the ground. If both lines are on one page, there's one tag, which names the branch. That this
-  place is at those km is only tested.
-- Every site that was read is in the index. Its entry's page and square contain the spot where that
-  page puts the site, to about 0.01 mm, and it only lacks them if it's outside every page's frame.
-- A site that's outside every frame has directions. The line and the distance that they start from
-  are those of the page that they name, or of a branch that shares it. At a match line, it's the
-  later page.
-- Saving a book lists the folder, and removes each book file in that list, before it writes a sheet.
-  It removes no other file, and nothing after that. Which names count as a book's is only tested.
+- Wherever a line goes on to another page, there's a match line that names that page. That page
+  names this one back, at the same km.
+- Each junction that was found has a tag on the branch's page and on the page that it joins. Each
+  tag names the other line and page, at the same place on the ground. If both lines are on one
+  page, there's one tag, which names the branch.
+- A junction's two pages are those for its km on each line. That those km are really at the
+  junction, so that both pages show it, is only tested.
+- Every site is in the index. If any page's frame holds it, its entry gives such a page, and the
+  square that it's in, to about 0.01 mm.
+- Every other site has directions, which name the page for the km that they start from. That they
+  lead to the site is only tested.
+- Saving a book removes every old book file from the folder before it writes the first sheet, and
+  removes nothing after that. Which names count as a book's, and that other files are left alone,
+  are only tested.
 
-These proofs stop at the plan of the book. They don't cover turning ground into a place on paper,
-or any of the drawing, and they don't say that a run finishes.
+The page for a km is the one whose stretch holds it, or the later one at a match line. For a sharing
+branch, it's the page that it shares.
 
 Checked on every run, before anything is saved: both ends of each page's stretch, and every bend
 between them, are at least the margin away from its frame. It's proved that the check misses none of
@@ -163,7 +165,8 @@ Only tested:
   - the tracks, boundaries and water, with any islands
   - the distance marks, the sites and the index
   - that following a site's directions leads to it, to within their rounding
-  - the overview's outlines, page numbers and branches' names
+  - the overview's outlines, page numbers and branches' names, but not which dot a number seems to
+    be for, which can be the wrong one (see REVIEWS.md)
 - That no solid shape hides a page's stretch, a match line, a site or an outline on the overview,
   and that words, the stretch, match lines, tracks and boundaries contrast with what they're on.
 - That water is named where it is, and that a site's name meets its dot or its leader.
