@@ -8,6 +8,7 @@ import server/scenarios {
 import ./svg
 import ./printer { Figure, Place }
 import ./ranger { PrintedBook, Terrain }
+import ./reading
 import ./samples { Leg, feature_json, line_along, survey_json }
 
 fn river() -> Text {
@@ -1332,5 +1333,39 @@ test "a page's second match line doesn't strike through the first one's words" w
       [from, to] = figure.lines[0] else panic("expected a straight line")
       expect not ranger.encloses(tag, from.mix(to, F64(each(1..10)) / 10.0))
     }
+  })
+}
+
+// It has one upright page, on which 25 m is a millimeter.
+fn one_page_river() -> Text { route_json("[[0, 0], [5000, 0]]") }
+
+// Makes a book from these features, and returns what's in the frame of one of its sheets.
+fn map_on(sheet: Str, features: [Text], options: Str = "") -> List<Figure> {
+  figures = figures_on(sheet, features, options)
+  figures[first_of(figures, "land") + 1..first_of(figures, "frame")]
+}
+
+// Checks that each site's name reads as its own, and returns how many there are.
+fn count_site_names(map: [Figure]) -> Int {
+  names = map.filter(figure => figure.class == "halo")
+  for name in names {
+    place = reading.dot_for(map, name, "site", reach: 2)
+    expect map.any(dot => dot.class == "site" and dot.words == name.words and dot.place() == place)
+  }
+
+  names.size
+}
+
+test "a camp and a well that are close together don't swap names" with scenarios {
+  features = [
+    one_page_river(),
+    site_json("Camp", "[2840, 90]"),
+    site_json("Well", "[2920, 110]"),
+    site_json("Snare Line", "[2720, 120]"),
+  ]
+
+  with_tool(() => {
+    expect printed_for(features) == "page 1: km 0.00 to 5.00\n"
+    expect count_site_names(map_on("page-001", features)) == 3
   })
 }

@@ -16,6 +16,7 @@ pub data Figure {
   size: F64,          // a circle's radius or a text's font size
   words: Text,        // a text's words or a circle's title
   anchor: Text,       // which part of a text is at its place: start, middle or end
+  right: Place,       // a step of 1 mm along a text's baseline
   group: Group,       // the innermost one that has a class
   clip: List<Place>,  // the corners of the rectangle that it's cut to, if any
 }
@@ -220,6 +221,7 @@ fn figure_of(element: Element, words: Str, context: Context, rules: [Rule]) -> F
     size,
     words: words.trim(),
     anchor: element.text("text-anchor"),
+    right: context.right,
     group: context.group,
     clip: context.clip,
   }

@@ -6,7 +6,7 @@ import ./printer { Figure, Place, Printout, number_in }
 
 // This is how far a measurement may be out, in millimeters. The files round to a hundredth of one,
 // and a measurement compares up to four such places.
-const tolerance = 0.05
+pub const tolerance = 0.05
 
 // A line may be out by this much more, since it skips detail that no printer could show.
 const line_tolerance = tolerance + 0.05
@@ -34,7 +34,7 @@ fn only(figures: [Figure]) -> Figure {
   figures[0]
 }
 
-fn of_class(figures: [Figure], class: Str) -> List<Figure> {
+pub fn of_class(figures: [Figure], class: Str) -> List<Figure> {
   figures.filter(figure => figure.is_a(class))
 }
 

@@ -1,0 +1,58 @@
+// Works out what a ranger would take each label on a printed sheet to be for. All that it uses of
+// the program is the estimate of a text's width, and it tries a narrower font too.
+import ./printer { Figure, Place }
+import ./ranger { distance_to_line, encloses, of_class, tolerance }
+import ./svg
+
+// These are parts of the estimated width.
+const font_widths = [0.8, 1.0]
+
+// Returns a ring around the letters, from the top of a "d" to the foot of a "p".
+fn outline_of(label: Figure, font_width: F64) -> List<Place> {
+  along = label.right * (svg.text_width(label.words, label.size) * font_width)
+  start = label.place()
+    - along * match label.anchor {
+      "start" => 0.0
+      "middle" => 0.5
+      else => 1.0
+    }
+
+  down = label.right.perpendicular() * label.size
+  (top, foot) = (start - down * 0.75, start + down * 0.2)
+  [top, top + along, foot + along, foot, top]
+}
+
+fn gap_to(outline: List<Place>, place: Place) -> F64 {
+  if encloses([outline], place) { 0.0 } else { distance_to_line(outline, place) }
+}
+
+// Returns where the label's leader comes from. To meet the words in any font, that has to end at
+// the part that they're fixed by.
+fn leader_start(map: [Figure], label: Figure) -> Place? {
+  leaders = map.filter(figure => {
+    if figure.class != "leader" { return false }
+    offset = figure.lines[0][1] - label.place()
+    offset.x.abs() <= tolerance and -0.81 <= offset.y / label.size <= 0.11
+  })
+
+  expect leaders.size <= 1
+  leaders.first()?.place()
+}
+
+// Returns the place that the label's leader comes from, or else that of the nearest dot of this
+// class. That has to be within `reach` of the label's edge, and nearer than any other.
+pub fn dot_for(map: [Figure], label: Figure, class: Str, reach: F64) -> Place {
+  if leader_start(map, label) is some(start) { return start }
+  dots = of_class(map, class).map(dot => dot.place())
+  [narrow, wide] = font_widths.map(font_width => {
+    outline = outline_of(label, font_width)
+    gaps = dots.map(dot => gap_to(outline, dot))
+    nearest = gaps.find_min_by(gap => gap) else panic("a label has no dot")
+    expect gaps[nearest] <= reach + 0.2  // The letters don't quite fill their line.
+    expect gaps.count(gap => gap <= gaps[nearest]) == 1
+    dots[nearest]
+  }) else panic("expected two fonts")
+
+  expect narrow == wide
+  wide
+}
