@@ -1,5 +1,6 @@
 // These tests run the real main on a simulated machine.
 import codec
+import random
 import sha256
 import vectors { vec2 }
 import server/scenarios {
@@ -1367,5 +1368,28 @@ test "a camp and a well that are close together don't swap names" with scenarios
   with_tool(() => {
     expect printed_for(features) == "page 1: km 0.00 to 5.00\n"
     expect count_site_names(map_on("page-001", features)) == 3
+  })
+}
+
+// Returns a place that's up to half of `span` from `center` each way.
+fn scatter(edit rng: random.Rng, center: Place, span: F64) -> Place {
+  center + vec2(rng.float() - 0.5, rng.float() - 0.5) * span
+}
+
+test "in any cluster of sites, each has a name that reads as its own" (seed: u32) with scenarios {
+  var rng = random.new(seed)
+
+  // These are in the open, at a mark, at a junction and at a match line.
+  center =
+    [vec2(4500.0, 600.0), vec2(2000.0, 0.0), vec2(3300.0, 0.0), vec2(6611.0, 0.0)][rng.below(4)]
+  span = [0.0, 100.0, 300.0, 600.0][rng.below(4)]
+  sites = List.filled_by(2 + rng.below(4), at => {
+    name = ["W", "Camp ", "Old Snare Line "][rng.below(3)]
+    site_json("{name}{at}", coordinates(scatter(edit rng, center, span)))
+  })
+
+  with_tool(() => {
+    map = map_on("page-001", [short_river(), reed_creek()] + sites)
+    expect count_site_names(map) == sites.size
   })
 }

@@ -3,6 +3,7 @@
 // scale, the way that its north arrow points, and one site whose place is known.
 import vectors { vec2 }
 import ./printer { Figure, Place, Printout, number_in }
+import ./reading
 
 // This is how far a measurement may be out, in millimeters. The files round to a hundredth of one,
 // and a measurement compares up to four such places.
@@ -951,7 +952,7 @@ fn PrintedBook.check_directions(
   expect start <= along <= end
 }
 
-// Every page that shows the site has its dot, and any name is by that dot.
+// Every page that shows the site has its dot, and any name reads as that dot's.
 fn Sheet.check_site(self, name: Str, ground: Place) {
   (place, figures) = (@on_paper(ground), saying(@map, name))
   if @depth_of(place) > tolerance { expect of_class(figures, "site").size == 1 }
@@ -959,7 +960,7 @@ fn Sheet.check_site(self, name: Str, ground: Place) {
     expect if figure.is_a("site") {
       @shows(ground, figure.place())
     } else {
-      is_beside(figure, place, 14.0) and @is_tied_to(figure, place)
+      is_beside(figure, place, 14.0) and @is_tied_to(figure, place) and @shows(ground, reading.dot_for(@map, figure, "site", reach: 2))
     }
   }
 }

@@ -42,6 +42,7 @@ fn leader_start(map: [Figure], label: Figure) -> Place? {
 // Returns the place that the label's leader comes from, or else that of the nearest dot of this
 // class. That has to be within `reach` of the label's edge, and nearer than any other.
 pub fn dot_for(map: [Figure], label: Figure, class: Str, reach: F64) -> Place {
+  check_clear_of_dots(map, label)
   if leader_start(map, label) is some(start) { return start }
   dots = of_class(map, class).map(dot => dot.place())
   [narrow, wide] = font_widths.map(font_width => {
@@ -55,4 +56,12 @@ pub fn dot_for(map: [Figure], label: Figure, class: Str, reach: F64) -> Place {
 
   expect narrow == wide
   wide
+}
+
+// No dot of any kind touches the label, even with its rim.
+pub fn check_clear_of_dots(map: [Figure], label: Figure) {
+  outline = outline_of(label, 1.0)
+  for dot in map {
+    if dot.tag == "circle" { expect gap_to(outline, dot.place()) > dot.size + 0.15 }
+  }
 }
