@@ -166,13 +166,9 @@ fn improve(
 }
 
 fn clashes(first: Callout, second: Callout) -> Bool {
-  padded(first.box()).overlaps(second.box())
-    or clip.passes_through(first.dot, first.end, padded(second.box()))
-    or clip.passes_through(second.dot, second.end, padded(first.box()))
-}
-
-fn padded(box: Bounds) -> Bounds {
-  Bounds { low: box.low - clearance, high: box.high + clearance }
+  first.box().padded(clearance).overlaps(second.box())
+    or clip.passes_through(first.dot, first.end, second.box().padded(clearance))
+    or clip.passes_through(second.dot, second.end, first.box().padded(clearance))
 }
 
 // The leader passes under this other dot. Dots that mostly overlap are one spot to the eye.

@@ -41,6 +41,7 @@ pub fn draw(edit board: Board, atlas: Atlas, page_number: Int) -> Drawn {
 
     pose = Pose { center: callout.center }
     drawn.under.push(leader_and_box(callout.dot, callout.end, pose, callout.size))
+    board.add_dot(:junction, callout.dot)
     drawn.dots.push(dot(callout.dot))
     drawn.words.push(pose.place(labels.centered("junction-name", words, font_size)))
   }

@@ -1,5 +1,6 @@
 // Finds room on a map for each label, so that none overlaps another and few hide a line.
 import markup
+import ./buckets { Buckets }
 import ./layout { Paper }
 import ./plane { Bounds, Point, point }
 import ./svg { number }
@@ -30,6 +31,16 @@ pub fn Pose.nearest_to(self, place: Point, size: Point) -> Point {
   @center + along * x.clamp(-half.x, half.x) + along.across() * y.clamp(-half.y, half.y)
 }
 
+pub fn Pose.gap_to(self, place: Point, size: Point) -> F64 {
+  @nearest_to(place, size).distance_to(place)
+}
+
+pub fn Pose.bounds(self, size: Point) -> Bounds {
+  (sine, cosine) = (@degrees.to_radians().sin().abs(), @degrees.to_radians().cos().abs())
+  reach = point(size.x * cosine + size.y * sine, size.x * sine + size.y * cosine) / 2.0
+  Bounds { low: @center - reach, high: @center + reach }
+}
+
 // Draws a line from a place to its label, and keeps later labels off it.
 pub fn leader(edit board: Board, place: Point, label: Point) -> Html {
   line: List<Point> = [place, label]
@@ -50,16 +61,16 @@ pub fn centered(class: Str, words: Str, font_size: F64) -> Html {
 // Draws level text at a pose. Its true width depends on the font, so it's fixed by the end that
 // faces `place`, or by its middle if it's straight above or below that.
 pub fn Pose.facing(self, place: Point, class: Str, words: Str, font_size: F64) -> Html {
-  half = size_of(words, font_size).x / 2.0
-  (x, anchor) = if place.x < @center.x - half {
-    (-half, svg.Anchor.start)
-  } else if place.x > @center.x + half {
-    (half, svg.Anchor.end)
-  } else {
-    (0.0, svg.Anchor.middle)
-  }
-
+  x = @side_facing(place, size_of(words, font_size)).x - @center.x
+  anchor: svg.Anchor = if x < 0.0 { :start } else if x > 0.0 { :end } else { :middle }
   svg.text(class, words, @center + point(x, font_size * baseline), font_size, anchor)
+}
+
+// Returns the middle of the side that `facing` fixes, where a leader meets the text in any font.
+pub fn Pose.side_facing(self, place: Point, size: Point) -> Point {
+  (offset, half) = (place - @center, size / 2.0)
+  if offset.x.abs() > half.x { return @center + point(offset.x.sign() * half.x, 0) }
+  @center + point(0, offset.y.sign() * half.y)
 }
 
 // Returns the eight level poses that keep a label `gap` away from a place.
@@ -92,11 +103,26 @@ pub table Ink | cost: Int {
 // A tag that may not be left out doesn't fit on its page.
 pub data NoRoom {}
 
-pub type Board { width: Int, height: Int, cells: List<Ink> }
+// Each radius includes the dot's rim.
+pub table DotKind | radius: F64 {
+  site            | 1.15
+  mark            | 1.03
+  crossing        | 1.15
+  junction        | 1.6
+}
+
+const max_dot_radius: F64 = DotKind.all.map(kind => kind.radius).max() else panic("no dots")
+
+pub data Dot { kind: DotKind, place: Point }
+
+// A label keeps this far from a dot, since the tails of its letters hang below it.
+const dot_clearance = 0.4
+
+pub type Board { width: Int, height: Int, cells: List<Ink>, pub readonly dots: Buckets<Dot> }
 
 pub fn Board.new(paper: Paper) -> Board {
   (width, height) = (paper.map_width(), paper.map_height())
-  Board { width, height, cells: List.filled(width * height, Ink.blank) }
+  Board { width, height, cells: List.filled(width * height, Ink.blank), dots: Buckets() }
 }
 
 pub fn Board.mark_lines(edit self, pieces: [List<Point>], ink: Ink) {
@@ -117,6 +143,12 @@ pub fn Board.mark_symbol(edit self, place: Point, ink: Ink) {
   }
 }
 
+// Keeps every later label off this dot.
+pub fn Board.add_dot(edit self, kind: DotKind, place: Point) {
+  @mark_symbol(place, :taken)
+  @dots.add(Bounds.around([place]), Dot { kind, place })
+}
+
 fn Board.mark(edit self, place: Point, ink: Ink) {
   at = @cell_at(place) else return
   if Int(ink) > Int(@cells[at]) { @cells[at] = ink }
@@ -130,17 +162,30 @@ fn Board.cell_at(self, place: Point) -> Int? {
 // Takes room for a label at the pose that hides least, preferring earlier ones. Returns none if
 // each pose would leave the frame or overlap something that's taken.
 pub fn Board.reserve(edit self, size: Point, poses: [Pose]) -> Pose? {
-  var best: (Int, Pose)? = none
-  for rank, pose in poses {
-    if best is some((lowest, _)) and lowest <= rank { break }
-    cost = rank + (@cost_of(size, pose) else continue)
-    if best is some((lowest, _)) and lowest <= cost { continue }
-    best = (cost, pose)
-  }
-
-  (_, chosen) = try best
+  chosen = try @choose(size, poses, _ => 0)
   @take_room(size, chosen)
   chosen
+}
+
+// The same, but it takes no room. `surcharge` adds to a pose's cost, or is none to rule it out.
+pub fn Board.choose(self, size: Point, poses: [Pose], surcharge: fn(Pose) -> Int?) -> Pose? {
+  var best: Pose? = none, lowest = Int.max_value()
+  for rank, pose in poses {
+    if lowest <= rank { break }
+    var cost = rank + (@cost_of(size, pose) else continue)
+    if lowest <= cost { continue }
+    cost += surcharge(pose) else continue
+    if cost < lowest and not @touches_dot(size, pose) { (best, lowest) = (pose, cost) }
+  }
+
+  best
+}
+
+// A dot can reach beyond the cells that it takes.
+fn Board.touches_dot(self, size: Point, pose: Pose) -> Bool {
+  @dots.any(pose.bounds(size).padded(max_dot_radius + dot_clearance), dot => {
+    pose.gap_to(dot.place, size) < dot.kind.radius + dot_clearance
+  })
 }
 
 // Returns how much a label would hide, or none if it would leave the frame or overlap something
@@ -170,11 +215,7 @@ pub fn Board.take_room(edit self, size: Point, pose: Pose) {
 // Returns every cell that a label could touch, or none if it isn't all inside the frame.
 fn Board.cells_under(self, size: Point, pose: Pose) -> List<Int>? {
   (sine, cosine) = (pose.degrees.to_radians().sin(), pose.degrees.to_radians().cos())
-  reach = point(
-    size.x * cosine.abs() + size.y * sine.abs(),
-    size.x * sine.abs() + size.y * cosine.abs(),
-  ) / 2.0
-  (low, high) = (pose.center - reach, pose.center + reach)
+  Bounds { low, high } = pose.bounds(size)
   frame = Bounds { low: point(0, 0), high: point(F64(@width), F64(@height)) }
   if frame.depth_of(low) <= 0.0 or frame.depth_of(high) <= 0.0 { return none }
 

@@ -1393,3 +1393,13 @@ test "in any cluster of sites, each has a name that reads as its own" (seed: u32
     expect count_site_names(map) == sites.size
   })
 }
+
+test "in a crowd, every dot is drawn, and the names that are left out are counted" with scenarios {
+  features = [one_page_river()] + List.filled(50, site_json("Camp", "[2500, 500]"))
+  with_tool(() => {
+    map = map_on("page-001", features)
+    expect map.count(figure => figure.is_a("site")) == 50
+    expect run_command("in -o book").stderr
+      == "mapbook: warning: there was no room to name {50 - count_site_names(map)} sites on the map\n"
+  })
+}

@@ -89,18 +89,22 @@ fn draw_labeled(atlas: Atlas, page_number: Int, scene: Scene) -> Labeled {
   // A tag has to go somewhere, so only it may share its room with a site's dot or a mark.
   var board = Board(atlas.layout.paper)
   names.mark_scene(edit board, scene)
-  sites.mark(edit board, dots, :symbol)
+  for dot in dots { board.mark_symbol(dot.place, :symbol) }
   for mark in marks { board.mark_symbol(mark.place, :symbol) }
   junction_tags.mark(edit board, atlas, page_number)
   handovers = match_lines.draw(edit board, course, atlas.book, page_number)
   joins = junction_tags.draw(edit board, atlas, page_number)
-  sites.mark(edit board, dots, :taken)
+  for handover in handovers { board.add_dot(:crossing, handover.crossing) }
+  for dot in dots { board.add_dot(:site, dot.place) }
+  drawn_marks = distance_marks.draw(edit board, marks)
+  (site_names, unnamed_sites) = sites.draw_names(edit board, dots)
 
   // A junction's dot is the largest, so it still shows around any other that's painted on it.
-  var drawn = joins.dots + handovers.map(handover => handover.line)
-  drawn.append(distance_marks.draw(edit board, marks))
-  (drawn_sites, unnamed_sites) = sites.draw(edit board, dots)
-  drawn.append(drawn_sites)
+  var drawn = site_names.map(name => name.leader) + joins.dots
+  drawn.append(handovers.map(handover => handover.line))
+  drawn.append(drawn_marks)
+  drawn.append(site_names.map(name => name.words))
+  drawn.append(dots.map(dot => sites.symbol(dot.name, dot.place)))
   drawn.append(names.draw(edit board, scene))
   drawn.append(handovers.map(handover => handover.words))
   drawn.extend(joins.words)

@@ -73,8 +73,8 @@ fn ground_ends(route: Route, distance: Distance, millimeters_per_meter: F64) -> 
 }
 
 // These are painted apart. A tag is solid, so it goes under the page's stretch, and its words go
-// over everything.
-pub data Drawn { tag: Html, line: Html, words: Html }
+// over everything. The `crossing` is where the line's dot is.
+pub data Drawn { tag: Html, line: Html, words: Html, crossing: Point }
 
 // Draws a page's match lines. It has to come before any other label, so that their tags have room.
 pub fn draw(edit board: Board, route: Route, book: Book, page_number: Int) -> List<Drawn> {
@@ -110,6 +110,7 @@ pub fn draw(edit board: Board, route: Route, book: Book, page_number: Int) -> Li
       tag: pose.place(tag(size)),
       line: "<g class=\"match-line\">\n{parts}</g>\n",
       words: pose.place(labels.centered("tag-name bold", words, font_size)),
+      crossing,
     })
   }
 
@@ -119,7 +120,7 @@ pub fn draw(edit board: Board, route: Route, book: Book, page_number: Int) -> Li
 // A page may end close to where it starts, as on a hairpin, and a tag is read as the nearer dot's.
 // One that was moved into the frame may even have landed under its dot.
 fn is_plainly_for(crossings: [Point], which: Int, pose: Pose, size: Point) -> Bool {
-  gaps = crossings.map(crossing => pose.nearest_to(crossing, size).distance_to(crossing))
+  gaps = crossings.map(crossing => pose.gap_to(crossing, size))
   gaps[which] > dot_radius and gaps.count(gap => gap <= gaps[which] + 0.5) == 1
 }
 

@@ -74,6 +74,10 @@ pub fn Bounds.include(edit self, more: Point) {
 
 pub fn Bounds.center(self) -> Point { @low.toward(@high, 0.5) }
 
+pub fn Bounds.padded(self, padding: F64) -> Bounds {
+  Bounds { low: @low - point(padding, padding), high: @high + point(padding, padding) }
+}
+
 pub fn Bounds.overlaps(self, other: Bounds) -> Bool {
   @low.x <= other.high.x
     and other.low.x <= @high.x
