@@ -1403,3 +1403,8 @@ test "in a crowd, every dot is drawn, and the names that are left out are counte
       == "mapbook: warning: there was no room to name {50 - count_site_names(map)} sites on the map\n"
   })
 }
+
+test "fifty sites at one spot are all named, since the rest of the page is empty" with scenarios {
+  features = [one_page_river()] + List.filled(50, site_json("Camp", "[2500, 500]"))
+  with_tool(() => { expect count_site_names(map_on("page-001", features)) == 50 })
+}
