@@ -1383,7 +1383,7 @@ test "in any cluster of sites, each has a name that reads as its own" (seed: u32
   center =
     [vec2(4500.0, 600.0), vec2(2000.0, 0.0), vec2(3300.0, 0.0), vec2(6611.0, 0.0)][rng.below(4)]
   span = [0.0, 100.0, 300.0, 600.0][rng.below(4)]
-  sites = List.filled_by(2 + rng.below(4), at => {
+  sites = List.filled_by(2 + rng.below(24), at => {
     name = ["W", "Camp ", "Old Snare Line "][rng.below(3)]
     site_json("{name}{at}", coordinates(scatter(edit rng, center, span)))
   })
