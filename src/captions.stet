@@ -1,6 +1,6 @@
 // Puts a label where it's plain what it's for, or else gives it a leader.
 import markup
-import ./labels { Board, Dot, Pose }
+import ./labels { Board, Dot, Ink, Pose }
 import ./plane { Bounds, Point, point }
 
 // What a label says, and how it's written.
@@ -19,6 +19,11 @@ const leader_gaps: List<F64> = [5.0, 9.0, 14.0]
 const beside_wrong_dot_cost = 40
 const under_wrong_dot_cost = 3000
 
+// The search for room widens to each of these distances in turn, and weighs this many poses at
+// once.
+const reaches = [20.0, 40.0, 80.0, F64.infinity()]
+const poses_at_once = 400
+
 pub fn Caption.size(self) -> Point { labels.size_of(@words, @font_size) }
 
 // Labels a dot, from one of these `gaps` or else with a leader. All of the sheet's dots have to be
@@ -26,12 +31,41 @@ pub fn Caption.size(self) -> Point { labels.size_of(@words, @font_size) }
 pub fn Caption.draw_by(self, edit board: Board, dot: Dot, gaps: [F64]) -> Label? {
   size = @size()
   poses = (gaps + leader_gaps).flat_map(gap => labels.around(dot.place, size, gap))
-  chosen = try board.choose(size, poses, pose => {
-    if needs_leader(dot.place, size, pose) { return leader_cost(board, dot, size, pose) }
-    if is_plainly_for(board, dot, size, pose) { 0 } else { none }
+  nearby = board.choose(size, poses, pose => {
+    if not needs_leader(dot.place, size, pose) {
+      return if is_plainly_for(board, dot, size, pose) { 0 } else { none }
+    }
+
+    // If this leader runs into something, the wider search may find a better one.
+    cost = ink_under_leader(board, dot.place, size, pose) + doubt_cost(board, dot, size, pose)
+    if cost < Ink.taken.cost { cost } else { none }
   })
 
-  @draw_at(edit board, dot.place, chosen)
+  if nearby is some(pose) { return @draw_at(edit board, dot.place, pose) }
+  @draw_anywhere(edit board, dot.place, (sheet, pose) => doubt_cost(sheet, dot, size, pose))
+}
+
+// Looks all over the sheet for room, with a leader to `place`. `surcharge` adds to a pose's cost,
+// or is none to rule it out.
+pub fn Caption.draw_anywhere(
+  self,
+  edit board: Board,
+  place: Point,
+  surcharge: fn(Board, Pose) -> Int?,
+) -> Label? {
+  size = @size()
+  for reach in reaches {
+    open = board.open_poses(size, place, reach).filter(pose => needs_leader(place, size, pose))
+    for poses in open.chunks(poses_at_once) {
+      chosen = board.choose(size, poses, pose => {
+        (try surcharge(board, pose)) + ink_under_leader(board, place, size, pose)
+      })
+
+      if chosen is some(pose) { return @draw_at(edit board, place, pose) }
+    }
+  }
+
+  none
 }
 
 fn Caption.draw_at(self, edit board: Board, place: Point, pose: Pose) -> Label {
@@ -56,19 +90,21 @@ fn is_plainly_for(board: Board, dot: Dot, size: Point, pose: Pose) -> Bool {
 }
 
 // Even with a leader, a label is better away from other dots of its kind.
-fn leader_cost(board: Board, dot: Dot, size: Point, pose: Pose) -> Int {
-  end = pose.side_facing(dot.place, size)
-  var cost = ink_under_leader(board, dot.place, end)
-  if passes_under_another(board, dot, end) { cost += under_wrong_dot_cost }
+fn doubt_cost(board: Board, dot: Dot, size: Point, pose: Pose) -> Int {
+  if passes_under_another(board, dot, pose.side_facing(dot.place, size)) {
+    return under_wrong_dot_cost
+  }
+
   is_beside_another = board.dots.any(pose.bounds(size).padded(min_leader), other => {
     other.kind == dot.kind and not needs_leader(other.place, size, pose)
   })
 
-  if is_beside_another { cost + beside_wrong_dot_cost } else { cost }
+  if is_beside_another { beside_wrong_dot_cost } else { 0 }
 }
 
-// This leaves out the room that the leader's own dot takes.
-fn ink_under_leader(board: Board, place: Point, end: Point) -> Int {
+// This leaves out the cells that the leader's own dot takes.
+fn ink_under_leader(board: Board, place: Point, size: Point, pose: Pose) -> Int {
+  end = pose.side_facing(place, size)
   board.cost_along(place + place.direction_to(end) * 2.2, end)
 }
 

@@ -100,6 +100,8 @@ pub table Ink | cost: Int {
   taken       | 50  // Nothing may be written here, though a leader may pass.
 }
 
+fn Ink.is_open(self) -> Bool { self is :blank | :feature }
+
 // A tag that may not be left out doesn't fit on its page.
 pub data NoRoom {}
 
@@ -118,11 +120,21 @@ pub data Dot { kind: DotKind, place: Point }
 // A label keeps this far from a dot, since the tails of its letters hang below it.
 const dot_clearance = 0.4
 
-pub type Board { width: Int, height: Int, cells: List<Ink>, pub readonly dots: Buckets<Dot> }
+pub type Board {
+  width: Int,
+  height: Int,
+  cells: List<Ink>,
+  pub readonly dots: Buckets<Dot>,
+  too_large: Point? = none,  // A label of this size had no open pose anywhere.
+}
 
 pub fn Board.new(paper: Paper) -> Board {
   (width, height) = (paper.map_width(), paper.map_height())
   Board { width, height, cells: List.filled(width * height, Ink.blank), dots: Buckets() }
+}
+
+fn Board.frame(self) -> Bounds {
+  Bounds { low: point(0, 0), high: point(F64(@width), F64(@height)) }
 }
 
 pub fn Board.mark_lines(edit self, pieces: [List<Point>], ink: Ink) {
@@ -181,6 +193,35 @@ pub fn Board.choose(self, size: Point, poses: [Pose], surcharge: fn(Pose) -> Int
   best
 }
 
+// Returns level poses, 2 mm apart, that bring a label within `reach` of `place` each way, with the
+// nearest first. None is on a dot, a label, a leader, the route or a branch.
+pub fn Board.open_poses(edit self, size: Point, place: Point, reach: F64) -> List<Pose> {
+  // A sheet only gets fuller, so a crowd needn't search all of it for each label that's left out.
+  if @too_large is some(limit) and size.x >= limit.x and size.y >= limit.y { return [] }
+
+  frame = @frame()
+  area = Pose { center: place }.bounds(size).padded(reach)
+  (low, high) = (frame.nearest_to(area.low), frame.nearest_to(area.high))
+  var poses = List<Pose>()
+  for y in cell_of(low.y).round_up(2)..cell_of(high.y) by 2 {
+    for x in cell_of(low.x).round_up(2)..cell_of(high.x) by 2 {
+      pose = Pose { center: point(F64(x), F64(y)) }
+      if @cells[y * @width + x].is_open() and @is_open(size, pose) { poses.push(pose) }
+    }
+  }
+
+  if poses.is_empty() and low == frame.low and high == frame.high { @too_large = size }
+  poses.sort_by_int(
+    pose => (pose.side_facing(place, size).distance_to(place) * 10.0).to_int_clamped()
+  )
+  poses
+}
+
+fn Board.is_open(self, size: Point, pose: Pose) -> Bool {
+  cells = @cells_under(size, pose) else return false
+  cells.all(cell => @cells[cell].is_open()) and not @touches_dot(size, pose)
+}
+
 // A dot can reach beyond the cells that it takes.
 fn Board.touches_dot(self, size: Point, pose: Pose) -> Bool {
   @dots.any(pose.bounds(size).padded(max_dot_radius + dot_clearance), dot => {
@@ -216,8 +257,7 @@ pub fn Board.take_room(edit self, size: Point, pose: Pose) {
 fn Board.cells_under(self, size: Point, pose: Pose) -> List<Int>? {
   (sine, cosine) = (pose.degrees.to_radians().sin(), pose.degrees.to_radians().cos())
   Bounds { low, high } = pose.bounds(size)
-  frame = Bounds { low: point(0, 0), high: point(F64(@width), F64(@height)) }
-  if frame.depth_of(low) <= 0.0 or frame.depth_of(high) <= 0.0 { return none }
+  if @frame().depth_of(low) <= 0.0 or @frame().depth_of(high) <= 0.0 { return none }
 
   // No part of a cell is as far as 0.71 mm from its middle.
   var cells = List<Int>()

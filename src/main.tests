@@ -1395,7 +1395,7 @@ test "in any cluster of sites, each has a name that reads as its own" (seed: u32
 }
 
 test "in a crowd, every dot is drawn, and the names that are left out are counted" with scenarios {
-  features = [one_page_river()] + List.filled(50, site_json("Camp", "[2500, 500]"))
+  features = [one_page_river()] + List.filled(50, site_json("Camp ".repeat(25), "[2500, 500]"))
   with_tool(() => {
     map = map_on("page-001", features)
     expect map.count(figure => figure.is_a("site")) == 50

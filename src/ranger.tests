@@ -960,9 +960,7 @@ fn Sheet.check_site(self, name: Str, ground: Place) {
     expect if figure.is_a("site") {
       @shows(ground, figure.place())
     } else {
-      is_beside(figure, place, 14.0)
-        and @is_tied_to(figure, place)
-        and @shows(ground, reading.dot_for(@map, figure, "site", reach: 2))
+      @is_tied_to(figure, place) and @shows(ground, reading.dot_for(@map, figure, "site", reach: 2))
     }
   }
 }
