@@ -1408,3 +1408,45 @@ test "fifty sites at one spot are all named, since the rest of the page is empty
   features = [one_page_river()] + List.filled(50, site_json("Camp", "[2500, 500]"))
   with_tool(() => { expect count_site_names(map_on("page-001", features)) == 50 })
 }
+
+// Checks that each of the overview's numbers reads as its own page's, and returns them.
+fn page_numbers_on(map: [Figure]) -> List<Int> {
+  outlines = ranger.of_class(map, "page-outline")
+  ranger.of_class(map, "page-number").map(label => {
+    number = label.words.to_int() else panic("expected a page")
+    reading.check_page_number(map, label, outlines[number - 1].lines[0])
+    number
+  })
+}
+
+test "a creek's page number isn't swapped with the river's, or under a dot" with scenarios {
+  (route, creek, pages) = each(
+    ("[[0, 0], [400000, 0]]", "[[34000, 0], [34000, 5000]]", 62),
+    ("[[0, 0], [400000, 0]]", "[[51000, 0], [51000, 8000]]", 63),
+    (
+      "[[0, 0], [-700, 0], [-2000, 600], [-48000, -9200]]",
+      "[[-1700, 500], [-1000, -1500], [1000, -700]]",
+      9,
+    ),
+  )
+
+  with_tool(() => {
+    map = map_on("overview", [route_json(route), branch_json("Fig Creek", creek)])
+    step = if pages == 9 { 1 } else { 2 }
+    expect page_numbers_on(map) == List.filled_by(pages / step, at => (at + 1) * step)
+    expect map.count(figure => figure.words is "Start" | "End" | "Fig Creek") == 3
+  })
+}
+
+test "a creek on a long river gets the page after the river's last" with scenarios {
+  creek = branch_json("Fig Creek", "[[34000, 0], [34000, 5000]]")
+  with_tool(() => {
+    printed = printed_for([route_json("[[0, 0], [400000, 0]]"), creek]).lines()
+    expect printed[5] == "page 6: km 33.06 to 39.67"
+    expect printed[60..] == [
+      "page 61: km 396.69 to 400.00",
+      "page 62: Fig Creek km 0.00 to 5.00",
+      "junction: Fig Creek km 0.00 on page 62 joins km 34.00 on page 6",
+    ]
+  })
+}

@@ -75,7 +75,7 @@ fn walk(line: [Place], distance: F64) -> Place {
 
 // Returns whether a label begins or ends within `gap` of a place. No letter is wider than it's
 // high.
-fn is_beside(label: Figure, place: Place, gap: F64) -> Bool {
+pub fn is_beside(label: Figure, place: Place, gap: F64) -> Bool {
   offset = (label.place() - place).abs()
   offset.x <= gap + label.size * F64(label.words.char_count()) / 2.0
     and offset.y <= gap + label.size

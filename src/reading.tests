@@ -1,7 +1,7 @@
 // Works out what a ranger would take each label on a printed sheet to be for. All that it uses of
 // the program is the estimate of a text's width, and it tries a narrower font too.
 import ./printer { Figure, Place }
-import ./ranger { distance_to_line, encloses, of_class, tolerance }
+import ./ranger { distance_to_line, encloses, is_beside, of_class, tolerance }
 import ./svg
 
 // These are parts of the estimated width.
@@ -63,5 +63,21 @@ pub fn check_clear_of_dots(map: [Figure], label: Figure) {
   outline = outline_of(label, 1.0)
   for dot in map {
     if dot.tag == "circle" { expect gap_to(outline, dot.place()) > dot.size + 0.15 }
+  }
+}
+
+// Checks that a page's number on the overview reads as that of the outline with these corners.
+pub fn check_page_number(map: [Figure], label: Figure, corners: [Place]) {
+  center = corners[0].mix(corners[2], 0.5)
+  if map.any(figure => figure.class == "page-dot") {
+    expect (dot_for(map, label, "page-dot", reach: 1.8) - center).length() <= tolerance
+    return
+  }
+
+  check_clear_of_dots(map, label)
+  if leader_start(map, label) is some(start) {
+    expect (start - center).length() <= tolerance
+  } else {
+    expect is_beside(label, center, max((corners[2] - corners[1]).length() / 10.0, 1.8))
   }
 }
