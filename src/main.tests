@@ -1450,3 +1450,24 @@ test "a creek on a long river gets the page after the river's last" with scenari
     ]
   })
 }
+
+test "however pages crowd the overview, each number is there and reads as its own" (seed: u32)
+    with scenarios {
+  var rng = random.new(seed)
+
+  // The first two have large outlines, and the others have dots. Every page is numbered.
+  length = [20_000.0, 50_000.0, 60_000.0, 65_000.0][rng.below(4)]
+  first = [0.0, length / 2.0, length - 3000.0][rng.below(3)]
+  span = [500.0, 3000.0][rng.below(2)]
+  creeks = List.filled_by(rng.below(12), at => {
+    start = vec2(first + rng.float() * span, 0.0)
+    end = scatter(edit rng, start + vec2(0.0, span * 0.7), span)
+    branch_json("Creek {at}", line_json([start, end]))
+  })
+
+  with_tool(() => {
+    map = map_on("overview", [route_json("[[0, 0], [{length}, 0]]")] + creeks, "--paper a5")
+    expect page_numbers_on(map).size == read_sheets("page").size
+    expect map.count(figure => figure.is_a("branch-name")) == creeks.size
+  })
+}

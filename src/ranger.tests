@@ -877,8 +877,7 @@ pub fn PrintedBook.check_overview(self, route: List<Place>, terrain: Terrain) {
 
   for label in of_class(overview.map, "page-number") {
     corners = pages[(label.words.to_int() else panic("expected a page")) - 1]
-    height = (corners[2] - corners[1]).length()
-    expect is_beside(label, corners[0].mix(corners[2], 0.5), max(height / 10.0, 1.8))
+    reading.check_page_number(overview.map, label, corners)
   }
 }
 
