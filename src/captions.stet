@@ -26,6 +26,12 @@ const poses_at_once = 400
 
 pub fn Caption.size(self) -> Point { labels.size_of(@words, @font_size) }
 
+// Uses the best of these poses, with no leader. Returns none if none of them has room.
+pub fn Caption.draw_centered(self, edit board: Board, poses: [Pose]) -> Label? {
+  pose = try board.reserve(@size(), poses)
+  Label { leader: "", words: pose.place(labels.centered(@class, @words, @font_size)) }
+}
+
 // Labels a dot, from one of these `gaps` or else with a leader. All of the sheet's dots have to be
 // on the board. Returns none if there's no room.
 pub fn Caption.draw_by(self, edit board: Board, dot: Dot, gaps: [F64]) -> Label? {

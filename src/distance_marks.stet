@@ -37,9 +37,9 @@ pub fn after_start(branch: Route, view: View, scale: Int) -> List<Mark> {
   between(branch, 1, branch.length(), view, scale)  // That's from a millimeter in.
 }
 
+// Their dots have to be on the board already.
 pub fn draw(edit board: Board, marks: [Mark]) -> List<Html> {
   var drawn = marks.map(mark => svg.circle("mark", mark.place, 0.8))
-  for mark in marks { board.add_dot(:mark, mark.place) }
   for mark in marks {
     size = labels.size_of(mark.words, font_size)
     poses = [2.4, 4.0].flat_map(gap => labels.around(mark.place, size, gap))

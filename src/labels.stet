@@ -109,6 +109,7 @@ pub data NoRoom {}
 pub table DotKind | radius: F64 {
   site            | 1.15
   mark            | 1.03
+  page            | 0.7
   crossing        | 1.15
   junction        | 1.6
 }

@@ -96,6 +96,7 @@ fn draw_labeled(atlas: Atlas, page_number: Int, scene: Scene) -> Labeled {
   joins = junction_tags.draw(edit board, atlas, page_number)
   for handover in handovers { board.add_dot(:crossing, handover.crossing) }
   for dot in dots { board.add_dot(:site, dot.place) }
+  for mark in marks { board.add_dot(:mark, mark.place) }
   drawn_marks = distance_marks.draw(edit board, marks)
   (site_names, unnamed_sites) = sites.draw_names(edit board, dots)
 

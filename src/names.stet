@@ -1,5 +1,6 @@
 // Writes the names of tracks, boundaries, water and branches on a map.
 import markup
+import ./captions { Caption, Label }
 import ./labels { Board, Pose }
 import ./plane { Bounds, Point, point }
 import ./route { Route }
@@ -31,22 +32,12 @@ pub fn draw(edit board: Board, scene: Scene) -> List<Html> {
   drawn
 }
 
-// These are painted apart, so that one branch's leader doesn't strike through another's name.
-pub data BranchName { leader: Html, words: Html }
-
 // Writes the name beside the line if it can. Otherwise it stands off, with a leader to `middle`.
 // Returns none if there's no room even for that.
-pub fn draw_branch(edit board: Board, name: Str, line: [Point], middle: Point) -> BranchName? {
-  size = labels.size_of(name, font_size)
-  words = labels.centered("halo branch-name", name, font_size)
-  if board.reserve(size, poses_beside(line, size)) is some(pose) {
-    return BranchName { leader: "", words: pose.place(words) }
-  }
-
-  poses = List.filled_by(16, ring => labels.around(middle, size, 3.0 + 4.0 * F64(ring)))
-  pose = try board.reserve(size, poses.flat_map(ring => ring))
-  leader = labels.leader(edit board, middle, pose.nearest_to(middle, size))
-  BranchName { leader, words: pose.place(words) }
+pub fn draw_branch(edit board: Board, name: Str, line: [Point], middle: Point) -> Label? {
+  caption = Caption { class: "halo branch-name", words: name, font_size }
+  caption.draw_centered(edit board, poses_beside(line, caption.size()))
+    else caption.draw_anywhere(edit board, middle, (_, _) => 0)
 }
 
 // A pond is named at its middle. The middle of a larger area may be far from any of its water, as

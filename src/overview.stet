@@ -1,10 +1,10 @@
 // Draws the route and its branches on one sheet, with north up and the outline of each page.
-import markup
 import ./atlas { Atlas }
+import ./captions { Caption, Label }
 import ./distance_marks { Mark }
 import ./footer
-import ./labels { Board, Pose }
-import ./names { BranchName }
+import ./labels { Board, Dot, Pose }
+import ./names
 import ./plane { Bounds, Point, point }
 import ./route { kilometers }
 import ./survey { Kind }
@@ -39,11 +39,18 @@ pub fn draw(atlas: Atlas) -> Drawing {
 
   var board = Board(paper)
   names.mark_scene(edit board, scene)
-  var labeled = draw_page_numbers(edit board, outlines)
-  labeled.append(draw_ends(edit board, atlas, upright))
+  numbering = Numbering.of(outlines)
+  ends = mark_ends(atlas, upright)
+  for place in numbering.dots() { board.add_dot(:page, place) }
+  for end in ends { board.add_dot(:mark, end.place) }
+
+  var labeled = numbering.dots().map(place => svg.circle("page-dot", place, 0.6))
+  var written = numbering.draw(edit board)
+  labeled.append(distance_marks.draw(edit board, ends))
   branch_names = name_branches(edit board, atlas, upright)
-  layers.append(branch_names.map(name => name.leader))
-  labeled.append(branch_names.map(name => name.words))
+  written.extend(branch_names)
+  layers.append(written.map(label => label.leader))
+  labeled.append(written.map(label => label.words))
   labeled.append(names.draw(edit board, scene))
 
   pages = atlas.book.pages.size.with_noun("page", "pages")
@@ -63,8 +70,8 @@ fn describe_length(atlas: Atlas) -> Text {
   "{length} and {kilometers(network.branches().sum(line => line.route.length()))} km of branches"
 }
 
-fn name_branches(edit board: Board, atlas: Atlas, upright: View) -> List<BranchName> {
-  var drawn = List<BranchName>()
+fn name_branches(edit board: Board, atlas: Atlas, upright: View) -> List<Label> {
+  var drawn = List<Label>()
   for branch in atlas.survey.network.branches() {
     name = branch.name else panic("a branch has a name")
     line = branch.route.points.map(ground => upright.to_paper(ground))
@@ -84,28 +91,41 @@ fn scale_to_fit(meters: Point, millimeters: Point) -> Int {
   scale.round_up(step)
 }
 
-fn draw_page_numbers(edit board: Board, outlines: [List<Point>]) -> List<Html> {
+// The `height` of the outlines, and the number and middle of each one that's numbered.
+data Numbering { height: F64, pages: List<(Int, Point)> }
+
+fn Numbering.of(outlines: [List<Point>]) -> Numbering {
   height = outlines[0][1].distance_to(outlines[0][2])
-  font_size = (height / 5.0).clamp(2.6, 6.0)
   step = numbering_step(height)
-  var drawn = List<Html>()
+  var pages = List<(Int, Point)>()
   for number in step..=outlines.size by step {
     outline = outlines[number - 1]
-    center = outline[0].toward(outline[2], 0.5)
-    words = "{number}"
-    size = labels.size_of(words, font_size)
-    poses = if height >= min_numbered_height {
-      [Pose { center }] + labels.around(center, size, height / 10.0)
-    } else {
-      drawn.push(svg.circle("page-dot", center, 0.6))
-      labels.around(center, size, 1.8)
-    }
-
-    pose = board.reserve(size, poses) else continue
-    drawn.push(pose.place(labels.centered("page-number halo bold", words, font_size)))
+    pages.push((number, outline[0].toward(outline[2], 0.5)))
   }
 
-  drawn
+  Numbering { height, pages }
+}
+
+fn Numbering.has_dots(self) -> Bool { @height < min_numbered_height }
+
+fn Numbering.dots(self) -> List<Point> {
+  if @has_dots() { @pages.map(((_, center)) => center) } else { [] }
+}
+
+fn Numbering.draw(self, edit board: Board) -> List<Label> {
+  @pages.filter_map(((number, center)) => @draw_number(edit board, number, center))
+}
+
+fn Numbering.draw_number(self, edit board: Board, number: Int, center: Point) -> Label? {
+  font_size = (@height / 5.0).clamp(2.6, 6.0)
+  caption = Caption { class: "page-number halo bold", words: "{number}", font_size }
+  if @has_dots() {
+    return caption.draw_by(edit board, Dot { kind: :page, place: center }, [1.8])
+  }
+
+  poses = [Pose { center }] + labels.around(center, caption.size(), @height / 10.0)
+  caption.draw_centered(edit board, poses)
+    else caption.draw_anywhere(edit board, center, (_, _) => 0)
 }
 
 // If the outlines are tiny, only every second, fifth or tenth page is numbered, and so on, which
@@ -114,12 +134,12 @@ fn numbering_step(outline_height: F64) -> Int {
   footer.round_length(max(12.0 / outline_height, 1.0))
 }
 
-fn draw_ends(edit board: Board, atlas: Atlas, upright: View) -> List<Html> {
+fn mark_ends(atlas: Atlas, upright: View) -> List<Mark> {
   course = atlas.survey.network.route()
-  distance_marks.draw(edit board, [
+  [
     Mark { place: upright.to_paper(course.point_at(0)), words: "Start" },
     Mark { place: upright.to_paper(course.point_at(course.length())), words: "End" },
-  ])
+  ]
 }
 
 fn legend(atlas: Atlas) -> List<footer.Symbol> {
