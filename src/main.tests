@@ -1471,3 +1471,45 @@ test "however pages crowd the overview, each number is there and reads as its ow
     expect map.count(figure => figure.is_a("branch-name")) == creeks.size
   })
 }
+
+data Pond { name: Text, rings: Text }
+
+fn rectangle(west: Int, south: Int, east: Int, north: Int) -> Text {
+  "[[{west}, {south}], [{east}, {south}], [{east}, {north}], [{west}, {north}]]"
+}
+
+// Checks that the only page and the overview give each pond a name that reads as its own, unless it
+// has none. `overlap` takes two of their indexes.
+fn check_ponds(ponds: [Pond], overlap: fn(Int, Int) -> Bool) {
+  features = [one_page_river()]
+    + ponds.map(pond => feature_json("water", pond.name, "Polygon", "[{pond.rings}]"))
+  expect printed_for(features) == "page 1: km 0.00 to 5.00\n"
+  for sheet in ["page-001", "overview"] {
+    map = map_on(sheet, features)
+    drawn = ranger.of_class(map, "lake")
+    expect drawn.size == ponds.size
+    for at, pond in ponds {
+      if pond.name == "" { continue }
+      [name] = map.filter(figure => figure.words == pond.name) else panic("expected one name")
+      others = List.filled_by(ponds.size, other => other).filter(other => other != at)
+      apart = others.filter(other => not overlap(at, other)).map(other => drawn[other])
+      reading.check_pond_name(map, name, drawn[at], others.map(other => drawn[other]), apart)
+    }
+  }
+}
+
+test "a pond's name isn't put in its neighbor" with scenarios {
+  oxbow = "[[1000, 1000], [1040, 1000], [1040, 1660], [1700, 1660], [1700, 1700], [1000, 1700]]"
+  ponds = each(
+    [
+      Pond { name: "Oxbow", rings: oxbow },
+      Pond { name: "Salt Pan", rings: rectangle(1160, 1200, 1540, 1500) },
+    ],
+    [
+      Pond { name: "Salt Pool", rings: rectangle(1000, 1000, 1100, 1100) },
+      Pond { name: "Sweet Pan", rings: rectangle(700, 780, 1400, 990) },
+    ],
+  )
+
+  with_tool(() => check_ponds(ponds, (_, _) => false))
+}

@@ -226,7 +226,7 @@ fn is_on(lines: [List<Place>], place: Place) -> Bool {
 }
 
 // Returns the line's points, and places between them that are at most `spacing` apart.
-fn places_along(line: [Place], spacing: F64 = 20.0) -> List<Place> {
+pub fn places_along(line: [Place], spacing: F64 = 20.0) -> List<Place> {
   var places: List<Place> = [line[0]]
   for at in 1..line.size {
     steps = ((line[at] - line[at - 1]).length() / spacing).to_int_clamped() + 1

@@ -1,7 +1,7 @@
 // Works out what a ranger would take each label on a printed sheet to be for. All that it uses of
 // the program is the estimate of a text's width, and it tries a narrower font too.
 import ./printer { Figure, Place }
-import ./ranger { distance_to_line, encloses, is_beside, of_class, tolerance }
+import ./ranger { distance_to_line, encloses, is_beside, of_class, places_along, tolerance }
 import ./svg
 
 // These are parts of the estimated width.
@@ -79,5 +79,38 @@ pub fn check_page_number(map: [Figure], label: Figure, corners: [Place]) {
     expect (start - center).length() <= tolerance
   } else {
     expect is_beside(label, center, max((corners[2] - corners[1]).length() / 10.0, 1.8))
+  }
+}
+
+// Returns 0 if the outline lies on any of the pond's water.
+fn gap_to_pond(outline: List<Place>, pond: Figure) -> F64 {
+  var gap = F64.infinity()
+  for place in places_along(outline, spacing: 0.2) {
+    if encloses(pond.lines, place) { return 0.0 }
+    for shore in pond.lines { gap = min(gap, distance_to_line(shore, place)) }
+  }
+
+  if pond.lines.any(shore => encloses([outline], shore[0])) { 0.0 } else { gap }
+}
+
+// The name is all in the pond, or within 3 mm of it and nearer it than any of the `others`, or has
+// a leader from it. It doesn't lie on any of those that are `apart` from the pond.
+pub fn check_pond_name(
+  map: [Figure],
+  name: Figure,
+  pond: Figure,
+  others: [Figure],
+  apart: [Figure],
+) {
+  for font_width in font_widths {
+    outline = outline_of(name, font_width)
+    expect apart.all(other => gap_to_pond(outline, other) > 0.0)
+    if leader_start(map, name) is some(start) {
+      expect encloses(pond.lines, start)
+        or pond.lines.any(shore => distance_to_line(shore, start) <= tolerance)
+    } else if not places_along(outline, spacing: 0.2).all(place => encloses(pond.lines, place)) {
+      gap = gap_to_pond(outline, pond)
+      expect gap <= 3.0 and others.all(other => gap_to_pond(outline, other) > gap)
+    }
   }
 }
