@@ -1272,26 +1272,28 @@ test "with no margin, a match line at a page's corner can still be seen" with sc
   })
 }
 
-// Returns where the only page writes the name of this water. The page shows 186 by 104 m of ground
-// around the origin, and places are given as ground.
-fn places_naming(rings: [List<Place>]) -> List<Place> {
+// Checks any name that the only page gives this water, and returns how many there are. The page
+// shows 186 by 104 m of ground around the origin.
+fn count_water_names(rings: [List<Place>]) -> Int {
   features = [
     feature_json("route", "", "LineString", "[[-1, 0], [1, 0]]"),
     feature_json("water", "Kariba", "Polygon", lines_json(rings)),
   ]
 
-  figures = figures_on("page-001", features, "--paper a5 --scale 1000")
-  frame = figures[first_of(figures, "frame")].lines[0]
-  figures
-    .filter(figure => figure.is_a("water-name"))
-    .map(name => (name.place() - frame[0].mix(frame[2], 0.5)).times(vec2(1.0, -1.0)))
+  map = map_on("page-001", features, "--paper a5 --scale 1000")
+  names = ranger.of_class(map, "water-name")
+  for name in names {
+    reading.check_pond_name(map, name, map[first_of(map, "lake")], [], [])
+  }
+
+  names.size
 }
 
 test "a lake is named on a page of open water, but not on one that's all island" with scenarios {
   (shore, island) = (ring_around(vec2(0.0, 0.0), 900.0), ring_around(vec2(0.0, 0.0), 500.0))
   with_tool(() => {
-    expect places_naming([shore]).size == 1
-    expect places_naming([shore, island]) == []
+    expect count_water_names([shore]) == 1
+    expect count_water_names([shore, island]) == 0
   })
 }
 
@@ -1306,13 +1308,7 @@ test "water of any shape is only named in it or by its shore" (shore: Ring, isla
     corners + [corners[0]]
   })
 
-  with_tool(() => {
-    for place in places_naming(rings) {
-      // A pond of up to 4 cm across is named at its middle, or just above or below it.
-      expect ranger.encloses(rings, place)
-        or rings.any(ring => ranger.distance_to_line(ring, place) <= 24.0)
-    }
-  })
+  with_tool(() => { expect count_water_names(rings) <= 1 })
 }
 
 test "a long name begins at its dot, however wide the font is" with scenarios {
@@ -1512,4 +1508,43 @@ test "a pond's name isn't put in its neighbor" with scenarios {
   )
 
   with_tool(() => check_ponds(ponds, (_, _) => false))
+}
+
+test "among any ponds, each has a name that reads as its own" (seed: u32) with scenarios {
+  var rng = random.new(seed)
+
+  // They're on a grid, so that many touch, overlap or lie inside another. Some have no name.
+  (unit, most) = ([20, 50][rng.below(2)], [3, 8, 20][rng.below(3)])
+  sides = List.filled_by(2 + rng.below(10), _ => {
+    (west, south) = (2000 + unit * rng.below(16), unit * rng.below(16) - 200)
+    (west, south, west + unit * (1 + rng.below(most)), south + unit * (1 + rng.below(most)))
+  })
+
+  ponds = List.filled_by(sides.size, at => {
+    (west, south, east, north) = sides[at]
+    name = ["", "P{at}", "Pan {at}", "Buffalo Wallow {at}"][rng.below(4)]
+    Pond { name, rings: rectangle(west, south, east, north) }
+  })
+
+  with_tool(() => check_ponds(ponds, (first, second) => {
+    (a, b) = (sides[first], sides[second])
+    a.0 < b.2 and b.0 < a.2 and a.1 < b.3 and b.1 < a.3
+  }))
+}
+
+test "a pond on an island isn't named on the lake around it" with scenarios {
+  lake = "{rectangle(1000, 200, 3000, 1800)}, {rectangle(1900, 900, 2100, 1100)}"
+  ponds = [
+    Pond { name: "Island Spring", rings: rectangle(1980, 980, 2020, 1020) },
+    Pond { name: "Kariba", rings: lake },
+  ]
+
+  with_tool(() => check_ponds(ponds, (_, _) => false))
+}
+
+test "a pond is named on a page that's all marsh, however little the two overlap" with scenarios {
+  marsh = "{rectangle(-9000, -9000, 19_000, 9000)}, {rectangle(1900, 900, 2100, 1100)}"
+  spring = each(rectangle(500, 500, 540, 540), rectangle(1980, 980, 2020, 1102))
+  ponds = [Pond { name: "Hidden Spring", rings: spring }, Pond { name: "Marsh", rings: marsh }]
+  with_tool(() => check_ponds(ponds, (_, _) => true))
 }
