@@ -1,5 +1,5 @@
 // Files things by where they are on paper, so that a search needn't try all that's on a sheet.
-import ./plane { Bounds, point }
+import ./plane { Bounds, Point, point }
 
 const bucket_width = 8.0  // in millimeters
 
@@ -25,6 +25,11 @@ pub fn Buckets.any(self, area: Bounds, is_wanted: fn(T) -> Bool) -> Bool {
   }
 
   false
+}
+
+// Returns each item whose area has this place, and perhaps some others.
+pub fn Buckets.near(self, place: Point) -> [T] {
+  if @items.get((bucket_of(place.x), bucket_of(place.y))) is some(bucket) { bucket } else { [] }
 }
 
 fn bucket_of(millimeters: F64) -> Int {

@@ -12,7 +12,7 @@ pub data Label { leader: Html, words: Html }
 // These are in millimeters. A label that's at least `min_leader` from its place has a leader. Any
 // other is nearer its own place than another by `min_advantage`, which allows for the font.
 const min_leader = 4.5
-const min_advantage = 0.6
+pub const min_advantage = 0.6
 const leader_gaps: List<F64> = [5.0, 9.0, 14.0]
 
 // These are weighed against the cost of the ink that a label hides.

@@ -4,8 +4,8 @@ import ./view { View }
 
 const run_size = 64
 
-// A line on the ground, with the bounds of each run of its segments. A long river passes hundreds
-// of pages, and this lets each page skip the runs that are nowhere near it.
+// A line, with the bounds of each run of its segments. A long river passes hundreds of pages, and
+// this lets each page skip the runs that are nowhere near it.
 pub type Polyline { pub readonly points: List<Point>, bounds: Bounds, runs: List<Bounds> }
 
 pub fn Polyline.new(take points: List<Point>) -> Polyline {
@@ -31,7 +31,7 @@ pub fn Polyline.visible_area(self, view: View) -> List<Point> {
 
 // Returns a line that's the same within `area`. Each run that misses it becomes one segment, which
 // stays in that run's bounds, so a ring still encloses the same part of `area`.
-fn Polyline.near(self, area: Bounds) -> List<Point> {
+pub fn Polyline.near(self, area: Bounds) -> List<Point> {
   if not @bounds.overlaps(area) { return [] }
   var kept: List<Point> = [@points[0]]
   for run, bounds in @runs {
@@ -40,6 +40,12 @@ fn Polyline.near(self, area: Bounds) -> List<Point> {
   }
 
   kept
+}
+
+// The line has to be a ring.
+pub fn Polyline.encloses(self, place: Point) -> Bool {
+  spot = Bounds { low: place, high: place }
+  @bounds.overlaps(spot) and plane.encloses([@near(spot)], place)
 }
 
 // The line comes at least this near to `place`. This and `segments_within` compare squares, since

@@ -1,6 +1,7 @@
 // Finds room on a map for each label, so that none overlaps another and few hide a line.
 import markup
 import ./buckets { Buckets }
+import ./clip
 import ./layout { Paper }
 import ./plane { Bounds, Point, point }
 import ./svg { number }
@@ -22,13 +23,30 @@ pub fn Pose.place(self, content: Html) -> Html {
   "<g transform=\"{shift} rotate({number(@degrees)})\">{content}</g>\n"
 }
 
+// Returns a step of 1 mm the way that the text runs.
+fn Pose.heading(self) -> Point {
+  point(@degrees.to_radians().cos(), @degrees.to_radians().sin())
+}
+
+// Returns how far `place` is from the label's middle, along the text and across it.
+fn Pose.offset_of(self, place: Point) -> Point {
+  point((place - @center).dot(@heading()), (place - @center).dot(@heading().across()))
+}
+
 // Returns the part of a label of this size that's nearest to `place`.
 pub fn Pose.nearest_to(self, place: Point, size: Point) -> Point {
-  along = point(@degrees.to_radians().cos(), @degrees.to_radians().sin())
-  offset = place - @center
-  (x, y) = (offset.x * along.x + offset.y * along.y, offset.y * along.x - offset.x * along.y)
-  half = size / 2.0
+  Point { x, y } = @offset_of(place)
+  (along, half) = (@heading(), size / 2.0)
   @center + along * x.clamp(-half.x, half.x) + along.across() * y.clamp(-half.y, half.y)
+}
+
+pub fn Pose.is_crossed_by(self, line: [Point], size: Point) -> Bool {
+  box = Bounds { low: size / -2.0, high: size / 2.0 }
+  for at in 1..line.size {
+    if clip.passes_through(@offset_of(line[at - 1]), @offset_of(line[at]), box) { return true }
+  }
+
+  false
 }
 
 pub fn Pose.gap_to(self, place: Point, size: Point) -> F64 {

@@ -99,14 +99,14 @@ fn draw_labeled(atlas: Atlas, page_number: Int, scene: Scene) -> Labeled {
   for mark in marks { board.add_dot(:mark, mark.place) }
   drawn_marks = distance_marks.draw(edit board, marks)
   (site_names, unnamed_sites) = sites.draw_names(edit board, dots)
+  written = site_names + names.draw(edit board, scene)
 
   // A junction's dot is the largest, so it still shows around any other that's painted on it.
-  var drawn = site_names.map(name => name.leader) + joins.dots
+  var drawn = written.map(label => label.leader) + joins.dots
   drawn.append(handovers.map(handover => handover.line))
   drawn.append(drawn_marks)
-  drawn.append(site_names.map(name => name.words))
+  drawn.append(written.map(label => label.words))
   drawn.append(dots.map(dot => sites.symbol(dot.name, dot.place)))
-  drawn.append(names.draw(edit board, scene))
   drawn.append(handovers.map(handover => handover.words))
   drawn.extend(joins.words)
   tags = joins.under + handovers.map(handover => handover.tag)

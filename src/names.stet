@@ -1,8 +1,8 @@
 // Writes the names of tracks, boundaries, water and branches on a map.
-import markup
 import ./captions { Caption, Label }
 import ./labels { Board, Pose }
 import ./plane { Bounds, Point, point }
+import ./ponds { Ponds }
 import ./route { Route }
 import ./terrain { Scene, Visible }
 
@@ -18,18 +18,29 @@ pub fn mark_scene(edit board: Board, scene: Scene) {
 }
 
 // Writes each name once, even if it's on many pieces, and leaves out one that there's no room for.
-pub fn draw(edit board: Board, scene: Scene) -> List<Html> {
-  var drawn = List<Html>(), written = Set<Text>()
-  for feature in scene.features {
+pub fn draw(edit board: Board, scene: Scene) -> List<Label> {
+  var drawn = Map<Text, Label>(), water = Ponds.of(scene), crowded = List<(Int, Caption)>()
+  for at, feature in scene.features {
     name = feature.name else continue
-    if written.has(name) { continue }
-    size = labels.size_of(name, font_size)
-    pose = board.reserve(size, poses_for(feature, size)) else continue
-    drawn.push(pose.place(labels.centered("halo {feature.kind.name}-name", name, font_size)))
-    _ = written.add(name)
+    if drawn.has(name) { continue }
+    caption = Caption { class: "halo {feature.kind.name}-name", words: name, font_size }
+    poses = poses_for(feature, caption.size())
+    if feature.fill.is_empty() {
+      drawn[name] = caption.draw_centered(edit board, poses) else continue
+    } else if water.draw_nearby(edit board, at, caption, poses) is some(label) {
+      drawn[name] = label
+    } else {
+      crowded.push((at, caption))
+    }
   }
 
-  drawn
+  // A name with a leader can go anywhere, so it waits until the others have their room.
+  for (at, caption) in crowded {
+    if drawn.has(caption.words) { continue }
+    drawn[caption.words] = water.draw_with_leader(edit board, at, caption) else continue
+  }
+
+  drawn.values()
 }
 
 // Writes the name beside the line if it can. Otherwise it stands off, with a leader to `middle`.
@@ -40,15 +51,15 @@ pub fn draw_branch(edit board: Board, name: Str, line: [Point], middle: Point) -
     else caption.draw_anywhere(edit board, middle, (_, _) => 0)
 }
 
-// A pond is named at its middle. The middle of a larger area may be far from any of its water, as
-// with a river's banks, so that's named along its shore, or else in its water by the frame.
+// A small pond is best named at its middle. That of a larger area may be far from any of its water,
+// as with a river's banks, so it's named along its shore, or else in its water by the frame.
 fn poses_for(feature: Visible, size: Point) -> List<Pose> {
   beside = feature.pieces.flat_map(piece => poses_beside(piece, size))
   outline = feature.fill.first() else return beside
   extent = Bounds.around(outline)
   if extent.low.distance_to(extent.high) < max_pond_size {
     heights = [extent.center().y, extent.high.y + size.y, extent.low.y - size.y]
-    return heights.map(y => Pose { center: point(extent.center().x, y) })
+    return heights.map(y => Pose { center: point(extent.center().x, y) }) + beside
   }
 
   beside + poses_beside(outline, size).filter(pose => plane.encloses(feature.fill, pose.center))
@@ -91,7 +102,7 @@ test "a name runs beside its line once, unless the line is too short for it" {
   var board = Board(:a5)
   mark_scene(edit board, scene)
   [only] = draw(edit board, scene) else panic("expected one name")
-  expect only.text().contains("rotate(45)") and only.text().contains(">Old Road<")
+  expect only.words.text().contains("rotate(45)") and only.words.text().contains(">Old Road<")
 }
 
 test "a bend in a wide river is named by its water, and not on the land inside it" {

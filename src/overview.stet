@@ -49,9 +49,9 @@ pub fn draw(atlas: Atlas) -> Drawing {
   labeled.append(distance_marks.draw(edit board, ends))
   branch_names = name_branches(edit board, atlas, upright)
   written.extend(branch_names)
+  written.append(names.draw(edit board, scene))
   layers.append(written.map(label => label.leader))
   labeled.append(written.map(label => label.words))
-  labeled.append(names.draw(edit board, scene))
 
   pages = atlas.book.pages.size.with_noun("page", "pages")
   file = atlas.sheet(

@@ -41,20 +41,21 @@ pub fn Point.across(self) -> Point { point(-@y, @x) }
 
 // Returns whether `place` is inside an odd number of the rings, so that one in another is a hole.
 pub fn encloses(rings: [List<Point>], place: Point) -> Bool {
-  var is_inside = false
-  for ring in rings {
-    var from = ring.last() else continue
-    for to in ring {
-      if (from.y > place.y) != (to.y > place.y)
-          and from.toward(to, (place.y - from.y) / (to.y - from.y)).x > place.x {
-        is_inside = not is_inside
-      }
+  rings.sum(ring => crossings(ring, place.y).count(x => x > place.x)) % 2 == 1
+}
 
-      from = to
+// Returns the x of each place where the ring crosses this y. There's an even number of them.
+pub fn crossings(ring: [Point], y: F64) -> List<F64> {
+  var found = List<F64>(), from = ring.last() else return []
+  for to in ring {
+    if (from.y > y) != (to.y > y) {
+      found.push(from.toward(to, (y - from.y) / (to.y - from.y)).x)
     }
+
+    from = to
   }
 
-  is_inside
+  found
 }
 
 pub data Bounds { low: Point, high: Point }
