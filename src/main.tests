@@ -388,6 +388,77 @@ test "branches may join at one spot, or at the route's very end" with scenarios 
   })
 }
 
+test "a branch that ends on a later one has a junction there, with a tag on both pages"
+    with scenarios {
+  cut = branch_json("Cut", "[[2000, 0], [8000, 3000]]")
+  with_tool(() => {
+    expect printed_for([short_river(), cut, branch_json("Sand", "[[8000, 0], [8000, 9000]]")])
+      == """
+        page 1: km 0.00 to 6.61
+        page 2: km 6.61 to 10.00
+        page 3: Cut km 0.00 to 6.62
+        page 4: Cut km 6.62 to 6.71
+        page 5: Sand km 0.00 to 6.61
+        page 6: Sand km 6.61 to 9.00
+        junction: Cut km 0.00 on page 3 joins km 2.00 on page 1
+        junction: Cut km 6.71 on page 4 joins Sand km 3.00 on page 5
+        junction: Sand km 0.00 on page 5 joins km 8.00 on page 2
+
+        """
+    expect read_sheets("page")[3..5].map(page => junction_names(page).join(", "))
+      == ["Sand: page 5", "Cut: page 4, Test River: page 2"]
+  })
+}
+
+test "a branch steps across 50 m to a later one, but not across 60" with scenarios {
+  sand = branch_json("Sand", "[[8000, 0], [8000, 5000]]")
+  near = branch_json("Cut", "[[5000, 0], [5000, 1000], [7950, 1000]]")
+  far = branch_json("Cut", "[[5000, 0], [5000, 1000], [7940, 1000]]")
+  with_tool(() => {
+    expect printed_for([short_river(), near, sand]) == """
+      page 1: km 0.00 to 6.61
+      page 2: km 6.61 to 10.00
+      page 3: Cut km 0.00 to 4.00
+      page 4: Sand km 0.00 to 5.00
+      junction: Cut km 0.00 on page 3 joins km 5.00 on page 1
+      junction: Cut km 4.00 on page 3 joins Sand km 1.00 on page 4
+      junction: Sand km 0.00 on page 4 joins km 8.00 on page 2
+
+      """
+    expect printed_for([short_river(), far, sand]) == """
+      page 1: km 0.00 to 6.61
+      page 2: km 6.61 to 10.00
+      page 3: Cut km 0.00 to 3.94
+      page 4: Sand km 0.00 to 5.00
+      junction: Cut km 0.00 on page 3 joins km 5.00 on page 1
+      junction: Sand km 0.00 on page 4 joins km 8.00 on page 2
+
+      """
+  })
+}
+
+test "a branch that forks at its end gains no junction" with scenarios {
+  features = [
+    route_json("[[0, 0], [5000, 0]]"),
+    branch_json("Fig Creek", "[[2000, 0], [2000, 3000]]"),
+    branch_json("East Fork", "[[2000, 3000], [4000, 3000]]"),
+    branch_json("West Fork", "[[2000, 2970], [500, 2970]]"),
+  ]
+
+  with_tool(() => {
+    expect printed_for(features) == """
+      page 1: km 0.00 to 5.00
+      page 2: Fig Creek km 0.00 to 3.00
+      page 3: East Fork km 0.00 to 2.00
+      page 4: West Fork km 0.00 to 1.50
+      junction: Fig Creek km 0.00 on page 2 joins km 2.00 on page 1
+      junction: East Fork km 0.00 on page 3 joins Fig Creek km 3.00 on page 2
+      junction: West Fork km 0.00 on page 4 joins Fig Creek km 2.97 on page 2
+
+      """
+  })
+}
+
 test "directions start from the nearest line, and from the route on a tie" with scenarios {
   features = [
     route_json("[[0, 0], [12000, 0]]"),
