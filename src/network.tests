@@ -115,8 +115,8 @@ fn wander(edit rng: random.Rng, start: Point) -> List<Point> {
   line
 }
 
-test "branches join as the rules say, whatever rounding does to the ties" (seed: u32) {
-  var rng = random.new(seed)
+// Returns a route and then its branches, in any order. Each was drawn from or to near another line.
+fn tangle(edit rng: random.Rng) -> List<List<Point>> {
   var drawn: List<List<Point>> = [wander(edit rng, point(0, 0))]
   for _ in 0..rng.below(10) {
     parent = drawn[rng.below(drawn.size)]
@@ -126,6 +126,29 @@ test "branches join as the rules say, whatever rounding does to the ties" (seed:
   }
 
   rng.shuffle(edit drawn[1..])
+  drawn
+}
+
+test "a branch that ends on another line has a junction there, in any order" (seed: u32) {
+  var rng = random.new(seed)
+  drawn = tangle(edit rng)
+  branches = List.filled_by(drawn.size - 1, at => branch("{at + 1}", drawn[at + 1]))
+  network = Network.of(route_through(drawn[0]), branches) catch _ { return }
+  for at in 1..drawn.size {
+    line = network.lines.find_where(found => found.name == "{at}") else panic("a branch is lost")
+    for end in [drawn[at][0], drawn[at][drawn[at].size - 1]] {
+      if slow_nearest(drawn[..at] + drawn[at + 1..], end) is none { continue }
+      expect network.junctions.any(junction => {
+        (junction.branch.line == line or junction.joined.line == line)
+          and junction.place.distance_to(end) <= 50.001
+      })
+    }
+  }
+}
+
+test "branches join as the rules say, whatever rounding does to the ties" (seed: u32) {
+  var rng = random.new(seed)
+  drawn = tangle(edit rng)
   origin = each(point(412_000.1, 8_560_000.7), point(-999_000_000.3, 999_000_000.9))
   turn = view.Turn(F64(rng.below(360)))
   surveyed = drawn.map(line => line.map(place => origin + turn.apply(place)))
