@@ -15,8 +15,21 @@ pub fn nearest(lines: [Polyline], target: Point) -> Approach {
 
 // The same, but returns none if no line comes within `reach`. Exactly that far is near enough.
 pub fn nearest_within(lines: [Polyline], target: Point, reach: F64) -> Approach? {
+  nearest_among(lines, target, reach, _ => true)
+}
+
+// The same, but it only tries the lines whose indexes are allowed.
+pub fn nearest_among(
+  lines: [Polyline],
+  target: Point,
+  reach: F64,
+  is_allowed: fn(Int) -> Bool,
+) -> Approach? {
+  claim if result is some(found) { is_allowed(found.line) }
+
   var approaches = List<Approach>()
   for at, line in lines {
+    if not is_allowed(at) { continue }
     for segment in line.segments_within(target, reach + 2.0 * length_tolerance) {
       (from, to) = (line.points[segment], line.points[segment + 1])
       (step, offset) = (to - from, target - from)

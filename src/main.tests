@@ -1059,6 +1059,18 @@ test "a ranger can rely on the book when branches share pages" (
   })
 }
 
+test "a ranger can rely on the book where a branch ends on a later one" with scenarios {
+  course = [vec2(0.0, 0.0), vec2(10_000.0, 0.0)]
+  branches: List<List<Place>> = [
+    [vec2(each(2000.0, 7500.0), 0.0), vec2(7970.0, 600.0)],
+    [vec2(8000.0, 0.0), vec2(8000.0, each(900.0, 9000.0))],
+  ]
+
+  with_tool(() => {
+    _ = check_book(course, [], :a4, 25_000, 500, branches, share_pages: each(false, true))
+  })
+}
+
 test "two stubs that end a meter apart each have their own mark" with scenarios {
   course = [
     vec2(500_000.0, 8_200_000.0),

@@ -1,7 +1,7 @@
 // The route and its branches, in the book's order, and the junctions where they meet.
 import ./approach { Approach }
 import ./clip { Polyline }
-import ./plane { Point }
+import ./plane { Point, length_tolerance }
 import ./route { Distance, Route }
 
 // A branch as it was drawn, which may be from either end.
@@ -30,11 +30,12 @@ pub spec fn is_on(lines: [Line], station: Station) -> Bool {
 pub type Network { pub readonly lines: List<Line>, pub readonly junctions: List<Junction> }
   claim @lines.size > 0
 
-  // A branch only joins a line that's earlier in the book.
+  // A branch starts on a line that's earlier in the book, and never joins itself.
   claim every junction in @junctions {
     is_on(@lines, junction.branch)
       and is_on(@lines, junction.joined)
-      and junction.joined.line < junction.branch.line
+      and junction.joined.line != junction.branch.line
+      and if junction.branch.distance == 0 { junction.joined.line < junction.branch.line }
   }
 
   // Every branch starts at a junction, so a ranger can get to it from the route.
@@ -91,6 +92,7 @@ pub fn Network.of(take route: Route, take branches: List<Branch>) -> Network {
     taken.push(Polyline(network.lines[network.lines.size - 1].route.points))
   }
 
+  for line in 1..taken.size { network.join_later_line(line, taken) }
   network
 }
 
@@ -121,6 +123,44 @@ fn Network.add(edit self, branch: Branch, taken: [Polyline]) {
 
   @lines.push(Line { name: branch.name, route })
   @junctions.append(added)
+}
+
+// Gives this branch's far end a junction on a later line, if it has none on an earlier one. `taken`
+// has the points of every line, before any step that this adds.
+fn Network.join_later_line(edit self, line: Int, taken: [Polyline]) {
+  last = @junctions.find_last_where(junction => junction.branch.line == line)
+    else panic("a branch starts at a junction")
+  if @junctions[last].branch.distance > 0 { return }
+
+  Line { name, route: course } = @lines[line]
+  forks = @junctions
+    .filter(junction => junction.joined.line == line and is_near_end(course, junction))
+    .map(junction => junction.branch.line)
+  end = course.points[course.points.size - 1]
+  found = approach.nearest_among(
+    taken,
+    end,
+    max_gap,
+    other => other > line and not forks.has(other),
+  ) else return
+  route = course.extended_to(found.place)
+    else fail BadBranch { name: name else panic("a branch has a name"), reason: no_length }
+
+  junction = junction_at(@lines, Station { line, distance: route.length() }, found)
+  @lines[line].route = route
+  @junctions.insert(last + 1, junction)
+}
+
+// The junction is in the last 50 m of the line that it joins. That's measured on the ground, since
+// its distance is rounded.
+fn is_near_end(joined: Route, junction: Junction) -> Bool {
+  var meters = 0.0, from = junction.place
+  for to in joined.points[joined.index_after(junction.joined.distance)..] {
+    meters += from.distance_to(to)
+    from = to
+  }
+
+  meters <= max_gap + length_tolerance
 }
 
 fn junction_at(lines: [Line], branch: Station, found: Approach) -> Junction {

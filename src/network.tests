@@ -57,7 +57,20 @@ test "a branch that had to wait goes before later ones, and may join a closing s
   ])
 
   expect network.lines.map(line => line.name else "") == ["", "First", "Second", "Third"]
-  expect stations(network) == [(1, 0, 0, 1_000_000), (2, 0, 1, 545_000), (3, 0, 1, 30_000)]
+
+  // Second leaves First 55 m before its end, and then passes within 40 m of that.
+  expect stations(network)
+    == [(1, 0, 0, 1_000_000), (1, 640_000, 2, 95_000), (2, 0, 1, 545_000), (3, 0, 1, 30_000)]
+}
+
+test "a fork in a branch's last 50 m is left out, but a farther line may still be joined" {
+  creek = branch("Creek", [point(1000, 0), point(1000, 900)])
+  sand = branch("Sand", [point(1040, 0), point(1040, 2000)])
+
+  // The fork bends round to pass 10 m from the creek's end.
+  (north, joined) = each((850.0, (1, 940_000, 3, 900_000)), (849.999, (1, 910_000, 2, 60_001)))
+  fork = branch("Fork", [point(1000, north), point(990, north), point(990, 950), point(0, 950)])
+  expect stations(along_x([creek, fork, sand]))[1] == joined
 }
 
 // A place that the model found: its line, the meters along that, and how far away it is.
@@ -88,7 +101,7 @@ fn slow_nearest(lines: [List<Point>], end: Point) -> Found? {
 // This follows the rules word for word. It returns the lines in order and what their ends join, or
 // none if a branch joins nothing.
 fn slow_join(drawn: [List<Point>]) -> (List<List<Point>>, List<Found>)? {
-  var lines = copy drawn[..1], remaining = copy drawn[1..], joins = List<Found>()
+  var lines = copy drawn[..1], remaining = copy drawn[1..], joins = List<List<Found>>()
   while not remaining.is_empty() {
     var line = remaining.remove(try remaining.find_where(points => {
       slow_nearest(lines, points[0]) is not none
@@ -98,10 +111,25 @@ fn slow_join(drawn: [List<Point>]) -> (List<List<Point>>, List<Found>)? {
     if slow_nearest(lines, line[0]) is none { line.reverse() }
     ends = [line[0], line[line.size - 1]].filter_map(end => slow_nearest(lines, end))
     lines.push([ends[0].place] + line + ends[1..].map(end => end.place))
-    joins.append(ends)
+    joins.push(ends)
   }
 
-  (lines, joins)
+  for at in 1..lines.size {
+    if joins[at - 1].size == 2 { continue }
+    var length = 0.0
+    for step in 1..lines[at].size { length += lines[at][step - 1].distance_to(lines[at][step]) }
+    candidates = List.filled_by(lines.size, other => {
+      is_left_out = other <= at
+        or joins[other - 1].any(end => end.line == at and end.along >= length - 50.000000001)
+      if is_left_out { List<Point>() } else { lines[other] }
+    })
+
+    found = slow_nearest(candidates, lines[at][lines[at].size - 1]) else continue
+    lines[at].push(found.place)
+    joins[at - 1].push(found)
+  }
+
+  (lines, joins.flat_map(ends => ends))
 }
 
 // Walks on a 10 m grid, so that there are many ties and gaps of just 50 m.
