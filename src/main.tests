@@ -1631,3 +1631,22 @@ test "a pond is named on a page that's all marsh, however little the two overlap
   ponds = [Pond { name: "Hidden Spring", rings: spring }, Pond { name: "Marsh", rings: marsh }]
   with_tool(() => check_ponds(ponds, (_, _) => true))
 }
+
+test "the river's distance isn't put by the end of a creek that shares its page" with scenarios {
+  features = [one_page_river(), branch_json("Fig Creek", "[[1700, 0], [2100, -100]]")]
+  with_tool(() => {
+    expect printed_for(features, "--share-pages") == """
+      page 1: km 0.00 to 5.00
+      page 1: Fig Creek km 0.00 to 0.41
+      junction: Fig Creek km 0.00 on page 1 joins km 1.70 on page 1
+
+      """
+
+    map = map_on("page-001", features, "--share-pages")
+    names = ranger.of_class(map, "mark-name")
+    expect names.map(name => name.words)
+      == ["Start", "km 1", "km 2", "km 3", "km 4", "End, km 5.00", "End, km 0.41"]
+    expect names.map(name => reading.mark_for(map, name))
+      == ranger.of_class(map, "mark").map(mark => mark.place())
+  })
+}

@@ -58,6 +58,8 @@ pub fn dot_for(map: [Figure], label: Figure, class: Str, reach: F64) -> Place {
   wide
 }
 
+pub fn mark_for(map: [Figure], label: Figure) -> Place { dot_for(map, label, "mark", reach: 4) }
+
 // No dot of any kind touches the label, even with its rim.
 pub fn check_clear_of_dots(map: [Figure], label: Figure) {
   outline = outline_of(label, 1.0)
