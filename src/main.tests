@@ -1650,3 +1650,18 @@ test "the river's distance isn't put by the end of a creek that shares its page"
       == ranger.of_class(map, "mark").map(mark => mark.place())
   })
 }
+
+test "however creeks crowd a shared page, each distance reads as its own mark's" (seed: u32)
+    with scenarios {
+  var rng = random.new(seed)
+  mark = 1000.0 * F64(rng.below(3))
+  creeks = List.filled_by(1 + rng.below(6), _ => {
+    start = vec2(mark + rng.float() * 400.0, 0.0)
+    [start, scatter(edit rng, vec2(mark, 0.0), 500.0)].map(place => place)
+  })
+
+  course = [vec2(0.0, 0.0), vec2(2400.0, 0.0)]
+  with_tool(() => {
+    _ = check_book(course, [], :a5, 25_000, 500, creeks, share_pages: true)
+  })
+}

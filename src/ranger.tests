@@ -675,12 +675,20 @@ pub fn PrintedBook.check_distances(self, route: [Place]) {
     for label in sheet.own_mark_names() {
       distance = distance_named(label.words, length)
       expect nearby.any(mark => mark.is_near(distance, 1e-6))
-      expect is_beside(label, sheet.on_paper(walk(route, distance)), 4.0)
+      expect sheet.shows(walk(route, distance), reading.mark_for(sheet.map, label))
     }
+
+    sheet.check_marks_are_named()
   }
 
   expect reached.is_near(length, rounding)
   expect due.all(distance => marked.has(distance))
+}
+
+// Each mark has one label that reads as its own.
+fn Sheet.check_marks_are_named(self) {
+  expect of_class(@map, "mark-name").map(label => reading.mark_for(@map, label))
+    == of_class(@map, "mark").map(mark => mark.place())
 }
 
 fn marks_due(length: F64, spacing: F64) -> List<F64> {
@@ -701,12 +709,13 @@ fn Sheet.shared_marks(self) -> List<SharedMark> {
   })
 }
 
-fn SharedMark.has_label(self, label: Figure) -> Bool {
-  is_beside(label, @place, 4.0) and match label.words.split(' ').list() {
-    ["km", count] => not @is_end and @along.is_near(number_in(count) * 1000.0, 1e-6)
-    ["End,", "km", count] => @is_end and @along.is_near(number_in(count) * 1000.0, rounding)
-    else => false
-  }
+fn SharedMark.has_label(self, map: [Figure], label: Figure) -> Bool {
+  (reading.mark_for(map, label) - @place).length() <= tolerance
+    and match label.words.split(' ').list() {
+      ["km", count] => not @is_end and @along.is_near(number_in(count) * 1000.0, 1e-6)
+      ["End,", "km", count] => @is_end and @along.is_near(number_in(count) * 1000.0, rounding)
+      else => false
+    }
 }
 
 // Checks the sharing branches' marks, which come last, and returns the others. Two may be too close
@@ -723,7 +732,7 @@ fn Sheet.own_marks(self) -> List<Figure> {
 
 fn Sheet.own_mark_names(self) -> List<Figure> {
   shared = @shared_marks()
-  of_class(@map, "mark-name").filter(label => not shared.any(mark => mark.has_label(label)))
+  of_class(@map, "mark-name").filter(label => not shared.any(mark => mark.has_label(@map, label)))
 }
 
 // Returns the meters that a mark's label gives, on a route of this length.
@@ -845,9 +854,8 @@ pub fn PrintedBook.check_overview(self, route: List<Place>, terrain: Terrain) {
   overview = Sheet.of(@overview, route[0], start.place())
   expect overview.north.x.abs() <= 1e-9 * -overview.north.y
   expect overview.shows(route[route.size - 1], end.place())
-  for label in of_class(overview.map, "mark-name") {
-    expect is_beside(label, if label.words == "Start" { start.place() } else { end.place() }, 4.0)
-  }
+  expect @overview_labels("mark-name") == ["Start", "End"]
+  overview.check_marks_are_named()
 
   overview.check_lines("whole-route", [route])
   overview.check_terrain(terrain)
