@@ -1,7 +1,8 @@
 // Marks round distances along the route, counted from its start.
 import markup
+import ./captions { Caption, Label }
 import ./footer
-import ./labels { Board }
+import ./labels { Board, Dot }
 import ./plane { Point }
 import ./route { Distance, Route, kilometers }
 import ./svg
@@ -37,15 +38,11 @@ pub fn after_start(branch: Route, view: View, scale: Int) -> List<Mark> {
   between(branch, 1, branch.length(), view, scale)  // That's from a millimeter in.
 }
 
-// Their dots have to be on the board already.
-pub fn draw(edit board: Board, marks: [Mark]) -> List<Html> {
-  var drawn = marks.map(mark => svg.circle("mark", mark.place, 0.8))
-  for mark in marks {
-    size = labels.size_of(mark.words, font_size)
-    poses = [2.4, 4.0].flat_map(gap => labels.around(mark.place, size, gap))
-    pose = board.reserve(size, poses) else continue
-    drawn.push(pose.place(labels.centered("halo mark-name bold", mark.words, font_size)))
-  }
+pub fn Mark.draw_dot(self) -> Html { svg.circle("mark", @place, 0.8) }
 
-  drawn
+pub fn draw_labels(edit board: Board, marks: [Mark]) -> List<Label> {
+  marks.filter_map(mark => {
+    caption = Caption { class: "halo mark-name bold", words: mark.words, font_size }
+    caption.draw_by(edit board, Dot { kind: :mark, place: mark.place }, [2.4, 4.0])
+  })
 }

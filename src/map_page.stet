@@ -97,14 +97,15 @@ fn draw_labeled(atlas: Atlas, page_number: Int, scene: Scene) -> Labeled {
   for handover in handovers { board.add_dot(:crossing, handover.crossing) }
   for dot in dots { board.add_dot(:site, dot.place) }
   for mark in marks { board.add_dot(:mark, mark.place) }
-  drawn_marks = distance_marks.draw(edit board, marks)
+
+  mark_names = distance_marks.draw_labels(edit board, marks)
   (site_names, unnamed_sites) = sites.draw_names(edit board, dots)
-  written = site_names + names.draw(edit board, scene)
+  written = mark_names + site_names + names.draw(edit board, scene)
 
   // A junction's dot is the largest, so it still shows around any other that's painted on it.
   var drawn = written.map(label => label.leader) + joins.dots
   drawn.append(handovers.map(handover => handover.line))
-  drawn.append(drawn_marks)
+  drawn.append(marks.map(mark => mark.draw_dot()))
   drawn.append(written.map(label => label.words))
   drawn.append(dots.map(dot => sites.symbol(dot.name, dot.place)))
   drawn.append(handovers.map(handover => handover.words))

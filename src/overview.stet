@@ -40,17 +40,19 @@ pub fn draw(atlas: Atlas) -> Drawing {
   var board = Board(paper)
   names.mark_scene(edit board, scene)
   numbering = Numbering.of(outlines)
-  ends = mark_ends(atlas, upright)
+  ends = end_marks(atlas, upright)
   for place in numbering.dots() { board.add_dot(:page, place) }
   for end in ends { board.add_dot(:mark, end.place) }
 
-  var labeled = numbering.dots().map(place => svg.circle("page-dot", place, 0.6))
   var written = numbering.draw(edit board)
-  labeled.append(distance_marks.draw(edit board, ends))
+  written.append(distance_marks.draw_labels(edit board, ends))
   branch_names = name_branches(edit board, atlas, upright)
   written.extend(branch_names)
   written.append(names.draw(edit board, scene))
+
   layers.append(written.map(label => label.leader))
+  var labeled = numbering.dots().map(place => svg.circle("page-dot", place, 0.6))
+  labeled.append(ends.map(end => end.draw_dot()))
   labeled.append(written.map(label => label.words))
 
   pages = atlas.book.pages.size.with_noun("page", "pages")
@@ -134,7 +136,7 @@ fn numbering_step(outline_height: F64) -> Int {
   footer.round_length(max(12.0 / outline_height, 1.0))
 }
 
-fn mark_ends(atlas: Atlas, upright: View) -> List<Mark> {
+fn end_marks(atlas: Atlas, upright: View) -> List<Mark> {
   course = atlas.survey.network.route()
   [
     Mark { place: upright.to_paper(course.point_at(0)), words: "Start" },
