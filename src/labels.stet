@@ -25,6 +25,7 @@ pub fn Pose.place(self, content: Html) -> Html {
 
 // Returns a step of 1 mm the way that the text runs.
 fn Pose.heading(self) -> Point {
+  if @degrees == 0.0 { return point(1, 0) }  // A search tries thousands of level poses.
   point(@degrees.to_radians().cos(), @degrees.to_radians().sin())
 }
 
@@ -54,7 +55,7 @@ pub fn Pose.gap_to(self, place: Point, size: Point) -> F64 {
 }
 
 pub fn Pose.bounds(self, size: Point) -> Bounds {
-  (sine, cosine) = (@degrees.to_radians().sin().abs(), @degrees.to_radians().cos().abs())
+  (sine, cosine) = (@heading().y.abs(), @heading().x.abs())
   reach = point(size.x * cosine + size.y * sine, size.x * sine + size.y * cosine) / 2.0
   Bounds { low: @center - reach, high: @center + reach }
 }
@@ -236,9 +237,20 @@ pub fn Board.open_poses(edit self, size: Point, place: Point, reach: F64) -> Lis
   poses
 }
 
+// The pose has to be level.
 fn Board.is_open(self, size: Point, pose: Pose) -> Bool {
-  cells = @cells_under(size, pose) else return false
-  cells.all(cell => @cells[cell].is_open()) and not @touches_dot(size, pose)
+  Bounds { low, high } = pose.bounds(size)
+  if not @has_inside(low, high) { return false }
+  (left, right) = (cell_of(low.x), cell_of(high.x) + 1)
+  for row in cell_of(low.y)..=cell_of(high.y) {
+    if not @cells[row * @width..][left..right].all(ink => ink.is_open()) { return false }
+  }
+
+  not @touches_dot(size, pose)
+}
+
+fn Board.has_inside(self, low: Point, high: Point) -> Bool {
+  @frame().depth_of(low) > 0.0 and @frame().depth_of(high) > 0.0
 }
 
 // A dot can reach beyond the cells that it takes.
@@ -274,9 +286,9 @@ pub fn Board.take_room(edit self, size: Point, pose: Pose) {
 
 // Returns every cell that a label could touch, or none if it isn't all inside the frame.
 fn Board.cells_under(self, size: Point, pose: Pose) -> List<Int>? {
-  (sine, cosine) = (pose.degrees.to_radians().sin(), pose.degrees.to_radians().cos())
+  Point { x: cosine, y: sine } = pose.heading()
   Bounds { low, high } = pose.bounds(size)
-  if @frame().depth_of(low) <= 0.0 or @frame().depth_of(high) <= 0.0 { return none }
+  if not @has_inside(low, high) { return none }
 
   // No part of a cell is as far as 0.71 mm from its middle.
   var cells = List<Int>()
