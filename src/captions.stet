@@ -32,11 +32,11 @@ pub fn Caption.draw_centered(self, edit board: Board, poses: [Pose]) -> Label? {
   Label { leader: "", words: pose.place(labels.centered(@class, @words, @font_size)) }
 }
 
-// Labels a dot, from one of these `gaps` or else with a leader. All of the sheet's dots have to be
+// Labels a dot, from `gap` away or else with a leader. All of the sheet's dots have to be
 // on the board. Returns none if there's no room.
-pub fn Caption.draw_by(self, edit board: Board, dot: Dot, gaps: [F64]) -> Label? {
+pub fn Caption.draw_by(self, edit board: Board, dot: Dot, gap: F64) -> Label? {
   size = @size()
-  poses = (gaps + leader_gaps).flat_map(gap => labels.around(dot.place, size, gap))
+  poses = ([gap] + leader_gaps).flat_map(tried => labels.around(dot.place, size, tried))
   nearby = board.choose(size, poses, pose => {
     if not needs_leader(dot.place, size, pose) {
       return if is_plainly_for(board, dot, size, pose) { 0 } else { none }

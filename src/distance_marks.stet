@@ -43,6 +43,6 @@ pub fn Mark.draw_dot(self) -> Html { svg.circle("mark", @place, 0.8) }
 pub fn draw_labels(edit board: Board, marks: [Mark]) -> List<Label> {
   marks.filter_map(mark => {
     caption = Caption { class: "halo mark-name bold", words: mark.words, font_size }
-    caption.draw_by(edit board, Dot { kind: :mark, place: mark.place }, [2.4, 4.0])
+    caption.draw_by(edit board, Dot { kind: :mark, place: mark.place }, gap: 2.4)
   })
 }

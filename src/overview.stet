@@ -122,7 +122,7 @@ fn Numbering.draw_number(self, edit board: Board, number: Int, center: Point) ->
   font_size = (@height / 5.0).clamp(2.6, 6.0)
   caption = Caption { class: "page-number halo bold", words: "{number}", font_size }
   if @has_dots() {
-    return caption.draw_by(edit board, Dot { kind: :page, place: center }, [1.8])
+    return caption.draw_by(edit board, Dot { kind: :page, place: center }, gap: 1.8)
   }
 
   poses = [Pose { center }] + labels.around(center, caption.size(), @height / 10.0)

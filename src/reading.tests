@@ -58,7 +58,7 @@ pub fn dot_for(map: [Figure], label: Figure, class: Str, reach: F64) -> Place {
   wide
 }
 
-pub fn mark_for(map: [Figure], label: Figure) -> Place { dot_for(map, label, "mark", reach: 4) }
+pub fn mark_for(map: [Figure], label: Figure) -> Place { dot_for(map, label, "mark", reach: 2.4) }
 
 // No dot of any kind touches the label, even with its rim.
 pub fn check_clear_of_dots(map: [Figure], label: Figure) {

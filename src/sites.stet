@@ -35,7 +35,7 @@ pub fn draw_names(edit board: Board, dots: [Dot]) -> (List<Label>, Int) {
   var drawn = List<Label>(), unnamed = 0
   for dot in dots {
     caption = Caption { class: "halo", words: dot.name, font_size }
-    name = caption.draw_by(edit board, labels.Dot { kind: :site, place: dot.place }, [gap]) else {
+    name = caption.draw_by(edit board, labels.Dot { kind: :site, place: dot.place }, gap) else {
       if dot.is_indexed_here { unnamed += 1 }
       continue
     }
