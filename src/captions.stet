@@ -19,10 +19,17 @@ const leader_gaps: List<F64> = [5.0, 9.0, 14.0]
 const beside_wrong_dot_cost = 40
 const under_wrong_dot_cost = 3000
 
-// The search for room widens to each of these distances in turn, and weighs this many poses at
-// once.
-const reaches = [20.0, 40.0, 80.0, F64.infinity()]
-const poses_at_once = 400
+// The search for room widens to each of these distances in turn, with the most ink that a label may
+// hide. Only on a full sheet may it lie across a leader.
+const searches: List<(F64, Ink)> = [
+  (20.0, :feature),
+  (40.0, :feature),
+  (80.0, :feature),
+  (F64.infinity(), :feature),
+  (F64.infinity(), :leader),
+]
+
+const poses_at_once = 400  // The best of the nearest so many will do.
 
 pub fn Caption.size(self) -> Point { labels.size_of(@words, @font_size) }
 
@@ -32,8 +39,8 @@ pub fn Caption.draw_centered(self, edit board: Board, poses: [Pose]) -> Label? {
   Label { leader: "", words: pose.place(labels.centered(@class, @words, @font_size)) }
 }
 
-// Labels a dot, from `gap` away or else with a leader. All of the sheet's dots have to be
-// on the board. Returns none if there's no room.
+// Labels a dot, from `gap` away or else with a leader. All of the sheet's dots have to be on the
+// board. Returns none if there's no room.
 pub fn Caption.draw_by(self, edit board: Board, dot: Dot, gap: F64) -> Label? {
   size = @size()
   poses = ([gap] + leader_gaps).flat_map(tried => labels.around(dot.place, size, tried))
@@ -60,8 +67,9 @@ pub fn Caption.draw_anywhere(
   surcharge: fn(Board, Pose) -> Int?,
 ) -> Label? {
   size = @size()
-  for reach in reaches {
-    open = board.open_poses(size, place, reach).filter(pose => needs_leader(place, size, pose))
+  for (reach, most) in searches {
+    open =
+      board.open_poses(size, place, reach, most).filter(pose => needs_leader(place, size, pose))
     for poses in open.chunks(poses_at_once) {
       chosen = board.choose(size, poses, pose => {
         (try surcharge(board, pose)) + ink_under_leader(board, place, size, pose)

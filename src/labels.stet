@@ -63,7 +63,7 @@ pub fn Pose.bounds(self, size: Point) -> Bounds {
 // Draws a line from a place to its label, and keeps later labels off it.
 pub fn leader(edit board: Board, place: Point, label: Point) -> Html {
   line: List<Point> = [place, label]
-  board.mark_lines([line], :route)
+  board.mark_lines([line], :leader)
   svg.lines("leader", [line])
 }
 
@@ -114,12 +114,13 @@ pub fn around(place: Point, size: Point, gap: F64) -> List<Pose> {
 pub table Ink | cost: Int {
   blank       | 0
   feature     | 2
+  leader      | 8
   route       | 8
   symbol      | 50
   taken       | 50  // Nothing may be written here, though a leader may pass.
 }
 
-fn Ink.is_open(self) -> Bool { self is :blank | :feature }
+fn Ink.outranks(self, other: Ink) -> Bool { Int(self) > Int(other) }
 
 // A tag that may not be left out doesn't fit on its page.
 pub data NoRoom {}
@@ -145,7 +146,9 @@ pub type Board {
   height: Int,
   cells: List<Ink>,
   pub readonly dots: Buckets<Dot>,
-  too_large: Point? = none,  // A label of this size had no open pose anywhere.
+
+  // The size of a label that had no open pose anywhere, by the most that it could hide.
+  too_large: Map<Ink, Point> = Map(),
 }
 
 pub fn Board.new(paper: Paper) -> Board {
@@ -183,7 +186,7 @@ pub fn Board.add_dot(edit self, kind: DotKind, place: Point) {
 
 fn Board.mark(edit self, place: Point, ink: Ink) {
   at = @cell_at(place) else return
-  if Int(ink) > Int(@cells[at]) { @cells[at] = ink }
+  if ink.outranks(@cells[at]) { @cells[at] = ink }
 }
 
 fn Board.cell_at(self, place: Point) -> Int? {
@@ -214,10 +217,10 @@ pub fn Board.choose(self, size: Point, poses: [Pose], surcharge: fn(Pose) -> Int
 }
 
 // Returns level poses, 2 mm apart, that bring a label within `reach` of `place` each way, with the
-// nearest first. None is on a dot, a label, a leader, the route or a branch.
-pub fn Board.open_poses(edit self, size: Point, place: Point, reach: F64) -> List<Pose> {
+// nearest first. None is on a dot, or on any ink that outranks `most`.
+pub fn Board.open_poses(edit self, size: Point, place: Point, reach: F64, most: Ink) -> List<Pose> {
   // A sheet only gets fuller, so a crowd needn't search all of it for each label that's left out.
-  if @too_large is some(limit) and size.x >= limit.x and size.y >= limit.y { return [] }
+  if @too_large.get(most) is some(limit) and size.x >= limit.x and size.y >= limit.y { return [] }
 
   frame = @frame()
   area = Pose { center: place }.bounds(size).padded(reach)
@@ -226,11 +229,12 @@ pub fn Board.open_poses(edit self, size: Point, place: Point, reach: F64) -> Lis
   for y in cell_of(low.y).round_up(2)..cell_of(high.y) by 2 {
     for x in cell_of(low.x).round_up(2)..cell_of(high.x) by 2 {
       pose = Pose { center: point(F64(x), F64(y)) }
-      if @cells[y * @width + x].is_open() and @is_open(size, pose) { poses.push(pose) }
+      if @cells[y * @width + x].outranks(most) { continue }
+      if @is_open(size, pose, most) { poses.push(pose) }
     }
   }
 
-  if poses.is_empty() and low == frame.low and high == frame.high { @too_large = size }
+  if poses.is_empty() and low == frame.low and high == frame.high { @too_large[most] = size }
   poses.sort_by_int(
     pose => (pose.side_facing(place, size).distance_to(place) * 10.0).to_int_clamped()
   )
@@ -238,12 +242,12 @@ pub fn Board.open_poses(edit self, size: Point, place: Point, reach: F64) -> Lis
 }
 
 // The pose has to be level.
-fn Board.is_open(self, size: Point, pose: Pose) -> Bool {
+fn Board.is_open(self, size: Point, pose: Pose, most: Ink) -> Bool {
   Bounds { low, high } = pose.bounds(size)
   if not @has_inside(low, high) { return false }
   (left, right) = (cell_of(low.x), cell_of(high.x) + 1)
   for row in cell_of(low.y)..=cell_of(high.y) {
-    if not @cells[row * @width..][left..right].all(ink => ink.is_open()) { return false }
+    if @cells[row * @width..][left..right].any(ink => ink.outranks(most)) { return false }
   }
 
   not @touches_dot(size, pose)
