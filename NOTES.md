@@ -1,10 +1,10 @@
 # Notes
 
 ## Open questions
-- Should a branch share a page that shows all of it, but with less than the margin? The ticket only
-  says "shows all of it", but rule 1 asks for the margin. So such a branch keeps its own page.
-- Should a branch keep its own page if sharing would leave no room for the tags? The ticket makes no
-  exception, so it shares, and the book is refused as for any crowded page.
+- Should a leader have a longest length? The ticket only lets a label go if there's no room even
+  with one, so it has none. Hundreds of sites or ponds close together can fill a sheet with leaders.
+- Do the rules for labels cover the names of streams, tracks and boundaries? The ticket doesn't list
+  them, so they get no leader, and a stream's name may lie on a pond.
 
 ## Rules that must always hold
 1. Every part of the route and of every branch is on a page, with the margin that I asked for on
@@ -22,12 +22,15 @@
 9. A junction's tag names the page where the other line goes on, and that page names this one back,
    at the same place on the ground. If both lines are on one page, its one tag says so. No tag is
    left out or covers another.
-10. A survey without branches gives exactly the book that it did before there were any, and branches
-    never move the route's pages.
-11. Without `--share-pages`, every book is exactly as it was before there was that option.
+10. But for its labels, a survey without branches gives exactly the book that it did before there
+    were any, and branches never move the route's pages.
+11. Without `--share-pages`, every book is exactly as it was before there was that option, but for
+    what rules 14 and 15 need.
 12. `--share-pages` never adds a page, and never moves or turns one that remains.
 13. Every page number that I'm given is a page of this book, and shows the place that it's given
     for.
+14. No site's name, pond's name, distance or page number reads as another's.
+15. A branch that ends on another line has a junction there, whichever is first in the file.
 
 ## Other rules
 - Pages turn in quarters of a degree, and north never points into a page's lower half. If several
@@ -44,8 +47,8 @@
 - Lengths within a hundredth of a millimeter count as equal. A refusal names the first of the
   longest steps, and junctions and directions use the first of the nearest passes. First means in
   the book's order of lines, and then by km.
-- A branch's place in the file is that of its first part. Its ends only join lines that come before
-  it in the book, never itself. It needs some length before any gap is closed.
+- A branch's place in the file is that of its first part. It never joins itself, or the step that
+  a far end takes to a later line. It needs some length before any gap is closed.
 - A stub of under 50 m has two junctions, since both of its ends are near the line that it leaves.
   The step back counts in its length.
 - Distances count from the route's first point, or from a branch's junction. Marks are one scale bar
@@ -67,6 +70,9 @@
   control character in a name is printed as U+FFFD.
 - A label that has no room is left out, but never a dot or a tag. The command warns if a site has no
   name on the page that the index gives for it, or a branch has none on the overview.
+- A label that has to go far off never lies across the route or a branch, and only across a leader
+  if the sheet is full. A leader may pass under other labels, and in a tight cluster under a dot.
+- Distances get their room before sites' names, and on the overview, page numbers get theirs first.
 - A match line stops at the frame, but always has 3 mm on each side of its dot. With a narrow margin
   that may run out over the frame, as may any dot.
 - A match line's tag is nearer its own dot than the page's other one, or else has a line to it.
@@ -77,9 +83,14 @@
 - A tag that says "this page" names the branch that joins, and not the line that it joins.
 - A junction only has a dot on its lines' pages, even if others show that place.
 - The page's own stretch shows through a tag that has to lie across it.
-- Water is named in it or by its shore, and only on a page that shows some of it.
+- Any water that's a polygon counts as a pond, whatever its size, and even with no name. Two that
+  only touch don't overlap. Only the part that a sheet shows counts there.
+- Features that have one name get it once on a sheet. A stream, a track or a boundary is only named
+  where it's long and straight enough for the name to lie along it.
 - The overview has north up and a scale of its own, and shows no sites. If its outlines are tiny,
   it numbers only every second, fifth or tenth page, and so on.
+- A page's number on the overview that has no dot is at or by its outline's middle, or else has a
+  line to that.
 - On the overview, a branch's name lies along it, or else has a line to its middle.
 - A feature of an unknown kind or with no coordinates is refused, as is a coordinate beyond a
   billion meters. A route that lies within ±180 by ±90 gets a warning that it looks like degrees.

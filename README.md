@@ -49,6 +49,10 @@ end within 50 m of a line that's already in the book. Each such end joins the ne
 lines, by a straight step if there's a gap, and that place is a junction. Lines that only cross
 don't join. A branch's km start at its junction, or if it has two, at the end that was drawn first.
 
+Then, in the book's order, each branch whose far end joined nothing joins the nearest place on a
+later line, if that's within 50 m. Lines that already join the branch in its last 50 m are left out,
+so a fork gains no junction.
+
 A junction has a purple dot and a white tag on both of its pages. Page 4 says "Sand River: page 9",
 and page 9 says "Lukasa River: page 4". A crowded tag gives just the page. A dozen fit on any paper,
 and usually many more. If a page's tags don't fit, the message names it, and the folder is left as
@@ -77,6 +81,18 @@ The pages that remain aren't moved or turned, and are numbered without gaps. The
 index, directions and `--max-pages` go by them, so a site that only a dropped page showed gets
 directions. A shared page also takes its branches' tags, so it can be too crowded where it wouldn't
 be without the option. A wide margin lets fewer branches share.
+
+## Labels
+A site's name, a distance and a page number that has a dot are each nearer their own dot than any
+other of that kind, or else have a leader, which is a thin line to it. No dot is painted on them, or
+on any other page number.
+
+A pond's name is in it, or within 3 mm of its shore and nearer it than any other pond, or else has a
+leader to it. It never lies on another pond, unless the two overlap.
+
+These labels, and a branch's name on the overview, are only left out if the sheet has no room for
+them even with a leader. Finding that room takes time in a crowd: about 3 seconds for 200 villages
+of 100 sites, and 9 for 20,000 ponds.
 
 ## Too many pages
 A refusal leaves the folder as it was, and names the longest step on any line. That's where to look
@@ -120,8 +136,8 @@ Proved:
 - Each km is placed in proportion between the two points around it. A page's stretch has its two
   ends, every bend between them in order, and nothing else.
 - The route is first in the book, and there's a line for every branch. Each branch starts at a
-  junction, and only joins earlier lines. That it keeps its surveyed points, where it joins, and
-  that a side channel gets its second junction are only tested.
+  junction on an earlier line, and never joins itself. That it keeps its surveyed points, where it
+  joins, and that its far end gets a junction on any line that it ends on are only tested.
 - A line that has its own pages is covered by them from start to end, with no gap.
 - With sharing on, a branch shares a page exactly when it joins that page at km 0, and each of its
   points has the margin there. That page is in the book, and the branch has none of its own. With
@@ -165,18 +181,20 @@ Only tested:
   - the tracks, boundaries and water, with any islands
   - the distance marks, the sites and the index
   - that following a site's directions leads to it, to within their rounding
-  - the overview's outlines, page numbers and branches' names, but not which dot a number seems to
-    be for, which can be the wrong one (see REVIEWS.md)
+  - the overview's outlines, page numbers and branches' names
+  - which dot each site's name, distance and page number seems to be for, and that none is on a dot
 - That no solid shape hides a page's stretch, a match line, a site or an outline on the overview,
   and that words, the stretch, match lines, tracks and boundaries contrast with what they're on.
-- That water is named where it is, and that a site's name meets its dot or its leader.
+- That a pond's name reads as its own, among ponds that touch, overlap or lie inside one another.
+- That clusters of sites, marks, ponds and pages lose no label while the sheet has room.
 - That no page could hold more of the route at any quarter of a degree.
 - That branches are taken in the right order and join at the right places. They're compared with a
   slow version of the rules, on surveys that are full of ties.
 - That a dozen junctions fit on a page, and that no leader in a row of a dozen passes under the
   wrong dot.
 - That a survey without branches gives the book that it always did. The example's is compared byte
-  for byte, on every paper. So is the example with branches, without `--share-pages`.
+  for byte, apart from its labels, on every paper. So is the example with branches, without
+  `--share-pages`.
 - That directions start from the nearest place on any line, on its first pass, and have the right
   length and bearing. They're compared with a search of every segment.
 - That the index has the same directions as are printed, whole and in one column, on every paper.
