@@ -3,6 +3,7 @@
 // No tag covers a dot or another tag, and no leader passes through a tag. Tags are placed one at a
 // time, so an early one can wall in a dot. That's why several ways of going about it are tried.
 import ./clip
+import ./dots { DotKind }
 import ./labels { Board, Pose }
 import ./plane { Bounds, Point, point }
 
@@ -32,7 +33,7 @@ const full_rounds = 2
 const max_rounds = 10
 
 // These are in millimeters.
-pub const dot_radius = 1.5
+const dot_radius = DotKind.junction.radius
 const clearance = 0.6
 
 // These are weighed against the cost of the ink that a tag hides.

@@ -1,6 +1,7 @@
 // Puts a label where it's plain what it's for, or else gives it a leader.
 import markup
-import ./labels { Board, Dot, Ink, Pose }
+import ./dots { Dot }
+import ./labels { Board, Ink, Pose }
 import ./plane { Bounds, Point, point }
 
 // What a label says, and how it's written.
@@ -125,7 +126,7 @@ fn ink_under_leader(board: Board, place: Point, size: Point, pose: Pose) -> Int 
 // Dots that mostly overlap are one spot to the eye, so they don't count.
 fn passes_under_another(board: Board, dot: Dot, end: Point) -> Bool {
   (heading, length) = (dot.place.direction_to(end), dot.place.distance_to(end))
-  radius = dot.kind.radius
+  radius = dot.kind.outer_radius()
   board.dots.any(Bounds.around([dot.place, end]).padded(radius), other => {
     offset = other.place - dot.place
     other.kind == dot.kind

@@ -1,11 +1,10 @@
 // Marks round distances along the route, counted from its start.
-import markup
 import ./captions { Caption, Label }
+import ./dots { Dot }
 import ./footer
-import ./labels { Board, Dot }
+import ./labels { Board }
 import ./plane { Point }
 import ./route { Distance, Route, kilometers }
-import ./svg
 import ./view { View }
 
 pub data Mark { place: Point, words: Text }
@@ -38,11 +37,11 @@ pub fn after_start(branch: Route, view: View, scale: Int) -> List<Mark> {
   between(branch, 1, branch.length(), view, scale)  // That's from a millimeter in.
 }
 
-pub fn Mark.draw_dot(self) -> Html { svg.circle("mark", @place, 0.8) }
+pub fn Mark.dot(self) -> Dot { Dot { kind: :mark, place: @place } }
 
 pub fn draw_labels(edit board: Board, marks: [Mark]) -> List<Label> {
   marks.filter_map(mark => {
     caption = Caption { class: "halo mark-name bold", words: mark.words, font_size }
-    caption.draw_by(edit board, Dot { kind: :mark, place: mark.place }, gap: 2.4)
+    caption.draw_by(edit board, mark.dot(), gap: 2.4)
   })
 }

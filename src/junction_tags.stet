@@ -2,6 +2,7 @@
 import markup
 import ./atlas { Atlas }
 import ./callouts { Request }
+import ./dots { Dot }
 import ./footer
 import ./junctions { Tag }
 import ./labels { Board, NoRoom, Pose }
@@ -61,7 +62,7 @@ fn full_words(atlas: Atlas, tag: Tag, page_number: Int) -> Text {
 
 fn size_of(words: Str) -> Point { labels.size_of(words, font_size) + point(1.4, 1.8) }
 
-fn dot(place: Point) -> Html { svg.circle("junction", place, callouts.dot_radius) }
+fn dot(place: Point) -> Html { Dot { kind: :junction, place }.draw() }
 
 fn leader_and_box(from: Point, to: Point, pose: Pose, size: Point) -> Html {
   (left, top) = (number(-size.x / 2.0), number(-size.y / 2.0))

@@ -2,6 +2,7 @@
 import markup
 import ./buckets { Buckets }
 import ./clip
+import ./dots { Dot, DotKind }
 import ./layout { Paper }
 import ./plane { Bounds, Point, point }
 import ./svg { number }
@@ -125,18 +126,7 @@ fn Ink.outranks(self, other: Ink) -> Bool { Int(self) > Int(other) }
 // A tag that may not be left out doesn't fit on its page.
 pub data NoRoom {}
 
-// Each radius includes the dot's rim.
-pub table DotKind | radius: F64 {
-  site            | 1.15
-  mark            | 1.03
-  page            | 0.7
-  crossing        | 1.15
-  junction        | 1.6
-}
-
-const max_dot_radius: F64 = DotKind.all.map(kind => kind.radius).max() else panic("no dots")
-
-pub data Dot { kind: DotKind, place: Point }
+const max_dot_radius: F64 = DotKind.all.map(kind => kind.outer_radius()).max() else panic("no dots")
 
 // A label keeps this far from a dot, since the tails of its letters hang below it.
 const dot_clearance = 0.4
@@ -260,7 +250,7 @@ fn Board.has_inside(self, low: Point, high: Point) -> Bool {
 // A dot can reach beyond the cells that it takes.
 fn Board.touches_dot(self, size: Point, pose: Pose) -> Bool {
   @dots.any(pose.bounds(size).padded(max_dot_radius + dot_clearance), dot => {
-    pose.gap_to(dot.place, size) < dot.kind.radius + dot_clearance
+    pose.gap_to(dot.place, size) < dot.kind.outer_radius() + dot_clearance
   })
 }
 

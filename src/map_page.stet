@@ -105,7 +105,7 @@ fn draw_labeled(atlas: Atlas, page_number: Int, scene: Scene) -> Labeled {
   // A junction's dot is the largest, so it still shows around any other that's painted on it.
   var drawn = written.map(label => label.leader) + joins.dots
   drawn.append(handovers.map(handover => handover.line))
-  drawn.append(marks.map(mark => mark.draw_dot()))
+  drawn.append(marks.map(mark => mark.dot().draw()))
   drawn.append(written.map(label => label.words))
   drawn.append(dots.map(dot => sites.symbol(dot.name, dot.place)))
   drawn.append(handovers.map(handover => handover.words))

@@ -2,6 +2,7 @@
 import markup
 import ./book { Book }
 import ./clip { Polyline }
+import ./dots { Dot, DotKind }
 import ./labels { Board, NoRoom, Pose }
 import ./plane { Point, point }
 import ./route { Distance, Route }
@@ -14,7 +15,6 @@ pub data MatchLine { distance: Distance, neighbor: Int }
 // These are in millimeters on paper.
 const half_length = 26.0
 const min_half_length = 3.0  // This much is drawn even if it runs out over the frame.
-const dot_radius = 0.9
 const font_size = 2.7
 
 pub fn on_page(book: Book, page_number: Int) -> List<MatchLine> {
@@ -105,7 +105,7 @@ pub fn draw(edit board: Board, route: Route, book: Book, page_number: Int) -> Li
     (pose, leader) = place_tag(edit board, crossing, size, nearby, view)
     board.mark_lines([ends], :route)
 
-    parts = [svg.lines("match", [ends]), leader, svg.circle("crossing", crossing, dot_radius)]
+    parts = [svg.lines("match", [ends]), leader, Dot { kind: :crossing, place: crossing }.draw()]
     drawn.push(Drawn {
       tag: pose.place(tag(size)),
       line: "<g class=\"match-line\">\n{parts}</g>\n",
@@ -121,7 +121,7 @@ pub fn draw(edit board: Board, route: Route, book: Book, page_number: Int) -> Li
 // One that was moved into the frame may even have landed under its dot.
 fn is_plainly_for(crossings: [Point], which: Int, pose: Pose, size: Point) -> Bool {
   gaps = crossings.map(crossing => pose.gap_to(crossing, size))
-  gaps[which] > dot_radius and gaps.count(gap => gap <= gaps[which] + 0.5) == 1
+  gaps[which] > DotKind.crossing.radius and gaps.count(gap => gap <= gaps[which] + 0.5) == 1
 }
 
 // If there's no room nearby, the tag goes farther off, and this also returns a leader to it.

@@ -2,8 +2,9 @@
 import ./atlas { Atlas }
 import ./captions { Caption, Label }
 import ./distance_marks { Mark }
+import ./dots { Dot }
 import ./footer
-import ./labels { Board, Dot, Pose }
+import ./labels { Board, Pose }
 import ./names
 import ./plane { Bounds, Point, point }
 import ./route { kilometers }
@@ -41,8 +42,8 @@ pub fn draw(atlas: Atlas) -> Drawing {
   names.mark_scene(edit board, scene)
   numbering = Numbering.of(outlines)
   ends = end_marks(atlas, upright)
-  for place in numbering.dots() { board.add_dot(:page, place) }
-  for end in ends { board.add_dot(:mark, end.place) }
+  all_dots = numbering.dots() + ends.map(end => end.dot())
+  for dot in all_dots { board.add_dot(dot.kind, dot.place) }
 
   var written = numbering.draw(edit board)
   written.append(distance_marks.draw_labels(edit board, ends))
@@ -51,9 +52,7 @@ pub fn draw(atlas: Atlas) -> Drawing {
   written.append(names.draw(edit board, scene))
 
   layers.append(written.map(label => label.leader))
-  var labeled = numbering.dots().map(place => svg.circle("page-dot", place, 0.6))
-  labeled.append(ends.map(end => end.draw_dot()))
-  labeled.append(written.map(label => label.words))
+  labeled = all_dots.map(dot => dot.draw()) + written.map(label => label.words)
 
   pages = atlas.book.pages.size.with_noun("page", "pages")
   file = atlas.sheet(
@@ -110,8 +109,8 @@ fn Numbering.of(outlines: [List<Point>]) -> Numbering {
 
 fn Numbering.has_dots(self) -> Bool { @height < min_numbered_height }
 
-fn Numbering.dots(self) -> List<Point> {
-  if @has_dots() { @pages.map(((_, center)) => center) } else { [] }
+fn Numbering.dots(self) -> List<Dot> {
+  if @has_dots() { @pages.map(((_, place)) => Dot { kind: :page, place }) } else { [] }
 }
 
 fn Numbering.draw(self, edit board: Board) -> List<Label> {

@@ -1,6 +1,7 @@
 // Draws the sites on a page.
 import markup
 import ./captions { Caption, Label }
+import ./dots { Dot, DotKind }
 import ./grid
 import ./index { Entry }
 import ./labels { Board }
@@ -8,8 +9,11 @@ import ./plane { Point, point }
 import ./svg { number }
 import ./view { View }
 
-// `is_indexed_here` is false if the index sends the reader to another page that shows it too.
-pub data Dot { name: Text, place: Point, is_indexed_here: Bool }
+// A site as one page shows it. `is_indexed_here` is false if the index sends the reader to another
+// page that shows it too.
+pub data ShownSite { name: Text, place: Point, is_indexed_here: Bool }
+
+pub fn ShownSite.dot(self) -> Dot { Dot { kind: :site, place: @place } }
 
 const font_size = 3.0
 
@@ -18,25 +22,25 @@ const gap = 2.0
 
 // Returns the sites that a page shows. Those indexed here come first, to be sure of room for a
 // name.
-pub fn on_page(entries: [Entry], view: View, page_number: Int) -> List<Dot> {
-  var dots = List<Dot>()
+pub fn on_page(entries: [Entry], view: View, page_number: Int) -> List<ShownSite> {
+  var shown = List<ShownSite>()
   for entry in entries {
     spot = grid.spot_of(view, entry.site.place) else continue
     is_indexed_here = entry.location is :on_page(reference) and reference.page == page_number
-    dots.push(Dot { name: entry.site.name, place: spot.place(), is_indexed_here })
+    shown.push(ShownSite { name: entry.site.name, place: spot.place(), is_indexed_here })
   }
 
-  dots.sort_by(dot => not dot.is_indexed_here)
-  dots
+  shown.sort_by(site => not site.is_indexed_here)
+  shown
 }
 
 // Also returns how many sites that are indexed here had no room for a name.
-pub fn draw_names(edit board: Board, dots: [Dot]) -> (List<Label>, Int) {
+pub fn draw_names(edit board: Board, shown: [ShownSite]) -> (List<Label>, Int) {
   var drawn = List<Label>(), unnamed = 0
-  for dot in dots {
-    caption = Caption { class: "halo", words: dot.name, font_size }
-    name = caption.draw_by(edit board, labels.Dot { kind: :site, place: dot.place }, gap) else {
-      if dot.is_indexed_here { unnamed += 1 }
+  for site in shown {
+    caption = Caption { class: "halo", words: site.name, font_size }
+    name = caption.draw_by(edit board, site.dot(), gap) else {
+      if site.is_indexed_here { unnamed += 1 }
       continue
     }
 
@@ -46,15 +50,18 @@ pub fn draw_names(edit board: Board, dots: [Dot]) -> (List<Label>, Int) {
   (drawn, unnamed)
 }
 
+// Draws a site's dot, with its name as a title, which a screen can show even if it has no label.
 pub fn symbol(name: Str, place: Point) -> Html {
-  "<circle class=\"site\" cx=\"{number(place.x)}\" cy=\"{number(place.y)}\" r=\"1\"><title>{name}</title></circle>\n"
+  (class, radius) = (DotKind.site.class, DotKind.site.radius)
+  "<circle class=\"{class}\" cx=\"{number(place.x)}\" cy=\"{number(place.y)}\" r=\"{radius}\"><title>{name}</title></circle>\n"
 }
 
 fn draw_crowd(count: Size) -> (Text, Int) {
-  dots = List.filled(count, Dot { name: "Camp", place: point(90, 50), is_indexed_here: true })
+  camp = ShownSite { name: "Camp", place: point(90, 50), is_indexed_here: true }
+  shown = List.filled(count, camp)
   var board = Board(:a5)
-  for dot in dots { board.add_dot(:site, dot.place) }
-  (drawn, unnamed) = draw_names(edit board, dots)
+  for site in shown { board.add_dot(:site, site.place) }
+  (drawn, unnamed) = draw_names(edit board, shown)
   whole: Html = "{drawn.map(name => name.leader)}{drawn.map(name => name.words)}"
   (whole.xml(), unnamed)
 }
