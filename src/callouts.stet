@@ -49,22 +49,16 @@ const offsets: List<Point> = [2.0, 5.0, 8.0, 12.0, 16.0, 22.0, 30.0, 40.0, 52.0,
   }))
   .sorted_by(offset => offset.dot(offset))
 
-// Keeps every label off these dots.
-pub fn mark_dots(edit board: Board, dots: [Point]) {
-  for dot in dots {
-    for corner in [point(-1, -1), point(1, -1), point(-1, 1), point(1, 1)] {
-      board.mark_symbol(dot + corner, :taken)
-    }
-  }
-}
-
 // Takes room for every tag, and returns them in the same order. Returns none if they don't all fit.
-// The dots have to be marked first.
+// The dots have to be on the board.
 pub fn arrange(edit board: Board, requests: [Request]) -> List<Callout>? {
   placed = try search(board, requests)
   for callout in placed {
     board.take_room(callout.size, Pose { center: callout.center })
-    board.mark_lines([[callout.dot, callout.end]], :route)
+
+    // On a full sheet a label may lie across `:leader` ink. This leader is painted under the
+    // labels, and is all that ties the tag to its dot, so it's kept as clear as the route is.
+    board.mark_lines([[callout.dot, callout.end]], :key_line)
   }
 
   placed
@@ -157,7 +151,7 @@ fn improve(
     if placed.any(other => clashes(callout, other)) { continue }
     callout.cost += wrong_dot_cost * dots.count(other => seems_to_be_for(callout, other))
     if best is some(found) and found.cost <= callout.cost { continue }
-    callout.cost += board.cost_of(size, Pose { center }) else continue
+    callout.cost += board.cost_of(:tag, size, Pose { center }) else continue
     callout.cost += board.cost_along(dot + dot.direction_to(end) * (2.0 * dot_radius), end)
     callout.cost += crossed_leader_cost * placed.count(other => leaders_cross(callout, other))
     if offset.x.sign() != tactic.side { callout.cost += tactic.penalty }

@@ -1,4 +1,5 @@
 import random
+import ./dots { Dot }
 
 fn request(dot: Point, width: F64 = 30.0) -> Request {
   Request { dot, full: point(width, 4.2), brief: point(14, 4.2) }
@@ -6,7 +7,7 @@ fn request(dot: Point, width: F64 = 30.0) -> Request {
 
 fn arranged(requests: [Request]) -> List<Callout>? {
   var board = Board(:a5)
-  mark_dots(edit board, requests.map(request => request.dot))
+  for asked in requests { board.add_dot(Dot { kind: :junction, place: asked.dot }) }
   arrange(edit board, requests)
 }
 

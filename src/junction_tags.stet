@@ -15,13 +15,13 @@ const font_size = 2.7
 // over everything.
 pub data Drawn { under: List<Html>, dots: List<Html>, words: List<Html> }
 
-// Keeps every label off the page's dots, and so comes before any of them.
-pub fn mark(edit board: Board, atlas: Atlas, page_number: Int) {
+pub fn dots_on(atlas: Atlas, page_number: Int) -> List<Dot> {
   view = atlas.book.pages[page_number - 1].view
   tags = junctions.on_page(atlas.links, page_number)
-  callouts.mark_dots(edit board, tags.map(tag => view.to_paper(tag.place)))
+  tags.map(tag => Dot { kind: :junction, place: view.to_paper(tag.place) })
 }
 
+// The page's dots have to be on the board.
 pub fn draw(edit board: Board, atlas: Atlas, page_number: Int) -> Drawn {
   view = atlas.book.pages[page_number - 1].view
   tags = junctions.on_page(atlas.links, page_number)
@@ -42,7 +42,6 @@ pub fn draw(edit board: Board, atlas: Atlas, page_number: Int) -> Drawn {
 
     pose = Pose { center: callout.center }
     drawn.under.push(leader_and_box(callout.dot, callout.end, pose, callout.size))
-    board.add_dot(:junction, callout.dot)
     drawn.dots.push(dot(callout.dot))
     drawn.words.push(pose.place(labels.centered("junction-name", words, font_size)))
   }

@@ -111,14 +111,22 @@ pub fn around(place: Point, size: Point, gap: F64) -> List<Pose> {
   })
 }
 
-// What's in a square millimeter of the map, and how much it would cost to write over that.
+// What's in a square millimeter of the map, and how much it would cost to write over that. Each ink
+// outranks those above it, and a cell keeps the highest that it's given.
 pub table Ink | cost: Int {
   blank       | 0
   feature     | 2
-  leader      | 8
-  route       | 8
-  symbol      | 50
+  leader      | 8  // from a label or a match line's tag
+  key_line    | 8  // the route, a branch, a match line or a junction's leader
+  dot         | 50
   taken       | 50  // Nothing may be written here, though a leader may pass.
+}
+
+// The highest ink that each kind of writing may hide. A tag can't be left out, so only it may share
+// its room with a dot.
+pub table Writing | may_hide: Ink {
+  label           | :key_line
+  tag             | :dot
 }
 
 fn Ink.outranks(self, other: Ink) -> Bool { Int(self) > Int(other) }
@@ -161,17 +169,22 @@ pub fn Board.mark_lines(edit self, pieces: [List<Point>], ink: Ink) {
   }
 }
 
-// Marks a dot of about 2 mm across.
-pub fn Board.mark_symbol(edit self, place: Point, ink: Ink) {
-  for x in [-0.5, 0.5] {
-    for y in [-0.5, 0.5] { @mark(place + point(x, y), ink) }
+const corners: List<Point> = [point(-1, -1), point(1, -1), point(-1, 1), point(1, 1)]
+
+// Keeps every later label off this dot. A junction's dot is larger, and keeps tags off too.
+pub fn Board.add_dot(edit self, dot: Dot) {
+  if dot.kind is :junction {
+    for corner in corners { @mark_four_cells(dot.place + corner, :taken) }
+  } else {
+    @mark_four_cells(dot.place, :dot)
   }
+
+  @dots.add(Bounds.around([dot.place]), dot)
 }
 
-// Keeps every later label off this dot.
-pub fn Board.add_dot(edit self, kind: DotKind, place: Point) {
-  @mark_symbol(place, :taken)
-  @dots.add(Bounds.around([place]), Dot { kind, place })
+// Marks the two by two cells that are nearest to `place`.
+fn Board.mark_four_cells(edit self, place: Point, ink: Ink) {
+  for corner in corners { @mark(place + corner / 2.0, ink) }
 }
 
 fn Board.mark(edit self, place: Point, ink: Ink) {
@@ -184,23 +197,35 @@ fn Board.cell_at(self, place: Point) -> Int? {
   if 0 <= column < @width and 0 <= row < @height { row * @width + column } else { none }
 }
 
-// Takes room for a label at the pose that hides least, preferring earlier ones. Returns none if
-// each pose would leave the frame or overlap something that's taken.
-pub fn Board.reserve(edit self, size: Point, poses: [Pose]) -> Pose? {
-  chosen = try @choose(size, poses, _ => 0)
+// Takes room at the pose that hides least, preferring earlier ones. Returns none if each pose would
+// leave the frame or hide something that this writing may not.
+pub fn Board.reserve(edit self, size: Point, poses: [Pose], writing: Writing = :label) -> Pose? {
+  chosen = try @cheapest(writing, size, poses, _ => 0)
   @take_room(size, chosen)
   chosen
 }
 
-// The same, but it takes no room. `surcharge` adds to a pose's cost, or is none to rule it out.
+// Chooses a label's pose in the same way, but takes no room. `surcharge` adds to a pose's cost, or
+// is none to rule it out.
 pub fn Board.choose(self, size: Point, poses: [Pose], surcharge: fn(Pose) -> Int?) -> Pose? {
+  @cheapest(:label, size, poses, surcharge)
+}
+
+fn Board.cheapest(
+  self,
+  writing: Writing,
+  size: Point,
+  poses: [Pose],
+  surcharge: fn(Pose) -> Int?,
+) -> Pose? {
   var best: Pose? = none, lowest = Int.max_value()
   for rank, pose in poses {
     if lowest <= rank { break }
-    var cost = rank + (@cost_of(size, pose) else continue)
+    var cost = rank + (@cost_of(writing, size, pose) else continue)
     if lowest <= cost { continue }
     cost += surcharge(pose) else continue
-    if cost < lowest and not @touches_dot(size, pose) { (best, lowest) = (pose, cost) }
+    if lowest <= cost or (writing is :label and @touches_dot(size, pose)) { continue }
+    (best, lowest) = (pose, cost)
   }
 
   best
@@ -254,11 +279,12 @@ fn Board.touches_dot(self, size: Point, pose: Pose) -> Bool {
   })
 }
 
-// Returns how much a label would hide, or none if it would leave the frame or overlap something
-// that's taken.
-pub fn Board.cost_of(self, size: Point, pose: Pose) -> Int? {
+// Returns how much this writing would hide, or none if it would leave the frame or hide something
+// that it may not.
+pub fn Board.cost_of(self, writing: Writing, size: Point, pose: Pose) -> Int? {
   cells = try @cells_under(size, pose)
-  if cells.any(cell => @cells[cell] is :taken) { return none }
+  most = writing.may_hide
+  if cells.any(cell => @cells[cell].outranks(most)) { return none }
   cells.sum(cell => @cells[cell].cost)
 }
 

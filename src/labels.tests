@@ -12,10 +12,18 @@ test "a label takes the first pose that's free and in the frame" {
 
 test "a label would rather cover a track than the route" {
   var board = Board(:a5)
-  board.mark_lines([[point(0, 20), point(186, 20)]], :route)
+  board.mark_lines([[point(0, 20), point(186, 20)]], :key_line)
   board.mark_lines([[point(0, 40), point(186, 40)]], :feature)
   expect board.reserve(size, [at(50, 20), at(50, 40), at(50, 60)]) == at(50, 60)
   expect board.reserve(size, [at(50, 20), at(50, 40), at(50, 60)]) == at(50, 40)
+}
+
+test "a tag may cover any dot but a junction's, and a label may cover none" {
+  kind = each(DotKind.all)
+  var board = Board(:a5)
+  board.add_dot(Dot { kind, place: point(50, 50) })
+  expect board.reserve(size, [at(50, 50)]) is none
+  expect (board.reserve(size, [at(50, 50)], :tag) is none) == (kind is :junction)
 }
 
 test "text is never upside down" {

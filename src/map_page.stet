@@ -79,27 +79,24 @@ data Labeled { tags: List<Html>, rest: List<Html>, unnamed_sites: Int }
 fn draw_labeled(atlas: Atlas, page_number: Int, scene: Scene) -> Labeled {
   page = atlas.book.pages[page_number - 1]
   course = atlas.survey.network.lines[page.line].route
-  dots = sites.on_page(atlas.entries, page.view, page_number)
+  shown = sites.on_page(atlas.entries, page.view, page_number)
   var marks = distance_marks.between(course, page.start, page.end, page.view, atlas.layout.scale)
   for line in atlas.book.sharing(page_number) {
     branch = atlas.survey.network.lines[line].route
     marks.append(distance_marks.after_start(branch, page.view, atlas.layout.scale))
   }
 
-  // A tag has to go somewhere, so only it may share its room with a site's dot or a mark.
+  // The lines and dots can't move, so they're on the board before anything looks for room.
   var board = Board(atlas.layout.paper)
   names.mark_scene(edit board, scene)
-  for dot in dots { board.mark_symbol(dot.place, :symbol) }
-  for mark in marks { board.mark_symbol(mark.place, :symbol) }
-  junction_tags.mark(edit board, atlas, page_number)
+  for site in shown { board.add_dot(site.dot()) }
+  for mark in marks { board.add_dot(mark.dot()) }
+  for dot in junction_tags.dots_on(atlas, page_number) { board.add_dot(dot) }
+
   handovers = match_lines.draw(edit board, course, atlas.book, page_number)
   joins = junction_tags.draw(edit board, atlas, page_number)
-  for handover in handovers { board.add_dot(:crossing, handover.crossing) }
-  for dot in dots { board.add_dot(:site, dot.place) }
-  for mark in marks { board.add_dot(:mark, mark.place) }
-
   mark_names = distance_marks.draw_labels(edit board, marks)
-  (site_names, unnamed_sites) = sites.draw_names(edit board, dots)
+  (site_names, unnamed_sites) = sites.draw_names(edit board, shown)
   written = mark_names + site_names + names.draw(edit board, scene)
 
   // A junction's dot is the largest, so it still shows around any other that's painted on it.
@@ -107,7 +104,7 @@ fn draw_labeled(atlas: Atlas, page_number: Int, scene: Scene) -> Labeled {
   drawn.append(handovers.map(handover => handover.line))
   drawn.append(marks.map(mark => mark.dot().draw()))
   drawn.append(written.map(label => label.words))
-  drawn.append(dots.map(dot => sites.symbol(dot.name, dot.place)))
+  drawn.append(shown.map(site => sites.symbol(site.name, site.place)))
   drawn.append(handovers.map(handover => handover.words))
   drawn.extend(joins.words)
   tags = joins.under + handovers.map(handover => handover.tag)

@@ -73,16 +73,17 @@ fn ground_ends(route: Route, distance: Distance, millimeters_per_meter: F64) -> 
 }
 
 // These are painted apart. A tag is solid, so it goes under the page's stretch, and its words go
-// over everything. The `crossing` is where the line's dot is.
-pub data Drawn { tag: Html, line: Html, words: Html, crossing: Point }
+// over everything.
+pub data Drawn { tag: Html, line: Html, words: Html }
 
-// Draws a page's match lines. It has to come before any other label, so that their tags have room.
+// Draws a page's match lines, and adds their dots to the board. It has to come before any other
+// writing, so that their tags have room.
 pub fn draw(edit board: Board, route: Route, book: Book, page_number: Int) -> List<Drawn> {
   view = book.pages[page_number - 1].view
   var drawn = List<Drawn>()
   lines = on_page(book, page_number)
   crossings = lines.map(line => view.to_paper(route.point_at(line.distance)))
-  for crossing in crossings { board.mark_symbol(crossing, :symbol) }
+  for place in crossings { board.add_dot(Dot { kind: :crossing, place }) }
   for which, line in lines {
     (from, to) = ground_ends(route, line.distance, view.millimeters_per_meter)
     crossing = crossings[which]
@@ -103,14 +104,13 @@ pub fn draw(edit board: Board, route: Route, book: Book, page_number: Int) -> Li
       poses_along(crossing, along, is_onward, size) + poses_around(crossing, 3, size, view)
     ).filter(pose => is_plainly_for(crossings, which, pose, size))
     (pose, leader) = place_tag(edit board, crossing, size, nearby, view)
-    board.mark_lines([ends], :route)
+    board.mark_lines([ends], :key_line)
 
     parts = [svg.lines("match", [ends]), leader, Dot { kind: :crossing, place: crossing }.draw()]
     drawn.push(Drawn {
       tag: pose.place(tag(size)),
       line: "<g class=\"match-line\">\n{parts}</g>\n",
       words: pose.place(labels.centered("tag-name bold", words, font_size)),
-      crossing,
     })
   }
 
@@ -132,12 +132,12 @@ fn place_tag(
   nearby: [Pose],
   view: View,
 ) -> (Pose, Html) {
-  if board.reserve(size, nearby) is some(pose) { return (pose, "") }
+  if board.reserve(size, nearby, :tag) is some(pose) { return (pose, "") }
   farther = [8.0, 16.0, 32.0].flat_map(gap => poses_around(crossing, gap, size, view))
 
   // Only junctions' dots can take all of that room.
-  pose = board.reserve(size, farther)
-    else board.reserve(size, poses_anywhere(crossing, view))
+  pose = board.reserve(size, farther, :tag)
+    else board.reserve(size, poses_anywhere(crossing, view), :tag)
     else fail NoRoom {}
   (pose, labels.leader(edit board, crossing, pose.nearest_to(crossing, size)))
 }

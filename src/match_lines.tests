@@ -1,5 +1,4 @@
 import ./book
-import ./callouts
 import ./layout { Layout }
 import ./samples { Leg, a4_layout, alone, line_along, no_limit, route_through }
 
@@ -37,12 +36,13 @@ test "every tag finds room, even with no margin on the smallest paper" (legs: Li
 test "a tag goes as far as it must to keep off junctions' dots, and fails if they're everywhere" {
   route = route_through([point(0, 0), point(4000, 0)])
   planned = book.plan(alone(route), a4_layout(), no_limit)
-  dots = List.filled_by(55 * 34, at => point(F64(at % 55), F64(at / 55)) * 5.0)
+  places = List.filled_by(55 * 34, at => point(F64(at % 55), F64(at / 55)) * 5.0)
+  junctions = places.map(place => Dot { kind: :junction, place })
   var board = Board(:a4)
-  callouts.mark_dots(edit board, dots.filter(dot => dot.x > 40.0))
+  for dot in junctions.filter(dot => dot.place.x > 40.0) { board.add_dot(dot) }
   [drawn] = draw(edit board, route, planned, 1) else panic("expected one match line")
   expect drawn.line.text().contains("leader")
 
-  callouts.mark_dots(edit board, dots)
+  for dot in junctions { board.add_dot(dot) }
   expect draw(edit board, route, planned, 1) fails NoRoom {}
 }

@@ -13,8 +13,8 @@ const max_pond_size = 40.0
 // Tells the board where the scene's lines are, so that labels can keep off them.
 pub fn mark_scene(edit board: Board, scene: Scene) {
   for feature in scene.features { board.mark_lines(feature.pieces, :feature) }
-  board.mark_lines(scene.route, :route)
-  board.mark_lines(scene.branches, :route)
+  board.mark_lines(scene.route, :key_line)
+  board.mark_lines(scene.branches, :key_line)
 }
 
 // Writes each name once, even if it's on many pieces, and leaves out one that there's no room for.

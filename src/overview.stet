@@ -43,7 +43,7 @@ pub fn draw(atlas: Atlas) -> Drawing {
   numbering = Numbering.of(outlines)
   ends = end_marks(atlas, upright)
   all_dots = numbering.dots() + ends.map(end => end.dot())
-  for dot in all_dots { board.add_dot(dot.kind, dot.place) }
+  for dot in all_dots { board.add_dot(dot) }
 
   var written = numbering.draw(edit board)
   written.append(distance_marks.draw_labels(edit board, ends))

@@ -60,7 +60,7 @@ fn draw_crowd(count: Size) -> (Text, Int) {
   camp = ShownSite { name: "Camp", place: point(90, 50), is_indexed_here: true }
   shown = List.filled(count, camp)
   var board = Board(:a5)
-  for site in shown { board.add_dot(:site, site.place) }
+  for site in shown { board.add_dot(site.dot()) }
   (drawn, unnamed) = draw_names(edit board, shown)
   whole: Html = "{drawn.map(name => name.leader)}{drawn.map(name => name.words)}"
   (whole.xml(), unnamed)
