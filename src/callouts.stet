@@ -3,7 +3,7 @@
 // No tag covers a dot or another tag, and no leader passes through a tag. Tags are placed one at a
 // time, so an early one can wall in a dot. That's why several ways of going about it are tried.
 import ./clip
-import ./dots { DotKind }
+import ./dots { DotKind, Leader }
 import ./labels { Board, Pose }
 import ./plane { Bounds, Point, point }
 
@@ -92,7 +92,10 @@ fn search(board: Board, requests: [Request]) -> List<Callout>? {
 fn total(placed: [Callout]) -> Int { placed.sum(callout => callout.cost) }
 
 fn first_unclear(placed: [Callout]) -> Int? {
-  placed.find_where(callout => placed.any(other => seems_to_be_for(callout, other.dot)))
+  placed.find_where(callout => {
+    leader = Leader(callout.dot, callout.end)
+    placed.any(other => leader.passes_under(other.dot, dot_radius))
+  })
 }
 
 // Starts with the dot that's farthest to the tactic's side, so that tags point away from the dots
@@ -149,7 +152,8 @@ fn improve(
     center = end + point(offset.x.sign() * size.x / 2.0, 0)
     var callout = Callout { dot, end, center, size, is_brief, cost }
     if placed.any(other => clashes(callout, other)) { continue }
-    callout.cost += wrong_dot_cost * dots.count(other => seems_to_be_for(callout, other))
+    leader = Leader(dot, end)
+    callout.cost += wrong_dot_cost * dots.count(other => leader.passes_under(other, dot_radius))
     if best is some(found) and found.cost <= callout.cost { continue }
     callout.cost += board.cost_of(:tag, size, Pose { center }) else continue
     callout.cost += board.cost_along(dot + dot.direction_to(end) * (2.0 * dot_radius), end)
@@ -164,13 +168,6 @@ fn clashes(first: Callout, second: Callout) -> Bool {
   first.box().padded(clearance).overlaps(second.box())
     or clip.passes_through(first.dot, first.end, second.box().padded(clearance))
     or clip.passes_through(second.dot, second.end, first.box().padded(clearance))
-}
-
-// The leader passes under this other dot. Dots that mostly overlap are one spot to the eye.
-fn seems_to_be_for(callout: Callout, other: Point) -> Bool {
-  (heading, offset) = (callout.dot.direction_to(callout.end), other - callout.dot)
-  dot_radius / 2.0 < offset.dot(heading) < callout.dot.distance_to(callout.end)
-    and offset.dot(heading.across()).abs() < dot_radius
 }
 
 fn leaders_cross(first: Callout, second: Callout) -> Bool {

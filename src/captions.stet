@@ -1,6 +1,6 @@
 // Puts a label where it's plain what it's for, or else gives it a leader.
 import markup
-import ./dots { Dot }
+import ./dots { Dot, Leader }
 import ./labels { Board, Ink, Pose }
 import ./plane { Bounds, Point, point }
 
@@ -123,14 +123,9 @@ fn ink_under_leader(board: Board, place: Point, size: Point, pose: Pose) -> Int 
   board.cost_along(place + place.direction_to(end) * 2.2, end)
 }
 
-// Dots that mostly overlap are one spot to the eye, so they don't count.
 fn passes_under_another(board: Board, dot: Dot, end: Point) -> Bool {
-  (heading, length) = (dot.place.direction_to(end), dot.place.distance_to(end))
-  radius = dot.kind.outer_radius()
+  (leader, radius) = (Leader(dot.place, end), dot.kind.outer_radius())
   board.dots.any(Bounds.around([dot.place, end]).padded(radius), other => {
-    offset = other.place - dot.place
-    other.kind == dot.kind
-      and radius / 2.0 < offset.dot(heading) < length
-      and offset.dot(heading.across()).abs() < radius
+    other.kind == dot.kind and leader.passes_under(other.place, radius)
   })
 }

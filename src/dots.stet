@@ -1,4 +1,4 @@
-// The dots on a map: how large each kind is, and how it's drawn.
+// The dots on a map: how large each kind is, and when a leader seems to come from the wrong one.
 import markup
 import ./plane { Point }
 import ./svg
@@ -18,3 +18,17 @@ pub fn DotKind.outer_radius(self) -> F64 { @radius + @rim }
 pub data Dot { kind: DotKind, place: Point }
 
 pub fn Dot.draw(self) -> Html { svg.circle(@kind.class, @place, @kind.radius) }
+
+// A straight line from a dot to its label or tag.
+pub type Leader { start: Point, heading: Point, length: F64 }
+
+pub fn Leader.new(start: Point, end: Point) -> Leader {
+  Leader { start, heading: start.direction_to(end), length: start.distance_to(end) }
+}
+
+// Returns whether the leader passes under another dot of this radius, and so seems to be its own.
+// Dots that mostly overlap are one spot to the eye, so they don't count.
+pub fn Leader.passes_under(self, other: Point, radius: F64) -> Bool {
+  offset = other - @start
+  radius / 2.0 < offset.dot(@heading) < @length and offset.dot(@heading.across()).abs() < radius
+}
