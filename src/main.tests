@@ -6,18 +6,22 @@ import vectors { vec2 }
 import server/scenarios {
   CommandResult, check_concurrent, main_host, read_file, run_command, write_file,
 }
-import ./svg
+import ./end_to_end/commands {
+  book_in, check_refused, figures_on, first_of, junction_tags_by_page, map_on, printed_for,
+  read_sheet, read_sheets,
+}
+import ./end_to_end/surveys {
+  branch_json, coordinates, line_json, lines_json, one_page_river, reed_creek, ring_around, river,
+  route_json, scatter, short_river, site_json,
+}
 import ./printer { Figure, Place }
 import ./ranger { PrintedBook, Terrain }
 import ./reading
 import ./samples { Leg, feature_json, line_along, survey_json }
-
-fn river() -> Text {
-  feature_json("route", "Luka", "LineString", "[[0, 0], [9000, 12000]]")
-}
+import ./svg
 
 // Runs a test's commands on a machine where the file `in` has a straight route of 15 km.
-fn with_tool(scene: fn()) {
+pub fn with_tool(scene: fn()) {
   scenarios.run(main, autostart: false, files: [("in", survey_json([river()]))], scene)
 }
 
@@ -113,17 +117,8 @@ test "whatever fails, pages of two books are never mixed" with scenarios {
   })
 }
 
-fn files_in(folder: Str) -> List<Text?> {
-  names = ["page-001", "page-002", "page-003", "index-001", "overview"]
-  names.map(name => read_file("{folder}/{name}.svg"))
-}
-
-fn is_part_of(found: [Text?], whole: [Text?]) -> Bool {
-  for at, file in found {
-    if file is not none and file != whole[at] { return false }
-  }
-
-  true
+fn is_part_of(found: Map<Text, Text>, whole: Map<Text, Text>) -> Bool {
+  found.all((name, file) => whole.get(name) == file)
 }
 
 test "whatever fails, all sheets are of one book, and an overview means it's whole" with scenarios {
@@ -131,38 +126,27 @@ test "whatever fails, all sheets are of one book, and an overview means it's who
     write_file("in", survey_json([river(), feature_json("site", "Ford", "Point", "[8100, 10800]")]))
     expect run_command("in -o book").exit_code == 0
     expect run_command("in -o other --scale 50000").exit_code == 0
-    (earlier, later) = (files_in("book"), files_in("other"))
-    for at, file in earlier { expect file is not none and file != later[at] }
+    (earlier, later) = (book_in("book"), book_in("other"))
+    expect earlier.size == 5 and earlier.all((name, file) => later.get(name) != file)
 
     simulate(() => {
       result = run_command("in -o book --scale 50000")
-      found = files_in("book")
+      found = book_in("book")
       expect is_part_of(found, earlier) or is_part_of(found, later)
       if result.exit_code == 0 { expect found == later }
       if read_file("book/overview.svg") is not none { expect found == earlier or found == later }
     })
 
     expect run_command("in -o book --scale 50000").exit_code == 0
-    expect files_in("book") == later
+    expect book_in("book") == later
   })
 }
 
-fn route_json(line: Str) -> Text { feature_json("route", "Test River", "LineString", line) }
-
 test "a stray point is refused, and the old book stays" with scenarios {
   stray = "[[412000, 8560000], [413000, 8561000], [0, 0], [414000, 8561500], [415000, 8562000]]"
-  with_tool(() => {
-    expect run_command("in -o book").exit_code == 0
-    earlier = files_in("book")
-    write_file("in", survey_json([route_json(stray)]))
-    expect run_command("in -o book") == CommandResult {
-      exit_code: 1,
-      stderr: "mapbook: the route needs more than --max-pages 500 at 1:25,000; "
-        + "its longest step is 8571.50 km, from (0, 0) to (414000, 8561500)\n",
-    }
-
-    expect files_in("book") == earlier
-  })
+  message = "the route needs more than --max-pages 500 at 1:25,000; "
+    + "its longest step is 8571.50 km, from (0, 0) to (414000, 8561500)"
+  with_tool(() => check_refused([route_json(stray)], "", message))
 }
 
 test "a book of exactly the limit is made, and a refusal makes no folder" with scenarios {
@@ -224,12 +208,10 @@ test "a site that no page shows gets a warning, and no reference" with scenarios
     write_file("in", survey_json([river(), feature_json("site", "Depot", "Point", "[90000, 0]")]))
     expect run_command("in -o book").stderr
       == "mapbook: warning: the index lists 1 site that no page shows\n"
-    sheet = read_file("book/index-001.svg") else panic("no index")
+    sheet = read_sheet("index-001")
     expect sheet.contains(">Depot<") and not sheet.contains(`class="reference`)
   })
 }
-
-fn site_json(name: Str, place: Str) -> Text { feature_json("site", name, "Point", place) }
 
 test "directions to sites off the pages are printed last, in the index's order" with scenarios {
   with_tool(() => {
@@ -285,16 +267,6 @@ test "a site's name can't break its line or control the terminal" with scenarios
     expect run_command("in -o book").stdout.lines().last()
       == "not on any page: Élan \u{fffd}[2J, 9.00 km at 180° from km 0.00 on page 1"
   })
-}
-
-fn branch_json(name: Str, line: Str) -> Text { feature_json("branch", name, "LineString", line) }
-
-// Returns what's printed for a survey of these features, which has to make a book.
-fn printed_for(features: [Text], options: Str = "") -> Text {
-  write_file("in", survey_json(features))
-  result = run_command("in -o book {options}".trim())
-  expect result.exit_code == 0
-  result.stdout
 }
 
 test "a branch in two parts gets its own pages, which are headed with its name" with scenarios {
@@ -405,8 +377,7 @@ test "a branch that ends on a later one has a junction there, with a tag on both
         junction: Sand km 0.00 on page 5 joins km 8.00 on page 2
 
         """
-    expect read_sheets("page")[3..5].map(page => junction_names(page).join(", "))
-      == ["Sand: page 5", "Cut: page 4, Test River: page 2"]
+    expect junction_tags_by_page()[3..5] == ["Sand: page 5", "Cut: page 4, Test River: page 2"]
   })
 }
 
@@ -484,11 +455,6 @@ test "directions start from the nearest line, and from the route on a tie" with 
   })
 }
 
-fn junction_names(page: Str) -> List<Text> {
-  figures = printer.print(page).figures
-  figures.filter(figure => figure.is_a("junction-name")).map(name => name.words)
-}
-
 test "a junction's two tags give the other line and its page" with scenarios {
   (name, title) = each(("Luka", "Luka"), ("", "Route"))
   features = [
@@ -499,7 +465,7 @@ test "a junction's two tags give the other line and its page" with scenarios {
 
   with_tool(() => {
     _ = printed_for(features)
-    expect read_sheets("page").map(page => junction_names(page).join(", "))
+    expect junction_tags_by_page()
       == ["", "Sand River: page 4", "", "{title}: page 2", "page 6", "Sand River: page 5"]
   })
 }
@@ -509,18 +475,9 @@ test "a page with no room for its tags is refused, and the old book stays" with 
     90,
     at => branch_json("Arm {at}", "[[9000, 12000], [{9900 + 60 * at}, {17400 - 60 * at}]]"),
   )
-  with_tool(() => {
-    expect run_command("in -o book").exit_code == 0
-    earlier = files_in("book")
-    write_file("in", survey_json([river()] + arms))
-    expect run_command("in -o book --paper a5 --scale 50000") == CommandResult {
-      exit_code: 1,
-      stderr: "mapbook: page 2 has no room for all of its junctions' tags; "
-        + "try larger paper or a smaller --scale\n",
-    }
-
-    expect files_in("book") == earlier
-  })
+  message =
+    "page 2 has no room for all of its junctions' tags; " + "try larger paper or a smaller --scale"
+  with_tool(() => check_refused([river()] + arms, "--paper a5 --scale 50000", message))
 }
 
 test "a branch's name can't control the terminal" with scenarios {
@@ -557,22 +514,10 @@ test "a bad branch, or one that passes the limit, leaves the old book alone" wit
     ),
   )
 
-  with_tool(() => {
-    expect run_command("in -o book").exit_code == 0
-    earlier = files_in("book")
-    write_file("in", survey_json([route_json(route), branch]))
-    expect run_command("in -o book {options}".trim())
-      == CommandResult { exit_code: 1, stderr: "mapbook: {message}\n" }
-    expect files_in("book") == earlier
-  })
+  with_tool(() => check_refused([route_json(route), branch], options, message))
 }
 
-// It runs east for 10 km. Its second page starts at km 6.61, and is upright.
-fn short_river() -> Text { route_json("[[0, 0], [10000, 0]]") }
-
 fn fig_creek() -> Text { branch_json("Fig Creek", "[[9000, 0], [9000, 800]]") }
-
-fn reed_creek() -> Text { branch_json("Reed Creek", "[[3300, -600], [3300, 0]]") }
 
 fn sand_river() -> Text { branch_json("Sand River", "[[2000, 0], [2000, 10000]]") }
 
@@ -672,15 +617,12 @@ test "the limit counts only the pages that remain" with scenarios {
 
       """
 
-    earlier = files_in("book")
-    write_file("in", survey_json([short_river(), fig_creek(), sand_river()]))
-    expect run_command("in -o book --share-pages --max-pages 3") == CommandResult {
-      exit_code: 1,
-      stderr: "mapbook: the route needs more than --max-pages 3 at 1:25,000; "
-        + "its longest step is 10.00 km, from (0, 0) to (10000, 0)\n",
-    }
-
-    expect files_in("book") == earlier
+    check_refused(
+      [short_river(), fig_creek(), sand_river()],
+      "--share-pages --max-pages 3",
+      "the route needs more than --max-pages 3 at 1:25,000; "
+        + "its longest step is 10.00 km, from (0, 0) to (10000, 0)",
+    )
   })
 }
 
@@ -713,7 +655,7 @@ test "a junction with both lines on one page has one tag, and any other has two"
 
   with_tool(() => {
     _ = printed_for([short_river()] + branches, "--share-pages")
-    expect read_sheets("page").map(page => junction_names(page).join(", ")) == tags
+    expect junction_tags_by_page() == tags
   })
 }
 
@@ -733,48 +675,20 @@ test "a shared page with no room for its tags is refused, by its new number" wit
     branch_json("Arm {at}", "[[2000, 10000], [{1550 + 10 * at}, 10400]]")
   })
 
-  with_tool(() => {
-    expect run_command("in -o book").exit_code == 0
-    earlier = files_in("book")
-    write_file("in", survey_json([short_river(), fig_creek(), sand_river()] + arms))
-    expect run_command("in -o book --share-pages --paper a5 --scale 50000") == CommandResult {
-      exit_code: 1,
-      stderr: "mapbook: page 4 has no room for all of its junctions' tags; "
-        + "try larger paper or a smaller --scale\n",
-    }
-
-    expect files_in("book") == earlier
-  })
+  features = [short_river(), fig_creek(), sand_river()] + arms
+  message =
+    "page 4 has no room for all of its junctions' tags; " + "try larger paper or a smaller --scale"
+  with_tool(() => check_refused(features, "--share-pages --paper a5 --scale 50000", message))
 }
 
 test "the overview outlines and numbers each page" with scenarios {
   with_tool(() => {
     expect run_command("in -o book").exit_code == 0
-    sheet = read_file("book/overview.svg") else panic("no overview")
+    sheet = read_sheet("overview")
     expect sheet.contains("15.00 km on 3 pages at 1:25,000, with a margin of 500 m")
     expect sheet.count(`class="page-outline"`) == 3 + 1  // One is in the legend.
     expect sheet.count(`class="page-number`) == 3
   })
-}
-
-fn read_sheets(prefix: Str) -> List<Text> {
-  var sheets = List<Text>()
-  while read_file("book/{prefix}-{(sheets.size + 1).zero_pad(3)}.svg") is some(sheet) {
-    sheets.push(sheet)
-  }
-
-  sheets
-}
-
-fn coordinates(place: Place) -> Text { "[{place.x}, {place.y}]" }
-
-fn line_json(line: [Place]) -> Text { "[{line.map(coordinates).join(", ")}]" }
-
-fn lines_json(lines: [List<Place>]) -> Text { "[{lines.map(line => line_json(line)).join(", ")}]" }
-
-fn ring_around(center: Place, radius: F64) -> List<Place> {
-  corners = [vec2(1.0, 0.1), vec2(0.2, 0.9), vec2(-1.0, -0.2), vec2(0.1, -0.8), vec2(1.0, 0.1)]
-  corners.map(corner => center + corner * radius)
 }
 
 // Puts features of each kind along the route. Many run off a page, and one lake covers whole pages.
@@ -880,7 +794,7 @@ fn check_book(
   expect share_pages or branches.all(branch => branch.shared_page is none)
   terrain.branches = branches
 
-  overview = read_file("book/overview.svg") else panic("no overview")
+  overview = read_sheet("overview")
   printed = PrintedBook.of(
     read_sheets("page"),
     read_sheets("index"),
@@ -908,9 +822,8 @@ fn check_book(
   printed
 }
 
-fn sheets_in_book() -> List<Text?> {
-  (read_sheets("page") + read_sheets("index")).map(sheet => some(sheet))
-    + [read_file("book/overview.svg")]
+fn all_sheets() -> Text {
+  (read_sheets("page") + read_sheets("index") + [read_sheet("overview")]).join("")
 }
 
 // Leaves out the labels on the maps, with their leaders and the groups that put them in place.
@@ -940,8 +853,7 @@ test "but for its labels, a survey without branches gives the book it always did
   with_tool(() => {
     write_file("in", example)
     expect run_command("in -o book --paper {paper}").exit_code == 0
-    whole = sheets_in_book().filter_map(sheet => sheet).join("")
-    expect digest_without_labels(whole) == digest
+    expect digest_without_labels(all_sheets()) == digest
   })
 }
 
@@ -961,8 +873,7 @@ test "but for its labels, the example with branches gives the book it always did
     write_file("in", example_with_branches)
     result = run_command("in -o book --paper {paper}")
     expect result.exit_code == 0
-    whole = result.stdout + sheets_in_book().filter_map(sheet => sheet).join("")
-    expect digest_without_labels(whole) == digest
+    expect digest_without_labels(result.stdout + all_sheets()) == digest
   })
 }
 
@@ -975,18 +886,18 @@ test "a book that fits the limit is the same book, and any other changes nothing
   with_tool(() => {
     write_file("in", survey_json([route_json(line_json(course))]))
     unlimited = run_command("{command} {Int.max_value()}")
-    (needed, whole) = (read_sheets("page").size, sheets_in_book())
+    (needed, whole) = (read_sheets("page").size, book_in("book"))
     expect unlimited.exit_code == 0
-    expect run_command("{command} {needed}") == unlimited and sheets_in_book() == whole
+    expect run_command("{command} {needed}") == unlimited and book_in("book") == whole
     if needed == 1 { return }
 
     write_file("book/page-001.svg", "an older page")
-    earlier = sheets_in_book()
+    earlier = book_in("book")
     for limit in [needed - 1, 1 + Int(shortfall) % (needed - 1)] {
       refused = run_command("{command} {limit}")
       expect refused.exit_code == 1 and refused.stdout == ""
       expect refused.stderr.contains("more than --max-pages {limit} at 1:10,000;")
-      expect sheets_in_book() == earlier
+      expect book_in("book") == earlier
     }
   })
 }
@@ -1286,17 +1197,6 @@ test "a long book's overview numbers every fifth page, each in its place" with s
   })
 }
 
-// Makes a book from these features, and returns what one of its sheets puts on paper.
-fn figures_on(sheet: Str, features: [Text], options: Str = "") -> List<Figure> {
-  write_file("in", survey_json(features))
-  expect run_command("in -o book {options}".trim()).exit_code == 0
-  printer.print(read_file("book/{sheet}.svg") else panic("no such sheet")).figures
-}
-
-fn first_of(figures: [Figure], class: Str) -> Int {
-  figures.find_where(figure => figure.is_a(class)) else panic("no such figure")
-}
-
 test "the overview shows the outlines of pages that lie in a lake" with scenarios {
   shore = "[[[-9000, -9000], [20000, -9000], [20000, 20000], [-9000, 20000]]]"
   with_tool(() => {
@@ -1416,15 +1316,6 @@ test "a page's second match line doesn't strike through the first one's words" w
   })
 }
 
-// It has one upright page, on which 25 m is a millimeter.
-fn one_page_river() -> Text { route_json("[[0, 0], [5000, 0]]") }
-
-// Makes a book from these features, and returns what's in the frame of one of its sheets.
-fn map_on(sheet: Str, features: [Text], options: Str = "") -> List<Figure> {
-  figures = figures_on(sheet, features, options)
-  figures[first_of(figures, "land") + 1..first_of(figures, "frame")]
-}
-
 // Checks that each site's name reads as its own, and returns how many there are.
 fn count_site_names(map: [Figure]) -> Int {
   names = map.filter(figure => figure.class == "halo")
@@ -1448,11 +1339,6 @@ test "a camp and a well that are close together don't swap names" with scenarios
     expect printed_for(features) == "page 1: km 0.00 to 5.00\n"
     expect count_site_names(map_on("page-001", features)) == 3
   })
-}
-
-// Returns a place that's up to half of `span` from `center` each way.
-fn scatter(edit rng: random.Rng, center: Place, span: F64) -> Place {
-  center + vec2(rng.float() - 0.5, rng.float() - 0.5) * span
 }
 
 test "in any cluster of sites, each has a name that reads as its own" (seed: u32) with scenarios {
