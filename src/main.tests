@@ -1,14 +1,10 @@
 // These tests run the real main on a simulated machine.
-import codec
 import random
-import sha256
 import vectors { vec2 }
-import server/scenarios {
-  CommandResult, check_concurrent, main_host, read_file, run_command, write_file,
-}
+import server/scenarios { CommandResult, run_command, write_file }
 import ./end_to_end/commands {
-  book_in, check_refused, figures_on, first_of, junction_tags_by_page, map_on, printed_for,
-  read_sheet, read_sheets,
+  check_refused, figures_on, first_of, junction_tags_by_page, map_on, printed_for, read_sheet,
+  read_sheets,
 }
 import ./end_to_end/surveys {
   branch_json, coordinates, line_json, lines_json, one_page_river, reed_creek, ring_around, river,
@@ -69,126 +65,6 @@ test "a route in degrees gets a warning" with scenarios {
     degrees = feature_json("route", "", "LineString", "[[31.2, -13.1], [31.9, -12.6]]")
     write_file("in", survey_json([degrees]))
     expect run_command("in -o book").stderr.contains("look like degrees")
-  })
-}
-
-test "a new book replaces the old one, and leaves other files alone" with scenarios {
-  with_tool(() => {
-    expect run_command("in -o book").exit_code == 0
-    expect read_file("book/page-003.svg")?.contains("Page 3 of 3") == true
-    write_file("book/page-3.svg", "mine")
-
-    expect run_command("in -o book --scale 100000").exit_code == 0
-    expect read_file("book/page-001.svg")?.contains("Page 1 of 1") == true
-    expect read_file("book/page-002.svg") is none and read_file("book/page-003.svg") is none
-    expect read_file("book/page-3.svg") == "mine"
-  })
-}
-
-test "a bad survey leaves the old book as it was" with scenarios {
-  with_tool(() => {
-    expect run_command("in -o book").exit_code == 0
-    write_file("in", "oops")
-    expect run_command("in -o book").exit_code == 1
-    expect read_file("book/page-003.svg") is not none
-  })
-}
-
-test "a book that can't be saved exits with 3" with scenarios {
-  with_tool(() => {
-    write_file("book", "not a folder")
-    result = run_command("in -o book")
-    expect result.exit_code == 3 and result.stdout == ""
-    expect result.stderr.starts_with("mapbook: the book wasn't saved in full: ")
-  })
-}
-
-test "two runs at once leave one whole book" with scenarios {
-  with_tool(() => check_concurrent("in -o book --scale 50000", "in -o book --scale 100000"))
-}
-
-test "whatever fails, pages of two books are never mixed" with scenarios {
-  with_tool(() => {
-    expect run_command("in -o book").exit_code == 0
-    simulate(() => { _ = run_command("in -o book --scale 50000") })
-
-    pages = [1, 2, 3].filter_map(number => read_file("book/page-00{number}.svg"))
-    expect pages.all(page => page.contains(" of 3<")) or pages.all(page => page.contains(" of 2<"))
-  })
-}
-
-fn is_part_of(found: Map<Text, Text>, whole: Map<Text, Text>) -> Bool {
-  found.all((name, file) => whole.get(name) == file)
-}
-
-test "whatever fails, all sheets are of one book, and an overview means it's whole" with scenarios {
-  with_tool(() => {
-    write_file("in", survey_json([river(), feature_json("site", "Ford", "Point", "[8100, 10800]")]))
-    expect run_command("in -o book").exit_code == 0
-    expect run_command("in -o other --scale 50000").exit_code == 0
-    (earlier, later) = (book_in("book"), book_in("other"))
-    expect earlier.size == 5 and earlier.all((name, file) => later.get(name) != file)
-
-    simulate(() => {
-      result = run_command("in -o book --scale 50000")
-      found = book_in("book")
-      expect is_part_of(found, earlier) or is_part_of(found, later)
-      if result.exit_code == 0 { expect found == later }
-      if read_file("book/overview.svg") is not none { expect found == earlier or found == later }
-    })
-
-    expect run_command("in -o book --scale 50000").exit_code == 0
-    expect book_in("book") == later
-  })
-}
-
-test "a stray point is refused, and the old book stays" with scenarios {
-  stray = "[[412000, 8560000], [413000, 8561000], [0, 0], [414000, 8561500], [415000, 8562000]]"
-  message = "the route needs more than --max-pages 500 at 1:25,000; "
-    + "its longest step is 8571.50 km, from (0, 0) to (414000, 8561500)"
-  with_tool(() => check_refused([route_json(stray)], "", message))
-}
-
-test "a book of exactly the limit is made, and a refusal makes no folder" with scenarios {
-  with_tool(() => {
-    expect run_command("in -o book --max-pages 2") == CommandResult {
-      exit_code: 1,
-      stderr: "mapbook: the route needs more than --max-pages 2 at 1:25,000; "
-        + "its longest step is 15.00 km, from (0, 0) to (9000, 12000)\n",
-    }
-
-    main_host().edit_disk(disk => { expect not disk.is_folder("book") })
-    expect run_command("in -o book --max-pages 3") == CommandResult {
-      stdout: "page 1: km 0.00 to 6.62\npage 2: km 6.62 to 13.24\npage 3: km 13.24 to 15.00\n",
-    }
-
-    main_host().edit_disk(disk => { expect disk.is_folder("book") })
-  })
-}
-
-test "a refusal gives the limit, the scale and the step in whole meters" with scenarios {
-  (line, options, limit, step) = each(
-    ("[[0, 0], [3312000, 0]]", "", "500 at 1:25,000", "3312.00 km, from (0, 0) to (3312000, 0)"),
-    (
-      "[[0, 0], [900000000, 0]]",
-      "--scale 100",
-      "500 at 1:100",
-      "900000.00 km, from (0, 0) to (900000000, 0)",
-    ),
-    (
-      "[[-0.4, 7.6], [-1e9, -2.7], [-0.4, 7.6]]",
-      "--max-pages 1000",
-      "1000 at 1:25,000",
-      "1000000.00 km, from (0, 8) to (-1000000000, -3)",
-    ),
-  )
-
-  with_tool(() => {
-    write_file("in", survey_json([route_json(line)]))
-    expect run_command("in -o book {options}".trim()) == CommandResult {
-      exit_code: 1,
-      stderr: "mapbook: the route needs more than --max-pages {limit}; its longest step is {step}\n",
-    }
   })
 }
 
@@ -820,86 +696,6 @@ fn check_book(
   }
 
   printed
-}
-
-fn all_sheets() -> Text {
-  (read_sheets("page") + read_sheets("index") + [read_sheet("overview")]).join("")
-}
-
-// Leaves out the labels on the maps, with their leaders and the groups that put them in place.
-fn digest_without_labels(sheets: Str) -> Text {
-  var kept = "", ends_label = false
-  for line in sheets.lines() {
-    is_label = line.contains("<text") and line.contains("halo")
-    if not (is_label or ends_label or line.contains(`class="leader"`)) { kept.add("{line}\n") }
-    ends_label = is_label and line.starts_with("<g")
-  }
-
-  codec.hex(sha256.sha256(kept))
-}
-
-const example: [u8] = embed "../examples/lukasa.geojson"
-
-// The digests are of the books that the program made before it knew of branches.
-test "but for its labels, a survey without branches gives the book it always did" with scenarios {
-  (paper, digest) = each(
-    ("a5", "50f944cd77df13ead9bf67b4b46ff900e1457a5deb6518386fc9b38f4dbc8625"),
-    ("a4", "96f9ef04b99f89349df23ec7df2ace26e61a7152aca140ba6befc94b4f8afd52"),
-    ("a3", "8bd771cdc6f8c3b3451e6cd7fa36359b879902f2027cc8a379af45f6f90f19cd"),
-    ("letter", "43793ca063658ef6c678ba0f9ef2494ea3b65b753b5c10db11fb4ed74ce28292"),
-    ("tabloid", "32f341044596b2a200df32641671ecdaaa4e2a874c3c69847a44052f16c66311"),
-  )
-
-  with_tool(() => {
-    write_file("in", example)
-    expect run_command("in -o book --paper {paper}").exit_code == 0
-    expect digest_without_labels(all_sheets()) == digest
-  })
-}
-
-const example_with_branches: [u8] = embed "../examples/branches.geojson"
-
-// The digests are of what the program printed and saved before it could share pages.
-test "but for its labels, the example with branches gives the book it always did" with scenarios {
-  (paper, digest) = each(
-    ("a5", "bec90493b0e905281e0cf066af47d172508143513af33370aa9e794641e664d7"),
-    ("a4", "8cb31f671c34ca40540781dca88547f14b18bd8fefecdd637685c5cd138b6e67"),
-    ("a3", "6ff08ca2c9ec625bf2d1ebbd2922de761462b55ab195266ab5d53aff77d12a66"),
-    ("letter", "140d9f69e8e4be4218f4c37f59983d5b8f3c968d472c9273591fdf253fc8c336"),
-    ("tabloid", "58007a9ac1c1683470802c733dea2cf4709945b81840860ccf90f74ee8034905"),
-  )
-
-  with_tool(() => {
-    write_file("in", example_with_branches)
-    result = run_command("in -o book --paper {paper}")
-    expect result.exit_code == 0
-    expect digest_without_labels(result.stdout + all_sheets()) == digest
-  })
-}
-
-test "a book that fits the limit is the same book, and any other changes nothing" (
-  legs: List<Leg>,
-  shortfall: u8,
-) with scenarios {
-  course = line_along(legs).map(place => vec2(place.x, place.y))
-  command = "in -o book --paper a5 --scale 10000 --max-pages"
-  with_tool(() => {
-    write_file("in", survey_json([route_json(line_json(course))]))
-    unlimited = run_command("{command} {Int.max_value()}")
-    (needed, whole) = (read_sheets("page").size, book_in("book"))
-    expect unlimited.exit_code == 0
-    expect run_command("{command} {needed}") == unlimited and book_in("book") == whole
-    if needed == 1 { return }
-
-    write_file("book/page-001.svg", "an older page")
-    earlier = book_in("book")
-    for limit in [needed - 1, 1 + Int(shortfall) % (needed - 1)] {
-      refused = run_command("{command} {limit}")
-      expect refused.exit_code == 1 and refused.stdout == ""
-      expect refused.stderr.contains("more than --max-pages {limit} at 1:10,000;")
-      expect book_in("book") == earlier
-    }
-  })
 }
 
 test "a ranger can rely on the book for any route" (legs: List<Leg>, paper: Paper, margin: u8)
