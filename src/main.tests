@@ -10,11 +10,11 @@ import ./end_to_end/surveys {
   branch_json, coordinates, line_json, lines_json, one_page_river, reed_creek, ring_around, river,
   route_json, scatter, short_river, site_json,
 }
+import ./end_to_end/whole_book { check_book }
 import ./printer { Figure, Place }
-import ./ranger { PrintedBook, Terrain }
+import ./ranger
 import ./reading
 import ./samples { Leg, feature_json, line_along, survey_json }
-import ./svg
 
 // Runs a test's commands on a machine where the file `in` has a straight route of 15 km.
 pub fn with_tool(scene: fn()) {
@@ -76,72 +76,6 @@ test "a name that can't fit on the map gets a warning" with scenarios {
     ]))
     expect run_command("in -o book").stderr
       == "mapbook: warning: there was no room to name 1 site on the map\n"
-  })
-}
-
-test "a site that no page shows gets a warning, and no reference" with scenarios {
-  with_tool(() => {
-    write_file("in", survey_json([river(), feature_json("site", "Depot", "Point", "[90000, 0]")]))
-    expect run_command("in -o book").stderr
-      == "mapbook: warning: the index lists 1 site that no page shows\n"
-    sheet = read_sheet("index-001")
-    expect sheet.contains(">Depot<") and not sheet.contains(`class="reference`)
-  })
-}
-
-test "directions to sites off the pages are printed last, in the index's order" with scenarios {
-  with_tool(() => {
-    write_file("in", survey_json([
-      route_json("[[0, 0], [12000, 0], [12000, 9000]]"),
-      site_json("Radio Mast", "[11960, 18000]"),
-      site_json("Camp 10", "[9000, -7000]"),
-      site_json("Ford", "[3000, 100]"),
-      site_json("Camp 2", "[-6000, -8000]"),
-      site_json("Airstrip", "[18000, -6000]"),
-      site_json("Salt Lick", "[5000, 7500]"),
-    ]))
-
-    expect run_command("in -o book") == CommandResult {
-      stdout: """
-        page 1: km 0.00 to 6.61
-        page 2: km 6.61 to 15.19
-        page 3: km 15.19 to 21.00
-        not on any page: Airstrip, 8.49 km at 135° from km 12.00 on page 2
-        not on any page: Camp 2, 10.00 km at 217° from km 0.00 on page 1
-        not on any page: Camp 10, 7.00 km at 180° from km 9.00 on page 2
-        not on any page: Radio Mast, 9.00 km at 000° from km 21.00 on page 3
-        not on any page: Salt Lick, 7.00 km at 270° from km 19.50 on page 3
-
-        """,
-      stderr: "mapbook: warning: the index lists 5 sites that no page shows\n",
-    }
-  })
-}
-
-test "on an out and back, directions start from the way out" with scenarios {
-  with_tool(() => {
-    write_file("in", survey_json([
-      route_json("[[0, 0], [9000, 12000], [0, 0]]"),
-      site_json("Headquarters", "[9400, -800]"),
-    ]))
-
-    expect run_command("in -o book").stdout == """
-      page 1: km 0.00 to 6.62
-      page 2: km 6.62 to 13.24
-      page 3: km 13.24 to 21.62
-      page 4: km 21.62 to 28.24
-      page 5: km 28.24 to 30.00
-      not on any page: Headquarters, 8.00 km at 127° from km 5.00 on page 1
-
-      """
-  })
-}
-
-test "a site's name can't break its line or control the terminal" with scenarios {
-  with_tool(() => {
-    write_file("in", survey_json([river(), site_json("Élan\n\u{1b}[2J", "[0, -9000]")]))
-    expect run_command("in -o book").stdout.lines().last()
-      == "not on any page: Élan \u{fffd}[2J, 9.00 km at 180° from km 0.00 on page 1"
   })
 }
 
@@ -301,31 +235,6 @@ test "a branch that forks at its end gains no junction" with scenarios {
       junction: Fig Creek km 0.00 on page 2 joins km 2.00 on page 1
       junction: East Fork km 0.00 on page 3 joins Fig Creek km 3.00 on page 2
       junction: West Fork km 0.00 on page 4 joins Fig Creek km 2.97 on page 2
-
-      """
-  })
-}
-
-test "directions start from the nearest line, and from the route on a tie" with scenarios {
-  features = [
-    route_json("[[0, 0], [12000, 0]]"),
-    branch_json("Sand River", "[[2000, 0], [2000, 12000]]"),
-    site_json("Tie Rock", "[10000, 8000]"),
-    site_json("Spring", "[2100, 11000]"),
-    site_json("Hut", "[-5000, 9000]"),
-    site_json("Mast", "[5000, -9000]"),
-  ]
-
-  with_tool(() => {
-    expect printed_for(features) == """
-      page 1: km 0.00 to 6.61
-      page 2: km 6.61 to 12.00
-      page 3: Sand River km 0.00 to 6.61
-      page 4: Sand River km 6.61 to 12.00
-      junction: Sand River km 0.00 on page 3 joins km 2.00 on page 1
-      not on any page: Hut, 7.00 km at 270° from Sand River km 9.00 on page 4
-      not on any page: Mast, 9.00 km at 180° from km 5.00 on page 1
-      not on any page: Tie Rock, 8.00 km at 000° from km 10.00 on page 2
 
       """
   })
@@ -567,147 +476,6 @@ test "the overview outlines and numbers each page" with scenarios {
   })
 }
 
-// Puts features of each kind along the route. Many run off a page, and one lake covers whole pages.
-fn terrain_beside(course: [Place], scale: Int) -> Terrain {
-  centimeter = F64(scale) / 100.0  // of paper, in meters
-  stops = course.chunks(course.size.ceil_div(4)).map(chunk => chunk[0])
-  Terrain {
-    tracks: [course.map(place => place + vec2(0.7, -0.4) * centimeter)],
-    boundaries: stops.map(stop => ring_around(stop, 8.0 * centimeter)),
-    streams: stops.map(stop => [stop, stop + vec2(-13.0, 27.0) * centimeter]),
-    lakes: stops.map(stop => [ring_around(stop, 5.0 * centimeter), ring_around(stop, centimeter)])
-      + [[ring_around(course[course.size - 1] + vec2(9.0, 0.0) * centimeter, 50.0 * centimeter)]],
-  }
-}
-
-fn terrain_json(terrain: Terrain) -> List<Text> {
-  var features: List<Text> = [
-    feature_json("track", "Bank Path", "MultiLineString", lines_json(terrain.tracks)),
-    feature_json("water", "Creek", "MultiLineString", lines_json(terrain.streams)),
-  ]
-
-  for ring in terrain.boundaries {
-    features.push(feature_json("boundary", "Reserve", "Polygon", lines_json([ring])))
-  }
-
-  features + terrain.lakes.map(rings => feature_json("water", "Pan", "Polygon", lines_json(rings)))
-}
-
-// Returns places along the route that are at most 8 cm of paper apart, so every page shows one.
-fn landmarks_along(course: [Place], scale: Int) -> List<Place> {
-  var landmarks: List<Place> = [course[0]]
-  for at in 1..course.size {
-    steps = ((course[at] - course[at - 1]).length() / (0.08 * F64(scale))).ceil().to_int_clamped()
-    for step in 1..=steps {
-      landmarks.push(course[at - 1].mix(course[at], F64(step) / F64(steps)))
-    }
-  }
-
-  landmarks
-}
-
-// Returns the branches as they're joined, and their junctions. network.tests checks those.
-fn joined(features: [Text]) -> (List<ranger.Branch>, List<ranger.Junction>) {
-  lines = survey.parse(survey_json(features)).network
-  branches = lines.branches().map(branch => ranger.Branch {
-    name: branch.name else "",
-    line: branch.route.points.map(place => vec2(place.x, place.y)),
-  })
-
-  junctions = lines.junctions.map(junction => ranger.Junction {
-    place: vec2(junction.place.x, junction.place.y),
-    sides: [junction.branch, junction.joined].map(station => ranger.Side {
-      title: lines.lines[station.line].name else "Luka",
-      along: F64(station.distance) / 1000.0,
-    }),
-  })
-
-  (branches, junctions)
-}
-
-// In the list of pages, a sharing branch has the same number as the line above it.
-fn page_shared_by(name: Str, printed: Str) -> Int? {
-  lines = printed.lines()
-  at = lines.find_where(line => line.contains(": {name} km 0.00 to ")) else panic("it isn't listed")
-  page = lines[at].cut(':').0
-  if page != lines[at - 1].cut(':').0 { return none }
-  page.trim_prefix("page ").to_int() else panic("expected a page")
-}
-
-// Makes a book, and checks every rule that can be seen in its files.
-fn check_book(
-  course: [Place],
-  places: [Place],
-  paper: Paper,
-  scale: Int,
-  margin: Int,
-  drawn_branches: [List<Place>] = [],
-  share_pages: Bool = false,
-) -> PrintedBook {
-  var terrain = terrain_beside(course, scale)
-  var features = terrain_json(terrain)
-  features.push(feature_json("route", "Luka", "LineString", line_json(course)))
-  for at, line in drawn_branches { features.push(branch_json("Arm {at}", line_json(line))) }
-  (surveyed, junctions) = joined(features)
-  lines = [copy course] + surveyed.map(branch => branch.line)
-  for at, place in places {
-    features.push(feature_json("site", "Site {at}", "Point", coordinates(place)))
-  }
-
-  landmarks = lines.flat_map(line => landmarks_along(line, scale))
-  for at, place in landmarks {
-    features.push(feature_json("site", "Landmark {at}", "Point", coordinates(place)))
-  }
-
-  write_file("in", survey_json(features))
-  command = "in -o book --paper {paper.name} --scale {scale} --margin {margin}"
-  result = run_command(if share_pages { "{command} --share-pages" } else { command })
-  expect result.exit_code == 0
-  branches = surveyed.map(branch => {
-    ranger.Branch { ..branch, shared_page: page_shared_by(branch.name, result.stdout) }
-  })
-
-  expect share_pages or branches.all(branch => branch.shared_page is none)
-  terrain.branches = branches
-
-  overview = read_sheet("overview")
-  printed = PrintedBook.of(
-    read_sheets("page"),
-    read_sheets("index"),
-    overview,
-    paper.name,
-    landmarks,
-    branches,
-  )
-  paged = [ranger.Branch { name: "Luka", line: course }]
-    + branches.filter(branch => branch.shared_page is none)
-  for at, chapter in printed.chapters(paged.map(each_line => each_line.name)) {
-    chapter.check_route(paged[at].line, scale, margin)
-    chapter.check_match_lines()
-    chapter.check_distances(paged[at].line)
-  }
-
-  printed.check_terrain(course, terrain)
-  printed.check_junctions(junctions)
-  printed.check_overview(course, terrain)
-  for at, place in places {
-    expect printed.check_site(course, branches, "Site {at}", place)
-      or result.stderr.contains("no room to name")
-  }
-
-  printed
-}
-
-test "a ranger can rely on the book for any route" (legs: List<Leg>, paper: Paper, margin: u8)
-    with scenarios {
-  course = line_along(legs).map(place => vec2(place.x, place.y))
-  places =
-    course.flat_map(place => [place, place + vec2(310.0, -170.0), place + vec2(-900.0, 2100.0)])
-  with_tool(() => {
-    _ = check_book(course, places, paper, 20_000, Int(margin) * 3)
-  })
-}
-
 // A generated branch starts near some line so far, and a side channel also ends on that line.
 data Arm { parent: u8, start: u8, gap: Leg, legs: [Leg; 2], end: u8?, is_reversed: Bool }
 
@@ -846,127 +614,6 @@ test "a junction right at a match line is on the later page" with scenarios {
   })
 }
 
-test "a ranger can follow the directions to any site off the pages" (
-  legs: List<Leg>,
-  paper: Paper,
-  aside: Leg,
-) with scenarios {
-  course = line_along(legs).map(place => vec2(place.x, place.y))
-  offset = vec2(F64(aside.east), F64(aside.north)) * 90.0
-  places = course.flat_map(place => [place + offset, place - offset * 30.0]) + [vec2(0.0, 0.0)]
-  with_tool(() => { _ = check_book(course, places, paper, 20_000, 400) })
-}
-
-test "on any paper, the index has the printed directions, whole and inside their columns"
-    with scenarios {
-  paper = each(Paper.all)
-  stream =
-    branch_json("Sand River" + " of the Long Grass".repeat(each(0, 7)), "[[0, 0], [900, -900]]")
-  lines: List<Text> = each([river()], [river(), stream])
-  sites = List.filled_by(90, at => {
-    name = "Post {at}" + " on the Far Escarpment".repeat(at % 4)
-    site_json(name, "[{at * 1000}, {-9 * 10.pow(3 + at % 6)}]")
-  })
-
-  with_tool(() => {
-    // The sites that are on a page move the others down the columns.
-    fords = List.filled(each(0, 18, 19, 29, 30), site_json("Ford", "[9, 9]"))
-    write_file("in", survey_json(lines + fords + sites))
-    printed = run_command("in -o book --paper {paper.name}").stdout.lines()
-    sheets = read_sheets("index").map(sheet => printer.print(sheet).figures)
-    listed = sheets.flat_map(figures => ranger.directions_on(figures))
-    expect listed.size == 90
-    expect listed.map(line => "not on any page: {line}").join("\n")
-      == printed.last_items(90).join("\n")
-
-    for figures in sheets {
-      starts = figures.filter(row => row.is_a("unplaced")).map(row => row.place().x)
-      for row in figures.filter(row => row.is_a("directions") or row.is_a("note")) {
-        next = starts.filter(x => x > row.place().x).min() else F64(paper.width - 4)
-        expect row.place().x + svg.text_width(row.words, row.size) <= next - 7.99
-      }
-    }
-  })
-}
-
-test "a ranger can rely on the book for a winding river with many sites" with scenarios {
-  course = List.filled_by(200, at => {
-    along = F64(at)
-    vec2(
-      along * 60.0 + 500.0 * (along / 3.0).sin(),
-      2500.0 * (along / 30.0).sin() + 600.0 * (along / 6.0).cos(),
-    )
-  })
-
-  places = course.map(place => place + vec2(130.0, 410.0))
-  with_tool(() => {
-    _ = check_book(course, places, :a5, 15_000, 250)
-    expect read_sheets("page").size > 5 and read_sheets("index").size > 1
-  })
-}
-
-test "a ranger can rely on the book for a route that comes back the way it went" with scenarios {
-  course = [vec2(0.0, 0.0), vec2(-9000.0, -20_000.0), vec2(0.0, 0.0)]
-  with_tool(() => {
-    _ = check_book(course, course, :a4, 25_000, each(0, 500, 2000))
-  })
-}
-
-// Checks a hairpin whose second page is nearly full at the turn, and so ends soon after passing its
-// start. The sizes are in millimeters of paper.
-fn check_hairpin(width: F64, unused: F64, margin: Int) {
-  length = 2.0 * (vec2(186.0, 104.0) - vec2(2.0, 2.0) * F64(margin)).length() - unused
-  course = [vec2(0.0, 0.0), vec2(length, 0.0), vec2(length, width), vec2(0.0, width)]
-  _ = check_book(course.map(place => place * 10.0), [], :a5, 10_000, margin * 10)
-}
-
-test "a ranger can rely on the book where a page ends beside its start" (
-  width: i8,
-  unused: u8,
-  margin: u8,
-) with scenarios {
-  with_tool(() => check_hairpin(F64(width) / 8.0, F64(unused) / 16.0, Int(margin) % 30))
-}
-
-test "a tag in a corner isn't put under one dot and against the other" with scenarios {
-  with_tool(() => check_hairpin(width: -3.375, unused: 12.5625, margin: 3))
-}
-
-test "a ranger can rely on the book for a long straight run of like pages" with scenarios {
-  bends = [(-30, 0), (-125, 0), (-126, -45), (-60, -91), (-119, -91)]
-  legs = bends.map(((east, north)) => Leg { east: i8(east), north: i8(north) })
-    + List.filled(30, Leg { east: -126, north: -91 })
-  course = line_along(legs).map(place => vec2(place.x, place.y))
-  with_tool(() => { _ = check_book(course, course, :a3, 20_000, 0) })
-}
-
-test "a ranger can rely on the book where a page ends at a sharp bend" with scenarios {
-  // In each of these, a bend is too near the match line to be drawn.
-  cases: List<(List<(Int, Int)>, Int)> = [
-    ([(-18, 57), (-62, 74), (82, 44), (-38, 65), (0, -4)], 444),
-    ([(-59, 0), (0, -79), (-112, 80), (0, -50)], 567),
-  ]
-
-  (bends, margin) = cases[each(0..2)]
-  legs = bends.map(((east, north)) => Leg { east: i8(east), north: i8(north) })
-  course = line_along(legs).map(place => vec2(place.x, place.y))
-  with_tool(() => { _ = check_book(course, course, :a5, 20_000, margin) })
-}
-
-test "a ranger can rely on the book at the largest scale and at very small ones" with scenarios {
-  (scale, start) = each(
-    (100, vec2(-999_999_000.0, 999_999_000.0)),
-    (1234, vec2(500_000.0, 8_200_000.0)),
-    (1_000_000_000, vec2(0.0, 0.0)),
-  )
-
-  bends = [vec2(0.0, 0.0), vec2(0.21, 0.05), vec2(0.17, -0.3), vec2(-0.33, -0.22)]
-  course = bends.map(bend => start + bend * F64(scale))
-  with_tool(() => {
-    _ = check_book(course, course, each(:a5, :tabloid), scale, scale / 100)
-  })
-}
-
 test "where there's room, every page, mark and feature has its label" with scenarios {
   course = [vec2(0.0, 0.0), vec2(6000.0, 8000.0)]
   with_tool(() => {
@@ -1021,36 +668,6 @@ test "the overview names a branch however short it is, or else warns" with scena
   })
 }
 
-test "a tag that has to lie across the route doesn't hide it" with scenarios {
-  with_tool(() => {
-    figures = figures_on("page-001", [river()], "--margin 0")
-    (tag, stretch) = (first_of(figures, "tag"), first_of(figures, "stretch"))
-    [start, end] = figures[stretch].lines[0] else panic("expected a straight route")
-    expect ranger.encloses(figures[tag].lines, end.mix(start, 0.015))
-    expect tag < stretch
-  })
-}
-
-test "where a page ends beside its start, the two tags aren't swapped" with scenarios {
-  hairpin = "[[0, 0], [-8201.2, 8600.3], [-8265.2, 8539.2], [-64, -61.1]]"
-  with_tool(() => {
-    figures =
-      figures_on("page-003", [feature_json("route", "", "LineString", hairpin)], "--paper a5")
-    [start, end] = figures.filter(figure => figure.is_a("crossing")) else panic("expected two dots")
-    back = figures[first_of(figures, "tag-name")]
-    expect back.words == "Back to page 2"
-    expect (back.place() - start.place()).length() < (back.place() - end.place()).length()
-  })
-}
-
-test "with no margin, a match line at a page's corner can still be seen" with scenarios {
-  with_tool(() => {
-    figures = figures_on("page-001", [river()], "--margin 0")
-    [from, to] = figures[first_of(figures, "match")].lines[0] else panic("expected a straight line")
-    expect (to - from).length() >= 5.0
-  })
-}
-
 // Checks any name that the only page gives this water, and returns how many there are. The page
 // shows 186 by 104 m of ground around the origin.
 fn count_water_names(rings: [List<Place>]) -> Int {
@@ -1096,19 +713,6 @@ test "a long name begins at its dot, however wide the font is" with scenarios {
     figures = figures_on("page-001", [river(), feature_json("site", name, "Point", "[2400, 2000]")])
     [label, dot] = figures.filter(figure => figure.words == name) else panic("expected two figures")
     expect label.anchor == "start" and (label.place().x - dot.place().x).is_near(2.0, 0.02)
-  })
-}
-
-test "a page's second match line doesn't strike through the first one's words" with scenarios {
-  hairpin = "[[0, 0], [3954.7, 12585.9], [3875.1, 12610.9], [-79.6, 25.0]]"
-  with_tool(() => {
-    figures =
-      figures_on("page-002", [feature_json("route", "", "LineString", hairpin)], "--paper a4")
-    tag = figures[first_of(figures, "tag")].lines
-    for figure in figures[first_of(figures, "tag-name")..].filter(figure => figure.is_a("match")) {
-      [from, to] = figure.lines[0] else panic("expected a straight line")
-      expect not ranger.encloses(tag, from.mix(to, F64(each(1..10)) / 10.0))
-    }
   })
 }
 
