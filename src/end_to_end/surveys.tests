@@ -2,7 +2,7 @@
 import random
 import vectors { vec2 }
 import ../printer { Place }
-import ../samples { feature_json }
+import ../samples { Leg, feature_json, line_along }
 
 pub fn route_json(line: Str) -> Text { feature_json("route", "Test River", "LineString", line) }
 
@@ -43,3 +43,29 @@ pub fn short_river() -> Text { route_json("[[0, 0], [10000, 0]]") }
 
 // It joins the short river on page 1.
 pub fn reed_creek() -> Text { branch_json("Reed Creek", "[[3300, -600], [3300, 0]]") }
+
+// A generated branch starts near some line so far, and a side channel also ends on that line.
+pub data Arm { parent: u8, start: u8, gap: Leg, legs: [Leg; 2], end: u8?, is_reversed: Bool }
+
+pub type Arms = List<Arm> where it.size <= 5
+
+pub type FewLegs = List<Leg> where it.size <= 4
+
+pub fn draw_arms(course: List<Place>, arms: [Arm]) -> List<List<Place>> {
+  var lines: List<List<Place>> = [course]
+  for arm in arms {
+    parent = lines[Int(arm.parent) % lines.size]
+    start = place_on(parent, arm.start) + vec2(F64(arm.gap.east), F64(arm.gap.north)) / 4.0
+    shape = line_along(arm.legs)
+    var line = shape.map(place => start + vec2(place.x - shape[0].x, place.y - shape[0].y))
+    if arm.end is some(choice) { line.push(place_on(parent, choice)) }
+    lines.push(if arm.is_reversed { line.reversed() } else { line })
+  }
+
+  copy lines[1..]
+}
+
+fn place_on(line: [Place], choice: u8) -> Place {
+  at = Int(choice) % (line.size - 1)
+  line[at].mix(line[at + 1], F64(Int(choice) / 52) / 4.0)
+}

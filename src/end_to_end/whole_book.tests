@@ -7,7 +7,7 @@ import ../ranger { PrintedBook, Terrain }
 import ../samples { feature_json, survey_json }
 import ../survey
 import ./commands { read_sheet, read_sheets }
-import ./surveys { branch_json, coordinates, line_json, lines_json, ring_around }
+import ./surveys { Arm, branch_json, coordinates, line_json, lines_json, ring_around }
 
 // Makes a book, and checks every rule that can be seen in its files.
 pub fn check_book(
