@@ -9,8 +9,8 @@ import ../samples { feature_json, line_along, survey_json }
 import ../survey
 import ./commands { check_refused, junction_tags_by_page, printed_for, read_sheets }
 import ./surveys {
-  Arm, Arms, FewLegs, branch_json, coordinates, draw_arms, line_json, river, route_json,
-  short_river, site_json,
+  Arm, Arms, FewLegs, branch_json, coordinates, draw_arms, line_json, one_page_river, river,
+  route_json, short_river, site_json,
 }
 import ./whole_book { check_book }
 
@@ -100,6 +100,18 @@ test "branches may join at one spot, or at the route's very end" with scenarios 
       junction: North Creek km 0.00 on page 3 joins km 3.00 on page 1
       junction: South Creek km 0.00 on page 4 joins km 3.00 on page 1
       junction: Delta Arm km 0.00 on page 5 joins km 12.00 on page 2
+
+      """
+  })
+}
+
+test "a stub of 30 m joins at both ends, and the step back counts in its length" with scenarios {
+  with_tool(() => {
+    expect printed_for([one_page_river(), branch_json("Stub", "[[2000, 0], [2000, 30]]")]) == """
+      page 1: km 0.00 to 5.00
+      page 2: Stub km 0.00 to 0.06
+      junction: Stub km 0.00 on page 2 joins km 2.00 on page 1
+      junction: Stub km 0.06 on page 2 joins km 2.00 on page 1
 
       """
   })

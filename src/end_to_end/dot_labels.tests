@@ -1,13 +1,13 @@
 // Sites' names and distances are written wherever there's room, and each reads as its own dot's.
 import random
 import vectors { vec2 }
-import server/scenarios { run_command, write_file }
+import server/scenarios { CommandResult, run_command }
 import ../main { with_tool }
 import ../printer { Figure }
 import ../ranger
 import ../reading
-import ../samples { feature_json, survey_json }
-import ./commands { figures_on, map_on, printed_for }
+import ../samples { feature_json }
+import ./commands { figures_on, map_on, printed_for, run_on }
 import ./surveys {
   branch_json, coordinates, one_page_river, reed_creek, river, scatter, short_river, site_json,
 }
@@ -41,12 +41,11 @@ test "a long name begins at its dot, however wide the font is" with scenarios {
 
 test "a name that can't fit on the map gets a warning" with scenarios {
   with_tool(() => {
-    write_file("in", survey_json([
-      river(),
-      feature_json("site", "Long ".repeat(99), "Point", "[9, 9]"),
-    ]))
-    expect run_command("in -o book").stderr
-      == "mapbook: warning: there was no room to name 1 site on the map\n"
+    (route, place) = each((river(), "[9, 9]"), (one_page_river(), "[2500, 500]"))
+    expect run_on([route, site_json("Long ".repeat(99), place)]) == CommandResult {
+      stdout: printed_for([route]),
+      stderr: "mapbook: warning: there was no room to name 1 site on the map\n",
+    }
   })
 }
 

@@ -2,8 +2,8 @@
 import server/scenarios { check_concurrent, read_file, run_command, write_file }
 import ../main { with_tool }
 import ../samples { feature_json, survey_json }
-import ./commands { book_in }
-import ./surveys { river }
+import ./commands { book_in, run_on }
+import ./surveys { one_page_river, river }
 
 test "a new book replaces the old one, and leaves other files alone" with scenarios {
   with_tool(() => {
@@ -30,7 +30,7 @@ test "a bad survey leaves the old book as it was" with scenarios {
 test "a book that can't be saved exits with 3" with scenarios {
   with_tool(() => {
     write_file("book", "not a folder")
-    result = run_command("in -o book")
+    result = run_on([each(river(), one_page_river())])
     expect result.exit_code == 3 and result.stdout == ""
     expect result.stderr.starts_with("mapbook: the book wasn't saved in full: ")
   })

@@ -98,6 +98,28 @@ test "a sharing side channel may end on another page's stretch" with scenarios {
   })
 }
 
+test "a sharing branch may end on a later one that has its own pages" with scenarios {
+  features = [
+    short_river(),
+    branch_json("Cut", "[[7500, 0], [7970, 600]]"),
+    branch_json("Sand", "[[8000, 0], [8000, 9000]]"),
+  ]
+
+  with_tool(() => {
+    expect printed_for(features, "--share-pages") == """
+      page 1: km 0.00 to 6.61
+      page 2: km 6.61 to 10.00
+      page 2: Cut km 0.00 to 0.79
+      page 3: Sand km 0.00 to 6.61
+      page 4: Sand km 6.61 to 9.00
+      junction: Cut km 0.00 on page 2 joins km 7.50 on page 2
+      junction: Cut km 0.79 on page 2 joins Sand km 0.60 on page 3
+      junction: Sand km 0.00 on page 3 joins km 8.00 on page 2
+
+      """
+  })
+}
+
 test "the limit counts only the pages that remain" with scenarios {
   with_tool(() => {
     features = [short_river(), fig_creek(), reed_creek()]
