@@ -3,7 +3,7 @@ import vectors { vec2 }
 import server/scenarios { CommandResult, main_host, run_command, write_file }
 import ../main { with_tool }
 import ../samples { Leg, line_along, survey_json }
-import ./commands { book_in, check_refused, read_sheets }
+import ./commands { book_in, check_refused, read_sheets, run_on }
 import ./surveys { line_json, route_json }
 
 test "a book of exactly the limit is made, and a refusal makes no folder" with scenarios {
@@ -48,8 +48,7 @@ test "a refusal gives the limit, the scale and the step in whole meters" with sc
   )
 
   with_tool(() => {
-    write_file("in", survey_json([route_json(line)]))
-    expect run_command("in -o book {options}".trim()) == CommandResult {
+    expect run_on([route_json(line)], options) == CommandResult {
       exit_code: 1,
       stderr: "mapbook: the route needs more than --max-pages {limit}; its longest step is {step}\n",
     }

@@ -1,20 +1,19 @@
 // Directions to the sites that no page shows, as they're printed and in the index.
 import vectors { vec2 }
-import server/scenarios { CommandResult, run_command, write_file }
+import server/scenarios { CommandResult }
 import ../layout { Paper }
 import ../main { with_tool }
 import ../printer
 import ../ranger
-import ../samples { Leg, feature_json, line_along, survey_json }
+import ../samples { Leg, line_along }
 import ../svg
-import ./commands { printed_for, read_sheet, read_sheets }
+import ./commands { printed_for, read_sheet, read_sheets, run_on }
 import ./surveys { branch_json, river, route_json, site_json }
 import ./whole_book { check_book }
 
 test "a site that no page shows gets a warning, and no reference" with scenarios {
   with_tool(() => {
-    write_file("in", survey_json([river(), feature_json("site", "Depot", "Point", "[90000, 0]")]))
-    expect run_command("in -o book").stderr
+    expect run_on([river(), site_json("Depot", "[90000, 0]")]).stderr
       == "mapbook: warning: the index lists 1 site that no page shows\n"
     sheet = read_sheet("index-001")
     expect sheet.contains(">Depot<") and not sheet.contains(`class="reference`)
@@ -23,7 +22,7 @@ test "a site that no page shows gets a warning, and no reference" with scenarios
 
 test "directions to sites off the pages are printed last, in the index's order" with scenarios {
   with_tool(() => {
-    write_file("in", survey_json([
+    features = [
       route_json("[[0, 0], [12000, 0], [12000, 9000]]"),
       site_json("Radio Mast", "[11960, 18000]"),
       site_json("Camp 10", "[9000, -7000]"),
@@ -31,9 +30,9 @@ test "directions to sites off the pages are printed last, in the index's order" 
       site_json("Camp 2", "[-6000, -8000]"),
       site_json("Airstrip", "[18000, -6000]"),
       site_json("Salt Lick", "[5000, 7500]"),
-    ]))
+    ]
 
-    expect run_command("in -o book") == CommandResult {
+    expect run_on(features) == CommandResult {
       stdout: """
         page 1: km 0.00 to 6.61
         page 2: km 6.61 to 15.19
@@ -52,12 +51,12 @@ test "directions to sites off the pages are printed last, in the index's order" 
 
 test "on an out and back, directions start from the way out" with scenarios {
   with_tool(() => {
-    write_file("in", survey_json([
+    features = [
       route_json("[[0, 0], [9000, 12000], [0, 0]]"),
       site_json("Headquarters", "[9400, -800]"),
-    ]))
+    ]
 
-    expect run_command("in -o book").stdout == """
+    expect run_on(features).stdout == """
       page 1: km 0.00 to 6.62
       page 2: km 6.62 to 13.24
       page 3: km 13.24 to 21.62
@@ -96,8 +95,7 @@ test "directions start from the nearest line, and from the route on a tie" with 
 
 test "a site's name can't break its line or control the terminal" with scenarios {
   with_tool(() => {
-    write_file("in", survey_json([river(), site_json("Élan\n\u{1b}[2J", "[0, -9000]")]))
-    expect run_command("in -o book").stdout.lines().last()
+    expect run_on([river(), site_json("Élan\n\u{1b}[2J", "[0, -9000]")]).stdout.lines().last()
       == "not on any page: Élan \u{fffd}[2J, 9.00 km at 180° from km 0.00 on page 1"
   })
 }
@@ -127,8 +125,7 @@ test "on any paper, the index has the printed directions, whole and inside their
   with_tool(() => {
     // The sites that are on a page move the others down the columns.
     fords = List.filled(each(0, 18, 19, 29, 30), site_json("Ford", "[9, 9]"))
-    write_file("in", survey_json(lines + fords + sites))
-    printed = run_command("in -o book --paper {paper.name}").stdout.lines()
+    printed = printed_for(lines + fords + sites, "--paper {paper.name}").lines()
     sheets = read_sheets("index").map(sheet => printer.print(sheet).figures)
     listed = sheets.flat_map(figures => ranger.directions_on(figures))
     expect listed.size == 90

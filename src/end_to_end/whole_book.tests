@@ -1,12 +1,11 @@
 // Makes a book with terrain and landmarks all along it, and has the ranger check every sheet.
 import vectors { vec2 }
-import server/scenarios { run_command, write_file }
 import ../layout { Paper }
 import ../printer { Place }
 import ../ranger { PrintedBook, Terrain }
 import ../samples { feature_json, survey_json }
 import ../survey
-import ./commands { read_sheet, read_sheets }
+import ./commands { read_sheet, read_sheets, run_on }
 import ./surveys { Arm, branch_json, coordinates, line_json, lines_json, ring_around }
 
 // Makes a book, and checks every rule that can be seen in its files.
@@ -34,9 +33,8 @@ pub fn check_book(
     features.push(feature_json("site", "Landmark {at}", "Point", coordinates(place)))
   }
 
-  write_file("in", survey_json(features))
-  command = "in -o book --paper {paper.name} --scale {scale} --margin {margin}"
-  result = run_command(if share_pages { "{command} --share-pages" } else { command })
+  options = "--paper {paper.name} --scale {scale} --margin {margin}"
+  result = run_on(features, if share_pages { "{options} --share-pages" } else { options })
   expect result.exit_code == 0
   branches = surveyed.map(branch => {
     ranger.Branch { ..branch, shared_page: page_shared_by(branch.name, result.stdout) }
