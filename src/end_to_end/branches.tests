@@ -4,7 +4,8 @@ import server/scenarios
 import ../book
 import ../layout { Layout, Paper }
 import ../main { with_tool }
-import ../printer { Place }
+import ../ranger/geometry { Place }
+import ../ranger/printer { number_in }
 import ../samples { feature_json, line_along, survey_json }
 import ../survey
 import ./commands { check_refused, junction_tags_by_page, printed_for, read_sheets }
@@ -287,7 +288,7 @@ test "a dozen junctions fit on any paper, even in a corner by a match line" with
   with_tool(() => {
     options = "--paper {paper.name} --margin {margin}"
     first_page = printed_for([route_json(line_json(course))], options).lines()[0]
-    handover = printer.number_in(first_page.cut_last(' ').1 else "") * 1000.0
+    handover = number_in(first_page.cut_last(' ').1 else "") * 1000.0
     branches = List.filled_by(12, at => {
       start = vec2(0.0, handover + 10.0 + F64(at) * apart)
       angle = F64(at) * 0.5 + 0.3

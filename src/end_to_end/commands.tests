@@ -1,6 +1,6 @@
 // Runs the command inside `with_tool`, and reads back what it saved.
 import server/scenarios { CommandResult, main_host, read_file, run_command, write_file }
-import ../printer { Figure }
+import ../ranger/printer { Figure }
 import ../samples { survey_json }
 import ./surveys { river }
 

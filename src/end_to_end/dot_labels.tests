@@ -3,9 +3,8 @@ import random
 import vectors { vec2 }
 import server/scenarios { CommandResult, run_command }
 import ../main { with_tool }
-import ../printer { Figure }
-import ../ranger
-import ../reading
+import ../ranger/printer { Figure, of_class }
+import ../ranger/reading
 import ../samples { feature_json }
 import ./commands { figures_on, map_on, printed_for, run_on }
 import ./surveys {
@@ -118,11 +117,11 @@ test "the river's distance isn't put by the end of a creek that shares its page"
       """
 
     map = map_on("page-001", features, "--share-pages")
-    names = ranger.of_class(map, "mark-name")
+    names = of_class(map, "mark-name")
     expect names.map(name => name.words)
       == ["Start", "km 1", "km 2", "km 3", "km 4", "End, km 5.00", "End, km 0.41"]
     expect names.map(name => reading.mark_for(map, name))
-      == ranger.of_class(map, "mark").map(mark => mark.place())
+      == of_class(map, "mark").map(mark => mark.place())
   })
 }
 

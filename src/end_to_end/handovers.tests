@@ -2,7 +2,7 @@
 import vectors { vec2 }
 import server/scenarios
 import ../main { with_tool }
-import ../ranger
+import ../ranger/geometry { encloses }
 import ../samples { Leg, feature_json, line_along }
 import ./commands { figures_on, first_of }
 import ./surveys { river }
@@ -21,7 +21,7 @@ test "a tag that has to lie across the route doesn't hide it" with scenarios {
     figures = figures_on("page-001", [river()], "--margin 0")
     (tag, stretch) = (first_of(figures, "tag"), first_of(figures, "stretch"))
     [start, end] = figures[stretch].lines[0] else panic("expected a straight route")
-    expect ranger.encloses(figures[tag].lines, end.mix(start, 0.015))
+    expect encloses(figures[tag].lines, end.mix(start, 0.015))
     expect tag < stretch
   })
 }
@@ -46,7 +46,7 @@ test "a page's second match line doesn't strike through the first one's words" w
     tag = figures[first_of(figures, "tag")].lines
     for figure in figures[first_of(figures, "tag-name")..].filter(figure => figure.is_a("match")) {
       [from, to] = figure.lines[0] else panic("expected a straight line")
-      expect not ranger.encloses(tag, from.mix(to, F64(each(1..10)) / 10.0))
+      expect not encloses(tag, from.mix(to, F64(each(1..10)) / 10.0))
     }
   })
 }

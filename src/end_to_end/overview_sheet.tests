@@ -3,9 +3,8 @@ import random
 import vectors { vec2 }
 import server/scenarios { run_command }
 import ../main { with_tool }
-import ../printer { Figure }
-import ../ranger
-import ../reading
+import ../ranger/printer { Figure, of_class }
+import ../ranger/reading
 import ../samples { feature_json }
 import ./commands { figures_on, first_of, map_on, read_sheet, read_sheets }
 import ./surveys { branch_json, line_json, river, route_json, scatter }
@@ -60,8 +59,8 @@ test "a long book's overview numbers every fifth page, each in its place" with s
 
 // Checks that each of the overview's numbers reads as its own page's, and returns them.
 fn page_numbers_on(map: [Figure]) -> List<Int> {
-  outlines = ranger.of_class(map, "page-outline")
-  ranger.of_class(map, "page-number").map(label => {
+  outlines = of_class(map, "page-outline")
+  of_class(map, "page-number").map(label => {
     number = label.words.to_int() else panic("expected a page")
     reading.check_page_number(map, label, outlines[number - 1].lines[0])
     number

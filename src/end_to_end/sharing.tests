@@ -3,7 +3,7 @@ import vectors { vec2 }
 import server/scenarios
 import ../layout { Paper }
 import ../main { with_tool }
-import ../printer { Place }
+import ../ranger/geometry { Place }
 import ../samples { line_along }
 import ./commands {
   check_refused, figures_on, first_of, junction_tags_by_page, printed_for, read_sheets,

@@ -1,7 +1,7 @@
 // Writes the features of a survey as GeoJSON, and has the rivers that many tests use.
 import random
 import vectors { vec2 }
-import ../printer { Place }
+import ../ranger/geometry { Place }
 import ../samples { Leg, feature_json, line_along }
 
 pub fn route_json(line: Str) -> Text { feature_json("route", "Test River", "LineString", line) }

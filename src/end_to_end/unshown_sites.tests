@@ -3,10 +3,10 @@ import vectors { vec2 }
 import server/scenarios { CommandResult }
 import ../layout { Paper }
 import ../main { with_tool }
-import ../printer
-import ../ranger
+import ../ranger/printed_book { directions_on }
+import ../ranger/printer
+import ../ranger/reading
 import ../samples { Leg, line_along }
-import ../svg
 import ./commands { printed_for, read_sheet, read_sheets, run_on }
 import ./surveys { branch_json, river, route_json, site_json }
 import ./whole_book { check_book }
@@ -127,7 +127,7 @@ test "on any paper, the index has the printed directions, whole and inside their
     fords = List.filled(each(0, 18, 19, 29, 30), site_json("Ford", "[9, 9]"))
     printed = printed_for(lines + fords + sites, "--paper {paper.name}").lines()
     sheets = read_sheets("index").map(sheet => printer.print(sheet).figures)
-    listed = sheets.flat_map(figures => ranger.directions_on(figures))
+    listed = sheets.flat_map(figures => directions_on(figures))
     expect listed.size == 90
     expect listed.map(line => "not on any page: {line}").join("\n")
       == printed.last_items(90).join("\n")
@@ -136,7 +136,7 @@ test "on any paper, the index has the printed directions, whole and inside their
       starts = figures.filter(row => row.is_a("unplaced")).map(row => row.place().x)
       for row in figures.filter(row => row.is_a("directions") or row.is_a("note")) {
         next = starts.filter(x => x > row.place().x).min() else F64(paper.width - 4)
-        expect row.place().x + svg.text_width(row.words, row.size) <= next - 7.99
+        expect row.place().x + reading.text_width(row) <= next - 7.99
       }
     }
   })

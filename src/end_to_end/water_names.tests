@@ -3,9 +3,9 @@ import random
 import vectors { vec2 }
 import server/scenarios
 import ../main { with_tool }
-import ../printer { Place }
-import ../ranger
-import ../reading
+import ../ranger/geometry { Place }
+import ../ranger/printer { of_class }
+import ../ranger/reading
 import ../samples { feature_json }
 import ./commands { first_of, map_on, printed_for }
 import ./surveys { lines_json, one_page_river, ring_around }
@@ -19,7 +19,7 @@ fn count_water_names(rings: [List<Place>]) -> Int {
   ]
 
   map = map_on("page-001", features, "--paper a5 --scale 1000")
-  names = ranger.of_class(map, "water-name")
+  names = of_class(map, "water-name")
   for name in names {
     reading.check_pond_name(map, name, map[first_of(map, "lake")], [], [])
   }
@@ -63,7 +63,7 @@ fn check_ponds(ponds: [Pond], overlap: fn(Int, Int) -> Bool) {
   expect printed_for(features) == "page 1: km 0.00 to 5.00\n"
   for sheet in ["page-001", "overview"] {
     map = map_on(sheet, features)
-    drawn = ranger.of_class(map, "lake")
+    drawn = of_class(map, "lake")
     expect drawn.size == ponds.size
     for at, pond in ponds {
       if pond.name == "" { continue }

@@ -1,8 +1,8 @@
 // Makes a book with terrain and landmarks all along it, and has the ranger check every sheet.
 import vectors { vec2 }
 import ../layout { Paper }
-import ../printer { Place }
-import ../ranger { PrintedBook, Terrain }
+import ../ranger/geometry { Place }
+import ../ranger/printed_book { Branch, Junction, PrintedBook, Side, Terrain }
 import ../samples { feature_json, survey_json }
 import ../survey
 import ./commands { read_sheet, read_sheets, run_on }
@@ -37,7 +37,7 @@ pub fn check_book(
   result = run_on(features, if share_pages { "{options} --share-pages" } else { options })
   expect result.exit_code == 0
   branches = surveyed.map(branch => {
-    ranger.Branch { ..branch, shared_page: page_shared_by(branch.name, result.stdout) }
+    Branch { ..branch, shared_page: page_shared_by(branch.name, result.stdout) }
   })
 
   expect share_pages or branches.all(branch => branch.shared_page is none)
@@ -52,8 +52,8 @@ pub fn check_book(
     landmarks,
     branches,
   )
-  paged = [ranger.Branch { name: "Luka", line: course }]
-    + branches.filter(branch => branch.shared_page is none)
+  paged =
+    [Branch { name: "Luka", line: course }] + branches.filter(branch => branch.shared_page is none)
   for at, chapter in printed.chapters(paged.map(each_line => each_line.name)) {
     chapter.check_route(paged[at].line, scale, margin)
     chapter.check_match_lines()
@@ -111,16 +111,16 @@ fn landmarks_along(course: [Place], scale: Int) -> List<Place> {
 }
 
 // Returns the branches as they're joined, and their junctions. network.tests checks those.
-fn joined(features: [Text]) -> (List<ranger.Branch>, List<ranger.Junction>) {
+fn joined(features: [Text]) -> (List<Branch>, List<Junction>) {
   lines = survey.parse(survey_json(features)).network
-  branches = lines.branches().map(branch => ranger.Branch {
+  branches = lines.branches().map(branch => Branch {
     name: branch.name else "",
     line: branch.route.points.map(place => vec2(place.x, place.y)),
   })
 
-  junctions = lines.junctions.map(junction => ranger.Junction {
+  junctions = lines.junctions.map(junction => Junction {
     place: vec2(junction.place.x, junction.place.y),
-    sides: [junction.branch, junction.joined].map(station => ranger.Side {
+    sides: [junction.branch, junction.joined].map(station => Side {
       title: lines.lines[station.line].name else "Luka",
       along: F64(station.distance) / 1000.0,
     }),

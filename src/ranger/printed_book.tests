@@ -2,15 +2,12 @@
 // ground. It uses none of the program's code. Each page is placed on the ground by its printed
 // scale, the way that its north arrow points, and one site whose place is known.
 import vectors { vec2 }
-import ./printer { Figure, Place, Printout, number_in }
-import ./reading
-
-// This is how far a measurement may be out, in millimeters. The files round to a hundredth of one,
-// and a measurement compares up to four such places.
-pub const tolerance = 0.05
-
-// A line may be out by this much more, since it skips detail that no printer could show.
-const line_tolerance = tolerance + 0.05
+import ./geometry {
+  Place, distance_to_line, encloses, is_on, is_within, length_of, line_tolerance, places_along,
+  tolerance, walk,
+}
+import ./printer { Figure, Printout, number_in, of_class, only, saying }
+import ./reading { is_beside }
 
 // What was surveyed besides the route and the sites. Each lake is its shore, and then its islands.
 pub data Terrain {
@@ -29,77 +26,6 @@ pub data Branch { name: Text, line: List<Place>, shared_page: Int? = none }
 pub data Side { title: Text, along: F64 }
 
 pub data Junction { place: Place, sides: List<Side> }
-
-fn only(figures: [Figure]) -> Figure {
-  expect figures.size == 1
-  figures[0]
-}
-
-pub fn of_class(figures: [Figure], class: Str) -> List<Figure> {
-  figures.filter(figure => figure.is_a(class))
-}
-
-fn saying(figures: [Figure], words: Str) -> List<Figure> {
-  figures.filter(figure => figure.words == words)
-}
-
-pub fn distance_to_line(line: [Place], place: Place) -> F64 {
-  var nearest = (line[0] - place).length()
-  for at in 1..line.size {
-    step = line[at] - line[at - 1]
-    if step.length() == 0.0 { continue }
-    fraction = ((place - line[at - 1]).dot(step) / step.length_squared()).clamp(0, 1)
-    nearest = min(nearest, (line[at - 1] + step * fraction - place).length())
-  }
-
-  nearest
-}
-
-fn length_of(line: [Place]) -> F64 {
-  var length = 0.0
-  for at in 1..line.size { length += (line[at] - line[at - 1]).length() }
-  length
-}
-
-// Returns the place that's this far along the line, or its end.
-fn walk(line: [Place], distance: F64) -> Place {
-  var left = distance
-  for at in 1..line.size {
-    step = (line[at] - line[at - 1]).length()
-    if left < step { return line[at - 1].mix(line[at], left / step) }
-    left -= step
-  }
-
-  line[line.size - 1]
-}
-
-// Returns whether a label begins or ends within `gap` of a place. No letter is wider than it's
-// high.
-pub fn is_beside(label: Figure, place: Place, gap: F64) -> Bool {
-  offset = (label.place() - place).abs()
-  offset.x <= gap + label.size * F64(label.words.char_count()) / 2.0
-    and offset.y <= gap + label.size
-}
-
-fn is_within(place: Place, low: Place, high: Place) -> Bool {
-  low.x <= place.x < high.x and low.y <= place.y < high.y
-}
-
-// Counts the rings' crossings of a ray that goes to the right. Each ring ends where it began.
-pub fn encloses(rings: [List<Place>], place: Place) -> Bool {
-  var is_inside = false
-  for ring in rings {
-    for at in 1..ring.size {
-      (from, to) = (ring[at - 1], ring[at])
-      if (from.y > place.y) == (to.y > place.y) { continue }
-      if from.mix(to, (place.y - from.y) / (to.y - from.y)).x > place.x {
-        is_inside = not is_inside
-      }
-    }
-  }
-
-  is_inside
-}
 
 // Returns a step of 1 mm the way that the arrow points. Its tip is the corner that stands farthest
 // from the others, and the N is beyond that.
@@ -219,23 +145,6 @@ fn Sheet.shows(self, ground: Place, paper: Place) -> Bool {
 // Returns how far inside the frame a place on paper is.
 fn Sheet.depth_of(self, place: Place) -> F64 {
   min(min(place.x - @low.x, @high.x - place.x), min(place.y - @low.y, @high.y - place.y))
-}
-
-fn is_on(lines: [List<Place>], place: Place) -> Bool {
-  lines.any(line => distance_to_line(line, place) <= line_tolerance)
-}
-
-// Returns the line's points, and places between them that are at most `spacing` apart.
-pub fn places_along(line: [Place], spacing: F64 = 20.0) -> List<Place> {
-  var places: List<Place> = [line[0]]
-  for at in 1..line.size {
-    steps = ((line[at] - line[at - 1]).length() / spacing).to_int_clamped() + 1
-    for step in 1..=steps {
-      places.push(line[at - 1].mix(line[at], F64(step) / F64(steps)))
-    }
-  }
-
-  places
 }
 
 fn Sheet.lines_on_paper(self, lines: [List<Place>]) -> List<List<Place>> {

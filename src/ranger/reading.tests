@@ -1,15 +1,31 @@
-// Works out what a ranger would take each label on a printed sheet to be for. All that it uses of
-// the program is the estimate of a text's width, and it tries a narrower font too.
-import ./printer { Figure, Place }
-import ./ranger { distance_to_line, encloses, is_beside, of_class, places_along, tolerance }
-import ./svg
+// Works out what a ranger would take each label on a printed sheet to be for. It uses none of the
+// program's code.
+import unicode
+import ./geometry { Place, distance_to_line, encloses, places_along, tolerance }
+import ./printer { Figure, of_class }
 
-// These are parts of the estimated width.
+// The viewer chooses the font, so a label has to read rightly at each of these parts of its
+// `text_width`.
 const font_widths = [0.8, 1.0]
+
+// Returns how wide a text is in the widest font that the book allows for.
+pub fn text_width(label: Figure) -> F64 {
+  label.size * label.words.char_list().sum(letter => letter_width(letter))
+}
+
+// This is a part of the font's size.
+fn letter_width(letter: Char) -> F64 {
+  for (letters, width) in [(" ijlftI.,:'", 0.3), ("r-()", 0.37), ("mwMW@%", 0.95)] {
+    if letters.contains("{letter}") { return width }
+  }
+
+  if letter is 'a'..='z' | '0'..='9' { return 0.58 }
+  if unicode.char_width(letter) == 2 { 1.05 } else { 0.76 }
+}
 
 // Returns a ring around the letters, from the top of a "d" to the foot of a "p".
 fn outline_of(label: Figure, font_width: F64) -> List<Place> {
-  along = label.right * (svg.text_width(label.words, label.size) * font_width)
+  along = label.right * (text_width(label) * font_width)
   start = label.place()
     - along * match label.anchor {
       "start" => 0.0
@@ -66,6 +82,14 @@ pub fn check_clear_of_dots(map: [Figure], label: Figure) {
   for dot in map {
     if dot.tag == "circle" { expect gap_to(outline, dot.place()) > dot.size + 0.15 }
   }
+}
+
+// Returns whether a label begins or ends within `gap` of a place. No letter is wider than it's
+// high.
+pub fn is_beside(label: Figure, place: Place, gap: F64) -> Bool {
+  offset = (label.place() - place).abs()
+  offset.x <= gap + label.size * F64(label.words.char_count()) / 2.0
+    and offset.y <= gap + label.size
 }
 
 // Checks that a page's number on the overview reads as that of the outline with these corners.

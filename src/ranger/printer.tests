@@ -1,9 +1,8 @@
 // Works out what an SVG file puts on paper, in millimeters from the sheet's top left corner. It
 // uses none of the program's code. It knows just a little of SVG, and fails the test on anything
 // else, so that nothing can move or hide a figure without being taken into account.
-import vectors { Vec2, vec2 }
-
-pub type Place = Vec2<F64>
+import vectors { vec2 }
+import ./geometry { Place }
 
 // A path, a rectangle, a circle or a line of text.
 pub data Figure {
@@ -29,6 +28,19 @@ pub data Printout { size: Place, figures: List<Figure> }
 pub fn Figure.place(self) -> Place { @lines[0][0] }
 
 pub fn Figure.is_a(self, class: Str) -> Bool { @class.split(' ').has(class) }
+
+pub fn of_class(figures: [Figure], class: Str) -> List<Figure> {
+  figures.filter(figure => figure.is_a(class))
+}
+
+pub fn saying(figures: [Figure], words: Str) -> List<Figure> {
+  figures.filter(figure => figure.words == words)
+}
+
+pub fn only(figures: [Figure]) -> Figure {
+  expect figures.size == 1
+  figures[0]
+}
 
 pub fn number_in(text: Str) -> F64 { text.to_float() else panic("expected a number") }
 
