@@ -52,7 +52,7 @@ test "a name that can't fit on the map gets a warning" with scenarios {
 fn count_site_names(map: [Figure]) -> Int {
   names = map.filter(figure => figure.class == "halo")
   for name in names {
-    place = reading.dot_for(map, name, "site", reach: 2)
+    place = reading.site_for(map, name)
     expect map.any(dot => dot.class == "site" and dot.words == name.words and dot.place() == place)
   }
 

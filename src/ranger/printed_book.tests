@@ -873,25 +873,7 @@ fn Sheet.check_site(self, name: Str, ground: Place) {
   (place, figures) = (@on_paper(ground), saying(@map, name))
   if @depth_of(place) > tolerance { expect of_class(figures, "site").size == 1 }
   for figure in figures {
-    expect if figure.is_a("site") {
-      @shows(ground, figure.place())
-    } else {
-      @is_tied_to(figure, place) and @shows(ground, reading.dot_for(@map, figure, "site", reach: 2))
-    }
+    dot = if figure.is_a("site") { figure.place() } else { reading.site_for(@map, figure) }
+    expect @shows(ground, dot)
   }
-}
-
-// In any font, the name meets the dot or a leader from it, since it's fixed by the part that faces
-// that way.
-fn Sheet.is_tied_to(self, name: Figure, dot: Place) -> Bool {
-  leaders = of_class(@map, "leader").map(leader => leader.lines[0])
-  ends = leaders.filter(line => (line[0] - dot).length() <= tolerance).map(line => line[1])
-  (ends + [dot]).any(end => {
-    offset = name.place() - end
-    offset.y.abs() <= 2.0 + name.size and match name.anchor {
-      "start" => -tolerance <= offset.x <= 2.0 + tolerance
-      "end" => -tolerance <= -offset.x <= 2.0 + tolerance
-      else => offset.x.abs() <= tolerance
-    }
-  })
 }

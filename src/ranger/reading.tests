@@ -57,7 +57,7 @@ fn leader_start(map: [Figure], label: Figure) -> Place? {
 
 // Returns the place that the label's leader comes from, or else that of the nearest dot of this
 // class. That has to be within `reach` of the label's edge, and nearer than any other.
-pub fn dot_for(map: [Figure], label: Figure, class: Str, reach: F64) -> Place {
+fn dot_for(map: [Figure], label: Figure, class: Str, reach: F64) -> Place {
   check_clear_of_dots(map, label)
   if leader_start(map, label) is some(start) { return start }
   dots = of_class(map, class).map(dot => dot.place())
@@ -70,14 +70,26 @@ pub fn dot_for(map: [Figure], label: Figure, class: Str, reach: F64) -> Place {
     dots[nearest]
   }) else panic("expected two fonts")
 
-  expect narrow == wide
+  expect narrow == wide and faces(label, wide, reach)
   wide
 }
+
+// The label is fixed by the part that faces the dot, and so is within `reach` of it in any font.
+fn faces(label: Figure, dot: Place, reach: F64) -> Bool {
+  (offset, rounding) = (label.place() - dot, 0.011)  // Each place is rounded to 0.01 mm.
+  offset.y.abs() <= reach + label.size and match label.anchor {
+    "start" => -rounding <= offset.x <= reach + rounding
+    "end" => -rounding <= -offset.x <= reach + rounding
+    else => offset.x.abs() <= rounding
+  }
+}
+
+pub fn site_for(map: [Figure], label: Figure) -> Place { dot_for(map, label, "site", reach: 2) }
 
 pub fn mark_for(map: [Figure], label: Figure) -> Place { dot_for(map, label, "mark", reach: 2.4) }
 
 // No dot of any kind touches the label, even with its rim.
-pub fn check_clear_of_dots(map: [Figure], label: Figure) {
+fn check_clear_of_dots(map: [Figure], label: Figure) {
   outline = outline_of(label, 1.0)
   for dot in map {
     if dot.tag == "circle" { expect gap_to(outline, dot.place()) > dot.size + 0.15 }
