@@ -3,7 +3,7 @@ import vectors { vec2 }
 import server/scenarios { CommandResult }
 import ../layout { Paper }
 import ../main { with_tool }
-import ../ranger/printed_book { directions_on }
+import ../ranger/index_reading { directions_on }
 import ../ranger/printer
 import ../ranger/reading
 import ../samples { Leg, line_along }

@@ -2,7 +2,8 @@
 import vectors { vec2 }
 import ../layout { Paper }
 import ../ranger/geometry { Place }
-import ../ranger/printed_book { Branch, Junction, PrintedBook, Side, Terrain }
+import ../ranger/placed_sheet { Branch }
+import ../ranger/printed_book { Junction, PrintedBook, Side, Terrain }
 import ../samples { feature_json, survey_json }
 import ../survey
 import ./commands { read_sheet, read_sheets, run_on }

@@ -76,11 +76,11 @@ fn dot_for(map: [Figure], label: Figure, class: Str, reach: F64) -> Place {
 
 // The label is fixed by the part that faces the dot, and so is within `reach` of it in any font.
 fn faces(label: Figure, dot: Place, reach: F64) -> Bool {
-  (offset, rounding) = (label.place() - dot, 0.011)  // Each place is rounded to 0.01 mm.
+  (offset, slack) = (label.place() - dot, 0.011)  // Each place is rounded to 0.01 mm.
   offset.y.abs() <= reach + label.size and match label.anchor {
-    "start" => -rounding <= offset.x <= reach + rounding
-    "end" => -rounding <= -offset.x <= reach + rounding
-    else => offset.x.abs() <= rounding
+    "start" => -slack <= offset.x <= reach + slack
+    "end" => -slack <= -offset.x <= reach + slack
+    else => offset.x.abs() <= slack
   }
 }
 
