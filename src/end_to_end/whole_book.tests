@@ -3,7 +3,9 @@ import vectors { vec2 }
 import ../layout { Paper }
 import ../ranger/geometry { Place }
 import ../ranger/placed_sheet { Branch }
-import ../ranger/printed_book { Junction, PrintedBook, Side, Terrain }
+import ../ranger/printed_book { PrintedBook, Terrain }
+import ../ranger/site_checks { check_site }
+import ../ranger/tag_checks { Junction, Side, check_junctions, check_match_lines }
 import ../samples { feature_json, survey_json }
 import ../survey
 import ./commands { read_sheet, read_sheets, run_on }
@@ -57,15 +59,15 @@ pub fn check_book(
     [Branch { name: "Luka", line: course }] + branches.filter(branch => branch.shared_page is none)
   for at, chapter in printed.chapters(paged.map(each_line => each_line.name)) {
     chapter.check_route(paged[at].line, scale, margin)
-    chapter.check_match_lines()
+    check_match_lines(chapter)
     chapter.check_distances(paged[at].line)
   }
 
   printed.check_terrain(course, terrain)
-  printed.check_junctions(junctions)
+  check_junctions(printed, junctions)
   printed.check_overview(course, terrain)
   for at, place in places {
-    expect printed.check_site(course, branches, "Site {at}", place)
+    expect check_site(printed, course, branches, "Site {at}", place)
       or result.stderr.contains("no room to name")
   }
 

@@ -2,8 +2,8 @@
 // ground. It uses none of the program's code.
 import vectors { vec2 }
 import ./geometry {
-  Place, distance_to_line, encloses, is_on, is_within, length_of, line_tolerance, places_along,
-  tolerance, walk,
+  Place, distance_to_line, encloses, is_on, length_of, line_tolerance, places_along, tolerance,
+  walk,
 }
 import ./index_reading { Entry, read_index }
 import ./placed_sheet { Branch, Sheet, rounding }
@@ -18,11 +18,6 @@ pub data Terrain {
   lakes: List<List<List<Place>>>,
   branches: List<Branch> = [],
 }
-
-// One side of a junction: its line's name, and the meters along that line.
-pub data Side { title: Text, along: F64 }
-
-pub data Junction { place: Place, sides: List<Side> }
 
 // The sheet shows water just where there is some. That's tried all over it, and beside each shore.
 fn Sheet.check_lakes(self, surveyed: [List<List<Place>>]) {
@@ -62,131 +57,8 @@ fn Sheet.check_terrain(self, terrain: Terrain) {
   expect @map[..last_lake].all(figure => figure.class is "lake" | "water")
 }
 
-// These places are on paper.
-data MatchLine { words: Text, crossing: Place, from: Place, to: Place }
-
-// A ranger takes a tag to be for the dot that a leader joins it to, or else for the nearest one.
-fn Sheet.belongs_to(self, tag: [Place], crossing: Place) -> Bool {
-  for leader in of_class(@map, "leader") {
-    [[from, to]] = leader.lines else panic("expected a straight line")
-    if from == crossing and is_on([tag], to) { return true }
-  }
-
-  gap = distance_to_line(tag, crossing)
-  of_class(@map, "crossing").count(dot => distance_to_line(tag, dot.place()) <= gap + 0.3) == 1
-}
-
-// Each one needs its line, its dot and its tag.
-fn Sheet.match_lines(self) -> List<MatchLine> {
-  groups =
-    @map.filter(figure => figure.group.class == "match-line").chunks_by(part => part.group.id)
-  names = of_class(@map, "tag-name")
-  expect names.size == groups.size
-  List.filled_by(groups.size, at => @match_line(groups[at], names[at]))
-}
-
-fn Sheet.match_line(self, parts: [Figure], name: Figure) -> MatchLine {
-  crossing = only(of_class(parts, "crossing")).place()
-  [[from, to]] = only(of_class(parts, "match")).lines else panic("expected a straight line")
-  expect distance_to_line([from, to], crossing) <= tolerance
-  for end in [from, to] {
-    expect (end - crossing).length() >= 20.0
-      or @depth_of(end).abs() <= tolerance
-      or (@depth_of(end) < 0.0 and (end - crossing).length().is_near(3.0, tolerance))
-  }
-
-  // However near the frame it is, the whole dot shows, and some of the line on each side.
-  for part in parts.filter(part => not part.clip.is_empty()) {
-    expect part.lines[0].all(place => @depth_of(place) >= part.size - tolerance)
-  }
-
-  expect min((from - crossing).length(), (to - crossing).length()) >= 2.5
-
-  // The words are white, so they have to be on the tag, and that has to be near its line.
-  tag = only(of_class(@map, "tag").filter(box => encloses(box.lines, name.place()))).lines[0]
-  expect tag.all(corner => @depth_of(corner) >= -tolerance)
-  expect distance_to_line(tag, crossing) <= 33.0
-  expect @belongs_to(tag, crossing)
-  MatchLine { words: name.words, crossing, from, to }
-}
-
-// No line, dot or shape is painted on a tag after its words.
-fn Sheet.check_tags_are_legible(self, box_class: Str, words_class: Str) {
-  @check_uncovered(words_class)
-  for tag in of_class(@map, box_class) {
-    words_at = @map.find_where(
-      figure => figure.is_a(words_class) and encloses(tag.lines, figure.place())
-    ) else panic("a tag has no words")
-    for line in @map[words_at + 1..].flat_map(figure => figure.lines) {
-      expect not places_along(line, spacing: 1.0)
-        .any(place => { encloses(tag.lines, place) and not is_on(tag.lines, place) })
-    }
-  }
-}
-
-// What a junction's tag says, and the dot that its leader starts from. It has no `page` if it says
-// "this page".
-data JunctionTag { title: Text?, page: Int?, dot: Place }
-
-// Each needs a dot, a leader, a box and words. No other box or leader runs into it.
-fn Sheet.junction_tags(self) -> List<JunctionTag> {
-  (dots, leaders) = (of_class(@map, "junction"), of_class(@map, "junction-leader"))
-  (boxes, names) = (of_class(@map, "junction-tag"), of_class(@map, "junction-name"))
-  expect [leaders.size, boxes.size, names.size] == [dots.size; 3]
-  @check_tags_are_legible("junction-tag", "junction-name")
-  @check_uncovered("junction")
-
-  all_boxes = (boxes + of_class(@map, "tag")).map(box => box.lines[0])
-  for box in all_boxes {
-    expect box.all(corner => @depth_of(corner) >= -tolerance)
-    for dot in dots {
-      expect not encloses([box], dot.place())
-        and distance_to_line(box, dot.place()) >= dot.size - tolerance
-    }
-
-    for place in places_along(box, spacing: 1.0) {
-      expect all_boxes.count(other => encloses([other], place) or is_on([other], place)) == 1
-    }
-  }
-
-  boxes.map(box => {
-    leader = only(leaders.filter(leader => {
-      places_along(leader.lines[0], spacing: 1.0)
-        .any(place => encloses(box.lines, place) or is_on(box.lines, place))
-    }))
-
-    [[from, to]] = leader.lines else panic("expected a straight line")
-    expect is_on(box.lines, to) and dots.any(dot => dot.place() == from)
-    words = only(names.filter(name => encloses(box.lines, name.place()))).words
-    (before, after) = words.cut_text(": ")
-    page: Int? = match (after else before).split(' ').list() {
-      ["this", "page"] => none
-      ["page", number] => number.to_int() else panic("expected a page")
-      else => panic("no page")
-    }
-
-    JunctionTag { title: if after is none { none } else { "{before}" }, page, dot: from }
-  })
-}
-
-// Returns the corners of a square, from the grid lines on each side of its letter and its number.
-// Those are on two edges each, and a ranger may go by either.
-fn Sheet.square(self, name: Str) -> (Place, Place) {
-  [above, below] = saying(of_class(@border, "column"), name[..1]) else panic("expected two letters")
-  [left, right] = saying(of_class(@border, "row"), name[1..]) else panic("expected two numbers")
-  (x, y) = (above.place().x, left.place().y)
-  expect below.place().x == x and right.place().y == y
-  var low = @low, high = @high
-  for end in only(of_class(@map, "grid")).lines.flat_map(line => line) {
-    if end.x < x { low.x = max(low.x, end.x) } else { high.x = min(high.x, end.x) }
-    if end.y < y { low.y = max(low.y, end.y) } else { high.y = min(high.y, end.y) }
-  }
-
-  (low, high)
-}
-
 // `skipped` counts the pages that come before these sheets.
-pub type PrintedBook {
+pub data PrintedBook {
   sheets: List<Sheet>,
   skipped: Int = 0,
   index: List<Entry>,
@@ -429,97 +301,6 @@ pub fn PrintedBook.labels(self, class: Str) -> List<List<Text>> {
   @sheets.map(sheet => of_class(sheet.map, class).map(label => label.words))
 }
 
-pub fn PrintedBook.check_match_lines(self) {
-  for at, sheet in @sheets {
-    var expected = List<(Text, Place)>()
-    if at > 0 {
-      expected.push(("Back to page {@skipped + at}", @sheets[at - 1].end()))
-    }
-
-    if at + 1 < @sheets.size {
-      expected.push(("On to page {@skipped + at + 2}", @sheets[at + 1].start()))
-    }
-
-    found = sheet.match_lines()
-    expect of_class(sheet.map, "tag").size == found.size
-    sheet.check_tags_are_legible("tag", "tag-name")
-    expect found.map(line => line.words) == expected.map(line => line.0)
-    for which, line in found { expect sheet.shows(expected[which].1, line.crossing) }
-  }
-
-  for at in 1..@sheets.size { check_handover(@sheets[at - 1], @sheets[at]) }
-}
-
-// Laid one over the other, the two pages have their line in the same place, across the route.
-fn check_handover(first: Sheet, second: Sheet) {
-  onward = first.match_lines().last() else panic("no match line")
-  back = second.match_lines()[0]
-  across = onward.to - onward.from
-  if across.length() < 10.0 { return }  // It only cuts a corner, which is too short to aim by.
-
-  // A measured direction is out by up to 0.002, which comes to 0.05 mm at the other line's ends.
-  direction = across / across.length()
-  for end in [back.from, back.to] {
-    offset = first.on_paper(second.on_ground(end)) - onward.crossing
-    expect offset.cross(direction).abs() <= 2.0 * tolerance
-  }
-
-  arriving = onward.crossing - first.stretch[first.stretch.size - 2]
-  leaving = first.on_paper(second.on_ground(second.stretch[1])) - onward.crossing
-  (before, after) = (arriving.normalize_or_zero(), leaving.normalize_or_zero())
-
-  // Only a straight route has one way that's square to it.
-  if min(arriving.length(), leaving.length()) < 3.0 or before.dot(after) < 0.99 { return }
-  expect (before + after).normalize_or_zero().dot(direction).abs() <= 0.01
-}
-
-// The page's own stretch has this side of a junction, or a branch that shares the page does.
-fn Sheet.holds(self, side: Side, place: Place) -> Bool {
-  if @sharing.find_where(branch => branch.name == side.title) is some(at) {
-    return is_on([@shared[at]], @on_paper(place))
-  }
-
-  (start, end) = @stated_range()
-  @title() == side.title
-    and start - rounding <= side.along <= end + rounding
-    and is_on([@stretch], @on_paper(place))
-}
-
-// Each junction has a tag on a page of each line, and those name each other. If that's one page, it
-// has one tag, which names the branch. There are no others.
-pub fn PrintedBook.check_junctions(self, junctions: [Junction]) {
-  var unused = List<(Int, JunctionTag)>()
-  for at, sheet in @sheets {
-    expect saying(sheet.border, "Junction").is_empty() == junctions.is_empty()
-    for tag in sheet.junction_tags() { unused.push((at + 1, tag)) }
-  }
-
-  for Junction { place, sides } in junctions {
-    (page, tag) = unused.remove(
-      unused.find_where(((number, found)) => {
-        @sheets[number - 1].holds(sides[0], place)
-          and @sheets[number - 1].shows(place, found.dot)
-          and @sheets[(found.page else number) - 1].holds(sides[1], place)
-          and (found.title is none
-            or found.title == sides[if found.page is none { 0 } else { 1 }].title)
-      }) else panic("a junction has no tag")
-    )
-
-    other = tag.page else continue
-    expect other != page
-    _ = unused.remove(
-      unused.find_where(((number, found)) => {
-        number == other
-          and found.page == page
-          and @sheets[number - 1].shows(place, found.dot)
-          and (found.title is none or found.title == sides[0].title)
-      }) else panic("a tag isn't named back")
-    )
-  }
-
-  expect unused.is_empty()
-}
-
 fn Sheet.ground_corners(self) -> List<Place> {
   [@low, vec2(@high.x, @low.y), @high, vec2(@low.x, @high.y)].map(corner => @on_ground(corner))
 }
@@ -567,80 +348,4 @@ pub fn PrintedBook.check_overview(self, route: List<Place>, terrain: Terrain) {
 
 pub fn PrintedBook.overview_labels(self, class: Str) -> List<Text> {
   of_class(@overview.figures, class).map(label => label.words)
-}
-
-// Returns false if the page that the index gives for the site doesn't name it.
-pub fn PrintedBook.check_site(
-  self,
-  route: [Place],
-  branches: [Branch],
-  name: Str,
-  ground: Place,
-) -> Bool {
-  for sheet in @sheets { sheet.check_site(name, ground) }
-
-  [entry] = @index.filter(entry => entry.name == name) else panic("expected one entry")
-  reference = entry.reference else {
-    for sheet in @sheets {
-      expect not is_within(sheet.on_paper(ground), sheet.low + tolerance, sheet.high - tolerance)
-    }
-
-    @check_directions(route, branches, entry.directions, ground)
-    return true
-  }
-
-  (page, square) = reference.cut(' ')
-  sheet = @sheets[(page.to_int() else panic("expected a page")) - 1]
-  (low, high) = sheet.square(square else "")
-  dot = only(of_class(saying(sheet.map, name), "site"))
-  expect is_within(dot.place(), low, high)
-  expect sheet.shows(ground, dot.place())
-  saying(sheet.map, name).any(figure => figure.tag == "text")
-}
-
-// Following them leads to the site. They start on their page, and no place on any line is nearer.
-fn PrintedBook.check_directions(
-  self,
-  route: [Place],
-  branches: [Branch],
-  directions: Str,
-  site: Place,
-) {
-  branch = branches.first_where(each_branch => directions.contains("from {each_branch.name} km"))
-  line = if branch is some(found) { found.line[..] } else { route }
-  words = directions.replace("from {branch?.name else ""} km", "from km").split(' ').list()
-  [walk_km, "km", "at", degrees, "from", "km", start_km, "on", "page", page] = words else {
-    panic("expected directions")
-  }
-
-  (meters, along) = (number_in(walk_km) * 1000.0, number_in(start_km) * 1000.0)
-  bearing = number_in(degrees.trim_suffix("°"))
-  expect degrees.char_count() == 4 and 0.0 <= bearing <= 359.0
-  expect meters.is_near(distance_to_line(line, site), rounding)
-  expect distance_to_line(route, site) >= meters - rounding
-  expect branches.all(other => distance_to_line(other.line, site) >= meters - rounding)
-
-  step = vec2(bearing.to_radians().sin(), bearing.to_radians().cos()) * meters
-  expect (walk(line, along) + step - site).length()
-    <= 2.0 * rounding + (meters + rounding) * 0.5.to_radians()
-
-  sheet = @sheets[(page.to_int() else panic("expected a page")) - 1]
-  if branch?.shared_page is some(number) {
-    expect page == "{number}"
-    return
-  }
-
-  expect sheet.title() == (branch?.name else @sheets[0].title())
-  (start, end) = sheet.stated_range()
-  expect start <= along <= end
-}
-
-// Every page that shows the site has its dot, and any name reads as that dot's.
-fn Sheet.check_site(self, name: Str, ground: Place) {
-  (place, figures) = (@on_paper(ground), saying(@map, name))
-  if @depth_of(place) > tolerance { expect of_class(figures, "site").size == 1 }
-  for figure in figures {
-    dot = if figure.is_a("site") { figure.place() } else { reading.site_for(@map, figure) }
-    expect @shows(ground, dot)
-  }
 }
