@@ -1,9 +1,12 @@
 // Makes a book with terrain and landmarks all along it, and has the ranger check every sheet.
 import vectors { vec2 }
 import ../layout { Paper }
+import ../ranger/distance_checks { check_distances }
 import ../ranger/geometry { Place }
+import ../ranger/line_checks { Terrain, check_route, check_terrain }
+import ../ranger/overview_checks { check_overview }
 import ../ranger/placed_sheet { Branch }
-import ../ranger/printed_book { PrintedBook, Terrain }
+import ../ranger/printed_book { PrintedBook }
 import ../ranger/site_checks { check_site }
 import ../ranger/tag_checks { Junction, Side, check_junctions, check_match_lines }
 import ../samples { feature_json, survey_json }
@@ -58,14 +61,14 @@ pub fn check_book(
   paged =
     [Branch { name: "Luka", line: course }] + branches.filter(branch => branch.shared_page is none)
   for at, chapter in printed.chapters(paged.map(each_line => each_line.name)) {
-    chapter.check_route(paged[at].line, scale, margin)
+    check_route(chapter, paged[at].line, scale, margin)
     check_match_lines(chapter)
-    chapter.check_distances(paged[at].line)
+    check_distances(chapter, paged[at].line)
   }
 
-  printed.check_terrain(course, terrain)
+  check_terrain(printed, course, terrain)
   check_junctions(printed, junctions)
-  printed.check_overview(course, terrain)
+  check_overview(printed, course, terrain)
   for at, place in places {
     expect check_site(printed, course, branches, "Site {at}", place)
       or result.stderr.contains("no room to name")
