@@ -2,10 +2,11 @@
 //
 // No tag covers a dot or another tag, and no leader passes through a tag. Tags are placed one at a
 // time, so an early one can wall in a dot. That's why several ways of going about it are tried.
+import ./board { Board }
 import ./clip
 import ./dots { DotKind, Leader }
-import ./labels { Board, Pose }
 import ./plane { Bounds, Point, point }
+import ./pose { Pose }
 
 // A tag's size with its `full` words, and with its `brief` ones.
 pub data Request { dot: Point, full: Point, brief: Point }

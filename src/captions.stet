@@ -1,8 +1,11 @@
 // Puts a label where it's plain what it's for, or else gives it a leader.
 import markup
+import ./board { Board, Ink }
 import ./dots { Dot, Leader }
-import ./labels { Board, Ink, Pose }
+import ./lettering
 import ./plane { Bounds, Point, point }
+import ./pose { Pose }
+import ./svg
 
 // What a label says, and how it's written.
 pub data Caption { class: Text, words: Text, font_size: F64 }
@@ -32,19 +35,19 @@ const searches: List<(F64, Ink)> = [
 
 const poses_at_once = 400  // The best of the nearest so many will do.
 
-pub fn Caption.size(self) -> Point { labels.size_of(@words, @font_size) }
+pub fn Caption.size(self) -> Point { lettering.size_of(@words, @font_size) }
 
 // Uses the best of these poses, with no leader. Returns none if none of them has room.
 pub fn Caption.draw_centered(self, edit board: Board, poses: [Pose]) -> Label? {
   pose = try board.reserve(@size(), poses)
-  Label { leader: "", words: pose.place(labels.centered(@class, @words, @font_size)) }
+  Label { leader: "", words: lettering.centered(pose, @class, @words, @font_size) }
 }
 
 // Labels a dot, from `gap` away or else with a leader. All of the sheet's dots have to be on the
 // board. Returns none if there's no room.
 pub fn Caption.draw_by(self, edit board: Board, dot: Dot, gap: F64) -> Label? {
   size = @size()
-  poses = ([gap] + leader_gaps).flat_map(tried => labels.around(dot.place, size, tried))
+  poses = ([gap] + leader_gaps).flat_map(tried => Pose.around(dot.place, size, tried))
   nearby = board.choose(size, poses, pose => {
     if not needs_leader(dot.place, size, pose) {
       return if is_plainly_for(board, dot, size, pose) { 0 } else { none }
@@ -86,9 +89,16 @@ pub fn Caption.draw_anywhere(
 fn Caption.draw_at(self, edit board: Board, place: Point, pose: Pose) -> Label {
   size = @size()
   board.take_room(size, pose)
-  words = pose.facing(place, @class, @words, @font_size)
+  words = lettering.facing(pose, place, @class, @words, @font_size)
   if not needs_leader(place, size, pose) { return Label { leader: "", words } }
-  Label { leader: labels.leader(edit board, place, pose.side_facing(place, size)), words }
+  Label { leader: draw_leader(edit board, place, pose.side_facing(place, size)), words }
+}
+
+// Draws a line from a place to its label or tag, and keeps later labels off it.
+pub fn draw_leader(edit board: Board, place: Point, end: Point) -> Html {
+  line: List<Point> = [place, end]
+  board.mark_lines([line], :leader)
+  svg.lines("leader", [line])
 }
 
 fn needs_leader(place: Point, size: Point, pose: Pose) -> Bool {

@@ -1,12 +1,14 @@
 // Draws the dots and tags of a page's junctions.
 import markup
 import ./atlas { Atlas }
+import ./board { Board, NoRoom }
 import ./callouts { Request }
 import ./dots { Dot }
 import ./footer
 import ./junctions { Tag }
-import ./labels { Board, NoRoom, Pose }
+import ./lettering
 import ./plane { Point, point }
+import ./pose { Pose }
 import ./svg { number }
 
 const font_size = 2.7
@@ -43,7 +45,7 @@ pub fn draw(edit board: Board, atlas: Atlas, page_number: Int) -> Drawn {
     pose = Pose { center: callout.center }
     drawn.under.push(leader_and_box(callout.dot, callout.end, pose, callout.size))
     drawn.dots.push(dot(callout.dot))
-    drawn.words.push(pose.place(labels.centered("junction-name", words, font_size)))
+    drawn.words.push(lettering.centered(pose, "junction-name", words, font_size))
   }
 
   drawn
@@ -59,7 +61,7 @@ fn full_words(atlas: Atlas, tag: Tag, page_number: Int) -> Text {
   "{name}: {brief_words(tag, page_number)}"
 }
 
-fn size_of(words: Str) -> Point { labels.size_of(words, font_size) + point(1.4, 1.8) }
+fn size_of(words: Str) -> Point { lettering.size_of(words, font_size) + point(1.4, 1.8) }
 
 fn dot(place: Point) -> Html { Dot { kind: :junction, place }.draw() }
 

@@ -1,12 +1,12 @@
 // Draws one page of the map.
 import markup
 import ./atlas { Atlas }
+import ./board { Board }
 import ./distance_marks
 import ./footer
 import ./grid
 import ./junction_tags
 import ./junctions
-import ./labels { Board }
 import ./match_lines
 import ./names
 import ./plane { Point, point }

@@ -1,10 +1,13 @@
 // The lines across the route or a branch, where one page hands over to the next.
 import markup
+import ./board { Board, NoRoom }
 import ./book { Book }
+import ./captions
 import ./clip { Polyline }
 import ./dots { Dot, DotKind }
-import ./labels { Board, NoRoom, Pose }
+import ./lettering
 import ./plane { Point, point }
+import ./pose { Pose }
 import ./route { Distance, Route }
 import ./svg { number }
 import ./view { View }
@@ -99,7 +102,7 @@ pub fn draw(edit board: Board, route: Route, book: Book, page_number: Int) -> Li
 
     is_onward = line.neighbor > page_number
     words = if is_onward { "On to page {line.neighbor}" } else { "Back to page {line.neighbor}" }
-    size = labels.size_of(words, font_size) + point(1.6, 1.8)
+    size = lettering.size_of(words, font_size) + point(1.6, 1.8)
     nearby = (
       poses_along(crossing, along, is_onward, size) + poses_around(crossing, 3, size, view)
     ).filter(pose => is_plainly_for(crossings, which, pose, size))
@@ -110,7 +113,7 @@ pub fn draw(edit board: Board, route: Route, book: Book, page_number: Int) -> Li
     drawn.push(Drawn {
       tag: pose.place(tag(size)),
       line: "<g class=\"match-line\">\n{parts}</g>\n",
-      words: pose.place(labels.centered("tag-name bold", words, font_size)),
+      words: lettering.centered(pose, "tag-name bold", words, font_size),
     })
   }
 
@@ -139,7 +142,7 @@ fn place_tag(
   pose = board.reserve(size, farther, :tag)
     else board.reserve(size, poses_anywhere(crossing, view), :tag)
     else fail NoRoom {}
-  (pose, labels.leader(edit board, crossing, pose.nearest_to(crossing, size)))
+  (pose, captions.draw_leader(edit board, crossing, pose.nearest_to(crossing, size)))
 }
 
 // A tag lies along its line if it can, and preferably on the neighbor's side.
@@ -160,7 +163,7 @@ fn poses_along(crossing: Point, along: Point, is_onward: Bool, size: Point) -> L
 // These are level, and moved into the frame, for a crossing that's in a tight corner.
 fn poses_around(crossing: Point, gap: F64, size: Point, view: View) -> List<Pose> {
   (low, high) = (size / 2.0 + 0.5, view.frame.high - size / 2.0 - 0.5)
-  labels.around(crossing, size, gap).map(pose => {
+  Pose.around(crossing, size, gap).map(pose => {
     Pose { center: point(pose.center.x.clamp(low.x, high.x), pose.center.y.clamp(low.y, high.y)) }
   })
 }

@@ -1,8 +1,10 @@
 // Writes the names of tracks, boundaries, water and branches on a map.
+import ./board { Board }
 import ./captions { Caption, Label }
-import ./labels { Board, Pose }
+import ./lettering
 import ./plane { Bounds, Point, point }
 import ./ponds { Ponds }
+import ./pose { Pose }
 import ./route { Route }
 import ./terrain { Scene, Visible }
 
@@ -115,6 +117,6 @@ test "a bend in a wide river is named by its water, and not on the land inside i
     point(10, 15),
   ]
   bend = Visible { kind: :water, name: "Luka", pieces: [banks], fill: [banks] }
-  poses = poses_for(bend, labels.size_of("Luka", font_size))
+  poses = poses_for(bend, lettering.size_of("Luka", font_size))
   expect not poses.is_empty() and poses.all(pose => pose.center.y < 20.0 or pose.center.x > 140.0)
 }

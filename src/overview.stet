@@ -1,12 +1,13 @@
 // Draws the route and its branches on one sheet, with north up and the outline of each page.
 import ./atlas { Atlas }
+import ./board { Board }
 import ./captions { Caption, Label }
 import ./distance_marks { Mark }
 import ./dots { Dot }
 import ./footer
-import ./labels { Board, Pose }
 import ./names
 import ./plane { Bounds, Point, point }
+import ./pose { Pose }
 import ./route { kilometers }
 import ./survey { Kind }
 import ./svg
@@ -124,7 +125,7 @@ fn Numbering.draw_number(self, edit board: Board, number: Int, center: Point) ->
     return caption.draw_by(edit board, Dot { kind: :page, place: center }, gap: 1.8)
   }
 
-  poses = [Pose { center }] + labels.around(center, caption.size(), @height / 10.0)
+  poses = [Pose { center }] + Pose.around(center, caption.size(), @height / 10.0)
   caption.draw_centered(edit board, poses)
     else caption.draw_anywhere(edit board, center, (_, _) => 0)
 }

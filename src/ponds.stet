@@ -1,10 +1,11 @@
 // Puts a pond's name where it can't be taken for another's. Any filled water counts as a pond here,
 // however large it is, and whether or not it has a name.
+import ./board { Board }
 import ./buckets { Buckets }
 import ./captions { Caption, Label }
 import ./clip { Polyline }
-import ./labels { Board, Pose }
 import ./plane { Bounds, Point, point }
+import ./pose { Pose }
 import ./terrain { Scene, Visible }
 
 // A name is by a shore if it touches the water when it's padded by one of these, in millimeters.

@@ -26,11 +26,6 @@ test "a tag may cover any dot but a junction's, and a label may cover none" {
   expect (board.reserve(size, [at(50, 50)], :tag) is none) == (kind is :junction)
 }
 
-test "text is never upside down" {
-  expect Pose.along(point(0, 0), point(-1, -1)).degrees.is_near(45, 1e-9)
-  expect Pose.along(point(0, 0), point(-1, 1)).degrees.is_near(-45, 1e-9)
-}
-
 fn covers(pose: Pose, place: Point) -> Bool {
   offset = place - pose.center
   angle = offset.y.atan2(offset.x) - pose.degrees.to_radians()

@@ -1,115 +1,10 @@
-// Finds room on a map for each label, so that none overlaps another and few hide a line.
-import markup
+// Keeps track of what's on each square millimeter of a map, and finds room there for a label or a
+// tag, so that none overlaps another and few hide a line.
 import ./buckets { Buckets }
-import ./clip
 import ./dots { Dot, DotKind }
 import ./layout { Paper }
 import ./plane { Bounds, Point, point }
-import ./svg { number }
-
-// How far text's baseline is below its middle, as a part of the font's size.
-const baseline = 0.35
-
-// Where a label's middle goes, and how far it's tilted clockwise.
-pub data Pose { center: Point, degrees: F64 = 0.0 }
-
-// Returns a pose that runs parallel to `direction`, and isn't upside down.
-pub fn Pose.along(center: Point, direction: Point) -> Pose {
-  degrees = direction.y.atan2(direction.x).to_degrees()
-  Pose { center, degrees: (degrees + 90.0).floor_mod(180.0) - 90.0 }
-}
-
-pub fn Pose.place(self, content: Html) -> Html {
-  shift = "translate({number(@center.x)} {number(@center.y)})"
-  "<g transform=\"{shift} rotate({number(@degrees)})\">{content}</g>\n"
-}
-
-// Returns a step of 1 mm the way that the text runs.
-fn Pose.heading(self) -> Point {
-  if @degrees == 0.0 { return point(1, 0) }  // A search tries thousands of level poses.
-  point(@degrees.to_radians().cos(), @degrees.to_radians().sin())
-}
-
-// Returns how far `place` is from the label's middle, along the text and across it.
-fn Pose.offset_of(self, place: Point) -> Point {
-  point((place - @center).dot(@heading()), (place - @center).dot(@heading().across()))
-}
-
-// Returns the part of a label of this size that's nearest to `place`.
-pub fn Pose.nearest_to(self, place: Point, size: Point) -> Point {
-  Point { x, y } = @offset_of(place)
-  (along, half) = (@heading(), size / 2.0)
-  @center + along * x.clamp(-half.x, half.x) + along.across() * y.clamp(-half.y, half.y)
-}
-
-pub fn Pose.is_crossed_by(self, line: [Point], size: Point) -> Bool {
-  box = Bounds { low: size / -2.0, high: size / 2.0 }
-  for at in 1..line.size {
-    if clip.passes_through(@offset_of(line[at - 1]), @offset_of(line[at]), box) { return true }
-  }
-
-  false
-}
-
-pub fn Pose.gap_to(self, place: Point, size: Point) -> F64 {
-  @nearest_to(place, size).distance_to(place)
-}
-
-pub fn Pose.bounds(self, size: Point) -> Bounds {
-  (sine, cosine) = (@heading().y.abs(), @heading().x.abs())
-  reach = point(size.x * cosine + size.y * sine, size.x * sine + size.y * cosine) / 2.0
-  Bounds { low: @center - reach, high: @center + reach }
-}
-
-// Draws a line from a place to its label, and keeps later labels off it.
-pub fn leader(edit board: Board, place: Point, label: Point) -> Html {
-  line: List<Point> = [place, label]
-  board.mark_lines([line], :leader)
-  svg.lines("leader", [line])
-}
-
-// Returns the width and height of a line of text.
-pub fn size_of(words: Str, font_size: F64) -> Point {
-  point(svg.text_width(words, font_size), font_size * 0.9)
-}
-
-// Draws text around (0, 0), to be put in place by a Pose.
-pub fn centered(class: Str, words: Str, font_size: F64) -> Html {
-  svg.text(class, words, point(0, font_size * baseline), font_size, :middle)
-}
-
-// Draws level text at a pose. Its true width depends on the font, so it's fixed by the end that
-// faces `place`, or by its middle if it's straight above or below that.
-pub fn Pose.facing(self, place: Point, class: Str, words: Str, font_size: F64) -> Html {
-  x = @side_facing(place, size_of(words, font_size)).x - @center.x
-  anchor: svg.Anchor = if x < 0.0 { :start } else if x > 0.0 { :end } else { :middle }
-  svg.text(class, words, @center + point(x, font_size * baseline), font_size, anchor)
-}
-
-// Returns the middle of the side that `facing` fixes, where a leader meets the text in any font.
-pub fn Pose.side_facing(self, place: Point, size: Point) -> Point {
-  (offset, half) = (place - @center, size / 2.0)
-  if offset.x.abs() > half.x { return @center + point(offset.x.sign() * half.x, 0) }
-  @center + point(0, offset.y.sign() * half.y)
-}
-
-// Returns the eight level poses that keep a label `gap` away from a place.
-pub fn around(place: Point, size: Point, gap: F64) -> List<Pose> {
-  sides = [
-    (1.0, 0.0),
-    (-1.0, 0.0),
-    (0.0, -1.0),
-    (0.0, 1.0),
-    (1.0, -1.0),
-    (1.0, 1.0),
-    (-1.0, -1.0),
-    (-1.0, 1.0),
-  ]
-  sides.map(((x, y)) => {
-    corner = place + point(x, y) * (gap / x.hypot(y))
-    Pose { center: corner + point(x * size.x, y * size.y) / 2.0 }
-  })
-}
+import ./pose { Pose }
 
 // What's in a square millimeter of the map, and how much it would cost to write over that. Each ink
 // outranks those above it, and a cell keeps the highest that it's given.
