@@ -5,6 +5,7 @@ import ./dots { Dot, DotKind }
 import ./layout { Paper }
 import ./plane { Bounds, Point, point }
 import ./pose { Pose }
+import ./terrain { Scene }
 
 // What's in a square millimeter of the map, and how much it would cost to write over that. Each ink
 // outranks those above it, and a cell keeps the highest that it's given.
@@ -51,6 +52,13 @@ pub fn Board.new(paper: Paper) -> Board {
 
 fn Board.frame(self) -> Bounds {
   Bounds { low: point(0, 0), high: point(F64(@width), F64(@height)) }
+}
+
+// Tells the board where the scene's lines are, so that writing can keep off them.
+pub fn Board.mark_scene(edit self, scene: Scene) {
+  for feature in scene.features { @mark_lines(feature.pieces, :feature) }
+  @mark_lines(scene.route, :key_line)
+  @mark_lines(scene.branches, :key_line)
 }
 
 pub fn Board.mark_lines(edit self, pieces: [List<Point>], ink: Ink) {

@@ -1,8 +1,8 @@
 // Marks round distances along the route, counted from its start.
 import ./board { Board }
-import ./captions { Caption, Label }
 import ./dots { Dot }
 import ./footer
+import ./labels { Caption, Label }
 import ./plane { Point }
 import ./route { Distance, Route, kilometers }
 import ./view { View }

@@ -2,9 +2,9 @@
 import markup
 import ./atlas { Atlas }
 import ./board { Board, NoRoom }
-import ./callouts { Request }
 import ./dots { Dot }
 import ./footer
+import ./junction_tag_search { Request }
 import ./junctions { Tag }
 import ./lettering
 import ./plane { Point, point }
@@ -33,7 +33,7 @@ pub fn draw(edit board: Board, atlas: Atlas, page_number: Int) -> Drawn {
     brief: size_of(brief_words(tag, page_number)),
   })
 
-  placed = callouts.arrange(edit board, requests) else fail NoRoom {}
+  placed = junction_tag_search.arrange(edit board, requests) else fail NoRoom {}
   var drawn = Drawn { under: [], dots: [], words: [] }
   for at, callout in placed {
     words = if callout.is_brief {

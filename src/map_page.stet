@@ -3,12 +3,12 @@ import markup
 import ./atlas { Atlas }
 import ./board { Board }
 import ./distance_marks
+import ./feature_names
 import ./footer
 import ./grid
 import ./junction_tags
 import ./junctions
 import ./match_lines
-import ./names
 import ./plane { Point, point }
 import ./route { kilometers }
 import ./sites
@@ -88,7 +88,7 @@ fn draw_labeled(atlas: Atlas, page_number: Int, scene: Scene) -> Labeled {
 
   // The lines and dots can't move, so they're on the board before anything looks for room.
   var board = Board(atlas.layout.paper)
-  names.mark_scene(edit board, scene)
+  board.mark_scene(scene)
   for site in shown { board.add_dot(site.dot()) }
   for mark in marks { board.add_dot(mark.dot()) }
   for dot in junction_tags.dots_on(atlas, page_number) { board.add_dot(dot) }
@@ -97,7 +97,7 @@ fn draw_labeled(atlas: Atlas, page_number: Int, scene: Scene) -> Labeled {
   joins = junction_tags.draw(edit board, atlas, page_number)
   mark_names = distance_marks.draw_labels(edit board, marks)
   (site_names, unnamed_sites) = sites.draw_names(edit board, shown)
-  written = mark_names + site_names + names.draw(edit board, scene)
+  written = mark_names + site_names + feature_names.draw(edit board, scene)
 
   // A junction's dot is the largest, so it still shows around any other that's painted on it.
   var drawn = written.map(label => label.leader) + joins.dots

@@ -2,9 +2,9 @@
 import markup
 import ./board { Board, NoRoom }
 import ./book { Book }
-import ./captions
 import ./clip { Polyline }
 import ./dots { Dot, DotKind }
+import ./labels
 import ./lettering
 import ./plane { Point, point }
 import ./pose { Pose }
@@ -105,7 +105,7 @@ pub fn draw(edit board: Board, route: Route, book: Book, page_number: Int) -> Li
     size = lettering.size_of(words, font_size) + point(1.6, 1.8)
     nearby = (
       poses_along(crossing, along, is_onward, size) + poses_around(crossing, 3, size, view)
-    ).filter(pose => is_plainly_for(crossings, which, pose, size))
+    ).filter(pose => is_nearest_own_crossing(crossings, which, pose, size))
     (pose, leader) = place_tag(edit board, crossing, size, nearby, view)
     board.mark_lines([ends], :key_line)
 
@@ -122,7 +122,7 @@ pub fn draw(edit board: Board, route: Route, book: Book, page_number: Int) -> Li
 
 // A page may end close to where it starts, as on a hairpin, and a tag is read as the nearer dot's.
 // One that was moved into the frame may even have landed under its dot.
-fn is_plainly_for(crossings: [Point], which: Int, pose: Pose, size: Point) -> Bool {
+fn is_nearest_own_crossing(crossings: [Point], which: Int, pose: Pose, size: Point) -> Bool {
   gaps = crossings.map(crossing => pose.gap_to(crossing, size))
   gaps[which] > DotKind.crossing.radius and gaps.count(gap => gap <= gaps[which] + 0.5) == 1
 }
@@ -142,7 +142,7 @@ fn place_tag(
   pose = board.reserve(size, farther, :tag)
     else board.reserve(size, poses_anywhere(crossing, view), :tag)
     else fail NoRoom {}
-  (pose, captions.draw_leader(edit board, crossing, pose.nearest_to(crossing, size)))
+  (pose, labels.draw_leader(edit board, crossing, pose.nearest_to(crossing, size)))
 }
 
 // A tag lies along its line if it can, and preferably on the neighbor's side.

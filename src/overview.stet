@@ -1,11 +1,11 @@
 // Draws the route and its branches on one sheet, with north up and the outline of each page.
 import ./atlas { Atlas }
 import ./board { Board }
-import ./captions { Caption, Label }
 import ./distance_marks { Mark }
 import ./dots { Dot }
+import ./feature_names
 import ./footer
-import ./names
+import ./labels { Caption, Label }
 import ./plane { Bounds, Point, point }
 import ./pose { Pose }
 import ./route { kilometers }
@@ -40,7 +40,7 @@ pub fn draw(atlas: Atlas) -> Drawing {
   layers.push(svg.lines("whole-route", scene.route))
 
   var board = Board(paper)
-  names.mark_scene(edit board, scene)
+  board.mark_scene(scene)
   numbering = Numbering.of(outlines)
   ends = end_marks(atlas, upright)
   all_dots = numbering.dots() + ends.map(end => end.dot())
@@ -50,7 +50,7 @@ pub fn draw(atlas: Atlas) -> Drawing {
   written.append(distance_marks.draw_labels(edit board, ends))
   branch_names = name_branches(edit board, atlas, upright)
   written.extend(branch_names)
-  written.append(names.draw(edit board, scene))
+  written.append(feature_names.draw(edit board, scene))
 
   layers.append(written.map(label => label.leader))
   labeled = all_dots.map(dot => dot.draw()) + written.map(label => label.words)
@@ -78,7 +78,9 @@ fn name_branches(edit board: Board, atlas: Atlas, upright: View) -> List<Label> 
     name = branch.name else panic("a branch has a name")
     line = branch.route.points.map(ground => upright.to_paper(ground))
     middle = upright.to_paper(branch.route.point_at(branch.route.length() / 2))
-    if names.draw_branch(edit board, name, line, middle) is some(label) { drawn.push(label) }
+    if feature_names.draw_branch(edit board, name, line, middle) is some(label) {
+      drawn.push(label)
+    }
   }
 
   drawn

@@ -1,10 +1,10 @@
 // Draws the sites on a page.
 import markup
 import ./board { Board }
-import ./captions { Caption, Label }
 import ./dots { Dot, DotKind }
 import ./grid
 import ./index { Entry }
+import ./labels { Caption, Label }
 import ./plane { Point, point }
 import ./svg { number }
 import ./view { View }

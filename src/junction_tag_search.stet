@@ -1,4 +1,5 @@
-// Finds room on a map for tags that each have a leader to a dot, and that may not be left out.
+// Finds room on a page for its junctions' tags. Each has a leader to its dot, and none may be left
+// out.
 //
 // No tag covers a dot or another tag, and no leader passes through a tag. Tags are placed one at a
 // time, so an early one can wall in a dot. That's why several ways of going about it are tried.
@@ -11,7 +12,8 @@ import ./pose { Pose }
 // A tag's size with its `full` words, and with its `brief` ones.
 pub data Request { dot: Point, full: Point, brief: Point }
 
-// The leader goes from the `dot` to `end`, which is the middle of the tag's nearer side.
+// A tag that has its place. The leader goes from the `dot` to `end`, which is the middle of the
+// tag's nearer side.
 pub data Callout { dot: Point, end: Point, center: Point, size: Point, is_brief: Bool, cost: Int }
 
 pub fn Callout.box(self) -> Bounds {

@@ -1,9 +1,9 @@
 // Writes the names of tracks, boundaries, water and branches on a map.
 import ./board { Board }
-import ./captions { Caption, Label }
+import ./labels { Caption, Label }
 import ./lettering
 import ./plane { Bounds, Point, point }
-import ./ponds { Ponds }
+import ./pond_names { Ponds }
 import ./pose { Pose }
 import ./route { Route }
 import ./terrain { Scene, Visible }
@@ -11,13 +11,6 @@ import ./terrain { Scene, Visible }
 // These are in millimeters.
 const font_size = 2.7
 const max_pond_size = 40.0
-
-// Tells the board where the scene's lines are, so that labels can keep off them.
-pub fn mark_scene(edit board: Board, scene: Scene) {
-  for feature in scene.features { board.mark_lines(feature.pieces, :feature) }
-  board.mark_lines(scene.route, :key_line)
-  board.mark_lines(scene.branches, :key_line)
-}
 
 // Writes each name once, even if it's on many pieces, and leaves out one that there's no room for.
 pub fn draw(edit board: Board, scene: Scene) -> List<Label> {
@@ -102,7 +95,7 @@ test "a name runs beside its line once, unless the line is too short for it" {
   }
 
   var board = Board(:a5)
-  mark_scene(edit board, scene)
+  board.mark_scene(scene)
   [only] = draw(edit board, scene) else panic("expected one name")
   expect only.words.text().contains("rotate(45)") and only.words.text().contains(">Old Road<")
 }

@@ -2,8 +2,8 @@
 // however large it is, and whether or not it has a name.
 import ./board { Board }
 import ./buckets { Buckets }
-import ./captions { Caption, Label }
 import ./clip { Polyline }
+import ./labels { Caption, Label }
 import ./plane { Bounds, Point, point }
 import ./pose { Pose }
 import ./terrain { Scene, Visible }
@@ -104,13 +104,13 @@ fn Ponds.is_nearest(self, own: Int, pose: Pose, size: Point) -> Bool {
   narrow = point(size.x * narrowest_font, size.y)
   padding = paddings.first_where(tried => @get(own).cover(pose, padded(narrow, tried)) is not :dry)
     else return false
-  reach = padding.hypot(padding) + captions.min_advantage
+  reach = padding.hypot(padding) + labels.min_advantage
   not @touches(pose, padded(size, reach), other => other != own)
 }
 
 // The name is all in its own pond, and on no smaller one, which it would seem to be for.
 fn Ponds.is_inside(self, own: Int, pose: Pose, size: Point) -> Bool {
-  room = padded(size, captions.min_advantage)
+  room = padded(size, labels.min_advantage)
   @get(own).cover(pose, room) is :wholly
     and not @touches(pose, room, other => @get(other).span() < @get(own).span())
 }
@@ -133,7 +133,7 @@ pub fn Ponds.draw_with_leader(edit self, edit board: Board, own: Int, name: Capt
   if @too_wide.get(allowed) is some(width) and size.x >= width { return none }
 
   label = name.draw_anywhere(edit board, end, (_, pose) => {
-    room = padded(size, captions.min_advantage)
+    room = padded(size, labels.min_advantage)
     if @touches(pose, room, at => not allowed.has(at)) { return none }
     if @touches(pose, room, at => at != own and allowed.has(at)) { shared_water_cost } else { 0 }
   })

@@ -1,4 +1,5 @@
-// Puts a label where it's plain what it's for, or else gives it a leader.
+// Puts a label where it's plain what it's for, or else gives it a leader. Unlike a tag, a label is
+// left out if there's no room for it.
 import markup
 import ./board { Board, Ink }
 import ./dots { Dot, Leader }
@@ -50,7 +51,7 @@ pub fn Caption.draw_by(self, edit board: Board, dot: Dot, gap: F64) -> Label? {
   poses = ([gap] + leader_gaps).flat_map(tried => Pose.around(dot.place, size, tried))
   nearby = board.choose(size, poses, pose => {
     if not needs_leader(dot.place, size, pose) {
-      return if is_plainly_for(board, dot, size, pose) { 0 } else { none }
+      return if is_nearest_own_dot(board, dot, size, pose) { 0 } else { none }
     }
 
     // If this leader runs into something, the wider search may find a better one.
@@ -105,7 +106,7 @@ fn needs_leader(place: Point, size: Point, pose: Pose) -> Bool {
   pose.gap_to(place, size) >= min_leader
 }
 
-fn is_plainly_for(board: Board, dot: Dot, size: Point, pose: Pose) -> Bool {
+fn is_nearest_own_dot(board: Board, dot: Dot, size: Point, pose: Pose) -> Bool {
   reach = pose.gap_to(dot.place, size) + min_advantage
   var within_reach = 0  // One of them is the label's own.
   not board.dots.any(pose.bounds(size).padded(reach), other => {
