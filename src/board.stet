@@ -85,6 +85,10 @@ pub fn Board.add_dot(edit self, dot: Dot) {
   @dots.add(Bounds.around([dot.place]), dot)
 }
 
+// The four cells that a labeled dot takes reach at most 1.5 mm from it each way, so they're all
+// within this many millimeters of it, even on the diagonal.
+pub const dot_cells_reach = 2.2
+
 // Marks the two by two cells that are nearest to `place`.
 fn Board.mark_four_cells(edit self, place: Point, ink: Ink) {
   for corner in corners { @mark(place + corner / 2.0, ink) }

@@ -4,6 +4,7 @@ import unicode
 import ./atlas { Atlas }
 import ./directions { Directions }
 import ./index { Entry }
+import ./layout { Paper }
 import ./plane { Point, point }
 import ./svg
 
@@ -23,6 +24,7 @@ const font_size = 3.0
 const directions_size = 2.6
 const note_size = 2.5
 const row_height = 4.8
+const footer_room = 10.0  // The index has no footer, so it may use this much below a map's frame.
 const min_column_width = 66
 const gutter = 8.0
 const reference_width = 14.0
@@ -34,7 +36,7 @@ pub fn draw(atlas: Atlas) -> List<Text> {
   columns_per_sheet = paper.map_width() / min_column_width
   pitch = (F64(paper.map_width()) + gutter) / F64(columns_per_sheet)
   rows = rows_for(atlas.entries, width: pitch - gutter)
-  columns = fill_columns(rows, height: (paper.map_height() + 10) / 5)
+  columns = fill_columns(rows, height: rows_per_column(paper))
 
   sheet_count = columns.size.ceil_div(columns_per_sheet)
   List.filled_by(sheet_count, sheet => {
@@ -49,6 +51,12 @@ pub fn draw(atlas: Atlas) -> List<Text> {
     name = if sheet_count == 1 { "Site index" } else { "Site index {sheet + 1} of {sheet_count}" }
     atlas.sheet(name, "Each site has its page, and then its square on that page.", content)
   })
+}
+
+// Each row is allowed a whole number of millimeters, which leaves a column a little short.
+fn rows_per_column(paper: Paper) -> Int {
+  ((F64(paper.map_height()) + footer_room) / row_height.ceil()).floor().to_int()
+    else panic("paper is finite")
 }
 
 fn rows_for(entries: [Entry], width: F64) -> List<Row> {

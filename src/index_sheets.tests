@@ -99,3 +99,7 @@ test "a name taller than a column is split, and loses nothing" {
   expect columns.flat_map(column => column) == rows[1..]
   expect columns.all(column => 1 <= column.size <= 7) and columns[0].size == 7
 }
+
+test "a column has as many rows as its paper allows" {
+  expect Paper.all.map(paper => rows_per_column(paper)) == [22, 35, 52, 36, 49]
+}

@@ -1,7 +1,7 @@
 // Puts a label where it's plain what it's for, or else gives it a leader. Unlike a tag, a label is
 // left out if there's no room for it.
 import markup
-import ./board { Board, Ink }
+import ./board { Board, Ink, dot_cells_reach }
 import ./dots { Dot, Leader }
 import ./lettering
 import ./plane { Bounds, Point, point }
@@ -131,7 +131,7 @@ fn doubt_cost(board: Board, dot: Dot, size: Point, pose: Pose) -> Int {
 // This leaves out the cells that the leader's own dot takes.
 fn ink_under_leader(board: Board, place: Point, size: Point, pose: Pose) -> Int {
   end = pose.side_facing(place, size)
-  board.cost_along(place + place.direction_to(end) * 2.2, end)
+  board.cost_along(place + place.direction_to(end) * dot_cells_reach, end)
 }
 
 fn passes_under_another(board: Board, dot: Dot, end: Point) -> Bool {
