@@ -9,7 +9,7 @@ import ./survey { Survey }
 import ./svg
 import ./terrain { Terrain }
 
-// Only a book with branches has this, so any other stays byte for byte as it always was.
+// These are the styles of branches and junctions, so only a book with branches includes them.
 const branch_style: Html = embed "branch_style.html"
 
 pub data Atlas {

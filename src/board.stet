@@ -27,9 +27,6 @@ pub table Writing | may_hide: Ink {
 
 fn Ink.outranks(self, other: Ink) -> Bool { Int(self) > Int(other) }
 
-// A tag that may not be left out doesn't fit on its page.
-pub data NoRoom {}
-
 const max_dot_radius: F64 = DotKind.all.map(kind => kind.outer_radius()).max() else panic("no dots")
 
 // A label keeps this far from a dot, since the tails of its letters hang below it.

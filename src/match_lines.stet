@@ -1,6 +1,6 @@
 // The lines across the route or a branch, where one page hands over to the next.
 import markup
-import ./board { Board, NoRoom }
+import ./board { Board }
 import ./book { Book }
 import ./clip { Polyline }
 import ./dots { Dot, DotKind }
@@ -80,8 +80,8 @@ fn ground_ends(route: Route, distance: Distance, millimeters_per_meter: F64) -> 
 pub data Drawn { tag: Html, line: Html, words: Html }
 
 // Draws a page's match lines, and adds their dots to the board. It has to come before any other
-// writing, so that their tags have room.
-pub fn draw(edit board: Board, route: Route, book: Book, page_number: Int) -> List<Drawn> {
+// writing, so that their tags have room. Returns none if one has none even so.
+pub fn draw(edit board: Board, route: Route, book: Book, page_number: Int) -> List<Drawn>? {
   view = book.pages[page_number - 1].view
   var drawn = List<Drawn>()
   lines = on_page(book, page_number)
@@ -106,7 +106,7 @@ pub fn draw(edit board: Board, route: Route, book: Book, page_number: Int) -> Li
     nearby = (
       poses_along(crossing, along, is_onward, size) + poses_around(crossing, 3, size, view)
     ).filter(pose => is_nearest_own_crossing(crossings, which, pose, size))
-    (pose, leader) = place_tag(edit board, crossing, size, nearby, view)
+    (pose, leader) = try place_tag(edit board, crossing, size, nearby, view)
     board.mark_lines([ends], :key_line)
 
     parts = [svg.lines("match", [ends]), leader, Dot { kind: :crossing, place: crossing }.draw()]
@@ -134,14 +134,14 @@ fn place_tag(
   size: Point,
   nearby: [Pose],
   view: View,
-) -> (Pose, Html) {
+) -> (Pose, Html)? {
   if board.reserve(size, nearby, :tag) is some(pose) { return (pose, "") }
   farther = [8.0, 16.0, 32.0].flat_map(gap => poses_around(crossing, gap, size, view))
 
   // Only junctions' dots can take all of that room.
   pose = board.reserve(size, farther, :tag)
     else board.reserve(size, poses_anywhere(crossing, view), :tag)
-    else fail NoRoom {}
+    else return none
   (pose, labels.draw_leader(edit board, crossing, pose.nearest_to(crossing, size)))
 }
 

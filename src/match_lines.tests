@@ -29,7 +29,7 @@ test "every tag finds room, even with no margin on the smallest paper" (legs: Li
   planned = book.plan(alone(route), Layout.of(:a5, 10_000, 0) else panic("no room"), no_limit)
   for page_number in 1..=planned.pages.size {
     var board = Board(:a5)
-    expect draw(edit board, route, planned, page_number).size == on_page(planned, page_number).size
+    expect draw(edit board, route, planned, page_number)?.size == on_page(planned, page_number).size
   }
 }
 
@@ -40,9 +40,9 @@ test "a tag goes as far as it must to keep off junctions' dots, and fails if the
   junctions = places.map(place => Dot { kind: :junction, place })
   var board = Board(:a4)
   for dot in junctions.filter(dot => dot.place.x > 40.0) { board.add_dot(dot) }
-  [drawn] = draw(edit board, route, planned, 1) else panic("expected one match line")
+  some([drawn]) = draw(edit board, route, planned, 1) else panic("expected one match line")
   expect drawn.line.text().contains("leader")
 
   for dot in junctions { board.add_dot(dot) }
-  expect draw(edit board, route, planned, 1) fails NoRoom {}
+  expect draw(edit board, route, planned, 1) is none
 }
