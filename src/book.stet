@@ -5,10 +5,11 @@
 //
 // A branch may share an earlier page instead. That never changes the page.
 import ./layout { Layout }
+import ./margins { fits, is_clear, keeps_margin, stretch_has_margin }
 import ./network { Junction, Line, Station }
-import ./plane { Bounds, Point, point }
+import ./page_search { follows, longest_page }
 import ./route { Distance, Route }
-import ./view { Turn, View }
+import ./view { View }
 
 // A page is responsible for the line with this index from `start` to `end`, though it shows more
 // around that.
@@ -87,46 +88,6 @@ pub fn Book.sharing(self, number: Int) -> List<Int> {
 pub type PageLimit = Int where it >= 1
 
 pub data TooManyPages {}
-
-// Every quarter of a degree that keeps north out of the page's lower half, with the most upright
-// first. Turning a page upside down wouldn't change what fits on it.
-const turns: List<Turn> = List.filled_by(720, at => {
-  quarters = if at % 2 == 0 { -at / 2 } else { (at + 1) / 2 }
-  Turn(F64(quarters) / 4.0)
-})
-
-// The view puts this ground at least the margin away from each side of the paper's frame.
-spec fn has_margin(layout: Layout, view: View, ground: Point) -> Bool {
-  margin = F64(layout.margin) * (1000.0 / F64(layout.scale))
-  Point { x, y } = view.to_paper(ground)
-  x >= margin
-    and y >= margin
-    and F64(layout.paper.map_width()) - x >= margin
-    and F64(layout.paper.map_height()) - y >= margin
-}
-
-// The ends of the page's stretch have the margin, and so does each bend between them.
-spec fn stretch_has_margin(route: Route, layout: Layout, page: Page) -> Bool {
-  0 <= page.start < page.end <= route.length()
-    and has_margin(layout, page.view, route.point_at(page.start))
-    and has_margin(layout, page.view, route.point_at(page.end))
-    and every at in 0..route.points.size {
-      if page.start < route.distances[at] < page.end {
-        has_margin(layout, page.view, route.points[at])
-      }
-    }
-}
-
-// Each of the line's points has the margin in this view.
-spec fn fits(route: Route, layout: Layout, view: View) -> Bool {
-  every ground in route.points { has_margin(layout, view, ground) }
-}
-
-// The page is at the scale that the user chose, and fills the paper's frame.
-spec fn follows(page: Page, layout: Layout) -> Bool {
-  identical(page.view.millimeters_per_meter, 1000.0 / F64(layout.scale))
-    and identical(page.view.frame, layout.paper.frame())
-}
 
 // The pages that a line has from `start` on, if there's no limit.
 spec fn pages_from(route: Route, layout: Layout, start: Station) -> [Page] {
@@ -372,71 +333,4 @@ spec fn has_all_of(pages: [Page], line: Int, end: Distance) -> Bool {
   every distance in 0..end {
     any page in pages { page.line == line and page.start <= distance < page.end }
   }
-}
-
-// Checks the finished page, whatever the search did. The part of the frame that's clear of the
-// margin is convex, so a segment is in it if both of its ends are.
-fn keeps_margin(route: Route, layout: Layout, page: Page) -> Bool {
-  claim if result { stretch_has_margin(route, layout, page) }
-
-  is_clear(route.stretch(page.start, page.end), layout, page.view)
-}
-
-fn is_clear(line: [Point], layout: Layout, view: View) -> Bool {
-  claim result == every ground in line { has_margin(layout, view, ground) }
-
-  line.all(
-    ground => layout.paper.frame().depth_of(view.to_paper(ground)) >= layout.margin_on_paper()
-  )
-}
-
-fn longest_page(route: Route, layout: Layout, station: Station) -> Page {
-  claim result.line == station.line and result.start == station.distance
-  claim result.start < result.end <= route.length()
-  claim follows(result, layout)
-
-  Station { line, distance: start } = station
-  room = layout.room()
-  var turn = turns[0], end = start
-  for candidate in turns {
-    reached = reach(route, start, candidate, room)
-    if reached > end { (turn, end) = (candidate, reached) }
-  }
-
-  origin = route.point_at(start)
-  extent = Bounds.around(route.stretch(start, end).map(ground => turn.apply(ground - origin)))
-  center = origin + turn.apply(extent.center())
-  view = View(center, turn, layout.millimeters_per_meter(), layout.paper.frame())
-  Page { line, start, end, view }
-}
-
-// Returns how far the route can go from `start` before it outgrows a turned rectangle of the size
-// `room`. That's usually partway along a segment.
-fn reach(route: Route, start: Distance, turn: Turn, room: Point) -> Distance {
-  origin = route.point_at(start)
-  var here = point(0, 0), passed = start, extent = Bounds { low: here, high: here }
-  for at in route.index_after(start)..route.points.size {
-    next = turn.apply(route.points[at] - origin)
-    fraction = min(
-      fraction_within(here.x, next.x, extent.high.x - room.x, extent.low.x + room.x),
-      fraction_within(here.y, next.y, extent.high.y - room.y, extent.low.y + room.y),
-    )
-
-    if fraction < 1.0 {
-      more = (fraction * F64(route.distances[at] - passed)).floor().to_int()
-      return passed + (more else panic("part of a segment is a finite distance"))
-    }
-
-    extent.include(next)
-    (here, passed) = (next, route.distances[at])
-  }
-
-  route.length()
-}
-
-// Returns how much of a move from `from` to `to` can be made before it passes `low` or `high`.
-fn fraction_within(from: F64, to: F64, low: F64, high: F64) -> F64 {
-  if to > high and to > from { return (high - from) / (to - from) }
-  if to < low and to < from { return (low - from) / (to - from) }
-  1.0
 }

@@ -2,7 +2,9 @@ import math { tau }
 import random
 import ./layout { Paper }
 import ./network { Branch, Network }
+import ./plane { Point, point }
 import ./samples { Leg, a4_layout, alone, line_along, no_limit, route_through }
+import ./view { Turn }
 
 test "a short route gets one upright page, and is in the middle of it" {
   [page] = plan(
