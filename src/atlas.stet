@@ -1,6 +1,6 @@
 // All that the sheets are drawn from, and the heading that they share.
 import markup
-import ./book { Book, PageLimit }
+import ./book { Book, PageLimit, Sharing }
 import ./index { Entry }
 import ./junctions { Link }
 import ./layout { Layout }
@@ -32,8 +32,8 @@ pub fn Atlas.new(
     every host in result.book.hosts { host is none }
   }
 
-  shareable = if share_pages { survey.network.junctions[..] } else { [] }
-  planned = book.plan(survey.network.lines, layout, max_pages, shareable)
+  sharing: Sharing = if share_pages { :on(survey.network.junctions) } else { :off }
+  planned = book.plan(survey.network.lines, layout, max_pages, sharing)
   entries = index.build(survey.network.lines, planned, survey.sites)
   links = junctions.link(survey.network, planned)
   Atlas { book: planned, links, terrain: Terrain(survey), entries, survey, layout }

@@ -166,7 +166,7 @@ fn network_of(course: [Point], branches: [List<Point>]) -> Network {
 }
 
 fn plan_sharing(river: Network, max_pages: PageLimit = no_limit) -> Book {
-  plan(river.lines, a4_layout(), max_pages, river.junctions)
+  plan(river.lines, a4_layout(), max_pages, :on(river.junctions))
 }
 
 test "a branch only shares a page where it has the margin" {

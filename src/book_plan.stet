@@ -11,52 +11,31 @@ pub type PageLimit = Int where it >= 1
 
 pub data TooManyPages {}
 
-// A branch that starts at one of the `shareable` junctions shares the page that it joins, if it
-// fits there. Gives up as soon as it needs more than `max_pages`, however much is left.
-pub fn plan(
-  lines: [Line],
-  layout: Layout,
-  max_pages: PageLimit,
-  shareable: [Junction] = [],
-) -> Book {
+// Whether a branch that fits on the page that it joins shares it. The junctions say which page that
+// is.
+pub type Sharing = off | on([Junction])
+
+// Gives up as soon as it needs more than `max_pages`, however much is left.
+pub fn plan(lines: [Line], layout: Layout, max_pages: PageLimit, sharing: Sharing = :off) -> Book {
   require lines.size > 0
 
-  spec whole = unlimited(lines, layout, shareable, lines.size)
+  spec whole = unlimited(lines, layout, sharing, lines.size)
 
   claim if succeeds { result.pages.size <= max_pages }
   claim if succeeds { finishes(result, lines) }
   claim if succeeds {
-    every page in result.pages { stretch_has_margin(lines[page.line].route, layout, page) }
-  }
-
-  claim if succeeds {
-    every page in result.pages { follows(page, layout) }
+    every page in result.pages { is_sound(lines[page.line].route, layout, page) }
   }
 
   // No part of any line is left off, or has less than the margin.
   claim if succeeds {
-    every line in 0..lines.size {
-      route = lines[line].route
-      if result.hosts[line] is some(number) {
-        fits(route, layout, result.pages[number - 1].view)
-      } else {
-        has_all_of(result.pages, line, route.length())
-      }
-    }
+    every line in 0..lines.size { shows_all_of(result, line, lines[line].route, layout) }
   }
 
   // The limit only stops a book that needs more pages, and just the branches that fit share.
   claim if fails { whole.pages.size > max_pages }
   claim if succeeds {
     identical(result.pages, whole.pages) and result.hosts == whole.hosts
-  }
-
-  // Neither the limit nor any other line has a say in a page.
-  claim if succeeds {
-    every page in result.pages {
-      start = Station { line: page.line, distance: page.start }
-      identical(page, longest_page(lines[page.line].route, layout, start))
-    }
   }
 
   // Sharing adds no page, and moves or turns none. Without it, every line has all of its own.
@@ -68,30 +47,23 @@ pub fn plan(
     }
   }
 
-  claim if succeeds and shareable.is_empty() {
+  claim if succeeds and sharing is :off {
     identical(result.pages, unshared) and every host in result.hosts { host is none }
   }
 
-  proof only_drops_pages(lines, layout, shareable, lines.size)
-  proof only_grows(lines, layout, shareable, 1, lines.size)
+  proof only_drops_pages(lines, layout, sharing, lines.size)
+  proof only_grows(lines, layout, sharing, 1, lines.size)
 
   var book = Book { pages: plan_line(lines[0].route, 0, layout, max_pages), hosts: [none] }
   for line in 1..lines.size {
     invariant finishes(book, lines[..line]) and book.pages.size <= max_pages
-    invariant identical(book.pages, unlimited(lines, layout, shareable, line).pages)
-    invariant book.hosts == unlimited(lines, layout, shareable, line).hosts
+    invariant identical(book.pages, unlimited(lines, layout, sharing, line).pages)
+    invariant book.hosts == unlimited(lines, layout, sharing, line).hosts
     invariant every page in book.pages { is_sound(lines[page.line].route, layout, page) }
-    invariant every done in 0..line {
-      route = lines[done].route
-      if book.hosts[done] is some(number) {
-        fits(route, layout, book.pages[number - 1].view)
-      } else {
-        has_all_of(book.pages, done, route.length())
-      }
-    }
+    invariant every done in 0..line { shows_all_of(book, done, lines[done].route, layout) }
 
-    proof only_grows(lines, layout, shareable, line + 1, lines.size)
-    host = book.page_to_share(lines, line, layout, shareable)
+    proof only_grows(lines, layout, sharing, line + 1, lines.size)
+    host = book.page_to_share(lines, line, layout, sharing)
     if host is none {
       book.pages.append(plan_line(lines[line].route, line, layout, max_pages - book.pages.size))
     }
@@ -104,19 +76,14 @@ pub fn plan(
 
 // The book has the lines before this one. Returns the number of the page that it joins at km 0, if
 // that shows all of it with the margin.
-fn Book.page_to_share(
-  self,
-  lines: [Line],
-  line: Int,
-  layout: Layout,
-  shareable: [Junction],
-) -> Int? {
+fn Book.page_to_share(self, lines: [Line], line: Int, layout: Layout, sharing: Sharing) -> Int? {
   proved require 0 <= line < lines.size and finishes(self, lines[..line])
 
   claim result
-    == host_for(Draft { pages: @pages, hosts: @hosts }, lines[line].route, layout, shareable, line)
+    == host_for(Draft { pages: @pages, hosts: @hosts }, lines[line].route, layout, sharing, line)
 
-  start = try shareable.first_where(junction => junction.branch == Station { line, distance: 0 })
+  :on(junctions) = sharing else return none
+  start = try junctions.first_where(junction => junction.branch == Station { line, distance: 0 })
   number = @page_holding(lines[..line], start.joined)
   if is_clear(lines[line].route.points, layout, @pages[number - 1].view) { number } else { none }
 }

@@ -10,7 +10,8 @@ spec fn covers(pages: [Page], line: Int, end: Distance) -> Bool {
     and every at in 1..pages.size { pages[at].start == pages[at - 1].end }
 }
 
-// The page has the margin, the scale and the frame, and depends on nothing but its line and start.
+// The page has the margin, the scale and the frame. It depends on nothing but its line and start,
+// so neither the limit nor any other line has a say in it.
 spec fn is_sound(route: Route, layout: Layout, page: Page) -> Bool {
   start = Station { line: page.line, distance: page.start }
   stretch_has_margin(route, layout, page)
@@ -22,6 +23,16 @@ spec fn is_sound(route: Route, layout: Layout, page: Page) -> Bool {
 spec fn has_all_of(pages: [Page], line: Int, end: Distance) -> Bool {
   every distance in 0..end {
     any page in pages { page.line == line and page.start <= distance < page.end }
+  }
+}
+
+// The line fits on the page that it shares, or else its own pages have all of it.
+spec fn shows_all_of(book: Book, line: Int, route: Route, layout: Layout) -> Bool {
+  if not (0 <= line < book.hosts.size) { return false }
+  if book.hosts[line] is some(number) {
+    fits(route, layout, book.pages[number - 1].view)
+  } else {
+    has_all_of(book.pages, line, route.length())
   }
 }
 
@@ -46,11 +57,11 @@ spec fn all_pages(lines: [Line], layout: Layout, count: Int) -> [Page] {
 spec data Draft { pages: [Page], hosts: [Int?] }
 
 // The book of the first `count` lines, if there's no limit.
-spec fn unlimited(lines: [Line], layout: Layout, shareable: [Junction], count: Int) -> Draft {
+spec fn unlimited(lines: [Line], layout: Layout, sharing: Sharing, count: Int) -> Draft {
   if not (1 <= count <= lines.size <= Int.max_value()) { return Draft { pages: [], hosts: [] } }
-  earlier = unlimited(lines, layout, shareable, count - 1)
+  earlier = unlimited(lines, layout, sharing, count - 1)
   (route, start) = (lines[count - 1].route, Station { line: count - 1, distance: 0 })
-  host = host_for(earlier, route, layout, shareable, count - 1)
+  host = host_for(earlier, route, layout, sharing, count - 1)
   Draft {
     pages: if host is none {
       earlier.pages + pages_from(route, layout, start)
@@ -66,10 +77,11 @@ spec fn host_for(
   earlier: Draft,
   route: Route,
   layout: Layout,
-  shareable: [Junction],
+  sharing: Sharing,
   line: Int,
 ) -> Int? {
-  start = try shareable.first_where(junction => junction.branch == Station { line, distance: 0 })
+  :on(junctions) = sharing else return none
+  start = try junctions.first_where(junction => junction.branch == Station { line, distance: 0 })
   joined = start.joined
   if not (0 <= joined.line < earlier.hosts.size) { return none }
   own = earlier.pages.find_last_where(
@@ -81,18 +93,18 @@ spec fn host_for(
 }
 
 // More lines never need fewer pages, so a refusal partway is right for the whole book.
-proof fn only_grows(lines: [Line], layout: Layout, shareable: [Junction], fewer: Int, more: Int) {
+proof fn only_grows(lines: [Line], layout: Layout, sharing: Sharing, fewer: Int, more: Int) {
   require 0 <= fewer <= more <= lines.size <= Int.max_value()
 
-  claim unlimited(lines, layout, shareable, fewer).pages.size
-    <= unlimited(lines, layout, shareable, more).pages.size
+  claim unlimited(lines, layout, sharing, fewer).pages.size
+    <= unlimited(lines, layout, sharing, more).pages.size
 
-  if fewer < more { only_grows(lines, layout, shareable, fewer, more - 1) }
+  if fewer < more { only_grows(lines, layout, sharing, fewer, more - 1) }
 }
 
 // All that sharing can do to a book is to leave out some of its pages.
-proof fn only_drops_pages(lines: [Line], layout: Layout, shareable: [Junction], count: Int) {
-  spec draft = unlimited(lines, layout, shareable, count)
+proof fn only_drops_pages(lines: [Line], layout: Layout, sharing: Sharing, count: Int) {
+  spec draft = unlimited(lines, layout, sharing, count)
   spec unshared = all_pages(lines, layout, count)
 
   claim draft.pages.size <= unshared.size
@@ -100,9 +112,9 @@ proof fn only_drops_pages(lines: [Line], layout: Layout, shareable: [Junction], 
     any other in unshared { identical(page, other) }
   }
 
-  claim if shareable.is_empty() {
+  claim if sharing is :off {
     identical(draft.pages, unshared) and every host in draft.hosts { host is none }
   }
 
-  if count > 0 { only_drops_pages(lines, layout, shareable, count - 1) }
+  if count > 0 { only_drops_pages(lines, layout, sharing, count - 1) }
 }
