@@ -13,17 +13,15 @@ pub fn nearest(lines: [Polyline], target: Point) -> Approach {
   nearest_within(lines, target, reach) else panic("some place is nearest")
 }
 
-// The same, but returns none if no line comes within `reach`. Exactly that far is near enough.
-pub fn nearest_within(lines: [Polyline], target: Point, reach: F64) -> Approach? {
-  nearest_among(lines, target, reach, _ => true)
-}
+pub fn any_line(_line: Int) -> Bool { true }
 
-// The same, but it only tries the lines whose indexes are allowed.
-pub fn nearest_among(
+// The same, but it only tries the lines whose indexes are allowed, and returns none if none of them
+// comes within `reach`. Exactly that far is near enough.
+pub fn nearest_within(
   lines: [Polyline],
   target: Point,
   reach: F64,
-  is_allowed: fn(Int) -> Bool,
+  is_allowed: fn(Int) -> Bool = any_line,
 ) -> Approach? {
   claim if result is some(found) { is_allowed(found.line) }
 

@@ -1,5 +1,5 @@
 // The route and its branches, in the book's order, and the junctions where they meet.
-import ./approach { Approach }
+import ./approach { Approach, nearest_within }
 import ./clip { Polyline }
 import ./plane { Point, length_tolerance }
 import ./route { Distance, Route }
@@ -67,7 +67,7 @@ pub fn BadBranch.message(self) -> Text { "the branch \"{@name}\" {@reason}" }
 pub const no_length = "has no length, or is too long to measure"
 
 // An end of a branch joins a line that's within this many meters.
-const max_gap = 50.0
+const junction_reach = 50.0
 
 // `branches` are in the order of the file.
 pub fn Network.of(take route: Route, take branches: List<Branch>) -> Network {
@@ -77,18 +77,9 @@ pub fn Network.of(take route: Route, take branches: List<Branch>) -> Network {
 
   var taken: List<Polyline> = [Polyline(route.points)]
   var network = Network { lines: [Line { name: none, route }], junctions: [] }
-  var waiting = branches.map(branch => (branch, false))  // with whether it can join yet
+  var waiting = branches.map(branch => Waiting { branch })
   while not waiting.is_empty() {
-    for edit (branch, can_join) in waiting {
-      can_join = can_join or ends_of(branch).any(end => join(taken.last_items(1), end) is not none)
-    }
-
-    next = waiting.find_where(((_, can_join)) => can_join) else fail BadBranch {
-      name: waiting[0].0.name,
-      reason: "has no end within {max_gap} m of the route, or of a branch that leads to it",
-    }
-
-    network.add(waiting.remove(next).0, taken)
+    network.add(take_next(edit waiting, newest: taken.last_items(1)), taken)
     taken.push(Polyline(network.lines[network.lines.size - 1].route.points))
   }
 
@@ -96,16 +87,35 @@ pub fn Network.of(take route: Route, take branches: List<Branch>) -> Network {
   network
 }
 
+// A branch that isn't in the book yet.
+data Waiting { branch: Branch, can_join: Bool = false }
+
+// Removes the first branch that can join a line that's in the book. Each was tried against the
+// other lines when they were the `newest`, and remembers the answer, so no pair is tried twice.
+fn take_next(edit waiting: List<Waiting>, newest: [Polyline]) -> Branch {
+  for edit candidate in waiting {
+    candidate.can_join = candidate.can_join
+      or ends_of(candidate.branch)
+        .any(end => nearest_within(newest, end, junction_reach) is not none)
+  }
+
+  next = waiting.find_where(candidate => candidate.can_join) else fail BadBranch {
+    name: waiting[0].branch.name,
+    reason: "has no end within {junction_reach} m of the route, or of a branch that leads to it",
+  }
+
+  waiting.remove(next).branch
+}
+
 fn ends_of(branch: Branch) -> [Point; 2] {
   [branch.course.points[0], branch.course.points[branch.course.points.size - 1]]
 }
 
-fn join(lines: [Polyline], end: Point) -> Approach? { approach.nearest_within(lines, end, max_gap) }
-
 // `taken` has the points of each line so far, and the branch has to join one of them.
 fn Network.add(edit self, branch: Branch, taken: [Polyline]) {
   ends = ends_of(branch)
-  (first, last) = (join(taken, ends[0]), join(taken, ends[1]))
+  (first, last) =
+    (nearest_within(taken, ends[0], junction_reach), nearest_within(taken, ends[1], junction_reach))
   start = first else last else panic("the branch can join a line")
   end = if first is none { none } else { last }
 
@@ -137,12 +147,8 @@ fn Network.join_later_line(edit self, line: Int, taken: [Polyline]) {
     .filter(junction => junction.joined.line == line and is_near_end(course, junction))
     .map(junction => junction.branch.line)
   end = course.points[course.points.size - 1]
-  found = approach.nearest_among(
-    taken,
-    end,
-    max_gap,
-    other => other > line and not forks.has(other),
-  ) else return
+  found = nearest_within(taken, end, junction_reach, other => other > line and not forks.has(other))
+    else return
   route = course.extended_to(found.place)
     else fail BadBranch { name: name else panic("a branch has a name"), reason: no_length }
 
@@ -160,7 +166,7 @@ fn is_near_end(joined: Route, junction: Junction) -> Bool {
     from = to
   }
 
-  meters <= max_gap + length_tolerance
+  meters <= junction_reach + length_tolerance
 }
 
 fn junction_at(lines: [Line], branch: Station, found: Approach) -> Junction {

@@ -1,7 +1,9 @@
-// The line that the book follows, measured from its start.
+// A line that's measured from its start. It's usually the survey's route or a branch, in meters,
+// and the comments here say so. feature_names.stet also measures lines on paper with it, and their
+// distances are then in thousandths of a millimeter.
 import ./plane { Point, length_tolerance }
 
-// A distance along the route, in whole millimeters, so that two pages can meet at exactly one
+// A distance along a line, in whole millimeters, so that two pages can meet at exactly one
 // place.
 pub type Distance = Int
 

@@ -25,7 +25,7 @@ pub table RouteProblem | message: Str {
 const max_coordinate = 1e9
 
 // The parts of a line are joined if one begins within this many meters of the last one's end.
-const max_gap = 1.0
+const max_gap_between_parts = 1.0
 
 pub fn parse(source: [u8]) -> Survey {
   document = json.parse(source)
@@ -82,7 +82,7 @@ fn read_name(node: Node) -> Text? {
 fn extend_course(edit course: List<Point>, geometry: Node, kind: Literal) {
   for shape in read_shapes(geometry) {
     :line(part) = shape else fail geometry.at("type").error("must be a line for a {kind}")
-    if course.last() is some(end) and end.distance_to(part[0]) > max_gap {
+    if course.last() is some(end) and end.distance_to(part[0]) > max_gap_between_parts {
       fail geometry.error("has a part of the {kind} that doesn't begin where the one before ends")
     }
 
