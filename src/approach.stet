@@ -23,7 +23,7 @@ pub fn nearest_within(
   reach: F64,
   is_allowed: fn(Int) -> Bool = any_line,
 ) -> Approach? {
-  claim if result is some(found) { is_allowed(found.line) }
+  claim if result is some(found) { 0 <= found.line < lines.size and is_allowed(found.line) }
 
   var approaches = List<Approach>()
   for at, line in lines {

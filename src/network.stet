@@ -75,16 +75,41 @@ pub fn Network.of(take route: Route, take branches: List<Branch>) -> Network {
   claim if succeeds { identical(result.lines[0].route, old route) }
   claim if succeeds { result.lines.size == 1 + (old branches).size }
 
-  var taken: List<Polyline> = [Polyline(route.points)]
-  var network = Network { lines: [Line { name: none, route }], junctions: [] }
+  // `shapes` has what a branch may join of each line so far. That includes a step to an earlier
+  // line, but not one to a later line, so it isn't changed once all of them are in.
+  var shapes: List<Polyline> = [Polyline(route.points)], placed = List<Placed>()
   var waiting = branches.map(branch => Waiting { branch })
   while not waiting.is_empty() {
-    network.add(take_next(edit waiting, newest: taken.last_items(1)), taken)
-    taken.push(Polyline(network.lines[network.lines.size - 1].route.points))
+    next = place_next(take_next(edit waiting, newest: shapes.last_items(1)), shapes)
+    shapes.push(Polyline(next.route.points))
+    placed.push(next)
   }
 
-  for line in 1..taken.size { network.join_later_line(line, taken) }
-  network
+  // A far end that joined no earlier line can now try the later ones.
+  for at in 0..placed.size {
+    branch = placed[at]
+    if branch.far_end is not none { continue }
+    found = branch.later_approach(placed, shapes) else continue
+    placed[at] = Placed(branch.line, branch.name, branch.start, branch.route.points, found)
+  }
+
+  assemble(route, placed)
+}
+
+fn assemble(take route: Route, placed: [Placed]) -> Network {
+  proved require every at in 0..placed.size { placed[at].line == at + 1 }
+
+  claim identical(result.lines[0].route, old route) and result.lines.size == 1 + placed.size
+
+  var lines: List<Line> = [Line { name: none, route }], junctions = List<Junction>()
+  lines.append(placed.map(branch => Line { name: branch.name, route: branch.route }))
+  for branch in placed {
+    junctions.push(branch.junction_at(0, branch.start, lines))
+    found = branch.far_end else continue
+    junctions.push(branch.junction_at(branch.route.length(), found, lines))
+  }
+
+  Network { lines, junctions }
 }
 
 // A branch that isn't in the book yet.
@@ -111,57 +136,62 @@ fn ends_of(branch: Branch) -> [Point; 2] {
   [branch.course.points[0], branch.course.points[branch.course.points.size - 1]]
 }
 
-// `taken` has the points of each line so far, and the branch has to join one of them.
-fn Network.add(edit self, branch: Branch, taken: [Polyline]) {
-  ends = ends_of(branch)
-  (first, last) =
-    (nearest_within(taken, ends[0], junction_reach), nearest_within(taken, ends[1], junction_reach))
-  start = first else last else panic("the branch can join a line")
-  end = if first is none { none } else { last }
+// A branch that's in the book as the `line` with this index. Its `route` has the steps to the
+// places that its ends join.
+type Placed { line: Int, name: Text, route: Route, start: Approach, far_end: Approach? }
+  claim 0 <= @start.line < @line and identical(@route.points[0], @start.place)
+  claim if @far_end is some(found) { found.line != @line }
 
-  // Where there's no gap to close, a junction's place just repeats the branch's end.
+// Where there's no gap to close, a junction's place just repeats an end of the `course`.
+fn Placed.new(
+  line: Int,
+  name: Str,
+  start: Approach,
+  course: [Point],
+  far_end: Approach?,
+) -> Placed {
+  proved require 0 <= start.line < line
+  proved require if far_end is some(found) { found.line != line }
+
   var points: List<Point> = [start.place]
-  points.extend(if first is none { branch.course.points.reversed() } else { branch.course.points })
-  if end is some(found) { points.push(found.place) }
-  route = Route.through(points) else fail BadBranch { name: branch.name, reason: no_length }
+  points.extend(course)
+  if far_end is some(found) { points.push(found.place) }
+  route = Route.through(points) else fail BadBranch { name, reason: no_length }
+  Placed { line, name, route, start, far_end }
+}
 
-  (line, length) = (@lines.size, route.length())
-  var added: List<Junction> = [junction_at(@lines, Station { line, distance: 0 }, start)]
-  if end is some(found) {
-    added.push(junction_at(@lines, Station { line, distance: length }, found))
+// Puts the branch after the lines with these shapes, and joins each end that's near one of them. At
+// least one end has to be.
+fn place_next(branch: Branch, shapes: [Polyline]) -> Placed {
+  (line, course) = (shapes.size, branch.course.points[..])
+  [first, last] = ends_of(branch)
+  near_last = nearest_within(shapes, last, junction_reach)
+  if nearest_within(shapes, first, junction_reach) is some(start) {
+    return Placed(line, branch.name, start, course, far_end: near_last)
   }
 
-  @lines.push(Line { name: branch.name, route })
-  @junctions.append(added)
+  start = near_last else panic("the branch can join a line")
+  Placed(line, branch.name, start, course.reversed(), far_end: none)
 }
 
-// Gives this branch's far end a junction on a later line, if it has none on an earlier one. `taken`
-// has the points of every line, before any step that this adds.
-fn Network.join_later_line(edit self, line: Int, taken: [Polyline]) {
-  last = @junctions.find_last_where(junction => junction.branch.line == line)
-    else panic("a branch starts at a junction")
-  if @junctions[last].branch.distance > 0 { return }
-
-  Line { name, route: course } = @lines[line]
-  forks = @junctions
-    .filter(junction => junction.joined.line == line and is_near_end(course, junction))
-    .map(junction => junction.branch.line)
-  end = course.points[course.points.size - 1]
-  found = nearest_within(taken, end, junction_reach, other => other > line and not forks.has(other))
-    else return
-  route = course.extended_to(found.place)
-    else fail BadBranch { name: name else panic("a branch has a name"), reason: no_length }
-
-  junction = junction_at(@lines, Station { line, distance: route.length() }, found)
-  @lines[line].route = route
-  @junctions.insert(last + 1, junction)
+// Returns where the far end would join a later line, leaving out those that fork from there.
+fn Placed.later_approach(self, all: [Placed], shapes: [Polyline]) -> Approach? {
+  forks = all.filter_map(other => if @is_forked_by(other) { other.line } else { none })
+  end = @route.points[@route.points.size - 1]
+  nearest_within(shapes, end, junction_reach, other => other > @line and not forks.has(other))
 }
 
-// The junction is in the last 50 m of the line that it joins. That's measured on the ground, since
-// its distance is rounded.
-fn is_near_end(joined: Route, junction: Junction) -> Bool {
-  var meters = 0.0, from = junction.place
-  for to in joined.points[joined.index_after(junction.joined.distance)..] {
+fn Placed.is_forked_by(self, other: Placed) -> Bool {
+  @is_near_end(other.start) or (other.far_end is some(found) and @is_near_end(found))
+}
+
+// The place is on this branch, in its last 50 m. That's measured on the ground, since a distance is
+// rounded.
+fn Placed.is_near_end(self, found: Approach) -> Bool {
+  if found.line != @line { return false }
+  distance = @route.distance_at(found.segment, found.fraction)
+  var meters = 0.0, from = found.place
+  for to in @route.points[@route.index_after(distance)..] {
     meters += from.distance_to(to)
     from = to
   }
@@ -169,7 +199,8 @@ fn is_near_end(joined: Route, junction: Junction) -> Bool {
   meters <= junction_reach + length_tolerance
 }
 
-fn junction_at(lines: [Line], branch: Station, found: Approach) -> Junction {
+fn Placed.junction_at(self, distance: Distance, found: Approach, lines: [Line]) -> Junction {
+  branch = Station { line: @line, distance }
   Junction { branch, joined: station_at(lines, found), place: found.place }
 }
 

@@ -51,17 +51,6 @@ pub fn Route.through(line: [Point]) -> Route? {
   Route { points, distances }
 }
 
-// Adds a last step, unless `place` just repeats the end. Returns none if that makes it too long.
-pub fn Route.extended_to(self, place: Point) -> Route? {
-  claim if result is some(longer) {
-    identical(longer.points[0], @points[0]) and longer.length() >= @length()
-  }
-
-  longer = try Route.through(@points + [place])
-  if longer.length() < @length() { panic("the same points measure the same") }
-  longer
-}
-
 pub fn Route.length(self) -> Distance {
   claim @distances.has(result) and every distance in @distances { distance <= result }
 
