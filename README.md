@@ -1,17 +1,55 @@
 # River Patrol Map Book
 
-`mapbook` covers a winding route and its branches with as few turned, overlapping map pages as it
-can find, all at one scale. It saves them as SVG, with match lines, distance marks, north arrows, an
-overview and a site index.
+`mapbook` makes a printed map book for rangers who follow a long river where phones are useless. A
+square grid of maps would waste most of its pages, so it turns each page to hold as much of the
+river as it can. The pages overlap, and are all at one scale. It saves them as SVG files, with
+distance marks, north arrows, an overview and an index of sites. Where the river goes on to another
+page, a match line across it names that page.
 
-    stet build -o tmp/mapbook
-    tmp/mapbook examples/lukasa.geojson --out tmp/book
-    tmp/mapbook examples/lukasa.geojson --out tmp/pocket --paper a5 --scale 40000 --margin 400
+## Making a book
+Run these commands in the project's top folder. They build the program, write a tiny survey of one
+river and one camp, and make its book.
 
-The folder gets overview.svg, page-001.svg and so on, and index-001.svg and so on, in place of any
-book that was there. Print them at 100%, in landscape. The example is a made-up river, and two of
-its sites are too far from it to be on a page.
+```sh
+mkdir -p tmp
+stet build -o tmp/mapbook
+cat > tmp/river.geojson <<'END'
+{"type": "FeatureCollection", "features": [
+  {"type": "Feature", "properties": {"kind": "route", "name": "Luka River"},
+   "geometry": {"type": "LineString", "coordinates": [[0, 0], [6000, 2000], [9000, 8000]]}},
+  {"type": "Feature", "properties": {"kind": "site", "name": "Ford Camp"},
+   "geometry": {"type": "Point", "coordinates": [3000, 1200]}}
+]}
+END
+tmp/mapbook tmp/river.geojson --out tmp/book
+```
 
+The last command prints the stretch of the river that each page holds:
+
+    page 1: km 0.00 to 6.73
+    page 2: km 6.73 to 13.03
+
+The folder tmp/book now has overview.svg, page-001.svg, page-002.svg and index-001.svg, in place of
+any book that was there. The index lists Ford Camp at "1 D3", which is square D3 of page 1. Print
+the sheets at 100%, in landscape.
+
+examples/lukasa.geojson is a larger survey of a made-up river, with tracks, water and boundaries.
+
+    tmp/mapbook examples/lukasa.geojson --out tmp/lukasa
+
+## The survey
+A survey is a GeoJSON FeatureCollection whose coordinates are **meters east and north**, as in UTM,
+and not degrees. Each feature's properties have a `kind`, and may have a `name`.
+
+| `kind` | Geometry, or its Multi form | What it is |
+|-|-|-|
+| `route` | LineString | The book follows this line, so it's required. Its name is the book's title. Its parts must be in order, each beginning within 1 m of where the last one ends. |
+| `branch` | LineString | This is a tributary or a side channel. It needs a name and some length, and has to join the route or another branch. Features of one name are its parts, which are joined as the route's are. |
+| `water` | LineString or Polygon | A line is a stream. A polygon is filled, and may have islands. |
+| `track`, `boundary` | LineString or Polygon | These are drawn as lines. |
+| `site` | Point | This is a place for the index, so it needs a name. |
+
+## Options and exit codes
 | Option | Meaning | Default |
 |-|-|-|
 | `--scale N` | Draw every page at 1:N, where N is from 100 to a billion | 25000 |
@@ -20,15 +58,22 @@ its sites are too far from it to be on a page.
 | `--max-pages N` | Refuse a book that needs more than N map pages, counting the branches' but not the overview and the index | 500 |
 | `--share-pages` | Give a branch no page of its own if it fits on the one that it joins | off |
 
-It exits with 1 for a mistake in the survey, a book that needs too many pages or a page with no room
-for its tags, 2 for a bad option or a file that can't be read, and 3 if the book couldn't be saved.
-If the book is saved but its list of pages can't be printed, it exits with 101, or 141 for a closed
-pipe. A 6,600 km river with 20,000 sites needs a higher limit, and takes about 6 seconds, or 11 with
-900 branches.
+The command exits with 1 for a mistake in the survey, a book that needs too many pages or a page
+with no room for its tags. It exits with 2 for a bad option or a file that can't be read, and with 3
+if the book couldn't be saved. If the book is saved but its list of pages can't be printed, it exits
+with 101, or 141 for a closed pipe.
+
+A 6,600 km river with 20,000 sites needs a higher `--max-pages`, and takes about 6 seconds.
+
+## Limits
+- A survey's `crs` is ignored, and only the route is checked for coordinates that look like degrees.
+- A crowded overview can leave a page unnumbered, with no warning.
+- The distance marks of a branch that shares a page don't name that branch.
+- The index can split a long name between two columns.
 
 ## Branches
 A tributary or a side channel gets pages of its own, after the route's, headed with its name. This
-is the same river with seven of them:
+is the larger example with seven of them:
 
     tmp/mapbook examples/branches.geojson --out tmp/branches
 
@@ -104,8 +149,9 @@ Nothing else looks for stray points, so one that adds only a few pages passes. P
 limit, so a refusal takes no longer for a route that needs millions of pages more.
 
 ## Sites that no page shows
-The index lists these under "Not on any page", each with directions from the nearest place on the
-route or a branch. They're also printed after the list of pages.
+No page is added for a site that's far from the river. The command warns of such sites, and the
+index lists them under "Not on any page", each with directions from the nearest place on the route
+or a branch. They're also printed after the list of pages.
 
     not on any page: Baobab Lookout, 0.83 km at 301° from km 17.98 on page 3
 
@@ -113,24 +159,12 @@ That means: leave the route at km 17.98, which is on page 3, and go 0.83 km in a
 bearing of 301°. Bearings are clockwise from grid north, not magnetic north, however the page is
 turned. Of places that are equally near, the first pass of the earliest line in the book is used.
 
-## The survey
-The input is a GeoJSON FeatureCollection whose coordinates are **meters east and north**, as in UTM,
-and not degrees. Each feature's properties have a `kind`, and may have a `name`.
-
-| `kind` | Geometry, or its Multi form | |
-|-|-|-|
-| `route` | LineString | It's required, and its name is the book's title. Parts must be in order, each beginning within 1 m of where the last one ends. |
-| `branch` | LineString | It needs a name and some length, and has to join the route or another branch. Features of one name are its parts, which are joined as the route's are. |
-| `water` | LineString or Polygon | Polygons are filled, and may have islands. |
-| `track`, `boundary` | LineString or Polygon | |
-| `site` | Point | It needs a name. |
-
 ## What's proved and what's tested
 The proofs are about the plan of the book, in which a line is the route or a branch. Reading the
 survey, handing it and the options to the planner, turning ground into a place on paper, and all
 drawing and printing are only tested. Nothing proves that a run finishes.
 
-Proved:
+These rules are proved:
 - The route keeps every surveyed point, in order, apart from one that's within a millimeter of the
   last one kept. Its km rise from 0. That they're its true lengths is only tested.
 - Each km is placed in proportion between the two points around it. A page's stretch has its two
@@ -165,43 +199,60 @@ Proved:
 The page for a km is the one whose stretch holds it, or the later one at a match line. For a sharing
 branch, it's the page that it shares.
 
-Checked on every run, before anything is saved: both ends of each page's stretch, and every bend
+Before anything is saved, every run checks that both ends of each page's stretch, and every bend
 between them, are at least the margin away from its frame. It's proved that the check misses none of
 those. The straight lines between them then have the margin too, as do a sharing branch's, by
-geometry that's only tested. Each page's tags are also given their room before anything is saved.
+geometry that's only tested. Every run also checks that each page has room for its tags.
 
-Only tested:
-- That the printed sheets say all this. The tests work out what generated books put on paper, in
-  millimeters, and place each page on the ground by its scale and the way that its arrow points.
-  They then check these against the survey:
-  - the paper's size, the scale bar, the route, the branches and their margins
-  - each match line's line, dot and tag, on both of its pages, and which dot a tag seems to be for
-  - each junction's dot, leader and tag, on both of its pages, and that no tag covers another
-  - a sharing branch's highlight, margin, marks and tags, on the page that's printed for it
-  - the tracks, boundaries and water, with any islands
-  - the distance marks, the sites and the index
-  - that following a site's directions leads to it, to within their rounding
-  - the overview's outlines, page numbers and branches' names
-  - which dot each site's name, distance and page number seems to be for, and that none is on a dot
-- That no solid shape hides a page's stretch, a match line, a site or an outline on the overview,
-  and that words, the stretch, match lines, tracks and boundaries contrast with what they're on.
-- That a pond's name reads as its own, among ponds that touch, overlap or lie inside one another.
-- That clusters of sites, marks, ponds and pages lose no label while the sheet has room.
-- That no page could hold more of the route at any quarter of a degree.
-- That branches are taken in the right order and join at the right places. They're compared with a
-  slow version of the rules, on surveys that are full of ties.
-- That a dozen junctions fit on a page, and that no leader in a row of a dozen passes under the
-  wrong dot.
-- That a survey without branches gives the book that it always did. The example's is compared byte
-  for byte, apart from its labels, on every paper. So is the example with branches, without
-  `--share-pages`.
-- That directions start from the nearest place on any line, on its first pass, and have the right
-  length and bearing. They're compared with a search of every segment.
-- That the index has the same directions as are printed, whole and in one column, on every paper.
-- Which step a refusal names, and its wording.
-- Reading the survey, clipping, and finding room for labels.
-- That a failed run, or two runs at once, can't mix two books in a folder, and that a folder with an
-  overview has a whole book.
+The rest is only tested. The tests work out what generated books put on paper, in millimeters, and
+place each page on the ground by its scale and the way that its arrow points. They then check these
+against the survey:
+- the paper's size, the scale bar, the route, the branches and their margins
+- each match line's line, dot and tag, on both of its pages, and which dot a tag seems to be for
+- each junction's dot, leader and tag, on both of its pages, and that no tag covers another
+- a sharing branch's highlight, margin, marks and tags, on the page that's printed for it
+- the tracks, boundaries and water, with any islands
+- the distance marks, the sites and the index
+- that following a site's directions leads to it, to within their rounding
+- the overview's outlines, page numbers and branches' names
+- which dot each site's name, distance and page number seems to be for, and that none is on a dot
+
+Other tests check that:
+- No solid shape hides a page's stretch, a match line, a site or an outline on the overview. Words,
+  the stretch, match lines, tracks and boundaries contrast with what they're on.
+- A pond's name reads as its own, among ponds that touch, overlap or lie inside one another.
+- Clusters of sites, marks, ponds and pages lose no label while the sheet has room.
+- No page could hold more of the route at any quarter of a degree.
+- Branches are taken in the right order and join at the right places. They're compared with a slow
+  version of the rules, on surveys that are full of ties.
+- A dozen junctions fit on a page, and no leader in a row of a dozen passes under the wrong dot.
+- The two examples' books match their recorded digests on every paper, without `--share-pages`. The
+  digests leave out the labels.
+- Directions start from the nearest place on any line, on its first pass, and have the right length
+  and bearing. They're compared with a search of every segment.
+- The index has the same directions as are printed, whole and in one column, on every paper.
+- A refusal names the right step, in the right words.
+- The survey is read, features are clipped and room is found for labels as they should be.
+- A failed run, or two runs at once, can't mix two books in a folder, and a folder with an overview
+  has a whole book.
 
 Nothing checks how wide text is in a real font. That's estimated, so in an unusually wide one,
 labels could touch.
+
+## Working on the code
+`stet prove` proves the claims, and `stet test --scripts` runs the tests. NOTES.md has the rules
+that must always hold, and the finer ones that aren't given here. The modules are in src/.
+
+| To change | Start at |
+|-|-|
+| the options, the messages or how a book is saved | main.stet and folder.stet |
+| how a survey is read, and where its branches join | survey.stet and network.stet |
+| which pages a book has, and how each is turned | book_plan.stet and page_search.stet |
+| what a sheet shows | map_page.stet, overview.stet or index_sheets.stet |
+| a tag, which may never be left out | match_lines.stet, junction_tags.stet and junction_tag_search.stet |
+| where a label goes, and when it gets a leader | labels.stet, feature_names.stet and pond_names.stet |
+| what a label or a tag may cover | board.stet and dots.stet |
+
+A module's own tests are in it or beside it. Those in src/end_to_end/ run the whole command, with a
+file for each subject. They read its sheets with the helpers in src/ranger/, which use none of the
+program's code. The scripts in test/ run the built program on the largest surveys.

@@ -1,7 +1,7 @@
 // These tests run the real main on a simulated machine, and try its options and exit codes. Those
 // in end_to_end/ run it in the same way, with a file for each subject.
 import server/scenarios { CommandResult, run_command }
-import ./end_to_end/commands { check_refused, printed_for, run_on }
+import ./end_to_end/commands { book_in, check_refused, printed_for, read_sheet, run_on }
 import ./end_to_end/surveys { coordinates, one_page_river, river, route_json, site_json }
 import ./samples { feature_json, survey_json }
 
@@ -16,6 +16,21 @@ test "prints each page's stretch" with scenarios {
       == "page 1: km 0.00 to 6.62\npage 2: km 6.62 to 13.24\npage 3: km 13.24 to 15.00\n"
     expect run_command("in -o book --scale 50000 --paper a3 --margin 0")
       == CommandResult { stdout: "page 1: km 0.00 to 15.00\n" }
+  })
+}
+
+test "the tiny survey in README.md gives the book that it describes" with scenarios {
+  features = [
+    feature_json("route", "Luka River", "LineString", "[[0, 0], [6000, 2000], [9000, 8000]]"),
+    site_json("Ford Camp", "[3000, 1200]"),
+  ]
+
+  with_tool(() => {
+    expect run_on(features)
+      == CommandResult { stdout: "page 1: km 0.00 to 6.73\npage 2: km 6.73 to 13.03\n" }
+    expect book_in("book").keys().sorted()
+      == ["index-001.svg", "overview.svg", "page-001.svg", "page-002.svg"]
+    expect read_sheet("index-001").contains(">1 D3<")
   })
 }
 
