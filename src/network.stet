@@ -86,10 +86,11 @@ pub fn Network.of(take route: Route, take branches: List<Branch>) -> Network {
   }
 
   // A far end that joined no earlier line can now try the later ones.
+  forks = forks_of(placed)
   for at in 0..placed.size {
     branch = placed[at]
     if branch.far_end is not none { continue }
-    found = branch.later_approach(placed, shapes) else continue
+    found = branch.later_approach(shapes, forks[at]) else continue
     placed[at] = Placed(branch.line, branch.name, branch.start, branch.route.points, found)
   }
 
@@ -174,21 +175,30 @@ fn place_next(branch: Branch, shapes: [Polyline]) -> Placed {
   Placed(line, branch.name, start, course.reversed(), far_end: none)
 }
 
-// Returns where the far end would join a later line, leaving out those that fork from there.
-fn Placed.later_approach(self, all: [Placed], shapes: [Polyline]) -> Approach? {
-  forks = all.filter_map(other => if @is_forked_by(other) { other.line } else { none })
+// Returns where the far end would join a later line, leaving out its `forks`.
+fn Placed.later_approach(self, shapes: [Polyline], forks: [Int]) -> Approach? {
   end = @route.points[@route.points.size - 1]
   nearest_within(shapes, end, junction_reach, other => other > @line and not forks.has(other))
 }
 
-fn Placed.is_forked_by(self, other: Placed) -> Bool {
-  @is_near_end(other.start) or (other.far_end is some(found) and @is_near_end(found))
+// Returns, for each branch, the lines that join it near a far end that's still free.
+fn forks_of(placed: [Placed]) -> List<List<Int>> {
+  var forks = List.filled(placed.size, List<Int>())
+  for fork in placed {
+    for end in [some(fork.start), fork.far_end] {
+      found = end else continue
+      if found.line == 0 { continue }  // That's the route.
+      at = found.line - 1
+      if placed[at].far_end is none and placed[at].is_near_end(found) { forks[at].push(fork.line) }
+    }
+  }
+
+  forks
 }
 
-// The place is on this branch, in its last 50 m. That's measured on the ground, since a distance is
+// This place on the branch is in its last 50 m. That's measured on the ground, since a distance is
 // rounded.
 fn Placed.is_near_end(self, found: Approach) -> Bool {
-  if found.line != @line { return false }
   distance = @route.distance_at(found.segment, found.fraction)
   var meters = 0.0, from = found.place
   for to in @route.points[@route.index_after(distance)..] {
