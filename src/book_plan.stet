@@ -59,6 +59,8 @@ pub fn plan(lines: [Line], layout: Layout, max_pages: PageLimit, sharing: Sharin
     invariant finishes(book, lines[..line]) and book.pages.size <= max_pages
     invariant identical(book.pages, unlimited(lines, layout, sharing, line).pages)
     invariant book.hosts == unlimited(lines, layout, sharing, line).hosts
+
+    // The plan's rules already hold of the lines so far.
     invariant every page in book.pages { is_sound(lines[page.line].route, layout, page) }
     invariant every done in 0..line { shows_all_of(book, done, lines[done].route, layout) }
 

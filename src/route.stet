@@ -1,6 +1,6 @@
-// A line that's measured from its start. It's usually the survey's route or a branch, in meters,
-// and the comments here say so. feature_names.stet also measures lines on paper with it, and their
-// distances are then in thousandths of a millimeter.
+// A line that's measured from its start: the survey's route, a branch, or a line on paper that a
+// name is written along. The units given here are for the ground. On paper, where points are in
+// millimeters, each is a thousand times smaller.
 import ./plane { Point, length_tolerance }
 
 // A distance along a line, in whole millimeters, so that two pages can meet at exactly one
